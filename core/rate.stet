@@ -1,0 +1,55 @@
+// Exact rates. A rate is kept as a fraction, so times don't drift however long a mission runs.
+
+pub type Count = Int where 1 <= it < 1 << 32
+pub type Interval = Duration where it > 0s
+
+// `count` events in each `per`. For example, 2.5 Hz is `Rate { count: 5, per: 2s }`.
+pub data Rate { count: Count, per: Interval }
+
+pub fn Rate.hz(count: Count) -> Rate { Rate { count, per: 1s } }
+
+pub fn Rate.once_in(per: Interval) -> Rate { Rate { count: 1, per } }
+
+Rate is Shown {
+  fn text(self) -> Text {
+    if @per == 1s { "{@count} Hz" } else { "{@count} in {@per}" }
+  }
+}
+
+// Returns how long after event 0 an event comes, rounded down to a microsecond. Returns none if a
+// Duration can't hold that, which is after some 36,000 years.
+pub fn Rate.time_of(self, event: Int) -> Duration? {
+  claim if result is some(time) {
+    time.micros() * @count <= event * @per.micros() < (time.micros() + 1) * @count
+  }
+
+  Duration.checked_from_micros(try event.mul_div(@per.micros(), @count, :floor))
+}
+
+// A sensor has `readings` readings in every `frames` frames.
+pub data Cadence { readings: Int, frames: Int } where readings >= 1 and frames >= 1
+
+// Returns none unless one rate is the other times a power of two that fits in an Int.
+pub fn cadence_of(rate: Rate, frame_rate: Rate) -> Cadence? {
+  claim if result is some(cadence) {
+    cadence.readings * frame_rate.count * rate.per.micros()
+      == cadence.frames * rate.count * frame_rate.per.micros()
+  }
+
+  // Both of these are counted over the product of the two intervals.
+  readings = i128(rate.count) * i128(frame_rate.per.micros())
+  frames = i128(frame_rate.count) * i128(rate.per.micros())
+  if readings >= frames {
+    Cadence { readings: try power_of_two_ratio(readings, frames), frames: 1 }
+  } else {
+    Cadence { readings: 1, frames: try power_of_two_ratio(frames, readings) }
+  }
+}
+
+fn power_of_two_ratio(larger: i128, smaller: i128) -> Int? {
+  require larger >= smaller, smaller >= 1
+  claim if result is some(ratio) { ratio >= 1 and ratio * smaller == larger }
+
+  ratio = try Int.of(larger / smaller)
+  if larger % smaller == 0 and ratio.is_power_of_two() { ratio } else { none }
+}
