@@ -1,0 +1,98 @@
+// Where a sensor's readings lie in the stream, which is all of the payloads laid end to end,
+// starting with frame 0's.
+
+// The header has 40 bits for the counter.
+pub const max_frames = 1 << 40
+
+// This keeps every position in the stream, and the sum of any two, well inside an Int.
+pub const max_payload_size = 1 << 20
+
+pub type PayloadSize = Int where 1 <= it <= max_payload_size
+pub type Width = Int where it >= 1
+pub type Position = Int where 0 <= it <= max_frames * max_payload_size
+
+// The frames or readings whose numbers run from `first` up to, but not including, `end`.
+pub data Span { first: Position, end: Position } where first <= end
+
+pub fn Span.size(self) -> Position { @end - @first }
+
+// Reading n takes up `width` bytes of the stream, starting at `offset + n * period`.
+pub data Slot { offset: Position, width: Width, period: Position } where width <= period - offset
+
+pub spec fn Slot.start(self, reading: Int) -> Int { @offset + reading * @period }
+
+// Returns the readings that a span of frames carries. They depend on nothing but the frames' own
+// counters, which is why a lost frame can't shift the others.
+pub fn Slot.readings_in(self, frames: Span, payload_size: PayloadSize) -> Span {
+  require frames.end <= max_frames
+  claim every reading: Int {
+    (result.first <= reading < result.end)
+      == (frames.first * payload_size <= @start(reading) < frames.end * payload_size)
+  }
+
+  first = @readings_before(frames.first * payload_size)
+  end = @readings_before(frames.end * payload_size)
+  Span { first, end }
+}
+
+fn Slot.readings_before(self, position: Position) -> Position {
+  claim every reading: Int { (reading < result) == (@start(reading) < position) }
+
+  (position - @offset).ceil_div(@period)
+}
+
+// Whether two slots stay clear of each other forever. It's only exact if one period divides the
+// other, and says no for any other pair.
+pub fn are_apart(a: Slot, b: Slot) -> Bool {
+  if a.period <= b.period { falls_between(b, a) } else { falls_between(a, b) }
+}
+
+// Whether every slow reading lands on the same free bytes between two fast ones.
+fn falls_between(slow: Slot, fast: Slot) -> Bool {
+  distance = (slow.offset - fast.offset).floor_mod(fast.period)
+  slow.period % fast.period == 0 and fast.width <= distance <= fast.period - slow.width
+}
+
+// Whether no reading crosses the end of a frame.
+pub fn Slot.stays_in_frames(self, payload_size: PayloadSize) -> Bool {
+  if @period <= payload_size { return payload_size % @period == 0 }
+  @period % payload_size == 0 and @width <= payload_size - @offset % payload_size
+}
+
+pub proof fn apart_slots_never_overlap(a: Slot, b: Slot, m: Int, n: Int) {
+  require are_apart(a, b)
+  claim a.start(m) + a.width <= b.start(n) or b.start(n) + b.width <= a.start(m)
+
+  if a.period <= b.period { stays_between(b, a, n, m) } else { stays_between(a, b, m, n) }
+}
+
+proof fn stays_between(slow: Slot, fast: Slot, m: Int, n: Int) {
+  require falls_between(slow, fast)
+  claim slow.start(m) + slow.width <= fast.start(n) or fast.start(n) + fast.width <= slow.start(m)
+
+  // This is the last fast reading before the slow one.
+  before = (slow.offset - fast.offset).floor_div(fast.period) + m * (slow.period / fast.period)
+  prove slow.period == slow.period / fast.period * fast.period
+  prove slow.start(m) == fast.start(before) + (slow.offset - fast.offset).floor_mod(fast.period)
+  multiples_are_apart(before, n, fast.period)
+}
+
+pub proof fn no_reading_is_cut(slot: Slot, payload_size: PayloadSize, reading: Int, frame: Int) {
+  require slot.stays_in_frames(payload_size)
+  claim not (slot.start(reading) < frame * payload_size < slot.start(reading) + slot.width)
+
+  if slot.period <= payload_size {
+    prove payload_size == payload_size / slot.period * slot.period
+    multiples_are_apart(reading, frame * (payload_size / slot.period), slot.period)
+  } else {
+    own_frame = slot.offset / payload_size + reading * (slot.period / payload_size)
+    prove slot.period == slot.period / payload_size * payload_size
+    prove slot.start(reading) == own_frame * payload_size + slot.offset % payload_size
+    multiples_are_apart(own_frame, frame, payload_size)
+  }
+}
+
+proof fn multiples_are_apart(m: Int, n: Int, step: Int) {
+  require step > 0
+  claim n * step <= m * step or m * step + step <= n * step
+}

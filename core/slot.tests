@@ -1,0 +1,41 @@
+// Every slot with a period of 3, 6 or 12.
+fn small_slots() -> List<Slot> {
+  var slots = List<Slot>()
+  for period in [3, 6, 12] {
+    for offset in 0..period {
+      for width in 1..=period - offset { slots.push(Slot { offset, width, period }) }
+    }
+  }
+
+  slots
+}
+
+fn Slot.covers(self, byte: Int) -> Bool { @offset <= byte % @period < @offset + @width }
+
+test "slots are apart exactly when they share no byte" {
+  slots = small_slots()
+  for a in slots {
+    for b in slots {
+      var is_shared = false
+      for byte in 0..12 { is_shared = is_shared or (a.covers(byte) and b.covers(byte)) }
+      expect are_apart(a, b) == (not is_shared)
+    }
+  }
+}
+
+test "a slot that crosses the end of a frame is noticed" {
+  expect Slot { offset: 14, width: 2, period: 16 }.stays_in_frames(8)
+  expect Slot { offset: 2, width: 2, period: 4 }.stays_in_frames(8)
+  expect not Slot { offset: 7, width: 2, period: 16 }.stays_in_frames(8)
+  expect not Slot { offset: 1, width: 2, period: 3 }.stays_in_frames(8)
+}
+
+test "counters say which readings a frame carries" {
+  fast = Slot { offset: 1, width: 1, period: 2 }
+  expect fast.readings_in(Span { first: 3, end: 5 }, 8) == Span { first: 12, end: 20 }
+
+  // This one rides in frames 2, 6, 10 and so on.
+  slow = Slot { offset: 20, width: 2, period: 32 }
+  expect slow.readings_in(Span { first: 0, end: 2 }, 8).size() == 0
+  expect slow.readings_in(Span { first: 3, end: 11 }, 8) == Span { first: 1, end: 3 }
+}
