@@ -8,7 +8,7 @@ pub const max_frames = 1 << 40
 pub const max_payload_size = 1 << 20
 
 pub type PayloadSize = Int where 1 <= it <= max_payload_size
-pub type Width = Int where it >= 1
+pub type Width = Int where 1 <= it <= max_payload_size
 pub type Position = Int where 0 <= it <= max_frames * max_payload_size
 
 // The frames or readings whose numbers run from `first` up to, but not including, `end`.
