@@ -1,0 +1,131 @@
+// Gives each sensor a slot, or explains why it can't. The rules about slots are claims on Schedule.
+
+import ./placement { Need }
+import ./rate { Cadence, Rate, cadence_of }
+import ./refusal { Cause, Refusal, Shortfall, UnevenPayload, UnrelatedRate }
+import ./slot { PayloadSize, Slot, Width, are_apart, max_frames, max_payload_size }
+
+// `width` is the size of one reading in bytes.
+pub data Sensor { name: Text, width: Width, rate: Rate }
+
+// `payload_size` is how many bytes of each frame the sensors can use.
+pub data Link { payload_size: PayloadSize, frame_rate: Rate }
+
+pub type Schedule {
+  pub readonly link: Link,
+  pub readonly sensors: List<Sensor>,
+  pub readonly slots: List<Slot>,  // One for each sensor, in the same order.
+}
+  claim @slots.size == @sensors.size
+  claim every i in 0..@slots.size { @slots[i].width == @sensors[i].width }
+  claim every i in 0..@slots.size { has_rate(@slots[i], @sensors[i].rate, @link) }
+  claim every i in 0..@slots.size { @slots[i].stays_in_frames(@link.payload_size) }
+  claim every i in 0..@slots.size {
+    every j in 0..i { are_apart(@slots[i], @slots[j]) }
+  }
+
+// The slot's period times the readings in a second is the payload bytes in a second.
+pub spec fn has_rate(slot: Slot, rate: Rate, link: Link) -> Bool {
+  slot.period * rate.count * link.frame_rate.per.micros()
+    == link.payload_size * link.frame_rate.count * rate.per.micros()
+}
+
+pub fn Schedule.new(link: Link, sensors: [Sensor], search_limit: Size) -> Schedule fails Refusal {
+  claim if succeeds { result.link == link and result.sensors == sensors }
+
+  var names = Set<Text>(), cadences = List<Cadence>()
+  for sensor in sensors {
+    if names.has(sensor.name) { fail :duplicate_name(sensor.name) }
+    names.add(sensor.name)
+    cadences.push(checked_cadence(sensor, link))
+  }
+
+  slots = find_slots(link, sensors, cadences, search_limit)
+  if not is_sound(link, sensors, slots) { panic("the search returned slots that break the rules") }
+  Schedule { link, sensors, slots }
+}
+
+fn checked_cadence(sensor: Sensor, link: Link) -> Cadence fails Refusal {
+  Link { payload_size, frame_rate } = link
+  cadence = cadence_of(sensor.rate, frame_rate)
+    else fail :unrelated_rate(UnrelatedRate { sensor: sensor.name, rate: sensor.rate, frame_rate })
+  if cadence.frames >= max_frames { fail :too_slow(sensor.name) }
+
+  readings_per_frame = cadence.readings
+  if payload_size % readings_per_frame != 0 {
+    fail :uneven_payload(UnevenPayload { sensor: sensor.name, readings_per_frame, payload_size })
+  }
+
+  cadence
+}
+
+fn find_slots(link: Link, sensors: [Sensor], cadences: [Cadence], search_limit: Size) -> List<Slot>
+    fails Refusal {
+  // A row is as long as the fastest sensor's period, or a whole payload if that's shorter.
+  rows_per_frame = cadences.map(cadence => cadence.readings).max() else 1
+  row_size = link.payload_size / rows_per_frame
+  needs = List.filled_by(sensors.size, i => {
+    Need {
+      width: sensors[i].width,
+      rows: rows_per_frame / cadences[i].readings * cadences[i].frames,
+    }
+  })
+
+  cause: Cause = match placement.place(needs, row_size, search_limit) {
+    :placed(slots) => return slots
+    :gave_up => :search_limit(search_limit)
+    :impossible => {
+      excess = excess_per_row(needs, row_size) * F64(rows_per_frame)
+      if excess > 0.0 { :too_many_bytes(excess) } else { :fragmented }
+    }
+  }
+
+  larger_row = row_size_that_fits(needs, row_size, max_payload_size / rows_per_frame, search_limit)
+  fail :no_room(Shortfall {
+    cause,
+    payload_size: link.payload_size,
+    left_out: placement.left_out(needs, row_size).map(i => sensors[i].name),
+    payload_size_that_fits: larger_row.map(size => size * rows_per_frame),
+  })
+}
+
+// The subtraction is exact, so even a tiny excess has the right sign.
+fn excess_per_row(needs: [Need], row_size: Int) -> F64 {
+  cycle = needs.map(need => Int(need.rows)).max() else 1
+  wanted = needs.sum(need => i128(need.width) * i128(cycle / need.rows))
+  F64(wanted - i128(row_size) * i128(cycle)) / F64(cycle)
+}
+
+// Bisects, since whatever fits in a row fits in a longer one.
+fn row_size_that_fits(needs: [Need], too_small: Int, largest: Int, search_limit: Size) -> Int? {
+  var low = too_small, high = largest + 1
+  while high - low > 1 {
+    middle = (low + high) / 2
+    if placement.place(needs, middle, search_limit) is :placed(_) {
+      high = middle
+    } else {
+      low = middle
+    }
+  }
+
+  if high <= largest { high } else { none }
+}
+
+// Tests all that Schedule claims, so that the search needs no proof.
+fn is_sound(link: Link, sensors: [Sensor], slots: [Slot]) -> Bool {
+  if slots.size != sensors.size { return false }
+  for i, own in slots {
+    if own.width != sensors[i].width or not keeps_rate(own, sensors[i].rate, link) { return false }
+    if not own.stays_in_frames(link.payload_size) { return false }
+    if not slots[..i].all(other => are_apart(own, other)) { return false }
+  }
+
+  true
+}
+
+fn keeps_rate(slot: Slot, rate: Rate, link: Link) -> Bool {
+  claim if result { has_rate(slot, rate, link) }
+
+  cadence = cadence_of(rate, link.frame_rate) else return false
+  i128(slot.period) * i128(cadence.readings) == i128(link.payload_size) * i128(cadence.frames)
+}

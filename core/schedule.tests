@@ -1,0 +1,104 @@
+fn link_of(payload_size: Int) -> Link { Link { payload_size, frame_rate: Rate.hz(4) } }
+
+fn sensor(name: Str, width: Int, rate: Rate) -> Sensor { Sensor { name, width, rate } }
+
+fn refusal_text(payload_size: Int, sensors: [Sensor], search_limit: Size = 1000) -> Text {
+  _ = Schedule.new(link_of(payload_size), sensors, search_limit) catch e { return "{e}" }
+  "placed"
+}
+
+fn orbiter() -> List<Sensor> {
+  [
+    sensor("battery", 3, Rate.once_in(2s)),
+    sensor("wheel", 2, Rate.hz(16)),
+    sensor("bus", 1, Rate.hz(4)),
+  ]
+}
+
+test "each sensor's period follows from its rate" {
+  expect Schedule.new(link_of(20), orbiter(), 0).slots == [
+    Slot { offset: 12, width: 3, period: 160 },
+    Slot { offset: 0, width: 2, period: 5 },
+    Slot { offset: 2, width: 1, period: 20 },
+  ]
+}
+
+test "a payload can be filled to its last byte, or left empty" {
+  expect refusal_text(8, [sensor("a", 2, Rate.hz(16))]) == "placed"
+  expect refusal_text(8, []) == "placed"
+}
+
+test "too many bytes are counted, with two ways out" {
+  expect refusal_text(8, orbiter())
+    == "a payload of 8 bytes is 1.375 short of what the sensors need per frame; "
+      + "use a payload of 20 bytes, or leave out battery, bus"
+}
+
+test "a reading that's wider than the space between fast ones is explained" {
+  expect refusal_text(16, orbiter())
+    == "a payload of 16 bytes has enough bytes, but not next to each other where they're needed; "
+      + "use a payload of 20 bytes, or leave out battery"
+}
+
+test "a search that gave up doesn't say that there's no way" {
+  sensors = List.filled_by(6, i => sensor("s{i}", if i < 2 { 3 } else { 2 }, Rate.hz(2)))
+  expect refusal_text(7, sensors) == "placed"
+  expect refusal_text(7, sensors, 0)
+    == "no way to fill a payload of 7 bytes was found within a search_limit of 0; "
+      + "use a payload of 8 bytes, or leave out s5"
+}
+
+test "a set can be too large for any payload" {
+  sensors = [sensor("camera", max_payload_size, Rate.hz(4)), sensor("bus", 1, Rate.hz(4))]
+  expect refusal_text(8, sensors)
+    == "a payload of 8 bytes is 1048569 short of what the sensors need per frame; "
+      + "leave out camera, since no payload of up to 1048576 bytes was found to fit"
+}
+
+test "the slightest excess is refused as one" {
+  rare = sensor("rare", 1, Rate.once_in(250ms * (1 << 39)))
+  sensors = [sensor("all", 1, Rate.hz(4 << 20)), rare]
+  expect Schedule.new(link_of(max_payload_size), sensors, 0) fails :no_room(Shortfall {
+    cause: :too_many_bytes(_),
+    ..,
+  })
+}
+
+test "sensors that no arrangement could help are named" {
+  expect refusal_text(8, [sensor("a", 1, Rate.hz(4)), sensor("a", 1, Rate.hz(8))])
+    == "two sensors are named a"
+  expect refusal_text(8, [sensor("a", 1, Rate.hz(12))])
+    == "the rate of a, 12 Hz, isn't the frame rate of 4 Hz times or divided by a power of two"
+  expect refusal_text(8, [sensor("a", 1, Rate.once_in(250ms * (1 << 40)))])
+    == "the frame counter would run out before a is read twice"
+  expect refusal_text(20, [sensor("a", 1, Rate.hz(32))])
+    == "a is read 8 times a frame, so even spacing needs a payload that's a multiple of 8 bytes, "
+      + "and 20 isn't"
+}
+
+test "both remedies work, and no smaller payload would" (shapes: List<(u8, u8)>, rows: u8) {
+  sensors = List.filled_by(min(shapes.size, 10), i => {
+    sensor("s{i}", 1 + shapes[i].0 % 6, Rate.hz(1 << (shapes[i].1 % 5)))
+  })
+
+  payload_size = 4 * (1 + Int(rows % 8))
+  _ = Schedule.new(link_of(payload_size), sensors, 100_000) catch :no_room(shortfall) {
+    enough = shortfall.payload_size_that_fits else panic("ten small sensors fit in some payload")
+    expect refusal_text(enough, sensors, 100_000) == "placed"
+    expect refusal_text(enough - 1, sensors, 100_000) != "placed"
+
+    others = sensors.filter(each => not shortfall.left_out.has(each.name))
+    expect refusal_text(payload_size, others, 100_000) == "placed"
+  }
+}
+
+test "the final check rejects slots that break any rule" {
+  sensors = [sensor("a", 2, Rate.hz(4)), sensor("b", 2, Rate.hz(2))]
+  first = Slot { offset: 0, width: 2, period: 8 }
+  expect is_sound(link_of(8), sensors, [first, Slot { offset: 10, width: 2, period: 16 }])
+  expect not is_sound(link_of(8), sensors, [first])
+  expect not is_sound(link_of(8), sensors, [first, Slot { offset: 9, width: 2, period: 16 }])
+  expect not is_sound(link_of(8), sensors, [first, Slot { offset: 2, width: 1, period: 16 }])
+  expect not is_sound(link_of(8), sensors, [first, Slot { offset: 2, width: 2, period: 32 }])
+  expect not is_sound(link_of(8), sensors[1..], [Slot { offset: 7, width: 2, period: 16 }])
+}
