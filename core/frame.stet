@@ -1,0 +1,115 @@
+// Wraps payloads in frames, and finds frames among received bytes. Numbers are big-endian.
+//
+//   3 bytes  the sync marker, FA F3 20
+//   5 bytes  the frame counter
+//   …        the payload
+//   4 bytes  the CRC-32C of all of the above, continued from the layout's fingerprint
+
+import crc
+import ./schedule { Schedule }
+import ./slot { PayloadSize, max_frames }
+
+// Received bytes can be anything, so every index and sum here has to be proved safe.
+must only panic explicitly
+
+const sync_marker: u64 = 0xfa_f320
+pub const header_size = 8
+const checksum_size = 4
+
+pub type Counter = Int where 0 <= it < max_frames
+
+pub data Format {
+  payload_size: PayloadSize,
+  fingerprint: u32,
+
+  // Counters stay below this. They never wrap, so no outage is long enough to be mistaken for a
+  // shorter one.
+  frame_limit: Int,
+} where 0 <= frame_limit <= max_frames
+
+// An intact frame, and where its payload starts in the received bytes.
+pub data Arrival { counter: Counter, payload_at: Size }
+
+pub data Scan { arrivals: List<Arrival>, skipped_bytes: Size }
+
+pub fn Format.of(schedule: Schedule) -> Format {
+  // With very slow frames, a Duration runs out before the counter does.
+  rate = schedule.link.frame_rate
+  timeable = i128(1 << 60) * i128(rate.count) / i128(rate.per.micros())
+  Format {
+    payload_size: schedule.link.payload_size,
+    fingerprint: fingerprint_of(schedule),
+    frame_limit: Int(min(timeable, i128(max_frames))),
+  }
+}
+
+// Sums up all that gives a payload its meaning, so that a frame of another layout fails its
+// checksum and isn't read as the wrong sensors. The slots' periods stand for the sensors' rates.
+fn fingerprint_of(schedule: Schedule) -> u32 {
+  rate = schedule.link.frame_rate
+  common = rate.count.gcd(rate.per.micros())
+  var facts = List<u8>()
+  for number in [schedule.link.payload_size, rate.count / common, rate.per.micros() / common] {
+    facts.put_be64(u64(number))
+  }
+
+  for i, own in schedule.slots {
+    name = schedule.sensors[i].name
+    for number in [own.offset, own.width, own.period, name.size] { facts.put_be64(u64(number)) }
+    facts.extend(name)
+  }
+
+  crc.crc32c(0, facts)
+}
+
+pub fn Format.frame_size(self) -> Size { header_size + @payload_size + checksum_size }
+
+pub fn Format.append_frame(self, counter: Counter, payload: [u8], edit out: List<u8>) {
+  require counter < @frame_limit, payload.size == @payload_size
+
+  start = out.size
+  out.put_be64(header_of(counter))
+  out.extend(payload)
+  out.put_be32(crc.crc32c(@fingerprint, out[start..]))
+}
+
+// Returns the intact frames in the order that they came, and passes over everything else.
+pub fn Format.scan(self, received: [u8]) -> Scan {
+  var arrivals = List<Arrival>(), at: Size = 0, claimed_to: Size = 0, skipped_bytes: Size = 0
+  while at + @frame_size() <= received.size {
+    counter = @counter_if_intact(received[at..at + @frame_size()]) else {
+      at += 1
+      continue
+    }
+
+    arrivals.push(Arrival { counter, payload_at: at + header_size })
+    skipped_bytes += max(at - claimed_to, 0)
+    claimed_to = at + @frame_size()
+
+    // A frame that lost its last byte still passes one time in 256, by borrowing the next frame's
+    // first. So the search goes on from the checksum, or that next frame would be missed.
+    at = claimed_to - checksum_size
+  }
+
+  Scan { arrivals, skipped_bytes: skipped_bytes + received.size - claimed_to }
+}
+
+inline fn Format.counter_if_intact(self, frame: [u8]) -> Counter? {
+  require frame.size == @frame_size()
+
+  counter = try counter_in(frame.load_be64(0))
+  end = frame.size - checksum_size
+  is_intact =
+    counter < @frame_limit and frame.load_be32(end) == crc.crc32c(@fingerprint, frame[..end])
+  if is_intact { counter } else { none }
+}
+
+fn header_of(counter: Counter) -> u64 {
+  claim counter_in(result) == counter
+
+  sync_marker * max_frames + u64(counter)
+}
+
+fn counter_in(header: u64) -> Counter? {
+  if header / max_frames == sync_marker { Int(header % max_frames) } else { none }
+}

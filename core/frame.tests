@@ -1,0 +1,71 @@
+import ./rate { Rate }
+import ./schedule { Link, Sensor }
+
+const format = Format { payload_size: 4, fingerprint: 7, frame_limit: max_frames }
+
+fn frame(counter: Counter) -> List<u8> {
+  var out = List<u8>()
+  format.append_frame(counter, [1, 2, 3, 4], edit out)
+  out
+}
+
+fn counters_in(received: [u8]) -> List<Int> {
+  format.scan(received).arrivals.map(arrival => Int(arrival.counter))
+}
+
+test "frames are found among noise" (before: List<u8>, between: List<u8>, after: List<u8>) {
+  scan = format.scan(concat([before, frame(max_frames - 1), between, frame(0), after]))
+  expect scan.arrivals == [
+    Arrival { counter: max_frames - 1, payload_at: before.size + 8 },
+    Arrival { counter: 0, payload_at: before.size + 16 + between.size + 8 },
+  ]
+
+  expect scan.skipped_bytes == before.size + between.size + after.size
+}
+
+test "a flipped bit costs just its own frame" {
+  var received = concat([frame(1), frame(2), frame(3)])
+  received[each(16..32)] ^= u8(1) << each(0..8)
+  expect counters_in(received) == [1, 3]
+}
+
+test "a frame that's cut short costs just itself" {
+  expect counters_in(concat([frame(1), frame(2)[..each(0..16)], frame(3)])) == [1, 3]
+}
+
+test "a frame that borrows its last byte doesn't hide the next one" {
+  var lucky = 0
+  while frame(lucky)[15] != 0xfa { lucky += 1 }
+  scan = format.scan(concat([frame(lucky)[..15], frame(lucky + 1)]))
+  expect scan.arrivals.map(arrival => Int(arrival.counter)) == [lucky, lucky + 1]
+  expect scan.skipped_bytes == 0
+}
+
+fn format_of(frame_rate: Rate, names: [Str], width: Int, rate: Rate) -> Format {
+  sensors = names.map(name => Sensor { name, width, rate })
+  Format.of(Schedule.new(Link { payload_size: 4, frame_rate }, sensors, 0))
+}
+
+test "a layout's frames mean nothing to another layout" {
+  ours = format_of(Rate.hz(2), ["x", "y"], 1, Rate.hz(2))
+  var sent = List<u8>()
+  ours.append_frame(0, [1, 2, 0, 0], edit sent)
+  theirs = each(
+    format_of(Rate.hz(2), ["y", "x"], 1, Rate.hz(2)),
+    format_of(Rate.hz(2), ["x", "y"], 2, Rate.hz(2)),
+    format_of(Rate.hz(2), ["x", "y"], 1, Rate.hz(1)),
+    format_of(Rate.hz(4), ["x", "y"], 1, Rate.hz(4)),
+  )
+
+  expect theirs.scan(sent).arrivals.is_empty()
+
+  // How a rate is written doesn't matter.
+  expect format_of(Rate.once_in(500ms), ["x", "y"], 1, Rate { count: 4, per: 2s }) == ours
+}
+
+test "a counter whose time can't be told isn't accepted" {
+  hourly = format_of(Rate.once_in(1h), [], 1, Rate.hz(1))
+  expect Rate.once_in(1h).time_of(hourly.frame_limit) is not none
+  expect Rate.once_in(1h).time_of(hourly.frame_limit + 1) is none
+  expect Format { ..format, frame_limit: 9 }.scan(frame(9)).arrivals.is_empty()
+}
