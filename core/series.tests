@@ -1,0 +1,45 @@
+import ./rate { Rate }
+
+fn span(first: Int, end: Int) -> Span { Span { first, end } }
+
+fn letters(covered: Span, received: [Span], text: Str) -> Series {
+  series_of(Sensor { name: "s", width: 2, rate: Rate.hz(2) }, covered, received, copy text.bytes)
+}
+
+fn story(series: Series) -> Text {
+  var parts = List<Text>()
+  for entry in series.entries() {
+    parts.push(match entry {
+      :reading(one) => "{one.bytes.utf8_lossy()} at {one.time}"
+      :gap(gap) => "{gap.readings.size()} lost from {gap.first_time} to {gap.last_time}"
+    })
+  }
+
+  parts.join(", ")
+}
+
+test "gaps are marked at the start, in the middle and at the end" {
+  series = letters(span(2, 10), [span(3, 5), span(7, 8)], "aabbcc")
+  expect story(series)
+    == "1 lost from 1s to 1s, aa at 1.5s, bb at 2s, 2 lost from 2.5s to 3s, cc at 3.5s, "
+      + "2 lost from 4s to 4.5s"
+  expect series.gaps().map(gap => gap.readings) == [span(2, 3), span(5, 7), span(8, 10)]
+  expect series.count() == 3
+}
+
+test "a reading is found by its number" {
+  series = letters(span(2, 10), [span(3, 5), span(7, 8)], "aabbcc")
+  expect series.get(3) == "aa".bytes and series.get(4) == "bb".bytes and series.get(7) == "cc".bytes
+  expect series.get(each(Int.min_value(), 0, 2, 5, 6, 8, Int.max_value())) is none
+}
+
+test "lost frames that held none of a sensor's readings leave no gap" {
+  series = letters(span(2, 4), [span(2, 2), span(2, 3), span(3, 3), span(3, 4)], "aabb")
+  expect story(series) == "aa at 1s, bb at 1.5s"
+  expect series.gaps().is_empty()
+}
+
+test "frames that held none of a sensor's readings don't split a gap" {
+  expect story(letters(span(2, 4), [span(3, 3)], "")) == "2 lost from 1s to 1.5s"
+  expect story(letters(span(2, 2), [], "")) == ""
+}
