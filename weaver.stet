@@ -3,11 +3,13 @@
 
 pub module
 
-import ./core/frame { Format }
+import ./core/frame { Format, Scan }
 import ./core/loom { Loom }
 import ./core/rate
+import ./core/reception { Reception }
 import ./core/refusal
 import ./core/schedule
+import ./core/series { series_of }
 import ./core/slot
 
 pub type Rate = rate.Rate
@@ -29,6 +31,12 @@ pub type Shortfall = refusal.Shortfall
 pub type Cause = refusal.Cause
 pub type UnrelatedRate = refusal.UnrelatedRate
 pub type UnevenPayload = refusal.UnevenPayload
+
+pub type Series = series.Series
+pub type Entries = series.Entries
+pub type Entry = series.Entry
+pub type Reading = series.Reading
+pub type Gap = series.Gap
 
 // A schedule, with all that's needed to send and receive by it.
 pub type Layout { pub readonly schedule: Schedule, format: Format, loom: Loom }
@@ -93,4 +101,50 @@ pub fn Layout.weave(self, frames: Span, readings: [List<u8>]) -> List<u8> fails 
     (counter, payload) => @format.append_frame(counter, payload, edit out),
   )
   out
+}
+
+// What was made of some received bytes.
+pub data Capture {
+  series: List<Series>,   // One for each sensor, in order.
+  frames: Span,           // The counters that the series cover.
+  lost_frames: Int,       // How many of those counters are gaps.
+  conflicts: List<Int>,   // Counters that came with different payloads. They're gaps too.
+  repeated_frames: Size,  // Extra copies of a frame, which were dropped.
+  stray_frames: Size,     // Intact frames from outside `frames`, which were dropped.
+  skipped_bytes: Size,    // Noise, damaged frames, and frames of another layout.
+}
+
+// Returns the series of the sensor with this name.
+pub fn Capture.get(self, name: Str) -> read Series? {
+  @series.first_where(each => each.sensor.name == name)
+}
+
+// Separates frames into one series for each sensor. They may come in any order, more than once and
+// with noise between them. Pass the frames that you expected, to have those that were lost at
+// either end marked as gaps too. Otherwise the series run from the lowest counter to the highest.
+pub fn Layout.separate(self, received: [u8], expected: Span? = none) -> Capture {
+  require if expected is some(frames) { frames.end <= @frame_limit() }
+
+  scan = @format.scan(received)
+  frames = expected else reception.span_of(scan.arrivals)
+  @capture(received, scan, frames)
+}
+
+fn Layout.capture(self, received: [u8], take scan: Scan, frames: Span) -> Capture {
+  kept = Reception.of(take scan.arrivals, frames, received, @format.payload_size)
+  var readings = @loom.separate(kept, received), all_series = List<Series>()
+  for i, sensor in @schedule.sensors {
+    arrived = kept.runs.map(run => @readings_in(i, run))
+    all_series.push(series_of(sensor, @readings_in(i, frames), arrived, readings[i].take()))
+  }
+
+  Capture {
+    series: all_series,
+    frames,
+    lost_frames: frames.size() - kept.arrivals.size,
+    conflicts: kept.conflicts,
+    repeated_frames: kept.repeated_frames,
+    stray_frames: kept.stray_frames,
+    skipped_bytes: scan.skipped_bytes,
+  }
 }

@@ -24,6 +24,8 @@ data Run { readings: Span, at: Size }
 
 // `received` names the readings in `bytes`. Its spans are in order, and may touch or be empty.
 pub fn series_of(sensor: Sensor, span: Span, received: [Span], take bytes: List<u8>) -> Series {
+  require bytes.size == received.sum(readings => readings.size() * sensor.width)
+
   var runs = List<Run>(), at: Size = 0
   for readings in received {
     if edit runs.last() is some(last) and last.readings.end == readings.first {

@@ -2,7 +2,14 @@
 // nothing but each sensor's slot.
 
 import random
-import weaver { Layout, Link, Rate, Sensor, Span }
+import weaver { Capture, Layout, Link, Rate, Sensor, Span }
+
+pub fn small_layout() -> Layout {
+  weaver.plan(Link { payload_size: 8, frame_rate: Rate.hz(1) }, [
+    Sensor { name: "wheel", width: 2, rate: Rate.hz(2) },
+    Sensor { name: "heat", width: 1, rate: Rate.once_in(2s) },
+  ])
+}
 
 // Returns a layout that's about as full as it can be, with any mix of widths and rates.
 pub fn any_layout(edit rng: random.Rng) -> Layout {
@@ -76,4 +83,44 @@ pub fn true_payload(layout: Layout, counter: Int) -> List<u8> {
   }
 
   payload
+}
+
+pub fn true_frames(layout: Layout, first: Int, end: Int) -> List<u8> {
+  layout.weave(Span { first, end }, true_readings(layout, Span { first, end }))
+}
+
+// Expects each reading of the frames that arrived under its own sensor and time, and a gap for each
+// of the others.
+pub fn expect_capture(layout: Layout, capture: Capture, arrived: Set<Int>) {
+  expect capture.series.size == layout.schedule.sensors.size
+  for i, sensor in layout.schedule.sensors {
+    var wanted = List<(Int, List<u8>?)>(), found = List<(Int, List<u8>?)>()
+    for counter in capture.frames.first..capture.frames.end {
+      for one in carried_by(layout, i, counter) {
+        bytes: List<u8>? = if arrived.has(counter) {
+          true_reading(layout, i, one.number)
+        } else {
+          none
+        }
+
+        wanted.push((one.number, bytes))
+      }
+    }
+
+    for entry in capture.series[i].entries() {
+      match entry {
+        :reading(one) => {
+          micros = i128(one.number) * i128(sensor.rate.per.micros()) / i128(sensor.rate.count)
+          expect one.time.micros() == Int(micros)
+          found.push((one.number, copy one.bytes))
+        }
+        :gap(gap) => for number in gap.readings.first..gap.readings.end {
+          found.push((number, none))
+        }
+      }
+    }
+
+    expect capture.series[i].sensor == sensor
+    expect found == wanted
+  }
 }

@@ -1,14 +1,7 @@
 import codec
 import random
-import weaver { Layout, Link, Rate, Sensor, Span, WrongSize }
-import ./model
-
-fn small_layout() -> Layout {
-  weaver.plan(Link { payload_size: 8, frame_rate: Rate.hz(1) }, [
-    Sensor { name: "wheel", width: 2, rate: Rate.hz(2) },
-    Sensor { name: "heat", width: 1, rate: Rate.once_in(2s) },
-  ])
-}
+import weaver { Layout, Span, WrongSize }
+import ./model { small_layout }
 
 fn expect_model_frames(layout: Layout, frames: Span) {
   sent = layout.weave(frames, model.true_readings(layout, frames))
