@@ -30,22 +30,55 @@ pub fn Loom.new(schedule: Schedule) -> Loom {
 
 // Calls `emit` with each frame's counter and payload. Bytes that no sensor uses are 0.
 pub fn Loom.weave(self, frames: Span, readings: [List<u8>], emit: fn(Int, [u8])) {
-  var block = List<u8>(), done = List.filled(@slots.size, 0)
+  var block = List<u8>()
   for first in frames.first..frames.end by @frames_per_block {
     span = Span { first, end: min(first + @frames_per_block, frames.end) }
     block.clear()
-    block.grow_to(span.size() * @payload_size, 0)
-    for i, own in @slots {
-      (start, count) = @locate(own, span)
-      for n in 0..count {
-        from = readings[i][(done[i] + n) * own.width..][..own.width]
-        block[start + n * own.period..][..own.width].copy_from(from)
-      }
-
-      done[i] += count
-    }
-
+    block.grow_to(span.size() * @payload_size + window_size, 0)
+    @push_block(frames.first, span, readings, edit block)
     for n in 0..span.size() { emit(first + n, block[n * @payload_size..][..@payload_size]) }
+  }
+}
+
+// The series start with the readings of `first_frame`.
+fn Loom.push_block(self, first_frame: Int, frames: Span, series: [List<u8>], edit block: [u8]) {
+  earlier = Span { first: first_frame, end: frames.first }
+  for each in @bands {
+    (start, count) = @locate(each.lead, frames)
+    if count == 0 { continue }
+    done = each.lead.readings_in(earlier, @payload_size).size()
+
+    // The caller's series have no spare bytes, so their last few readings are copied singly.
+    shuffled = min(count, readings_with_slack(each, series, done))
+    shuffles.push(each, tiles_for(each, start, shuffled, done, block.size), series, edit block)
+    if shuffled == count { continue }
+    for column in each.columns {
+      rest = series[column.sensor][(done + shuffled) * column.width..]
+      @push_singly(@slots[column.sensor], frames, shuffled, rest, edit block)
+    }
+  }
+
+  for sensor in @wide {
+    own = @slots[sensor]
+    done = own.readings_in(earlier, @payload_size).size()
+    @push_singly(own, frames, 0, series[sensor][done * own.width..], edit block)
+  }
+}
+
+// Returns how many readings, after the first `done`, a tile may start at. Each of the band's series
+// has the same number of readings, and a reading is at least a byte.
+fn readings_with_slack(band: Band, series: [List<u8>], done: Int) -> Int {
+  column = band.columns[0]
+  total = series[column.sensor].size / column.width
+  max(total - done - series_slack, 0)
+}
+
+// Copies a slot's readings in these frames, but for the first `skipped`, from the start of
+// `source`.
+fn Loom.push_singly(self, own: Slot, frames: Span, skipped: Int, source: [u8], edit block: [u8]) {
+  (start, count) = @locate(own, frames)
+  for n in skipped..count {
+    block[start + n * own.period..][..own.width].copy_from(source.chunk(n - skipped, own.width))
   }
 }
 

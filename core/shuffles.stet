@@ -58,6 +58,56 @@ simd fn pull_tiles<n>(band: Band, tiles: Tiles, block: [u8], edit series: [List<
   }
 }
 
+// Copies the band's readings from their series to the block, where their slots have to be 0.
+pub fn push(band: Band, tiles: Tiles, series: [List<u8>], edit block: [u8]) {
+  match band.unit {
+    1 => push_tiles<16>(band, tiles, series, edit block)
+    2 => push_tiles<8>(band, tiles, series, edit block)
+    4 => push_tiles<4>(band, tiles, series, edit block)
+    8 => push_tiles<2>(band, tiles, series, edit block)
+    else => push_tiles<1>(band, tiles, series, edit block)
+  }
+}
+
+simd fn push_tiles<n>(band: Band, tiles: Tiles, series: [List<u8>], edit block: [u8]) {
+  require block.size >= window_size
+
+  (gather, owned) = (doubled(band.gather), doubled(band.owned))
+  for tile in 0..tiles.count {
+    var rows = [[u8(0); vector_size]; n]
+    for r in 0..n {
+      if band.columns.get(r) is some(column) {
+        half = n * column.field_size
+        at = tiles.reading * column.width + 2 * half * tile
+        source = series[column.sensor][at..at + series_slack]
+        rows[r] = shuffled(load(source, 0, half), doubled(column.stretch))
+      }
+    }
+
+    transpose<n>(edit rows)
+    for r in 0..n {
+      low = window_at(tiles, 2 * n * tile + r, block.size)
+      high = window_at(tiles, 2 * n * tile + n + r, block.size)
+      (others, ours) = (load(block, low, high), shuffled(rows[r], gather))
+      for k in 0..vector_size { rows[r][k] = others[k] | (ours[k] & owned[k]) }
+    }
+
+    // A window can reach into the next, with stale bytes. Storing them in order mends that.
+    for r in 0..n {
+      store_half(edit block, window_at(tiles, 2 * n * tile + r, block.size), rows[r], 0)
+    }
+
+    for r in 0..n {
+      store_half(
+        edit block,
+        window_at(tiles, 2 * n * tile + n + r, block.size),
+        rows[r],
+        window_size,
+      )
+    }
+  }
+}
+
 // Returns where a window starts, or where the spare one does if it's beyond the payloads.
 inline fn window_at(tiles: Tiles, window: Int, block_size: Size) -> Int {
   min(tiles.start + window * tiles.stride, block_size - window_size)
