@@ -9,7 +9,7 @@ import ./core/rate
 import ./core/reception { Reception }
 import ./core/refusal
 import ./core/schedule
-import ./core/series { series_of }
+import ./core/series { Runs, series_of }
 import ./core/slot
 
 pub type Rate = rate.Rate
@@ -133,9 +133,14 @@ pub fn Layout.separate(self, received: [u8], expected: Span? = none) -> Capture 
 fn Layout.capture(self, received: [u8], take scan: Scan, frames: Span) -> Capture {
   kept = Reception.of(take scan.arrivals, frames, received, @format.payload_size)
   var readings = @loom.separate(kept, received), all_series = List<Series>()
+  var runs_by_timing = Map<(Int, Int), Frozen<Runs>>()
   for i, sensor in @schedule.sensors {
-    arrived = kept.runs.map(run => @readings_in(i, run))
-    all_series.push(series_of(sensor, @readings_in(i, frames), arrived, readings[i].take()))
+    own = @schedule.slots[i]
+    runs = runs_by_timing.get_or_insert_by((own.period, own.offset / @format.payload_size), () => {
+      Frozen.of(Runs.of(kept.runs.map(run => @readings_in(i, run))))
+    })
+
+    all_series.push(series_of(sensor, @readings_in(i, frames), runs, readings[i].take()))
   }
 
   Capture {

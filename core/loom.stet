@@ -7,7 +7,8 @@ import ./schedule { Schedule }
 import ./shuffles { Tiles, readings_per_tile, series_slack }
 import ./slot { PayloadSize, Slot, Span }
 
-const target_block_size = 128 * 1024
+// A larger block gives each slow sensor more readings per visit, until it outgrows the L2 cache.
+const target_block_size = 256 * 1024
 
 pub type Loom {
   payload_size: PayloadSize,

@@ -10,46 +10,48 @@ pub data Gap { readings: Span, first_time: Duration, last_time: Duration }
 
 pub type Entry = reading(Reading) | gap(Gap)
 
-// A gap is kept as two numbers, so even one that lasts for years takes no room.
-pub type Series {
-  pub readonly sensor: Sensor,
-  pub readonly span: Span,       // The numbers of all the readings that it covers, received or not.
-  pub readonly bytes: List<u8>,  // The received readings, end to end, with nothing for the gaps.
-  runs: List<Run>,
-}
+// Which readings arrived. A gap takes no room, even if it lasts for years.
+pub type Runs { list: List<Run>, pub readonly count: Size }
 
-// Consecutive readings that arrived, and where they start in `bytes`. There's a gap between any two
-// runs.
-data Run { readings: Span, at: Size }
+// Consecutive readings that arrived, and how many arrived before them. There's a gap between any
+// two runs.
+data Run { readings: Span, earlier: Size }
 
-// `received` names the readings in `bytes`. Its spans are in order, and may touch or be empty.
-pub fn series_of(sensor: Sensor, span: Span, received: [Span], take bytes: List<u8>) -> Series {
-  require bytes.size == received.sum(readings => readings.size() * sensor.width)
-
-  var runs = List<Run>(), at: Size = 0
-  for readings in received {
-    if edit runs.last() is some(last) and last.readings.end == readings.first {
+// The spans are in order, and may touch or be empty.
+pub fn Runs.of(spans: [Span]) -> Runs {
+  var list = List<Run>(), count: Size = 0
+  for readings in spans {
+    if edit list.last() is some(last) and last.readings.end == readings.first {
       last.readings = Span { ..last.readings, end: readings.end }
     } else if readings.size() > 0 {
-      runs.push(Run { readings, at })
+      list.push(Run { readings, earlier: count })
     }
 
-    at += readings.size() * sensor.width
+    count += readings.size()
   }
 
-  if at != bytes.size {
-    panic("the bytes don't match the readings that were received")
-  }
+  Runs { list, count }
+}
+
+pub type Series {
+  pub readonly sensor: Sensor,
+  pub readonly span: Span,  // The numbers of all the readings that it covers, received or not.
+  pub readonly bytes: List<u8>,  // The received readings, end to end, with nothing for the gaps.
+  runs: Frozen<Runs>,  // Sensors that ride in the same frames at the same rate share these.
+}
+
+pub fn series_of(sensor: Sensor, span: Span, runs: Frozen<Runs>, take bytes: List<u8>) -> Series {
+  require bytes.size == runs.count * sensor.width
 
   Series { sensor, span, bytes, runs }
 }
 
 // How many readings arrived.
-pub fn Series.count(self) -> Size { @bytes.size / @sensor.width }
+pub fn Series.count(self) -> Size { @runs.count }
 
 // Returns the reading with this number, or none if it didn't arrive.
 pub fn Series.get(self, number: Int) -> [u8]? {
-  run = try @runs.get(@runs.partition_point(each => each.readings.end <= number))
+  run = try @runs.list.get(@runs.list.partition_point(each => each.readings.end <= number))
   if number >= run.readings.first { @bytes_of(run, number) } else { none }
 }
 
@@ -62,7 +64,7 @@ pub fn Series.time_of(self, number: Int) -> Duration {
 
 pub fn Series.gaps(self) -> List<Gap> {
   var gaps = List<Gap>(), next = @span.first
-  for run in @runs {
+  for run in @runs.list {
     if next < run.readings.first { gaps.push(@gap(next, run.readings.first)) }
     next = run.readings.end
   }
@@ -83,7 +85,7 @@ pub Entries is Iterator {
     number = @number
     if number == @series.span.end { return none }
 
-    run = @series.runs.get(@run_index) else {
+    run = @series.runs.list.get(@run_index) else {
       @number = @series.span.end
       return :gap(@series.gap(number, @number))
     }
@@ -104,7 +106,7 @@ pub Entries is Iterator {
 }
 
 fn Series.bytes_of(self, run: Run, number: Int) -> [u8] {
-  @bytes[run.at + (number - run.readings.first) * @sensor.width..][..@sensor.width]
+  @bytes.chunk(run.earlier + number - run.readings.first, @sensor.width)
 }
 
 fn Series.gap(self, first: Int, end: Int) -> Gap {

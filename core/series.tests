@@ -3,7 +3,8 @@ import ./rate { Rate }
 fn span(first: Int, end: Int) -> Span { Span { first, end } }
 
 fn letters(covered: Span, received: [Span], text: Str) -> Series {
-  series_of(Sensor { name: "s", width: 2, rate: Rate.hz(2) }, covered, received, copy text.bytes)
+  sensor = Sensor { name: "s", width: 2, rate: Rate.hz(2) }
+  series_of(sensor, covered, Frozen.of(Runs.of(received)), copy text.bytes)
 }
 
 fn story(series: Series) -> Text {

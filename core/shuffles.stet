@@ -11,6 +11,9 @@ const vector_size = 2 * window_size
 // A tile touches no more than this many bytes of a series.
 pub const series_slack = vector_size
 
+// There are more series than the processor's own prefetcher can follow.
+const prefetch_distance = 128
+
 type Vector = [u8; vector_size]
 
 // A block is far smaller than this. The range lets the compiler drop the guards on addresses.
@@ -49,6 +52,7 @@ simd fn pull_tiles<n>(band: Band, tiles: Tiles, block: [u8], edit series: [List<
       if band.columns.get(r) is some(column) {
         half = n * column.field_size
         at = tiles.reading * column.width + 2 * half * tile
+        series[column.sensor].prefetch(at + prefetch_distance)
         edit target = series[column.sensor][at..at + series_slack]
         packed = shuffled(rows[r], doubled(column.squeeze))
         store_half(edit target, 0, packed, 0)
@@ -79,6 +83,7 @@ simd fn push_tiles<n>(band: Band, tiles: Tiles, series: [List<u8>], edit block: 
       if band.columns.get(r) is some(column) {
         half = n * column.field_size
         at = tiles.reading * column.width + 2 * half * tile
+        series[column.sensor].prefetch(at + prefetch_distance)
         source = series[column.sensor][at..at + series_slack]
         rows[r] = shuffled(load(source, 0, half), doubled(column.stretch))
       }
