@@ -153,3 +153,49 @@ fn Layout.capture(self, received: [u8], take scan: Scan, frames: Span) -> Captur
     skipped_bytes: scan.skipped_bytes,
   }
 }
+
+// Separates a stream that comes in pieces, which may be cut anywhere. Each capture starts where the
+// last one ended, so a gap between two pieces is marked too. A frame that comes after a capture has
+// covered its counter is counted as stray.
+pub type Receiver {
+  layout: Layout,
+  next_frame: Position?,   // Where the next capture starts, once that's known.
+  pending: List<u8> = [],  // Bytes in which a frame may yet start.
+  claimed: Size = 0,       // How many of those are the end of a frame that was already found.
+}
+
+// Without `first_frame`, the series start at the lowest counter in the first piece that has any.
+pub fn Receiver.new(take layout: Layout, first_frame: Position? = none) -> Receiver {
+  require if first_frame is some(first) { first <= layout.frame_limit() }
+
+  Receiver { layout, next_frame: first_frame }
+}
+
+// Returns what's new, up to the highest counter so far.
+pub fn Receiver.receive(edit self, piece: [u8]) -> Capture {
+  @pending.extend(piece)
+  scan = @layout.format.scan(@pending, @claimed)
+  (resume_at, claimed_to) = (scan.resume_at, scan.claimed_to)
+
+  seen = reception.span_of(scan.arrivals)
+  first = @next_frame else seen.first
+  frames = Span { first, end: max(first, seen.end) }
+  if seen.size() > 0 { @next_frame = frames.end }
+  var capture = @layout.capture(@pending, scan, frames)
+
+  // The last few bytes aren't skipped yet, since they may be the start of a frame.
+  capture.skipped_bytes -= @pending.size - max(resume_at, claimed_to)
+  @pending.remove_range(0, resume_at)
+  @claimed = max(claimed_to - resume_at, 0)
+  capture
+}
+
+// Ends the stream, and counts any partial frame as skipped. If frames were expected up to, but not
+// including, `end_frame`, those that never came are marked as a gap.
+pub fn Receiver.finish(take self, end_frame: Position? = none) -> Capture {
+  require if end_frame is some(end) { end <= @layout.frame_limit() }
+
+  first = @next_frame else end_frame else 0
+  frames = Span { first, end: max(first, end_frame else first) }
+  @layout.capture(@pending, @layout.format.scan(@pending, @claimed), frames)
+}

@@ -30,7 +30,12 @@ pub data Format {
 // An intact frame, and where its payload starts in the received bytes.
 pub data Arrival { counter: Counter, payload_at: Size }
 
-pub data Scan { arrivals: List<Arrival>, skipped_bytes: Size }
+pub data Scan {
+  arrivals: List<Arrival>,
+  skipped_bytes: Size,  // How many bytes are in no intact frame.
+  claimed_to: Size,     // Where the last intact frame ends.
+  resume_at: Size,      // A frame could still start here or later, if more bytes came.
+}
 
 pub fn Format.of(schedule: Schedule) -> Format {
   // With very slow frames, a Duration runs out before the counter does.
@@ -73,9 +78,12 @@ pub fn Format.append_frame(self, counter: Counter, payload: [u8], edit out: List
   out.put_be32(crc.crc32c(@fingerprint, out[start..]))
 }
 
-// Returns the intact frames in the order that they came, and passes over everything else.
-pub fn Format.scan(self, received: [u8]) -> Scan {
-  var arrivals = List<Arrival>(), at: Size = 0, claimed_to: Size = 0, skipped_bytes: Size = 0
+// Returns the intact frames in the order that they came, and passes over everything else. The
+// first `claimed` bytes are the end of a frame that an earlier scan found.
+pub fn Format.scan(self, received: [u8], claimed: Size = 0) -> Scan {
+  require claimed <= checksum_size, claimed <= received.size
+
+  var arrivals = List<Arrival>(), at: Size = 0, claimed_to = claimed, skipped_bytes: Size = 0
   while at + @frame_size() <= received.size {
     counter = @counter_if_intact(received[at..at + @frame_size()]) else {
       at += 1
@@ -91,7 +99,8 @@ pub fn Format.scan(self, received: [u8]) -> Scan {
     at = claimed_to - checksum_size
   }
 
-  Scan { arrivals, skipped_bytes: skipped_bytes + received.size - claimed_to }
+  skipped_bytes += received.size - claimed_to
+  Scan { arrivals, skipped_bytes, claimed_to, resume_at: at }
 }
 
 inline fn Format.counter_if_intact(self, frame: [u8]) -> Counter? {

@@ -1,0 +1,70 @@
+import random
+import weaver { Capture, Receiver, Span }
+import ./model { small_layout, true_frames }
+
+test "wherever a stream is cut, the captures join up and miss nothing" (seed: u32) {
+  var rng = random.new(seed)
+  layout = model.any_layout(edit rng)
+  frames = model.any_frames(edit rng, layout, 40)
+  var stream = List<u8>(), arrived = Set<Int>()
+  for counter in frames.first..frames.end {
+    frame = true_frames(layout, counter, counter + 1)
+    if rng.below(4) == 0 {
+      stream.extend(frame[..rng.below(frame.size - 4)])
+    } else {
+      stream.extend(frame)
+      arrived.add(counter)
+    }
+  }
+
+  var receiver = Receiver(layout, frames.first), captures = List<Capture>()
+  for piece in stream.chunks(1 + rng.below(3 * layout.frame_size())) {
+    captures.push(receiver.receive(piece))
+  }
+
+  captures.push(receiver.finish(frames.end))
+  var next = frames.first
+  for capture in captures {
+    expect capture.frames.first == next and capture.stray_frames == 0
+    model.expect_capture(layout, capture, arrived)
+    next = capture.frames.end
+  }
+
+  expect next == frames.end
+  expect captures.sum(capture => Int(capture.skipped_bytes))
+    == stream.size - arrived.size * layout.frame_size()
+}
+
+test "without a first frame, the series start with the first that comes" {
+  layout = small_layout()
+  var receiver = Receiver(layout)
+  expect receiver.receive("static").frames.size() == 0
+  expect receiver.receive(true_frames(layout, 7, 9)).frames == Span { first: 7, end: 9 }
+  expect receiver.finish().frames == Span { first: 9, end: 9 }
+}
+
+test "a frame that comes too late is counted, and shifts nothing" {
+  layout = small_layout()
+  var receiver = Receiver(layout, 0)
+  expect receiver.receive(true_frames(layout, 1, 2)).lost_frames == 1
+
+  late = receiver.receive(true_frames(layout, 0, 1))
+  expect late.stray_frames == 1 and late.frames == Span { first: 2, end: 2 }
+
+  next = receiver.receive(true_frames(layout, 2, 3))
+  expect next.frames == Span { first: 2, end: 3 }
+  model.expect_capture(layout, next, Set.of([2]))
+}
+
+test "a frame that borrows its last byte doesn't hide the next one, wherever the cut is" {
+  layout = small_layout()
+  var lucky = 0
+  while true_frames(layout, lucky, lucky + 1)[19] != 0xfa { lucky += 1 }
+  var stream = true_frames(layout, lucky, lucky + 2), receiver = Receiver(layout, lucky)
+  stream.remove(19)
+
+  cut = each(0..=39)
+  captures = [receiver.receive(stream[..cut]), receiver.receive(stream[cut..])]
+  expect captures[1].frames.end == lucky + 2
+  expect captures.all(capture => capture.lost_frames == 0 and capture.skipped_bytes == 0)
+}
