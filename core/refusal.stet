@@ -3,6 +3,8 @@
 import ./rate { Rate }
 import ./slot { max_payload_size }
 
+const names_shown = 5
+
 pub type Refusal =
   | duplicate_name(Text)
   | unrelated_rate(UnrelatedRate)
@@ -54,7 +56,8 @@ fn Shortfall.cause_text(self) -> Text {
 }
 
 fn Shortfall.remedy_text(self) -> Text {
-  names = @left_out.join(", ")
+  var names = @left_out.first_items(names_shown).join(", ")
+  if @left_out.size > names_shown { names.add(" and {@left_out.size - names_shown} more") }
   match @payload_size_that_fits {
     some(size) => "use a payload of {size} bytes, or leave out {names}"
     none => "leave out {names}, since no payload of up to {max_payload_size} bytes was found to fit"

@@ -48,6 +48,12 @@ test "a search that gave up doesn't say that there's no way" {
       + "use a payload of 8 bytes, or leave out s5"
 }
 
+test "a long list of sensors to leave out is cut short in the message" {
+  expect refusal_text(2, List.filled_by(9, i => sensor("s{i}", 1, Rate.hz(4))))
+    == "a payload of 2 bytes is 7 short of what the sensors need per frame; "
+      + "use a payload of 9 bytes, or leave out s2, s3, s4, s5, s6 and 2 more"
+}
+
 test "a set can be too large for any payload" {
   sensors = [sensor("camera", max_payload_size, Rate.hz(4)), sensor("bus", 1, Rate.hz(4))]
   expect refusal_text(8, sensors)
