@@ -14,7 +14,7 @@ pub data Need { width: Width, rows: Position } where rows >= 1
 pub type Outcome = placed(List<Slot>) | impossible | gave_up
 
 // Free bytes that come back every `rows` rows.
-data Hole { start: Int, size: Int, rows: Int }
+data Hole { start: Int, size: Int, rows: Int } where rows >= 1
 
 // What it takes to undo the placing of one need.
 data Step { need: Need, index: Size, hole: Hole, hole_count: Size }
@@ -38,6 +38,8 @@ pub fn place(needs: [Need], row_size: Int, search_limit: Size) -> Outcome {
   if space.is_dead_end() { return :impossible }
 
   while order.get(space.steps.size) is some(next) {
+    decreases (search_limit - retries, order.size - space.steps.size)
+
     need = needs[next]
 
     // Holes of one size are interchangeable, so only one of each size is tried.
@@ -118,6 +120,8 @@ fn Space.fill(edit self, index: Size, need: Need) {
   // match.
   var rows = hole.rows
   while rows < need.rows {
+    decreases need.rows - rows
+
     @holes.push(Hole { start: hole.start + rows * @row_size, size: hole.size, rows: 2 * rows })
     rows *= 2
   }
