@@ -33,11 +33,14 @@ type Space {
 
 // Gives up once it has taken back more than `search_limit` choices.
 pub fn place(needs: [Need], row_size: Int, search_limit: Size) -> Outcome {
+  claim terminates
+
   order = placing_order(needs)
   var space = Space.new(needs, row_size), tried_size = 0, retries = 0
   if space.is_dead_end() { return :impossible }
 
   while order.get(space.steps.size) is some(next) {
+    invariant 0 <= retries <= search_limit
     decreases (search_limit - retries, order.size - space.steps.size)
 
     need = needs[next]
@@ -112,6 +115,8 @@ fn Space.tightest_hole(self, least_size: Int) -> Int? {
 }
 
 fn Space.fill(edit self, index: Size, need: Need) {
+  claim @steps.size == old @steps.size + 1
+
   hole = @holes[index]
   @steps.push(Step { need, index, hole, hole_count: @holes.size })
   @count_waste(need, hole.size, -1)
