@@ -38,6 +38,14 @@ test "readings that don't match the frames are refused" {
   })
 }
 
+test "a refusal to weave says what was wrong" {
+  wrong_size = weaver.WeaveError.wrong_size(WrongSize { sensor: "wheel", expected: 4, given: 3 })
+  expect "{wrong_size}" == "these frames carry 4 bytes of wheel, but 3 were given"
+  expect "{weaver.WeaveError.wrong_sensor_count(3)}"
+    == "readings were given for 3 sensors, and not for each one"
+  expect "{weaver.WeaveError.out_of_counters}" == "the frame counter has run out"
+}
+
 test "the counter never wraps" {
   layout = small_layout()
   beyond = Span { first: layout.frame_limit(), end: layout.frame_limit() + 1 }
