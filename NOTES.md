@@ -12,3 +12,12 @@
 4. Every reading in a frame that arrived comes back unchanged, under its own sensor and time, whatever happened to other frames.
 5. A reading that didn't arrive is marked as a gap, and is never made up.
 6. No received bytes can crash the ground station or fill its memory.
+
+## Other rules
+- Sensors need distinct names, and a sensor has to be read more often than once in 2^40 frames.
+- A payload's size has to be a multiple of the fastest sensor's readings per frame. Otherwise its slots couldn't be evenly spaced.
+- A payload size, a width or a rate outside its type's range is the caller's mistake, and panics where it's written. For numbers from outside, use `PayloadSize.of`, `Width.of`, `Count.of` and `Interval.of`.
+- If one counter comes with two different payloads in one call, neither is believed. It's a gap, and is listed in `conflicts`.
+- A `Receiver` never revises a capture. A frame that comes after its counter was covered is dropped and counted in `stray_frames`, and so is a frame outside the span that `separate` was told to expect.
+- With frames more than about a second apart, `frame_limit` is below 2^40, so that every reading's time fits in a Duration.
+- Which slots the search picks is part of the wire format. If a change moves them, the two ends' fingerprints differ, and each rejects the other's frames.
