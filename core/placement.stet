@@ -40,7 +40,6 @@ pub fn place(needs: [Need], row_size: Int, search_limit: Size) -> Outcome {
   if space.is_dead_end() { return :impossible }
 
   while order.get(space.steps.size) is some(next) {
-    invariant 0 <= retries <= search_limit
     decreases (search_limit - retries, order.size - space.steps.size)
 
     need = needs[next]

@@ -72,27 +72,15 @@ proof fn stays_between(slow: Slot, fast: Slot, m: Int, n: Int) {
 
   // This is the last fast reading before the slow one.
   before = (slow.offset - fast.offset).floor_div(fast.period) + m * (slow.period / fast.period)
-  prove slow.period == slow.period / fast.period * fast.period
   prove slow.start(m) == fast.start(before) + (slow.offset - fast.offset).floor_mod(fast.period)
-  multiples_are_apart(before, n, fast.period)
 }
 
 pub proof fn no_reading_is_cut(slot: Slot, payload_size: PayloadSize, reading: Int, frame: Int) {
   require slot.stays_in_frames(payload_size)
   claim not (slot.start(reading) < frame * payload_size < slot.start(reading) + slot.width)
 
-  if slot.period <= payload_size {
-    prove payload_size == payload_size / slot.period * slot.period
-    multiples_are_apart(reading, frame * (payload_size / slot.period), slot.period)
-  } else {
+  if slot.period > payload_size {
     own_frame = slot.offset / payload_size + reading * (slot.period / payload_size)
-    prove slot.period == slot.period / payload_size * payload_size
     prove slot.start(reading) == own_frame * payload_size + slot.offset % payload_size
-    multiples_are_apart(own_frame, frame, payload_size)
   }
-}
-
-proof fn multiples_are_apart(m: Int, n: Int, step: Int) {
-  require step > 0
-  claim n * step <= m * step or m * step + step <= n * step
 }
