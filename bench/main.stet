@@ -1,96 +1,141 @@
-// Times the package on three spacecraft. It fails if any reading doesn't come back.
+// Times TICKET.md's load as an ordinary caller would write it: a day of telemetry an hour at a
+// time, and then one hour live. Pass the names of other missions to time those instead.
+//
+// The totals go to standard output, so that two builds can be compared, and the times to the log.
 
 import random
-import weaver { Layout, Link, Rate, Sensor, Span }
+import weaver { Capture, Layout, Receiver, Span }
+import ./missions { Mission }
 
-// Each group has a count of sensors, their width, and how many readings each takes in 256 frames.
-data Mission { name: Text, payload_size: Int, groups: List<(Int, Int, Int)> }
+const frames_per_hour = 8 * 3600
+const frames_per_send = 8
+const piece_size = 4096
 
-const missions: List<Mission> = [
-  Mission {
-    name: "wheels",
-    payload_size: 256,
-    groups: [(3, 2, 8192), (8, 2, 256), (6, 2, 256), (64, 2, 8), (64, 1, 4)],
-  },
-  Mission {
-    name: "orbiter",
-    payload_size: 1024,
-    groups: [(4, 2, 4096), (6, 3, 4096), (12, 4, 1024), (64, 2, 256), (64, 1, 256), (400, 2, 16)],
-  },
-  Mission {
-    name: "housekeeping",
-    payload_size: 2048,
-    groups: [(200, 2, 256), (800, 4, 64), (3000, 2, 16), (6000, 1, 16)],
-  },
-]
+// `other` is the work of making readings up and damaging frames, which isn't the package's.
+type Phase = plan | weave | separate | read | live_weave | live_receive | live_read | other
 
-fn Mission.plan(self) -> Layout {
-  var sensors = List<Sensor>()
-  for (count, width, readings) in @groups {
-    for _ in 0..count {
-      sensors.push(Sensor {
-        name: "s{sensors.size}",
-        width,
-        rate: Rate { count: readings, per: 32s },
-      })
+type Stopwatch { last: MonotonicTime, spent: List<Duration> }
+
+fn Stopwatch.new() -> Stopwatch {
+  Stopwatch { last: Clock.monotonic(), spent: List.filled(Phase.all.size, 0s) }
+}
+
+// Charges the time since the last lap to a phase.
+fn Stopwatch.lap(edit self, phase: Phase) {
+  now = Clock.monotonic()
+  @spent[Int(phase)] += now - @last
+  @last = now
+}
+
+data Totals { readings: u64 = 0, gaps: u64 = 0, lost_frames: Int = 0, digest: u64 = 0 }
+
+fn Totals.add(edit self, capture: Capture) {
+  var readings = @readings, gaps = @gaps, digest = @digest
+  for series in capture.series {
+    for entry in series.entries() {
+      match entry {
+        :reading(reading) => {
+          readings +%= 1
+          digest +%= u64.wrap(reading.time.micros()) ^ u64(reading.bytes[0])
+        }
+        :gap(gap) => {
+          gaps +%= 1
+          digest +%= u64.wrap(gap.first_time.micros()) ^ u64.wrap(gap.last_time.micros())
+        }
+      }
     }
   }
 
-  weaver.plan(Link { payload_size: @payload_size, frame_rate: Rate.hz(8) }, sensors)
+  self = Totals { readings, gaps, lost_frames: @lost_frames + capture.lost_frames, digest }
 }
 
-// Returns the time of the fastest of a few calls.
-fn best_time<E>(work: fn() fails E) -> Duration fails E {
-  var best = 1h
-  for _ in 0..5 {
-    start = Clock.monotonic()
-    work()
-    best = min(best, Clock.monotonic() - start)
+// Loses one frame in 200, and flips a bit in another.
+fn transmit(edit signal: List<u8>, frame_size: Size, edit rng: random.Rng) {
+  var kept = 0
+  for at in 0..signal.size by frame_size {
+    fate = rng.below(200)
+    if fate == 0 { continue }
+    if fate == 1 { signal[at + rng.below(frame_size)] ^= 1 }
+    signal.copy_items(at, kept, frame_size)
+    kept += frame_size
   }
 
-  best
+  signal.truncate(kept)
 }
 
-fn speed(size: Size, time: Duration) -> Text {
-  "{(F64(size) / time.float_seconds() / 1e9).to_fixed(2)} GB/s"
-}
-
-fn measure(layout: Layout, megabytes: Int) -> Text {
-  var rng = random.new(1)
-  frames = Span { first: 0, end: megabytes * 1_000_000 / layout.frame_size() }
-  readings = List.filled_by(layout.schedule.sensors.size, i => {
+// Makes up the readings that these frames carry.
+fn measure(layout: Layout, frames: Span, edit rng: random.Rng) -> List<List<u8>> {
+  List.filled_by(layout.schedule.sensors.size, i => {
     size = layout.readings_in(i, frames).size() * layout.schedule.sensors[i].width
-    List.filled_by(size, _ => u8.wrap(rng.next()))
+    seed = u32.wrap(rng.next())
+    List.filled_by(size, n => u8.wrap(((seed +% u32.wrap(n)) *% 0x9e37_79b9) >> 24))
   })
+}
 
-  sent = layout.weave(frames, readings)
-  for i, series in layout.separate(sent).series {
-    if series.bytes != readings[i] { panic("{series.sensor.name} didn't come back") }
+fn send_day(layout: Layout, ground: Layout, edit watch: Stopwatch, edit totals: Totals) {
+  var rng = random.new(1)
+  readings = measure(layout, Span { first: 0, end: frames_per_hour }, edit rng)
+  watch.lap(:other)
+  for hour in 0..24 {
+    frames = Span { first: hour * frames_per_hour, end: (hour + 1) * frames_per_hour }
+    var signal = layout.weave(frames, readings)
+    watch.lap(:weave)
+    transmit(edit signal, layout.frame_size(), edit rng)
+    watch.lap(:other)
+    capture = ground.separate(signal, frames)
+    watch.lap(:separate)
+    totals.add(capture)
+    watch.lap(:read)
+  }
+}
+
+fn send_live(layout: Layout, take ground: Layout, edit watch: Stopwatch, edit totals: Totals) {
+  // The slowest sensors are read in every second batch.
+  var rng = random.new(2), receiver = Receiver(ground, 0), wire = List<u8>()
+  batches = List.filled_by(2, n => measure(layout, batch(n), edit rng))
+  watch.lap(:other)
+  for n in 0..frames_per_hour / frames_per_send {
+    var signal = layout.weave(batch(n), batches[n % 2])
+    watch.lap(:live_weave)
+    transmit(edit signal, layout.frame_size(), edit rng)
+    wire.extend(signal)
+    watch.lap(:other)
+    while wire.size >= piece_size {
+      capture = receiver.receive(wire[..piece_size])
+      watch.lap(:live_receive)
+      totals.add(capture)
+      wire.remove_range(0, piece_size)
+      watch.lap(:live_read)
+    }
   }
 
-  var lossy = List<u8>()
-  for frame in sent.chunks(layout.frame_size()) {
-    if rng.below(100) != 0 { lossy.extend(frame) }
-  }
+  totals.add(receiver.receive(wire))
+  totals.add(receiver.finish(frames_per_hour))
+  watch.lap(:live_receive)
+}
 
-  var total = 0  // This keeps the compiler from dropping the work.
-  weaving = best_time(() => { total += layout.weave(frames, readings).size })
-  separating = best_time(() => { total += layout.separate(sent).series[0].count() })
-  with_losses = best_time(() => { total += layout.separate(lossy).series[0].count() })
-  if total == 0 { panic("nothing was done") }
+fn batch(n: Int) -> Span {
+  Span { first: n * frames_per_send, end: (n + 1) * frames_per_send }
+}
 
-  "weave {speed(sent.size, weaving)}, separate {speed(sent.size, separating)}, "
-    + "with 1% lost {speed(lossy.size, with_losses)}"
+fn run(mission: Mission) {
+  sensors = mission.sensors()
+  var watch = Stopwatch(), totals = Totals {}
+  layout = weaver.plan(mission.link(), sensors)
+  ground = weaver.plan(mission.link(), sensors)
+  watch.lap(:plan)
+  send_day(layout, ground, edit watch, edit totals)
+  send_live(layout, ground, edit watch, edit totals)
+
+  Console.print("{mission.name}: {totals}")
+  phases = Phase.all.map(phase => "{phase.name} {watch.spent[Int(phase)].ms()}").join(", ")
+  Log.line("{watch.spent.sum().ms()} ms: {phases}")
 }
 
 fn main() {
-  for mission in missions {
-    start = Clock.monotonic()
-    layout = mission.plan()
-    took = Clock.monotonic() - start
-    Console.print("{mission.name}: {layout.schedule.sensors.size} sensors, planned in {took}")
-    for megabytes in [4, 256] {
-      Console.print("  {megabytes} MB: {measure(layout, megabytes)}")
-    }
+  names = Env.args().map(name => "{name}")
+  for mission in missions.all {
+    is_wanted = if names.is_empty() { mission.is_in_ticket } else { names.has(mission.name) }
+    if is_wanted { run(mission) }
   }
 }
