@@ -5,11 +5,12 @@ pub module
 
 import ./core/frame { Format, Scan }
 import ./core/loom { Loom }
+import ./core/pace { Pace }
 import ./core/rate
 import ./core/reception { Reception }
 import ./core/refusal
 import ./core/schedule
-import ./core/series { Runs, series_of }
+import ./core/series { Timeline, series_of }
 import ./core/slot
 
 pub type Rate = rate.Rate
@@ -133,14 +134,16 @@ pub fn Layout.separate(self, received: [u8], expected: Span? = none) -> Capture 
 fn Layout.capture(self, received: [u8], take scan: Scan, frames: Span) -> Capture {
   kept = Reception.of(take scan.arrivals, frames, received, @format.payload_size)
   var readings = @loom.separate(kept, received), all_series = List<Series>()
-  var runs_by_timing = Map<(Int, Int), Frozen<Runs>>()
+  var timelines = Map<(Int, Int), Frozen<Timeline>>()
   for i, sensor in @schedule.sensors {
     own = @schedule.slots[i]
-    runs = runs_by_timing.get_or_insert_by((own.period, own.offset / @format.payload_size), () => {
-      Frozen.of(Runs.of(kept.runs.map(run => @readings_in(i, run))))
+    timeline = timelines.get_or_insert_by((own.period, own.offset / @format.payload_size), () => {
+      var made = Timeline(Pace.of(sensor.rate))
+      for outage in kept.outages { made.lose(@readings_in(i, outage)) }
+      Frozen.of(made)
     })
 
-    all_series.push(series_of(sensor, @readings_in(i, frames), runs, readings[i].take()))
+    all_series.push(series_of(sensor, @readings_in(i, frames), timeline, readings[i].take()))
   }
 
   Capture {

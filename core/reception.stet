@@ -6,6 +6,7 @@ import ./slot { PayloadSize, Span }
 pub data Reception {
   arrivals: List<Arrival> = [],  // One for each counter that's believed, in order.
   runs: List<Span> = [],         // The same counters, as runs of consecutive ones.
+  outages: List<Span> = [],      // The runs of counters that aren't believed, in order.
   repeated_frames: Size = 0,
   stray_frames: Size = 0,
   conflicts: List<Int> = [],
@@ -42,6 +43,7 @@ pub fn Reception.of(
       reception.stray_frames += copies
     } else if all_agree {
       reception.repeated_frames += copies - 1
+      reception.lose_until(arrival.counter, frames)
       reception.believe(arrival)
     } else {
       // The sender used a counter twice. Picking either frame could put readings at the wrong time.
@@ -49,6 +51,7 @@ pub fn Reception.of(
     }
   }
 
+  reception.lose_until(frames.end, frames)
   reception
 }
 
@@ -60,4 +63,10 @@ fn Reception.believe(edit self, arrival: Arrival) {
   } else {
     @runs.push(Span { first: arrival.counter, end })
   }
+}
+
+// Marks the counters since the last one that was believed as an outage.
+fn Reception.lose_until(edit self, end: Int, frames: Span) {
+  first = if @arrivals.last() is some(last) { last.counter + 1 } else { frames.first }
+  if first < end { @outages.push(Span { first, end }) }
 }

@@ -1,7 +1,8 @@
 // One sensor's received readings, with their times and gaps.
 
+import ./pace { FineTime, Pace }
 import ./schedule { Sensor }
-import ./slot { Span }
+import ./slot { Position, Span }
 
 pub data Reading { number: Int, time: Duration, bytes: [u8] }
 
@@ -10,105 +11,139 @@ pub data Gap { readings: Span, first_time: Duration, last_time: Duration }
 
 pub type Entry = reading(Reading) | gap(Gap)
 
-// Which readings arrived. A gap takes no room, even if it lasts for years.
-pub type Runs { list: List<Run>, pub readonly count: Size }
+// When readings were taken, and which are missing. A gap is small, even if it lasts for years.
+pub type Timeline { pace: Pace, losses: List<Loss> = [] }
 
-// Consecutive readings that arrived, and how many arrived before them. There's a gap between any
-// two runs.
-data Run { readings: Span, earlier: Size }
+// A gap, and how many readings are missing up to its end. There's a reading between any two gaps.
+data Loss { gap: Gap, missing: Int }
 
-// The spans are in order, and may touch or be empty.
-pub fn Runs.of(spans: [Span]) -> Runs {
-  var list = List<Run>(), count: Size = 0
-  for readings in spans {
-    if edit list.last() is some(last) and last.readings.end == readings.first {
-      last.readings = Span { ..last.readings, end: readings.end }
-    } else if readings.size() > 0 {
-      list.push(Run { readings, earlier: count })
-    }
+pub fn Timeline.new(pace: Pace) -> Timeline { Timeline { pace } }
 
-    count += readings.size()
+// Marks readings as missing. The spans have to come in order, and may touch or be empty.
+pub fn Timeline.lose(edit self, readings: Span) {
+  if readings.size() == 0 { return }
+  missing = @missing_in(@losses.size) + readings.size()
+  var first = readings.first
+  if @losses.last() is some(last) and last.gap.readings.end == first {
+    first = last.gap.readings.first
+    @losses.pop()
   }
 
-  Runs { list, count }
+  gap = Gap {
+    readings: Span { first, end: readings.end },
+    first_time: @pace.time_of(first).rounded_down(),
+    last_time: @pace.time_of(readings.end - 1).rounded_down(),
+  }
+
+  @losses.push(Loss { gap, missing })
+}
+
+// Returns how many readings the first few gaps have in all.
+fn Timeline.missing_in(self, gap_count: Int) -> Int {
+  if gap_count == 0 { 0 } else { @losses[gap_count - 1].missing }
 }
 
 pub type Series {
   pub readonly sensor: Sensor,
-  pub readonly span: Span,  // The numbers of all the readings that it covers, received or not.
+  pub readonly span: Span,       // The numbers of all the readings that it covers, received or not.
   pub readonly bytes: List<u8>,  // The received readings, end to end, with nothing for the gaps.
-  runs: Frozen<Runs>,  // Sensors that ride in the same frames at the same rate share these.
+
+  // Sensors that ride in the same frames at the same rate share this. An empty span needs none.
+  shared: Frozen<Timeline>?,
 }
 
-pub fn series_of(sensor: Sensor, span: Span, runs: Frozen<Runs>, take bytes: List<u8>) -> Series {
-  require bytes.size == runs.count * sensor.width
+pub fn series_of(
+  sensor: Sensor,
+  span: Span,
+  timeline: Frozen<Timeline>,
+  take bytes: List<u8>,
+) -> Series {
+  Series { sensor, span, bytes, shared: if span.size() > 0 { timeline } else { none } }
+}
 
-  Series { sensor, span, bytes, runs }
+inline fn Series.timeline(self) -> read Timeline {
+  @shared else panic("a series with readings or gaps has a timeline")
 }
 
 // How many readings arrived.
-pub fn Series.count(self) -> Size { @runs.count }
+pub fn Series.count(self) -> Size { @bytes.size / @sensor.width }
 
 // Returns the reading with this number, or none if it didn't arrive.
 pub fn Series.get(self, number: Int) -> [u8]? {
-  run = try @runs.list.get(@runs.list.partition_point(each => each.readings.end <= number))
-  if number >= run.readings.first { @bytes_of(run, number) } else { none }
+  if not (@span.first <= number < @span.end) { return none }
+  timeline = @timeline()
+  earlier = timeline.losses.partition_point(loss => loss.gap.readings.end <= number)
+  if timeline.losses.get(earlier) is some(next) and next.gap.readings.first <= number {
+    return none
+  }
+
+  @bytes.chunk(number - @span.first - timeline.missing_in(earlier), @sensor.width)
 }
 
 // Returns when a reading was taken, counted from the start of frame 0.
 pub fn Series.time_of(self, number: Int) -> Duration {
   require @span.first <= number < @span.end
 
-  @sensor.rate.time_of(number) else panic("a frame below the limit has a time")
+  @timeline().pace.time_of(number).rounded_down()
 }
 
-pub fn Series.gaps(self) -> List<Gap> {
-  var gaps = List<Gap>(), next = @span.first
-  for run in @runs.list {
-    if next < run.readings.first { gaps.push(@gap(next, run.readings.first)) }
-    next = run.readings.end
-  }
-
-  if next < @span.end { gaps.push(@gap(next, @span.end)) }
-  gaps
+pub inline fn Series.gaps(self) -> List<Gap> {
+  if @span.size() == 0 or @timeline().losses.is_empty() { return [] }
+  @timeline().losses.map(loss => loss.gap)
 }
 
 // Goes through the readings and the gaps in order of time.
-pub fn Series.entries(self) -> Entries {
-  Entries { series: self, run_index: 0, number: @span.first }
+pub inline fn Series.entries(self) -> Entries {
+  Entries { series: self, width: u32(@sensor.width), resume_at: @span.first }
 }
 
-pub type Entries { series: read Series, run_index: Size, number: Int }
+// A run is the readings between two gaps. All of this is inlined in the caller's loop, where it
+// stays in registers, and a reading within a run takes only a few additions.
+pub type Entries {
+  series: read Series,
+  width: u32,
+  run: [u8] = [],  // What's left of the current run.
+  number: Int = 0,
+  time: FineTime = FineTime { micros: 0, fraction: 0 },
+  step: FineTime = FineTime { micros: 0, fraction: 0 },
+  resume_at: Position,  // The first reading after the run.
+  bytes_done: Size = 0,
+  gaps_done: Size = 0,
+}
 
 pub Entries is Iterator {
-  fn next(edit self) -> Entry? {
-    number = @number
-    if number == @series.span.end { return none }
+  inline fn next(edit self) -> Entry? {
+    if @run.size < @width {
+      if @resume_at == @series.span.end { return none }
+      timeline = @series.timeline()
+      var end = @series.span.end
+      if timeline.losses.get(@gaps_done) is some(Loss { gap, .. }) {
+        end = gap.readings.first
+        if end == @resume_at {
+          @gaps_done += 1
+          @resume_at = gap.readings.end
+          return :gap(gap)
+        }
+      }
 
-    run = @series.runs.list.get(@run_index) else {
-      @number = @series.span.end
-      return :gap(@series.gap(number, @number))
+      @start_run(timeline.pace, end)
     }
 
-    if number < run.readings.first {
-      @number = run.readings.first
-      return :gap(@series.gap(number, @number))
-    }
-
-    @number += 1
-    if @number == run.readings.end { @run_index += 1 }
-    :reading(Reading {
-      number,
-      time: @series.time_of(number),
-      bytes: @series.bytes_of(run, number),
-    })
+    reading = Reading { number: @number, time: @time.rounded_down(), bytes: @run[..@width] }
+    @run = @run[@width..]
+    @number +%= 1
+    @time = @time.plus(@step)
+    :reading(reading)
   }
 }
 
-fn Series.bytes_of(self, run: Run, number: Int) -> [u8] {
-  @bytes.chunk(run.earlier + number - run.readings.first, @sensor.width)
-}
-
-fn Series.gap(self, first: Int, end: Int) -> Gap {
-  Gap { readings: Span { first, end }, first_time: @time_of(first), last_time: @time_of(end - 1) }
+inline fn Entries.start_run(edit self, pace: Pace, next_gap: Position) {
+  // Where adding steps could give a wrong time, each reading is a run of its own.
+  first = @resume_at
+  @resume_at = if next_gap <= pace.exact_to { next_gap } else { first + 1 }
+  size = (@resume_at - first) * @width
+  if size < @width { panic("a run has a reading") }  // This saves a test for each reading.
+  @run = @series.bytes[@bytes_done..][..size]
+  @bytes_done += size
+  (@number, @time, @step) = (first, pace.time_of(first), pace.step)
 }
