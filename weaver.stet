@@ -5,12 +5,11 @@ pub module
 
 import ./core/frame { Format, Scan }
 import ./core/loom { Loom }
-import ./core/pace { Pace }
 import ./core/rate
 import ./core/reception { Reception }
 import ./core/refusal
 import ./core/schedule
-import ./core/series { Timeline, series_of }
+import ./core/series
 import ./core/slot
 
 pub type Rate = rate.Rate
@@ -133,21 +132,8 @@ pub fn Layout.separate(self, received: [u8], expected: Span? = none) -> Capture 
 
 fn Layout.capture(self, received: [u8], take scan: Scan, frames: Span) -> Capture {
   kept = Reception.of(take scan.arrivals, frames, received, @format.payload_size)
-  var readings = @loom.separate(kept, received), all_series = List<Series>()
-  var timelines = Map<(Int, Int), Frozen<Timeline>>()
-  for i, sensor in @schedule.sensors {
-    own = @schedule.slots[i]
-    timeline = timelines.get_or_insert_by((own.period, own.offset / @format.payload_size), () => {
-      var made = Timeline(Pace.of(sensor.rate))
-      for outage in kept.outages { made.lose(@readings_in(i, outage)) }
-      Frozen.of(made)
-    })
-
-    all_series.push(series_of(sensor, @readings_in(i, frames), timeline, readings[i].take()))
-  }
-
   Capture {
-    series: all_series,
+    series: @loom.series(@schedule.sensors, frames, kept, received),
     frames,
     lost_frames: frames.size() - kept.arrivals.size,
     conflicts: kept.conflicts,

@@ -2,8 +2,10 @@
 // payloads at a time, which stays in the cache, and in which each sensor has a constant stride.
 
 import ./band { Band, bands_of, window_size }
+import ./cohort { Cohort, cohorts_of }
 import ./reception { Reception }
-import ./schedule { Schedule }
+import ./schedule { Schedule, Sensor }
+import ./series { Series, empty_series }
 import ./shuffles { Tiles, readings_per_tile, series_slack }
 import ./slot { PayloadSize, Slot, Span }
 
@@ -14,6 +16,7 @@ pub type Loom {
   payload_size: PayloadSize,
   frames_per_block: Int,
   slots: List<Slot>,
+  cohorts: List<Cohort>,
   bands: List<Band>,
   wide: List<Int>,  // The sensors that are in no band. Their readings are copied one at a time.
 }
@@ -26,7 +29,14 @@ pub fn Loom.new(schedule: Schedule) -> Loom {
   }
 
   frames_per_block = max(target_block_size / payload_size, 1)
-  Loom { payload_size, frames_per_block, slots, bands: bands_of(slots, payload_size), wide }
+  Loom {
+    payload_size,
+    frames_per_block,
+    slots,
+    cohorts: cohorts_of(schedule),
+    bands: bands_of(slots, payload_size),
+    wide,
+  }
 }
 
 // Calls `emit` with each frame's counter and payload. Bytes that no sensor uses are 0.
@@ -83,8 +93,22 @@ fn Loom.push_singly(self, own: Slot, frames: Span, skipped: Int, source: [u8], e
   }
 }
 
+pub fn Loom.series(
+  self,
+  sensors: [Sensor],
+  frames: Span,
+  reception: Reception,
+  received: [u8],
+) -> List<Series> {
+  var series = sensors.map(sensor => empty_series(sensor, 0))
+  for each in @cohorts { each.restart(edit series, frames, reception.outages) }
+  readings = @separate(reception, received)
+  for i, bytes in take readings { series[i].storage() = bytes }
+  series
+}
+
 // Returns each sensor's readings from the frames that were received, end to end.
-pub fn Loom.separate(self, reception: Reception, received: [u8]) -> List<List<u8>> {
+fn Loom.separate(self, reception: Reception, received: [u8]) -> List<List<u8>> {
   var series = List.filled(@slots.size, List<u8>())
   for each in @bands {
     count = @count_in(each.lead, reception.runs)

@@ -52,14 +52,20 @@ pub type Series {
   shared: Frozen<Timeline>?,
 }
 
-pub fn series_of(
-  sensor: Sensor,
-  span: Span,
-  timeline: Frozen<Timeline>,
-  take bytes: List<u8>,
-) -> Series {
-  Series { sensor, span, bytes, shared: if span.size() > 0 { timeline } else { none } }
+// Returns a series that covers nothing, just before reading `next`.
+internal inline fn empty_series(sensor: Sensor, next: Position) -> Series {
+  Series { sensor, span: Span { first: next, end: next }, bytes: [], shared: none }
 }
+
+// Drops the readings. Unless the span is empty, the series then needs its timeline and readings.
+internal inline fn Series.restart(edit self, span: Span) {
+  @span = span
+  @bytes.clear()
+}
+
+internal fn Series.follow(edit self, timeline: Frozen<Timeline>) { @shared = timeline }
+
+internal fn Series.storage(self) -> edit List<u8> { @bytes }
 
 inline fn Series.timeline(self) -> read Timeline {
   @shared else panic("a series with readings or gaps has a timeline")

@@ -5,7 +5,11 @@ fn span(first: Int, end: Int) -> Span { Span { first, end } }
 fn letters(covered: Span, lost: [Span], text: Str, rate: Rate = Rate.hz(2)) -> Series {
   var timeline = Timeline(Pace.of(rate))
   for readings in lost { timeline.lose(readings) }
-  series_of(Sensor { name: "s", width: 2, rate }, covered, Frozen.of(timeline), copy text.bytes)
+  var series = empty_series(Sensor { name: "s", width: 2, rate }, 0)
+  series.restart(covered)
+  series.follow(Frozen.of(timeline))
+  series.storage().extend(text)
+  series
 }
 
 fn story(series: Series) -> Text {

@@ -1,0 +1,50 @@
+// A cohort is the sensors that ride in the same frames at the same rate. Their readings have the
+// same numbers, times and gaps, so those are worked out once for all of them.
+
+import ./pace { Pace }
+import ./schedule { Schedule }
+import ./series { Series, Timeline }
+import ./slot { PayloadSize, Slot, Span }
+
+// `at` is where the sensor's first reading starts in a payload.
+pub data Member { sensor: Size, at: u32, width: u32 }
+
+pub data Cohort {
+  lead: Slot,  // The first member's slot.
+  payload_size: PayloadSize,
+  pace: Pace,
+  members: List<Member>,  // In the order of their slots.
+}
+
+// Puts each sensor in one cohort. The fastest come first.
+pub fn cohorts_of(schedule: Schedule) -> List<Cohort> {
+  slots = schedule.slots
+  payload_size = schedule.link.payload_size
+  var order = List.filled_by(slots.size, sensor => sensor)
+  order.sort_by_int(sensor => slots[sensor].offset)
+  order.sort_by_int(sensor => slots[sensor].period)
+
+  order.chunks_by(i => (slots[i].period, slots[i].offset / payload_size)).map(sensors => Cohort {
+    lead: slots[sensors[0]],
+    payload_size,
+    pace: Pace.of(schedule.sensors[sensors[0]].rate),
+    members: sensors.map(sensor => {
+      Slot { offset, width, .. } = slots[sensor]
+      Member { sensor, at: u32(offset % payload_size), width: u32(width) }
+    }),
+  })
+}
+
+pub fn Cohort.readings_in(self, frames: Span) -> Span { @lead.readings_in(frames, @payload_size) }
+
+// Has the members' series cover these frames, with a gap for each outage, and no readings yet.
+pub fn Cohort.restart(self, edit series: [Series], frames: Span, outages: [Span]) {
+  span = @readings_in(frames)
+  for member in @members { series[member.sensor].restart(span) }
+  if span.size() == 0 { return }
+
+  var timeline = Timeline(@pace)
+  for outage in outages { timeline.lose(@readings_in(outage)) }
+  shared = Frozen.of(timeline)
+  for member in @members { series[member.sensor].follow(shared) }
+}
