@@ -86,21 +86,13 @@ WeaveError is Shown {
 pub fn Layout.weave(self, frames: Span, readings: [List<u8>]) -> List<u8> fails WeaveError {
   if frames.end > @frame_limit() { fail :out_of_counters }
   if readings.size != @schedule.sensors.size { fail :wrong_sensor_count(readings.size) }
-  for i, sensor in @schedule.sensors {
-    expected = @readings_in(i, frames).size() * sensor.width
-    if readings[i].size != expected {
-      fail :wrong_size(WrongSize { sensor: sensor.name, expected, given: readings[i].size })
-    }
+  if @loom.first_misfit(frames, readings) is some(i) {
+    Sensor { name, width, .. } = @schedule.sensors[i]
+    expected = @readings_in(i, frames).size() * width
+    fail :wrong_size(WrongSize { sensor: name, expected, given: readings[i].size })
   }
 
-  var out = List<u8>()
-  out.reserve(frames.size() * @frame_size())
-  @loom.weave(
-    frames,
-    readings,
-    (counter, payload) => @format.append_frame(counter, payload, edit out),
-  )
-  out
+  @loom.weave(@format, frames, readings)
 }
 
 // What was made of some received bytes.
@@ -133,7 +125,7 @@ pub fn Layout.separate(self, received: [u8], expected: Span? = none) -> Capture 
 fn Layout.capture(self, received: [u8], take scan: Scan, frames: Span) -> Capture {
   kept = Reception.of(take scan.arrivals, frames, received, @format.payload_size)
   Capture {
-    series: @loom.series(@schedule.sensors, frames, kept, received),
+    series: @loom.separate(@schedule.sensors, frames, kept, received),
     frames,
     lost_frames: frames.size() - kept.arrivals.size,
     conflicts: kept.conflicts,

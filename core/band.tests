@@ -1,33 +1,57 @@
-fn slots_of(period: Int, pairs: [(Int, Int)]) -> List<Slot> {
-  pairs.map(((offset, width)) => Slot { offset, width, period })
+import ./pace { Pace }
+import ./rate { Rate }
+import ./slot { Slot }
+
+fn cohort_of(period: Int, payload_size: Int, pairs: [(u32, u32)]) -> Cohort {
+  Cohort {
+    lead: Slot { offset: pairs[0].0, width: pairs[0].1, period },
+    payload_size,
+    pace: Pace.of(Rate.hz(1)),
+    members: List.filled_by(pairs.size, i => Member {
+      sensor: i,
+      at: pairs[i].0,
+      width: pairs[i].1,
+    }),
+  }
 }
 
-fn sensors_by_band(slots: [Slot], payload_size: Int) -> List<List<Int>> {
-  bands_of(slots, payload_size).map(band => band.columns.map(column => Int(column.sensor)))
+fn only_masks(cohort: Cohort) -> Masks {
+  [Band { masks: some(masks), .. }] = bands_of(cohort) else panic("they should share a band")
+  masks
 }
 
-test "fields of different widths are padded to one unit" {
-  [band] = bands_of(slots_of(32, [(8, 2), (5, 3)]), 32) else panic("they should share a band")
-  expect band.unit == 4 and band.lead.offset == 5
-  expect band.spread[..6] == [0, 1, 2, 0, 3, 4]
-  expect band.gather[..5] == [0, 1, 2, 4, 5]
-  expect band.owned[..6] == [0xff, 0xff, 0xff, 0xff, 0xff, 0]
-  expect band.columns[0].squeeze[..12] == [0, 1, 2, 4, 5, 6, 8, 9, 10, 12, 13, 14]
+fn band_sizes(pairs: [(u32, u32)]) -> List<Int> {
+  bands_of(cohort_of(64, 64, pairs)).map(band => band.end - band.first)
+}
+
+test "fields are padded to a power of two" {
+  masks = only_masks(cohort_of(32, 32, [(5, 3), (8, 3)]))
+  expect masks.unit == 4 and masks.window_at == header_size + 5
+  expect masks.spread[..7] == [0, 1, 2, 0, 3, 4, 5]
+  expect masks.gather[..6] == [0, 1, 2, 4, 5, 6]
+  expect masks.owned[..7] == [0xff, 0xff, 0xff, 0xff, 0xff, 0xff, 0]
+  expect masks.squeeze[..12] == [0, 1, 2, 4, 5, 6, 8, 9, 10, 12, 13, 14]
 }
 
 test "a window holds several readings of a fast sensor" {
-  [band] = bands_of(slots_of(5, [(0, 2), (2, 1)]), 20) else panic("they should share a band")
-  expect band.readings_per_window == 3 and band.unit == 8
-  expect band.spread[..11] == [0, 1, 5, 6, 10, 11, 0, 0, 2, 7, 12]
+  masks = only_masks(cohort_of(5, 20, [(0, 2), (2, 2)]))
+  expect masks.field_size == 4 and masks.window_at == header_size - 2
+  expect masks.spread[..8] == [2, 3, 7, 8, 4, 5, 9, 10]
 }
 
-test "a band ends with its window, its columns, its frame or its rate" {
-  expect sensors_by_band(slots_of(64, [(0, 1), (15, 1), (16, 1)]), 64) == [[0, 1], [2]]
-  expect sensors_by_band(slots_of(64, [(0, 5), (5, 1), (6, 1)]), 64) == [[0, 1], [2]]
-  expect sensors_by_band(slots_of(64, [(6, 1), (7, 1), (8, 1)]), 8) == [[0, 1], [2]]
-  expect sensors_by_band(slots_of(64, [(0, 1)]) + slots_of(32, [(1, 1)]), 64) == [[1], [0]]
+test "a window never leaves its frame" {
+  expect only_masks(cohort_of(64, 32, [(31, 1)])).window_at == 8 + 32 + 4 - window_size
+  expect only_masks(cohort_of(4, 4, [(3, 1)])).window_at == 0
+  expect bands_of(cohort_of(3, 3, [(0, 1)]))[0].masks is none
 }
 
-test "a sensor that's wider than a window is in no band" {
-  expect sensors_by_band(slots_of(64, [(0, 17), (17, 16)]), 64) == [[1]]
+test "a band ends with its window, its columns or its width" {
+  expect band_sizes([(0, 1), (15, 1), (16, 1)]) == [2, 1]
+  expect band_sizes([(0, 5), (5, 5), (10, 5)]) == [2, 1]
+  expect band_sizes([(0, 2), (2, 1), (3, 1)]) == [1, 2]
+}
+
+test "a sensor that's wider than a window has no masks" {
+  expect bands_of(cohort_of(64, 64, [(0, 17), (17, 16)])).map(band => band.masks is none)
+    == [true, false]
 }

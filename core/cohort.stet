@@ -37,6 +37,16 @@ pub fn cohorts_of(schedule: Schedule) -> List<Cohort> {
 
 pub fn Cohort.readings_in(self, frames: Span) -> Span { @lead.readings_in(frames, @payload_size) }
 
+// A ride is a frame that carries the cohort. These are both powers of two, and one of them is 1.
+pub fn Cohort.readings_per_ride(self) -> Int { max(@payload_size / @lead.period, 1) }
+
+pub fn Cohort.frames_per_ride(self) -> Int { max(@lead.period / @payload_size, 1) }
+
+// Returns the first ride whose counter is at least this one.
+pub fn Cohort.ride_from(self, counter: Int) -> Int {
+  counter + ((@lead.offset / @payload_size - counter) & (@frames_per_ride() - 1))
+}
+
 // Has the members' series cover these frames, with a gap for each outage, and no readings yet.
 pub fn Cohort.restart(self, edit series: [Series], frames: Span, outages: [Span]) {
   span = @readings_in(frames)

@@ -14,7 +14,7 @@ must only panic explicitly
 
 const sync_marker: u64 = 0xfa_f320
 pub const header_size = 8
-const checksum_size = 4
+pub const checksum_size = 4
 
 pub type Counter = Int where 0 <= it < max_frames
 
@@ -69,13 +69,13 @@ fn fingerprint_of(schedule: Schedule) -> u32 {
 
 pub fn Format.frame_size(self) -> Size { header_size + @payload_size + checksum_size }
 
-pub fn Format.append_frame(self, counter: Counter, payload: [u8], edit out: List<u8>) {
-  require counter < @frame_limit, payload.size == @payload_size
+// Writes the header and the checksum around a frame's payload.
+pub fn Format.seal(self, counter: Counter, edit frame: [u8]) {
+  require counter < @frame_limit, frame.size == @frame_size()
 
-  start = out.size
-  out.put_be64(header_of(counter))
-  out.extend(payload)
-  out.put_be32(crc.crc32c(@fingerprint, out[start..]))
+  end = frame.size - checksum_size
+  frame.store_be64(0, header_of(counter))
+  frame.store_be32(end, crc.crc32c(@fingerprint, frame[..end]))
 }
 
 // Returns the intact frames in the order that they came, and passes over everything else. The

@@ -3,9 +3,10 @@ import ./schedule { Link, Sensor }
 
 const format = Format { payload_size: 4, fingerprint: 7, frame_limit: max_frames }
 
-fn frame(counter: Counter) -> List<u8> {
-  var out = List<u8>()
-  format.append_frame(counter, [1, 2, 3, 4], edit out)
+fn frame(counter: Counter, sender: Format = format) -> List<u8> {
+  var out = List.filled(16, u8(0))
+  out[8..12].copy_from([1, 2, 3, 4])
+  sender.seal(counter, edit out)
   out
 }
 
@@ -48,8 +49,7 @@ fn format_of(frame_rate: Rate, names: [Str], width: Int, rate: Rate) -> Format {
 
 test "a layout's frames mean nothing to another layout" {
   ours = format_of(Rate.hz(2), ["x", "y"], 1, Rate.hz(2))
-  var sent = List<u8>()
-  ours.append_frame(0, [1, 2, 0, 0], edit sent)
+  sent = frame(0, ours)
   theirs = each(
     format_of(Rate.hz(2), ["y", "x"], 1, Rate.hz(2)),
     format_of(Rate.hz(2), ["x", "y"], 2, Rate.hz(2)),

@@ -1,122 +1,113 @@
 // The vector code that runs a band's masks. `band` explains the steps.
 //
-// A tile is two square matrices, one in each half of a 32-byte vector, since byte shuffles don't
-// cross the halves. Only whole tiles are moved. So a block has a spare window after its payloads,
-// which stands in for every window beyond them, and a series has spare bytes at its end.
+// It moves a batch of windows between frames and a small buffer of columns. A tile is two square
+// matrices, one in each half of a 32-byte vector, since byte shuffles don't cross the halves.
 
-import ./band { Band, Mask, window_size }
+import ./band { Mask, Masks, window_size }
 
 const vector_size = 2 * window_size
 
-// A tile touches no more than this many bytes of a series.
-pub const series_slack = vector_size
-
-// There are more series than the processor's own prefetcher can follow.
-const prefetch_distance = 128
+// This is a whole number of tiles, and few enough windows that their cache lines fit in L1.
+pub const batch_size = 256
 
 type Vector = [u8; vector_size]
 
-// A block is far smaller than this. The range lets the compiler drop the guards on addresses.
-pub type Offset = Int where 0 <= it < 1 << 28
+// Where the windows would start if a band's `window_at` were 0. Only whole tiles are read, so the
+// starts beyond `count` have to be inside the frames too.
+pub data Batch { starts: [u64; batch_size] = [0; batch_size], count: Size = 0 }
+  where count <= batch_size
 
-// Some tiles of one band. They begin at byte `start` of a block, and at `reading` of each series.
-pub data Tiles { start: Offset, stride: Offset, count: Offset, reading: Size }
+// A batch of fields for each of a band's sensors.
+pub type Columns { bytes: [u8; batch_size * window_size] }
 
-pub fn readings_per_tile(band: Band) -> Int { vector_size / band.unit * band.readings_per_window }
+pub inline fn Columns.new() -> Columns { Columns { bytes: [0; batch_size * window_size] } }
 
-// Copies the band's readings from the block to their series.
-pub fn pull(band: Band, tiles: Tiles, block: [u8], edit series: [List<u8>]) {
-  match band.unit {
-    1 => pull_tiles<16>(band, tiles, block, edit series)
-    2 => pull_tiles<8>(band, tiles, block, edit series)
-    4 => pull_tiles<4>(band, tiles, block, edit series)
-    8 => pull_tiles<2>(band, tiles, block, edit series)
-    else => pull_tiles<1>(band, tiles, block, edit series)
+// Returns one sensor's readings in a batch, end to end.
+pub fn Columns.column(self, masks: Masks, index: Int, batch: Batch) -> edit [u8] {
+  @bytes[index * batch_size * masks.unit..][..batch.count * masks.field_size]
+}
+
+// Copies a band's readings from the frames.
+pub fn Columns.pull(edit self, masks: Masks, batch: Batch, frames: [u8]) {
+  source = frames[masks.window_at..]
+  match masks.unit {
+    1 => pull_tiles<16>(masks, batch, source, edit self)
+    2 => pull_tiles<8>(masks, batch, source, edit self)
+    4 => pull_tiles<4>(masks, batch, source, edit self)
+    8 => pull_tiles<2>(masks, batch, source, edit self)
+    else => pull_tiles<1>(masks, batch, source, edit self)
   }
 }
 
-simd fn pull_tiles<n>(band: Band, tiles: Tiles, block: [u8], edit series: [List<u8>]) {
-  require block.size >= window_size
+simd fn pull_tiles<n>(masks: Masks, batch: Batch, source: [u8], edit columns: Columns) {
+  require source.size >= window_size, n * masks.field_size <= window_size
 
-  spread = doubled(band.spread)
-  for tile in 0..tiles.count {
+  (spread, squeeze, half) = (doubled(masks.spread), doubled(masks.squeeze), n * masks.field_size)
+  for tile in 0..batch.count.ceil_div(2 * n) {
+    starts = batch.starts.chunk(tile, 2 * n)
     var rows = [[u8(0); vector_size]; n]
     for r in 0..n {
-      low = window_at(tiles, 2 * n * tile + r, block.size)
-      high = window_at(tiles, 2 * n * tile + n + r, block.size)
-      rows[r] = shuffled(load(block, low, high), spread)
+      rows[r] =
+        shuffled(load(source, checked(starts[r], source), checked(starts[n + r], source)), spread)
     }
 
     transpose<n>(edit rows)
     for r in 0..n {
-      if band.columns.get(r) is some(column) {
-        half = n * column.field_size
-        at = tiles.reading * column.width + 2 * half * tile
-        series[column.sensor].prefetch(at + prefetch_distance)
-        edit target = series[column.sensor][at..at + series_slack]
-        packed = shuffled(rows[r], doubled(column.squeeze))
-        store_half(edit target, 0, packed, 0)
-        store_half(edit target, half, packed, window_size)
+      at = r * (batch_size * window_size / n) + 2 * half * tile
+      packed = if has_padding<n>() { shuffled(rows[r], squeeze) } else { rows[r] }
+      store_half(edit columns.bytes, at, packed, 0)
+      store_half(edit columns.bytes, at + half, packed, window_size)
+    }
+  }
+}
+
+// Copies a band's readings to the frames, where their slots have to be 0.
+pub fn Columns.push(self, masks: Masks, batch: Batch, edit frames: [u8]) {
+  edit target = frames[masks.window_at..]
+  match masks.unit {
+    1 => push_tiles<16>(masks, batch, self, edit target)
+    2 => push_tiles<8>(masks, batch, self, edit target)
+    4 => push_tiles<4>(masks, batch, self, edit target)
+    8 => push_tiles<2>(masks, batch, self, edit target)
+    else => push_tiles<1>(masks, batch, self, edit target)
+  }
+}
+
+simd fn push_tiles<n>(masks: Masks, batch: Batch, columns: Columns, edit target: [u8]) {
+  require target.size >= window_size, n * masks.field_size <= window_size
+
+  (stretch, gather, owned) = (doubled(masks.stretch), doubled(masks.gather), doubled(masks.owned))
+  half = n * masks.field_size
+  for tile in 0..batch.count.ceil_div(2 * n) {
+    var rows = [[u8(0); vector_size]; n]
+    for r in 0..n {
+      at = r * (batch_size * window_size / n) + 2 * half * tile
+      packed = load(columns.bytes, at, at + half)
+      rows[r] = if has_padding<n>() { shuffled(packed, stretch) } else { packed }
+    }
+
+    transpose<n>(edit rows)
+    (starts, left) = (batch.starts.chunk(tile, 2 * n), batch.count - 2 * n * tile)
+    for r in 0..n {
+      var ours = shuffled(rows[r], gather)
+      for k in 0..vector_size { ours[k] &= owned[k] }
+      if r < left { merge_half(edit target, checked(starts[r], target), ours, 0) }
+      if n + r < left {
+        merge_half(edit target, checked(starts[n + r], target), ours, window_size)
       }
     }
   }
 }
 
-// Copies the band's readings from their series to the block, where their slots have to be 0.
-pub fn push(band: Band, tiles: Tiles, series: [List<u8>], edit block: [u8]) {
-  match band.unit {
-    1 => push_tiles<16>(band, tiles, series, edit block)
-    2 => push_tiles<8>(band, tiles, series, edit block)
-    4 => push_tiles<4>(band, tiles, series, edit block)
-    8 => push_tiles<2>(band, tiles, series, edit block)
-    else => push_tiles<1>(band, tiles, series, edit block)
-  }
+// A start is unsigned, so that this takes just one test.
+inline fn checked(start: u64, frames: [u8]) -> Int {
+  require frames.size >= window_size, start <= u64(frames.size - window_size)
+
+  Int(start)
 }
 
-simd fn push_tiles<n>(band: Band, tiles: Tiles, series: [List<u8>], edit block: [u8]) {
-  require block.size >= window_size
-
-  (gather, owned) = (doubled(band.gather), doubled(band.owned))
-  for tile in 0..tiles.count {
-    var rows = [[u8(0); vector_size]; n]
-    for r in 0..n {
-      if band.columns.get(r) is some(column) {
-        half = n * column.field_size
-        at = tiles.reading * column.width + 2 * half * tile
-        series[column.sensor].prefetch(at + prefetch_distance)
-        source = series[column.sensor][at..at + series_slack]
-        rows[r] = shuffled(load(source, 0, half), doubled(column.stretch))
-      }
-    }
-
-    transpose<n>(edit rows)
-    for r in 0..n {
-      low = window_at(tiles, 2 * n * tile + r, block.size)
-      high = window_at(tiles, 2 * n * tile + n + r, block.size)
-      (others, ours) = (load(block, low, high), shuffled(rows[r], gather))
-      for k in 0..vector_size { rows[r][k] = others[k] | (ours[k] & owned[k]) }
-    }
-
-    // A window can reach into the next, with stale bytes. Storing them in order mends that.
-    for r in 0..n {
-      store_half(edit block, window_at(tiles, 2 * n * tile + r, block.size), rows[r], 0)
-    }
-
-    for r in 0..n {
-      store_half(
-        edit block,
-        window_at(tiles, 2 * n * tile + n + r, block.size),
-        rows[r],
-        window_size,
-      )
-    }
-  }
-}
-
-// Returns where a window starts, or where the spare one does if it's beyond the payloads.
-inline fn window_at(tiles: Tiles, window: Int, block_size: Size) -> Int {
-  min(tiles.start + window * tiles.stride, block_size - window_size)
-}
+// Fields of one or two bytes always fill their units.
+inline fn has_padding<n>() -> Bool { window_size / n > 2 }
 
 // Zipping the first half of the rows with the second, log n times, transposes the matrix.
 inline fn transpose<n>(edit rows: [Vector; n]) {
@@ -164,4 +155,10 @@ inline fn store_half(edit bytes: [u8], at: Int, vector: Vector, from: Int) {
   require 0 <= at <= bytes.size - window_size
 
   for k in 0..window_size { bytes[at + k] = vector[from + k] }
+}
+
+inline fn merge_half(edit bytes: [u8], at: Int, vector: Vector, from: Int) {
+  require 0 <= at <= bytes.size - window_size
+
+  for k in 0..window_size { bytes[at + k] |= vector[from + k] }
 }
