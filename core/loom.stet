@@ -9,7 +9,10 @@ import ./shuttle { Rides, Shuttle }
 import ./slot { Span }
 
 // A larger block gives each slow sensor more readings per visit, until it outgrows the L2 cache.
-const block_size = 1 << 20
+const payload_bytes_per_block = 1 << 20
+
+// Threads that touch one new page at once wait for each other, so each weaves a few huge pages.
+const blocks_per_job = 4
 
 pub type Loom { shuttles: List<Shuttle> }
 
@@ -32,34 +35,39 @@ pub fn Loom.first_misfit(self, frames: Span, readings: [List<u8>]) -> Size? {
 
 // Bytes that no sensor uses are 0.
 pub fn Loom.weave(self, format: Format, frames: Span, readings: [List<u8>]) -> List<u8> {
-  frame_size = format.frame_size()
-  frames_per_block = 1 << (u64(block_size / format.payload_size).bit_width() - 1)
-  var out = List.filled(frames.size() * frame_size, u8(0))
-  for first in frames.first..frames.end by frames_per_block {
-    span = Span { first, end: min(first + frames_per_block, frames.end) }
-    edit block = out[(first - frames.first) * frame_size..][..span.size() * frame_size]
-    for each in @shuttles {
-      if rides_in(each.cohort, span, frames.first, frame_size) is some(rides) {
-        each.push(rides, readings, edit block)
-      }
+  // A power of two gives most cohorts a whole number of tiles.
+  frames_per_block = 1 << (u64(payload_bytes_per_block / format.payload_size).bit_width() - 1)
+  block_size = frames_per_block * format.frame_size()
+  var out = List.filled(frames.size() * format.frame_size(), u8(0))
+  out.parallel_chunks(blocks_per_job * block_size, (start, edit part) => {
+    for at in 0..part.size by block_size {
+      earlier = Span { ..frames, end: frames.first + (start + at) / format.frame_size() }
+      @weave_block(format, earlier, readings, edit part[at..].first_items(block_size))
     }
-
-    for n in 0..span.size() { format.seal(first + n, edit block.chunk(n, frame_size)) }
-  }
+  })
 
   out
 }
 
-// The readings that are being woven start with those of `first_frame`.
-fn rides_in(cohort: Cohort, block: Span, first_frame: Int, frame_size: Size) -> Rides? {
-  first = cohort.ride_from(block.first)
-  if first >= block.end { return none }
-  step = min(cohort.frames_per_ride(), block.size())
-  Rides {
-    start: (first - block.first) * frame_size,
-    stride: step * frame_size,
-    count: (block.end - first).ceil_div(step),
-    earlier: cohort.readings_in(Span { first: first_frame, end: first }).size(),
+// The readings start with those of the `earlier` frames, and the block's frames come next.
+fn Loom.weave_block(self, format: Format, earlier: Span, readings: [List<u8>], edit block: [u8]) {
+  frame_size = format.frame_size()
+  end = earlier.end + block.size / frame_size
+  for each in @shuttles {
+    first = each.cohort.ride_from(earlier.end)
+    if first >= end { continue }
+    rides = Rides {
+      start: (first - earlier.end) * frame_size,
+      stride: each.cohort.frames_per_ride() * frame_size,
+      count: (end - first).ceil_div(each.cohort.frames_per_ride()),
+      earlier: each.cohort.readings_in(earlier).size(),
+    }
+
+    each.push(rides, readings, edit block)
+  }
+
+  for n in 0..end - earlier.end {
+    format.seal(earlier.end + n, edit block.chunk(n, frame_size))
   }
 }
 

@@ -10,6 +10,8 @@ const vector_size = 2 * window_size
 // This is a whole number of tiles, and few enough windows that their cache lines fit in L1.
 pub const batch_size = 256
 
+pub const cache_line_size = 64
+
 type Vector = [u8; vector_size]
 
 // Where the windows would start if a band's `window_at` were 0. Only whole tiles are read, so the
@@ -160,5 +162,6 @@ inline fn store_half(edit bytes: [u8], at: Int, vector: Vector, from: Int) {
 inline fn merge_half(edit bytes: [u8], at: Int, vector: Vector, from: Int) {
   require 0 <= at <= bytes.size - window_size
 
+  bytes.prefetch(at + cache_line_size)  // A later band will want it.
   for k in 0..window_size { bytes[at + k] |= vector[from + k] }
 }

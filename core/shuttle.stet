@@ -3,12 +3,13 @@
 import ./band { Band, bands_of, readings_per_window }
 import ./cohort { Cohort, Member }
 import ./frame { header_size }
-import ./shuffles { Batch, Columns, batch_size }
+import ./shuffles { Batch, Columns, batch_size, cache_line_size }
 
 // With fewer windows than this, copying each reading is faster than transposing them.
 const fewest_shuffled = 4
 
-const cache_line_size = 64
+// There are more series than the processor's own prefetcher can follow.
+const members_ahead = 32
 
 pub type Shuttle {
   pub readonly cohort: Cohort,
@@ -52,6 +53,7 @@ pub fn Shuttle.pull(self, bands: [Band], rides: [Size], received: [u8], emit: fn
     return
   }
 
+  (lead, last) = (@cohort.members[bands[0].first], @cohort.members[bands[bands.size - 1].end - 1])
   var batch = Batch {}, columns = Columns()
   for first in 0..window_count by batch_size {
     @locate(edit batch, first, window_count, ride => rides[ride])
@@ -62,7 +64,8 @@ pub fn Shuttle.pull(self, bands: [Band], rides: [Size], received: [u8], emit: fn
       share = batch_size.ceil_div(bands.size)
       next = first + batch_size + i * share
       for window in next..min(next + share, min(first + 2 * batch_size, window_count)) {
-        @prefetch(bands, @start_of(window, ride => rides[ride]), received)
+        payload_at = @start_of(window, ride => rides[ride]) + header_size
+        prefetch(received, payload_at + lead.at, payload_at + last.at + last.width)
       }
 
       columns.pull(masks, batch, received)
@@ -77,11 +80,9 @@ pub fn Shuttle.pull(self, bands: [Band], rides: [Size], received: [u8], emit: fn
   }
 }
 
-inline fn Shuttle.prefetch(self, bands: [Band], start: Int, received: [u8]) {
-  (lead, last) = (@cohort.members[bands[0].first], @cohort.members[bands[bands.size - 1].first])
-  end = start + header_size + last.at + band.window_size
-  for at in start + header_size + lead.at..end by cache_line_size { received.prefetch(at) }
-  received.prefetch(end - 1)
+inline fn prefetch(bytes: [u8], first: Int, end: Int) {
+  for at in first..end by cache_line_size { bytes.prefetch(at) }
+  bytes.prefetch(end - 1)
 }
 
 inline fn Shuttle.pull_singly(
@@ -105,7 +106,7 @@ inline fn Shuttle.pull_singly(
 
 // Some evenly spaced rides among frames that are being woven. `earlier` is how many of each
 // member's readings come before them.
-pub data Rides { start: Size, stride: Size, count: Size, earlier: Size }
+pub data Rides { start: Size, stride: Int, count: Size, earlier: Size }
 
 // Copies the members' readings to the frames, where their slots have to be 0.
 pub fn Shuttle.push(self, rides: Rides, readings: [List<u8>], edit frames: [u8]) {
@@ -125,7 +126,8 @@ pub fn Shuttle.push(self, rides: Rides, readings: [List<u8>], edit frames: [u8])
       for i, member in members {
         edit column = columns.column(masks, i, batch)
         column.copy_from(readings[member.sensor][at..][..column.size])
-        readings[member.sensor].prefetch(at + 2 * column.size - 1)
+        later = @cohort.members.get(each.first + i + members_ahead) else continue
+        prefetch(readings[later.sensor], at, at + column.size)
       }
 
       columns.push(masks, batch, edit frames)
