@@ -1,5 +1,6 @@
 // Moves readings between frames and one list for each sensor, with a shuttle for each cohort.
 
+import parallel
 import ./cohort { Cohort, cohorts_of }
 import ./frame { Format, header_size }
 import ./reception { Reception }
@@ -14,10 +15,36 @@ const payload_bytes_per_block = 1 << 20
 // Threads that touch one new page at once wait for each other, so each weaves a few huge pages.
 const blocks_per_job = 4
 
-pub type Loom { shuttles: List<Shuttle> }
+// Fewer received bytes than this aren't worth waking other threads for.
+const least_parallel_size = 1 << 20
+
+// More jobs share the work out better, but each then uses less of the cache lines that it reads.
+const jobs_per_payload = 6
+
+pub type Loom { shuttles: List<Shuttle>, jobs: List<Job> }
+
+// Neighboring bands of one shuttle, which one thread separates.
+data Job { shuttle: Size, first: Size, end: Size }
 
 pub fn Loom.new(schedule: Schedule) -> Loom {
-  Loom { shuttles: cohorts_of(schedule).map(each => Shuttle(each)) }
+  shuttles = cohorts_of(schedule).map(each => Shuttle(each))
+  Loom { jobs: jobs_for(shuttles), shuttles }
+}
+
+fn jobs_for(shuttles: [Shuttle]) -> List<Job> {
+  var jobs = List<Job>()
+  for i, each in shuttles {
+    var first = 0, bytes = 0
+    for k, band in each.bands {
+      bytes += (band.end - band.first) * each.cohort.members[band.first].width
+      if bytes * jobs_per_payload >= each.cohort.lead.period or k + 1 == each.bands.size {
+        jobs.push(Job { shuttle: i, first, end: k + 1 })
+        (first, bytes) = (k + 1, 0)
+      }
+    }
+  }
+
+  jobs
 }
 
 // Returns the first sensor whose list isn't the size of its readings in these frames.
@@ -79,25 +106,52 @@ pub fn Loom.separate(
   received: [u8],
 ) -> List<Series> {
   var series = sensors.map(sensor => empty_series(sensor, 0))
-  for each in @shuttles {
-    members = each.cohort.members
-    each.cohort.restart(edit series, frames, reception.outages)
-    rides = received_rides(each.cohort, reception)
-    if rides.is_empty() { continue }
-    count = rides.size * each.cohort.readings_per_ride()
-    for member in members {
-      series[member.sensor].storage().reserve_exact(count * member.width)
-    }
+  for each in @shuttles { each.cohort.restart(edit series, frames, reception.outages) }
+  if received.size < least_parallel_size {
+    for each in @shuttles { pull_in_place(each, reception, received, edit series) }
+    return series
+  }
 
-    each.pull(
-      each.bands,
-      rides,
-      received,
-      (i, bytes) => series[members[i].sensor].storage().extend(bytes),
-    )
+  results = parallel.map(@jobs, job => @run(job, reception, received))
+  for i, lists in take results {
+    each = @shuttles[@jobs[i].shuttle]
+    members = each.cohort.members[each.bands[@jobs[i].first].first..]
+    for k, bytes in take lists { series[members[k].sensor].storage() = bytes }
   }
 
   series
+}
+
+fn pull_in_place(shuttle: Shuttle, reception: Reception, received: [u8], edit series: [Series]) {
+  members = shuttle.cohort.members
+  rides = received_rides(shuttle.cohort, reception)
+  if rides.is_empty() { return }
+  count = rides.size * shuttle.cohort.readings_per_ride()
+  for member in members {
+    series[member.sensor].storage().reserve_exact(count * member.width)
+  }
+
+  shuttle.pull(
+    shuttle.bands,
+    rides,
+    received,
+    (i, bytes) => series[members[i].sensor].storage().extend(bytes),
+  )
+}
+
+// Returns the readings of each sensor in the job's bands.
+fn Loom.run(self, job: Job, reception: Reception, received: [u8]) -> List<List<u8>> {
+  each = @shuttles[job.shuttle]
+  (bands, rides) = (each.bands[job.first..job.end], received_rides(each.cohort, reception))
+  (first, count) = (bands[0].first, rides.size * each.cohort.readings_per_ride())
+  var lists = each.cohort.members[first..bands[bands.size - 1].end].map(member => {
+    var bytes = List<u8>()
+    bytes.reserve_exact(count * member.width)
+    bytes
+  })
+
+  each.pull(bands, rides, received, (i, bytes) => lists[i - first].extend(bytes))
+  lists
 }
 
 // Returns where the cohort's rides start in the received bytes, in the order of their counters.
