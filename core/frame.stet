@@ -6,6 +6,7 @@
 //   4 bytes  the CRC-32C of all of the above, continued from the layout's fingerprint
 
 import crc
+import parallel
 import ./schedule { Schedule }
 import ./slot { PayloadSize, max_frames }
 
@@ -13,8 +14,13 @@ import ./slot { PayloadSize, max_frames }
 must only panic explicitly
 
 const sync_marker: u64 = 0xfa_f320
+const first_sync_byte = u8(sync_marker >> 16)
 pub const header_size = 8
 pub const checksum_size = 4
+
+const most_false_markers = 3
+
+pub type PartSize = Size where it > 0
 
 pub type Counter = Int where 0 <= it < max_frames
 
@@ -80,27 +86,92 @@ pub fn Format.seal(self, counter: Counter, edit frame: [u8]) {
 
 // Returns the intact frames in the order that they came, and passes over everything else. The
 // first `claimed` bytes are the end of a frame that an earlier scan found.
-pub fn Format.scan(self, received: [u8], claimed: Size = 0) -> Scan {
+pub fn Format.scan(self, received: [u8], claimed: Size = 0, part_size: PartSize = 1 << 19) -> Scan {
   require claimed <= checksum_size, claimed <= received.size
 
-  var arrivals = List<Arrival>(), at: Size = 0, claimed_to = claimed, skipped_bytes: Size = 0
-  while at + @frame_size() <= received.size {
+  var arrivals = List<Arrival>(), at: Size = 0
+  arrivals.reserve_exact(received.size / @frame_size())
+  part_count = received.size / part_size
+  if part_count > 1 {
+    // Threads search ahead, each from a frame in its own part. A search depends only on where it
+    // starts, so a thread's answer is used if the search from the beginning comes to that frame.
+    for part in parallel.filled_by(
+      part_count,
+      k => @search_part(received, k * part_size, (k + 1) * part_size),
+    ) {
+      ahead = part else continue
+      at = @search(received, at, ahead.start, edit arrivals)
+      if at == ahead.start {
+        arrivals.extend(ahead.arrivals)
+        at = ahead.resume_at
+      }
+    }
+  }
+
+  resume_at = @search(received, at, received.size, edit arrivals)
+  var claimed_to = claimed, skipped_bytes: Size = 0
+  for arrival in arrivals {
+    start = arrival.payload_at - header_size
+    skipped_bytes += max(start - claimed_to, 0)
+    claimed_to = start + @frame_size()
+  }
+
+  skipped_bytes += received.size - claimed_to
+  Scan { arrivals, skipped_bytes, claimed_to, resume_at }
+}
+
+// Adds the frames that start from `start` up to `end`, and returns where the search would go on.
+fn Format.search(
+  self,
+  received: [u8],
+  start: Size,
+  end: Size,
+  edit arrivals: List<Arrival>,
+) -> Size {
+  limit = min(end, received.size - @frame_size() + 1)
+  var at = start
+  while at < limit {
+    if received[at] != first_sync_byte {
+      at += 1
+      continue
+    }
+
     counter = @counter_if_intact(received[at..at + @frame_size()]) else {
       at += 1
       continue
     }
 
     arrivals.push(Arrival { counter, payload_at: at + header_size })
-    skipped_bytes += max(at - claimed_to, 0)
-    claimed_to = at + @frame_size()
 
     // A frame that lost its last byte still passes one time in 256, by borrowing the next frame's
     // first. So the search goes on from the checksum, or that next frame would be missed.
-    at = claimed_to - checksum_size
+    at += @frame_size() - checksum_size
   }
 
-  skipped_bytes += received.size - claimed_to
-  Scan { arrivals, skipped_bytes, claimed_to, resume_at: at }
+  at
+}
+
+// What a search found that began at `start`.
+data Part { start: Size, arrivals: List<Arrival>, resume_at: Size }
+
+// Searches from the first frame that starts in a part. A part may begin inside a payload whose
+// readings look like sync markers, so this soon gives up rather than try a checksum for each.
+fn Format.search_part(self, received: [u8], first: Size, end: Size) -> Part? {
+  var false_markers = 0
+  for start in first..min(end, received.size - @frame_size() + 1) {
+    frame = received[start..start + @frame_size()]
+    if counter_in(frame.load_be64(0)) is none { continue }
+    if @counter_if_intact(frame) is not none {
+      var arrivals = List<Arrival>()
+      resume_at = @search(received, start, end, edit arrivals)
+      return Part { start, arrivals, resume_at }
+    }
+
+    if false_markers == most_false_markers { break }
+    false_markers += 1
+  }
+
+  none
 }
 
 inline fn Format.counter_if_intact(self, frame: [u8]) -> Counter? {

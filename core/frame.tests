@@ -1,3 +1,4 @@
+import random
 import ./rate { Rate }
 import ./schedule { Link, Sensor }
 
@@ -68,4 +69,57 @@ test "a counter whose time can't be told isn't accepted" {
   expect Rate.once_in(1h).time_of(hourly.frame_limit) is not none
   expect Rate.once_in(1h).time_of(hourly.frame_limit + 1) is none
   expect Format { ..format, frame_limit: 9 }.scan(frame(9)).arrivals.is_empty()
+}
+
+// Tries every position in turn, on one thread.
+fn Format.plain_scan(self, received: [u8], claimed: Size) -> Scan {
+  var arrivals = List<Arrival>(), at: Size = 0, claimed_to = claimed, skipped_bytes: Size = 0
+  while at + @frame_size() <= received.size {
+    counter = @counter_if_intact(received[at..at + @frame_size()]) else {
+      at += 1
+      continue
+    }
+
+    arrivals.push(Arrival { counter, payload_at: at + header_size })
+    skipped_bytes += max(at - claimed_to, 0)
+    claimed_to = at + @frame_size()
+    at = claimed_to - checksum_size
+  }
+
+  skipped_bytes += received.size - claimed_to
+  Scan { arrivals, skipped_bytes, claimed_to, resume_at: at }
+}
+
+// Two intact frames that overlap. The second starts in the payload of the first.
+fn overlapping_frames(counter: Counter) -> List<u8> {
+  var out = List.filled(24, u8(0))
+  out[8..12].copy_from([0xfa, 0xf3, 0x20, 0])
+  format.seal(counter, edit out[..16])
+  format.seal(out.load_be32(12), edit out[8..])
+  out
+}
+
+test "a scan in parts of any size finds what the plain scan does" (seed: u32) {
+  var rng = random.new(seed), received = List<u8>()
+  for counter in 0..rng.below(40) {
+    received.append(match rng.below(8) {
+      0 => copy frame(counter)[..rng.below(16)]
+      1 => frame(counter)[..3].repeat(rng.below(9))
+      2 => List.filled_by(rng.below(40), _ => u8(rng.below(256)))
+      3 => overlapping_frames(counter)
+      else => frame(counter)
+    })
+  }
+
+  claimed = min(rng.below(5), received.size)
+  for part_size in [1, 1 + rng.below(20), 1 + rng.below(200), 10_000] {
+    expect format.scan(received, claimed, part_size) == format.plain_scan(received, claimed)
+  }
+}
+
+test "a frame that starts inside another is passed over, wherever a part begins" {
+  received = concat([frame(1), overlapping_frames(2), frame(3)])
+  expect format.scan(received[24..40]).arrivals.size == 1
+  expect format.scan(received, 0, each(1..30)).arrivals.map(found => Int(found.counter))
+    == [1, 2, 3]
 }
