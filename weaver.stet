@@ -119,13 +119,22 @@ pub fn Layout.separate(self, received: [u8], expected: Span? = none) -> Capture 
 
   scan = @format.scan(received)
   frames = expected else reception.span_of(scan.arrivals)
-  @capture(received, scan, frames)
+  @capture(received, scan, frames, none)
 }
 
-fn Layout.capture(self, received: [u8], take scan: Scan, frames: Span) -> Capture {
+// `spare` is an earlier capture's series, unchanged, whose memory is used again.
+fn Layout.capture(
+  self,
+  received: [u8],
+  take scan: Scan,
+  frames: Span,
+  take spare: List<Series>?,
+) -> Capture {
   kept = Reception.of(take scan.arrivals, frames, received, @format.payload_size)
+  var all_series = take spare else @loom.empty_series(@schedule.sensors, frames.first)
+  @loom.separate(frames, kept, received, edit all_series)
   Capture {
-    series: @loom.separate(@schedule.sensors, frames, kept, received),
+    series: all_series,
     frames,
     lost_frames: frames.size() - kept.arrivals.size,
     conflicts: kept.conflicts,
@@ -140,9 +149,10 @@ fn Layout.capture(self, received: [u8], take scan: Scan, frames: Span) -> Captur
 // covered its counter is counted as stray.
 pub type Receiver {
   layout: Layout,
-  next_frame: Position?,   // Where the next capture starts, once that's known.
-  pending: List<u8> = [],  // Bytes in which a frame may yet start.
-  claimed: Size = 0,       // How many of those are the end of a frame that was already found.
+  next_frame: Position?,        // Where the next capture starts, once that's known.
+  pending: List<u8> = [],       // Bytes in which a frame may yet start.
+  claimed: Size = 0,            // How many of those are the end of a frame that was already found.
+  spare: List<Series>? = none,  // The series that `receive_with` lent last.
 }
 
 // Without `first_frame`, the series start at the lowest counter in the first piece that has any.
@@ -153,7 +163,22 @@ pub fn Receiver.new(take layout: Layout, first_frame: Position? = none) -> Recei
 }
 
 // Returns what's new, up to the highest counter so far.
-pub fn Receiver.receive(edit self, piece: [u8]) -> Capture {
+pub fn Receiver.receive(edit self, piece: [u8]) -> Capture { @next_capture(piece, none) }
+
+// Lends `visit` the capture that `receive` would return. With many sensors and small pieces this is
+// many times faster, since the receiver keeps its series and only updates those that change.
+pub fn Receiver.receive_with<R: Owned, E>(
+  edit self,
+  piece: [u8],
+  visit: fn(Capture) -> R fails E,
+) -> R fails E {
+  capture = @next_capture(piece, @spare.take())
+  answer = visit(capture)
+  @spare = take capture.series
+  answer
+}
+
+fn Receiver.next_capture(edit self, piece: [u8], take spare: List<Series>?) -> Capture {
   @pending.extend(piece)
   scan = @layout.format.scan(@pending, @claimed)
   (resume_at, claimed_to) = (scan.resume_at, scan.claimed_to)
@@ -162,7 +187,7 @@ pub fn Receiver.receive(edit self, piece: [u8]) -> Capture {
   first = @next_frame else seen.first
   frames = Span { first, end: max(first, seen.end) }
   if seen.size() > 0 { @next_frame = frames.end }
-  var capture = @layout.capture(@pending, scan, frames)
+  var capture = @layout.capture(@pending, scan, frames, spare)
 
   // The last few bytes aren't skipped yet, since they may be the start of a frame.
   capture.skipped_bytes -= @pending.size - max(resume_at, claimed_to)
@@ -178,5 +203,5 @@ pub fn Receiver.finish(take self, end_frame: Position? = none) -> Capture {
 
   first = @next_frame else end_frame else 0
   frames = Span { first, end: max(first, end_frame else first) }
-  @layout.capture(@pending, @layout.format.scan(@pending, @claimed), frames)
+  @layout.capture(@pending, @layout.format.scan(@pending, @claimed), frames, @spare.take())
 }

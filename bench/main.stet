@@ -1,5 +1,6 @@
 // Times TICKET.md's load as an ordinary caller would write it: a day of telemetry an hour at a
-// time, and then one hour live. Pass the names of other missions to time those instead.
+// time, and then one hour live. Pass the names of other missions to time those instead, and
+// --owned to take each live capture by `receive` in place of `receive_with`.
 //
 // The totals go to standard output, so that two builds can be compared, and the times to the log.
 
@@ -89,7 +90,13 @@ fn send_day(layout: Layout, ground: Layout, edit watch: Stopwatch, edit totals: 
   }
 }
 
-fn send_live(layout: Layout, take ground: Layout, edit watch: Stopwatch, edit totals: Totals) {
+fn send_live(
+  layout: Layout,
+  take ground: Layout,
+  owns_captures: Bool,
+  edit watch: Stopwatch,
+  edit totals: Totals,
+) {
   // The slowest sensors are read in every second batch.
   var rng = random.new(2), receiver = Receiver(ground, 0), wire = List<u8>()
   batches = List.filled_by(2, n => measure(layout, batch(n), edit rng))
@@ -101,11 +108,15 @@ fn send_live(layout: Layout, take ground: Layout, edit watch: Stopwatch, edit to
     wire.extend(signal)
     watch.lap(:other)
     while wire.size >= piece_size {
-      capture = receiver.receive(wire[..piece_size])
-      watch.lap(:live_receive)
-      totals.add(capture)
+      piece = wire[..piece_size]
+      if owns_captures {
+        read_live(receiver.receive(piece), edit watch, edit totals)
+      } else {
+        receiver.receive_with(piece, capture => read_live(capture, edit watch, edit totals))
+      }
+
       wire.remove_range(0, piece_size)
-      watch.lap(:live_read)
+      watch.lap(:live_receive)
     }
   }
 
@@ -114,18 +125,24 @@ fn send_live(layout: Layout, take ground: Layout, edit watch: Stopwatch, edit to
   watch.lap(:live_receive)
 }
 
+fn read_live(capture: Capture, edit watch: Stopwatch, edit totals: Totals) {
+  watch.lap(:live_receive)
+  totals.add(capture)
+  watch.lap(:live_read)
+}
+
 fn batch(n: Int) -> Span {
   Span { first: n * frames_per_send, end: (n + 1) * frames_per_send }
 }
 
-fn run(mission: Mission) {
+fn run(mission: Mission, owns_captures: Bool) {
   sensors = mission.sensors()
   var watch = Stopwatch(), totals = Totals {}
   layout = weaver.plan(mission.link(), sensors)
   ground = weaver.plan(mission.link(), sensors)
   watch.lap(:plan)
   send_day(layout, ground, edit watch, edit totals)
-  send_live(layout, ground, edit watch, edit totals)
+  send_live(layout, ground, owns_captures, edit watch, edit totals)
 
   Console.print("{mission.name}: {totals}")
   phases = Phase.all.map(phase => "{phase.name} {watch.spent[Int(phase)].ms()}").join(", ")
@@ -133,9 +150,10 @@ fn run(mission: Mission) {
 }
 
 fn main() {
-  names = Env.args().map(name => "{name}")
+  args = Env.args().map(arg => "{arg}")
+  names = args.filter(arg => arg != "--owned")
   for mission in missions.all {
     is_wanted = if names.is_empty() { mission.is_in_ticket } else { names.has(mission.name) }
-    if is_wanted { run(mission) }
+    if is_wanted { run(mission, args.has("--owned")) }
   }
 }

@@ -7,7 +7,7 @@ import ./reception { Reception }
 import ./schedule { Schedule, Sensor }
 import ./series { Series, empty_series }
 import ./shuttle { Rides, Shuttle }
-import ./slot { Span }
+import ./slot { Position, Span }
 
 // A larger block gives each slow sensor more readings per visit, until it outgrows the L2 cache.
 const payload_bytes_per_block = 1 << 20
@@ -21,14 +21,23 @@ const least_parallel_size = 1 << 20
 // More jobs share the work out better, but each then uses less of the cache lines that it reads.
 const jobs_per_payload = 6
 
-pub type Loom { shuttles: List<Shuttle>, jobs: List<Job> }
+pub type Loom {
+  shuttles: List<Shuttle>,
+  shuttle_of: List<Size>,  // For each sensor, the index of its shuttle.
+  jobs: List<Job>,
+}
 
 // Neighboring bands of one shuttle, which one thread separates.
 data Job { shuttle: Size, first: Size, end: Size }
 
 pub fn Loom.new(schedule: Schedule) -> Loom {
   shuttles = cohorts_of(schedule).map(each => Shuttle(each))
-  Loom { jobs: jobs_for(shuttles), shuttles }
+  var shuttle_of = List<Size>.filled(schedule.sensors.size, 0)
+  for i, each in shuttles {
+    for member in each.cohort.members { shuttle_of[member.sensor] = i }
+  }
+
+  Loom { jobs: jobs_for(shuttles), shuttles, shuttle_of }
 }
 
 fn jobs_for(shuttles: [Shuttle]) -> List<Job> {
@@ -98,18 +107,24 @@ fn Loom.weave_block(self, format: Format, earlier: Span, readings: [List<u8>], e
   }
 }
 
+// Returns series that cover no frames, just before this one.
+pub fn Loom.empty_series(self, sensors: [Sensor], frame: Position) -> List<Series> {
+  next = @shuttles.map(each => each.cohort.readings_in(Span { first: frame, end: frame }).first)
+  List.filled_by(sensors.size, i => empty_series(sensors[i], next[@shuttle_of[i]]))
+}
+
+// The series have to be as `empty_series` or an earlier call left them.
 pub fn Loom.separate(
   self,
-  sensors: [Sensor],
   frames: Span,
   reception: Reception,
   received: [u8],
-) -> List<Series> {
-  var series = sensors.map(sensor => empty_series(sensor, 0))
+  edit series: [Series],
+) {
   for each in @shuttles { each.cohort.restart(edit series, frames, reception.outages) }
   if received.size < least_parallel_size {
     for each in @shuttles { pull_in_place(each, reception, received, edit series) }
-    return series
+    return
   }
 
   results = parallel.map(@jobs, job => @run(job, reception, received))
@@ -118,8 +133,6 @@ pub fn Loom.separate(
     members = each.cohort.members[each.bands[@jobs[i].first].first..]
     for k, bytes in take lists { series[members[k].sensor].storage() = bytes }
   }
-
-  series
 }
 
 fn pull_in_place(shuttle: Shuttle, reception: Reception, received: [u8], edit series: [Series]) {

@@ -65,6 +65,10 @@ internal inline fn Series.restart(edit self, span: Span) {
 
 internal fn Series.follow(edit self, timeline: Frozen<Timeline>) { @shared = timeline }
 
+internal fn Series.follows(self, timeline: Timeline) -> Bool {
+  @shared is some(own) and own.value == timeline
+}
+
 internal fn Series.storage(self) -> edit List<u8> { @bytes }
 
 inline fn Series.timeline(self) -> read Timeline {

@@ -2,7 +2,7 @@
 // nothing but each sensor's slot.
 
 import random
-import weaver { Capture, Layout, Link, Rate, Sensor, Span }
+import weaver { Capture, Layout, Link, Rate, Sensor, Series, Span }
 
 pub fn small_layout() -> Layout {
   weaver.plan(Link { payload_size: 8, frame_rate: Rate.hz(1) }, [
@@ -122,5 +122,16 @@ pub fn expect_capture(layout: Layout, capture: Capture, arrived: Set<Int>) {
 
     expect capture.series[i].sensor == sensor
     expect found == wanted
+    expect capture.series[i].span == layout.readings_in(i, capture.frames)
+    expect_views_agree(capture.series[i], wanted)
   }
+}
+
+// The other ways to read a series have to say what its entries do.
+fn expect_views_agree(series: Series, wanted: [(Int, List<u8>?)]) {
+  arrived = wanted.filter_map(((_, bytes)) => bytes)
+  expect series.bytes == arrived.flatten() and series.count() == arrived.size
+  for (number, bytes) in wanted { expect (copy series.get(number)) == bytes }
+  expect series.gaps()
+    == series.entries().filter_map(entry => if entry is :gap(gap) { some(gap) } else { none })
 }

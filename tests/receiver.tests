@@ -18,8 +18,13 @@ test "wherever a stream is cut, the captures join up and miss nothing" (seed: u3
   }
 
   var receiver = Receiver(layout, frames.first), captures = List<Capture>()
-  for piece in stream.chunks(1 + rng.below(3 * layout.frame_size())) {
-    captures.push(receiver.receive(piece))
+  odds_of_lending = [0, 3, 4][rng.below(3)]
+  for piece in stream.chunks(1 + rng.below([3, 12][rng.below(2)] * layout.frame_size())) {
+    if rng.below(4) < odds_of_lending {
+      receiver.receive_with(piece, capture => captures.push(capture))
+    } else {
+      captures.push(receiver.receive(piece))
+    }
   }
 
   captures.push(receiver.finish(frames.end))
@@ -76,4 +81,19 @@ test "a frame that borrows its last byte doesn't hide the next one, wherever the
   captures = [receiver.receive(stream[..cut]), receiver.receive(stream[cut..])]
   expect captures[1].frames.end == lucky + 2
   expect captures.all(capture => capture.lost_frames == 0 and capture.skipped_bytes == 0)
+}
+
+type Full {}
+
+test "a visit that fails has used up its piece, and the stream goes on" {
+  layout = small_layout()
+  var receiver = Receiver(layout, 0)
+  expect receiver.receive_with(true_frames(layout, 1, 2), capture => capture.lost_frames) == 1
+  expect receiver.receive_with(true_frames(layout, 3, 4), capture => {
+    if capture.frames.size() > 0 { fail Full {} }
+  }) fails Full {}
+
+  next = receiver.receive_with(true_frames(layout, 4, 6), capture => capture)
+  expect next.frames == Span { first: 4, end: 6 }
+  model.expect_capture(layout, next, Set.of([4, 5]))
 }

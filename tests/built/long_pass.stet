@@ -3,7 +3,7 @@
 // copying.
 
 import random
-import weaver { Capture, Layout, Link, Rate, Sensor, Slot, Span }
+import weaver { Capture, Layout, Link, Rate, Receiver, Sensor, Slot, Span }
 
 // Fills about half of the payload, with sensors that are read up to `1 << fastest` times a frame.
 fn any_layout(edit rng: random.Rng, payload_size: Int, fastest: Int, widest: Int) -> Layout {
@@ -44,15 +44,23 @@ fn check_frames(layout: Layout, frames: Span, readings: [List<u8>], sent: [u8]) 
   if plain != sent { panic("the frames are wrong") }
 }
 
-fn check_capture(layout: Layout, capture: Capture, readings: [List<u8>], is_lost: [Bool]) {
+// The readings and the losses are those of all the frames that were sent.
+fn check_capture(
+  layout: Layout,
+  capture: Capture,
+  sent: Span,
+  readings: [List<u8>],
+  is_lost: [Bool],
+) {
   for i, series in capture.series {
     (slot, numbers) = (layout.schedule.slots[i], layout.readings_in(i, capture.frames))
+    first_sent = layout.readings_in(i, sent).first
     var next = numbers.first
     for entry in series.entries() {
       covered = match entry {
         :gap(gap) => gap.readings
         :reading(one) => {
-          is_right = one.bytes == readings[i].chunk(one.number - numbers.first, slot.width)
+          is_right = one.bytes == readings[i].chunk(one.number - first_sent, slot.width)
             and one.time == series.sensor.rate.time_of(one.number)
           if not is_right { panic("reading {one.number} of series {i} is wrong") }
           Span { first: one.number, end: one.number + 1 }
@@ -60,7 +68,7 @@ fn check_capture(layout: Layout, capture: Capture, readings: [List<u8>], is_lost
       }
 
       for number in covered.first..covered.end {
-        was_lost = is_lost[locate(layout, slot, number).0 - capture.frames.first]
+        was_lost = is_lost[locate(layout, slot, number).0 - sent.first]
         if number != next or was_lost != (entry is :gap(_)) {
           panic("series {i} is wrong at {next}")
         }
@@ -90,7 +98,20 @@ fn check(edit rng: random.Rng, layout: Layout) {
     received.extend(if is_lost[n] { frame[..rng.below(frame.size - 4)] } else { frame })
   }
 
-  check_capture(layout, layout.separate(received, frames), readings, is_lost)
+  check_capture(layout, layout.separate(received, frames), frames, readings, is_lost)
+
+  // The receiver's series are used again for pieces of any size.
+  var receiver = Receiver(layout, first), rest = received[..]
+  while not rest.is_empty() {
+    piece = rest.first_items(rng.below(1 << (8 + rng.below(15))))
+    receiver.receive_with(
+      piece,
+      capture => check_capture(layout, capture, frames, readings, is_lost),
+    )
+    rest = rest[piece.size..]
+  }
+
+  check_capture(layout, receiver.finish(frames.end), frames, readings, is_lost)
 }
 
 fn main() {
