@@ -3,7 +3,7 @@
 import ./placement { Need }
 import ./rate { Cadence, Rate, cadence_of }
 import ./refusal { Cause, Refusal, Shortfall, UnevenPayload, UnrelatedRate }
-import ./slot { PayloadSize, Slot, Width, are_apart, max_frames, max_payload_size }
+import ./slot { PayloadSize, Slot, Width, are_all_apart, are_apart, max_frames, max_payload_size }
 
 // `width` is the size of one reading in bytes.
 pub data Sensor { name: Text, width: Width, rate: Rate }
@@ -117,10 +117,9 @@ fn is_sound(link: Link, sensors: [Sensor], slots: [Slot]) -> Bool {
   for i, own in slots {
     if own.width != sensors[i].width or not keeps_rate(own, sensors[i].rate, link) { return false }
     if not own.stays_in_frames(link.payload_size) { return false }
-    if not slots[..i].all(other => are_apart(own, other)) { return false }
   }
 
-  true
+  are_all_apart(slots)
 }
 
 fn keeps_rate(slot: Slot, rate: Rate, link: Link) -> Bool {

@@ -53,6 +53,29 @@ fn falls_between(slow: Slot, fast: Slot) -> Bool {
   slow.period % fast.period == 0 and fast.width <= distance <= fast.period - slow.width
 }
 
+// Whether every two of these slots are apart. Neighbors of one period are merged into one wide
+// slot, called a cover, so each slot is compared with a few covers and not with all the others.
+pub fn are_all_apart(slots: [Slot]) -> Bool {
+  var covers = List<Slot>()
+  for i in slots.sorted_indexes((a, b) => (a.period, a.offset) < (b.period, b.offset)) {
+    own = slots[i]
+    if not covers.all(cover => are_apart(own, cover)) { return false }
+    if covers.last() is some(last) and merged(last, own) is some(wider) {
+      covers[covers.size - 1] = wider
+    } else {
+      covers.push(own)
+    }
+  }
+
+  true
+}
+
+// Returns one slot for both, if the second starts where the first ends.
+fn merged(first: Slot, second: Slot) -> Slot? {
+  if first.period != second.period or first.offset + first.width != second.offset { return none }
+  Slot { ..first, width: try Width.of(first.width + second.width) }
+}
+
 // Whether no reading crosses the end of a frame.
 pub fn Slot.stays_in_frames(self, payload_size: PayloadSize) -> Bool {
   if @period <= payload_size { return payload_size % @period == 0 }

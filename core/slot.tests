@@ -1,3 +1,5 @@
+import random
+
 // Every slot with a period of 3, 6 or 12.
 fn small_slots() -> List<Slot> {
   var slots = List<Slot>()
@@ -20,6 +22,17 @@ test "slots are apart exactly when they share no byte" {
       for byte in 0..12 { is_shared = is_shared or (a.covers(byte) and b.covers(byte)) }
       expect are_apart(a, b) == (not is_shared)
     }
+  }
+}
+
+test "merging neighbors gives the answer that comparing every pair does" (seed: u32) {
+  var rng = random.new(seed), apart = List<Slot>()
+  for _ in 0..100 {
+    (period, width) = (8 << rng.below(3), 1 + rng.below(3))
+    next = Slot { offset: rng.below(period - width + 1), width, period }
+    fits = apart.all(other => are_apart(next, other))
+    expect are_all_apart(apart + [next]) == fits
+    if fits { apart.push(next) }
   }
 }
 
