@@ -112,8 +112,8 @@ pub inline fn Series.entries(self) -> Entries {
 pub type Entries {
   series: read Series,
   width: u32,
-  run: [u8] = [],  // What's left of the current run.
-  number: Int = 0,
+  run: [u8] = [],   // What's left of the current run.
+  number: Int = 0,  // The latest reading, and its time.
   time: FineTime = FineTime { micros: 0, fraction: 0 },
   step: FineTime = FineTime { micros: 0, fraction: 0 },
   resume_at: Position,  // The first reading after the run.
@@ -137,12 +137,13 @@ pub Entries is Iterator {
       }
 
       @start_run(timeline.pace, end)
+    } else {
+      @number +%= 1
+      @time = @time.plus(@step)
     }
 
     reading = Reading { number: @number, time: @time.rounded_down(), bytes: @run[..@width] }
     @run = @run[@width..]
-    @number +%= 1
-    @time = @time.plus(@step)
     :reading(reading)
   }
 }
