@@ -86,13 +86,20 @@ WeaveError is Shown {
 pub fn Layout.weave(self, frames: Span, readings: [List<u8>]) -> List<u8> fails WeaveError {
   if frames.end > @frame_limit() { fail :out_of_counters }
   if readings.size != @schedule.sensors.size { fail :wrong_sensor_count(readings.size) }
-  if @loom.first_misfit(frames, readings) is some(i) {
-    Sensor { name, width, .. } = @schedule.sensors[i]
-    expected = @readings_in(i, frames).size() * width
-    fail :wrong_size(WrongSize { sensor: name, expected, given: readings[i].size })
+  if not @loom.has_right_sizes(frames, readings) {
+    fail :wrong_size(@first_wrong_size(frames, readings))
   }
 
   @loom.weave(@format, frames, readings)
+}
+
+fn Layout.first_wrong_size(self, frames: Span, readings: [List<u8>]) -> WrongSize {
+  for i, sensor in @schedule.sensors {
+    (expected, given) = (@readings_in(i, frames).size() * sensor.width, readings[i].size)
+    if given != expected { return WrongSize { sensor: sensor.name, expected, given } }
+  }
+
+  panic("the loom found a list of the wrong size")
 }
 
 // What was made of some received bytes.

@@ -38,20 +38,24 @@ pub data Band { first: Size, end: Size, masks: Masks? }
 
 // This is a power of two that divides the readings in a frame, so no window crosses a frame's end.
 pub fn readings_per_window(cohort: Cohort) -> FieldSize {
+  if not has_room_for_window(cohort) { return 1 }
   var count = 1
   while 2 * count * cohort.lead.period <= min(window_size, cohort.payload_size) { count *= 2 }
   count
 }
 
+fn has_room_for_window(cohort: Cohort) -> Bool {
+  header_size + cohort.payload_size + checksum_size >= window_size
+}
+
 // Puts each member in one band.
 pub fn bands_of(cohort: Cohort) -> List<Band> {
   members = cohort.members
-  has_windows = header_size + cohort.payload_size + checksum_size >= window_size
   var bands = List<Band>(), first = 0
   while first < members.size {
     var end = first + 1
     while end < members.size and can_share(members[first..end + 1], cohort) { end += 1 }
-    is_shuffled = has_windows and members[first].width <= window_size
+    is_shuffled = has_room_for_window(cohort) and members[first].width <= window_size
     bands.push(Band {
       first,
       end,

@@ -47,19 +47,13 @@ pub fn Cohort.ride_from(self, counter: Int) -> Int {
   counter + ((@lead.offset / @payload_size - counter) & (@frames_per_ride() - 1))
 }
 
-// Has the members' series cover these frames, with a gap for each outage, and no readings yet.
-pub fn Cohort.restart(self, edit series: [Series], frames: Span, outages: [Span]) {
-  span = @readings_in(frames)
-
-  // The members' series are all alike, so the first shows what needn't change.
-  lead = @members[0].sensor
-  if span.size() == 0 and series[lead].span == span { return }
-  for member in @members { series[member.sensor].restart(span) }
-  if span.size() == 0 { return }
-
+// Gives the members' series a gap for each outage, and no others.
+pub fn Cohort.mark_gaps(self, outages: [Span], edit series: [Series]) {
   var timeline = Timeline(@pace)
   for outage in outages { timeline.lose(@readings_in(outage)) }
-  if series[lead].follows(timeline) { return }
+
+  // The members' series are all alike, so the first shows whether any has to change.
+  if series[@members[0].sensor].follows(timeline) { return }
   shared = Frozen.of(timeline)
   for member in @members { series[member.sensor].follow(shared) }
 }

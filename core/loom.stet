@@ -56,17 +56,12 @@ fn jobs_for(shuttles: [Shuttle]) -> List<Job> {
   jobs
 }
 
-// Returns the first sensor whose list isn't the size of its readings in these frames.
-pub fn Loom.first_misfit(self, frames: Span, readings: [List<u8>]) -> Size? {
-  var first = readings.size
-  for each in @shuttles {
+// Whether each sensor's list is the size of its readings in these frames.
+pub fn Loom.has_right_sizes(self, frames: Span, readings: [List<u8>]) -> Bool {
+  @shuttles.all(each => {
     count = each.cohort.readings_in(frames).size()
-    for member in each.cohort.members {
-      if readings[member.sensor].size != count * member.width { first = min(first, member.sensor) }
-    }
-  }
-
-  if first < readings.size { first } else { none }
+    each.cohort.members.all(member => readings[member.sensor].size == count * member.width)
+  })
 }
 
 // Bytes that no sensor uses are 0.
@@ -121,27 +116,40 @@ pub fn Loom.separate(
   received: [u8],
   edit series: [Series],
 ) {
-  for each in @shuttles { each.cohort.restart(edit series, frames, reception.outages) }
-  if received.size < least_parallel_size {
-    for each in @shuttles { pull_in_place(each, reception, received, edit series) }
-    return
+  is_long = received.size >= least_parallel_size
+  for each in @shuttles {
+    (span, members) = (each.cohort.readings_in(frames), each.cohort.members[..])
+    if span.size() > 0 {
+      each.cohort.mark_gaps(reception.outages, edit series)
+    } else if series[members[0].sensor].span == span {
+      continue  // Most slow sensors have nothing in a small piece, or in the one before it.
+    }
+
+    if is_long {
+      for member in members { series[member.sensor].restart(span) }
+    } else {
+      pull_in_place(each, received_rides(each.cohort, reception), received, span, edit series)
+    }
   }
 
-  results = parallel.map(@jobs, job => @run(job, reception, received))
-  for i, lists in take results {
-    each = @shuttles[@jobs[i].shuttle]
-    members = each.cohort.members[each.bands[@jobs[i].first].first..]
-    for k, bytes in take lists { series[members[k].sensor].storage() = bytes }
-  }
+  if is_long { @pull_in_parallel(reception, received, edit series) }
 }
 
-fn pull_in_place(shuttle: Shuttle, reception: Reception, received: [u8], edit series: [Series]) {
+fn pull_in_place(
+  shuttle: Shuttle,
+  rides: [Size],
+  received: [u8],
+  span: Span,
+  edit series: [Series],
+) {
+  if shuttle.has_few(rides.size) { return shuttle.refill(rides, received, span, edit series) }
+
   members = shuttle.cohort.members
-  rides = received_rides(shuttle.cohort, reception)
-  if rides.is_empty() { return }
   count = rides.size * shuttle.cohort.readings_per_ride()
   for member in members {
-    series[member.sensor].storage().reserve_exact(count * member.width)
+    edit own = series[member.sensor]
+    own.restart(span)
+    own.storage().reserve_exact(count * member.width)
   }
 
   shuttle.pull(
@@ -150,6 +158,15 @@ fn pull_in_place(shuttle: Shuttle, reception: Reception, received: [u8], edit se
     received,
     (i, bytes) => series[members[i].sensor].storage().extend(bytes),
   )
+}
+
+fn Loom.pull_in_parallel(self, reception: Reception, received: [u8], edit series: [Series]) {
+  results = parallel.map(@jobs, job => @run(job, reception, received))
+  for i, lists in take results {
+    each = @shuttles[@jobs[i].shuttle]
+    members = each.cohort.members[each.bands[@jobs[i].first].first..]
+    for k, bytes in take lists { series[members[k].sensor].storage() = bytes }
+  }
 }
 
 // Returns the readings of each sensor in the job's bands.
