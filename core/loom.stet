@@ -9,11 +9,16 @@ import ./series { Series, empty_series }
 import ./shuttle { Rides, Shuttle }
 import ./slot { Position, Span }
 
-// A larger block gives each slow sensor more readings per visit, until it outgrows the L2 cache.
-const payload_bytes_per_block = 1 << 20
+// Frames are woven a block at a time. A small block stays in the cache, but each visit to a sensor
+// costs a cache miss, so blocks grow with the number of sensors. These count bytes of payload.
+const block_size_per_sensor = 256
+const least_block_size = 1 << 18
+const most_block_size = 1 << 21
 
-// Threads that touch one new page at once wait for each other, so each weaves a few huge pages.
-const blocks_per_job = 4
+// Threads that touch one new page at once wait for each other, so each gets a long stretch.
+const weaving_jobs = 32
+
+const page_size = 4096
 
 // Fewer received bytes than this aren't worth waking other threads for.
 const least_parallel_size = 1 << 20
@@ -66,10 +71,9 @@ pub fn Loom.has_right_sizes(self, frames: Span, readings: [List<u8>]) -> Bool {
 
 // Bytes that no sensor uses are 0.
 pub fn Loom.weave(self, format: Format, frames: Span, readings: [List<u8>]) -> List<u8> {
-  // A power of two gives most cohorts a whole number of tiles.
-  frames_per_block = 1 << (u64(payload_bytes_per_block / format.payload_size).bit_width() - 1)
-  block_size = frames_per_block * format.frame_size()
+  block_size = @frames_per_block(format) * format.frame_size()
   var out = List.filled(frames.size() * format.frame_size(), u8(0))
+  blocks_per_job = out.size / (weaving_jobs * block_size) + 1
   out.parallel_chunks(blocks_per_job * block_size, (start, edit part) => {
     for at in 0..part.size by block_size {
       earlier = Span { ..frames, end: frames.first + (start + at) / format.frame_size() }
@@ -80,8 +84,17 @@ pub fn Loom.weave(self, format: Format, frames: Span, readings: [List<u8>]) -> L
   out
 }
 
+// This is a power of two, which gives most cohorts a whole number of tiles.
+fn Loom.frames_per_block(self, format: Format) -> Int {
+  size = (block_size_per_sensor * @shuttle_of.size).clamp(least_block_size, most_block_size)
+  1 << (u64(size.ceil_div(format.payload_size)).bit_width() - 1)
+}
+
 // The readings start with those of the `earlier` frames, and the block's frames come next.
 fn Loom.weave_block(self, format: Format, earlier: Span, readings: [List<u8>], edit block: [u8]) {
+  // A new page that's read before it's written faults twice, and interrupts the other threads.
+  for at in 0..block.size by page_size { block[at] = 0 }
+
   frame_size = format.frame_size()
   end = earlier.end + block.size / frame_size
   for each in @shuttles {

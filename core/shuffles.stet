@@ -10,7 +10,8 @@ const vector_size = 2 * window_size
 // This is a whole number of tiles, and few enough windows that their cache lines fit in L1.
 pub const batch_size = 256
 
-pub const cache_line_size = 64
+// A band fetches the bytes this far beyond its windows, for the bands that come after it.
+const prefetch_distance = 64
 
 type Vector = [u8; vector_size]
 
@@ -50,7 +51,7 @@ simd fn pull_tiles<n>(masks: Masks, batch: Batch, source: [u8], edit columns: Co
     var rows = [[u8(0); vector_size]; n]
     for r in 0..n {
       rows[r] =
-        shuffled(load(source, checked(starts[r], source), checked(starts[n + r], source)), spread)
+        shuffled(load(source, visit(starts[r], source), visit(starts[n + r], source)), spread)
     }
 
     transpose<n>(edit rows)
@@ -93,18 +94,19 @@ simd fn push_tiles<n>(masks: Masks, batch: Batch, columns: Columns, edit target:
     for r in 0..n {
       var ours = shuffled(rows[r], gather)
       for k in 0..vector_size { ours[k] &= owned[k] }
-      if r < left { merge_half(edit target, checked(starts[r], target), ours, 0) }
+      if r < left { merge_half(edit target, visit(starts[r], target), ours, 0) }
       if n + r < left {
-        merge_half(edit target, checked(starts[n + r], target), ours, window_size)
+        merge_half(edit target, visit(starts[n + r], target), ours, window_size)
       }
     }
   }
 }
 
-// A start is unsigned, so that this takes just one test.
-inline fn checked(start: u64, frames: [u8]) -> Int {
+// Checks that a window is in the frames, which takes one test if it's unsigned, and fetches ahead.
+inline fn visit(start: u64, frames: [u8]) -> Int {
   require frames.size >= window_size, start <= u64(frames.size - window_size)
 
+  frames.prefetch(Int(start) + prefetch_distance)
   Int(start)
 }
 
@@ -162,6 +164,5 @@ inline fn store_half(edit bytes: [u8], at: Int, vector: Vector, from: Int) {
 inline fn merge_half(edit bytes: [u8], at: Int, vector: Vector, from: Int) {
   require 0 <= at <= bytes.size - window_size
 
-  bytes.prefetch(at + cache_line_size)  // A later band will want it.
   for k in 0..window_size { bytes[at + k] |= vector[from + k] }
 }

@@ -4,7 +4,7 @@ import ./band { Band, bands_of, readings_per_window }
 import ./cohort { Cohort, Member }
 import ./frame { header_size }
 import ./series { Series }
-import ./shuffles { Batch, Columns, batch_size, cache_line_size }
+import ./shuffles { Batch, Columns, batch_size }
 import ./singly
 import ./slot { Span }
 
@@ -13,6 +13,8 @@ const most_copied_singly = 8
 
 // There are more series than the processor's own prefetcher can follow.
 const members_ahead = 32
+
+const cache_line_size = 64
 
 pub type Shuttle {
   pub readonly cohort: Cohort,
@@ -80,19 +82,10 @@ pub fn Shuttle.refill(self, rides: [Size], received: [u8], span: Span, edit seri
 // Passes all of these bands' readings to `emit`, in order for each member, with the member's index.
 pub fn Shuttle.pull(self, bands: [Band], rides: [Size], received: [u8], emit: fn(Int, [u8])) {
   window_count = rides.size << @window_bits
-  (lead, last) = (@cohort.members[bands[0].first], @cohort.members[bands[bands.size - 1].end - 1])
   var batch = Batch {}, columns = Columns()
   for first in 0..window_count by batch_size {
     @locate(edit batch, first, window_count, ride => rides[ride])
-    for i, each in bands {
-      // The next batch is fetched a share at a time, so that waiting overlaps with work.
-      share = batch_size.ceil_div(bands.size)
-      next = first + batch_size + i * share
-      for window in next..min(next + share, min(first + 2 * batch_size, window_count)) {
-        payload_at = @start_of(window, ride => rides[ride]) + header_size
-        prefetch(received, payload_at + lead.at, payload_at + last.at + last.width)
-      }
-
+    for each in bands {
       members = @cohort.members[each.first..each.end]
       if each.masks is some(masks) {
         columns.pull(masks, batch, received)
@@ -102,11 +95,6 @@ pub fn Shuttle.pull(self, bands: [Band], rides: [Size], received: [u8], emit: fn
       }
     }
   }
-}
-
-inline fn prefetch(bytes: [u8], first: Int, end: Int) {
-  for at in first..end by cache_line_size { bytes.prefetch(at) }
-  bytes.prefetch(end - 1)
 }
 
 // Some evenly spaced rides among frames that are being woven. `earlier` is how many of each
@@ -149,4 +137,9 @@ fn Shuttle.push_bands(self, batch: Batch, earlier: Size, readings: [List<u8>], e
 
     columns.push(masks, batch, edit frames)
   }
+}
+
+inline fn prefetch(bytes: [u8], first: Int, end: Int) {
+  for at in first..end by cache_line_size { bytes.prefetch(at) }
+  bytes.prefetch(end - 1)
 }
