@@ -1,13 +1,13 @@
 // Compiles slots into the shuffle masks that `shuffles` runs.
 //
-// A band is a few sensors of one cohort and one width whose slots fit in one vector, called its
-// window. Their next readings are in the next window. A sensor's bytes in a window are its field.
-// Every field is padded to a power of two, so the windows form a matrix with a column for each
-// sensor, and transposing that matrix turns windows into series:
+// A band is a few sensors of one cohort whose slots fit in one vector, called its window. Their
+// next readings are in the next window. A sensor's bytes in a window are its field. Every field is
+// padded to the same unit, so the windows form a matrix with a column for each sensor, and
+// transposing that matrix turns windows into series:
 //
-//   windows    spread       transposed   squeezed
-//   aaabbb     aaa.bbb.     aaa.ccc.     aaaccc
-//   cccddd     ccc.ddd.     bbb.ddd.     bbbddd
+//   windows    spread      transposed   squeezed
+//   a b B      a . b B     a . c .      a c
+//   c d D      c . d D     b B d D      b B d D
 //
 // Weaving runs the same steps from right to left. If the period is short, a window has several
 // readings of each sensor, and its field is all of them.
@@ -24,14 +24,23 @@ pub type FieldSize = Int where 1 <= it <= window_size
 
 pub data Masks {
   window_at: Size,  // Where a frame's first window starts, counted from the start of its header.
-  field_size: FieldSize,
-  unit: FieldSize,  // The size of a padded field. There's room for `window_size / unit` columns.
+  unit: FieldSize,  // A power of two. There's room for `window_size / unit` columns.
   spread: Mask,  // Moves each field of a window to its column.
   gather: Mask,  // Moves them back.
+  owned: [u8; window_size],  // 0xff for each byte of a window that's in a field, and otherwise 0.
+  field_sizes: [u8; window_size],  // One for each column, or 0 if it has no sensor.
+}
+
+pub data Padding {
   squeeze: Mask,  // Takes the padding out of a column.
   stretch: Mask,  // Puts it back.
-  owned: [u8; window_size],  // 0xff for each byte of a window that's in a field, and otherwise 0.
 }
+
+// These are indexed by the power of two that the unit is, and then by the size of a field.
+pub const paddings = List.filled_by(
+  5,
+  power => List.filled_by((1 << power) + 1, size => padding_for(1 << power, size)),
+)
 
 // The members of a cohort from `first` up to `end`. Without masks, their readings are copied.
 pub data Band { first: Size, end: Size, masks: Masks? }
@@ -71,26 +80,35 @@ pub fn bands_of(cohort: Cohort) -> List<Band> {
 
 fn can_share(members: [Member], cohort: Cohort) -> Bool {
   (lead, last) = (members[0], members[members.size - 1])
-  last.width == lead.width
+  has_room_for_window(cohort)
     and last.at + last.width - lead.at <= window_size
-    and members.size * unit_for(readings_per_window(cohort) * lead.width) <= window_size
+    and members.size * unit_for(members, cohort) <= window_size
 }
 
-fn unit_for(field_size: FieldSize) -> FieldSize { 1 << u64(field_size - 1).bit_width() }
+fn unit_for(members: [Member], cohort: Cohort) -> FieldSize {
+  count = readings_per_window(cohort)
+  var unit = 1
+  for member in members {
+    while unit < count * member.width { unit *= 2 }
+  }
+
+  unit
+}
 
 fn compile(members: [Member], cohort: Cohort) -> Masks {
-  (width, period, count) = (Int(members[0].width), cohort.lead.period, readings_per_window(cohort))
-  field_size = count * width
-  unit = unit_for(field_size)
+  (period, count) = (cohort.lead.period, readings_per_window(cohort))
+  unit = unit_for(members, cohort)
 
   // Windows start early if that's what it takes to keep the last one inside its frame.
   stride = min(count * period, cohort.payload_size)
   start = min(Int(members[0].at), stride + checksum_size - window_size)
 
-  var spread = [u8(0); window_size], gather = [u8(0); window_size], owned = [u8(0); window_size]
-  for column, member in members {
-    for byte in 0..field_size {
-      in_window = member.at - start + byte / width * period + byte % width
+  zeros = [u8(0); window_size]
+  var spread = zeros, gather = zeros, owned = zeros, field_sizes = zeros
+  for column, Member { at, width, .. } in members {
+    field_sizes[column] = u8(count * width)
+    for byte in 0..count * width {
+      in_window = at - start + byte / width * period + byte % width
       in_matrix = column * unit + byte
       spread[in_matrix] = u8(in_window)
       gather[in_window] = u8(in_matrix)
@@ -98,6 +116,10 @@ fn compile(members: [Member], cohort: Cohort) -> Masks {
     }
   }
 
+  Masks { window_at: header_size + start, unit, spread, gather, owned, field_sizes }
+}
+
+fn padding_for(unit: FieldSize, field_size: Int) -> Padding {
   var squeeze = [u8(0); window_size], stretch = [u8(0); window_size]
   for in_series in 0..window_size / unit * field_size {
     in_matrix = in_series / field_size * unit + in_series % field_size
@@ -105,14 +127,5 @@ fn compile(members: [Member], cohort: Cohort) -> Masks {
     stretch[in_matrix] = u8(in_series)
   }
 
-  Masks {
-    window_at: header_size + start,
-    field_size,
-    unit,
-    spread,
-    gather,
-    squeeze,
-    stretch,
-    owned,
-  }
+  Padding { squeeze, stretch }
 }

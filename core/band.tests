@@ -24,18 +24,19 @@ fn band_sizes(pairs: [(u32, u32)]) -> List<Int> {
   bands_of(cohort_of(64, 64, pairs)).map(band => band.end - band.first)
 }
 
-test "fields are padded to a power of two" {
-  masks = only_masks(cohort_of(32, 32, [(5, 3), (8, 3)]))
+test "fields of different widths are padded to one unit" {
+  masks = only_masks(cohort_of(32, 32, [(5, 3), (8, 2)]))
   expect masks.unit == 4 and masks.window_at == header_size + 5
-  expect masks.spread[..7] == [0, 1, 2, 0, 3, 4, 5]
-  expect masks.gather[..6] == [0, 1, 2, 4, 5, 6]
-  expect masks.owned[..7] == [0xff, 0xff, 0xff, 0xff, 0xff, 0xff, 0]
-  expect masks.squeeze[..12] == [0, 1, 2, 4, 5, 6, 8, 9, 10, 12, 13, 14]
+  expect masks.field_sizes[..3] == [3, 2, 0]
+  expect masks.spread[..6] == [0, 1, 2, 0, 3, 4]
+  expect masks.gather[..5] == [0, 1, 2, 4, 5]
+  expect masks.owned[..6] == [0xff, 0xff, 0xff, 0xff, 0xff, 0]
+  expect paddings[2][3].squeeze[..12] == [0, 1, 2, 4, 5, 6, 8, 9, 10, 12, 13, 14]
 }
 
 test "a window holds several readings of a fast sensor" {
   masks = only_masks(cohort_of(5, 20, [(0, 2), (2, 2)]))
-  expect masks.field_size == 4 and masks.window_at == header_size - 2
+  expect masks.field_sizes[0] == 4 and masks.window_at == header_size - 2
   expect masks.spread[..8] == [2, 3, 7, 8, 4, 5, 9, 10]
 }
 
@@ -45,10 +46,10 @@ test "a window never leaves its frame" {
   expect bands_of(cohort_of(3, 3, [(0, 1)]))[0].masks is none
 }
 
-test "a band ends with its window, its columns or its width" {
+test "a band ends with its window or its columns" {
   expect band_sizes([(0, 1), (15, 1), (16, 1)]) == [2, 1]
-  expect band_sizes([(0, 5), (5, 5), (10, 5)]) == [2, 1]
-  expect band_sizes([(0, 2), (2, 1), (3, 1)]) == [1, 2]
+  expect band_sizes([(0, 5), (5, 1), (6, 1)]) == [2, 1]
+  expect band_sizes([(0, 2), (2, 1), (3, 1)]) == [3]
 }
 
 test "a sensor that's wider than a window has no masks" {

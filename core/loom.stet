@@ -50,7 +50,7 @@ fn jobs_for(shuttles: [Shuttle]) -> List<Job> {
   for i, each in shuttles {
     var first = 0, bytes = 0
     for k, band in each.bands {
-      bytes += (band.end - band.first) * each.cohort.members[band.first].width
+      for member in each.cohort.members[band.first..band.end] { bytes += member.width }
       if bytes * jobs_per_payload >= each.cohort.lead.period or k + 1 == each.bands.size {
         jobs.push(Job { shuttle: i, first, end: k + 1 })
         (first, bytes) = (k + 1, 0)

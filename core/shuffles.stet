@@ -3,7 +3,7 @@
 // It moves a batch of windows between frames and a small buffer of columns. A tile is two square
 // matrices, one in each half of a 32-byte vector, since byte shuffles don't cross the halves.
 
-import ./band { Mask, Masks, window_size }
+import ./band { Mask, Masks, Padding, paddings, window_size }
 
 const vector_size = 2 * window_size
 
@@ -27,7 +27,7 @@ pub inline fn Columns.new() -> Columns { Columns { bytes: [0; batch_size * windo
 
 // Returns one sensor's readings in a batch, end to end.
 pub fn Columns.column(self, masks: Masks, index: Int, batch: Batch) -> edit [u8] {
-  @bytes[index * batch_size * masks.unit..][..batch.count * masks.field_size]
+  @bytes[index * batch_size * masks.unit..][..batch.count * masks.field_sizes[index]]
 }
 
 // Copies a band's readings from the frames.
@@ -43,9 +43,9 @@ pub fn Columns.pull(edit self, masks: Masks, batch: Batch, frames: [u8]) {
 }
 
 simd fn pull_tiles<n>(masks: Masks, batch: Batch, source: [u8], edit columns: Columns) {
-  require source.size >= window_size, n * masks.field_size <= window_size
+  require source.size >= window_size
 
-  (spread, squeeze, half) = (doubled(masks.spread), doubled(masks.squeeze), n * masks.field_size)
+  (spread, squeezes) = (doubled(masks.spread), column_masks<n>(masks, padding => padding.squeeze))
   for tile in 0..batch.count.ceil_div(2 * n) {
     starts = batch.starts.chunk(tile, 2 * n)
     var rows = [[u8(0); vector_size]; n]
@@ -56,10 +56,11 @@ simd fn pull_tiles<n>(masks: Masks, batch: Batch, source: [u8], edit columns: Co
 
     transpose<n>(edit rows)
     for r in 0..n {
-      at = r * (batch_size * window_size / n) + 2 * half * tile
-      packed = if has_padding<n>() { shuffled(rows[r], squeeze) } else { rows[r] }
-      store_half(edit columns.bytes, at, packed, 0)
-      store_half(edit columns.bytes, at + half, packed, window_size)
+      if masks.field_sizes[r] == 0 { continue }
+      (low, high) = halves_at<n>(masks, r, tile)
+      packed = if n < window_size { shuffled(rows[r], squeezes[r]) } else { rows[r] }
+      store_half(edit columns.bytes, low, packed, 0)
+      store_half(edit columns.bytes, high, packed, window_size)
     }
   }
 }
@@ -77,16 +78,17 @@ pub fn Columns.push(self, masks: Masks, batch: Batch, edit frames: [u8]) {
 }
 
 simd fn push_tiles<n>(masks: Masks, batch: Batch, columns: Columns, edit target: [u8]) {
-  require target.size >= window_size, n * masks.field_size <= window_size
+  require target.size >= window_size
 
-  (stretch, gather, owned) = (doubled(masks.stretch), doubled(masks.gather), doubled(masks.owned))
-  half = n * masks.field_size
+  (gather, owned) = (doubled(masks.gather), doubled(masks.owned))
+  stretches = column_masks<n>(masks, padding => padding.stretch)
   for tile in 0..batch.count.ceil_div(2 * n) {
     var rows = [[u8(0); vector_size]; n]
     for r in 0..n {
-      at = r * (batch_size * window_size / n) + 2 * half * tile
-      packed = load(columns.bytes, at, at + half)
-      rows[r] = if has_padding<n>() { shuffled(packed, stretch) } else { packed }
+      if masks.field_sizes[r] == 0 { continue }
+      (low, high) = halves_at<n>(masks, r, tile)
+      packed = load(columns.bytes, low, high)
+      rows[r] = if n < window_size { shuffled(packed, stretches[r]) } else { packed }
     }
 
     transpose<n>(edit rows)
@@ -110,8 +112,22 @@ inline fn visit(start: u64, frames: [u8]) -> Int {
   Int(start)
 }
 
-// Fields of one or two bytes always fill their units.
-inline fn has_padding<n>() -> Bool { window_size / n > 2 }
+inline fn column_masks<n>(masks: Masks, pick: fn(Padding) -> Mask) -> [Vector; n] {
+  var picked = [[u8(0); vector_size]; n]
+  by_size = paddings[(window_size / n).trailing_zeros()]
+  if n < window_size {  // A unit of one byte has no padding.
+    for r in 0..n { picked[r] = doubled(pick(by_size[masks.field_sizes[r]])) }
+  }
+
+  picked
+}
+
+// Returns where the two halves of a tile start in one of the `Columns`.
+inline fn halves_at<n>(masks: Masks, column: Int, tile: Int) -> (Int, Int) {
+  half = if n < window_size { n * masks.field_sizes[column] } else { window_size }
+  low = column * (batch_size * window_size / n) + 2 * half * tile
+  (low, low + half)
+}
 
 // Zipping the first half of the rows with the second, log n times, transposes the matrix.
 inline fn transpose<n>(edit rows: [Vector; n]) {

@@ -127,8 +127,8 @@ fn Shuttle.push_bands(self, batch: Batch, earlier: Size, readings: [List<u8>], e
       continue
     }
 
-    at = earlier * members[0].width
     for i, member in members {
+      at = earlier * member.width
       edit column = columns.column(masks, i, batch)
       column.copy_from(readings[member.sensor][at..][..column.size])
       later = @cohort.members.get(each.first + i + members_ahead) else continue
