@@ -112,8 +112,10 @@ pub fn Format.scan(self, received: [u8], claimed: Size = 0, part_size: PartSize 
   var claimed_to = claimed, skipped_bytes: Size = 0
   for arrival in arrivals {
     start = arrival.payload_at - header_size
+    end = start + @frame_size()
+    if not (claimed_to <= end <= received.size) { panic("frames are found in order, and whole") }
     skipped_bytes += max(start - claimed_to, 0)
-    claimed_to = start + @frame_size()
+    claimed_to = end
   }
 
   skipped_bytes += received.size - claimed_to

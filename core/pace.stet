@@ -7,6 +7,10 @@ import ./slot { Position }
 // A time of `micros + fraction / 2^64` microseconds.
 pub data FineTime { micros: u64, fraction: u64 }
 
+spec fn units_per_micro() -> Int { 1 << 64 }
+
+spec fn FineTime.units(self) -> Int { @micros * units_per_micro() + @fraction }
+
 // The fractions' sum wraps, and carries. The microseconds' sum doesn't, since no time passes 2^61.
 pub inline fn FineTime.plus(self, other: FineTime) -> FineTime {
   fraction = @fraction +% other.fraction
@@ -23,6 +27,8 @@ pub inline fn FineTime.rounded_down(self) -> Duration {
 // microseconds. A true time is at least 1 / count before the next whole microsecond, so the error
 // never shows while n * count <= 2^64, as it is for all n up to `exact_to`.
 pub type Pace { rate: Rate, pub readonly step: FineTime, pub readonly exact_to: Position }
+  claim 0 <= @step.units() * @rate.count - @rate.per.micros() * units_per_micro() < @rate.count
+  claim @exact_to * @rate.count < units_per_micro()
 
 pub fn Pace.of(rate: Rate) -> Pace {
   (per, count) = (u64(rate.per.micros()), u64(rate.count))
@@ -33,6 +39,10 @@ pub fn Pace.of(rate: Rate) -> Pace {
 
 // Adding `step` to this gives the time of each later reading, up to `exact_to`.
 pub inline fn Pace.time_of(self, reading: Position) -> FineTime {
+  claim result.micros * @rate.count
+    <= reading * @rate.per.micros()
+    < (result.micros + 1) * @rate.count
+
   if reading > @exact_to {
     return FineTime { micros: micros_by_division(@rate, reading), fraction: 0 }
   }

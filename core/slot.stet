@@ -56,15 +56,55 @@ fn falls_between(slow: Slot, fast: Slot) -> Bool {
 // Whether every two of these slots are apart. Neighbors of one period are merged into one wide
 // slot, called a cover, so each slot is compared with a few covers and not with all the others.
 pub fn are_all_apart(slots: [Slot]) -> Bool {
+  claim if result {
+    every i in 0..slots.size {
+      every j in 0..i { are_apart(slots[i], slots[j]) }
+    }
+  }
+
+  order = slots.sorted_indexes((a, b) => (a.period, a.offset) < (b.period, b.offset))
+  sorted = order.map(i => slots[i])
+  if not are_apart_in_turn(sorted) { return false }
+  prove every i in 0..slots.size {
+    every j in 0..i { are_apart(slots[i], slots[j]) }
+  } by {
+    apart_in_any_order(slots, order, sorted, i, j)
+  }
+
+  true
+}
+
+fn are_apart_in_turn(slots: [Slot]) -> Bool {
+  claim if result {
+    every i in 0..slots.size {
+      every j in 0..i { are_apart(slots[i], slots[j]) }
+    }
+  }
+
   var covers = List<Slot>()
-  for i in slots.sorted_indexes((a, b) => (a.period, a.offset) < (b.period, b.offset)) {
-    own = slots[i]
+  spec var cover_of = List<Int>()
+  for n, own in slots {
+    invariant cover_of.size == n
+    invariant every j in 0..n {
+      0 <= cover_of[j] < covers.size and lies_in(slots[j], covers[cover_of[j]])
+    }
+
+    invariant every i in 0..n {
+      every j in 0..i { are_apart(slots[i], slots[j]) }
+    }
+
     if not covers.all(cover => are_apart(own, cover)) { return false }
+    prove every j in 0..n { are_apart(own, slots[j]) } by {
+      apart_from_what_is_covered(own, covers[cover_of[j]], slots[j])
+    }
+
     if covers.last() is some(last) and merged(last, own) is some(wider) {
       covers[covers.size - 1] = wider
     } else {
       covers.push(own)
     }
+
+    spec cover_of = cover_of + [covers.size - 1]
   }
 
   true
@@ -74,6 +114,35 @@ pub fn are_all_apart(slots: [Slot]) -> Bool {
 fn merged(first: Slot, second: Slot) -> Slot? {
   if first.period != second.period or first.offset + first.width != second.offset { return none }
   Slot { ..first, width: try Width.of(first.width + second.width) }
+}
+
+spec fn lies_in(inner: Slot, cover: Slot) -> Bool {
+  inner.period == cover.period
+    and cover.offset <= inner.offset <= cover.offset + cover.width - inner.width
+}
+
+proof fn apart_from_what_is_covered(other: Slot, cover: Slot, inner: Slot) {
+  require are_apart(other, cover), lies_in(inner, cover)
+  claim are_apart(other, inner)
+}
+
+proof fn apart_in_any_order(slots: [Slot], order: [Int], sorted: [Slot], i: Int, j: Int) {
+  require 0 <= j < i < slots.size, order.has(i), order.has(j), sorted.size == order.size
+  require every k in 0..order.size { 0 <= order[k] < slots.size and sorted[k] == slots[order[k]] }
+  require every a in 0..sorted.size {
+    every b in 0..a { are_apart(sorted[a], sorted[b]) }
+  }
+
+  claim are_apart(slots[i], slots[j])
+
+  a = order.find(i) else never
+  b = order.find(j) else never
+  if a < b { apart_both_ways(sorted[b], sorted[a]) } else { prove are_apart(sorted[a], sorted[b]) }
+}
+
+proof fn apart_both_ways(a: Slot, b: Slot) {
+  require are_apart(a, b)
+  claim are_apart(b, a)
 }
 
 // Whether no reading crosses the end of a frame.
