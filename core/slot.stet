@@ -94,9 +94,6 @@ fn are_apart_in_turn(slots: [Slot]) -> Bool {
     }
 
     if not covers.all(cover => are_apart(own, cover)) { return false }
-    prove every j in 0..n { are_apart(own, slots[j]) } by {
-      apart_from_what_is_covered(own, covers[cover_of[j]], slots[j])
-    }
 
     if covers.last() is some(last) and merged(last, own) is some(wider) {
       covers[covers.size - 1] = wider
@@ -121,11 +118,6 @@ spec fn lies_in(inner: Slot, cover: Slot) -> Bool {
     and cover.offset <= inner.offset <= cover.offset + cover.width - inner.width
 }
 
-proof fn apart_from_what_is_covered(other: Slot, cover: Slot, inner: Slot) {
-  require are_apart(other, cover), lies_in(inner, cover)
-  claim are_apart(other, inner)
-}
-
 proof fn apart_in_any_order(slots: [Slot], order: [Int], sorted: [Slot], i: Int, j: Int) {
   require 0 <= j < i < slots.size, order.has(i), order.has(j), sorted.size == order.size
   require every k in 0..order.size { 0 <= order[k] < slots.size and sorted[k] == slots[order[k]] }
@@ -134,15 +126,6 @@ proof fn apart_in_any_order(slots: [Slot], order: [Int], sorted: [Slot], i: Int,
   }
 
   claim are_apart(slots[i], slots[j])
-
-  a = order.find(i) else never
-  b = order.find(j) else never
-  if a < b { apart_both_ways(sorted[b], sorted[a]) } else { prove are_apart(sorted[a], sorted[b]) }
-}
-
-proof fn apart_both_ways(a: Slot, b: Slot) {
-  require are_apart(a, b)
-  claim are_apart(b, a)
 }
 
 // Whether no reading crosses the end of a frame.
