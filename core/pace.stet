@@ -1,6 +1,5 @@
 // Tells the times of a sensor's readings without dividing, by keeping them in fixed point.
 
-import hint
 import ./rate { Rate }
 import ./slot { Position }
 
@@ -51,8 +50,7 @@ pub inline fn Pace.time_of(self, reading: Position) -> FineTime {
   FineTime { micros: n * @step.micros + n.mul_high(@step.fraction), fraction: n *% @step.fraction }
 }
 
-fn micros_by_division(rate: Rate, reading: Position) -> u64 {
-  hint.no_inline()
-  time = rate.time_of(reading) else panic("a frame below the limit has a time")
-  u64(time.micros())
+inline fn micros_by_division(rate: Rate, reading: Position) -> u64 {
+  (n, per) = (u64(reading), u64(rate.per.micros()))
+  n.mul_high(per).div_wide(n *% per, u64(rate.count)).0
 }
