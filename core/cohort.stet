@@ -47,13 +47,18 @@ pub fn Cohort.ride_from(self, counter: Int) -> Int {
   counter + ((@lead.offset / @payload_size - counter) & (@frames_per_ride() - 1))
 }
 
-// Gives the members' series a gap for each outage, and no others.
-pub fn Cohort.mark_gaps(self, outages: [Span], edit series: [Series]) {
+// Gives the members' series a gap for each outage, and no others. Returns how many readings each
+// has lost.
+pub fn Cohort.mark_gaps(self, outages: [Span], edit series: [Series]) -> Int {
   var timeline = Timeline(@pace)
   for outage in outages { timeline.lose(@readings_in(outage)) }
+  missing = timeline.missing()
 
   // The members' series are all alike, so the first shows whether any has to change.
-  if series[@members[0].sensor].follows(timeline) { return }
-  shared = Frozen.of(timeline)
-  for member in @members { series[member.sensor].follow(shared) }
+  if not series[@members[0].sensor].follows(timeline) {
+    shared = Frozen.of(timeline)
+    for member in @members { series[member.sensor].follow(shared) }
+  }
+
+  missing
 }

@@ -1,7 +1,6 @@
 // Moves readings between frames and one list for each sensor, with a shuttle for each cohort.
 
-import parallel
-import ./cohort { Cohort, cohorts_of }
+import ./cohort { Cohort, Member, cohorts_of }
 import ./frame { Format, header_size }
 import ./reception { Reception }
 import ./schedule { Schedule, Sensor }
@@ -132,69 +131,62 @@ pub fn Loom.separate(
   is_long = received.size >= least_parallel_size
   for each in @shuttles {
     (span, members) = (each.cohort.readings_in(frames), each.cohort.members[..])
-    if span.size() > 0 {
+
+    // Most slow sensors have nothing in a small piece, or in the one before it.
+    if span.size() == 0 and series[members[0].sensor].span == span { continue }
+
+    missing = if span.size() > 0 {
       each.cohort.mark_gaps(reception.outages, edit series)
-    } else if series[members[0].sensor].span == span {
-      continue  // Most slow sensors have nothing in a small piece, or in the one before it.
+    } else {
+      0
     }
 
-    if is_long {
-      for member in members { series[member.sensor].restart(span) }
-    } else {
-      pull_in_place(each, received_rides(each.cohort, reception), received, span, edit series)
+    count = span.size() - missing
+    if not is_long and each.has_few(count / each.cohort.readings_per_ride()) {
+      each.refill(received_rides(each.cohort, reception), received, span, edit series)
+      continue
+    }
+
+    // Other threads could make room for themselves, but their heaps would each keep some spare.
+    for member in members {
+      edit own = series[member.sensor]
+      own.restart(span)
+      own.storage().reserve_exact(count * member.width)
+    }
+
+    if not is_long {
+      rides = received_rides(each.cohort, reception)
+      each.pull(each.bands, rides, received, (i, bytes) => {
+        series[members[i].sensor].storage().extend(bytes)
+      })
     }
   }
 
   if is_long { @pull_in_parallel(reception, received, edit series) }
 }
 
-fn pull_in_place(
-  shuttle: Shuttle,
-  rides: [Size],
-  received: [u8],
-  span: Span,
-  edit series: [Series],
-) {
-  if shuttle.has_few(rides.size) { return shuttle.refill(rides, received, span, edit series) }
-
-  members = shuttle.cohort.members
-  count = rides.size * shuttle.cohort.readings_per_ride()
-  for member in members {
-    edit own = series[member.sensor]
-    own.restart(span)
-    own.storage().reserve_exact(count * member.width)
-  }
-
-  shuttle.pull(
-    shuttle.bands,
-    rides,
-    received,
-    (i, bytes) => series[members[i].sensor].storage().extend(bytes),
-  )
-}
-
+// A thread can only edit its own item of a list, so each job borrows its sensors' lists for a
+// while.
 fn Loom.pull_in_parallel(self, reception: Reception, received: [u8], edit series: [Series]) {
-  results = parallel.map(@jobs, job => @run(job, reception, received))
-  for i, lists in take results {
-    each = @shuttles[@jobs[i].shuttle]
-    members = each.cohort.members[each.bands[@jobs[i].first].first..]
-    for k, bytes in take lists { series[members[k].sensor].storage() = bytes }
-  }
-}
-
-// Returns the readings of each sensor in the job's bands.
-fn Loom.run(self, job: Job, reception: Reception, received: [u8]) -> List<List<u8>> {
-  each = @shuttles[job.shuttle]
-  (bands, rides) = (each.bands[job.first..job.end], received_rides(each.cohort, reception))
-  (first, count) = (bands[0].first, rides.size * each.cohort.readings_per_ride())
-  var lists = each.cohort.members[first..bands[bands.size - 1].end].map(member => {
-    var bytes = List<u8>()
-    bytes.reserve_exact(count * member.width)
-    bytes
+  var lists = @jobs.map(job => {
+    @members_of(job).map(member => series[member.sensor].storage().take())
   })
 
-  each.pull(bands, rides, received, (i, bytes) => lists[i - first].extend(bytes))
-  lists
+  lists.parallel_each((i, edit own) => {
+    each = @shuttles[@jobs[i].shuttle]
+    bands = each.bands[@jobs[i].first..@jobs[i].end]
+    rides = received_rides(each.cohort, reception)
+    each.pull(bands, rides, received, (k, bytes) => own[k - bands[0].first].extend(bytes))
+  })
+
+  for i, job in @jobs {
+    for k, member in @members_of(job) { series[member.sensor].storage() = lists[i][k].take() }
+  }
+}
+
+fn Loom.members_of(self, job: Job) -> [Member] {
+  each = @shuttles[job.shuttle]
+  each.cohort.members[each.bands[job.first].first..each.bands[job.end - 1].end]
 }
 
 // Returns where the cohort's rides start in the received bytes, in the order of their counters.

@@ -38,6 +38,8 @@ pub fn Timeline.lose(edit self, readings: Span) {
   @losses.push(Loss { gap, missing })
 }
 
+pub fn Timeline.missing(self) -> Int { @missing_in(@losses.size) }
+
 // Returns how many readings the first few gaps have in all.
 fn Timeline.missing_in(self, gap_count: Int) -> Int {
   if gap_count == 0 { 0 } else { @losses[gap_count - 1].missing }
@@ -138,7 +140,7 @@ pub Entries is Iterator {
 
       @start_run(timeline.pace, end)
     } else {
-      @number +%= 1
+      @number +%= 1  // It stays below 2^60. Without a guard, it costs nothing unless it's read.
       @time = @time.plus(@step)
     }
 
