@@ -160,7 +160,13 @@ pub type Receiver {
   pending: List<u8> = [],       // Bytes in which a frame may yet start.
   claimed: Size = 0,            // How many of those are the end of a frame that was already found.
   spare: List<Series>? = none,  // The series that `receive_with` lent last.
+  spare_received: Size = 0,     // How many bytes have come since those series were made.
 }
+
+// A lent series keeps the memory of its largest piece, and a sender could make each one large in
+// turn. So they're made afresh once they've seen this many bytes, and a few pieces more.
+const spare_lifetime = 4 << 20
+const spare_lifetime_in_pieces = 4
 
 // Without `first_frame`, the series start at the lowest counter in the first piece that has any.
 pub fn Receiver.new(take layout: Layout, first_frame: Position? = none) -> Receiver {
@@ -179,9 +185,14 @@ pub fn Receiver.receive_with<R: Owned, E>(
   piece: [u8],
   visit: fn(Capture) -> R fails E,
 ) -> R fails E {
+  if @spare is none { @spare_received = 0 }
   capture = @next_capture(piece, @spare.take())
   answer = visit(capture)
-  @spare = take capture.series
+  if @spare_received <= spare_lifetime + spare_lifetime_in_pieces * piece.size {
+    @spare = take capture.series
+    @spare_received += piece.size
+  }
+
   answer
 }
 

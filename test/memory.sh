@@ -1,0 +1,8 @@
+#!/bin/sh
+set -e
+
+# Only a built program shows how much memory it takes.
+stet build tests/built/memory.stet -o tmp/memory
+for attack in endless_noise taking_turns longest_gap many_gaps; do
+  STET_CORES=4 tmp/memory $attack  # Each thread has a heap, so the limits depend on their number.
+done
