@@ -30,6 +30,8 @@ pub data Masks {
   owned: [u8; window_size],  // 0xff for each byte of a window that's in a field, and otherwise 0.
   field_sizes: [u8; window_size],  // One for each column, or 0 if it has no sensor.
 }
+  where (unit is 1 | 2 | 4 | 8 | 16)
+    and every column in 0..window_size { field_sizes[column] <= unit }
 
 pub data Padding {
   squeeze: Mask,  // Takes the padding out of a column.
@@ -41,6 +43,39 @@ pub const paddings = List.filled_by(
   5,
   power => List.filled_by((1 << power) + 1, size => padding_for(1 << power, size)),
 )
+
+// The build tries the whole table, since a proof can't work it out.
+const are_paddings_right: Bool = has_right_paddings(paddings)
+
+fn has_right_paddings(table: [List<Padding>]) -> Bool {
+  table.size == 5 and every power in 0..5 {
+    table[power].size == (1 << power) + 1
+      and every size in 1..table[power].size { table[power][size].is_right(1 << power, size) }
+  }
+}
+
+pub fn Padding.is_right(self, unit: FieldSize, field_size: FieldSize) -> Bool {
+  field_size <= unit and every in_series in 0..window_size / unit * field_size {
+    @squeeze[in_series] == in_series / field_size * unit + in_series % field_size
+      and @stretch[@squeeze[in_series] % window_size] == in_series
+  }
+}
+
+pub spec fn padding_of(unit: FieldSize, field_size: Int) -> Padding {
+  opaque
+  paddings.get(unit.trailing_zeros())?.get(field_size)
+    else Padding { squeeze: [0; window_size], stretch: [0; window_size] }
+}
+
+pub proof fn padding_is_right(unit: FieldSize, field_size: FieldSize) {
+  require unit is 1 | 2 | 4 | 8 | 16, field_size <= unit
+  claim unit.trailing_zeros() < paddings.size and paddings[unit.trailing_zeros()].size == unit + 1
+  claim padding_of(unit, field_size).is_right(unit, field_size)
+
+  prove are_paddings_right
+
+  cases unit
+}
 
 // The members of a cohort from `first` up to `end`. Without masks, their readings are copied.
 pub data Band { first: Size, end: Size, masks: Masks? }

@@ -3,7 +3,9 @@
 // It moves a batch of windows between frames and a small buffer of columns. A tile is two square
 // matrices, one in each half of a 32-byte vector, since byte shuffles don't cross the halves.
 
-import ./band { Mask, Masks, Padding, paddings, window_size }
+import ./band { Mask, Masks, Padding, padding_is_right, padding_of, paddings, window_size }
+
+part proofs/shuffles
 
 const vector_size = 2 * window_size
 
@@ -30,8 +32,37 @@ pub fn Columns.column(self, masks: Masks, index: Int, batch: Batch) -> edit [u8]
   @bytes[index * batch_size * masks.unit..][..batch.count * masks.field_sizes[index]]
 }
 
+// Where a byte of a column lies in the frames, if the band's `window_at` is 0.
+pub spec fn place_of(masks: Masks, batch: Batch, column: Int, byte: Int) -> Int {
+  opaque
+  size = max(Int(masks.field_sizes.get(column) else 0), 1)
+  Int(batch.starts.get(byte / size) else 0)
+    + (masks.spread.get(column * masks.unit + byte % size) else 0) % window_size
+}
+
+// Whether a column has its fields from the first `count` windows.
+pub spec fn Columns.has(
+  self,
+  masks: Masks,
+  batch: Batch,
+  source: [u8],
+  column: Int,
+  count: Int,
+) -> Bool {
+  require 0 <= column < window_size
+
+  start = column * batch_size * masks.unit
+  every at in start..start + count * masks.field_sizes[column] {
+    @bytes.get(at) == source.get(place_of(masks, batch, column, at - start))
+  }
+}
+
 // Copies a band's readings from the frames.
 pub fn Columns.pull(edit self, masks: Masks, batch: Batch, frames: [u8]) {
+  claim every column in 0..window_size / masks.unit {
+    @has(masks, batch, frames[masks.window_at..], column, batch.count)
+  }
+
   source = frames[masks.window_at..]
   match masks.unit {
     1 => pull_tiles<16>(masks, batch, source, edit self)
@@ -44,21 +75,46 @@ pub fn Columns.pull(edit self, masks: Masks, batch: Batch, frames: [u8]) {
 
 simd fn pull_tiles<n>(masks: Masks, batch: Batch, source: [u8], edit columns: Columns) {
   require source.size >= window_size
+  proved require masks.unit == window_size / n
+  claim every column in 0..n { columns.has(masks, batch, source, column, batch.count) }
 
   (spread, squeezes) = (doubled(masks.spread), column_masks<n>(masks, padding => padding.squeeze))
   for tile in 0..batch.count.ceil_div(2 * n) {
+    invariant every column in 0..n { columns.has(masks, batch, source, column, 2 * n * tile) }
+
     starts = batch.starts.chunk(tile, 2 * n)
     var rows = [[u8(0); vector_size]; n]
     for r in 0..n {
+      invariant every done in 0..r {
+        every k in 0..vector_size {
+          at = Int(batch.starts[2 * n * tile + k / window_size * n + done])
+            + masks.spread[k % window_size] % window_size
+          at < source.size and rows[done][k] == source[at]
+        }
+      }
+
       rows[r] =
         shuffled(load(source, visit(starts[r], source), visit(starts[n + r], source)), spread)
     }
 
     transpose<n>(edit rows)
     for r in 0..n {
+      invariant every column in 0..r {
+        columns.has(masks, batch, source, column, 2 * n * (tile + 1))
+      }
+
+      invariant every column in r..n { columns.has(masks, batch, source, column, 2 * n * tile) }
+
       if masks.field_sizes[r] == 0 { continue }
       (low, high) = halves_at<n>(masks, r, tile)
       packed = if n < window_size { shuffled(rows[r], squeezes[r]) } else { rows[r] }
+      proof {
+        prove is_padded(masks, batch, source, r, 2 * n * tile, rows[r], 0)
+        prove is_padded(masks, batch, source, r, 2 * n * tile + n, rows[r], window_size)
+        squeezing_packs(masks, batch, source, r, 2 * n * tile, rows[r], packed, 0)
+        squeezing_packs(masks, batch, source, r, 2 * n * tile + n, rows[r], packed, window_size)
+      }
+
       store_half(edit columns.bytes, low, packed, 0)
       store_half(edit columns.bytes, high, packed, window_size)
     }
@@ -79,6 +135,7 @@ pub fn Columns.push(self, masks: Masks, batch: Batch, edit frames: [u8]) {
 
 simd fn push_tiles<n>(masks: Masks, batch: Batch, columns: Columns, edit target: [u8]) {
   require target.size >= window_size
+  proved require masks.unit == window_size / n
 
   (gather, owned) = (doubled(masks.gather), doubled(masks.owned))
   stretches = column_masks<n>(masks, padding => padding.stretch)
@@ -113,6 +170,18 @@ inline fn visit(start: u64, frames: [u8]) -> Int {
 }
 
 inline fn column_masks<n>(masks: Masks, pick: fn(Padding) -> Mask) -> [Vector; n] {
+  proved require masks.unit == window_size / n
+
+  claim if n < window_size {
+    every r in 0..n {
+      every k in 0..vector_size {
+        result[r][k] == pick(padding_of(masks.unit, masks.field_sizes[r]))[k % window_size]
+      }
+    }
+  }
+
+  proof padding_is_right(masks.unit, 1)
+
   var picked = [[u8(0); vector_size]; n]
   by_size = paddings[(window_size / n).trailing_zeros()]
   if n < window_size {  // A unit of one byte has no padding.
@@ -131,6 +200,14 @@ inline fn halves_at<n>(masks: Masks, column: Int, tile: Int) -> (Int, Int) {
 
 // Zipping the first half of the rows with the second, log n times, transposes the matrix.
 inline fn transpose<n>(edit rows: [Vector; n]) {
+  spec unit = window_size / n
+  claim every r in 0..n {
+    every k in 0..vector_size {
+      rows[r][k]
+        == (old rows)[k % window_size / unit][k / window_size * window_size + r * unit + k % unit]
+    }
+  }
+
   for round in 0..4 {
     if 1 << round < n {
       before = copy rows
@@ -144,6 +221,15 @@ inline fn transpose<n>(edit rows: [Vector; n]) {
 
 // In each half, takes units from `a` and `b` in turn, starting at byte `from` of both.
 inline fn zipped<n>(a: Vector, b: Vector, from: Int) -> Vector {
+  require 0 <= from <= window_size / 2
+  spec size = window_size / n
+  claim every k in 0..vector_size {
+    result[k]
+      == (if k / size % 2 == 0 { a } else { b })[
+        k / window_size * window_size + from + k % window_size / (2 * size) * size + k % size
+      ]
+  }
+
   unit = window_size / n
   var out = [u8(0); vector_size]
   for k in 0..vector_size {
@@ -155,6 +241,10 @@ inline fn zipped<n>(a: Vector, b: Vector, from: Int) -> Vector {
 }
 
 inline fn shuffled(bytes: Vector, mask: Vector) -> Vector {
+  claim every k in 0..vector_size {
+    result[k] == bytes[k / window_size * window_size + mask[k] % window_size]
+  }
+
   var out = [u8(0); vector_size]
   for k in 0..vector_size { out[k] = bytes[(k & window_size) + Int(mask[k] & 15)] }
   out
@@ -164,6 +254,9 @@ inline fn doubled(mask: Mask) -> Vector { load(mask, 0, 0) }
 
 inline fn load(bytes: [u8], low: Int, high: Int) -> Vector {
   require 0 <= low <= bytes.size - window_size, 0 <= high <= bytes.size - window_size
+  claim every k in 0..vector_size {
+    result[k] == bytes[if k < window_size { low + k } else { high + k - window_size }]
+  }
 
   var out = [u8(0); vector_size]
   for k in 0..window_size { out[k] = bytes[low + k] }
@@ -172,7 +265,10 @@ inline fn load(bytes: [u8], low: Int, high: Int) -> Vector {
 }
 
 inline fn store_half(edit bytes: [u8], at: Int, vector: Vector, from: Int) {
-  require 0 <= at <= bytes.size - window_size
+  require 0 <= at <= bytes.size - window_size, 0 <= from <= window_size
+  claim every i in 0..bytes.size {
+    bytes[i] == if at <= i < at + window_size { vector[from + i - at] } else { (old bytes)[i] }
+  }
 
   for k in 0..window_size { bytes[at + k] = vector[from + k] }
 }
