@@ -75,9 +75,59 @@ fn fingerprint_of(schedule: Schedule) -> u32 {
 
 pub fn Format.frame_size(self) -> Size { header_size + @payload_size + checksum_size }
 
+// Whether a whole frame with this counter and the right checksum starts at this position.
+pub spec fn Format.has_frame(self, bytes: [u8], start: Int, counter: Int) -> Bool {
+  opaque
+
+  claim if result {
+    0 <= start <= bytes.size - @frame_size()
+      and 0 <= counter < @frame_limit
+      and bytes.load_be64(start) == 0xfa_f320 * max_frames + counter
+  }
+
+  end = start + header_size + @payload_size
+  0 <= start
+    and end + checksum_size <= bytes.size
+    and 0 <= counter < @frame_limit
+    and bytes.load_be64(start) == 0xfa_f320 * max_frames + counter
+    and bytes.load_be32(end) == crc.crc32c_of(@fingerprint, bytes[start..end])
+}
+
+// Whether these are the intact frames that start before `end`, in order. The only ones that may be
+// left out are those that start before `first`, or in the header or payload of one that's listed.
+pub spec fn Format.are_frames_of(
+  self,
+  arrivals: [Arrival],
+  received: [u8],
+  first: Int,
+  end: Int,
+) -> Bool {
+  (every one in arrivals {
+    @has_frame(received, one.payload_at - header_size, one.counter)
+      and first <= one.payload_at - header_size
+      and one.payload_at + @payload_size <= end
+  })
+    and (every i in 0..arrivals.size {
+      every j in 0..i {
+        arrivals[j].payload_at + @payload_size <= arrivals[i].payload_at - header_size
+      }
+    })
+    and (every start in first..end {
+      every counter: Int {
+        if @has_frame(received, start, counter) {
+          any one in arrivals {
+            one.payload_at - header_size <= start < one.payload_at + @payload_size
+          }
+        }
+      }
+    })
+}
+
 // Writes the header and the checksum around a frame's payload.
 pub fn Format.seal(self, counter: Counter, edit frame: [u8]) {
   require counter < @frame_limit, frame.size == @frame_size()
+  claim @has_frame(frame, 0, counter)
+  claim every at in header_size..header_size + @payload_size { frame[at] == (old frame)[at] }
 
   end = frame.size - checksum_size
   frame.store_be64(0, header_of(counter))
@@ -88,6 +138,13 @@ pub fn Format.seal(self, counter: Counter, edit frame: [u8]) {
 // first `claimed` bytes are the end of a frame that an earlier scan found.
 pub fn Format.scan(self, received: [u8], claimed: Size = 0, part_size: PartSize = 1 << 19) -> Scan {
   require claimed <= checksum_size, claimed <= received.size
+  claim never panics
+  claim @are_frames_of(result.arrivals, received, 0, received.size)
+
+  // Less than a frame is left over, and no frame that starts earlier could end later.
+  claim received.size - @frame_size() < result.resume_at <= received.size
+  claim result.claimed_to <= min(result.resume_at + checksum_size, received.size)
+  claim received.size - result.claimed_to <= result.skipped_bytes <= received.size
 
   var arrivals = List<Arrival>(), at: Size = 0
   arrivals.reserve_exact(received.size / @frame_size())
@@ -99,6 +156,8 @@ pub fn Format.scan(self, received: [u8], claimed: Size = 0, part_size: PartSize 
       part_count,
       k => @search_part(received, k * part_size, (k + 1) * part_size),
     ) {
+      invariant at <= received.size and @are_frames_of(arrivals, received, 0, at)
+
       ahead = part else continue
       at = @search(received, at, ahead.start, edit arrivals)
       if at == ahead.start {
@@ -110,7 +169,10 @@ pub fn Format.scan(self, received: [u8], claimed: Size = 0, part_size: PartSize 
 
   resume_at = @search(received, at, received.size, edit arrivals)
   var claimed_to = claimed, skipped_bytes: Size = 0
-  for arrival in arrivals {
+  for i, arrival in arrivals {
+    invariant claimed_to
+      == if i == 0 { claimed } else { arrivals[i - 1].payload_at + @payload_size + checksum_size }
+
     start = arrival.payload_at - header_size
     end = start + @frame_size()
     if not (claimed_to <= end <= received.size) { panic("frames are found in order, and whole") }
@@ -130,9 +192,23 @@ fn Format.search(
   end: Size,
   edit arrivals: List<Arrival>,
 ) -> Size {
+  claim start <= result <= max(start, received.size)
+  claim result >= min(end, received.size - @frame_size() + 1)
+  claim every first in 0..start + 1 {
+    if @are_frames_of(old arrivals, received, first, start) {
+      @are_frames_of(arrivals, received, first, result)
+    }
+  }
+
   limit = min(end, received.size - @frame_size() + 1)
   var at = start
   while at < limit {
+    invariant every first in 0..start + 1 {
+      if @are_frames_of(old arrivals, received, first, start) {
+        @are_frames_of(arrivals, received, first, at)
+      }
+    }
+
     if received[at] != first_sync_byte {
       at += 1
       continue
@@ -159,6 +235,11 @@ data Part { start: Size, arrivals: List<Arrival>, resume_at: Size }
 // Searches from the first frame that starts in a part. A part may begin inside a payload whose
 // readings look like sync markers, so this soon gives up rather than try a checksum for each.
 fn Format.search_part(self, received: [u8], first: Size, end: Size) -> Part? {
+  claim if result is some(part) {
+    part.start <= part.resume_at <= received.size
+      and @are_frames_of(part.arrivals, received, part.start, part.resume_at)
+  }
+
   var false_markers = 0
   for start in first..min(end, received.size - @frame_size() + 1) {
     frame = received[start..start + @frame_size()]
@@ -178,6 +259,9 @@ fn Format.search_part(self, received: [u8], first: Size, end: Size) -> Part? {
 
 inline fn Format.counter_if_intact(self, frame: [u8]) -> Counter? {
   require frame.size == @frame_size()
+  claim every counter: Int {
+    (result is some(found) and found == counter) == @has_frame(frame, 0, counter)
+  }
 
   counter = try counter_in(frame.load_be64(0))
   end = frame.size - checksum_size
