@@ -137,6 +137,8 @@ fn Layout.capture(
   frames: Span,
   take spare: List<Series>?,
 ) -> Capture {
+  proved require @format.are_frames_of(scan.arrivals, received, 0, received.size)
+
   kept = Reception.of(take scan.arrivals, frames, received, @format.payload_size)
   var all_series = take spare else @loom.empty_series(@schedule.sensors, frames.first)
   @loom.separate(frames, kept, received, edit all_series)

@@ -191,13 +191,12 @@ fn Loom.members_of(self, job: Job) -> [Member] {
 
 // Returns where the cohort's rides start in the received bytes, in the order of their counters.
 fn received_rides(cohort: Cohort, reception: Reception) -> List<Size> {
-  var rides = List<Size>(), earlier = 0
+  var rides = List<Size>()
   for run in reception.runs {
-    for counter in cohort.ride_from(run.first)..run.end by cohort.frames_per_ride() {
-      rides.push(reception.arrivals[earlier + counter - run.first].payload_at - header_size)
+    first = reception.arrivals[run.first].counter
+    for i in run.first + cohort.ride_from(first) - first..run.end by cohort.frames_per_ride() {
+      rides.push(reception.arrivals[i].payload_at - header_size)
     }
-
-    earlier += run.size()
   }
 
   rides

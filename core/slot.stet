@@ -16,6 +16,8 @@ pub data Span { first: Position, end: Position } where first <= end
 
 pub fn Span.size(self) -> Position { @end - @first }
 
+pub spec fn Span.has(self, number: Int) -> Bool { @first <= number < @end }
+
 // Reading n takes up `width` bytes of the stream, starting at `offset + n * period`.
 pub data Slot { offset: Position, width: Width, period: Position } where width <= period - offset
 
