@@ -4,7 +4,9 @@
 import ./pace { Pace }
 import ./schedule { Schedule }
 import ./series { Series, Timeline }
-import ./slot { PayloadSize, Slot, Span }
+import ./slot { PayloadSize, Position, Slot, Span, apart_slots_never_overlap, max_frames }
+
+part proofs/cohort
 
 // `at` is where the sensor's first reading starts in a payload.
 pub data Member { sensor: Size, at: u32, width: u32 }
@@ -15,36 +17,149 @@ pub data Cohort {
   pace: Pace,
   members: List<Member>,  // In the order of their slots.
 }
+  where lead.keeps_step_with(payload_size) and members.size > 0 and every i, member in members {
+    member.width > 0
+      and Int(member.at) + member.width <= min(lead.period, payload_size)
+      and (i == 0 or Int(members[i - 1].at) + members[i - 1].width <= member.at)
+  }
+
+// Whether all that the cohort says of each member is true of that sensor's own slot and rate.
+pub spec fn Cohort.agrees_with(self, schedule: Schedule) -> Bool {
+  @payload_size == schedule.link.payload_size and every member in @members {
+    member.sensor < schedule.slots.size
+      and @has_slot(member, schedule.slots[member.sensor])
+      and @pace.rate.is_same_as(schedule.sensors[member.sensor].rate)
+  }
+}
+
+pub spec fn Cohort.has_slot(self, member: Member, own: Slot) -> Bool {
+  own.period == @lead.period
+    and own.width == member.width
+    and own.offset == @first_ride() * @payload_size + member.at
+}
+
+pub spec fn Cohort.has_sensor(self, sensor: Int) -> Bool {
+  any member in @members { member.sensor == sensor }
+}
 
 // Puts each sensor in one cohort. The fastest come first.
 pub fn cohorts_of(schedule: Schedule) -> List<Cohort> {
+  claim every cohort in result { cohort.agrees_with(schedule) }
+  claim every sensor in 0..schedule.slots.size {
+    any cohort in result { cohort.has_sensor(sensor) }
+  }
+
+  claim share_no_sensor(result)
+
   slots = schedule.slots
-  payload_size = schedule.link.payload_size
-  var order = List.filled_by(slots.size, sensor => sensor)
+  var order = List<Size>.filled_by(slots.size, sensor => sensor)
   order.sort_by_int(sensor => slots[sensor].offset)
   order.sort_by_int(sensor => slots[sensor].period)
+  prove every sensor in 0..slots.size { order.has(sensor) }
+  prove every i in 0..order.size {
+    order[i] < slots.size and every j in 0..i { order[i] != order[j] }
+  }
 
-  order.chunks_by(i => (slots[i].period, slots[i].offset / payload_size)).map(sensors => Cohort {
-    lead: slots[sensors[0]],
+  var cohorts = List<Cohort>(), first: Size = 0
+  while first < order.size {
+    invariant first <= order.size and share_no_sensor(cohorts)
+    invariant every cohort in cohorts { cohort.agrees_with(schedule) }
+    invariant every i in 0..order.size {
+      (i < first) == any cohort in cohorts { cohort.has_sensor(order[i]) }
+    }
+
+    rest = order[first..]
+    count = rest.find_where(sensor => not ride_together(schedule, rest[0], sensor)) else rest.size
+    cohorts.push(Cohort.of(schedule, rest[..count]))
+    first += count
+  }
+
+  cohorts
+}
+
+pub spec fn share_no_sensor(cohorts: [Cohort]) -> Bool {
+  every i in 0..cohorts.size {
+    every j in 0..i {
+      every member in cohorts[i].members { not cohorts[j].has_sensor(member.sensor) }
+    }
+  }
+}
+
+fn ride_together(schedule: Schedule, sensor: Size, other: Size) -> Bool {
+  (a, b, size) = (schedule.slots[sensor], schedule.slots[other], schedule.link.payload_size)
+  a.period == b.period and a.offset / size == b.offset / size
+}
+
+fn Cohort.of(schedule: Schedule, sensors: [Size]) -> Cohort {
+  proved require sensors.size > 0, every sensor in sensors { sensor < schedule.slots.size }
+  proved require every sensor in sensors { ride_together(schedule, sensors[0], sensor) }
+  claim result.agrees_with(schedule)
+  claim result.members.size == sensors.size
+    and every i, sensor in sensors { result.members[i].sensor == sensor }
+
+  prove every sensor in sensors {
+    schedule.sensors[sensors[0]].rate.is_same_as(schedule.sensors[sensor].rate)
+  } by {
+    one_period_has_one_rate(schedule, sensors[0], sensor)
+  }
+
+  payload_size = schedule.link.payload_size
+  Cohort {
+    lead: schedule.slots[sensors[0]],
     payload_size,
     pace: Pace.of(schedule.sensors[sensors[0]].rate),
     members: sensors.map(sensor => {
-      Slot { offset, width, .. } = slots[sensor]
+      Slot { offset, width, .. } = schedule.slots[sensor]
       Member { sensor, at: u32(offset % payload_size), width: u32(width) }
     }),
-  })
+  }
 }
 
-pub fn Cohort.readings_in(self, frames: Span) -> Span { @lead.readings_in(frames, @payload_size) }
+pub fn Cohort.readings_in(self, frames: Span) -> Span {
+  require frames.end <= max_frames
+  claim never panics
+  claim result.first == @rides_before(frames.first) * @readings_per_ride()
+  claim result.end == @rides_before(frames.end) * @readings_per_ride()
+
+  proof readings_go_by_rides(self, @lead, frames)
+  @lead.readings_in(frames, @payload_size)
+}
 
 // A ride is a frame that carries the cohort. These are both powers of two, and one of them is 1.
 pub fn Cohort.readings_per_ride(self) -> Int { max(@payload_size / @lead.period, 1) }
 
 pub fn Cohort.frames_per_ride(self) -> Int { max(@lead.period / @payload_size, 1) }
 
+pub fn Cohort.first_ride(self) -> Int { @lead.offset / @payload_size }
+
+// The counter of the ride that has this many others before it.
+pub spec fn Cohort.ride(self, earlier: Int) -> Int { @first_ride() + earlier * @frames_per_ride() }
+
+pub spec fn Cohort.rides_before(self, counter: Int) -> Int {
+  opaque
+
+  claim every earlier: Int { (earlier < result) == (@ride(earlier) < counter) }
+  claim if counter >= 0 { 0 <= result <= counter }
+
+  (counter - @first_ride() + @frames_per_ride() - 1).floor_div(@frames_per_ride())
+}
+
 // Returns the first ride whose counter is at least this one.
-pub fn Cohort.ride_from(self, counter: Int) -> Int {
-  counter + ((@lead.offset / @payload_size - counter) & (@frames_per_ride() - 1))
+pub fn Cohort.ride_from(self, counter: Position) -> Int {
+  claim never panics
+  claim result == @ride(@rides_before(counter))
+
+  latest = counter + @frames_per_ride() - 1
+  proof unfold @rides_before(counter)
+  latest - ((latest - @first_ride()) & (@frames_per_ride() - 1))
+}
+
+// Any frames carry the same reading numbers for each member as for the lead.
+pub proof fn members_share_their_numbers(cohort: Cohort, member: Member, own: Slot, frames: Span) {
+  require cohort.members.has(member), cohort.has_slot(member, own), frames.end <= max_frames
+  claim own.readings_in(frames, cohort.payload_size) == cohort.readings_in(frames)
+
+  readings_go_by_rides(cohort, own, frames)
 }
 
 // Gives the members' series a gap for each outage, and no others. Returns how many readings each

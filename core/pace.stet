@@ -25,7 +25,11 @@ pub inline fn FineTime.rounded_down(self) -> Duration {
 // `step` is the time between readings, rounded up. So n steps are too long by less than n / 2^64
 // microseconds. A true time is at least 1 / count before the next whole microsecond, so the error
 // never shows while n * count <= 2^64, as it is for all n up to `exact_to`.
-pub type Pace { rate: Rate, pub readonly step: FineTime, pub readonly exact_to: Position }
+pub type Pace {
+  pub readonly rate: Rate,
+  pub readonly step: FineTime,
+  pub readonly exact_to: Position,
+}
   claim 0 <= @step.units() * @rate.count - @rate.per.micros() * units_per_micro() < @rate.count
   claim @exact_to * @rate.count < units_per_micro()
 

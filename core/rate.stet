@@ -10,6 +10,11 @@ pub fn Rate.hz(count: Count) -> Rate { Rate { count, per: 1s } }
 
 pub fn Rate.once_in(per: Interval) -> Rate { Rate { count: 1, per } }
 
+// Whether two rates are equal, however they're written.
+pub spec fn Rate.is_same_as(self, other: Rate) -> Bool {
+  @count * other.per.micros() == other.count * @per.micros()
+}
+
 Rate is Shown {
   fn text(self) -> Text {
     if @per == 1s { "{@count} Hz" } else { "{@count} in {@per}" }
@@ -29,11 +34,16 @@ pub fn Rate.time_of(self, event: Int) -> Duration? {
 // A sensor has `readings` readings in every `frames` frames.
 pub data Cadence { readings: Int, frames: Int } where readings >= 1 and frames >= 1
 
+pub fn Cadence.is_power_of_two(self) -> Bool {
+  min(@readings, @frames) == 1 and @readings.is_power_of_two() and @frames.is_power_of_two()
+}
+
 // Returns none unless one rate is the other times a power of two that fits in an Int.
 pub fn cadence_of(rate: Rate, frame_rate: Rate) -> Cadence? {
   claim if result is some(cadence) {
     cadence.readings * frame_rate.count * rate.per.micros()
-      == cadence.frames * rate.count * frame_rate.per.micros()
+        == cadence.frames * rate.count * frame_rate.per.micros()
+      and cadence.is_power_of_two()
   }
 
   // Both of these are counted over the product of the two intervals.
@@ -48,7 +58,7 @@ pub fn cadence_of(rate: Rate, frame_rate: Rate) -> Cadence? {
 
 fn power_of_two_ratio(larger: i128, smaller: i128) -> Int? {
   require larger >= smaller, smaller >= 1
-  claim if result is some(ratio) { ratio >= 1 and ratio * smaller == larger }
+  claim if result is some(ratio) { ratio.is_power_of_two() and ratio * smaller == larger }
 
   ratio = try Int.of(larger / smaller)
   if larger % smaller == 0 and ratio.is_power_of_two() { ratio } else { none }

@@ -20,6 +20,7 @@ pub type Schedule {
   claim every i in 0..@slots.size { @slots[i].width == @sensors[i].width }
   claim every i in 0..@slots.size { has_rate(@slots[i], @sensors[i].rate, @link) }
   claim every i in 0..@slots.size { @slots[i].stays_in_frames(@link.payload_size) }
+  claim every i in 0..@slots.size { @slots[i].keeps_step_with(@link.payload_size) }
   claim every i in 0..@slots.size {
     every j in 0..i { are_apart(@slots[i], @slots[j]) }
   }
@@ -123,7 +124,9 @@ fn is_sound(link: Link, sensors: [Sensor], slots: [Slot]) -> Bool {
 }
 
 fn keeps_rate(slot: Slot, rate: Rate, link: Link) -> Bool {
-  claim if result { has_rate(slot, rate, link) }
+  claim if result {
+    has_rate(slot, rate, link) and slot.keeps_step_with(link.payload_size)
+  }
 
   cadence = cadence_of(rate, link.frame_rate) else return false
   i128(slot.period) * i128(cadence.readings) == i128(link.payload_size) * i128(cadence.frames)

@@ -136,6 +136,14 @@ pub fn Slot.stays_in_frames(self, payload_size: PayloadSize) -> Bool {
   @period % payload_size == 0 and @width <= payload_size - @offset % payload_size
 }
 
+// Whether the period is the payload's size times or divided by a power of two.
+pub fn Slot.keeps_step_with(self, payload_size: PayloadSize) -> Bool {
+  (readings, frames) = (max(payload_size / @period, 1), max(@period / payload_size, 1))
+  readings.is_power_of_two()
+    and frames.is_power_of_two()
+    and @period * readings == payload_size * frames
+}
+
 pub proof fn apart_slots_never_overlap(a: Slot, b: Slot, m: Int, n: Int) {
   require are_apart(a, b)
   claim a.start(m) + a.width <= b.start(n) or b.start(n) + b.width <= a.start(m)
