@@ -80,11 +80,80 @@ pub proof fn padding_is_right(unit: FieldSize, field_size: FieldSize) {
 // The members of a cohort from `first` up to `end`. Without masks, their readings are copied.
 pub data Band { first: Size, end: Size, masks: Masks? }
 
+// Whether the band takes each member's readings from that member's own bytes of the frame.
+pub spec fn Band.suits(self, cohort: Cohort) -> Bool {
+  @first < @end <= cohort.members.size and match @masks {
+    some(masks) => masks.suit(cohort.members[@first..@end], cohort)
+    none => @end == @first + 1 and readings_per_window(cohort) == 1
+  }
+}
+
+pub spec fn Masks.suit(self, members: [Member], cohort: Cohort) -> Bool {
+  members.size <= window_size / @unit
+    and @window_at + window_size <= header_size + window_stride(cohort) + checksum_size
+    and every column, member in members { @has_field(column, member, cohort) }
+}
+
+pub spec fn Masks.has_field(self, column: Int, member: Member, cohort: Cohort) -> Bool {
+  0 <= column < window_size / @unit
+    and @field_sizes[column] == readings_per_window(cohort) * member.width
+    and spreads(
+      @spread,
+      column * @unit,
+      @field_sizes[column],
+      member,
+      cohort,
+      @window_at - header_size,
+    )
+}
+
+pub spec fn spreads(
+  spread: Mask,
+  to: Int,
+  size: Int,
+  member: Member,
+  cohort: Cohort,
+  start: Int,
+) -> Bool {
+  every k in to..to + size {
+    0 <= k < window_size
+      and spread[k] < window_size
+      and start + spread[k] == cohort.place_of(member, k - to)
+  }
+}
+
+// Whether the bands go through the members from `first` up to `end`, in order.
+pub spec fn are_bands_of(bands: [Band], cohort: Cohort, first: Int, end: Int) -> Bool {
+  (bands.last()?.end else first) == end and every k, band in bands {
+    band.first == (bands.get(k - 1)?.end else first)
+      and first <= band.first
+      and band.end <= end
+      and band.suits(cohort)
+  }
+}
+
+// How far apart the windows in a frame are.
+pub fn window_stride(cohort: Cohort) -> Int {
+  min(readings_per_window(cohort) * cohort.lead.period, cohort.payload_size)
+}
+
 // This is a power of two that divides the readings in a frame, so no window crosses a frame's end.
 pub fn readings_per_window(cohort: Cohort) -> FieldSize {
+  claim never panics
+  claim terminates
+  claim (result is 1 | 2 | 4 | 8 | 16) and result <= cohort.readings_per_ride()
+  claim result == 1 or (has_room_for_window(cohort) and result * cohort.lead.period <= window_size)
+
   if not has_room_for_window(cohort) { return 1 }
   var count = 1
-  while 2 * count * cohort.lead.period <= min(window_size, cohort.payload_size) { count *= 2 }
+  while 2 * count * cohort.lead.period <= min(window_size, cohort.payload_size) {
+    invariant count is 1 | 2 | 4 | 8 | 16
+    invariant count == 1 or count * cohort.lead.period <= min(window_size, cohort.payload_size)
+    decreases window_size - count
+
+    count *= 2
+  }
+
   count
 }
 
@@ -94,11 +163,20 @@ fn has_room_for_window(cohort: Cohort) -> Bool {
 
 // Puts each member in one band.
 pub fn bands_of(cohort: Cohort) -> List<Band> {
+  claim are_bands_of(result, cohort, 0, cohort.members.size)
+
   members = cohort.members
   var bands = List<Band>(), first = 0
   while first < members.size {
+    invariant 0 <= first <= members.size and are_bands_of(bands, cohort, 0, first)
+
     var end = first + 1
-    while end < members.size and can_share(members[first..end + 1], cohort) { end += 1 }
+    while end < members.size and can_share(members[first..end + 1], cohort) {
+      invariant first < end <= members.size
+
+      end += 1
+    }
+
     is_shuffled = has_room_for_window(cohort) and members[first].width <= window_size
     bands.push(Band {
       first,
@@ -121,28 +199,50 @@ fn can_share(members: [Member], cohort: Cohort) -> Bool {
 }
 
 fn unit_for(members: [Member], cohort: Cohort) -> FieldSize {
+  claim result is 1 | 2 | 4 | 8 | 16
+  claim every member in members { readings_per_window(cohort) * member.width <= result }
+
   count = readings_per_window(cohort)
   var unit = 1
-  for member in members {
-    while unit < count * member.width { unit *= 2 }
+  for i, member in members {
+    invariant unit > 16 or unit is 1 | 2 | 4 | 8 | 16
+    invariant every done in 0..i { count * members[done].width <= unit }
+
+    while unit < count * member.width {
+      invariant unit > 16 or unit is 1 | 2 | 4 | 8 | 16
+
+      unit *= 2
+    }
   }
 
   unit
 }
 
 fn compile(members: [Member], cohort: Cohort) -> Masks {
+  proved require every member in members { member.width > 0 }
+  claim result.suit(members, cohort)
+
   (period, count) = (cohort.lead.period, readings_per_window(cohort))
   unit = unit_for(members, cohort)
 
   // Windows start early if that's what it takes to keep the last one inside its frame.
-  stride = min(count * period, cohort.payload_size)
-  start = min(Int(members[0].at), stride + checksum_size - window_size)
+  start = min(Int(members[0].at), window_stride(cohort) + checksum_size - window_size)
 
   zeros = [u8(0); window_size]
   var spread = zeros, gather = zeros, owned = zeros, field_sizes = zeros
   for column, Member { at, width, .. } in members {
+    invariant column * unit <= window_size
+    invariant every done in 0..column {
+      field_sizes[done] == count * members[done].width
+        and spreads(spread, done * unit, field_sizes[done], members[done], cohort, start)
+    }
+
     field_sizes[column] = u8(count * width)
+    spec before = spread
     for byte in 0..count * width {
+      invariant every k in 0..column * unit { spread[k] == before[k] }
+      invariant spreads(spread, column * unit, byte, members[column], cohort, start)
+
       in_window = at - start + byte / width * period + byte % width
       in_matrix = column * unit + byte
       spread[in_matrix] = u8(in_window)

@@ -144,6 +144,13 @@ pub spec fn Cohort.rides_before(self, counter: Int) -> Int {
   (counter - @first_ride() + @frames_per_ride() - 1).floor_div(@frames_per_ride())
 }
 
+// Where a byte of a member's readings in one ride lies in that payload.
+pub spec fn Cohort.place_of(self, member: Member, byte: Int) -> Int {
+  opaque
+  width = max(Int(member.width), 1)
+  member.at + byte / width * @lead.period + byte % width
+}
+
 // Returns the first ride whose counter is at least this one.
 pub fn Cohort.ride_from(self, counter: Position) -> Int {
   claim never panics
