@@ -141,7 +141,7 @@ fn Layout.capture(
 
   kept = Reception.of(take scan.arrivals, frames, received, @format.payload_size)
   var all_series = take spare else @loom.empty_series(@schedule.sensors, frames.first)
-  @loom.separate(frames, kept, received, edit all_series)
+  @loom.separate(kept, received, edit all_series)
   Capture {
     series: all_series,
     frames,

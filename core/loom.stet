@@ -121,67 +121,64 @@ pub fn Loom.empty_series(self, sensors: [Sensor], frame: Position) -> List<Serie
 }
 
 // The series have to be as `empty_series` or an earlier call left them.
-pub fn Loom.separate(
-  self,
-  frames: Span,
-  reception: Reception,
-  received: [u8],
-  edit series: [Series],
-) {
-  is_long = received.size >= least_parallel_size
+pub fn Loom.separate(self, reception: Reception, received: [u8], edit series: [Series]) {
+  if received.size >= least_parallel_size {
+    @separate_in_parallel(reception, received, edit series)
+    return
+  }
+
   for each in @shuttles {
-    (span, members) = (each.cohort.readings_in(frames), each.cohort.members[..])
+    (span, members) = (each.cohort.readings_in(reception.frames), each.cohort.members[..])
 
     // Most slow sensors have nothing in a small piece, or in the one before it.
     if span.size() == 0 and series[members[0].sensor].span == span { continue }
 
-    missing = if span.size() > 0 {
-      each.cohort.mark_gaps(reception.outages, edit series)
-    } else {
-      0
-    }
-
-    count = span.size() - missing
-    if not is_long and each.has_few(count / each.cohort.readings_per_ride()) {
-      each.refill(received_rides(each.cohort, reception), received, span, edit series)
+    if span.size() > 0 { _ = each.cohort.mark_gaps(reception.outages, edit series) }
+    rides = received_rides(each.cohort, reception)
+    if each.has_few(rides.size) {
+      each.refill(rides, received, span, edit series)
       continue
     }
 
-    // Other threads could make room for themselves, but their heaps would each keep some spare.
-    for member in members {
-      edit own = series[member.sensor]
-      own.restart(span)
-      own.storage().reserve_exact(count * member.width)
-    }
-
-    if not is_long {
-      rides = received_rides(each.cohort, reception)
-      each.pull(each.bands, rides, received, (i, bytes) => {
-        series[members[i].sensor].storage().extend(bytes)
-      })
-    }
+    var lists = make_room(members, rides.size * each.cohort.readings_per_ride(), edit series)
+    each.pull(each.bands, rides, received, edit lists)
+    hand_over(members, span, edit lists, edit series)
   }
-
-  if is_long { @pull_in_parallel(reception, received, edit series) }
 }
 
 // A thread can only edit its own item of a list, so each job borrows its sensors' lists for a
 // while.
-fn Loom.pull_in_parallel(self, reception: Reception, received: [u8], edit series: [Series]) {
-  var lists = @jobs.map(job => {
-    @members_of(job).map(member => series[member.sensor].storage().take())
+fn Loom.separate_in_parallel(self, reception: Reception, received: [u8], edit series: [Series]) {
+  counts = @shuttles.map(each => {
+    each.cohort.readings_in(reception.frames).size()
+      - each.cohort.mark_gaps(reception.outages, edit series)
   })
 
+  // Other threads could make room for themselves, but their heaps would each keep some spare.
+  var lists = @jobs.map(job => make_room(@members_of(job), counts[job.shuttle], edit series))
   lists.parallel_each((i, edit own) => {
     each = @shuttles[@jobs[i].shuttle]
     bands = each.bands[@jobs[i].first..@jobs[i].end]
-    rides = received_rides(each.cohort, reception)
-    each.pull(bands, rides, received, (k, bytes) => own[k - bands[0].first].extend(bytes))
+    each.pull(bands, received_rides(each.cohort, reception), received, edit own)
   })
 
   for i, job in @jobs {
-    for k, member in @members_of(job) { series[member.sensor].storage() = lists[i][k].take() }
+    span = @shuttles[job.shuttle].cohort.readings_in(reception.frames)
+    hand_over(@members_of(job), span, edit lists[i], edit series)
   }
+}
+
+// Returns an empty list for each member, with room for `count` readings.
+fn make_room(members: [Member], count: Int, edit series: [Series]) -> List<List<u8>> {
+  members.map(member => {
+    var bytes = series[member.sensor].recycle()
+    bytes.reserve_exact(count * member.width)
+    bytes
+  })
+}
+
+fn hand_over(members: [Member], span: Span, edit lists: [List<u8>], edit series: [Series]) {
+  for k, member in members { series[member.sensor].fill(span, lists[k].take()) }
 }
 
 fn Loom.members_of(self, job: Job) -> [Member] {

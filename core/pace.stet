@@ -12,12 +12,15 @@ spec fn FineTime.units(self) -> Int { @micros * units_per_micro() + @fraction }
 
 // The fractions' sum wraps, and carries. The microseconds' sum doesn't, since no time passes 2^61.
 pub inline fn FineTime.plus(self, other: FineTime) -> FineTime {
+  claim if @micros + other.micros < u64.max_value() { result.units() == @units() + other.units() }
+
   fraction = @fraction +% other.fraction
   FineTime { micros: @micros +% other.micros +% u64(fraction < other.fraction), fraction }
 }
 
 pub inline fn FineTime.rounded_down(self) -> Duration {
   require @micros <= 1 << 60
+  claim result.micros() == @micros
 
   Duration.checked_from_micros(Int(@micros)) else never
 }
@@ -34,23 +37,69 @@ pub type Pace {
   claim @exact_to * @rate.count < units_per_micro()
 
 pub fn Pace.of(rate: Rate) -> Pace {
+  claim result.rate == rate
+
   (per, count) = (u64(rate.per.micros()), u64(rate.count))
   (fraction, _) = (per % count).div_wide(count - 1, count)
   exact_to = min(u64.max_value() / count, 1 << 60)
   Pace { rate, step: FineTime { micros: per / count, fraction }, exact_to: Int(exact_to) }
 }
 
+// Whether the times of the readings before `end` fit in a Duration.
+pub spec fn Pace.can_tell(self, end: Int) -> Bool {
+  (end - 1) * @rate.per.micros() < (1 << 60) * @rate.count
+}
+
+pub spec fn Pace.has_stepped_to(self, reading: Int, time: FineTime) -> Bool {
+  opaque
+  time.units() == reading * @step.units()
+}
+
+pub proof fn stepping_keeps_time(pace: Pace, reading: Int, time: FineTime) {
+  require 0 <= reading < pace.exact_to,
+    pace.can_tell(reading + 2),
+    pace.has_stepped_to(reading, time)
+
+  claim time.micros + pace.step.micros < u64.max_value()
+  claim every next: FineTime {
+    if next.units() == time.units() + pace.step.units() {
+      pace.has_stepped_to(reading + 1, next)
+        and pace.rate.is_time_of(reading + 1, next.micros)
+        and next.micros <= 1 << 60
+    }
+  } by {
+    steps_are_exact(pace, reading + 1, next.micros, next.fraction)
+  }
+
+  steps_are_exact(pace, reading, time.micros, time.fraction)
+}
+
+proof fn steps_are_exact(pace: Pace, reading: Int, micros: Int, fraction: u64) {
+  require 0 <= reading <= pace.exact_to, pace.can_tell(reading + 1)
+  require micros * units_per_micro() + fraction == reading * pace.step.units()
+  claim pace.rate.is_time_of(reading, micros) and micros < 1 << 60
+
+  excess = pace.step.units() * pace.rate.count - pace.rate.per.micros() * units_per_micro()
+  prove 0 <= reading * excess < units_per_micro()
+  prove (micros * units_per_micro() + fraction) * pace.rate.count
+    == reading * pace.rate.per.micros() * units_per_micro() + reading * excess
+}
+
 // Adding `step` to this gives the time of each later reading, up to `exact_to`.
 pub inline fn Pace.time_of(self, reading: Position) -> FineTime {
-  claim result.micros * @rate.count
-    <= reading * @rate.per.micros()
-    < (result.micros + 1) * @rate.count
+  proved require @can_tell(reading + 1)
+  claim never panics
+  claim @rate.is_time_of(reading, result.micros) and result.micros <= 1 << 60
+  claim if reading <= @exact_to { @has_stepped_to(reading, result) }
 
   if reading > @exact_to {
     return FineTime { micros: micros_by_division(@rate, reading), fraction: 0 }
   }
 
   n = u64(reading)
+  spec micros = n * @step.micros + n.mul_high(@step.fraction)
+  prove micros * units_per_micro() + (n *% @step.fraction) == reading * @step.units()
+  proof steps_are_exact(self, reading, micros, n *% @step.fraction)
   FineTime { micros: n * @step.micros + n.mul_high(@step.fraction), fraction: n *% @step.fraction }
 }
 

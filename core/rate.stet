@@ -21,12 +21,25 @@ Rate is Shown {
   }
 }
 
+// Whether this many microseconds is `event / rate`, rounded down.
+pub spec fn Rate.is_time_of(self, event: Int, micros: Int) -> Bool {
+  micros * @count <= event * @per.micros() < (micros + 1) * @count
+}
+
+pub proof fn equal_rates_have_equal_times(a: Rate, b: Rate, event: Int, micros: Int) {
+  require a.is_same_as(b), a.is_time_of(event, micros)
+  claim b.is_time_of(event, micros)
+
+  prove micros * a.count * b.count
+    <= event * a.per.micros() * b.count
+    < (micros + 1) * a.count * b.count
+  prove event * a.per.micros() * b.count == event * b.per.micros() * a.count
+}
+
 // Returns how long after event 0 an event comes, rounded down to a microsecond. Returns none if a
 // Duration can't hold that, which is after some 36,000 years.
 pub fn Rate.time_of(self, event: Int) -> Duration? {
-  claim if result is some(time) {
-    time.micros() * @count <= event * @per.micros() < (time.micros() + 1) * @count
-  }
+  claim if result is some(time) { @is_time_of(event, time.micros()) }
 
   Duration.checked_from_micros(try event.mul_div(@per.micros(), @count, :floor))
 }

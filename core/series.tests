@@ -6,9 +6,8 @@ fn letters(covered: Span, lost: [Span], text: Str, rate: Rate = Rate.hz(2)) -> S
   var timeline = Timeline(Pace.of(rate))
   for readings in lost { timeline.lose(readings) }
   var series = empty_series(Sensor { name: "s", width: 2, rate }, 0)
-  series.restart(covered)
   series.follow(Frozen.of(timeline))
-  series.storage().extend(text)
+  series.fill(covered, copy text.bytes)
   series
 }
 

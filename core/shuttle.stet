@@ -79,19 +79,20 @@ pub fn Shuttle.refill(self, rides: [Size], received: [u8], span: Span, edit seri
   }
 }
 
-// Passes all of these bands' readings to `emit`, in order for each member, with the member's index.
-pub fn Shuttle.pull(self, bands: [Band], rides: [Size], received: [u8], emit: fn(Int, [u8])) {
+// Adds the readings of these neighboring bands to `lists`, which has a list for each of their
+// members.
+pub fn Shuttle.pull(self, bands: [Band], rides: [Size], received: [u8], edit lists: [List<u8>]) {
   window_count = rides.size << @window_bits
   var batch = Batch {}, columns = Columns()
   for first in 0..window_count by batch_size {
     @locate(edit batch, first, window_count, ride => rides[ride])
     for each in bands {
-      members = @cohort.members[each.first..each.end]
+      edit own = lists[each.first - bands[0].first..each.end - bands[0].first]
       if each.masks is some(masks) {
         columns.pull(masks, batch, received)
-        for k in 0..members.size { emit(each.first + k, columns.column(masks, k, batch)) }
+        for k in 0..own.size { own[k].extend(columns.column(masks, k, batch)) }
       } else {
-        singly.pull(members, batch, received, (k, bytes) => emit(each.first + k, bytes))
+        singly.pull(@cohort.members[each.first], batch, received, edit own[0])
       }
     }
   }

@@ -5,6 +5,7 @@
 
 import ./cohort { Member }
 import ./frame { header_size }
+import ./gather { gather }
 import ./series { Series }
 import ./shuffles { Batch }
 import ./slot { Span }
@@ -28,12 +29,10 @@ pub fn push(
   })
 }
 
-// Passes each reading to `emit`, with its member's index.
-pub fn pull(members: [Member], batch: Batch, received: [u8], emit: fn(Int, [u8])) {
-  with_width(members[0].width, width => {
-    for i, member in members {
-      for n in 0..batch.count { emit(i, received[row_at(batch, n) + member.at..][..width]) }
-    }
+// Adds one member's readings to its list.
+pub fn pull(member: Member, batch: Batch, received: [u8], edit bytes: List<u8>) {
+  with_width(member.width, width => {
+    gather(received, batch.starts[..batch.count], header_size + member.at, width, edit bytes)
   })
 }
 
@@ -41,12 +40,13 @@ pub fn pull(members: [Member], batch: Batch, received: [u8], emit: fn(Int, [u8])
 pub fn refill(members: [Member], batch: Batch, received: [u8], span: Span, edit series: [Series]) {
   with_width(members[0].width, width => with_count(batch.count, count => {
     for member in members {
-      edit own = series[member.sensor]
-      own.restart(span)
-      for n in 0..count {
-        at = row_at(batch, n) + member.at
-        own.storage().extend(received[at..at + width])
-      }
+      series[member.sensor].fill_from(
+        span,
+        received,
+        batch.starts[..count],
+        header_size + member.at,
+        width,
+      )
     }
   }))
 }
