@@ -118,8 +118,8 @@ fn Cohort.of(schedule: Schedule, sensors: [Size]) -> Cohort {
 pub fn Cohort.readings_in(self, frames: Span) -> Span {
   require frames.end <= max_frames
   claim never panics
-  claim result.first == @rides_before(frames.first) * @readings_per_ride()
-  claim result.end == @rides_before(frames.end) * @readings_per_ride()
+  claim result.first == @readings_before(frames.first)
+    and result.end == @readings_before(frames.end)
 
   proof readings_go_by_rides(self, @lead, frames)
   @lead.readings_in(frames, @payload_size)
@@ -142,6 +142,25 @@ pub spec fn Cohort.rides_before(self, counter: Int) -> Int {
   claim if counter >= 0 { 0 <= result <= counter }
 
   (counter - @first_ride() + @frames_per_ride() - 1).floor_div(@frames_per_ride())
+}
+
+pub spec fn Cohort.is_ride(self, counter: Int) -> Bool {
+  opaque
+  @ride(@rides_before(counter)) == counter
+}
+
+pub spec fn Cohort.readings_before(self, counter: Int) -> Int {
+  opaque
+
+  claim if 0 <= counter <= max_frames { 0 <= result <= 1 << 60 }
+
+  @rides_before(counter) * @readings_per_ride()
+}
+
+// The counter of the frame that carries a reading.
+pub spec fn Cohort.frame_of(self, number: Int) -> Int {
+  opaque
+  @ride(number.floor_div(@readings_per_ride()))
 }
 
 // Where a byte of a member's readings in one ride lies in that payload.
@@ -169,18 +188,11 @@ pub proof fn members_share_their_numbers(cohort: Cohort, member: Member, own: Sl
   readings_go_by_rides(cohort, own, frames)
 }
 
-// Gives the members' series a gap for each outage, and no others. Returns how many readings each
-// has lost.
-pub fn Cohort.mark_gaps(self, outages: [Span], edit series: [Series]) -> Int {
-  var timeline = Timeline(@pace)
-  for outage in outages { timeline.lose(@readings_in(outage)) }
-  missing = timeline.missing()
-
+// Gives the members' series this timeline.
+pub fn Cohort.mark_gaps(self, take timeline: Timeline, edit series: [Series]) {
   // The members' series are all alike, so the first shows whether any has to change.
   if not series[@members[0].sensor].follows(timeline) {
     shared = Frozen.of(timeline)
     for member in @members { series[member.sensor].follow(shared) }
   }
-
-  missing
 }

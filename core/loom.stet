@@ -3,6 +3,7 @@
 import ./cohort { Cohort, Member, cohorts_of }
 import ./frame { Format, header_size }
 import ./reception { Reception }
+import ./rides { received_rides, timeline_of }
 import ./schedule { Schedule, Sensor }
 import ./series { Series, empty_series }
 import ./shuttle { Rides, Shuttle }
@@ -133,7 +134,10 @@ pub fn Loom.separate(self, reception: Reception, received: [u8], edit series: [S
     // Most slow sensors have nothing in a small piece, or in the one before it.
     if span.size() == 0 and series[members[0].sensor].span == span { continue }
 
-    if span.size() > 0 { _ = each.cohort.mark_gaps(reception.outages, edit series) }
+    if span.size() > 0 {
+      each.cohort.mark_gaps(timeline_of(each.cohort, reception), edit series)
+    }
+
     rides = received_rides(each.cohort, reception)
     if each.has_few(rides.size) {
       each.refill(rides, received, span, edit series)
@@ -150,8 +154,10 @@ pub fn Loom.separate(self, reception: Reception, received: [u8], edit series: [S
 // while.
 fn Loom.separate_in_parallel(self, reception: Reception, received: [u8], edit series: [Series]) {
   counts = @shuttles.map(each => {
-    each.cohort.readings_in(reception.frames).size()
-      - each.cohort.mark_gaps(reception.outages, edit series)
+    timeline = timeline_of(each.cohort, reception)
+    count = each.cohort.readings_in(reception.frames).size() - timeline.missing()
+    each.cohort.mark_gaps(timeline, edit series)
+    count
   })
 
   // Other threads could make room for themselves, but their heaps would each keep some spare.
@@ -184,17 +190,4 @@ fn hand_over(members: [Member], span: Span, edit lists: [List<u8>], edit series:
 fn Loom.members_of(self, job: Job) -> [Member] {
   each = @shuttles[job.shuttle]
   each.cohort.members[each.bands[job.first].first..each.bands[job.end - 1].end]
-}
-
-// Returns where the cohort's rides start in the received bytes, in the order of their counters.
-fn received_rides(cohort: Cohort, reception: Reception) -> List<Size> {
-  var rides = List<Size>()
-  for run in reception.runs {
-    first = reception.arrivals[run.first].counter
-    for i in run.first + cohort.ride_from(first) - first..run.end by cohort.frames_per_ride() {
-      rides.push(reception.arrivals[i].payload_at - header_size)
-    }
-  }
-
-  rides
 }

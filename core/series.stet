@@ -36,7 +36,13 @@ pub type Timeline { pub readonly pace: Pace, losses: List<Loss> = [] }
 // A gap, and how many readings are missing up to its end. There's a reading between any two gaps.
 data Loss { gap: Gap, missing: Int }
 
-pub fn Timeline.new(pace: Pace) -> Timeline { Timeline { pace } }
+pub fn Timeline.new(pace: Pace) -> Timeline {
+  claim result.pace == pace
+    and result.has_gaps_within(0, 0)
+    and every number: Int { not result.is_lost(number) }
+
+  Timeline { pace }
+}
 
 pub spec fn Timeline.is_lost(self, number: Int) -> Bool {
   any loss in @losses { loss.gap.readings.has(number) }

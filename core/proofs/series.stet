@@ -39,6 +39,18 @@ proof fn missing_is_lost(timeline: Timeline, gap_count: Int, number: Int) {
   }
 }
 
+pub proof fn gaps_are_within(timeline: Timeline, first: Int, end: Int) {
+  require every number: Int {
+    if timeline.is_lost(number) { first <= number < end }
+  }
+
+  claim timeline.has_gaps_within(first, end)
+
+  prove every loss in timeline.losses {
+    timeline.is_lost(loss.gap.readings.first) and timeline.is_lost(loss.gap.readings.end - 1)
+  }
+}
+
 pub proof fn losses_add_up(timeline: Timeline, span: Span) {
   require timeline.has_gaps_within(span.first, span.end)
   claim timeline.lost_before(span.first) == 0
