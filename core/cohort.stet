@@ -188,11 +188,56 @@ pub proof fn members_share_their_numbers(cohort: Cohort, member: Member, own: Sl
   readings_go_by_rides(cohort, own, frames)
 }
 
+pub spec fn are_distinct(members: [Member]) -> Bool {
+  every a in members {
+    every b in members { a.sensor != b.sensor or a == b }
+  }
+}
+
+pub spec fn changes_only(members: [Member], now: [Series], before: [Series]) -> Bool {
+  now.size == before.size and every i in 0..now.size {
+    now[i].sensor == before[i].sensor
+      and (identical(now[i], before[i]) or any member in members { member.sensor == i })
+  }
+}
+
+pub spec fn keeps_timelines(now: [Series], before: [Series]) -> Bool {
+  now.size == before.size and every i in 0..now.size {
+    now[i].sensor == before[i].sensor and identical(now[i].followed(), before[i].followed())
+  }
+}
+
+// Whether each member's series is ready for `count` readings of this span.
+pub spec fn can_hold(members: [Member], series: [Series], span: Span, count: Int) -> Bool {
+  every member in members {
+    member.sensor < series.size and series[member.sensor].can_hold(span, count * member.width)
+  }
+}
+
+pub spec fn Cohort.shares_a_timeline(self, series: [Series]) -> Bool {
+  @members[0].sensor < series.size and every member in @members {
+    member.sensor < series.size
+      and identical(series[member.sensor].followed(), series[@members[0].sensor].followed())
+  }
+}
+
 // Gives the members' series this timeline.
 pub fn Cohort.mark_gaps(self, take timeline: Timeline, edit series: [Series]) {
+  proved require @shares_a_timeline(series)
+  claim never panics
+  claim changes_only(@members, series, old series)
+  claim every member in @members { identical(series[member.sensor].followed(), some(timeline)) }
+
   // The members' series are all alike, so the first shows whether any has to change.
   if not series[@members[0].sensor].follows(timeline) {
     shared = Frozen.of(timeline)
-    for member in @members { series[member.sensor].follow(shared) }
+    for k, member in @members {
+      invariant changes_only(@members, series, old series)
+      invariant every done in 0..k {
+        identical(series[@members[done].sensor].followed(), some(shared.value))
+      }
+
+      series[member.sensor].follow(shared)
+    }
   }
 }

@@ -102,3 +102,25 @@ pub fn received_rides(cohort: Cohort, reception: Reception) -> List<Size> {
 
   rides
 }
+
+// Where a byte of a member's readings, end to end, lies in the received bytes.
+pub spec fn place_in_rides(cohort: Cohort, member: Member, rides: [Size], byte: Int) -> Int {
+  opaque
+  size = max(cohort.readings_per_ride() * member.width, 1)
+  (rides.get(byte / size) else 0) + header_size + cohort.place_of(member, byte % size)
+}
+
+// Whether the bytes are a member's first `count` readings in these rides.
+pub spec fn is_pulled(
+  bytes: [u8],
+  count: Int,
+  cohort: Cohort,
+  member: Member,
+  rides: [Size],
+  received: [u8],
+) -> Bool {
+  opaque
+  bytes.size == count * member.width and every at, byte in bytes {
+    byte == received.get(place_in_rides(cohort, member, rides, at))
+  }
+}

@@ -23,13 +23,18 @@ pub data Batch { starts: [u64; batch_size] = [0; batch_size], count: Size = 0 }
   where count <= batch_size
 
 // A batch of fields for each of a band's sensors.
-pub type Columns { bytes: [u8; batch_size * window_size] }
+pub type Columns { pub readonly bytes: [u8; batch_size * window_size] }
 
 pub inline fn Columns.new() -> Columns { Columns { bytes: [0; batch_size * window_size] } }
 
 // Returns one sensor's readings in a batch, end to end.
 pub fn Columns.column(self, masks: Masks, index: Int, batch: Batch) -> edit [u8] {
   @bytes[index * batch_size * masks.unit..][..batch.count * masks.field_sizes[index]]
+}
+
+// Whether each window is inside some bytes, including those beyond `count`.
+pub spec fn Batch.fits_in(self, size: Int) -> Bool {
+  size >= window_size and every i in 0..batch_size { @starts[i] + window_size <= size }
 }
 
 // Where a byte of a column lies in the frames, if the band's `window_at` is 0.
@@ -59,6 +64,8 @@ pub spec fn Columns.has(
 
 // Copies a band's readings from the frames.
 pub fn Columns.pull(edit self, masks: Masks, batch: Batch, frames: [u8]) {
+  proved require batch.fits_in(frames.size - masks.window_at)
+  claim never panics
   claim every column in 0..window_size / masks.unit {
     @has(masks, batch, frames[masks.window_at..], column, batch.count)
   }
@@ -75,7 +82,8 @@ pub fn Columns.pull(edit self, masks: Masks, batch: Batch, frames: [u8]) {
 
 simd fn pull_tiles<n>(masks: Masks, batch: Batch, source: [u8], edit columns: Columns) {
   require source.size >= window_size
-  proved require masks.unit == window_size / n
+  proved require masks.unit == window_size / n, batch.fits_in(source.size)
+  claim never panics
   claim every column in 0..n { columns.has(masks, batch, source, column, batch.count) }
 
   (spread, squeezes) = (doubled(masks.spread), column_masks<n>(masks, padding => padding.squeeze))

@@ -1,12 +1,18 @@
 // Moves one cohort's readings between frames and series, by shuffles or else one at a time.
 
-import ./band { Band, bands_of, readings_per_window }
-import ./cohort { Cohort, Member }
-import ./frame { header_size }
+import ./band {
+  Band, Masks, are_bands_of, bands_of, readings_per_window, window_size, window_stride,
+}
+import ./cohort { Cohort, Member, are_distinct, can_hold, changes_only, keeps_timelines }
+import ./frame { checksum_size, header_size }
+import ./gather { source_of }
+import ./rides { is_pulled, place_in_rides }
 import ./series { Series }
 import ./shuffles { Batch, Columns, batch_size }
 import ./singly
 import ./slot { Span }
+
+part proofs/shuttle
 
 // With no more readings than this for each sensor, copying them is faster than transposing them.
 const most_copied_singly = 8
@@ -23,11 +29,35 @@ pub type Shuttle {
   window_bits: Int,  // A ride has 2 to this power of windows.
   stride: Int,       // How far apart they are.
 } where 0 <= window_bits <= 20
+  claim are_distinct(@cohort.members)
+  claim are_bands_of(@bands, @cohort, 0, @cohort.members.size)
+  claim are_groups_of(@groups, @cohort.members, @cohort.members.size)
+  claim has_windows(@cohort, @window_bits, @stride)
+
+spec fn has_windows(cohort: Cohort, bits: Int, stride: Int) -> Bool {
+  opaque
+  0 <= bits <= 20
+    and (1 << bits) * readings_per_window(cohort) == cohort.readings_per_ride()
+    and (1 << bits) * stride == cohort.payload_size
+    and stride == window_stride(cohort)
+}
 
 // Neighboring members of one width.
 data Group { first: Size, end: Size }
 
+spec fn are_groups_of(groups: [Group], members: [Member], count: Int) -> Bool {
+  (groups.last()?.end else 0) == count and count <= members.size and every k, group in groups {
+    group.first == (groups.get(k - 1)?.end else 0)
+      and group.first < group.end <= count
+      and every i in group.first..group.end { members[i].width == members[group.first].width }
+  }
+}
+
 pub fn Shuttle.new(take cohort: Cohort) -> Shuttle {
+  proved require are_distinct(cohort.members)
+  claim result.cohort == cohort
+
+  proof windows_divide_rides(cohort)
   windows = cohort.readings_per_ride() / readings_per_window(cohort)
   Shuttle {
     bands: bands_of(cohort),
@@ -39,16 +69,24 @@ pub fn Shuttle.new(take cohort: Cohort) -> Shuttle {
 }
 
 fn groups_of(members: [Member]) -> List<Group> {
-  var end = 0
-  members.chunks_by(member => member.width).map(alike => {
-    end += alike.size
-    Group { first: end - alike.size, end }
-  })
+  claim are_groups_of(result, members, members.size)
+
+  var groups = List<Group>(), first: Size = 0
+  while first < members.size {
+    invariant are_groups_of(groups, members, first)
+
+    rest = members[first..]
+    end = first + (rest.find_where(member => member.width != rest[0].width) else rest.size)
+    groups.push(Group { first, end })
+    first = end
+  }
+
+  groups
 }
 
 // Whether the readings in this many rides are best copied one at a time.
 pub fn Shuttle.has_few(self, ride_count: Size) -> Bool {
-  @stride <= @cohort.lead.period and ride_count << @window_bits <= most_copied_singly
+  @stride <= @cohort.lead.period and ride_count <= most_copied_singly >> @window_bits
 }
 
 // Fills the batch with the windows from `first` on, but not beyond `end`.
@@ -67,34 +105,187 @@ inline fn Shuttle.start_of(self, window: Int, start_of_ride: fn(Int) -> Int) -> 
   start_of_ride(window >> @window_bits) + (window & ((1 << @window_bits) - 1)) * @stride
 }
 
+// Whether each ride is a whole frame, and their payloads together are no more than was received.
+pub spec fn are_inside(rides: [Size], cohort: Cohort, size: Int) -> Bool {
+  rides.size * cohort.payload_size <= size and every start in rides {
+    start + header_size + cohort.payload_size + checksum_size <= size
+  }
+}
+
+inline fn Shuttle.locate_in(self, rides: [Size], first: Size, edit batch: Batch) {
+  proved require first <= rides.size << @window_bits <= 1 << 56
+  claim never panics
+  claim batch.count == min((rides.size << @window_bits) - first, batch_size)
+  claim @is_located(batch, rides, first)
+  claim every i in batch.count..batch_size { batch.starts[i] == (old batch).starts[i] }
+
+  batch.count = min((rides.size << @window_bits) - first, batch_size)
+  for i in 0..batch.count {
+    invariant every done in 0..i { batch.starts[done] == @window_start(rides, first + done) }
+    invariant every later in i..batch_size { batch.starts[later] == (old batch).starts[later] }
+
+    proof window_is_in_its_ride(self, first + i, rides.size)
+    batch.starts[i] = u64(@start_of(first + i, ride => rides[ride]))
+  }
+}
+
 // Restarts the members' series with the readings in a few rides. `rides` has where each frame
 // starts in the received bytes.
 pub fn Shuttle.refill(self, rides: [Size], received: [u8], span: Span, edit series: [Series]) {
   require @has_few(rides.size)
+  spec members = @cohort.members
+  spec count = rides.size * @cohort.readings_per_ride()
+  proved require are_inside(rides, @cohort, received.size), can_hold(members, series, span, count)
+  claim never panics
+  claim changes_only(members, series, old series) and keeps_timelines(series, old series)
+  claim every member in members {
+    series[member.sensor].span == span
+      and is_pulled(series[member.sensor].bytes, count, @cohort, member, rides, received)
+  }
 
+  proof windows_fill_rides(self, rides.size)
   var batch = Batch {}
-  @locate(edit batch, 0, rides.size << @window_bits, ride => rides[ride])
-  for group in @groups {
+  @locate_in(rides, 0, edit batch)
+  prove batch.count == count
+  prove every member in members { singly.is_inside(member, batch, received.size) } by {
+    readings_are_inside(self, member, batch, rides, 0, received.size)
+  }
+
+  for k, group in @groups {
+    invariant changes_only(members, series, old series) and keeps_timelines(series, old series)
+    invariant every done in 0..(@groups.get(k - 1)?.end else 0) {
+      own = series[members[done].sensor]
+      own.span == span and singly.is_copied(own.bytes, members[done], batch, received)
+    }
+
     singly.refill(@cohort.members[group.first..group.end], batch, received, span, edit series)
+  }
+
+  prove every member in members {
+    is_pulled(series[member.sensor].bytes, count, @cohort, member, rides, received)
+  } by {
+    copies_are_pulled(self, member, batch, rides, 0, received, [], series[member.sensor].bytes)
   }
 }
 
-// Adds the readings of these neighboring bands to `lists`, which has a list for each of their
-// members.
+// Whether each list has the first `count` readings of a member, starting with member `first`.
+pub spec fn are_pulled(
+  lists: [List<u8>],
+  count: Int,
+  cohort: Cohort,
+  first: Int,
+  rides: [Size],
+  received: [u8],
+) -> Bool {
+  0 <= first <= cohort.members.size - lists.size and every k, bytes in lists {
+    is_pulled(bytes, count, cohort, cohort.members[first + k], rides, received)
+  }
+}
+
+// Puts the readings of these neighboring bands in `lists`, which has an empty list for each of
+// their members.
 pub fn Shuttle.pull(self, bands: [Band], rides: [Size], received: [u8], edit lists: [List<u8>]) {
-  window_count = rides.size << @window_bits
-  var batch = Batch {}, columns = Columns()
-  for first in 0..window_count by batch_size {
-    @locate(edit batch, first, window_count, ride => rides[ride])
-    for each in bands {
-      edit own = lists[each.first - bands[0].first..each.end - bands[0].first]
-      if each.masks is some(masks) {
-        columns.pull(masks, batch, received)
-        for k in 0..own.size { own[k].extend(columns.column(masks, k, batch)) }
-      } else {
-        singly.pull(@cohort.members[each.first], batch, received, edit own[0])
+  proved require bands.size > 0,
+    are_bands_of(bands, @cohort, bands[0].first, bands[0].first + lists.size)
+  proved require are_inside(rides, @cohort, received.size), every bytes in lists { bytes.size == 0 }
+  claim never panics
+  claim are_pulled(
+    lists,
+    rides.size * @cohort.readings_per_ride(),
+    @cohort,
+    bands[0].first,
+    rides,
+    received,
+  )
+
+  proof windows_fill_rides(self, rides.size)
+  spec per_window = readings_per_window(@cohort)
+  (window_count, base) = (rides.size << @window_bits, bands[0].first)
+  var batch = Batch {}, columns = Columns(), first: Size = 0
+  while first < window_count {
+    invariant first <= window_count
+      and are_pulled(lists, first * per_window, @cohort, base, rides, received)
+    invariant rides.size == 0 or @has_room(batch, received.size)
+
+    @locate_in(rides, first, edit batch)
+    proof windows_are_inside(self, batch, rides, first, received.size)
+    spec (before, after) = (first * per_window, (first + batch.count) * per_window)
+    for k, each in bands {
+      invariant every i, bytes in lists {
+        is_done = base + i < (bands.get(k - 1)?.end else base)
+        is_pulled(
+          bytes,
+          if is_done { after } else { before },
+          @cohort,
+          @cohort.members[base + i],
+          rides,
+          received,
+        )
       }
+
+      edit own = lists[each.first - base..each.end - base]
+      @pull_band(each, batch, proof_only(rides), first, received, edit columns, edit own)
     }
+
+    first += batch.count
+  }
+}
+
+// The batch has the windows of `rides` from `first` on.
+inline fn Shuttle.pull_band(
+  self,
+  band: Band,
+  batch: Batch,
+  rides: ProofOnly<List<Size>>,
+  first: Size,
+  received: [u8],
+  edit columns: Columns,
+  edit lists: [List<u8>],
+) {
+  spec before = first * readings_per_window(@cohort)
+  spec after = (first + batch.count) * readings_per_window(@cohort)
+  proved require band.suits(@cohort), lists.size == band.end - band.first
+  proved require are_inside(rides, @cohort, received.size),
+    @is_located(batch, rides, first),
+    @has_room(batch, received.size)
+  proved require are_pulled(lists, before, @cohort, band.first, rides, received)
+  claim never panics
+  claim are_pulled(lists, after, @cohort, band.first, rides, received)
+
+  masks = band.masks else {
+    member = @cohort.members[band.first]
+    proof readings_are_inside(self, member, batch, rides, first, received.size)
+    singly.pull(member, batch, received, edit lists[0])
+    proof copies_are_pulled(self, member, batch, rides, first, received, (old lists)[0], lists[0])
+    return
+  }
+
+  columns.pull(masks, batch, received)
+  for k in 0..lists.size {
+    invariant every i, bytes in lists {
+      is_pulled(
+        bytes,
+        if i < k { after } else { before },
+        @cohort,
+        @cohort.members[band.first + i],
+        rides,
+        received,
+      )
+    }
+
+    proof column_is_pulled(
+      self,
+      @cohort.members[band.first + k],
+      batch,
+      rides,
+      first,
+      received,
+      lists[k],
+      masks,
+      columns,
+      k,
+    )
+    lists[k].extend(columns.column(masks, k, batch))
   }
 }
 

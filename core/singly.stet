@@ -3,9 +3,9 @@
 //
 // Each function takes members of one width, and a batch with one reading of each in a window.
 
-import ./cohort { Member }
+import ./cohort { Member, are_distinct, can_hold, changes_only, keeps_timelines }
 import ./frame { header_size }
-import ./gather { gather }
+import ./gather { gather, source_of }
 import ./series { Series }
 import ./shuffles { Batch }
 import ./slot { Span }
@@ -29,8 +29,29 @@ pub fn push(
   })
 }
 
+pub spec fn is_inside(member: Member, batch: Batch, size: Int) -> Bool {
+  member.width > 0 and every n in 0..batch.count {
+    batch.starts[n] + header_size + member.at + member.width <= size
+  }
+}
+
+// Whether the bytes are the member's readings in the batch.
+pub spec fn is_copied(bytes: [u8], member: Member, batch: Batch, received: [u8]) -> Bool {
+  opaque
+  bytes.size == batch.count * member.width and every at, byte in bytes {
+    byte == received.get(
+      source_of(batch.starts[..batch.count], header_size + member.at, member.width, at)
+    )
+  }
+}
+
 // Adds one member's readings to its list.
 pub fn pull(member: Member, batch: Batch, received: [u8], edit bytes: List<u8>) {
+  proved require is_inside(member, batch, received.size)
+  claim never panics
+  claim (old bytes).is_prefix_of(bytes)
+    and is_copied(bytes[old bytes.size..], member, batch, received)
+
   with_width(member.width, width => {
     gather(received, batch.starts[..batch.count], header_size + member.at, width, edit bytes)
   })
@@ -38,8 +59,28 @@ pub fn pull(member: Member, batch: Batch, received: [u8], edit bytes: List<u8>) 
 
 // Restarts each member's series with just these readings, in a single visit.
 pub fn refill(members: [Member], batch: Batch, received: [u8], span: Span, edit series: [Series]) {
+  proved require members.size > 0,
+    are_distinct(members),
+    can_hold(members, series, span, batch.count)
+  proved require every member in members {
+    member.width == members[0].width and is_inside(member, batch, received.size)
+  }
+
+  claim never panics
+  claim changes_only(members, series, old series) and keeps_timelines(series, old series)
+  claim every member in members {
+    series[member.sensor].span == span
+      and is_copied(series[member.sensor].bytes, member, batch, received)
+  }
+
   with_width(members[0].width, width => with_count(batch.count, count => {
-    for member in members {
+    for k, member in members {
+      invariant changes_only(members, series, old series) and keeps_timelines(series, old series)
+      invariant every done in 0..k {
+        own = series[members[done].sensor]
+        own.span == span and is_copied(own.bytes, members[done], batch, received)
+      }
+
       series[member.sensor].fill_from(
         span,
         received,

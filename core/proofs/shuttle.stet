@@ -1,0 +1,271 @@
+part of shuttle
+
+spec fn Shuttle.windows_per_ride(self) -> Int {
+  opaque
+
+  claim result >= 1
+
+  1 << @window_bits
+}
+
+spec fn Shuttle.window_start(self, rides: [Size], window: Int) -> Int {
+  (rides.get(window / @windows_per_ride()) else 0) + window % @windows_per_ride() * @stride
+}
+
+// Whether the batch has the windows of these rides from `first` on.
+spec fn Shuttle.is_located(self, batch: Batch, rides: [Size], first: Int) -> Bool {
+  0 <= first <= rides.size * @windows_per_ride() - batch.count
+    and every i in 0..batch.count { batch.starts[i] == @window_start(rides, first + i) }
+}
+
+// Whether any band could read all of the batch's windows, even those beyond its count.
+spec fn Shuttle.has_room(self, batch: Batch, size: Int) -> Bool {
+  every i in 0..batch_size {
+    batch.starts[i] + header_size + window_stride(@cohort) + checksum_size <= size
+  }
+}
+
+proof fn windows_divide_rides(cohort: Cohort) {
+  spec windows = cohort.readings_per_ride() / readings_per_window(cohort)
+  claim windows >= 1
+    and has_windows(cohort, windows.trailing_zeros(), cohort.payload_size / windows)
+
+  powers_divide(cohort.readings_per_ride(), readings_per_window(cohort))
+  prove windows * window_stride(cohort) == cohort.payload_size by {
+    cases readings_per_window(cohort)
+  }
+}
+
+proof fn powers_divide(larger: Int, smaller: Int) {
+  require 1 <= smaller <= larger <= 1 << 20, larger.is_power_of_two(), smaller is 1 | 2 | 4 | 8 | 16
+
+  spec ratio = larger / smaller
+  claim ratio * smaller == larger
+    and ratio.trailing_zeros() <= 20
+    and 1 << ratio.trailing_zeros() == ratio
+
+  cases larger.trailing_zeros(), smaller
+}
+
+proof fn windows_fill_rides(shuttle: Shuttle, ride_count: Size) {
+  spec windows = ride_count << shuttle.window_bits
+  claim windows == ride_count * shuttle.windows_per_ride()
+    and windows <= ride_count * shuttle.cohort.payload_size
+  claim windows * readings_per_window(shuttle.cohort)
+    == ride_count * shuttle.cohort.readings_per_ride()
+  claim if shuttle.stride <= shuttle.cohort.lead.period { readings_per_window(shuttle.cohort) == 1 }
+
+  windows_of(shuttle)
+  unfold shuttle.windows_per_ride()
+}
+
+proof fn windows_of(shuttle: Shuttle) {
+  spec (cohort, windows) = (shuttle.cohort, shuttle.windows_per_ride())
+  claim windows * readings_per_window(cohort) == cohort.readings_per_ride()
+  claim windows * shuttle.stride == cohort.payload_size and shuttle.stride == window_stride(cohort)
+  claim 1 <= shuttle.stride <= cohort.payload_size and windows <= cohort.payload_size
+  claim if cohort.readings_per_ride() > 1 {
+    shuttle.stride == readings_per_window(cohort) * cohort.lead.period
+  } else {
+    windows == 1
+  }
+
+  unfold shuttle.windows_per_ride()
+  unfold has_windows(cohort, shuttle.window_bits, shuttle.stride)
+}
+
+proof fn window_is_in_its_ride(shuttle: Shuttle, window: Size, ride_count: Int) {
+  spec windows = shuttle.windows_per_ride()
+
+  require window < ride_count * windows or window < ride_count << shuttle.window_bits
+
+  claim window >> shuttle.window_bits == window / windows and window / windows < ride_count
+  claim window & ((1 << shuttle.window_bits) - 1) == window % windows
+  claim 0
+    <= window % windows * shuttle.stride
+    <= shuttle.cohort.payload_size - window_stride(shuttle.cohort)
+
+  windows_of(shuttle)
+  unfold shuttle.windows_per_ride()
+}
+
+proof fn windows_are_inside(
+  shuttle: Shuttle,
+  batch: Batch,
+  rides: [Size],
+  first: Size,
+  size: Size,
+) {
+  require shuttle.is_located(batch, rides, first), are_inside(rides, shuttle.cohort, size)
+  claim every i in 0..batch.count {
+    batch.starts[i] + header_size + window_stride(shuttle.cohort) + checksum_size <= size
+  } by {
+    window_is_in_its_ride(shuttle, first + i, rides.size)
+  }
+
+  windows_fill_rides(shuttle, rides.size)
+}
+
+proof fn readings_are_inside(
+  shuttle: Shuttle,
+  member: Member,
+  batch: Batch,
+  rides: [Size],
+  first: Size,
+  size: Size,
+) {
+  require shuttle.cohort.members.has(member)
+  require shuttle.is_located(batch, rides, first), are_inside(rides, shuttle.cohort, size)
+  claim singly.is_inside(member, batch, size)
+
+  windows_are_inside(shuttle, batch, rides, first, size)
+}
+
+proof fn quotient_is(whole: Int, size: Int, rest: Int) {
+  require whole >= 0, 0 <= rest < size
+  claim (whole * size + rest) / size == whole and (whole * size + rest) % size == rest
+}
+
+// A byte of a window's field is where it would be if the readings were counted by rides.
+proof fn windows_follow_rides(
+  shuttle: Shuttle,
+  member: Member,
+  rides: [Size],
+  window: Int,
+  byte: Int,
+) {
+  spec cohort = shuttle.cohort
+  spec field_size = readings_per_window(cohort) * member.width
+
+  require window >= 0, 0 <= byte < field_size
+
+  claim place_in_rides(cohort, member, rides, window * field_size + byte)
+    == shuttle.window_start(rides, window) + header_size + cohort.place_of(member, byte)
+
+  windows_of(shuttle)
+  (windows, width) = (shuttle.windows_per_ride(), Int(member.width))
+  in_ride = window % windows * field_size + byte
+  byte_in_ride(window, byte, windows, readings_per_window(cohort), width)
+  prove cohort.place_of(member, in_ride)
+      == window % windows * shuttle.stride + cohort.place_of(member, byte) by {
+    unfold cohort.place_of(member, in_ride)
+    unfold cohort.place_of(member, byte)
+  }
+
+  unfold place_in_rides(cohort, member, rides, window * field_size + byte)
+}
+
+proof fn byte_in_ride(window: Int, byte: Int, windows: Int, readings: Int, width: Int) {
+  require window >= 0, windows >= 1, readings >= 1, width >= 1, 0 <= byte < readings * width
+
+  spec at = window * (readings * width) + byte
+  spec in_ride = window % windows * (readings * width) + byte
+  claim at / (windows * readings * width) == window / windows
+    and at % (windows * readings * width) == in_ride
+  claim in_ride / width == window % windows * readings + byte / width
+    and in_ride % width == byte % width
+
+  quotient_is(window / windows, windows * readings * width, in_ride)
+  quotient_is(window % windows * readings + byte / width, width, byte % width)
+}
+
+proof fn copies_are_pulled(
+  shuttle: Shuttle,
+  member: Member,
+  batch: Batch,
+  rides: [Size],
+  first: Size,
+  received: [u8],
+  before: [u8],
+  after: [u8],
+) {
+  spec cohort = shuttle.cohort
+
+  require member.width > 0,
+    readings_per_window(cohort) == 1,
+    shuttle.is_located(batch, rides, first)
+  require is_pulled(before, first, cohort, member, rides, received), before.is_prefix_of(after)
+  require singly.is_copied(after[before.size..], member, batch, received)
+
+  claim is_pulled(after, first + batch.count, cohort, member, rides, received)
+
+  unfold is_pulled(before, first, cohort, member, rides, received)
+  unfold singly.is_copied(after[before.size..], member, batch, received)
+  prove every at in before.size..after.size {
+    after[at] == received.get(place_in_rides(cohort, member, rides, at))
+  } by {
+    byte = at - before.size
+    prove after[at] == after[before.size..][byte]
+    windows_follow_rides(shuttle, member, rides, first + byte / member.width, byte % member.width)
+    unfold source_of(batch.starts[..batch.count], header_size + member.at, member.width, byte)
+  }
+}
+
+proof fn column_is_pulled(
+  shuttle: Shuttle,
+  member: Member,
+  batch: Batch,
+  rides: [Size],
+  first: Size,
+  received: [u8],
+  before: [u8],
+  masks: Masks,
+  columns: Columns,
+  column: Int,
+) {
+  spec (cohort, per_window) = (shuttle.cohort, readings_per_window(shuttle.cohort))
+
+  require member.width > 0,
+    masks.has_field(column, member, cohort),
+    shuttle.is_located(batch, rides, first)
+  require masks.window_at <= received.size,
+    columns.has(masks, batch, received[masks.window_at..], column, batch.count)
+  require is_pulled(before, first * per_window, cohort, member, rides, received)
+
+  spec (start, size) = (column * batch_size * masks.unit, Int(masks.field_sizes[column]))
+  claim 0 <= start <= start + batch.count * size <= columns.bytes.size
+  claim is_pulled(
+    before + columns.bytes[start..][..batch.count * size],
+    (first + batch.count) * per_window,
+    cohort,
+    member,
+    rides,
+    received,
+  )
+
+  prove 0 <= start <= start + batch.count * size <= columns.bytes.size by { cases masks.unit }
+  after = before + columns.bytes[start..][..batch.count * size]
+  unfold is_pulled(before, first * per_window, cohort, member, rides, received)
+  prove before.size == first * size
+  prove every at in before.size..after.size {
+    after[at] == received.get(place_in_rides(cohort, member, rides, at))
+  } by {
+    byte = at - before.size
+    prove after[at] == columns.bytes[start + byte]
+    column_follows_rides(shuttle, member, batch, rides, first, masks, column, byte)
+  }
+}
+
+proof fn column_follows_rides(
+  shuttle: Shuttle,
+  member: Member,
+  batch: Batch,
+  rides: [Size],
+  first: Size,
+  masks: Masks,
+  column: Int,
+  byte: Int,
+) {
+  require masks.has_field(column, member, shuttle.cohort), shuttle.is_located(batch, rides, first)
+
+  spec size = Int(masks.field_sizes[column])
+
+  require 0 <= byte < batch.count * size
+
+  claim masks.window_at + shuffles.place_of(masks, batch, column, byte)
+    == place_in_rides(shuttle.cohort, member, rides, first * size + byte)
+
+  prove size > 0 and 0 <= byte / size < batch.count
+  windows_follow_rides(shuttle, member, rides, first + byte / size, byte % size)
+  unfold shuffles.place_of(masks, batch, column, byte)
+}
