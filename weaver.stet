@@ -3,10 +3,11 @@
 
 pub module
 
-import ./core/frame { Format, Scan }
+import ./core/delivery { copies_change_nothing, is_delivered }
+import ./core/frame { Arrival, Format, Scan, can_time, checksum_size, found_frames_are_whole }
 import ./core/loom { Loom }
 import ./core/rate
-import ./core/reception { Reception }
+import ./core/reception { Reception, is_disputed }
 import ./core/refusal
 import ./core/schedule
 import ./core/series
@@ -40,6 +41,9 @@ pub type Gap = series.Gap
 
 // A schedule, with all that's needed to send and receive by it.
 pub type Layout { pub readonly schedule: Schedule, format: Format, loom: Loom }
+  claim @format.payload_size == @schedule.link.payload_size
+    and can_time(@schedule, @format.frame_limit)
+  claim identical(@loom.schedule, @schedule)
 
 // Gives each sensor evenly spaced slots at exactly its rate. `search_limit` is how many choices the
 // search may take back before it gives up. It has no effect on which layout is found.
@@ -118,11 +122,37 @@ pub fn Capture.get(self, name: Str) -> read Series? {
   @series.first_where(each => each.sensor.name == name)
 }
 
+// Whether `found` is the intact frames in these bytes, and the capture has just their readings,
+// each under its own sensor and number. Frames that disagree about a counter aren't believed.
+spec fn Layout.is_capture_of(self, capture: Capture, received: [u8], found: [Arrival]) -> Bool {
+  opaque
+  payload_size = @schedule.link.payload_size
+  believed = found.filter(one => not capture.conflicts.has(one.counter))
+  @format.are_frames_of(found, received, 0, received.size)
+    and (every counter: Int {
+      capture.conflicts.has(counter)
+        == (capture.frames.has(counter) and is_disputed(found, received, payload_size, counter))
+    })
+    and capture.series.size == @schedule.sensors.size
+    and every i, own in capture.series {
+      own.sensor == @schedule.sensors[i]
+        and is_delivered(own, @schedule.slots[i], payload_size, capture.frames, believed, received)
+    }
+}
+
 // Separates frames into one series for each sensor. They may come in any order, more than once and
 // with noise between them. Pass the frames that you expected, to have those that were lost at
 // either end marked as gaps too. Otherwise the series run from the lowest counter to the highest.
 pub fn Layout.separate(self, received: [u8], expected: Span? = none) -> Capture {
   require if expected is some(frames) { frames.end <= @frame_limit() }
+  spec found = @format.scan(received).arrivals
+  claim never panics
+  claim @is_capture_of(result, received, found)
+  claim if expected is some(frames) {
+    result.frames == frames
+  } else {
+    every one in found { result.frames.has(one.counter) }
+  }
 
   scan = @format.scan(received)
   frames = expected else reception.span_of(scan.arrivals)
@@ -138,10 +168,23 @@ fn Layout.capture(
   take spare: List<Series>?,
 ) -> Capture {
   proved require @format.are_frames_of(scan.arrivals, received, 0, received.size)
+  proved require frames.end <= @frame_limit(), if spare is some(lent) { @loom.can_reuse(lent) }
+  claim never panics
+  claim result.frames == frames and result.skipped_bytes == scan.skipped_bytes
+  claim @is_capture_of(result, received, scan.arrivals) and @loom.can_reuse(result.series)
 
+  spec found = scan.arrivals
+  proof found_frames_are_whole(@format, found, received)
   kept = Reception.of(take scan.arrivals, frames, received, @format.payload_size)
   var all_series = take spare else @loom.empty_series(@schedule.sensors, frames.first)
   @loom.separate(kept, received, edit all_series)
+  spec believed = found.filter(one => not kept.conflicts.has(one.counter))
+  prove every i, own in all_series {
+    is_delivered(own, @schedule.slots[i], @format.payload_size, frames, believed, received)
+  } by {
+    copies_change_nothing(own, @schedule.slots[i], @format.payload_size, kept, found, received)
+  }
+
   Capture {
     series: all_series,
     frames,
@@ -164,6 +207,32 @@ pub type Receiver {
   spare: List<Series>? = none,  // The series that `receive_with` lent last.
   spare_received: Size = 0,     // How many bytes have come since those series were made.
 }
+  // However long the stream is, less than a frame of it is kept.
+  claim @pending.size < @layout.frame_size()
+  claim @claimed <= min(checksum_size, @pending.size)
+    and (@next_frame else 0) <= @layout.frame_limit()
+  claim if @spare is some(lent) { @layout.loom.can_reuse(lent) }
+
+// Whether the capture has the frames in a piece and the bytes that were kept before it. It starts
+// where the last one ended, and reaches the highest counter.
+spec fn Receiver.has_received(self, before: Receiver, piece: [u8], capture: Capture) -> Bool {
+  received = before.pending + piece
+  identical(@layout, before.layout)
+    and @pending.size <= received.size
+    and @pending == received[received.size - @pending.size..]
+    and capture.frames.first == (before.next_frame else capture.frames.first)
+    and (if @next_frame is some(next) {
+      capture.frames.end == next
+    } else {
+      before.next_frame is none and capture.frames.end == 0
+    })
+    and any found: List<Arrival> {
+      @layout.is_capture_of(capture, received, found) and every one in found {
+        one.counter < capture.frames.end
+          and (before.next_frame is not none or capture.frames.has(one.counter))
+      }
+    }
+}
 
 // A lent series keeps the memory of its largest piece, and a sender could make each one large in
 // turn. So they're made afresh once they've seen this many bytes, and a few pieces more.
@@ -178,7 +247,12 @@ pub fn Receiver.new(take layout: Layout, first_frame: Position? = none) -> Recei
 }
 
 // Returns what's new, up to the highest counter so far.
-pub fn Receiver.receive(edit self, piece: [u8]) -> Capture { @next_capture(piece, none) }
+pub fn Receiver.receive(edit self, piece: [u8]) -> Capture {
+  claim never panics
+  claim @has_received(old self, piece, result)
+
+  @next_capture(piece, none)
+}
 
 // Lends `visit` the capture that `receive` would return. With many sensors and small pieces this is
 // many times faster, since the receiver keeps its series and only updates those that change.
@@ -187,9 +261,10 @@ pub fn Receiver.receive_with<R: Owned, E>(
   piece: [u8],
   visit: fn(Capture) -> R fails E,
 ) -> R fails E {
+  spec before = self
   if @spare is none { @spare_received = 0 }
   capture = @next_capture(piece, @spare.take())
-  answer = visit(capture)
+  answer = lend(capture, proof_only(@has_received(before, piece, capture)), visit)
   if @spare_received <= spare_lifetime + spare_lifetime_in_pieces * piece.size {
     @spare = take capture.series
     @spare_received += piece.size
@@ -198,7 +273,22 @@ pub fn Receiver.receive_with<R: Owned, E>(
   answer
 }
 
+// A claim can't name what a closure is given, so this has `receive_with` prove it.
+inline fn lend<R: Owned, E>(
+  capture: Capture,
+  is_right: ProofOnly<Bool>,
+  visit: fn(Capture) -> R fails E,
+) -> R fails E {
+  proved require is_right
+
+  visit(capture)
+}
+
 fn Receiver.next_capture(edit self, piece: [u8], take spare: List<Series>?) -> Capture {
+  proved require if spare is some(lent) { @layout.loom.can_reuse(lent) }
+  claim never panics
+  claim @has_received(old self, piece, result) and @layout.loom.can_reuse(result.series)
+
   @pending.extend(piece)
   scan = @layout.format.scan(@pending, @claimed)
   (resume_at, claimed_to) = (scan.resume_at, scan.claimed_to)
@@ -220,6 +310,11 @@ fn Receiver.next_capture(edit self, piece: [u8], take spare: List<Series>?) -> C
 // including, `end_frame`, those that never came are marked as a gap.
 pub fn Receiver.finish(take self, end_frame: Position? = none) -> Capture {
   require if end_frame is some(end) { end <= @layout.frame_limit() }
+  claim never panics
+  claim @layout.is_capture_of(result, @pending, [])
+  claim if @next_frame is some(first) {
+    result.frames == Span { first, end: max(first, end_frame else 0) }
+  }
 
   first = @next_frame else end_frame else 0
   frames = Span { first, end: max(first, end_frame else first) }

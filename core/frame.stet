@@ -43,7 +43,16 @@ pub data Scan {
   resume_at: Size,      // A frame could still start here or later, if more bytes came.
 }
 
+// Whether the frames before `end` have counters, and times that fit in a Duration.
+pub spec fn can_time(schedule: Schedule, end: Int) -> Bool {
+  rate = schedule.link.frame_rate
+  end <= max_frames and end * rate.per.micros() <= (1 << 60) * rate.count
+}
+
 pub fn Format.of(schedule: Schedule) -> Format {
+  claim result.payload_size == schedule.link.payload_size
+  claim can_time(schedule, result.frame_limit) and not can_time(schedule, result.frame_limit + 1)
+
   // With very slow frames, a Duration runs out before the counter does.
   rate = schedule.link.frame_rate
   timeable = i128(1 << 60) * i128(rate.count) / i128(rate.per.micros())
@@ -121,6 +130,24 @@ pub spec fn Format.are_frames_of(
         }
       }
     })
+}
+
+// Whether each frame is inside this many bytes, and their payloads together are no more than that.
+pub spec fn are_whole(arrivals: [Arrival], payload_size: Int, size: Int) -> Bool {
+  arrivals.size * payload_size <= size and every one in arrivals {
+    header_size <= one.payload_at <= size - payload_size - checksum_size
+  }
+}
+
+pub proof fn found_frames_are_whole(format: Format, arrivals: [Arrival], received: [u8]) {
+  require format.are_frames_of(arrivals, received, 0, received.size)
+  claim are_whole(arrivals, format.payload_size, received.size)
+
+  prove every i in 0..arrivals.size { i * format.payload_size <= arrivals[i].payload_at }
+
+  if arrivals.last() is some(last) {
+    prove (arrivals.size - 1) * format.payload_size <= last.payload_at
+  }
 }
 
 // Writes the header and the checksum around a frame's payload.

@@ -16,6 +16,7 @@ pub spec fn is_in_range(cohort: Cohort, reception: Reception) -> Bool {
 
 // Whether the timeline's gaps are just the readings whose frames aren't believed.
 pub spec fn is_timeline_of(timeline: Timeline, cohort: Cohort, reception: Reception) -> Bool {
+  opaque
   (first, end) =
     (cohort.readings_before(reception.frames.first), cohort.readings_before(reception.frames.end))
   timeline.pace == cohort.pace and every number: Int {

@@ -23,6 +23,19 @@ pub data Slot { offset: Position, width: Width, period: Position } where width <
 
 pub spec fn Slot.start(self, reading: Int) -> Int { @offset + reading * @period }
 
+// The counter of the frame that carries a reading.
+pub spec fn Slot.frame_of(self, reading: Int, payload_size: PayloadSize) -> Int {
+  opaque
+  @start(reading).floor_div(payload_size)
+}
+
+// Whether these bytes are at a reading's place in the payload of its frame.
+pub spec fn Slot.holds(self, reading: Int, payload: [u8], bytes: [u8]) -> Bool {
+  opaque
+  at = @start(reading).floor_mod(max(payload.size, 1))
+  at + @width <= payload.size and bytes == payload[at..at + @width]
+}
+
 // Returns the readings that a span of frames carries. They depend on nothing but the frames' own
 // counters, which is why a lost frame can't shift the others.
 pub fn Slot.readings_in(self, frames: Span, payload_size: PayloadSize) -> Span {

@@ -15,7 +15,7 @@ pub proof fn readings_follow_frames(cohort: Cohort, first: Int, end: Int) {
   reading_is_before(cohort, cohort.readings_before(end), end)
 }
 
-proof fn reading_is_before(cohort: Cohort, number: Int, counter: Int) {
+pub proof fn reading_is_before(cohort: Cohort, number: Int, counter: Int) {
   claim (number < cohort.readings_before(counter)) == (cohort.frame_of(number) < counter)
 
   unfold cohort.frame_of(number)

@@ -1,0 +1,205 @@
+part of loom
+
+spec fn is_job_of(job: Job, shuttles: [Shuttle]) -> Bool {
+  job.shuttle < shuttles.size and job.first < job.end <= shuttles[job.shuttle].bands.size
+}
+
+// Whether each of a shuttle's first `count` members is in some job.
+spec fn are_assigned(jobs: [Job], shuttles: [Shuttle], index: Int, count: Int) -> Bool {
+  every member in 0..count {
+    any job in jobs {
+      job.shuttle == index
+        and is_job_of(job, shuttles)
+        and shuttles[index].bands[job.first].first
+          <= member
+          < shuttles[index].bands[job.end - 1].end
+    }
+  }
+}
+
+spec fn can_receive(cohort: Cohort, reception: Reception, size: Int) -> Bool {
+  is_in_range(cohort, reception) and are_whole(reception.arrivals, cohort.payload_size, size)
+}
+
+spec fn suits(cohort: Cohort, series: [Series]) -> Bool {
+  cohort.shares_a_timeline(series) and every member in cohort.members {
+    sensor = series[member.sensor].sensor
+    sensor.width == member.width and cohort.pace.rate.is_same_as(sensor.rate)
+  }
+}
+
+spec fn is_marked(cohort: Cohort, reception: Reception, series: [Series]) -> Bool {
+  suits(cohort, series)
+    and every member in cohort.members { has_gaps(series[member.sensor], cohort, reception) }
+}
+
+spec fn are_filled(
+  members: [Member],
+  cohort: Cohort,
+  reception: Reception,
+  received: [u8],
+  series: [Series],
+) -> Bool {
+  every member in members {
+    member.sensor < series.size
+      and is_filled(series[member.sensor], cohort, member, reception, received)
+  }
+}
+
+spec fn have_readings(
+  lists: [List<u8>],
+  members: [Member],
+  cohort: Cohort,
+  reception: Reception,
+  received: [u8],
+) -> Bool {
+  lists.size == members.size and every k, member in members {
+    has_readings(lists[k], cohort, member, reception.arrivals, received)
+  }
+}
+
+spec fn are_empty(lists: [List<u8>], count: Int) -> Bool {
+  lists.size == count and every bytes in lists { bytes.size == 0 }
+}
+
+proof fn marked_series_have_room(
+  cohort: Cohort,
+  reception: Reception,
+  span: Span,
+  series: [Series],
+) {
+  require is_in_range(cohort, reception),
+    is_marked(cohort, reception, series),
+    is_span_of(span, cohort, reception.frames)
+
+  spec count =
+    ride_count(cohort, reception.arrivals, reception.arrivals.size) * cohort.readings_per_ride()
+  claim every member in cohort.members {
+    series[member.sensor].can_hold(span, count * member.width)
+  } by {
+    if span.size() == 0 {
+      no_readings_no_rides(cohort, reception, reception.arrivals.size)
+    } else {
+      if series[member.sensor].followed() is some(timeline) {
+        rides_fill_the_span(timeline, cohort, reception)
+      }
+    }
+  }
+}
+
+proof fn times_are_in_range(loom: Loom, reception: Reception) {
+  require can_time(loom.schedule, reception.frames.end)
+  claim every each in loom.shuttles { is_in_range(each.cohort, reception) } by {
+    readings_have_times(each.cohort, loom.schedule, reception.frames.end)
+  }
+}
+
+// No reading is sent before it's taken, so if a frame's time fits, so do those of its readings.
+proof fn readings_have_times(cohort: Cohort, schedule: Schedule, end: Position) {
+  require cohort.agrees_with(schedule), can_time(schedule, end)
+  claim cohort.pace.can_tell(cohort.readings_before(end))
+
+  (member, last, link) = (cohort.members[0], cohort.readings_before(end) - 1, schedule.link)
+  (own, rate, kept) =
+    (schedule.slots[member.sensor], schedule.sensors[member.sensor].rate, cohort.pace.rate)
+  if last < 0 { return }
+  reading_is_before(cohort, last, end)
+  slot_follows_cohort(own, cohort, member, last)
+  prove last * own.period < end * link.payload_size
+  (ticks, bytes) =
+    (own.period * link.frame_rate.per.micros(), link.payload_size * link.frame_rate.count)
+  prove last * ticks < end * link.payload_size * link.frame_rate.per.micros() <= (1 << 60) * bytes
+  equal_ratios_compare_alike(last, ticks, bytes, rate.per.micros(), rate.count)
+  equal_ratios_compare_alike(last, rate.per.micros(), rate.count, kept.per.micros(), kept.count)
+}
+
+proof fn equal_ratios_compare_alike(n: Int, a: Int, b: Int, c: Int, d: Int) {
+  require b > 0, d > 0, a * d == b * c, n * a < (1 << 60) * b
+  claim n * c < (1 << 60) * d
+
+  prove n * c * b == n * a * d and n * a * d < (1 << 60) * b * d
+}
+
+proof fn neighbors_are_bands(each: Shuttle, first: Int, end: Int) {
+  require 0 <= first < end <= each.bands.size
+  decreases end
+  claim each.bands[first].first < each.bands[end - 1].end <= each.cohort.members.size
+  claim are_bands_of(
+    each.bands[first..end],
+    each.cohort,
+    each.bands[first].first,
+    each.bands[end - 1].end,
+  )
+
+  if first + 1 < end { neighbors_are_bands(each, first, end - 1) }
+}
+
+proof fn all_are_delivered(loom: Loom, reception: Reception, received: [u8], series: [Series]) {
+  require loom.has_sensors(series)
+  require every each in loom.shuttles {
+    can_receive(each.cohort, reception, received.size)
+      and is_marked(each.cohort, reception, series)
+      and are_filled(each.cohort.members, each.cohort, reception, received, series)
+  }
+
+  spec schedule = loom.schedule
+  claim loom.can_reuse(series)
+  claim every i, own in schedule.slots {
+    is_delivered(
+      series[i],
+      own,
+      schedule.link.payload_size,
+      reception.frames,
+      reception.arrivals,
+      received,
+    )
+  } by {
+    cohort = loom.shuttles[loom.shuttle_of[i]].cohort
+    if cohort.members.find_where(member => member.sensor == i) is some(k) {
+      filled_is_delivered(series[i], own, cohort, cohort.members[k], reception, received)
+    }
+  }
+}
+
+spec fn can_count(cohort: Cohort, count: Int) -> Bool {
+  0 <= count <= 1 << 60 and every member in cohort.members { 0 <= count * member.width <= 1 << 60 }
+}
+
+proof fn rides_can_be_counted(cohort: Cohort, reception: Reception) {
+  spec (arrivals, per_ride) = (reception.arrivals, cohort.readings_per_ride())
+  claim can_count(cohort, ride_count(cohort, arrivals, arrivals.size) * per_ride)
+
+  prove every i in 0..arrivals.size { arrivals[i].counter >= i }
+  prove arrivals.size == 0 or arrivals[arrivals.size - 1].counter >= arrivals.size - 1
+  prove every member in cohort.members { per_ride * member.width <= cohort.payload_size }
+}
+
+proof fn others_are_left_alone(loom: Loom, index: Int, now: [Series], before: [Series]) {
+  require 0 <= index < loom.shuttles.size, loom.has_sensors(before)
+  require changes_only(loom.shuttles[index].cohort.members, now, before)
+  claim loom.has_sensors(now) and every i, each in loom.shuttles {
+    i == index or every member in each.cohort.members {
+      identical(now[member.sensor], before[member.sensor])
+    }
+  }
+}
+
+proof fn jobs_fill_everything(loom: Loom, reception: Reception, received: [u8], series: [Series]) {
+  require every job in 0..loom.jobs.size {
+    are_filled(loom.members_of(job), loom.cohort_of(job), reception, received, series)
+  }
+
+  claim every i, each in loom.shuttles {
+    every k, member in each.cohort.members {
+      member.sensor < series.size
+        and is_filled(series[member.sensor], each.cohort, member, reception, received)
+    }
+  } by {
+    bands = each.bands
+    prove every j, job in loom.jobs {
+      not (job.shuttle == i and bands[job.first].first <= k < bands[job.end - 1].end)
+    } by {
+      prove loom.members_of(j)[k - bands[job.first].first] == member
+    }
+  }
+}
