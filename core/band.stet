@@ -90,8 +90,40 @@ pub spec fn Band.suits(self, cohort: Cohort) -> Bool {
 
 pub spec fn Masks.suit(self, members: [Member], cohort: Cohort) -> Bool {
   members.size <= window_size / @unit
+    and @can_gather()
+    and (every column in members.size..window_size { @field_sizes[column] == 0 })
     and @window_at + window_size <= header_size + window_stride(cohort) + checksum_size
     and every column, member in members { @has_field(column, member, cohort) }
+}
+
+// Whether `gather` undoes `spread` for the bytes of each field, and `owned` marks just those bytes.
+pub spec fn Masks.can_gather(self) -> Bool {
+  opaque
+  undoes(@gather, @spread, @owned, @unit, @field_sizes, window_size)
+}
+
+spec fn undoes(
+  gather: Mask,
+  spread: Mask,
+  owned: Mask,
+  unit: FieldSize,
+  field_sizes: Mask,
+  end: Int,
+) -> Bool {
+  (every k in 0..window_size {
+    owned[k] == 0
+      or (owned[k] == 0xff
+        and gather[k] < min(end, window_size)
+        and is_in_field(gather[k], unit, field_sizes)
+        and spread[gather[k]] == k)
+  })
+    and every k in 0..min(end, window_size) {
+      if is_in_field(k, unit, field_sizes) { spread[k] < window_size and owned[spread[k]] == 0xff }
+    }
+}
+
+pub spec fn is_in_field(byte: Int, unit: FieldSize, field_sizes: Mask) -> Bool {
+  byte % unit < (field_sizes.get(byte / unit) else 0)
 }
 
 pub spec fn Masks.has_field(self, column: Int, member: Member, cohort: Cohort) -> Bool {
@@ -232,6 +264,8 @@ fn compile(members: [Member], cohort: Cohort) -> Masks {
   var spread = zeros, gather = zeros, owned = zeros, field_sizes = zeros
   for column, Member { at, width, .. } in members {
     invariant column * unit <= window_size
+    invariant undoes(gather, spread, owned, unit, field_sizes, column * unit)
+    invariant every later in column..window_size { field_sizes[later] == 0 }
     invariant every done in 0..column {
       field_sizes[done] == count * members[done].width
         and spreads(spread, done * unit, field_sizes[done], members[done], cohort, start)
@@ -239,9 +273,19 @@ fn compile(members: [Member], cohort: Cohort) -> Masks {
 
     field_sizes[column] = u8(count * width)
     spec before = spread
+    prove every k in 0..window_size {
+      (k < column * unit) == (k / unit < column)
+        and if 0 <= k - column * unit < unit {
+          k / unit == column and k % unit == k - column * unit
+        }
+    } by {
+      cases unit
+    }
+
     for byte in 0..count * width {
       invariant every k in 0..column * unit { spread[k] == before[k] }
       invariant spreads(spread, column * unit, byte, members[column], cohort, start)
+      invariant undoes(gather, spread, owned, unit, field_sizes, column * unit + byte)
 
       in_window = at - start + byte / width * period + byte % width
       in_matrix = column * unit + byte

@@ -1,6 +1,7 @@
 // Moves readings between frames and one list for each sensor, with a shuttle for each cohort.
 
 import ./band { are_bands_of }
+import ./cargo { Cargo }
 import ./cohort { Cohort, Member, are_distinct, changes_only, cohorts_of, keeps_timelines }
 import ./delivery {
   filled_is_delivered, has_gaps, has_readings, is_delivered, is_filled, is_span_of,
@@ -153,6 +154,8 @@ fn Loom.weave_block(self, format: Format, earlier: Span, readings: [List<u8>], e
 
   frame_size = format.frame_size()
   end = earlier.end + block.size / frame_size
+  spec load = Cargo { schedule: @schedule, first_frame: earlier.first, readings }
+  ideal: ProofOnly<List<u8>> = proof_only(load.unsealed(earlier.end, block.size))
   for each in @shuttles {
     first = each.cohort.ride_from(earlier.end)
     if first >= end { continue }
@@ -163,7 +166,7 @@ fn Loom.weave_block(self, format: Format, earlier: Span, readings: [List<u8>], e
       earlier: each.cohort.readings_in(earlier).size(),
     }
 
-    each.push(rides, readings, edit block)
+    each.push(rides, readings, ideal, edit block)
   }
 
   for n in 0..end - earlier.end {

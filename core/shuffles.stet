@@ -3,7 +3,9 @@
 // It moves a batch of windows between frames and a small buffer of columns. A tile is two square
 // matrices, one in each half of a 32-byte vector, since byte shuffles don't cross the halves.
 
-import ./band { Mask, Masks, Padding, padding_is_right, padding_of, paddings, window_size }
+import ./band {
+  Mask, Masks, Padding, is_in_field, padding_is_right, padding_of, paddings, window_size,
+}
 
 part proofs/shuffles
 
@@ -129,41 +131,147 @@ simd fn pull_tiles<n>(masks: Masks, batch: Batch, source: [u8], edit columns: Co
   }
 }
 
-// Copies a band's readings to the frames, where their slots have to be 0.
-pub fn Columns.push(self, masks: Masks, batch: Batch, edit frames: [u8]) {
-  edit target = frames[masks.window_at..]
-  match masks.unit {
-    1 => push_tiles<16>(masks, batch, self, edit target)
-    2 => push_tiles<8>(masks, batch, self, edit target)
-    4 => push_tiles<4>(masks, batch, self, edit target)
-    8 => push_tiles<2>(masks, batch, self, edit target)
-    else => push_tiles<1>(masks, batch, self, edit target)
+// Whether each byte of the frames is either still 0, or as it should end up.
+pub spec fn is_part_of(frames: [u8], ideal: [u8]) -> Bool {
+  frames.size == ideal.size and every at, byte in frames { byte == 0 or byte == ideal[at] }
+}
+
+// Whether each byte that has changed is now as it should end up.
+pub spec fn grows_toward(ideal: [u8], now: [u8], before: [u8]) -> Bool {
+  now.size == ideal.size
+    and before.size == ideal.size
+    and every at, byte in now { byte == before[at] or byte == ideal[at] }
+}
+
+// Whether the band's own bytes of a window are as they should end up.
+pub spec fn has_window(masks: Masks, start: Int, frames: [u8], ideal: [u8]) -> Bool {
+  every at in start..start + window_size {
+    masks.owned[at - start] == 0 or frames.get(at) == ideal.get(at)
   }
 }
 
-simd fn push_tiles<n>(masks: Masks, batch: Batch, columns: Columns, edit target: [u8]) {
+// Copies a band's readings to the frames. `ideal` is how the frames should end up.
+pub fn Columns.push(
+  self,
+  masks: Masks,
+  batch: Batch,
+  ideal: ProofOnly<List<u8>>,
+  edit frames: [u8],
+) {
+  proved require masks.can_gather(), is_part_of(frames, ideal), masks.window_at <= frames.size
+  proved require every column in 0..window_size / masks.unit {
+    @has(masks, batch, ideal[masks.window_at..], column, batch.count)
+  }
+
+  claim grows_toward(ideal, frames, old frames)
+  claim every i in 0..batch.count {
+    has_window(masks, masks.window_at + batch.starts[i], frames, ideal)
+  }
+
+  wanted: ProofOnly<List<u8>> = proof_only(ideal[masks.window_at..])
+  edit target = frames[masks.window_at..]
+  match masks.unit {
+    1 => push_tiles<16>(masks, batch, self, wanted, edit target)
+    2 => push_tiles<8>(masks, batch, self, wanted, edit target)
+    4 => push_tiles<4>(masks, batch, self, wanted, edit target)
+    8 => push_tiles<2>(masks, batch, self, wanted, edit target)
+    else => push_tiles<1>(masks, batch, self, wanted, edit target)
+  }
+}
+
+simd fn push_tiles<n>(
+  masks: Masks,
+  batch: Batch,
+  columns: Columns,
+  ideal: ProofOnly<List<u8>>,
+  edit target: [u8],
+) {
   require target.size >= window_size
-  proved require masks.unit == window_size / n
+  proved require masks.unit == window_size / n, masks.can_gather(), is_part_of(target, ideal)
+  proved require every column in 0..n { columns.has(masks, batch, ideal, column, batch.count) }
+  claim grows_toward(ideal, target, old target)
+  claim every i in 0..batch.count { has_window(masks, batch.starts[i], target, ideal) }
 
   (gather, owned) = (doubled(masks.gather), doubled(masks.owned))
   stretches = column_masks<n>(masks, padding => padding.stretch)
   for tile in 0..batch.count.ceil_div(2 * n) {
+    invariant grows_toward(ideal, target, old target)
+    invariant every i in 0..min(2 * n * tile, batch.count) {
+      has_window(masks, batch.starts[i], target, ideal)
+    }
+
+    spec first = 2 * n * tile
     var rows = [[u8(0); vector_size]; n]
     for r in 0..n {
+      invariant every done in 0..r {
+        is_stretched(masks, batch, ideal, done, first, rows[done], 0)
+          and is_stretched(masks, batch, ideal, done, first + n, rows[done], window_size)
+      }
+
       if masks.field_sizes[r] == 0 { continue }
       (low, high) = halves_at<n>(masks, r, tile)
       packed = load(columns.bytes, low, high)
       rows[r] = if n < window_size { shuffled(packed, stretches[r]) } else { packed }
+      proof {
+        stretching_pads(masks, batch, ideal, columns, r, first, low, packed, rows[r], 0)
+        stretching_pads(
+          masks,
+          batch,
+          ideal,
+          columns,
+          r,
+          first + n,
+          high,
+          packed,
+          rows[r],
+          window_size,
+        )
+      }
     }
 
+    spec stretched = rows
     transpose<n>(edit rows)
+    prove every r in 0..n {
+      is_spread(masks, batch, ideal, first + r, rows[r], 0)
+        and is_spread(masks, batch, ideal, first + n + r, rows[r], window_size)
+    } by {
+      transposing_spreads(masks, batch, ideal, first, stretched, r, rows[r], 0)
+      transposing_spreads(masks, batch, ideal, first + n, stretched, r, rows[r], window_size)
+    }
+
     (starts, left) = (batch.starts.chunk(tile, 2 * n), batch.count - 2 * n * tile)
     for r in 0..n {
-      var ours = shuffled(rows[r], gather)
-      for k in 0..vector_size { ours[k] &= owned[k] }
-      if r < left { merge_half(edit target, visit(starts[r], target), ours, 0) }
+      invariant grows_toward(ideal, target, old target)
+      invariant every i in 0..batch.count {
+        if i < first + r or first + n <= i < first + n + r {
+          has_window(masks, batch.starts[i], target, ideal)
+        }
+      }
+
+      ours = masked(shuffled(rows[r], gather), owned)
+      if r < left {
+        proof gathering_gives_the_window(masks, batch, ideal, first + r, rows[r], ours, 0)
+        merge_half(edit target, visit(starts[r], target), ours, 0, proof_only(masks), ideal)
+      }
+
       if n + r < left {
-        merge_half(edit target, visit(starts[n + r], target), ours, window_size)
+        proof gathering_gives_the_window(
+          masks,
+          batch,
+          ideal,
+          first + n + r,
+          rows[r],
+          ours,
+          window_size,
+        )
+        merge_half(
+          edit target,
+          visit(starts[n + r], target),
+          ours,
+          window_size,
+          proof_only(masks),
+          ideal,
+        )
       }
     }
   }
@@ -258,6 +366,14 @@ inline fn shuffled(bytes: Vector, mask: Vector) -> Vector {
   out
 }
 
+inline fn masked(bytes: Vector, mask: Vector) -> Vector {
+  claim every k in 0..vector_size { result[k] == bytes[k] & mask[k] }
+
+  var out = copy bytes
+  for k in 0..vector_size { out[k] &= mask[k] }
+  out
+}
+
 inline fn doubled(mask: Mask) -> Vector { load(mask, 0, 0) }
 
 inline fn load(bytes: [u8], low: Int, high: Int) -> Vector {
@@ -281,8 +397,22 @@ inline fn store_half(edit bytes: [u8], at: Int, vector: Vector, from: Int) {
   for k in 0..window_size { bytes[at + k] = vector[from + k] }
 }
 
-inline fn merge_half(edit bytes: [u8], at: Int, vector: Vector, from: Int) {
-  require 0 <= at <= bytes.size - window_size
+inline fn merge_half(
+  edit bytes: [u8],
+  at: Int,
+  vector: Vector,
+  from: Int,
+  masks: ProofOnly<Masks>,
+  ideal: ProofOnly<List<u8>>,
+) {
+  require 0 <= at <= bytes.size - window_size, 0 <= from <= window_size
+  proved require is_part_of(bytes, ideal), is_window(masks, ideal, at, vector, from)
+  claim grows_toward(ideal, bytes, old bytes) and has_window(masks, at, bytes, ideal)
 
-  for k in 0..window_size { bytes[at + k] |= vector[from + k] }
+  for k in 0..window_size {
+    invariant grows_toward(ideal, bytes, old bytes)
+    invariant every done in at..at + k { masks.owned[done - at] == 0 or bytes[done] == ideal[done] }
+
+    bytes[at + k] |= vector[from + k]
+  }
 }

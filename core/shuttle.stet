@@ -294,7 +294,13 @@ inline fn Shuttle.pull_band(
 pub data Rides { start: Size, stride: Int, count: Size, earlier: Size }
 
 // Copies the members' readings to the frames, where their slots have to be 0.
-pub fn Shuttle.push(self, rides: Rides, readings: [List<u8>], edit frames: [u8]) {
+pub fn Shuttle.push(
+  self,
+  rides: Rides,
+  readings: [List<u8>],
+  ideal: ProofOnly<List<u8>>,
+  edit frames: [u8],
+) {
   window_count = rides.count << @window_bits
   var batch = Batch {}
   for first in 0..window_count by batch_size {
@@ -305,12 +311,19 @@ pub fn Shuttle.push(self, rides: Rides, readings: [List<u8>], edit frames: [u8])
         singly.push(@cohort.members[group.first..group.end], batch, earlier, readings, edit frames)
       }
     } else {
-      @push_bands(batch, earlier, readings, edit frames)
+      @push_bands(batch, earlier, readings, ideal, edit frames)
     }
   }
 }
 
-fn Shuttle.push_bands(self, batch: Batch, earlier: Size, readings: [List<u8>], edit frames: [u8]) {
+fn Shuttle.push_bands(
+  self,
+  batch: Batch,
+  earlier: Size,
+  readings: [List<u8>],
+  ideal: ProofOnly<List<u8>>,
+  edit frames: [u8],
+) {
   var columns = Columns()
   for each in @bands {
     members = @cohort.members[each.first..each.end]
@@ -327,7 +340,7 @@ fn Shuttle.push_bands(self, batch: Batch, earlier: Size, readings: [List<u8>], e
       prefetch(readings[later.sensor], at, at + column.size)
     }
 
-    columns.push(masks, batch, edit frames)
+    columns.push(masks, batch, ideal, edit frames)
   }
 }
 

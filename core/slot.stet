@@ -23,6 +23,22 @@ pub data Slot { offset: Position, width: Width, period: Position } where width <
 
 pub spec fn Slot.start(self, reading: Int) -> Int { @offset + reading * @period }
 
+// The last reading that starts at this position or earlier.
+pub spec fn Slot.reading_at(self, position: Int) -> Int {
+  opaque
+
+  claim @start(result) <= position < @start(result) + @period
+
+  (position - @offset).floor_div(@period)
+}
+
+// The first reading that starts at this position or later.
+pub spec fn Slot.reading_from(self, position: Int) -> Int { @reading_at(position - 1) + 1 }
+
+pub spec fn Slot.uses(self, position: Int) -> Bool {
+  position < @start(@reading_at(position)) + @width
+}
+
 // The counter of the frame that carries a reading.
 pub spec fn Slot.frame_of(self, reading: Int, payload_size: PayloadSize) -> Int {
   opaque
