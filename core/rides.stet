@@ -105,7 +105,7 @@ pub fn received_rides(cohort: Cohort, reception: Reception) -> List<Size> {
 }
 
 // Where a byte of a member's readings, end to end, lies in the received bytes.
-pub spec fn place_in_rides(cohort: Cohort, member: Member, rides: [Size], byte: Int) -> Int {
+pub spec fn place_in_rides(cohort: Cohort, member: Member, rides: [Int], byte: Int) -> Int {
   opaque
   size = max(cohort.readings_per_ride() * member.width, 1)
   (rides.get(byte / size) else 0) + header_size + cohort.place_of(member, byte % size)

@@ -8,7 +8,7 @@ import ./frame { checksum_size, header_size }
 import ./gather { source_of }
 import ./rides { is_pulled, place_in_rides }
 import ./series { Series }
-import ./shuffles { Batch, Columns, batch_size }
+import ./shuffles { Batch, Columns, batch_size, grows_toward, has_window, is_part_of }
 import ./singly
 import ./slot { Span }
 
@@ -89,18 +89,6 @@ pub fn Shuttle.has_few(self, ride_count: Size) -> Bool {
   @stride <= @cohort.lead.period and ride_count <= most_copied_singly >> @window_bits
 }
 
-// Fills the batch with the windows from `first` on, but not beyond `end`.
-inline fn Shuttle.locate(
-  self,
-  edit batch: Batch,
-  first: Int,
-  end: Int,
-  start_of_ride: fn(Int) -> Int,
-) {
-  batch.count = min(end - first, batch_size)
-  for i in 0..batch.count { batch.starts[i] = u64(@start_of(first + i, start_of_ride)) }
-}
-
 inline fn Shuttle.start_of(self, window: Int, start_of_ride: fn(Int) -> Int) -> Int {
   start_of_ride(window >> @window_bits) + (window & ((1 << @window_bits) - 1)) * @stride
 }
@@ -112,6 +100,7 @@ pub spec fn are_inside(rides: [Size], cohort: Cohort, size: Int) -> Bool {
   }
 }
 
+// Fills the batch with the windows of received rides, from `first` on.
 inline fn Shuttle.locate_in(self, rides: [Size], first: Size, edit batch: Batch) {
   proved require first <= rides.size << @window_bits <= 1 << 56
   claim never panics
@@ -293,7 +282,47 @@ inline fn Shuttle.pull_band(
 // member's readings come before them.
 pub data Rides { start: Size, stride: Int, count: Size, earlier: Size }
 
-// Copies the members' readings to the frames, where their slots have to be 0.
+pub spec fn Rides.starts(self) -> List<Int> {
+  opaque
+
+  claim result.size == @count and every k, start in result { start == @start + k * @stride }
+
+  range_list(0, @count).map(k => @start + k * @stride)
+}
+
+// Whether the frames should end up with each member's readings in its slot of these rides.
+pub spec fn Rides.should_carry(
+  self,
+  member: Member,
+  cohort: Cohort,
+  readings: [List<u8>],
+  ideal: [u8],
+) -> Bool {
+  opaque
+  member.sensor < readings.size
+    and every byte in 0..@count * cohort.readings_per_ride() * member.width {
+      ideal.get(place_in_rides(cohort, member, @starts(), byte))
+        == readings[member.sensor].get(@earlier * member.width + byte)
+    }
+}
+
+// Whether a member's readings from `first` up to `end` are in the frames.
+pub spec fn Rides.carry(
+  self,
+  member: Member,
+  cohort: Cohort,
+  first: Int,
+  end: Int,
+  frames: [u8],
+  ideal: [u8],
+) -> Bool {
+  every byte in first * member.width..end * member.width {
+    at = place_in_rides(cohort, member, @starts(), byte)
+    frames.get(at) == ideal.get(at)
+  }
+}
+
+// Copies the members' readings to the frames. `ideal` is how the frames should end up.
 pub fn Shuttle.push(
   self,
   rides: Rides,
@@ -301,46 +330,159 @@ pub fn Shuttle.push(
   ideal: ProofOnly<List<u8>>,
   edit frames: [u8],
 ) {
+  proved require is_part_of(frames, ideal)
+  proved require every member in @cohort.members {
+    rides.should_carry(member, @cohort, readings, ideal)
+  }
+
+  claim grows_toward(ideal, frames, old frames)
+  claim every member in @cohort.members {
+    rides.carry(member, @cohort, 0, rides.count * @cohort.readings_per_ride(), frames, ideal)
+  }
+
+  proof windows_fill_rides(self, rides.count)
   window_count = rides.count << @window_bits
-  var batch = Batch {}
-  for first in 0..window_count by batch_size {
-    @locate(edit batch, first, window_count, ride => rides.start + ride * rides.stride)
-    earlier = rides.earlier + first * readings_per_window(@cohort)
-    if @has_few(rides.count) {
-      for group in @groups {
-        singly.push(@cohort.members[group.first..group.end], batch, earlier, readings, edit frames)
-      }
-    } else {
-      @push_bands(batch, earlier, readings, ideal, edit frames)
+  var batch = Batch {}, first: Size = 0
+  while first < window_count {
+    invariant first <= window_count and grows_toward(ideal, frames, old frames)
+    invariant every member in @cohort.members {
+      @has_pushed(member, rides, 0, first, frames, ideal)
     }
+
+    @locate_evenly(rides, first, edit batch)
+    if @has_few(rides.count) {
+      @push_groups(batch, rides, first, readings, ideal, edit frames)
+    } else {
+      @push_bands(batch, rides, first, readings, ideal, edit frames)
+    }
+
+    first += batch.count
+  }
+}
+
+// Fills the batch with the windows of evenly spaced rides, from `first` on.
+inline fn Shuttle.locate_evenly(self, rides: Rides, first: Size, edit batch: Batch) {
+  claim batch.count == min((rides.count << @window_bits) - first, batch_size)
+  claim @is_located(batch, rides.starts(), first)
+
+  proof windows_fill_rides(self, rides.count)
+  batch.count = min((rides.count << @window_bits) - first, batch_size)
+  for i in 0..batch.count {
+    invariant every done in 0..i {
+      batch.starts[done] == @window_start(rides.starts(), first + done)
+    }
+
+    proof window_is_in_its_ride(self, first + i, rides.count)
+    batch.starts[i] = u64(@start_of(first + i, ride => rides.start + ride * rides.stride))
+  }
+}
+
+inline fn Shuttle.push_groups(
+  self,
+  batch: Batch,
+  rides: Rides,
+  first: Size,
+  readings: [List<u8>],
+  ideal: ProofOnly<List<u8>>,
+  edit frames: [u8],
+) {
+  proved require @can_push(batch, rides, first, readings, ideal),
+    is_part_of(frames, ideal),
+    readings_per_window(@cohort) == 1
+  claim grows_toward(ideal, frames, old frames)
+  claim every member in @cohort.members {
+    @has_pushed(member, rides, first, first + batch.count, frames, ideal)
+  }
+
+  earlier = rides.earlier + first
+  prove every member in @cohort.members {
+    singly.is_wanted(member, batch, earlier, readings, ideal)
+  } by {
+    copies_are_wanted(self, member, batch, rides, first, readings, ideal)
+  }
+
+  for k, group in @groups {
+    invariant grows_toward(ideal, frames, old frames)
+    invariant every done in 0..(@groups.get(k - 1)?.end else 0) {
+      every n in 0..batch.count {
+        singly.is_written(@cohort.members[done], batch.starts[n], frames, ideal)
+      }
+    }
+
+    singly.push(
+      @cohort.members[group.first..group.end],
+      batch,
+      earlier,
+      readings,
+      ideal,
+      edit frames,
+    )
+  }
+
+  prove every member in @cohort.members {
+    @has_pushed(member, rides, first, first + batch.count, frames, ideal)
+  } by {
+    copies_are_pushed(self, member, batch, rides, first, frames, ideal)
   }
 }
 
 fn Shuttle.push_bands(
   self,
   batch: Batch,
-  earlier: Size,
+  rides: Rides,
+  first: Size,
   readings: [List<u8>],
   ideal: ProofOnly<List<u8>>,
   edit frames: [u8],
 ) {
+  proved require @can_push(batch, rides, first, readings, ideal), is_part_of(frames, ideal)
+  claim grows_toward(ideal, frames, old frames)
+  claim every member in @cohort.members {
+    @has_pushed(member, rides, first, first + batch.count, frames, ideal)
+  }
+
+  earlier = rides.earlier + first * readings_per_window(@cohort)
   var columns = Columns()
-  for each in @bands {
+  for k, each in @bands {
+    invariant grows_toward(ideal, frames, old frames)
+    invariant every done in 0..(@bands.get(k - 1)?.end else 0) {
+      @has_pushed(@cohort.members[done], rides, first, first + batch.count, frames, ideal)
+    }
+
     members = @cohort.members[each.first..each.end]
     masks = each.masks else {
-      singly.push(members, batch, earlier, readings, edit frames)
+      proof copies_are_wanted(self, members[0], batch, rides, first, readings, ideal)
+      singly.push(members, batch, earlier, readings, ideal, edit frames)
+      proof copies_are_pushed(self, members[0], batch, rides, first, frames, ideal)
       continue
     }
 
     for i, member in members {
+      invariant every done in 0..i {
+        is_loaded(columns, masks, batch, done, members[done], earlier, readings)
+      }
+
       at = earlier * member.width
+      proof columns_are_apart(masks, batch, i)
       edit column = columns.column(masks, i, batch)
       column.copy_from(readings[member.sensor][at..][..column.size])
       later = @cohort.members.get(each.first + i + members_ahead) else continue
       prefetch(readings[later.sensor], at, at + column.size)
     }
 
+    if masks.window_at > frames.size { panic("a batch is in some frames") }
+    prove every i, member in members {
+      columns.has(masks, batch, ideal[masks.window_at..], i, batch.count)
+    } by {
+      column_is_wanted(self, member, batch, rides, first, readings, ideal, masks, columns, i)
+    }
+
     columns.push(masks, batch, ideal, edit frames)
+    prove every i, member in members {
+      @has_pushed(member, rides, first, first + batch.count, frames, ideal)
+    } by {
+      column_is_pushed(self, member, batch, rides, first, frames, ideal, masks, i)
+    }
   }
 }
 

@@ -7,8 +7,37 @@ import ./cohort { Member, are_distinct, can_hold, changes_only, keeps_timelines 
 import ./frame { header_size }
 import ./gather { gather, source_of }
 import ./series { Series }
-import ./shuffles { Batch }
+import ./shuffles { Batch, grows_toward }
 import ./slot { Span }
+
+// Whether the frames should end up with this member's readings in the batch's windows.
+pub spec fn is_wanted(
+  member: Member,
+  batch: Batch,
+  earlier: Int,
+  readings: [List<u8>],
+  ideal: [u8],
+) -> Bool {
+  opaque
+  member.sensor < readings.size and every n in 0..batch.count {
+    is_copy(
+      ideal,
+      batch.starts[n] + header_size + member.at,
+      readings[member.sensor],
+      (earlier + n) * member.width,
+      member.width,
+    )
+  }
+}
+
+pub spec fn is_copy(target: [u8], start: Int, source: [u8], from: Int, size: Int) -> Bool {
+  every at in start..start + size { target.get(at) == source.get(from + at - start) }
+}
+
+pub spec fn is_written(member: Member, window: Int, frames: [u8], ideal: [u8]) -> Bool {
+  start = window + header_size + member.at
+  every at in start..start + member.width { frames.get(at) == ideal.get(at) }
+}
 
 // Copies readings to the frames, starting after each member's `earlier` ones.
 pub fn push(
@@ -16,14 +45,40 @@ pub fn push(
   batch: Batch,
   earlier: Size,
   readings: [List<u8>],
+  ideal: ProofOnly<List<u8>>,
   edit frames: [u8],
 ) {
+  proved require frames.size == ideal.size
+  proved require every member in members {
+    member.width == members[0].width and is_wanted(member, batch, earlier, readings, ideal)
+  }
+
+  claim grows_toward(ideal, frames, old frames)
+  claim every member in members {
+    every n in 0..batch.count { is_written(member, batch.starts[n], frames, ideal) }
+  }
+
   with_width(members[0].width, width => {
     for n in 0..batch.count {
-      edit row = frames[row_at(batch, n)..]
-      from = (earlier + n) * width
-      for Member { sensor, at, .. } in members {
-        row[at..at + width].copy_from(readings[sensor][from..from + width])
+      invariant grows_toward(ideal, frames, old frames)
+      invariant every member in members {
+        every done in 0..n { is_written(member, batch.starts[done], frames, ideal) }
+      }
+
+      (row, from) = (row_at(batch, n), (earlier + n) * width)
+      for k, Member { sensor, at, .. } in members {
+        invariant grows_toward(ideal, frames, old frames)
+        invariant every member in members {
+          every done in 0..n { is_written(member, batch.starts[done], frames, ideal) }
+        }
+
+        invariant every done in 0..k { is_written(members[done], batch.starts[n], frames, ideal) }
+
+        prove is_copy(ideal, row + at, readings[sensor], from, width) by {
+          unfold is_wanted(members[k], batch, earlier, readings, ideal)
+        }
+
+        frames[row..][at..at + width].copy_from(readings[sensor][from..from + width])
       }
     }
   })

@@ -232,3 +232,30 @@ proof fn gathering_gives_the_window(
   unfold masks.can_gather()
   unfold is_spread(masks, batch, ideal, window, row, half)
 }
+
+pub proof fn fields_are_owned(
+  masks: Masks,
+  batch: Batch,
+  column: Int,
+  byte: Int,
+  frames: [u8],
+  ideal: [u8],
+) {
+  require masks.can_gather(),
+    0 <= column < window_size / masks.unit,
+    0 <= byte < batch.count * masks.field_sizes[column]
+  require every i in 0..batch.count {
+    has_window(masks, masks.window_at + batch.starts[i], frames, ideal)
+  }
+
+  spec at = masks.window_at + place_of(masks, batch, column, byte)
+  claim frames.get(at) == ideal.get(at)
+
+  size = Int(masks.field_sizes[column])
+  prove size > 0 and 0 <= byte / size < batch.count
+  k = column * masks.unit + byte % size
+  prove k < window_size and is_in_field(k, masks.unit, masks.field_sizes) by { cases masks.unit }
+  prove masks.spread[k] < window_size and masks.owned[masks.spread[k]] != 0
+  prove has_window(masks, masks.window_at + batch.starts[byte / size], frames, ideal)
+  unfold place_of(masks, batch, column, byte)
+}

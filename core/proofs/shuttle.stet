@@ -8,12 +8,12 @@ spec fn Shuttle.windows_per_ride(self) -> Int {
   1 << @window_bits
 }
 
-spec fn Shuttle.window_start(self, rides: [Size], window: Int) -> Int {
+spec fn Shuttle.window_start(self, rides: [Int], window: Int) -> Int {
   (rides.get(window / @windows_per_ride()) else 0) + window % @windows_per_ride() * @stride
 }
 
 // Whether the batch has the windows of these rides from `first` on.
-spec fn Shuttle.is_located(self, batch: Batch, rides: [Size], first: Int) -> Bool {
+spec fn Shuttle.is_located(self, batch: Batch, rides: [Int], first: Int) -> Bool {
   0 <= first <= rides.size * @windows_per_ride() - batch.count
     and every i in 0..batch.count { batch.starts[i] == @window_start(rides, first + i) }
 }
@@ -74,7 +74,9 @@ proof fn windows_of(shuttle: Shuttle) {
   unfold has_windows(cohort, shuttle.window_bits, shuttle.stride)
 }
 
-proof fn window_is_in_its_ride(shuttle: Shuttle, window: Size, ride_count: Int) {
+proof fn window_is_in_its_ride(shuttle: Shuttle, window: Int, ride_count: Int) {
+  require 0 <= window <= Int.max_value()
+
   spec windows = shuttle.windows_per_ride()
 
   require window < ride_count * windows or window < ride_count << shuttle.window_bits
@@ -130,7 +132,7 @@ proof fn quotient_is(whole: Int, size: Int, rest: Int) {
 proof fn windows_follow_rides(
   shuttle: Shuttle,
   member: Member,
-  rides: [Size],
+  rides: [Int],
   window: Int,
   byte: Int,
 ) {
@@ -250,7 +252,7 @@ proof fn column_follows_rides(
   shuttle: Shuttle,
   member: Member,
   batch: Batch,
-  rides: [Size],
+  rides: [Int],
   first: Size,
   masks: Masks,
   column: Int,
@@ -268,4 +270,222 @@ proof fn column_follows_rides(
   prove size > 0 and 0 <= byte / size < batch.count
   windows_follow_rides(shuttle, member, rides, first + byte / size, byte % size)
   unfold shuffles.place_of(masks, batch, column, byte)
+}
+
+spec fn Shuttle.can_push(
+  self,
+  batch: Batch,
+  rides: Rides,
+  first: Int,
+  readings: [List<u8>],
+  ideal: [u8],
+) -> Bool {
+  @is_located(batch, rides.starts(), first)
+    and every member in @cohort.members { rides.should_carry(member, @cohort, readings, ideal) }
+}
+
+// Whether the frames have a member's readings in the windows from `first` up to `end`.
+spec fn Shuttle.has_pushed(
+  self,
+  member: Member,
+  rides: Rides,
+  first: Int,
+  end: Int,
+  frames: [u8],
+  ideal: [u8],
+) -> Bool {
+  per_window = readings_per_window(@cohort)
+  rides.carry(member, @cohort, first * per_window, end * per_window, frames, ideal)
+}
+
+// Whether a column has a member's readings, after its `earlier` ones.
+spec fn is_loaded(
+  columns: Columns,
+  masks: Masks,
+  batch: Batch,
+  column: Int,
+  member: Member,
+  earlier: Int,
+  readings: [List<u8>],
+) -> Bool {
+  0 <= column < window_size
+    and member.sensor < readings.size
+    and singly.is_copy(
+      columns.bytes,
+      column * batch_size * masks.unit,
+      readings[member.sensor],
+      earlier * member.width,
+      batch.count * masks.field_sizes[column],
+    )
+}
+
+proof fn columns_are_apart(masks: Masks, batch: Batch, column: Int) {
+  claim every other in 0..min(column, window_size) {
+    other * batch_size * masks.unit + batch.count * masks.field_sizes[other]
+      <= column * batch_size * masks.unit
+  }
+
+  cases masks.unit
+}
+
+proof fn batch_is_wanted(
+  shuttle: Shuttle,
+  member: Member,
+  batch: Batch,
+  rides: Rides,
+  first: Size,
+  readings: [List<u8>],
+  ideal: [u8],
+  byte: Int,
+) {
+  spec (cohort, size) = (shuttle.cohort, readings_per_window(shuttle.cohort) * member.width)
+
+  require cohort.members.has(member),
+    shuttle.can_push(batch, rides, first, readings, ideal),
+    0 <= byte < batch.count * size
+
+  claim member.sensor < readings.size
+    and ideal.get(place_in_rides(cohort, member, rides.starts(), first * size + byte))
+      == readings[member.sensor].get(rides.earlier * member.width + first * size + byte)
+
+  windows_fill_rides(shuttle, rides.count)
+  prove (first + batch.count) * size <= rides.count * shuttle.windows_per_ride() * size
+  prove rides.count * shuttle.windows_per_ride() * size
+    == rides.count * cohort.readings_per_ride() * member.width
+  unfold rides.should_carry(member, cohort, readings, ideal)
+}
+
+proof fn copies_are_wanted(
+  shuttle: Shuttle,
+  member: Member,
+  batch: Batch,
+  rides: Rides,
+  first: Size,
+  readings: [List<u8>],
+  ideal: [u8],
+) {
+  require shuttle.cohort.members.has(member), readings_per_window(shuttle.cohort) == 1
+  require shuttle.can_push(batch, rides, first, readings, ideal)
+  claim singly.is_wanted(member, batch, rides.earlier + first, readings, ideal)
+
+  prove member.sensor < readings.size
+  prove every n in 0..batch.count {
+    every at in batch.starts[n] + header_size + member.at
+        ..batch.starts[n] + header_size + member.at + member.width {
+      ideal.get(at) == readings[member.sensor].get(
+        (rides.earlier + first + n) * member.width
+          + at
+          - (batch.starts[n] + header_size + member.at)
+      )
+    }
+  } by {
+    byte = at - (Int(batch.starts[n]) + header_size + member.at)
+    windows_follow_rides(shuttle, member, rides.starts(), first + n, byte)
+    batch_is_wanted(shuttle, member, batch, rides, first, readings, ideal, n * member.width + byte)
+    prove shuttle.cohort.place_of(member, byte) == member.at + byte
+  }
+}
+
+proof fn copies_are_pushed(
+  shuttle: Shuttle,
+  member: Member,
+  batch: Batch,
+  rides: Rides,
+  first: Size,
+  frames: [u8],
+  ideal: [u8],
+) {
+  require member.width > 0,
+    readings_per_window(shuttle.cohort) == 1,
+    shuttle.is_located(batch, rides.starts(), first)
+  require every n in 0..batch.count { singly.is_written(member, batch.starts[n], frames, ideal) }
+  claim shuttle.has_pushed(member, rides, first, first + batch.count, frames, ideal)
+
+  prove every byte in first * member.width..(first + batch.count) * member.width {
+    at = place_in_rides(shuttle.cohort, member, rides.starts(), byte)
+    frames.get(at) == ideal.get(at)
+  } by {
+    prove first <= byte / member.width < first + batch.count
+    prove singly.is_written(member, batch.starts[byte / member.width - first], frames, ideal)
+    (window, rest) = (byte / member.width, byte % member.width)
+    windows_follow_rides(shuttle, member, rides.starts(), window, rest)
+    prove window * (readings_per_window(shuttle.cohort) * member.width) + rest == byte
+    prove shuttle.cohort.place_of(member, rest) == member.at + rest
+    prove place_in_rides(shuttle.cohort, member, rides.starts(), byte)
+      == batch.starts[window - first] + header_size + member.at + rest
+  }
+}
+
+proof fn column_is_wanted(
+  shuttle: Shuttle,
+  member: Member,
+  batch: Batch,
+  rides: Rides,
+  first: Size,
+  readings: [List<u8>],
+  ideal: [u8],
+  masks: Masks,
+  columns: Columns,
+  column: Int,
+) {
+  require shuttle.cohort.members.has(member), shuttle.can_push(batch, rides, first, readings, ideal)
+  require masks.has_field(column, member, shuttle.cohort), masks.window_at <= ideal.size
+  require is_loaded(
+    columns,
+    masks,
+    batch,
+    column,
+    member,
+    rides.earlier + first * readings_per_window(shuttle.cohort),
+    readings,
+  )
+  claim columns.has(masks, batch, ideal[masks.window_at..], column, batch.count)
+
+  start = column * batch_size * masks.unit
+  prove every at in start..start + batch.count * masks.field_sizes[column] {
+    place = shuffles.place_of(masks, batch, column, at - start)
+    place >= 0 and columns.bytes.get(at) == ideal.get(masks.window_at + place)
+  } by {
+    column_follows_rides(shuttle, member, batch, rides.starts(), first, masks, column, at - start)
+    batch_is_wanted(shuttle, member, batch, rides, first, readings, ideal, at - start)
+  }
+}
+
+proof fn column_is_pushed(
+  shuttle: Shuttle,
+  member: Member,
+  batch: Batch,
+  rides: Rides,
+  first: Size,
+  frames: [u8],
+  ideal: [u8],
+  masks: Masks,
+  column: Int,
+) {
+  require masks.can_gather(),
+    masks.has_field(column, member, shuttle.cohort),
+    shuttle.is_located(batch, rides.starts(), first)
+  require every i in 0..batch.count {
+    has_window(masks, masks.window_at + batch.starts[i], frames, ideal)
+  }
+
+  claim shuttle.has_pushed(member, rides, first, first + batch.count, frames, ideal)
+
+  size = Int(masks.field_sizes[column])
+  prove every byte in first * size..(first + batch.count) * size {
+    at = place_in_rides(shuttle.cohort, member, rides.starts(), byte)
+    frames.get(at) == ideal.get(at)
+  } by {
+    column_follows_rides(
+      shuttle,
+      member,
+      batch,
+      rides.starts(),
+      first,
+      masks,
+      column,
+      byte - first * size,
+    )
+    shuffles.fields_are_owned(masks, batch, column, byte - first * size, frames, ideal)
+  }
 }
