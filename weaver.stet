@@ -3,6 +3,7 @@
 
 pub module
 
+import ./core/cargo { Cargo, is_frame_of, right_sizes_last }
 import ./core/delivery { copies_change_nothing, is_delivered }
 import ./core/frame { Arrival, Format, Scan, can_time, checksum_size, found_frames_are_whole }
 import ./core/loom { Loom }
@@ -65,6 +66,10 @@ pub fn Layout.frame_limit(self) -> Int { @format.frame_limit }
 // Returns the numbers of the readings that these frames carry for the sensor at that index.
 pub fn Layout.readings_in(self, sensor: Size, frames: Span) -> Span {
   require sensor < @schedule.slots.size, frames.end <= @frame_limit()
+  spec own = @schedule.slots[sensor]
+  spec size = @schedule.link.payload_size
+  claim result.first == own.reading_from(frames.first * size)
+    and result.size() == own.count_in(frames, size)
 
   @schedule.slots[sensor].readings_in(frames, @schedule.link.payload_size)
 }
@@ -88,12 +93,26 @@ WeaveError is Shown {
 // Returns the frames with these counters, end to end. `readings` has a list for each sensor, in
 // order, which holds exactly the readings that `readings_in` names, end to end.
 pub fn Layout.weave(self, frames: Span, readings: [List<u8>]) -> List<u8> fails WeaveError {
+  spec load = Cargo { schedule: @schedule, first_frame: frames.first, readings }
+  claim succeeds
+    == (frames.end <= @frame_limit()
+      and readings.size == @schedule.slots.size
+      and every i, own in @schedule.slots {
+        readings[i].size == own.count_in(frames, @schedule.link.payload_size) * own.width
+      })
+
+  claim if succeeds {
+    result.size == frames.size() * @frame_size()
+      and every n in 0..frames.size() { is_frame_of(load, @format, n, result) }
+  }
+
   if frames.end > @frame_limit() { fail :out_of_counters }
   if readings.size != @schedule.sensors.size { fail :wrong_sensor_count(readings.size) }
   if not @loom.has_right_sizes(frames, readings) {
     fail :wrong_size(@first_wrong_size(frames, readings))
   }
 
+  proof right_sizes_last(Cargo { schedule: @schedule, first_frame: frames.first, readings }, frames)
   @loom.weave(@format, frames, readings)
 }
 

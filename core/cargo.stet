@@ -2,11 +2,42 @@
 
 import ./frame { Format, checksum_size, header_size }
 import ./schedule { Schedule }
-import ./slot { apart_slots_never_overlap }
+import ./slot { Span, apart_slots_never_overlap }
 
 // The readings that are given to `weave`. Each list starts with the first one in `first_frame` or
 // later.
 pub spec data Cargo { schedule: Schedule, first_frame: Int, readings: List<List<u8>> }
+
+// Whether the lists have all the readings for the frames before `end`, and so for any fewer.
+pub spec fn Cargo.lasts_until(self, end: Int) -> Bool {
+  every earlier in 0..end + 1 { @has_enough(earlier) }
+}
+
+pub spec fn Cargo.has_enough(self, end: Int) -> Bool {
+  opaque
+  size = @schedule.link.payload_size
+  @readings.size == @schedule.slots.size and every i, own in @schedule.slots {
+    (own.reading_from(end * size) - own.reading_from(@first_frame * size)) * own.width
+      <= @readings[i].size
+  }
+}
+
+pub proof fn right_sizes_last(cargo: Cargo, frames: Span) {
+  spec (slots, size) = (cargo.schedule.slots, cargo.schedule.link.payload_size)
+
+  require cargo.first_frame == frames.first, cargo.readings.size == slots.size
+  require every i, own in slots {
+    cargo.readings[i].size == own.count_in(frames, size) * own.width
+  }
+
+  claim every end in 0..frames.end + 1 { cargo.has_enough(end) } by {
+    prove end * size <= frames.end * size
+    prove every own in slots {
+      own.reading_from(end * size) - own.reading_from(frames.first * size)
+        <= own.count_in(frames, size)
+    }
+  }
+}
 
 // A byte of the reading with this number.
 pub spec fn Cargo.byte_of(self, sensor: Int, number: Int, byte: Int) -> u8 {
@@ -30,6 +61,26 @@ pub spec fn Cargo.payload(self, counter: Int) -> List<u8> {
 
   first = counter * @schedule.link.payload_size
   range_list(first, first + @schedule.link.payload_size).map(position => @byte_at(position))
+}
+
+// Whether frame `n` of these bytes has the counter, the payload and the checksum that it should.
+pub spec fn is_frame_of(cargo: Cargo, format: Format, n: Int, bytes: [u8]) -> Bool {
+  opaque
+  (counter, size) = (cargo.first_frame + n, format.frame_size())
+  0 <= n * size <= bytes.size - size
+    and bytes[n * size..n * size + size] == format.sealed(counter, cargo.payload(counter))
+}
+
+// A byte of the finished frames, end to end.
+pub spec fn Cargo.wire_byte(self, format: Format, at: Int) -> u8 {
+  opaque
+  counter = @first_frame + at / format.frame_size()
+  format.sealed(counter, @payload(counter)).get(at % format.frame_size()) else 0
+}
+
+// Whether these are the finished frames' bytes from `start` on.
+pub spec fn Cargo.is_on_wire(self, format: Format, start: Int, bytes: [u8]) -> Bool {
+  every at, byte in bytes { byte == @wire_byte(format, start + at) }
 }
 
 // The frames from `first` on, before they're given their headers and checksums.

@@ -150,11 +150,22 @@ pub proof fn found_frames_are_whole(format: Format, arrivals: [Arrival], receive
   }
 }
 
+// The frame that has this counter and payload.
+pub spec fn Format.sealed(self, counter: Int, payload: [u8]) -> List<u8> {
+  opaque
+
+  claim result.size == header_size + payload.size + checksum_size
+
+  body = big_endian_bytes(0xfa_f320 * max_frames + max(counter, 0), header_size) + payload
+  body + big_endian_bytes(Int(crc.crc32c_of(@fingerprint, body)), checksum_size)
+}
+
 // Writes the header and the checksum around a frame's payload.
 pub fn Format.seal(self, counter: Counter, edit frame: [u8]) {
   require counter < @frame_limit, frame.size == @frame_size()
   claim @has_frame(frame, 0, counter)
   claim every at in header_size..header_size + @payload_size { frame[at] == (old frame)[at] }
+  claim frame == @sealed(counter, (old frame)[header_size..header_size + @payload_size])
 
   end = frame.size - checksum_size
   frame.store_be64(0, header_of(counter))

@@ -1,24 +1,26 @@
 // Moves readings between frames and one list for each sensor, with a shuttle for each cohort.
 
 import ./band { are_bands_of }
-import ./cargo { Cargo }
+import ./cargo { Cargo, is_frame_of, stream_has_each_byte }
 import ./cohort { Cohort, Member, are_distinct, changes_only, cohorts_of, keeps_timelines }
 import ./delivery {
   filled_is_delivered, has_gaps, has_readings, is_delivered, is_filled, is_span_of,
-  pulling_gives_the_readings, slot_follows_cohort,
+  place_in_reading, pulling_gives_the_readings, slot_follows_cohort,
 }
-import ./frame { Format, are_whole, can_time }
+import ./frame { Format, are_whole, can_time, checksum_size, header_size }
 import ./reception { Reception }
 import ./rides {
-  are_rides_of, is_in_range, no_readings_no_rides, reading_is_before, received_rides, ride_count,
-  rides_fill_the_span, timeline_of,
+  are_rides_of, is_in_range, no_readings_no_rides, place_in_rides, reading_is_before,
+  readings_follow_frames, ride_is_before, received_rides, ride_count, rides_fill_the_span,
+  timeline_of,
 }
 import ./schedule { Schedule, Sensor }
 import ./series { Series, empty_series }
-import ./shuttle { Rides, Shuttle, are_inside }
-import ./slot { Position, Span, max_frames }
+import ./shuffles { grows_toward, is_part_of }
+import ./shuttle { Rides, Shuttle, are_inside, quotient_is }
+import ./slot { Position, Slot, Span, max_frames }
 
-part proofs/loom
+part proofs/loom, proofs/weaving
 
 // Frames are woven a block at a time. A small block stays in the cache, but each visit to a sensor
 // costs a cache miss, so blocks grow with the number of sensors. These count bytes of payload.
@@ -118,27 +120,107 @@ fn jobs_for(shuttles: [Shuttle]) -> List<Job> {
   jobs
 }
 
+pub spec fn Loom.has_right_size(self, sensor: Int, frames: Span, readings: [List<u8>]) -> Bool {
+  @schedule.slots.get(sensor) is some(own)
+    and sensor < readings.size
+    and readings[sensor].size == own.count_in(frames, @schedule.link.payload_size) * own.width
+}
+
 // Whether each sensor's list is the size of its readings in these frames.
 pub fn Loom.has_right_sizes(self, frames: Span, readings: [List<u8>]) -> Bool {
-  @shuttles.all(each => {
+  proved require readings.size == @schedule.slots.size, frames.end <= max_frames
+  claim result == every sensor in 0..readings.size { @has_right_size(sensor, frames, readings) }
+
+  prove every each in @shuttles {
+    every member in each.cohort.members {
+      @schedule.slots[member.sensor].count_in(frames, @schedule.link.payload_size)
+        == each.cohort.readings_before(frames.end) - each.cohort.readings_before(frames.first)
+    }
+  } by {
+    first_reading_is_shared(each.cohort, member, @schedule.slots[member.sensor], frames.first)
+    first_reading_is_shared(each.cohort, member, @schedule.slots[member.sensor], frames.end)
+  }
+
+  for i, each in @shuttles {
+    invariant every done in 0..i {
+      every member in @shuttles[done].cohort.members {
+        @has_right_size(member.sensor, frames, readings)
+      }
+    }
+
     count = each.cohort.readings_in(frames).size()
-    each.cohort.members.all(member => readings[member.sensor].size == count * member.width)
-  })
+    for k, member in each.cohort.members {
+      invariant every done in 0..k {
+        @has_right_size(each.cohort.members[done].sensor, frames, readings)
+      }
+
+      prove @has_right_size(member.sensor, frames, readings)
+        == (readings[member.sensor].size == count * member.width)
+      if readings[member.sensor].size != count * member.width { return false }
+    }
+  }
+
+  true
 }
 
 // Bytes that no sensor uses are 0.
 pub fn Loom.weave(self, format: Format, frames: Span, readings: [List<u8>]) -> List<u8> {
+  spec load = Cargo { schedule: @schedule, first_frame: frames.first, readings }
+  proved require format.payload_size == @schedule.link.payload_size, load.lasts_until(frames.end)
+  claim result.size == frames.size() * format.frame_size()
+  claim every n in 0..frames.size() { is_frame_of(load, format, n, result) }
+
+  spec whole = Cargo { schedule: @schedule, first_frame: frames.first, readings }
   block_size = @frames_per_block(format) * format.frame_size()
   var out = List.filled(frames.size() * format.frame_size(), u8(0))
   blocks_per_job = out.size / (weaving_jobs * block_size) + 1
   out.parallel_chunks(blocks_per_job * block_size, (start, edit part) => {
-    for at in 0..part.size by block_size {
-      earlier = Span { ..frames, end: frames.first + (start + at) / format.frame_size() }
-      @weave_block(format, earlier, readings, edit part[at..].first_items(block_size))
+    invariant every at, byte in out {
+      byte == if at < start { whole.wire_byte(format, at) } else { 0 }
     }
+
+    prove every byte in part { byte == 0 }
+    @weave_part(format, frames.first, start, readings, edit part)
   })
 
+  prove every n in 0..frames.size() { is_frame_of(whole, format, n, out) } by {
+    wire_has_frame(whole, format, n, out)
+  }
+
   out
+}
+
+// The part is whole frames, and is `start` bytes after the start of `first_frame`.
+fn Loom.weave_part(
+  self,
+  format: Format,
+  first_frame: Position,
+  start: Size,
+  readings: [List<u8>],
+  edit part: [u8],
+) {
+  spec load = Cargo { schedule: @schedule, first_frame, readings }
+  proved require load.lasts_until(first_frame + (start + part.size) / format.frame_size())
+  proved require format.payload_size == @schedule.link.payload_size,
+    every byte in part { byte == 0 }
+  claim load.is_on_wire(format, start, part)
+
+  block_size = @frames_per_block(format) * format.frame_size()
+  var at: Size = 0
+  while at < part.size {
+    invariant every i, byte in part {
+      byte
+        == if i < at {
+          Cargo { schedule: @schedule, first_frame, readings }.wire_byte(format, start + i)
+        } else {
+          0
+        }
+    }
+
+    end = min(at + block_size, part.size)
+    @weave_block(format, first_frame, start + at, readings, edit part[at..end])
+    at = end
+  }
 }
 
 // This is a power of two, which gives most cohorts a whole number of tiles.
@@ -147,32 +229,98 @@ fn Loom.frames_per_block(self, format: Format) -> Int {
   1 << (u64(size.ceil_div(format.payload_size)).bit_width() - 1)
 }
 
-// The readings start with those of the `earlier` frames, and the block's frames come next.
-fn Loom.weave_block(self, format: Format, earlier: Span, readings: [List<u8>], edit block: [u8]) {
+fn Loom.weave_block(
+  self,
+  format: Format,
+  first_frame: Position,
+  start: Size,
+  readings: [List<u8>],
+  edit block: [u8],
+) {
+  require start % format.frame_size() == 0, block.size % format.frame_size() == 0
+  proved require Cargo { schedule: @schedule, first_frame, readings }.lasts_until(
+    first_frame + (start + block.size) / format.frame_size()
+  )
+  proved require format.payload_size == @schedule.link.payload_size,
+    every byte in block { byte == 0 }
+  claim Cargo { schedule: @schedule, first_frame, readings }.is_on_wire(format, start, block)
+
   // A new page that's read before it's written faults twice, and interrupts the other threads.
-  for at in 0..block.size by page_size { block[at] = 0 }
+  for at in 0..block.size by page_size {
+    invariant every byte in block { byte == 0 }
+
+    block[at] = 0
+  }
 
   frame_size = format.frame_size()
-  end = earlier.end + block.size / frame_size
-  spec load = Cargo { schedule: @schedule, first_frame: earlier.first, readings }
-  ideal: ProofOnly<List<u8>> = proof_only(load.unsealed(earlier.end, block.size))
-  for each in @shuttles {
-    first = each.cohort.ride_from(earlier.end)
-    if first >= end { continue }
-    rides = Rides {
-      start: (first - earlier.end) * frame_size,
-      stride: each.cohort.frames_per_ride() * frame_size,
-      count: (end - first).ceil_div(each.cohort.frames_per_ride()),
-      earlier: each.cohort.readings_in(earlier).size(),
+  first = first_frame + start / frame_size
+  frames = Span { first, end: first + block.size / frame_size }
+  spec load = Cargo { schedule: @schedule, first_frame, readings }
+  ideal: ProofOnly<List<u8>> = proof_only(load.unsealed(first, block.size))
+  for i, each in @shuttles {
+    invariant is_part_of(block, ideal)
+    invariant every done in 0..i { is_aboard(@shuttles[done].cohort, load, first, block, ideal) }
+
+    weave_cohort(each, first_frame, frames, readings, proof_only(@schedule), ideal, edit block)
+  }
+
+  proof all_are_aboard(self, load, first, block)
+  for n in 0..frames.size() {
+    invariant every at, byte in block {
+      byte == if at < n * frame_size { load.wire_byte(format, start + at) } else { ideal[at] }
     }
 
-    each.push(rides, readings, ideal, edit block)
-  }
-
-  for n in 0..end - earlier.end {
-    format.seal(earlier.end + n, edit block.chunk(n, frame_size))
+    proof sealing_finishes_a_frame(load, format, start, n, block.size)
+    edit frame = block[n * frame_size..n * frame_size + frame_size]
+    prove frame[header_size..header_size + format.payload_size] == load.payload(first + n)
+    format.seal(first + n, edit frame)
   }
 }
+
+// The block is these frames, and the readings start with those of `first_frame`.
+inline fn weave_cohort(
+  each: Shuttle,
+  first_frame: Position,
+  frames: Span,
+  readings: [List<u8>],
+  schedule: ProofOnly<Schedule>,
+  ideal: ProofOnly<List<u8>>,
+  edit block: [u8],
+) {
+  spec load = Cargo { schedule, first_frame, readings }
+  proved require each.cohort.agrees_with(schedule),
+    block.size == frames.size() * frame_size_of(each.cohort)
+  proved require load.lasts_until(frames.end)
+  proved require ideal == load.unsealed(frames.first, block.size), is_part_of(block, ideal)
+  claim grows_toward(ideal, block, old block)
+    and is_aboard(each.cohort, load, frames.first, block, ideal)
+
+  spec whole = Cargo { schedule, first_frame, readings }
+  cohort = each.cohort
+  first = cohort.ride_from(frames.first)
+  proof rides_are_counted(cohort, frames)
+  if first >= frames.end {
+    proof none_are_aboard(cohort, whole, frames, block, ideal)
+    return
+  }
+
+  rides = Rides {
+    start: (first - frames.first) * frame_size_of(cohort),
+    stride: cohort.frames_per_ride() * frame_size_of(cohort),
+    count: (frames.end - first).ceil_div(cohort.frames_per_ride()),
+    earlier: cohort.readings_in(Span { first: first_frame, end: frames.first }).size(),
+  }
+
+  prove are_rides_in(rides, cohort, frames)
+  prove every member in cohort.members { rides.should_carry(member, cohort, readings, ideal) } by {
+    rides_want_the_readings(cohort, member, whole, frames, rides)
+  }
+
+  each.push(rides, readings, ideal, edit block)
+  proof carried_are_aboard(cohort, whole, frames, rides, block, ideal)
+}
+
+fn frame_size_of(cohort: Cohort) -> Size { header_size + cohort.payload_size + checksum_size }
 
 pub spec fn Loom.has_sensors(self, series: [Series]) -> Bool {
   series.size == @schedule.sensors.size

@@ -35,6 +35,12 @@ pub spec fn Slot.reading_at(self, position: Int) -> Int {
 // The first reading that starts at this position or later.
 pub spec fn Slot.reading_from(self, position: Int) -> Int { @reading_at(position - 1) + 1 }
 
+// How many readings start in these frames.
+pub spec fn Slot.count_in(self, frames: Span, payload_size: PayloadSize) -> Int {
+  opaque
+  @reading_from(frames.end * payload_size) - @reading_from(frames.first * payload_size)
+}
+
 pub spec fn Slot.uses(self, position: Int) -> Bool {
   position < @start(@reading_at(position)) + @width
 }

@@ -23,7 +23,7 @@ pub proof fn reading_is_before(cohort: Cohort, number: Int, counter: Int) {
   ride_is_before(cohort, number.floor_div(cohort.readings_per_ride()), counter)
 }
 
-proof fn ride_is_before(cohort: Cohort, earlier: Int, counter: Int) {
+pub proof fn ride_is_before(cohort: Cohort, earlier: Int, counter: Int) {
   claim (earlier < cohort.rides_before(counter)) == (cohort.ride(earlier) < counter)
 
   unfold cohort.rides_before(counter)

@@ -123,7 +123,7 @@ proof fn readings_are_inside(
   windows_are_inside(shuttle, batch, rides, first, size)
 }
 
-proof fn quotient_is(whole: Int, size: Int, rest: Int) {
+pub proof fn quotient_is(whole: Int, size: Int, rest: Int) {
   require whole >= 0, 0 <= rest < size
   claim (whole * size + rest) / size == whole and (whole * size + rest) % size == rest
 }

@@ -1,0 +1,322 @@
+part of loom
+
+// Whether a byte of the frames from `first` on is in this slot.
+spec fn is_in_slot(own: Slot, payload_size: Int, first: Int, at: Int) -> Bool {
+  opaque
+  frame_size = header_size + max(payload_size, 0) + checksum_size
+  in_payload = at % frame_size - header_size
+  0 <= in_payload < payload_size and own.uses((first + at / frame_size) * payload_size + in_payload)
+}
+
+// Whether each byte of the members' slots is as it should end up.
+spec fn is_aboard(cohort: Cohort, load: Cargo, first: Int, block: [u8], ideal: [u8]) -> Bool {
+  every member in cohort.members {
+    member.sensor < load.schedule.slots.size and every at, byte in block {
+      if is_in_slot(
+        load.schedule.slots[member.sensor],
+        load.schedule.link.payload_size,
+        first,
+        at,
+      ) {
+        byte == ideal.get(at)
+      }
+    }
+  }
+}
+
+spec fn are_rides_in(rides: Rides, cohort: Cohort, frames: Span) -> Bool {
+  rides.start
+      == (cohort.ride(cohort.rides_before(frames.first)) - frames.first) * frame_size_of(cohort)
+    and rides.stride == cohort.frames_per_ride() * frame_size_of(cohort)
+    and rides.count == cohort.rides_before(frames.end) - cohort.rides_before(frames.first)
+}
+
+// Where a reading starts in the frames from `first` on.
+spec fn place_in_block(cohort: Cohort, own: Slot, first: Int, number: Int) -> Int {
+  opaque
+  (cohort.frame_of(number) - first) * frame_size_of(cohort)
+    + header_size
+    + own.start(number).floor_mod(cohort.payload_size)
+}
+
+proof fn rides_are_counted(cohort: Cohort, frames: Span) {
+  spec earlier = cohort.rides_before(frames.first)
+  spec (left, step) = (frames.end - cohort.ride(earlier), cohort.frames_per_ride())
+  claim cohort.rides_before(frames.end)
+    == earlier + if left <= 0 { 0 } else { (left + step - 1) / step }
+
+  count = if left <= 0 { 0 } else { (left + step - 1) / step }
+  ride_is_before(cohort, earlier - 1, frames.first)
+  ride_is_before(cohort, earlier + count - 1, frames.end)
+  ride_is_before(cohort, earlier + count, frames.end)
+}
+
+proof fn first_reading_is_shared(cohort: Cohort, member: Member, own: Slot, counter: Int) {
+  require cohort.members.has(member), cohort.has_slot(member, own)
+  claim own.reading_from(counter * cohort.payload_size) == cohort.readings_before(counter)
+
+  number = cohort.readings_before(counter)
+  reading_is_before(cohort, number - 1, counter)
+  reading_is_before(cohort, number, counter)
+  slot_follows_cohort(own, cohort, member, number - 1)
+  slot_follows_cohort(own, cohort, member, number)
+  unfold own.frame_of(number - 1, cohort.payload_size)
+  unfold own.frame_of(number, cohort.payload_size)
+  prove own.start(number - 1) < counter * cohort.payload_size <= own.start(number)
+}
+
+proof fn rides_reach_the_slot(
+  cohort: Cohort,
+  member: Member,
+  own: Slot,
+  frames: Span,
+  rides: Rides,
+  reading: Int,
+  byte: Int,
+) {
+  require cohort.members.has(member),
+    cohort.has_slot(member, own),
+    are_rides_in(rides, cohort, frames)
+  require 0 <= reading < rides.count * cohort.readings_per_ride(), 0 <= byte < member.width
+
+  spec number = cohort.readings_before(frames.first) + reading
+  claim place_in_rides(cohort, member, rides.starts(), reading * member.width + byte)
+    == place_in_block(cohort, own, frames.first, number) + byte
+
+  (per_ride, width) = (cohort.readings_per_ride(), Int(member.width))
+  (ride, turn) = (reading / per_ride, reading % per_ride)
+  slot_follows_cohort(own, cohort, member, number)
+  reading_has_a_ride(cohort, frames.first, ride, turn)
+  prove 0 <= ride < rides.count
+  prove rides.starts()[ride] == (cohort.frame_of(number) - frames.first) * frame_size_of(cohort)
+  prove reading * width + byte == ride * (per_ride * width) + (turn * width + byte)
+  quotient_is(ride, per_ride * width, turn * width + byte)
+  place_in_reading(cohort, member, turn, turn * width + byte)
+  unfold place_in_rides(cohort, member, rides.starts(), reading * member.width + byte)
+  unfold place_in_block(cohort, own, frames.first, number)
+}
+
+proof fn reading_has_a_ride(cohort: Cohort, first: Position, ride: Int, turn: Int) {
+  require ride >= 0, 0 <= turn < cohort.readings_per_ride()
+
+  spec number = cohort.readings_before(first) + ride * cohort.readings_per_ride() + turn
+  claim number.floor_mod(cohort.readings_per_ride()) == turn
+  claim cohort.frame_of(number)
+    == cohort.ride(cohort.rides_before(first)) + ride * cohort.frames_per_ride()
+
+  unfold cohort.readings_before(first)
+  unfold cohort.frame_of(number)
+  quotient_is(cohort.rides_before(first) + ride, cohort.readings_per_ride(), turn)
+}
+
+proof fn block_has_the_stream(
+  cohort: Cohort,
+  member: Member,
+  own: Slot,
+  load: Cargo,
+  frames: Span,
+  number: Int,
+  byte: Int,
+) {
+  require cohort.members.has(member),
+    cohort.has_slot(member, own),
+    load.schedule.link.payload_size == cohort.payload_size
+  require frames.has(cohort.frame_of(number)), 0 <= byte < member.width
+
+  spec at = place_in_block(cohort, own, frames.first, number) + byte
+  claim 0 <= at < frames.size() * frame_size_of(cohort)
+  claim load.unsealed_byte(frames.first, at) == load.byte_at(own.start(number) + byte)
+
+  slot_follows_cohort(own, cohort, member, number)
+  in_payload = own.start(number).floor_mod(cohort.payload_size)
+  prove own.start(number) == cohort.frame_of(number) * cohort.payload_size + in_payload
+  quotient_is(
+    cohort.frame_of(number) - frames.first,
+    frame_size_of(cohort),
+    header_size + in_payload + byte,
+  )
+  unfold place_in_block(cohort, own, frames.first, number)
+  unfold load.unsealed_byte(frames.first, at)
+}
+
+proof fn rides_want_the_readings(
+  cohort: Cohort,
+  member: Member,
+  load: Cargo,
+  frames: Span,
+  rides: Rides,
+) {
+  require cohort.agrees_with(load.schedule),
+    cohort.members.has(member),
+    are_rides_in(rides, cohort, frames)
+  require load.lasts_until(frames.end)
+  require rides.earlier
+    == cohort.readings_before(frames.first) - cohort.readings_before(load.first_frame)
+
+  spec ideal = load.unsealed(frames.first, frames.size() * frame_size_of(cohort))
+  claim rides.should_carry(member, cohort, load.readings, ideal)
+
+  (own, width) = (load.schedule.slots[member.sensor], Int(member.width))
+  first_reading_is_shared(cohort, member, own, load.first_frame)
+  first_reading_is_shared(cohort, member, own, frames.end)
+  prove load.has_enough(frames.end)
+  prove (cohort.readings_before(frames.end) - cohort.readings_before(load.first_frame)) * width
+    <= load.readings[member.sensor].size
+  prove cohort.readings_before(frames.end)
+    == cohort.readings_before(frames.first) + rides.count * cohort.readings_per_ride()
+  prove every byte in 0..rides.count * cohort.readings_per_ride() * width {
+    ideal.get(place_in_rides(cohort, member, rides.starts(), byte))
+      == load.readings[member.sensor].get(rides.earlier * width + byte)
+  } by {
+    number = cohort.readings_before(frames.first) + byte / width
+    prove 0 <= byte / width < rides.count * cohort.readings_per_ride()
+    prove byte / width * width + byte % width == byte
+    rides_reach_the_slot(cohort, member, own, frames, rides, byte / width, byte % width)
+    prove cohort.readings_before(frames.first) <= number < cohort.readings_before(frames.end)
+    reading_is_before(cohort, number, frames.first)
+    reading_is_before(cohort, number, frames.end)
+    block_has_the_stream(cohort, member, own, load, frames, number, byte % width)
+    stream_has_each_byte(load, member.sensor, number, byte % width)
+    prove (number - cohort.readings_before(load.first_frame)) * own.width + byte % width
+      == rides.earlier * width + byte
+  }
+}
+
+spec fn position_of(payload_size: Int, first: Int, at: Int) -> Int {
+  frame_size = header_size + max(payload_size, 0) + checksum_size
+  (first + at / frame_size) * payload_size + at % frame_size - header_size
+}
+
+proof fn slot_byte_has_a_reading(cohort: Cohort, member: Member, own: Slot, frames: Span, at: Int) {
+  require cohort.members.has(member), cohort.has_slot(member, own)
+  require 0 <= at < frames.size() * frame_size_of(cohort),
+    is_in_slot(own, cohort.payload_size, frames.first, at)
+
+  spec position = position_of(cohort.payload_size, frames.first, at)
+  spec number = own.reading_at(position)
+  claim cohort.readings_before(frames.first) <= number < cohort.readings_before(frames.end)
+  claim 0 <= at - place_in_block(cohort, own, frames.first, number) < member.width
+
+  unfold is_in_slot(own, cohort.payload_size, frames.first, at)
+  slot_follows_cohort(own, cohort, member, number)
+  in_payload = own.start(number).floor_mod(cohort.payload_size)
+  prove own.start(number) == cohort.frame_of(number) * cohort.payload_size + in_payload
+  prove cohort.frame_of(number) == frames.first + at / frame_size_of(cohort)
+  prove 0 <= at / frame_size_of(cohort) < frames.size()
+  readings_follow_frames(cohort, frames.first, frames.end)
+  unfold place_in_block(cohort, own, frames.first, number)
+}
+
+proof fn none_are_aboard(cohort: Cohort, load: Cargo, frames: Span, block: [u8], ideal: [u8]) {
+  require cohort.agrees_with(load.schedule), block.size == frames.size() * frame_size_of(cohort)
+  require cohort.rides_before(frames.first) == cohort.rides_before(frames.end)
+  claim is_aboard(cohort, load, frames.first, block, ideal)
+
+  prove cohort.readings_before(frames.first) == cohort.readings_before(frames.end)
+  prove every member in cohort.members {
+    every at in 0..block.size {
+      not is_in_slot(load.schedule.slots[member.sensor], cohort.payload_size, frames.first, at)
+    }
+  } by {
+    slot_byte_has_a_reading(cohort, member, load.schedule.slots[member.sensor], frames, at)
+  }
+}
+
+proof fn carried_are_aboard(
+  cohort: Cohort,
+  load: Cargo,
+  frames: Span,
+  rides: Rides,
+  block: [u8],
+  ideal: [u8],
+) {
+  require cohort.agrees_with(load.schedule),
+    block.size == frames.size() * frame_size_of(cohort),
+    are_rides_in(rides, cohort, frames)
+  require every member in cohort.members {
+    rides.carry(member, cohort, 0, rides.count * cohort.readings_per_ride(), block, ideal)
+  }
+
+  claim is_aboard(cohort, load, frames.first, block, ideal)
+
+  prove cohort.readings_before(frames.end)
+    == cohort.readings_before(frames.first) + rides.count * cohort.readings_per_ride()
+  prove every member in cohort.members {
+    every at in 0..block.size {
+      if is_in_slot(load.schedule.slots[member.sensor], cohort.payload_size, frames.first, at) {
+        block.get(at) == ideal.get(at)
+      }
+    }
+  } by {
+    own = load.schedule.slots[member.sensor]
+    slot_byte_has_a_reading(cohort, member, own, frames, at)
+    number = own.reading_at(position_of(cohort.payload_size, frames.first, at))
+    (reading, byte) = (
+      number - cohort.readings_before(frames.first),
+      at - place_in_block(cohort, own, frames.first, number),
+    )
+    rides_reach_the_slot(cohort, member, own, frames, rides, reading, byte)
+    prove 0
+      <= reading * member.width + byte
+      < rides.count * cohort.readings_per_ride() * member.width
+  }
+}
+
+proof fn all_are_aboard(loom: Loom, load: Cargo, first: Int, block: [u8]) {
+  spec ideal = load.unsealed(first, block.size)
+
+  require identical(load.schedule, loom.schedule), is_part_of(block, ideal)
+  require every each in loom.shuttles { is_aboard(each.cohort, load, first, block, ideal) }
+
+  claim every at, byte in block { byte == ideal[at] } by {
+    position = position_of(load.schedule.link.payload_size, first, at)
+    unfold load.unsealed_byte(first, at)
+    unfold load.byte_at(position)
+    if load.schedule.slots.find_where(own => own.uses(position)) is some(sensor) {
+      prove is_in_slot(load.schedule.slots[sensor], load.schedule.link.payload_size, first, at)
+      prove loom.shuttles[loom.shuttle_of[sensor]].cohort.has_sensor(sensor)
+    }
+  }
+}
+
+proof fn sealing_finishes_a_frame(load: Cargo, format: Format, start: Size, n: Int, size: Size) {
+  spec (frame_size, payload_size) = (format.frame_size(), format.payload_size)
+  spec first = load.first_frame + start / frame_size
+
+  require payload_size == load.schedule.link.payload_size,
+    start % frame_size == 0,
+    0 <= n < size / frame_size
+
+  claim 0 <= n * frame_size <= size - frame_size
+  claim every at in 0..payload_size {
+    load.payload(first + n)[at] == load.unsealed_byte(first, n * frame_size + header_size + at)
+  } by {
+    quotient_is(n, frame_size, header_size + at)
+    unfold load.unsealed_byte(first, n * frame_size + header_size + at)
+  }
+
+  claim every at in n * frame_size..n * frame_size + frame_size {
+    load.wire_byte(format, start + at)
+      == format.sealed(first + n, load.payload(first + n))[at - n * frame_size]
+  } by {
+    quotient_is(start / frame_size + n, frame_size, at - n * frame_size)
+    unfold load.wire_byte(format, start + at)
+  }
+}
+
+proof fn wire_has_frame(load: Cargo, format: Format, n: Int, bytes: [u8]) {
+  spec size = format.frame_size()
+
+  require format.payload_size == load.schedule.link.payload_size,
+    load.is_on_wire(format, 0, bytes),
+    0 <= n,
+    n * size + size <= bytes.size
+
+  claim is_frame_of(load, format, n, bytes)
+
+  frame = format.sealed(load.first_frame + n, load.payload(load.first_frame + n))
+  prove every at in 0..size { frame[at] == bytes[n * size + at] } by {
+    quotient_is(n, size, at)
+    unfold load.wire_byte(format, n * size + at)
+  }
+}
