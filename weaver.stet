@@ -6,6 +6,7 @@ pub module
 import ./core/cargo { Cargo, is_frame_of, right_sizes_last }
 import ./core/delivery { copies_change_nothing, is_delivered }
 import ./core/frame { Arrival, Format, Scan, can_time, checksum_size, found_frames_are_whole }
+import ./core/grounds { is_justified }
 import ./core/loom { Loom }
 import ./core/rate
 import ./core/reception { Reception, is_disputed }
@@ -52,6 +53,8 @@ pub fn plan(link: Link, sensors: [Sensor], search_limit: Size = 100_000) -> Layo
   claim if succeeds {
     result.schedule.link == link and result.schedule.sensors == sensors
   }
+
+  claim if fails refusal { is_justified(refusal, link, sensors) }
 
   placed = Schedule.new(link, sensors, search_limit)
   Layout { format: Format.of(placed), loom: Loom.new(placed), schedule: placed }

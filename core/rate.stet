@@ -51,12 +51,25 @@ pub fn Cadence.is_power_of_two(self) -> Bool {
   min(@readings, @frames) == 1 and @readings.is_power_of_two() and @frames.is_power_of_two()
 }
 
+// Whether this rate has so many readings in every so many frames.
+pub spec fn Rate.has_cadence(self, frame_rate: Rate, readings: Int, frames: Int) -> Bool {
+  readings * frame_rate.count * @per.micros() == frames * @count * frame_rate.per.micros()
+}
+
+// Whether one rate is the other times a power of two that fits in an Int.
+pub spec fn Rate.is_related_to(self, frame_rate: Rate) -> Bool {
+  any factor: Int {
+    factor.is_power_of_two()
+      and (@has_cadence(frame_rate, factor, 1) or @has_cadence(frame_rate, 1, factor))
+  }
+}
+
 // Returns none unless one rate is the other times a power of two that fits in an Int.
 pub fn cadence_of(rate: Rate, frame_rate: Rate) -> Cadence? {
   claim if result is some(cadence) {
-    cadence.readings * frame_rate.count * rate.per.micros()
-        == cadence.frames * rate.count * frame_rate.per.micros()
-      and cadence.is_power_of_two()
+    rate.has_cadence(frame_rate, cadence.readings, cadence.frames) and cadence.is_power_of_two()
+  } else {
+    not rate.is_related_to(frame_rate)
   }
 
   // Both of these are counted over the product of the two intervals.
@@ -72,6 +85,9 @@ pub fn cadence_of(rate: Rate, frame_rate: Rate) -> Cadence? {
 fn power_of_two_ratio(larger: i128, smaller: i128) -> Int? {
   require larger >= smaller, smaller >= 1
   claim if result is some(ratio) { ratio.is_power_of_two() and ratio * smaller == larger }
+  claim every ratio: Int {
+    if ratio.is_power_of_two() and ratio * smaller == larger { result == ratio }
+  }
 
   ratio = try Int.of(larger / smaller)
   if larger % smaller == 0 and ratio.is_power_of_two() { ratio } else { none }

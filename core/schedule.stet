@@ -1,5 +1,6 @@
 // Gives each sensor a slot, or explains why it can't. The rules about slots are claims on Schedule.
 
+import ./grounds { is_at_fault, is_justified }
 import ./placement { Need }
 import ./rate { Cadence, Rate, cadence_of }
 import ./refusal { Cause, Refusal, Shortfall, UnevenPayload, UnrelatedRate }
@@ -33,9 +34,14 @@ pub spec fn has_rate(slot: Slot, rate: Rate, link: Link) -> Bool {
 
 pub fn Schedule.new(link: Link, sensors: [Sensor], search_limit: Size) -> Schedule fails Refusal {
   claim if succeeds { result.link == link and result.sensors == sensors }
+  claim if fails refusal { is_justified(refusal, link, sensors) }
 
   var names = Set<Text>(), cadences = List<Cadence>()
-  for sensor in sensors {
+  for i, sensor in sensors {
+    invariant every name in names {
+      any j in 0..i { sensors[j].name == name }
+    }
+
     if names.has(sensor.name) { fail :duplicate_name(sensor.name) }
     names.add(sensor.name)
     cadences.push(checked_cadence(sensor, link))
@@ -47,6 +53,8 @@ pub fn Schedule.new(link: Link, sensors: [Sensor], search_limit: Size) -> Schedu
 }
 
 fn checked_cadence(sensor: Sensor, link: Link) -> Cadence fails Refusal {
+  claim if fails refusal { is_at_fault(sensor, refusal, link) }
+
   Link { payload_size, frame_rate } = link
   cadence = cadence_of(sensor.rate, frame_rate)
     else fail :unrelated_rate(UnrelatedRate { sensor: sensor.name, rate: sensor.rate, frame_rate })
@@ -62,6 +70,10 @@ fn checked_cadence(sensor: Sensor, link: Link) -> Cadence fails Refusal {
 
 fn find_slots(link: Link, sensors: [Sensor], cadences: [Cadence], search_limit: Size) -> List<Slot>
     fails Refusal {
+  claim if fails refusal {
+    refusal is :no_room(_) and is_justified(refusal, link, sensors)
+  }
+
   // A row is as long as the fastest sensor's period, or a whole payload if that's shorter.
   rows_per_frame = cadences.map(cadence => cadence.readings).max() else 1
   row_size = link.payload_size / rows_per_frame

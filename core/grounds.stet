@@ -1,0 +1,34 @@
+// Says what has to be true of the sensors when they're refused. Nothing here runs.
+
+import ./refusal { Refusal }
+import ./schedule { Link, Sensor }
+import ./slot { max_frames }
+
+pub spec fn is_justified(refusal: Refusal, link: Link, sensors: [Sensor]) -> Bool {
+  match refusal {
+    :duplicate_name(name) => any i in 0..sensors.size {
+      sensors[i].name == name and any j in 0..i { sensors[j].name == name }
+    }
+    :no_room(shortfall) => shortfall.payload_size == link.payload_size
+    else => any sensor in sensors { is_at_fault(sensor, refusal, link) }
+  }
+}
+
+pub spec fn is_at_fault(sensor: Sensor, refusal: Refusal, link: Link) -> Bool {
+  Link { payload_size, frame_rate } = link
+  match refusal {
+    :unrelated_rate(told) => told.sensor == sensor.name
+      and told.rate == sensor.rate
+      and told.frame_rate == frame_rate
+      and not sensor.rate.is_related_to(frame_rate)
+    :too_slow(name) => name == sensor.name and any frames: Int {
+      frames >= max_frames and sensor.rate.has_cadence(frame_rate, 1, frames)
+    }
+    :uneven_payload(told) => told.sensor == sensor.name
+      and told.payload_size == payload_size
+      and told.readings_per_frame > 0
+      and sensor.rate.has_cadence(frame_rate, told.readings_per_frame, 1)
+      and payload_size % told.readings_per_frame != 0
+    :duplicate_name(_) | :no_room(_) => false
+  }
+}
