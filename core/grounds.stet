@@ -1,6 +1,6 @@
 // Says what has to be true of the sensors when they're refused. Nothing here runs.
 
-import ./refusal { Refusal }
+import ./refusal { Cause, Refusal }
 import ./schedule { Link, Sensor }
 import ./slot { max_frames }
 
@@ -9,7 +9,8 @@ pub spec fn is_justified(refusal: Refusal, link: Link, sensors: [Sensor]) -> Boo
     :duplicate_name(name) => any i in 0..sensors.size {
       sensors[i].name == name and any j in 0..i { sensors[j].name == name }
     }
-    :no_room(shortfall) => shortfall.payload_size == link.payload_size
+    :no_room(shortfall) =>
+      shortfall.payload_size == link.payload_size and is_cause(shortfall.cause, link, sensors)
     else => any sensor in sensors { is_at_fault(sensor, refusal, link) }
   }
 }
@@ -31,4 +32,23 @@ pub spec fn is_at_fault(sensor: Sensor, refusal: Refusal, link: Link) -> Bool {
       and payload_size % told.readings_per_frame != 0
     :duplicate_name(_) | :no_room(_) => false
   }
+}
+
+pub spec fn is_cause(cause: Cause, link: Link, sensors: [Sensor]) -> Bool {
+  excess = sensors.sum(sensor => bytes_wanted(sensor, link)) - link.payload_size * max_frames
+  match cause {
+    :too_many_bytes(per_frame) => excess > 0 and any exact: i128 {
+      exact == excess and identical(per_frame, F64(exact) / F64(max_frames))
+    }
+    :fragmented => excess <= 0
+    :search_limit(_) => true
+  }
+}
+
+// How many bytes a sensor sends in `max_frames` frames, which is a whole number of its periods.
+pub spec fn bytes_wanted(sensor: Sensor, link: Link) -> Int {
+  (rate, frame_rate) = (sensor.rate, link.frame_rate)
+  readings =
+    max_frames * rate.count * frame_rate.per.micros() / (frame_rate.count * rate.per.micros())
+  sensor.width * readings
 }

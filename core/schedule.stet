@@ -1,10 +1,12 @@
 // Gives each sensor a slot, or explains why it can't. The rules about slots are claims on Schedule.
 
-import ./grounds { is_at_fault, is_justified }
+import ./grounds { bytes_wanted, is_at_fault, is_cause, is_justified }
 import ./placement { Need }
 import ./rate { Cadence, Rate, cadence_of }
 import ./refusal { Cause, Refusal, Shortfall, UnevenPayload, UnrelatedRate }
 import ./slot { PayloadSize, Slot, Width, are_all_apart, are_apart, max_frames, max_payload_size }
+
+part proofs/schedule
 
 // `width` is the size of one reading in bytes.
 pub data Sensor { name: Text, width: Width, rate: Rate }
@@ -42,6 +44,8 @@ pub fn Schedule.new(link: Link, sensors: [Sensor], search_limit: Size) -> Schedu
       any j in 0..i { sensors[j].name == name }
     }
 
+    invariant are_cadences_of(cadences, sensors[..i], link)
+
     if names.has(sensor.name) { fail :duplicate_name(sensor.name) }
     names.add(sensor.name)
     cadences.push(checked_cadence(sensor, link))
@@ -52,7 +56,20 @@ pub fn Schedule.new(link: Link, sensors: [Sensor], search_limit: Size) -> Schedu
   Schedule { link, sensors, slots }
 }
 
+spec fn are_cadences_of(cadences: [Cadence], sensors: [Sensor], link: Link) -> Bool {
+  cadences.size == sensors.size
+    and every i, sensor in sensors { is_cadence_of(cadences[i], sensor, link) }
+}
+
+spec fn is_cadence_of(cadence: Cadence, sensor: Sensor, link: Link) -> Bool {
+  sensor.rate.has_cadence(link.frame_rate, cadence.readings, cadence.frames)
+    and cadence.is_power_of_two()
+    and cadence.frames < max_frames
+    and link.payload_size % cadence.readings == 0
+}
+
 fn checked_cadence(sensor: Sensor, link: Link) -> Cadence fails Refusal {
+  claim if succeeds { is_cadence_of(result, sensor, link) }
   claim if fails refusal { is_at_fault(sensor, refusal, link) }
 
   Link { payload_size, frame_rate } = link
@@ -70,6 +87,7 @@ fn checked_cadence(sensor: Sensor, link: Link) -> Cadence fails Refusal {
 
 fn find_slots(link: Link, sensors: [Sensor], cadences: [Cadence], search_limit: Size) -> List<Slot>
     fails Refusal {
+  proved require are_cadences_of(cadences, sensors, link)
   claim if fails refusal {
     refusal is :no_room(_) and is_justified(refusal, link, sensors)
   }
@@ -87,10 +105,7 @@ fn find_slots(link: Link, sensors: [Sensor], cadences: [Cadence], search_limit: 
   cause: Cause = match placement.place(needs, row_size, search_limit) {
     :placed(slots) => return slots
     :gave_up => :search_limit(search_limit)
-    :impossible => {
-      excess = excess_per_row(needs, row_size) * F64(rows_per_frame)
-      if excess > 0.0 { :too_many_bytes(excess) } else { :fragmented }
-    }
+    :impossible => shortage(link, sensors, cadences)
   }
 
   larger_row = row_size_that_fits(needs, row_size, max_payload_size / rows_per_frame, search_limit)
@@ -102,11 +117,23 @@ fn find_slots(link: Link, sensors: [Sensor], cadences: [Cadence], search_limit: 
   })
 }
 
-// The subtraction is exact, so even a tiny excess has the right sign.
-fn excess_per_row(needs: [Need], row_size: Int) -> F64 {
-  cycle = needs.map(need => Int(need.rows)).max() else 1
-  wanted = needs.sum(need => i128(need.width) * i128(cycle / need.rows))
-  F64(wanted - i128(row_size) * i128(cycle)) / F64(cycle)
+// Says why sensors that have no arrangement have none.
+fn shortage(link: Link, sensors: [Sensor], cadences: [Cadence]) -> Cause {
+  proved require are_cadences_of(cadences, sensors, link)
+  claim is_cause(result, link, sensors)
+
+  // This is over `max_frames` frames, and is exact, so even a tiny excess has the right sign.
+  var excess = -i128(link.payload_size) * max_frames
+  for i, sensor in sensors {
+    invariant excess
+      == sensors[..i].sum(each => bytes_wanted(each, link)) - link.payload_size * max_frames
+
+    readings = i128(cadences[i].readings) * i128(max_frames / cadences[i].frames)
+    proof cadence_gives_the_bytes(cadences[i], sensor, link)
+    excess += i128(sensor.width) * readings
+  }
+
+  if excess > 0 { :too_many_bytes(F64(excess) / F64(max_frames)) } else { :fragmented }
 }
 
 // Bisects, since whatever fits in a row fits in a longer one.
