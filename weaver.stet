@@ -6,7 +6,7 @@ pub module
 import ./core/cargo { Cargo, is_frame_of, right_sizes_last }
 import ./core/delivery { copies_change_nothing, is_delivered }
 import ./core/frame { Arrival, Format, Scan, can_time, checksum_size, found_frames_are_whole }
-import ./core/grounds { is_justified }
+import ./core/grounds { is_arrangement, is_justified }
 import ./core/loom { Loom }
 import ./core/rate
 import ./core/reception { Reception, is_disputed }
@@ -51,7 +51,9 @@ pub type Layout { pub readonly schedule: Schedule, format: Format, loom: Loom }
 // search may take back before it gives up. It has no effect on which layout is found.
 pub fn plan(link: Link, sensors: [Sensor], search_limit: Size = 100_000) -> Layout fails Refusal {
   claim if succeeds {
-    result.schedule.link == link and result.schedule.sensors == sensors
+    result.schedule.link == link
+      and result.schedule.sensors == sensors
+      and is_arrangement(result.schedule.slots, link, sensors)
   }
 
   claim if fails refusal { is_justified(refusal, link, sensors) }

@@ -1,16 +1,32 @@
 // Says what has to be true of the sensors when they're refused. Nothing here runs.
 
-import ./refusal { Cause, Refusal }
-import ./schedule { Link, Sensor }
-import ./slot { max_frames }
+import ./refusal { Cause, Refusal, Shortfall }
+import ./schedule { Link, Sensor, has_rate }
+import ./slot { PayloadSize, Slot, max_frames }
+
+// Whether these slots keep the rules, in the spec's own terms. It knows nothing of the search.
+pub spec fn is_arrangement(slots: [Slot], link: Link, sensors: [Sensor]) -> Bool {
+  slots.size == sensors.size and every i, own in slots {
+    own.width == sensors[i].width
+      and has_rate(own, sensors[i].rate, link)
+      and own.is_never_cut(link.payload_size)
+      and every j in 0..i { own.never_overlaps(slots[j]) }
+  }
+}
+
+pub spec fn can_be_placed(link: Link, sensors: [Sensor]) -> Bool {
+  opaque
+  any slots: List<Slot> { is_arrangement(slots, link, sensors) }
+}
 
 pub spec fn is_justified(refusal: Refusal, link: Link, sensors: [Sensor]) -> Bool {
   match refusal {
     :duplicate_name(name) => any i in 0..sensors.size {
       sensors[i].name == name and any j in 0..i { sensors[j].name == name }
     }
-    :no_room(shortfall) =>
-      shortfall.payload_size == link.payload_size and is_cause(shortfall.cause, link, sensors)
+    :no_room(shortfall) => shortfall.payload_size == link.payload_size
+      and is_cause(shortfall.cause, link, sensors)
+      and has_remedies(shortfall, link, sensors)
     else => any sensor in sensors { is_at_fault(sensor, refusal, link) }
   }
 }
@@ -51,4 +67,19 @@ pub spec fn bytes_wanted(sensor: Sensor, link: Link) -> Int {
   readings =
     max_frames * rate.count * frame_rate.per.micros() / (frame_rate.count * rate.per.micros())
   sensor.width * readings
+}
+
+pub spec fn has_remedies(shortfall: Shortfall, link: Link, sensors: [Sensor]) -> Bool {
+  can_be_placed(link, without(sensors, shortfall.left_out))
+    and if shortfall.payload_size_that_fits is some(size) { is_enough(size, link, sensors) }
+}
+
+pub spec fn without(sensors: [Sensor], names: [Text]) -> List<Sensor> {
+  sensors.filter(sensor => not names.has(sensor.name))
+}
+
+pub spec fn is_enough(size: Int, link: Link, sensors: [Sensor]) -> Bool {
+  PayloadSize.of(size) is some(larger)
+    and larger > link.payload_size
+    and can_be_placed(Link { ..link, payload_size: larger }, sensors)
 }

@@ -58,25 +58,24 @@ pub fn place(needs: [Need], row_size: Int, search_limit: Size) -> Outcome {
   }
 
   var slots = List.filled(needs.size, Slot { offset: 0, width: 1, period: 1 })
-  for i, step in space.steps {
-    period = step.need.rows * row_size
-    slots[order[i]] = Slot { offset: step.hole.start, width: step.need.width, period }
-  }
-
+  for i, step in space.steps { slots[order[i]] = step.need.slot_in(step.hole, row_size) }
   :placed(slots)
 }
 
-// Returns the indexes of the needs that find no room when no choice is ever taken back.
-pub fn left_out(needs: [Need], row_size: Int) -> List<Int> {
-  var space = Space.new(needs, row_size), indexes = List<Int>()
+// Returns a slot for each need that finds room when no choice is ever taken back.
+pub fn place_what_fits(needs: [Need], row_size: Int) -> List<Slot?> {
+  var space = Space.new(needs, row_size), slots = List<Slot?>.filled(needs.size, none)
   for next in placing_order(needs) {
-    match space.tightest_hole(needs[next].width) {
-      some(index) => space.fill(index, needs[next])
-      none => indexes.push(next)
-    }
+    index = space.tightest_hole(needs[next].width) else continue
+    slots[next] = needs[next].slot_in(space.holes[index], row_size)
+    space.fill(index, needs[next])
   }
 
-  indexes.sorted()
+  slots
+}
+
+fn Need.slot_in(self, hole: Hole, row_size: Int) -> Slot {
+  Slot { offset: hole.start, width: @width, period: @rows * row_size }
 }
 
 // Fastest first, and then widest first. So a hole never repeats less often than the next need.

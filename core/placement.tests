@@ -54,7 +54,8 @@ test "slow sensors take turns in the same bytes" {
 test "a set that defeats the tightest fit is placed by backtracking" {
   // Two rows of 7 have to be 3 + 2 + 2 each, and not 3 + 3.
   needs = needs_of([(3, 2), (3, 2), (2, 2), (2, 2), (2, 2), (2, 2)])
-  expect left_out(needs, 7) == [5]
+  expect place_what_fits(needs, 7).map(own => own is none)
+    == [false, false, false, false, false, true]
   expect place(needs, 7, 0) is :gave_up
   expect place(needs, 7, 1) is :placed(_)
   expect_exact(needs, 7)

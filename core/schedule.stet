@@ -1,10 +1,16 @@
 // Gives each sensor a slot, or explains why it can't. The rules about slots are claims on Schedule.
 
-import ./grounds { bytes_wanted, is_at_fault, is_cause, is_justified }
+import ./grounds {
+  bytes_wanted, can_be_placed, is_arrangement, is_at_fault, is_cause, is_enough, is_justified,
+  without,
+}
 import ./placement { Need }
 import ./rate { Cadence, Rate, cadence_of }
 import ./refusal { Cause, Refusal, Shortfall, UnevenPayload, UnrelatedRate }
-import ./slot { PayloadSize, Slot, Width, are_all_apart, are_apart, max_frames, max_payload_size }
+import ./slot {
+  PayloadSize, Slot, Width, apart_slots_never_overlap, are_all_apart, are_apart, max_frames,
+  max_payload_size, no_reading_is_cut,
+}
 
 part proofs/schedule
 
@@ -36,6 +42,7 @@ pub spec fn has_rate(slot: Slot, rate: Rate, link: Link) -> Bool {
 
 pub fn Schedule.new(link: Link, sensors: [Sensor], search_limit: Size) -> Schedule fails Refusal {
   claim if succeeds { result.link == link and result.sensors == sensors }
+  claim if succeeds { is_arrangement(result.slots, link, sensors) }
   claim if fails refusal { is_justified(refusal, link, sensors) }
 
   var names = Set<Text>(), cadences = List<Cadence>()
@@ -52,7 +59,7 @@ pub fn Schedule.new(link: Link, sensors: [Sensor], search_limit: Size) -> Schedu
   }
 
   slots = find_slots(link, sensors, cadences, search_limit)
-  if not is_sound(link, sensors, slots) { panic("the search returned slots that break the rules") }
+  check_slots(link, sensors, slots)
   Schedule { link, sensors, slots }
 }
 
@@ -108,12 +115,11 @@ fn find_slots(link: Link, sensors: [Sensor], cadences: [Cadence], search_limit: 
     :impossible => shortage(link, sensors, cadences)
   }
 
-  larger_row = row_size_that_fits(needs, row_size, max_payload_size / rows_per_frame, search_limit)
   fail :no_room(Shortfall {
     cause,
     payload_size: link.payload_size,
-    left_out: placement.left_out(needs, row_size).map(i => sensors[i].name),
-    payload_size_that_fits: larger_row.map(size => size * rows_per_frame),
+    left_out: names_to_leave_out(link, sensors, needs, row_size),
+    payload_size_that_fits: larger_payload(link, sensors, needs, rows_per_frame, search_limit),
   })
 }
 
@@ -136,22 +142,67 @@ fn shortage(link: Link, sensors: [Sensor], cadences: [Cadence]) -> Cause {
   if excess > 0 { :too_many_bytes(F64(excess) / F64(max_frames)) } else { :fragmented }
 }
 
-// Bisects, since whatever fits in a row fits in a longer one.
-fn row_size_that_fits(needs: [Need], too_small: Int, largest: Int, search_limit: Size) -> Int? {
-  var low = too_small, high = largest + 1
+fn names_to_leave_out(link: Link, sensors: [Sensor], needs: [Need], row_size: Int) -> List<Text> {
+  claim can_be_placed(link, without(sensors, result))
+
+  found = placement.place_what_fits(needs, row_size)
+  var names = List<Text>()
+  for i, own in found {
+    if own is none { names.push(sensors[i].name) }
+  }
+
+  unplaced = Set.of(names)
+  others = sensors.filter(sensor => not unplaced.has(sensor.name))
+  check_slots(link, others, found.filter_map(own => own))
+  prove others == without(sensors, names)
+  names
+}
+
+// Bisects on the row's size, since whatever fits in a row fits in a longer one.
+fn larger_payload(
+  link: Link,
+  sensors: [Sensor],
+  needs: [Need],
+  rows_per_frame: Int,
+  search_limit: Size,
+) -> Int? {
+  require rows_per_frame > 0
+  claim if result is some(size) { is_enough(size, link, sensors) }
+
+  var low = link.payload_size / rows_per_frame, high = max_payload_size / rows_per_frame + 1
+  var best: List<Slot>? = none
   while high - low > 1 {
     middle = (low + high) / 2
-    if placement.place(needs, middle, search_limit) is :placed(_) {
-      high = middle
+    if placement.place(needs, middle, search_limit) is :placed(slots) {
+      (high, best) = (middle, slots)
     } else {
       low = middle
     }
   }
 
-  if high <= largest { high } else { none }
+  slots = try best
+  check_slots(Link { ..link, payload_size: high * rows_per_frame }, sensors, slots)
+  high * rows_per_frame
 }
 
-// Tests all that Schedule claims, so that the search needs no proof.
+// Every answer of the search goes through here, even one that's only the reason for a remedy.
+fn check_slots(link: Link, sensors: [Sensor], slots: [Slot]) {
+  claim is_sound(link, sensors, slots)
+  claim is_arrangement(slots, link, sensors) and can_be_placed(link, sensors)
+
+  if not is_sound(link, sensors, slots) { panic("the search returned slots that break the rules") }
+  prove every own in slots { own.is_never_cut(link.payload_size) } by {
+    whole_for_all_time(own, link.payload_size)
+  }
+
+  prove every i, own in slots {
+    every j in 0..i { own.never_overlaps(slots[j]) }
+  } by {
+    apart_for_all_time(own, slots[j])
+  }
+}
+
+// Tests all that Schedule claims, so that the slots that the search finds need no proof.
 fn is_sound(link: Link, sensors: [Sensor], slots: [Slot]) -> Bool {
   if slots.size != sensors.size { return false }
   for i, own in slots {

@@ -179,6 +179,24 @@ pub fn Slot.keeps_step_with(self, payload_size: PayloadSize) -> Bool {
     and @period * readings == payload_size * frames
 }
 
+pub spec fn Slot.never_overlaps(self, other: Slot) -> Bool {
+  opaque
+  every m: Int {
+    every n: Int {
+      @start(m) + @width <= other.start(n) or other.start(n) + other.width <= @start(m)
+    }
+  }
+}
+
+pub spec fn Slot.is_never_cut(self, payload_size: PayloadSize) -> Bool {
+  opaque
+  every reading: Int {
+    every frame: Int {
+      not (@start(reading) < frame * payload_size < @start(reading) + @width)
+    }
+  }
+}
+
 pub proof fn apart_slots_never_overlap(a: Slot, b: Slot, m: Int, n: Int) {
   require are_apart(a, b)
   claim a.start(m) + a.width <= b.start(n) or b.start(n) + b.width <= a.start(m)
