@@ -3,12 +3,19 @@
 //
 // Sensors are placed fastest first, each at the start of the tightest hole that holds it. That
 // nearly always works, but the problem includes bin packing, so the search backtracks if it has to.
-// Nothing here is trusted: `schedule` checks the answer.
+// The slots that it finds aren't trusted, since `schedule` checks them. Nothing could check that
+// there are none, so that's proved.
 
+import ./puzzle {
+  Puzzle, a_move_loses_its_waste, finishing_takes_spares, is_fastest_first, smaller_power_divides,
+  spare_at_the_start, twins_can_swap,
+}
 import ./slot { Position, Slot, Width }
 
+part proofs/placement
+
 // The period is the row's size times a power of two.
-pub data Need { width: Width, rows: Position } where rows >= 1
+pub data Need { width: Width, rows: Position } where rows >= 1 and rows.is_power_of_two()
 
 // `placed` has a slot for each need, in the same order.
 pub type Outcome = placed(List<Slot>) | impossible | gave_up
@@ -36,36 +43,65 @@ pub fn place(needs: [Need], row_size: Int, search_limit: Size) -> Outcome {
   claim terminates
 
   order = placing_order(needs)
+  outcome = search(order.map(i => needs[i]), row_size, search_limit)
+  :placed(found) = outcome else return outcome
+  var slots = List.filled(needs.size, Slot { offset: 0, width: 1, period: 1 })
+  for i, own in found { slots[order[i]] = own }
+  :placed(slots)
+}
+
+fn search(needs: [Need], row_size: Size, search_limit: Size) -> Outcome {
+  proved require is_fastest_first(needs)
+  claim terminates
+  claim if result is :impossible {
+    not Puzzle.of(needs).can_finish(Puzzle.of(needs).start(row_size), 0)
+  }
+
+  spec puzzle = Puzzle.of(needs)
   var space = Space.new(needs, row_size), tried_size = 0, retries = 0
-  if space.is_dead_end() { return :impossible }
+  proof search_begins(puzzle, space)
+  if space.is_dead_end() {
+    proof dead_end_has_no_moves(puzzle, space, 1)
+    return :impossible
+  }
 
-  while order.get(space.steps.size) is some(next) {
-    decreases (search_limit - retries, order.size - space.steps.size)
+  while needs.get(space.steps.size) is some(need) {
+    invariant space.row_size == row_size and space.has_ruled_out(puzzle, tried_size + 1)
+    decreases (search_limit - retries, needs.size - space.steps.size)
 
-    need = needs[next]
+    spec before = space
 
     // Holes of one size are interchangeable, so only one of each size is tried.
-    if space.tightest_hole(max(tried_size + 1, space.least_hole_for(need))) is some(index) {
+    least_size = max(tried_size + 1, space.least_hole_for(need))
+    if space.tightest_hole(least_size) is some(index) {
+      proof skipped_sizes_lose(puzzle, space, tried_size + 1, space.holes[index].size)
       space.fill(index, need)
+      proof filling_goes_deeper(puzzle, before, space, index)
       tried_size = 0
       if not space.is_dead_end() { continue }
+      proof dead_end_has_no_moves(puzzle, space, 1)
+    } else {
+      proof skipped_sizes_lose(puzzle, space, tried_size + 1, row_size + 1)
+      proof no_move_is_left(puzzle, space)
     }
 
+    spec stuck = space
     step = space.undo() else return :impossible
+    proof undoing_rules_out_a_size(puzzle, stuck, space, step)
     if retries == search_limit { return :gave_up }
     retries += 1
     tried_size = step.hole.size
   }
 
-  var slots = List.filled(needs.size, Slot { offset: 0, width: 1, period: 1 })
-  for i, step in space.steps { slots[order[i]] = step.need.slot_in(step.hole, row_size) }
-  :placed(slots)
+  :placed(space.steps.map(step => step.need.slot_in(step.hole, row_size)))
 }
 
 // Returns a slot for each need that finds room when no choice is ever taken back.
 pub fn place_what_fits(needs: [Need], row_size: Int) -> List<Slot?> {
-  var space = Space.new(needs, row_size), slots = List<Slot?>.filled(needs.size, none)
-  for next in placing_order(needs) {
+  order = placing_order(needs)
+  var space = Space.new(order.map(i => needs[i]), row_size)
+  var slots = List<Slot?>.filled(needs.size, none)
+  for next in order {
     index = space.tightest_hole(needs[next].width) else continue
     slots[next] = needs[next].slot_in(space.holes[index], row_size)
     space.fill(index, needs[next])
@@ -80,11 +116,26 @@ fn Need.slot_in(self, hole: Hole, row_size: Int) -> Slot {
 
 // Fastest first, and then widest first. So a hole never repeats less often than the next need.
 fn placing_order(needs: [Need]) -> List<Int> {
+  claim result.size == needs.size and every i in result { 0 <= i < needs.size }
+  claim every k, i in result {
+    every j in 0..k { result[j] != i and needs[result[j]].rows <= needs[i].rows }
+  }
+
   needs.sorted_indexes((a, b) => (a.rows, b.width) < (b.rows, a.width))
 }
 
-fn Space.new(needs: [Need], row_size: Int) -> Space {
-  cycle = needs.map(need => Int(need.rows)).max() else 1
+// The needs have to be in placing order.
+fn Space.new(needs: [Need], row_size: Size) -> Space {
+  spec puzzle = Puzzle.of(needs)
+  claim result.row_size == row_size and result.cycle == puzzle.cycle and result.steps.is_empty()
+  claim result.holes == [Hole { start: 0, size: row_size, rows: 1 }]
+  claim every spare in result.spares {
+    spare.pieces
+      == row_size / spare.width * puzzle.cycle
+        - needs.sum(need => puzzle.pieces_of(need, spare.width))
+  }
+
+  cycle = needs.last()?.rows else 1
   var widths = Set.of(needs.map(need => need.width))
   widths.add(1)
   spares = widths.map(width => {
@@ -108,12 +159,21 @@ fn Space.least_hole_for(self, need: Need) -> Int {
 
 // Of equal holes it picks the rarest, which has to be split least.
 fn Space.tightest_hole(self, least_size: Int) -> Int? {
+  claim if result is some(index) {
+    0 <= index < @holes.size and @holes[index].size >= least_size
+  }
+
+  claim every hole in @holes {
+    hole.size < least_size or (result is some(index) and @holes[index].size <= hole.size)
+  }
+
   index = try @holes.find_min_by(hole => (hole.size < least_size, hole.size, -hole.rows))
   if @holes[index].size >= least_size { index } else { none }
 }
 
 fn Space.fill(edit self, index: Size, need: Need) {
-  claim @steps.size == old @steps.size + 1
+  require index < @holes.size
+  claim @is_filled_from(old self, index, need)
 
   hole = @holes[index]
   @steps.push(Step { need, index, hole, hole_count: @holes.size })
@@ -121,10 +181,26 @@ fn Space.fill(edit self, index: Size, need: Need) {
 
   // The need takes the hole's even turns, and the odd ones become a new hole, until the rates
   // match.
+  spec (earlier, cycle) = (@holes, @cycle)
   var rows = hole.rows
   while rows < need.rows {
+    invariant rows >= 1 and earlier.is_prefix_of(@holes)
+    invariant if can_split(hole, need, cycle) {
+      rows.is_power_of_two()
+        and rows <= need.rows
+        and (every i in earlier.size..@holes.size {
+          can_split(@holes[i], need, cycle) and @holes[i].size == hole.size
+        })
+        and every size: Int {
+          rows_with(@holes, cycle, size)
+            == rows_with(earlier, cycle, size)
+              + if size == hole.size { cycle / hole.rows - cycle / rows } else { 0 }
+        }
+    }
+
     decreases need.rows - rows
 
+    proof if can_split(hole, need, cycle) { halves_add_up(rows, need.rows, cycle) }
     @holes.push(Hole { start: hole.start + rows * @row_size, size: hole.size, rows: 2 * rows })
     rows *= 2
   }
@@ -133,6 +209,9 @@ fn Space.fill(edit self, index: Size, need: Need) {
 }
 
 fn Space.undo(edit self) -> Step? {
+  claim result == (old @steps).last()
+  claim if result is some(step) { @is_undone_from(old self, step) }
+
   step = try @steps.pop()
   @holes.truncate(step.hole_count)
   @holes[step.index] = step.hole
@@ -142,6 +221,9 @@ fn Space.undo(edit self) -> Step? {
 
 // A need can spoil one more of a hole's pieces than it would be cut into itself.
 fn Space.count_waste(edit self, need: Need, hole_size: Int, sign: Int) {
+  claim identical(self, Space { ..old self, spares: @spares })
+  claim have_counted(@spares, old @spares, @cycle, need, hole_size, sign)
+
   turns = @cycle / need.rows
   for edit spare in @spares {
     if hole_size % spare.width < need.width % spare.width { spare.pieces += i128(sign * turns) }
