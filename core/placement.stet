@@ -6,6 +6,7 @@
 // The slots that it finds aren't trusted, since `schedule` checks them. Nothing could check that
 // there are none, so that's proved.
 
+import ./packing { can_be_packed, packings_have_moves }
 import ./puzzle {
   Puzzle, a_move_loses_its_waste, finishing_takes_spares, is_fastest_first, smaller_power_divides,
   spare_at_the_start, twins_can_swap,
@@ -41,9 +42,12 @@ type Space {
 // Gives up once it has taken back more than `search_limit` choices.
 pub fn place(needs: [Need], row_size: Int, search_limit: Size) -> Outcome {
   claim terminates
+  claim if result is :impossible { not can_be_packed(needs, row_size) }
 
   order = placing_order(needs)
-  outcome = search(order.map(i => needs[i]), row_size, search_limit)
+  sorted = order.map(i => needs[i])
+  proof packings_have_moves(needs, order, sorted, row_size)
+  outcome = search(sorted, row_size, search_limit)
   :placed(found) = outcome else return outcome
   var slots = List.filled(needs.size, Slot { offset: 0, width: 1, period: 1 })
   for i, own in found { slots[order[i]] = own }
