@@ -53,10 +53,12 @@ pub spec fn is_at_fault(sensor: Sensor, refusal: Refusal, link: Link) -> Bool {
 pub spec fn is_cause(cause: Cause, link: Link, sensors: [Sensor]) -> Bool {
   excess = sensors.sum(sensor => bytes_wanted(sensor, link)) - link.payload_size * max_frames
   match cause {
-    :too_many_bytes(per_frame) => excess > 0 and any exact: i128 {
-      exact == excess and identical(per_frame, F64(exact) / F64(max_frames))
-    }
-    :fragmented => excess <= 0
+    :too_many_bytes(per_frame) => excess > 0
+      and not can_be_placed(link, sensors)
+      and any exact: i128 {
+        exact == excess and identical(per_frame, F64(exact) / F64(max_frames))
+      }
+    :fragmented => excess <= 0 and not can_be_placed(link, sensors)
     :search_limit(_) => true
   }
 }

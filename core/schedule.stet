@@ -4,15 +4,17 @@ import ./grounds {
   bytes_wanted, can_be_placed, is_arrangement, is_at_fault, is_cause, is_enough, is_justified,
   without,
 }
+import ./packing { Packing, Spot, are_side_by_side, can_be_packed }
 import ./placement { Need }
+import ./puzzle { smaller_power_divides }
 import ./rate { Cadence, Rate, cadence_of }
 import ./refusal { Cause, Refusal, Shortfall, UnevenPayload, UnrelatedRate }
 import ./slot {
-  PayloadSize, Slot, Width, apart_slots_never_overlap, are_all_apart, are_apart, max_frames,
-  max_payload_size, no_reading_is_cut,
+  PayloadSize, Position, Slot, Width, apart_slots_never_overlap, are_all_apart, are_apart,
+  max_frames, max_payload_size, no_reading_is_cut,
 }
 
-part proofs/schedule
+part proofs/rows, proofs/schedule
 
 // `width` is the size of one reading in bytes.
 pub data Sensor { name: Text, width: Width, rate: Rate }
@@ -109,6 +111,7 @@ fn find_slots(link: Link, sensors: [Sensor], cadences: [Cadence], search_limit: 
     }
   })
 
+  proof arrangements_are_packings(link, sensors, cadences, needs, rows_per_frame)
   cause: Cause = match placement.place(needs, row_size, search_limit) {
     :placed(slots) => return slots
     :gave_up => :search_limit(search_limit)
@@ -126,6 +129,7 @@ fn find_slots(link: Link, sensors: [Sensor], cadences: [Cadence], search_limit: 
 // Says why sensors that have no arrangement have none.
 fn shortage(link: Link, sensors: [Sensor], cadences: [Cadence]) -> Cause {
   proved require are_cadences_of(cadences, sensors, link)
+  proved require not can_be_placed(link, sensors)
   claim is_cause(result, link, sensors)
 
   // This is over `max_frames` frames, and is exact, so even a tiny excess has the right sign.
