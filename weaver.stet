@@ -3,6 +3,7 @@
 
 pub module
 
+import ./core/bulk { series_fit_in_the_payloads }
 import ./core/cargo { Cargo, is_frame_of, right_sizes_last }
 import ./core/delivery { copies_change_nothing, is_delivered }
 import ./core/frame { Arrival, Format, Scan, can_time, checksum_size, found_frames_are_whole }
@@ -148,6 +149,7 @@ pub fn Capture.get(self, name: Str) -> read Series? {
 
 // Whether `found` is the intact frames in these bytes, and the capture has just their readings,
 // each under its own sensor and number. Frames that disagree about a counter aren't believed.
+// Whatever their counters say, the readings take up no more bytes than were received.
 spec fn Layout.is_capture_of(self, capture: Capture, received: [u8], found: [Arrival]) -> Bool {
   opaque
   payload_size = @schedule.link.payload_size
@@ -157,6 +159,7 @@ spec fn Layout.is_capture_of(self, capture: Capture, received: [u8], found: [Arr
       capture.conflicts.has(counter)
         == (capture.frames.has(counter) and is_disputed(found, received, payload_size, counter))
     })
+    and capture.series.sum(own => Int(own.bytes.size)) <= received.size
     and capture.series.size == @schedule.sensors.size
     and every i, own in capture.series {
       own.sensor == @schedule.sensors[i]
@@ -202,6 +205,7 @@ fn Layout.capture(
   kept = Reception.of(take scan.arrivals, frames, received, @format.payload_size)
   var all_series = take spare else @loom.empty_series(@schedule.sensors, frames.first)
   @loom.separate(kept, received, edit all_series)
+  proof series_fit_in_the_payloads(all_series, @schedule, frames, kept.arrivals, received)
   spec believed = found.filter(one => not kept.conflicts.has(one.counter))
   prove every i, own in all_series {
     is_delivered(own, @schedule.slots[i], @format.payload_size, frames, believed, received)

@@ -243,8 +243,12 @@ pub inline fn Series.gaps(self) -> List<Gap> {
 
   claim every gap in result { gap.has_times_of(@sensor.rate) }
 
+  // However long an outage is, it's one gap.
+  claim result.size <= @count() + 1
+
   proof gaps_keep_time(self)
   if @span.size() == 0 or @timeline().losses.is_empty() { return [] }
+  proof gaps_have_readings_between(@timeline(), @span, @timeline().losses.size)
   @timeline().losses.map(loss => loss.gap)
 }
 

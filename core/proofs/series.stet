@@ -161,3 +161,35 @@ proof fn run_goes_on(
 
   between_gaps(series.timeline(), series.span, gap_count, first, end)
 }
+
+pub proof fn readings_are_counted(series: Series, end: Int) {
+  require series.span.size() > 0, series.span.first <= end <= series.span.end
+  claim series.count_before(end)
+    == if end == series.span.first {
+      0
+    } else {
+      series.count_before(end - 1) + Int(series.has(end - 1))
+    }
+
+  losses_add_up(series.timeline(), series.span)
+}
+
+pub proof fn bytes_are_counted(series: Series) {
+  claim series.bytes.size
+    == if series.span.size() == 0 {
+      0
+    } else {
+      series.count_before(series.span.end) * series.sensor.width
+    }
+
+  if series.span.size() > 0 { losses_add_up(series.timeline(), series.span) }
+}
+
+proof fn gaps_have_readings_between(timeline: Timeline, span: Span, gap_count: Int) {
+  require timeline.has_gaps_within(span.first, span.end), 0 < gap_count <= timeline.losses.size
+
+  spec last = timeline.losses[gap_count - 1]
+  claim gap_count <= last.gap.readings.end - span.first - last.missing + 1
+
+  if gap_count > 1 { gaps_have_readings_between(timeline, span, gap_count - 1) }
+}

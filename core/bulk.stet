@@ -1,0 +1,196 @@
+// Shows that series never hold more bytes than were received. Nothing here runs.
+
+import ./delivery { is_delivered }
+import ./frame { Arrival }
+import ./reception { has_counter }
+import ./schedule { Schedule }
+import ./series { Series, bytes_are_counted, readings_are_counted }
+import ./slot { PayloadSize, Slot, Span, apart_slots_never_overlap, no_reading_is_cut }
+
+// How many bytes of the stream a slot uses before this position.
+spec fn used_before(own: Slot, position: Int) -> Int {
+  opaque
+  reading = own.reading_at(position)
+  reading * own.width + min(position - own.start(reading), own.width)
+}
+
+spec fn used_in(own: Slot, first: Int, end: Int) -> Int {
+  used_before(own, end) - used_before(own, first)
+}
+
+spec fn used_in_frame(own: Slot, size: PayloadSize, counter: Int) -> Int {
+  used_in(own, counter * size, counter * size + size)
+}
+
+// How many readings before number `end` a frame carries.
+spec fn carried(own: Slot, size: PayloadSize, counter: Int, end: Int) -> Int {
+  max(min(end, own.reading_from(counter * size + size)) - own.reading_from(counter * size), 0)
+}
+
+proof fn one_more_byte(own: Slot, position: Int) {
+  claim used_before(own, position + 1) == used_before(own, position) + Int(own.uses(position))
+
+  reading = own.reading_at(position)
+  prove own.reading_at(position + 1) == reading + Int(position + 1 == own.start(reading + 1))
+  unfold used_before(own, position)
+  unfold used_before(own, position + 1)
+}
+
+proof fn a_byte_has_one_owner(schedule: Schedule, count: Int, position: Int) {
+  require 0 <= count <= schedule.slots.size
+
+  spec slots = schedule.slots[..count]
+  claim slots.sum(own => Int(own.uses(position))) == Int(any own in slots { own.uses(position) })
+
+  if slots.last() is some(last) {
+    a_byte_has_one_owner(schedule, count - 1, position)
+    prove every j in 0..count - 1 { not (last.uses(position) and slots[j].uses(position)) } by {
+      apart_slots_never_overlap(
+        last,
+        slots[j],
+        last.reading_at(position),
+        slots[j].reading_at(position),
+      )
+    }
+  }
+}
+
+proof fn slots_share_the_stream(schedule: Schedule, first: Int, end: Int) {
+  require first <= end
+  decreases end - first
+  claim schedule.slots.sum(own => used_in(own, first, end)) <= end - first
+
+  if first < end {
+    slots_share_the_stream(schedule, first, end - 1)
+    a_byte_has_one_owner(schedule, schedule.slots.size, end - 1)
+    prove schedule.slots[..schedule.slots.size] == schedule.slots
+    all_take_one_more_byte(schedule.slots, first, end - 1)
+  }
+}
+
+proof fn all_take_one_more_byte(slots: [Slot], first: Int, position: Int) {
+  claim slots.sum(own => used_in(own, first, position + 1))
+    == slots.sum(own => used_in(own, first, position)) + slots.sum(own => Int(own.uses(position)))
+
+  if slots.last() is some(last) {
+    all_take_one_more_byte(slots[..slots.size - 1], first, position)
+    one_more_byte(last, position)
+  }
+}
+
+proof fn frames_have_whole_readings(own: Slot, size: PayloadSize, counter: Int) {
+  require own.stays_in_frames(size)
+  claim used_before(own, counter * size) == own.reading_from(counter * size) * own.width
+
+  reading = own.reading_at(counter * size)
+  no_reading_is_cut(own, size, reading, counter)
+  prove own.reading_from(counter * size) == reading + Int(own.start(reading) < counter * size)
+  unfold used_before(own, counter * size)
+}
+
+proof fn each_reading_was_carried(
+  series: Series,
+  own: Slot,
+  size: PayloadSize,
+  believed: [Arrival],
+  end: Int,
+) {
+  require series.span.first <= end, series.span.size() > 0
+  require every number: Int {
+    if series.has(number) { has_counter(believed, own.frame_of(number, size)) }
+  }
+
+  require end <= series.span.end
+  decreases end - series.span.first
+  claim series.count_before(end) <= believed.sum(one => carried(own, size, one.counter, end))
+
+  readings_are_counted(series, end)
+  if end > series.span.first {
+    each_reading_was_carried(series, own, size, believed, end - 1)
+    counter = own.frame_of(end - 1, size)
+    unfold own.frame_of(end - 1, size)
+    prove own.reading_from(counter * size) <= end - 1 < own.reading_from(counter * size + size)
+    prove every one in believed {
+      carried(own, size, one.counter, end)
+        >= carried(own, size, one.counter, end - 1) + Int(one.counter == counter)
+    }
+
+    prove believed.sum(one => Int(one.counter == counter)) >= Int(series.has(end - 1))
+  }
+}
+
+proof fn a_series_fits_its_slot(
+  series: Series,
+  own: Slot,
+  size: PayloadSize,
+  frames: Span,
+  believed: [Arrival],
+  received: [u8],
+) {
+  require series.sensor.width == own.width, own.stays_in_frames(size)
+  require is_delivered(series, own, size, frames, believed, received)
+  claim series.bytes.size <= believed.sum(one => used_in_frame(own, size, one.counter))
+
+  end = series.span.end
+  unfold is_delivered(series, own, size, frames, believed, received)
+  if series.span.size() > 0 { each_reading_was_carried(series, own, size, believed, end) }
+  bytes_are_counted(series)
+  prove every one in believed {
+    own.width * carried(own, size, one.counter, end) <= used_in_frame(own, size, one.counter)
+  } by {
+    frames_have_whole_readings(own, size, one.counter)
+    frames_have_whole_readings(own, size, one.counter + 1)
+    prove own.reading_from(one.counter * size) <= own.reading_from(one.counter * size + size)
+  }
+
+  sum_scaled(
+    believed,
+    own.width,
+    one => carried(own, size, one.counter, end),
+    one => own.width * carried(own, size, one.counter, end),
+  )
+  sum_le(
+    believed,
+    one => own.width * carried(own, size, one.counter, end),
+    one => used_in_frame(own, size, one.counter),
+  )
+}
+
+pub proof fn series_fit_in_the_payloads(
+  series: [Series],
+  schedule: Schedule,
+  frames: Span,
+  believed: [Arrival],
+  received: [u8],
+) {
+  spec (slots, size) = (schedule.slots, schedule.link.payload_size)
+
+  require series.size == slots.size,
+    every i, own in series {
+      own.sensor == schedule.sensors[i]
+        and is_delivered(own, slots[i], size, frames, believed, received)
+    }
+
+  claim series.sum(own => Int(own.bytes.size)) <= believed.size * size
+
+  prove every i, own in series {
+    own.bytes.size <= believed.sum(one => used_in_frame(slots[i], size, one.counter))
+  } by {
+    a_series_fits_its_slot(own, slots[i], size, frames, believed, received)
+  }
+
+  prove series.sum(own => Int(own.bytes.size))
+    <= slots.sum(own => believed.sum(one => used_in_frame(own, size, one.counter)))
+  sum_by_rows_or_columns(
+    slots,
+    believed,
+    (own, one) => used_in_frame(own, size, one.counter),
+    own => believed.sum(one => used_in_frame(own, size, one.counter)),
+    one => slots.sum(own => used_in_frame(own, size, one.counter)),
+  )
+  prove every one in believed {
+    slots.sum(own => used_in_frame(own, size, one.counter)) <= size
+  } by {
+    slots_share_the_stream(schedule, one.counter * size, one.counter * size + size)
+  }
+}
