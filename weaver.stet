@@ -4,17 +4,22 @@
 pub module
 
 import ./core/bulk { series_fit_in_the_payloads }
-import ./core/cargo { Cargo, is_frame_of, right_sizes_last }
+import ./core/cargo { Cargo, is_frame_of, readings_come_back_unchanged, right_sizes_last }
 import ./core/delivery { copies_change_nothing, is_delivered }
-import ./core/frame { Arrival, Format, Scan, can_time, checksum_size, found_frames_are_whole }
+import ./core/frame {
+  Arrival, Format, Scan, can_time, checksum_size, found_frames_are_whole, header_size,
+  sealed_frames_are_intact,
+}
 import ./core/grounds { is_arrangement, is_justified }
 import ./core/loom { Loom }
 import ./core/rate
-import ./core/reception { Reception, is_disputed }
+import ./core/reception { Reception, has_counter, is_disputed, payload_of }
 import ./core/refusal
 import ./core/schedule
 import ./core/series
 import ./core/slot
+
+part round_trip
 
 pub type Rate = rate.Rate
 pub type Count = rate.Count

@@ -160,6 +160,29 @@ pub spec fn Format.sealed(self, counter: Int, payload: [u8]) -> List<u8> {
   body + big_endian_bytes(Int(crc.crc32c_of(@fingerprint, body)), checksum_size)
 }
 
+pub proof fn sealed_frames_are_intact(
+  format: Format,
+  counter: Counter,
+  payload: [u8],
+  bytes: [u8],
+  start: Int,
+) {
+  require counter < format.frame_limit, payload.size == format.payload_size
+  require 0 <= start <= bytes.size - format.frame_size()
+  require bytes[start..start + format.frame_size()] == format.sealed(counter, payload)
+  claim format.has_frame(bytes, start, counter)
+  claim bytes[start + header_size..start + header_size + payload.size] == payload
+
+  end = start + header_size + payload.size
+  header = big_endian_bytes(0xfa_f320 * max_frames + counter, header_size)
+  unfold format.sealed(counter, payload)
+  prove bytes[start..end] == header + payload
+  prove bytes[start..start + header_size] == header
+  prove bytes[end..end + checksum_size]
+    == big_endian_bytes(Int(crc.crc32c_of(format.fingerprint, header + payload)), checksum_size)
+  unfold format.has_frame(bytes, start, counter)
+}
+
 // Writes the header and the checksum around a frame's payload.
 pub fn Format.seal(self, counter: Counter, edit frame: [u8]) {
   require counter < @frame_limit, frame.size == @frame_size()
