@@ -247,7 +247,7 @@ pub type Receiver {
   claim if @spare is some(lent) { @layout.loom.can_reuse(lent) }
 
 // Whether the capture has the frames in a piece and the bytes that were kept before it. It starts
-// where the last one ended, and reaches the highest counter.
+// where the last one ended, and reaches the highest counter. A frame that's cut off is kept.
 spec fn Receiver.has_received(self, before: Receiver, piece: [u8], capture: Capture) -> Bool {
   received = before.pending + piece
   identical(@layout, before.layout)
@@ -260,10 +260,12 @@ spec fn Receiver.has_received(self, before: Receiver, piece: [u8], capture: Capt
       before.next_frame is none and capture.frames.end == 0
     })
     and any found: List<Arrival> {
-      @layout.is_capture_of(capture, received, found) and every one in found {
-        one.counter < capture.frames.end
-          and (before.next_frame is not none or capture.frames.has(one.counter))
-      }
+      @layout.is_capture_of(capture, received, found)
+        and @layout.format.can_resume_at(received.size - @pending.size, found, received.size)
+        and every one in found {
+          one.counter < capture.frames.end
+            and (before.next_frame is not none or capture.frames.has(one.counter))
+        }
     }
 }
 

@@ -139,6 +139,12 @@ pub spec fn are_whole(arrivals: [Arrival], payload_size: Int, size: Int) -> Bool
   }
 }
 
+// Whether no frame that's still to come could start before this position, outside those found.
+pub spec fn Format.can_resume_at(self, at: Int, arrivals: [Arrival], size: Int) -> Bool {
+  at <= max(size - @frame_size() + 1, 0)
+    or (arrivals.last() is some(last) and at == last.payload_at + @payload_size)
+}
+
 pub proof fn found_frames_are_whole(format: Format, arrivals: [Arrival], received: [u8]) {
   require format.are_frames_of(arrivals, received, 0, received.size)
   claim are_whole(arrivals, format.payload_size, received.size)
@@ -204,6 +210,7 @@ pub fn Format.scan(self, received: [u8], claimed: Size = 0, part_size: PartSize 
 
   // Less than a frame is left over, and no frame that starts earlier could end later.
   claim received.size - @frame_size() < result.resume_at <= received.size
+  claim @can_resume_at(result.resume_at, result.arrivals, received.size)
   claim result.claimed_to <= min(result.resume_at + checksum_size, received.size)
   claim received.size - result.claimed_to <= result.skipped_bytes <= received.size
 
@@ -218,6 +225,7 @@ pub fn Format.scan(self, received: [u8], claimed: Size = 0, part_size: PartSize 
       k => @search_part(received, k * part_size, (k + 1) * part_size),
     ) {
       invariant at <= received.size and @are_frames_of(arrivals, received, 0, at)
+      invariant @can_resume_at(at, arrivals, received.size)
 
       ahead = part else continue
       at = @search(received, at, ahead.start, edit arrivals)
@@ -255,6 +263,10 @@ fn Format.search(
 ) -> Size {
   claim start <= result <= max(start, received.size)
   claim result >= min(end, received.size - @frame_size() + 1)
+  claim if @can_resume_at(start, old arrivals, received.size) {
+    @can_resume_at(result, arrivals, received.size)
+  }
+
   claim every first in 0..start + 1 {
     if @are_frames_of(old arrivals, received, first, start) {
       @are_frames_of(arrivals, received, first, result)
@@ -268,6 +280,10 @@ fn Format.search(
       if @are_frames_of(old arrivals, received, first, start) {
         @are_frames_of(arrivals, received, first, at)
       }
+    }
+
+    invariant if @can_resume_at(start, old arrivals, received.size) {
+      @can_resume_at(at, arrivals, received.size)
     }
 
     if received[at] != first_sync_byte {
@@ -299,6 +315,7 @@ fn Format.search_part(self, received: [u8], first: Size, end: Size) -> Part? {
   claim if result is some(part) {
     part.start <= part.resume_at <= received.size
       and @are_frames_of(part.arrivals, received, part.start, part.resume_at)
+      and @can_resume_at(part.resume_at, part.arrivals, received.size)
   }
 
   var false_markers = 0

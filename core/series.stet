@@ -88,6 +88,8 @@ pub fn Timeline.missing(self) -> Int { @missing_in(@losses.size) }
 
 // Returns how many readings the first few gaps have in all.
 fn Timeline.missing_in(self, gap_count: Int) -> Int {
+  require 0 <= gap_count <= @losses.size
+
   if gap_count == 0 { 0 } else { @losses[gap_count - 1].missing }
 }
 
