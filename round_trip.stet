@@ -109,7 +109,6 @@ proof fn copies_are_intact(
 
   prove frames.has(counter)
 
-  unfold is_frame_of(load, layout.format, counter - frames.first, sent)
   sealed_frames_are_intact(layout.format, counter, load.payload(counter), received, start)
 }
 
@@ -185,7 +184,6 @@ proof fn capture_has_the_cargo(
     bytes.size == own.width and every i, byte in bytes { byte == load.byte_of(sensor, number, i) }
   }
 
-  unfold layout.is_capture_of(capture, received, found)
   prove not capture.conflicts.has(counter)
   believed = found.filter(one => not capture.conflicts.has(one.counter))
   unfold is_delivered(capture.series[sensor], own, size, capture.frames, believed, received)

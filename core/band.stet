@@ -179,8 +179,6 @@ pub fn readings_per_window(cohort: Cohort) -> FieldSize {
   if not has_room_for_window(cohort) { return 1 }
   var count = 1
   while 2 * count * cohort.lead.period <= min(window_size, cohort.payload_size) {
-    invariant count is 1 | 2 | 4 | 8 | 16
-    invariant count == 1 or count * cohort.lead.period <= min(window_size, cohort.payload_size)
     decreases window_size - count
 
     count *= 2
@@ -203,11 +201,7 @@ pub fn bands_of(cohort: Cohort) -> List<Band> {
     invariant 0 <= first <= members.size and are_bands_of(bands, cohort, 0, first)
 
     var end = first + 1
-    while end < members.size and can_share(members[first..end + 1], cohort) {
-      invariant first < end <= members.size
-
-      end += 1
-    }
+    while end < members.size and can_share(members[first..end + 1], cohort) { end += 1 }
 
     is_shuffled = has_room_for_window(cohort) and members[first].width <= window_size
     bands.push(Band {
@@ -236,15 +230,10 @@ fn unit_for(members: [Member], cohort: Cohort) -> FieldSize {
 
   count = readings_per_window(cohort)
   var unit = 1
-  for i, member in members {
+  for member in members {
     invariant unit > 16 or unit is 1 | 2 | 4 | 8 | 16
-    invariant every done in 0..i { count * members[done].width <= unit }
 
-    while unit < count * member.width {
-      invariant unit > 16 or unit is 1 | 2 | 4 | 8 | 16
-
-      unit *= 2
-    }
+    while unit < count * member.width { unit *= 2 }
   }
 
   unit
@@ -272,18 +261,8 @@ fn compile(members: [Member], cohort: Cohort) -> Masks {
     }
 
     field_sizes[column] = u8(count * width)
-    spec before = spread
-    prove every k in 0..window_size {
-      (k < column * unit) == (k / unit < column)
-        and if 0 <= k - column * unit < unit {
-          k / unit == column and k % unit == k - column * unit
-        }
-    } by {
-      cases unit
-    }
 
     for byte in 0..count * width {
-      invariant every k in 0..column * unit { spread[k] == before[k] }
       invariant spreads(spread, column * unit, byte, members[column], cohort, start)
       invariant undoes(gather, spread, owned, unit, field_sizes, column * unit + byte)
 

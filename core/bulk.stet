@@ -4,7 +4,7 @@ import ./delivery { is_delivered }
 import ./frame { Arrival }
 import ./reception { has_counter }
 import ./schedule { Schedule }
-import ./series { Series, bytes_are_counted, readings_are_counted }
+import ./series { Series, bytes_are_counted }
 import ./slot { PayloadSize, Slot, Span, apart_slots_never_overlap, no_reading_is_cut }
 
 // How many bytes of the stream a slot uses before this position.
@@ -29,11 +29,6 @@ spec fn carried(own: Slot, size: PayloadSize, counter: Int, end: Int) -> Int {
 
 proof fn one_more_byte(own: Slot, position: Int) {
   claim used_before(own, position + 1) == used_before(own, position) + Int(own.uses(position))
-
-  reading = own.reading_at(position)
-  prove own.reading_at(position + 1) == reading + Int(position + 1 == own.start(reading + 1))
-  unfold used_before(own, position)
-  unfold used_before(own, position + 1)
 }
 
 proof fn a_byte_has_one_owner(schedule: Schedule, count: Int, position: Int) {
@@ -63,7 +58,6 @@ proof fn slots_share_the_stream(schedule: Schedule, first: Int, end: Int) {
   if first < end {
     slots_share_the_stream(schedule, first, end - 1)
     a_byte_has_one_owner(schedule, schedule.slots.size, end - 1)
-    prove schedule.slots[..schedule.slots.size] == schedule.slots
     all_take_one_more_byte(schedule.slots, first, end - 1)
   }
 }
@@ -84,8 +78,6 @@ proof fn frames_have_whole_readings(own: Slot, size: PayloadSize, counter: Int) 
 
   reading = own.reading_at(counter * size)
   no_reading_is_cut(own, size, reading, counter)
-  prove own.reading_from(counter * size) == reading + Int(own.start(reading) < counter * size)
-  unfold used_before(own, counter * size)
 }
 
 proof fn each_reading_was_carried(
@@ -104,18 +96,13 @@ proof fn each_reading_was_carried(
   decreases end - series.span.first
   claim series.count_before(end) <= believed.sum(one => carried(own, size, one.counter, end))
 
-  readings_are_counted(series, end)
   if end > series.span.first {
     each_reading_was_carried(series, own, size, believed, end - 1)
     counter = own.frame_of(end - 1, size)
-    unfold own.frame_of(end - 1, size)
-    prove own.reading_from(counter * size) <= end - 1 < own.reading_from(counter * size + size)
     prove every one in believed {
       carried(own, size, one.counter, end)
         >= carried(own, size, one.counter, end - 1) + Int(one.counter == counter)
     }
-
-    prove believed.sum(one => Int(one.counter == counter)) >= Int(series.has(end - 1))
   }
 }
 
@@ -138,9 +125,7 @@ proof fn a_series_fits_its_slot(
   prove every one in believed {
     own.width * carried(own, size, one.counter, end) <= used_in_frame(own, size, one.counter)
   } by {
-    frames_have_whole_readings(own, size, one.counter)
     frames_have_whole_readings(own, size, one.counter + 1)
-    prove own.reading_from(one.counter * size) <= own.reading_from(one.counter * size + size)
   }
 
   sum_scaled(
@@ -148,11 +133,6 @@ proof fn a_series_fits_its_slot(
     own.width,
     one => carried(own, size, one.counter, end),
     one => own.width * carried(own, size, one.counter, end),
-  )
-  sum_le(
-    believed,
-    one => own.width * carried(own, size, one.counter, end),
-    one => used_in_frame(own, size, one.counter),
   )
 }
 

@@ -120,8 +120,6 @@ pub proof fn stream_has_each_byte(cargo: Cargo, sensor: Int, number: Int, byte: 
       apart_slots_never_overlap(other, own, other.reading_at(position), number)
     }
   }
-
-  unfold cargo.byte_at(position)
 }
 
 // This joins the two ends: what `separate` takes from a woven payload is what `weave` was given.
@@ -136,7 +134,4 @@ pub proof fn readings_come_back_unchanged(cargo: Cargo, sensor: Int, number: Int
   claim every at, byte in bytes { byte == cargo.byte_of(sensor, number, at) } by {
     stream_has_each_byte(cargo, sensor, number, at)
   }
-
-  unfold own.holds(number, cargo.payload(own.frame_of(number, size)), bytes)
-  prove own.start(number) == own.frame_of(number, size) * size + own.start(number).floor_mod(size)
 }

@@ -62,8 +62,6 @@ pub fn cohorts_of(schedule: Schedule) -> List<Cohort> {
 
   var cohorts = List<Cohort>(), first: Size = 0
   while first < order.size {
-    invariant first <= order.size and share_no_sensor(cohorts)
-    invariant every cohort in cohorts { cohort.agrees_with(schedule) }
     invariant every i in 0..order.size {
       (i < first) == any cohort in cohorts { cohort.has_sensor(order[i]) }
     }
@@ -176,7 +174,6 @@ pub fn Cohort.ride_from(self, counter: Position) -> Int {
   claim result == @ride(@rides_before(counter))
 
   latest = counter + @frames_per_ride() - 1
-  proof unfold @rides_before(counter)
   latest - ((latest - @first_ride()) & (@frames_per_ride() - 1))
 }
 
@@ -231,13 +228,6 @@ pub fn Cohort.mark_gaps(self, take timeline: Timeline, edit series: [Series]) {
   // The members' series are all alike, so the first shows whether any has to change.
   if not series[@members[0].sensor].follows(timeline) {
     shared = Frozen.of(timeline)
-    for k, member in @members {
-      invariant changes_only(@members, series, old series)
-      invariant every done in 0..k {
-        identical(series[@members[done].sensor].followed(), some(shared.value))
-      }
-
-      series[member.sensor].follow(shared)
-    }
+    for member in @members { series[member.sensor].follow(shared) }
   }
 }

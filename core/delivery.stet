@@ -105,7 +105,6 @@ pub proof fn pulling_gives_the_readings(
   claim has_readings(bytes, cohort, member, arrivals, received)
 
   size = cohort.readings_per_ride() * member.width
-  unfold is_pulled(bytes, count, cohort, member, rides, received)
   prove every i, one in arrivals {
     if cohort.is_ride(one.counter) {
       has_ride(bytes, ride_count(cohort, arrivals, i) * size, cohort, member, one, received)
@@ -140,12 +139,9 @@ proof fn pulling_gives_a_ride(
 
   claim has_ride(bytes, k * size, cohort, member, ride, received)
 
-  unfold is_pulled(bytes, count, cohort, member, rides, received)
   prove every at in k * size..k * size + size {
     place_in_rides(cohort, member, rides, at)
       == ride.payload_at + cohort.place_of(member, at - k * size)
-  } by {
-    prove at / size == k and at % size == at - k * size
   }
 }
 
@@ -183,7 +179,6 @@ pub proof fn filled_is_delivered(
       }
     }
   } by {
-    unfold has_readings(series.bytes, cohort, member, reception.arrivals, received)
     reading_is_counted(series, cohort, reception, i, number)
     reading_is_in_its_ride(
       series,
@@ -196,8 +191,6 @@ pub proof fn filled_is_delivered(
       number,
     )
   }
-
-  unfold is_delivered(series, own, payload_size, reception.frames, reception.arrivals, received)
 }
 
 pub proof fn slot_follows_cohort(own: Slot, cohort: Cohort, member: Member, number: Int) {
@@ -208,8 +201,7 @@ pub proof fn slot_follows_cohort(own: Slot, cohort: Cohort, member: Member, numb
   claim own.start(number).floor_mod(cohort.payload_size) == at
     and 0 <= at <= cohort.payload_size - own.width
 
-  unfold cohort.frame_of(number)
-  prove 0 <= at <= cohort.payload_size - own.width by { cases own.period <= cohort.payload_size }
+  prove 0 <= at <= cohort.payload_size - own.width
   prove own.start(number) == cohort.frame_of(number) * cohort.payload_size + at
 }
 
@@ -220,9 +212,7 @@ pub proof fn reading_in_ride(cohort: Cohort, number: Int) {
   claim cohort.is_ride(counter)
     and number - cohort.readings_before(counter) == number.floor_mod(cohort.readings_per_ride())
 
-  readings_follow_frames(cohort, counter, counter + 1)
   one_more_frame(cohort, counter)
-  unfold cohort.readings_before(counter)
 }
 
 proof fn reading_is_counted(
@@ -279,23 +269,17 @@ proof fn reading_is_in_its_ride(
   (start, place) = (series.count_before(number) * width, member.at + turn * own.period)
   prove start == ride_start + turn * width
     and ride_start <= start <= ride_start + per_ride * width - width
-  unfold has_ride(series.bytes, ride_start, cohort, member, ride, received)
   prove every at in start..start + width {
     series.bytes[at] == received[ride.payload_at + place + at - start]
   } by {
     place_in_reading(cohort, member, turn, at - ride_start)
   }
-
-  prove series.bytes[start..start + width]
-    == received[ride.payload_at + place..ride.payload_at + place + width]
 }
 
 pub proof fn place_in_reading(cohort: Cohort, member: Member, turn: Int, byte: Int) {
   require turn >= 0, 0 <= byte - turn * member.width < member.width
   claim cohort.place_of(member, byte)
     == member.at + turn * cohort.lead.period + byte - turn * member.width
-
-  prove byte / member.width == turn
 }
 
 // A reception keeps one copy of each frame, and the others have the same payload.
@@ -324,5 +308,4 @@ pub proof fn copies_change_nothing(
   }
 
   unfold is_delivered(series, own, payload_size, reception.frames, reception.arrivals, received)
-  unfold is_delivered(series, own, payload_size, reception.frames, believed, received)
 }

@@ -150,10 +150,6 @@ pub proof fn found_frames_are_whole(format: Format, arrivals: [Arrival], receive
   claim are_whole(arrivals, format.payload_size, received.size)
 
   prove every i in 0..arrivals.size { i * format.payload_size <= arrivals[i].payload_at }
-
-  if arrivals.last() is some(last) {
-    prove (arrivals.size - 1) * format.payload_size <= last.payload_at
-  }
 }
 
 // The frame that has this counter and payload.
@@ -179,14 +175,7 @@ pub proof fn sealed_frames_are_intact(
   claim format.has_frame(bytes, start, counter)
   claim bytes[start + header_size..start + header_size + payload.size] == payload
 
-  end = start + header_size + payload.size
-  header = big_endian_bytes(0xfa_f320 * max_frames + counter, header_size)
   unfold format.sealed(counter, payload)
-  prove bytes[start..end] == header + payload
-  prove bytes[start..start + header_size] == header
-  prove bytes[end..end + checksum_size]
-    == big_endian_bytes(Int(crc.crc32c_of(format.fingerprint, header + payload)), checksum_size)
-  unfold format.has_frame(bytes, start, counter)
 }
 
 // Writes the header and the checksum around a frame's payload.
@@ -225,7 +214,6 @@ pub fn Format.scan(self, received: [u8], claimed: Size = 0, part_size: PartSize 
       k => @search_part(received, k * part_size, (k + 1) * part_size),
     ) {
       invariant at <= received.size and @are_frames_of(arrivals, received, 0, at)
-      invariant @can_resume_at(at, arrivals, received.size)
 
       ahead = part else continue
       at = @search(received, at, ahead.start, edit arrivals)
@@ -276,16 +264,6 @@ fn Format.search(
   limit = min(end, received.size - @frame_size() + 1)
   var at = start
   while at < limit {
-    invariant every first in 0..start + 1 {
-      if @are_frames_of(old arrivals, received, first, start) {
-        @are_frames_of(arrivals, received, first, at)
-      }
-    }
-
-    invariant if @can_resume_at(start, old arrivals, received.size) {
-      @can_resume_at(at, arrivals, received.size)
-    }
-
     if received[at] != first_sync_byte {
       at += 1
       continue

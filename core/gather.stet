@@ -14,16 +14,7 @@ pub inline fn gather(source: [u8], starts: [u64], offset: Size, width: Size, edi
     bytes[at] == source.get(source_of(starts, offset, width, at - old bytes.size))
   }
 
-  for n, start in starts {
-    invariant bytes.size == old bytes.size + n * width and (old bytes).is_prefix_of(bytes)
-    invariant every at in old bytes.size..bytes.size {
-      bytes[at] == source.get(source_of(starts, offset, width, at - old bytes.size))
-    }
-
-    prove every byte in n * width..n * width + width {
-      source_of(starts, offset, width, byte) == start + offset + byte - n * width
-    }
-
+  for start in starts {
     at = Int(start) + offset
     bytes.extend(source[at..at + width])
   }

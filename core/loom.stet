@@ -73,10 +73,6 @@ pub fn Loom.new(schedule: Schedule) -> Loom {
 
   var shuttle_of = List<Size>.filled(schedule.sensors.size, 0)
   for i, each in shuttles {
-    invariant every done in 0..i {
-      every member in cohorts[done].members { shuttle_of.get(member.sensor) == done }
-    }
-
     for k, member in each.cohort.members {
       invariant every done in 0..i {
         every other in cohorts[done].members { shuttle_of.get(other.sensor) == done }
@@ -97,11 +93,6 @@ fn jobs_for(shuttles: [Shuttle]) -> List<Job> {
 
   var jobs = List<Job>()
   for i, each in shuttles {
-    invariant every job in jobs { is_job_of(job, shuttles) }
-    invariant every done in 0..i {
-      are_assigned(jobs, shuttles, done, shuttles[done].cohort.members.size)
-    }
-
     spec before = jobs
     var first = 0, bytes = 0
     for k, band in each.bands {
@@ -149,11 +140,7 @@ pub fn Loom.has_right_sizes(self, frames: Span, readings: [List<u8>]) -> Bool {
     }
 
     count = each.cohort.readings_in(frames).size()
-    for k, member in each.cohort.members {
-      invariant every done in 0..k {
-        @has_right_size(each.cohort.members[done].sensor, frames, readings)
-      }
-
+    for member in each.cohort.members {
       prove @has_right_size(member.sensor, frames, readings)
         == (readings[member.sensor].size == count * member.width)
       if readings[member.sensor].size != count * member.width { return false }
@@ -179,7 +166,6 @@ pub fn Loom.weave(self, format: Format, frames: Span, readings: [List<u8>]) -> L
       byte == if at < start { whole.wire_byte(format, at) } else { 0 }
     }
 
-    prove every byte in part { byte == 0 }
     @weave_part(format, frames.first, start, readings, edit part)
   })
 
@@ -246,11 +232,7 @@ fn Loom.weave_block(
   claim Cargo { schedule: @schedule, first_frame, readings }.is_on_wire(format, start, block)
 
   // A new page that's read before it's written faults twice, and interrupts the other threads.
-  for at in 0..block.size by page_size {
-    invariant every byte in block { byte == 0 }
-
-    block[at] = 0
-  }
+  for at in 0..block.size by page_size { block[at] = 0 }
 
   frame_size = format.frame_size()
   first = first_frame + start / frame_size
@@ -258,7 +240,6 @@ fn Loom.weave_block(
   spec load = Cargo { schedule: @schedule, first_frame, readings }
   ideal: ProofOnly<List<u8>> = proof_only(load.unsealed(first, block.size))
   for i, each in @shuttles {
-    invariant is_part_of(block, ideal)
     invariant every done in 0..i { is_aboard(@shuttles[done].cohort, load, first, block, ideal) }
 
     weave_cohort(each, first_frame, frames, readings, proof_only(@schedule), ideal, edit block)
@@ -311,7 +292,6 @@ inline fn weave_cohort(
     earlier: cohort.readings_in(Span { first: first_frame, end: frames.first }).size(),
   }
 
-  prove are_rides_in(rides, cohort, frames)
   prove every member in cohort.members { rides.should_carry(member, cohort, readings, ideal) } by {
     rides_want_the_readings(cohort, member, whole, frames, rides)
   }
@@ -364,7 +344,6 @@ pub fn Loom.separate(self, reception: Reception, received: [u8], edit series: [S
     @separate_in_parallel(reception, received, edit series)
   } else {
     for i, each in @shuttles {
-      invariant @has_sensors(series)
       invariant every later in i..@shuttles.size { are_alike(@shuttles[later].cohort, series) }
       invariant every done in 0..i {
         cohort = @shuttles[done].cohort
@@ -408,7 +387,6 @@ inline fn separate_cohort(
 
   proof marked_series_have_room(cohort, reception, span, series)
   rides = received_rides(cohort, reception)
-  prove are_inside(rides, cohort, received.size)
   if each.has_few(rides.size) {
     each.refill(rides, received, span, edit series)
     prove every member in members {
@@ -457,24 +435,18 @@ fn Loom.separate_in_parallel(self, reception: Reception, received: [u8], edit se
   }
 
   lists.parallel_each((i, edit own) => {
-    invariant every later in i..lists.size { are_empty(lists[later], @members_of(later).size) }
     invariant every done in 0..i {
       have_readings(lists[done], @members_of(done), @cohort_of(done), reception, received)
     }
 
     Job { shuttle, first, end } = @jobs[i]
     each = @shuttles[shuttle]
-    prove are_empty(own, @members_of(i).size)
     prove @members_of(i).size == each.bands[end - 1].end - each.bands[first].first
-    prove can_receive(each.cohort, reception, received.size)
     pull(each, first, end, reception, received_rides(each.cohort, reception), received, edit own)
   })
 
   for i, job in @jobs {
     invariant keeps_timelines(series, marked)
-    invariant every later in i..lists.size {
-      have_readings(lists[later], @members_of(later), @cohort_of(later), reception, received)
-    }
 
     invariant every done in 0..i {
       are_filled(@members_of(done), @cohort_of(done), reception, received, series)
@@ -536,11 +508,7 @@ fn make_room(members: [Member], count: Int, edit series: [Series]) -> List<List<
 
   var lists = List<List<u8>>()
   lists.reserve_exact(members.size)
-  for k, member in members {
-    invariant are_empty(lists, k)
-      and changes_only(members, series, old series)
-      and keeps_timelines(series, old series)
-
+  for member in members {
     var bytes = series[member.sensor].recycle()
     bytes.reserve_exact(count * member.width)
     lists.push(bytes)
@@ -595,7 +563,6 @@ fn hand_over(
   span = each.cohort.readings_in(reception.frames)
   proof marked_series_have_room(cohort, reception, span, series)
   for k, member in members {
-    invariant changes_only(members, series, old series) and keeps_timelines(series, old series)
     invariant every later in k..lists.size { lists[later] == (old lists)[later] }
     invariant are_filled(members[..k], cohort, reception, received, series)
 

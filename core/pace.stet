@@ -98,7 +98,6 @@ pub inline fn Pace.time_of(self, reading: Position) -> FineTime {
 
   n = u64(reading)
   spec micros = n * @step.micros + n.mul_high(@step.fraction)
-  prove micros * units_per_micro() + (n *% @step.fraction) == reading * @step.units()
   proof steps_are_exact(self, reading, micros, n *% @step.fraction)
   FineTime { micros: n * @step.micros + n.mul_high(@step.fraction), fraction: n *% @step.fraction }
 }

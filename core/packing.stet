@@ -74,17 +74,6 @@ proof fn rows_are_alike(packing: Packing, fast: Int, slow: Int, row: Int) {
   (short, long, first) =
     (packing.needs[fast].rows, packing.needs[slow].rows, packing.spots[slow].row)
   smaller_power_divides(short, long)
-  unfold packing.is_in(slow, row)
-  remainder_of_remainder(row, short, long)
-  unfold packing.is_in(fast, row)
-  unfold packing.is_in(fast, first)
-}
-
-proof fn remainder_of_remainder(n: Int, short: Int, long: Int) {
-  require n >= 0, 0 < short <= long, long % short == 0
-  claim n % long % short == n % short
-
-  prove n == (n / long * (long / short) + n % long / short) * short + n % long % short
 }
 
 proof fn rows_are_as_full(packing: Packing, done: Int, slow: Int, row: Int) {
@@ -157,7 +146,6 @@ proof fn a_need_moves_its_rows(packing: Packing, done: Int, size: Int, end: Int)
 
   if end > 0 {
     a_need_moves_its_rows(packing, done, size, end - 1)
-    unfold packing.is_in(done, end - 1)
     one_more_row(need, spot, end)
     if packing.is_in(done, end - 1) { rows_are_as_full(packing, done, done, end - 1) }
   }
@@ -177,13 +165,10 @@ proof fn the_rest_can_finish(packing: Packing, done: Int, tally: [Int]) {
   spec puzzle = Puzzle.of(packing.needs)
   claim puzzle.can_finish(tally, done)
 
-  unfold puzzle.can_finish(tally, done)
   if done < packing.needs.size {
     (need, spot) = (packing.needs[done], packing.spots[done])
     chosen = packing.free(done, spot.row)
     smaller_power_divides(need.rows, puzzle.cycle)
-    prove packing.is_in(done, spot.row)
-    no_row_overflows(packing, done, spot.row, packing.row_size)
     no_row_overflows(packing, done + 1, spot.row, packing.row_size)
     a_need_moves_its_rows(packing, done, chosen, puzzle.cycle)
     next = puzzle.after(tally, need, chosen)
@@ -213,21 +198,13 @@ pub proof fn packings_have_moves(needs: [Need], order: [Int], sorted: [Need], ro
   spec puzzle = Puzzle.of(sorted)
   claim if can_be_packed(needs, row_size) { puzzle.can_finish(puzzle.start(row_size), 0) }
 
-  unfold can_be_packed(needs, row_size)
   prove every spots: List<Spot> {
     if Packing { needs, spots, row_size }.is_valid() {
       puzzle.can_finish(puzzle.start(row_size), 0)
     }
   } by {
-    given = Packing { needs, spots, row_size }
     packing = Packing { needs: sorted, spots: order.map(i => spots[i]), row_size }
-    prove every k in 0..order.size {
-      every spot in packing.spots {
-        packing.is_in(k, spot.row) == given.is_in(order[k], spot.row)
-      }
-    }
 
-    prove packing.is_valid()
     prove every size, count in puzzle.start(row_size) {
       count == packing.rows_with(0, size, puzzle.cycle)
     } by {

@@ -83,10 +83,11 @@ fn search(needs: [Need], row_size: Size, search_limit: Size) -> Outcome {
       proof filling_goes_deeper(puzzle, before, space, index)
       tried_size = 0
       if not space.is_dead_end() { continue }
+
+      // The search only turns back from a dead end, or when it has tried every size.
       proof dead_end_has_no_moves(puzzle, space, 1)
     } else {
       proof skipped_sizes_lose(puzzle, space, tried_size + 1, row_size + 1)
-      proof no_move_is_left(puzzle, space)
     }
 
     spec stuck = space

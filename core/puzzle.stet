@@ -103,7 +103,6 @@ pub proof fn spare_at_the_start(puzzle: Puzzle, row_size: Int, width: Width) {
   tally = puzzle.start(row_size)
   sum_differs_at(range_list(0, tally.size), row_size, size => tally[size] * (size / width), _ => 0)
   unfold pieces_in(tally, width)
-  unfold puzzle.spare(tally, 0, width)
 }
 
 pub proof fn a_move_loses_its_waste(
@@ -127,8 +126,6 @@ pub proof fn a_move_loses_its_waste(
   rows_bring_their_pieces(tally, halfway, size, -turns, width)
   rows_bring_their_pieces(halfway, puzzle.after(tally, need, size), left, turns, width)
   prove size / width == left / width + need.width / width + Int(size % width < need.width % width)
-  unfold puzzle.spare(tally, done, width)
-  unfold puzzle.spare(puzzle.after(tally, need, size), done + 1, width)
 }
 
 proof fn rows_bring_their_pieces(before: [Int], after: [Int], size: Int, rows: Int, width: Width) {
@@ -145,8 +142,6 @@ proof fn rows_bring_their_pieces(before: [Int], after: [Int], size: Int, rows: I
     at => before[at] * (at / width),
     at => after[at] * (at / width),
   )
-  unfold pieces_in(before, width)
-  unfold pieces_in(after, width)
 }
 
 // This is why the search may turn back as soon as it's short of pieces.
@@ -156,16 +151,10 @@ pub proof fn finishing_takes_spares(puzzle: Puzzle, tally: [Int], done: Int, wid
   require puzzle.can_finish(tally, done)
   claim puzzle.spare(tally, done, width) >= 0
 
-  unfold puzzle.can_finish(tally, done)
-  if done == puzzle.needs.size {
-    sum_le(range_list(0, tally.size), _ => 0, size => tally[size] * (size / width))
-    unfold pieces_in(tally, width)
-    unfold puzzle.spare(tally, done, width)
-  } else {
+  if done < puzzle.needs.size {
     prove every size in 0..tally.size {
       if puzzle.wins(tally, done, size) { puzzle.spare(tally, done, width) >= 0 }
     } by {
-      unfold puzzle.wins(tally, done, size)
       finishing_takes_spares(puzzle, puzzle.after(tally, puzzle.needs[done], size), done + 1, width)
       a_move_loses_its_waste(puzzle, tally, done, size, width)
     }
@@ -185,11 +174,11 @@ pub proof fn twins_can_swap(puzzle: Puzzle, tally: [Int], done: Int, first: Int,
   claim puzzle.wins(tally, done, second)
 
   swapped = puzzle.after(tally, need, second)
-  unfold puzzle.wins(puzzle.after(tally, need, first), done + 1, second)
+
+  // Either order leaves the same rows.
   prove puzzle.after(swapped, need, first)
     == puzzle.after(puzzle.after(tally, need, first), need, second)
   prove puzzle.wins(swapped, done + 1, first)
-  prove puzzle.can_finish(swapped, done + 1)
 }
 
 pub proof fn smaller_power_divides(small: Int, large: Int) {

@@ -29,11 +29,6 @@ pub spec fn Rate.is_time_of(self, event: Int, micros: Int) -> Bool {
 pub proof fn equal_rates_have_equal_times(a: Rate, b: Rate, event: Int, micros: Int) {
   require a.is_same_as(b), a.is_time_of(event, micros)
   claim b.is_time_of(event, micros)
-
-  prove micros * a.count * b.count
-    <= event * a.per.micros() * b.count
-    < (micros + 1) * a.count * b.count
-  prove event * a.per.micros() * b.count == event * b.per.micros() * a.count
 }
 
 // Returns how long after event 0 an event comes, rounded down to a microsecond. Returns none if a

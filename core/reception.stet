@@ -138,8 +138,6 @@ fn Reception.of_sorted(
   var repeated_frames: Size = 0, stray_frames: Size = 0
   while found.get(next) is some(arrival) {
     invariant 0 <= next <= found.size and arrivals.size + repeated_frames + stray_frames <= next
-    invariant next == 0 or next == found.size or found[next - 1].counter < found[next].counter
-    invariant are_in_order(arrivals, frames)
     invariant every one in arrivals {
       found[..next].has(one) and not is_disputed(found, received, payload_size, one.counter)
     }
@@ -148,6 +146,7 @@ fn Reception.of_sorted(
       frames.has(counter) and is_disputed(found, received, payload_size, counter)
     }
 
+    // No frame is dropped without a reason.
     invariant every i in 0..next {
       if frames.has(found[i].counter) {
         has_counter(arrivals, found[i].counter) or conflicts.has(found[i].counter)
@@ -197,12 +196,6 @@ inline fn copies_at(
   payload = received[arrival.payload_at..][..payload_size]
   var copies = 1, all_agree = true
   while found.get(first + copies) is some(other) and other.counter == arrival.counter {
-    invariant 1 <= copies <= found.size - first
-      and found[first + copies - 1].counter == arrival.counter
-    invariant all_agree == every i in first..first + copies {
-      payload_of(found[i], received, payload_size) == payload
-    }
-
     all_agree = all_agree and received[other.payload_at..][..payload_size] == payload
     copies += 1
   }
@@ -216,13 +209,6 @@ fn runs_of(arrivals: [Arrival]) -> List<Run> {
 
   var runs = List<Run>(), first: Size = 0
   for i, arrival in arrivals {
-    invariant first <= i
-      and (i < arrivals.size or first == i)
-      and are_runs_of(runs, arrivals, first)
-    invariant every j in first..min(i + 1, arrivals.size) {
-      arrivals[j].counter == arrivals[first].counter + j - first
-    }
-
     if arrivals.get(i + 1) is some(next) and next.counter == arrival.counter + 1 { continue }
     runs.push(Run { first, end: i + 1 })
     first = i + 1
@@ -239,7 +225,6 @@ fn outages_of(arrivals: [Arrival], frames: Span) -> List<Span> {
   var outages = List<Span>(), first: Position = frames.first
   for i, arrival in arrivals {
     invariant first == if i == 0 { frames.first } else { arrivals[i - 1].counter + 1 }
-    invariant are_outages_of(outages, arrivals, frames.first, first)
 
     if first < arrival.counter { outages.push(Span { first, end: arrival.counter }) }
     first = arrival.counter + 1

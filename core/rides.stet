@@ -32,7 +32,6 @@ pub fn timeline_of(cohort: Cohort, reception: Reception) -> Timeline {
 
   var timeline = Timeline(cohort.pace)
   for k, outage in reception.outages {
-    invariant timeline.pace == cohort.pace
     invariant timeline.has_gaps_within(
       0,
       cohort.readings_before(reception.outages.get(k - 1)?.end else 0),
@@ -83,12 +82,9 @@ pub fn received_rides(cohort: Cohort, reception: Reception) -> List<Size> {
 
   (arrivals, step) = (reception.arrivals[..], cohort.frames_per_ride())
   var rides = List<Size>()
-  for k, run in reception.runs {
-    invariant are_rides_of(rides, cohort, arrivals, reception.runs.get(k - 1)?.end else 0)
-
+  for run in reception.runs {
     first = arrivals[run.first].counter
     var i = run.first + cohort.ride_from(first) - first
-    proof no_ride_is_skipped(cohort, first)
     proof other_frames_add_nothing(rides, cohort, arrivals, run.first, min(i, run.end))
     while i < run.end {
       invariant run.first <= i and cohort.is_ride(first + i - run.first)

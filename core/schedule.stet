@@ -53,8 +53,6 @@ pub fn Schedule.new(link: Link, sensors: [Sensor], search_limit: Size) -> Schedu
       any j in 0..i { sensors[j].name == name }
     }
 
-    invariant are_cadences_of(cadences, sensors[..i], link)
-
     if names.has(sensor.name) { fail :duplicate_name(sensor.name) }
     names.add(sensor.name)
     cadences.push(checked_cadence(sensor, link))
@@ -158,7 +156,6 @@ fn names_to_leave_out(link: Link, sensors: [Sensor], needs: [Need], row_size: In
   unplaced = Set.of(names)
   others = sensors.filter(sensor => not unplaced.has(sensor.name))
   check_slots(link, others, found.filter_map(own => own))
-  prove others == without(sensors, names)
   names
 }
 

@@ -233,6 +233,8 @@ pub fn Series.time_of(self, number: Int) -> Duration {
   claim @sensor.rate.is_time_of(number, result.micros())
 
   time = @timeline().pace.time_of(number).rounded_down()
+
+  // The timeline may be another sensor's, whose rate is equal but written differently.
   proof equal_rates_have_equal_times(@timeline().pace.rate, @sensor.rate, number, time.micros())
   time
 }

@@ -90,8 +90,6 @@ simd fn pull_tiles<n>(masks: Masks, batch: Batch, source: [u8], edit columns: Co
 
   (spread, squeezes) = (doubled(masks.spread), column_masks<n>(masks, padding => padding.squeeze))
   for tile in 0..batch.count.ceil_div(2 * n) {
-    invariant every column in 0..n { columns.has(masks, batch, source, column, 2 * n * tile) }
-
     starts = batch.starts.chunk(tile, 2 * n)
     var rows = [[u8(0); vector_size]; n]
     for r in 0..n {
@@ -120,7 +118,6 @@ simd fn pull_tiles<n>(masks: Masks, batch: Batch, source: [u8], edit columns: Co
       packed = if n < window_size { shuffled(rows[r], squeezes[r]) } else { rows[r] }
       proof {
         prove is_padded(masks, batch, source, r, 2 * n * tile, rows[r], 0)
-        prove is_padded(masks, batch, source, r, 2 * n * tile + n, rows[r], window_size)
         squeezing_packs(masks, batch, source, r, 2 * n * tile, rows[r], packed, 0)
         squeezing_packs(masks, batch, source, r, 2 * n * tile + n, rows[r], packed, window_size)
       }
@@ -195,19 +192,9 @@ simd fn push_tiles<n>(
   (gather, owned) = (doubled(masks.gather), doubled(masks.owned))
   stretches = column_masks<n>(masks, padding => padding.stretch)
   for tile in 0..batch.count.ceil_div(2 * n) {
-    invariant grows_toward(ideal, target, old target)
-    invariant every i in 0..min(2 * n * tile, batch.count) {
-      has_window(masks, batch.starts[i], target, ideal)
-    }
-
     spec first = 2 * n * tile
     var rows = [[u8(0); vector_size]; n]
     for r in 0..n {
-      invariant every done in 0..r {
-        is_stretched(masks, batch, ideal, done, first, rows[done], 0)
-          and is_stretched(masks, batch, ideal, done, first + n, rows[done], window_size)
-      }
-
       if masks.field_sizes[r] == 0 { continue }
       (low, high) = halves_at<n>(masks, r, tile)
       packed = load(columns.bytes, low, high)
@@ -241,7 +228,6 @@ simd fn push_tiles<n>(
 
     (starts, left) = (batch.starts.chunk(tile, 2 * n), batch.count - 2 * n * tile)
     for r in 0..n {
-      invariant grows_toward(ideal, target, old target)
       invariant every i in 0..batch.count {
         if i < first + r or first + n <= i < first + n + r {
           has_window(masks, batch.starts[i], target, ideal)
@@ -295,8 +281,6 @@ inline fn column_masks<n>(masks: Masks, pick: fn(Padding) -> Mask) -> [Vector; n
       }
     }
   }
-
-  proof padding_is_right(masks.unit, 1)
 
   var picked = [[u8(0); vector_size]; n]
   by_size = paddings[(window_size / n).trailing_zeros()]
@@ -411,7 +395,6 @@ inline fn merge_half(
 
   for k in 0..window_size {
     invariant grows_toward(ideal, bytes, old bytes)
-    invariant every done in at..at + k { masks.owned[done - at] == 0 or bytes[done] == ideal[done] }
 
     bytes[at + k] |= vector[from + k]
   }

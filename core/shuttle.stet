@@ -73,8 +73,6 @@ fn groups_of(members: [Member]) -> List<Group> {
 
   var groups = List<Group>(), first: Size = 0
   while first < members.size {
-    invariant are_groups_of(groups, members, first)
-
     rest = members[first..]
     end = first + (rest.find_where(member => member.width != rest[0].width) else rest.size)
     groups.push(Group { first, end })
@@ -111,7 +109,6 @@ inline fn Shuttle.locate_in(self, rides: [Size], first: Size, edit batch: Batch)
   batch.count = min((rides.size << @window_bits) - first, batch_size)
   for i in 0..batch.count {
     invariant every done in 0..i { batch.starts[done] == @window_start(rides, first + done) }
-    invariant every later in i..batch_size { batch.starts[later] == (old batch).starts[later] }
 
     proof window_is_in_its_ride(self, first + i, rides.size)
     batch.starts[i] = u64(@start_of(first + i, ride => rides[ride]))
@@ -141,7 +138,6 @@ pub fn Shuttle.refill(self, rides: [Size], received: [u8], span: Span, edit seri
   }
 
   for k, group in @groups {
-    invariant changes_only(members, series, old series) and keeps_timelines(series, old series)
     invariant every done in 0..(@groups.get(k - 1)?.end else 0) {
       own = series[members[done].sensor]
       own.span == span and singly.is_copied(own.bytes, members[done], batch, received)
@@ -243,7 +239,6 @@ inline fn Shuttle.pull_band(
 
   masks = band.masks else {
     member = @cohort.members[band.first]
-    proof readings_are_inside(self, member, batch, rides, first, received.size)
     singly.pull(member, batch, received, edit lists[0])
     proof copies_are_pulled(self, member, batch, rides, first, received, (old lists)[0], lists[0])
     return
@@ -251,17 +246,6 @@ inline fn Shuttle.pull_band(
 
   columns.pull(masks, batch, received)
   for k in 0..lists.size {
-    invariant every i, bytes in lists {
-      is_pulled(
-        bytes,
-        if i < k { after } else { before },
-        @cohort,
-        @cohort.members[band.first + i],
-        rides,
-        received,
-      )
-    }
-
     proof column_is_pulled(
       self,
       @cohort.members[band.first + k],
@@ -365,7 +349,6 @@ inline fn Shuttle.locate_evenly(self, rides: Rides, first: Size, edit batch: Bat
   claim batch.count == min((rides.count << @window_bits) - first, batch_size)
   claim @is_located(batch, rides.starts(), first)
 
-  proof windows_fill_rides(self, rides.count)
   batch.count = min((rides.count << @window_bits) - first, batch_size)
   for i in 0..batch.count {
     invariant every done in 0..i {
@@ -402,7 +385,6 @@ inline fn Shuttle.push_groups(
   }
 
   for k, group in @groups {
-    invariant grows_toward(ideal, frames, old frames)
     invariant every done in 0..(@groups.get(k - 1)?.end else 0) {
       every n in 0..batch.count {
         singly.is_written(@cohort.members[done], batch.starts[n], frames, ideal)

@@ -60,23 +60,15 @@ pub fn push(
 
   with_width(members[0].width, width => {
     for n in 0..batch.count {
-      invariant grows_toward(ideal, frames, old frames)
-      invariant every member in members {
-        every done in 0..n { is_written(member, batch.starts[done], frames, ideal) }
-      }
-
       (row, from) = (row_at(batch, n), (earlier + n) * width)
       for k, Member { sensor, at, .. } in members {
-        invariant grows_toward(ideal, frames, old frames)
         invariant every member in members {
           every done in 0..n { is_written(member, batch.starts[done], frames, ideal) }
         }
 
         invariant every done in 0..k { is_written(members[done], batch.starts[n], frames, ideal) }
 
-        prove is_copy(ideal, row + at, readings[sensor], from, width) by {
-          unfold is_wanted(members[k], batch, earlier, readings, ideal)
-        }
+        prove is_copy(ideal, row + at, readings[sensor], from, width)
 
         frames[row..][at..at + width].copy_from(readings[sensor][from..from + width])
       }
@@ -130,7 +122,6 @@ pub fn refill(members: [Member], batch: Batch, received: [u8], span: Span, edit 
 
   with_width(members[0].width, width => with_count(batch.count, count => {
     for k, member in members {
-      invariant changes_only(members, series, old series) and keeps_timelines(series, old series)
       invariant every done in 0..k {
         own = series[members[done].sensor]
         own.span == span and is_copied(own.bytes, members[done], batch, received)

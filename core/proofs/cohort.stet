@@ -19,8 +19,6 @@ proof fn one_period_has_one_rate(schedule: Schedule, a: Size, b: Size) {
 proof fn ratios_are_equal(p: Int, q: Int, a: Int, b: Int, c: Int, d: Int) {
   require q > 0, p * a == q * b, p * c == q * d
   claim a * d == c * b
-
-  prove q * d * a == q * b * c
 }
 
 proof fn readings_go_by_rides(cohort: Cohort, own: Slot, frames: Span) {
@@ -46,5 +44,4 @@ proof fn first_reading_from(cohort: Cohort, own: Slot, counter: Int) {
   prove cohort.ride(cohort.rides_before(counter) - 1)
     < counter
     <= cohort.ride(cohort.rides_before(counter))
-  cases cohort.lead.period <= cohort.payload_size
 }

@@ -170,7 +170,6 @@ proof fn rides_can_be_counted(cohort: Cohort, reception: Reception) {
   claim can_count(cohort, ride_count(cohort, arrivals, arrivals.size) * per_ride)
 
   prove every i in 0..arrivals.size { arrivals[i].counter >= i }
-  prove arrivals.size == 0 or arrivals[arrivals.size - 1].counter >= arrivals.size - 1
   prove every member in cohort.members { per_ride * member.width <= cohort.payload_size }
 }
 

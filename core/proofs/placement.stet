@@ -155,9 +155,6 @@ proof fn halves_add_up(rows: Int, need_rows: Position, cycle: Int) {
   require rows.is_power_of_two(), need_rows.is_power_of_two(), cycle.is_power_of_two()
   claim 2 * rows <= need_rows and (2 * rows).is_power_of_two()
   claim cycle / rows == 2 * (cycle / (2 * rows))
-
-  smaller_power_divides(rows, need_rows)
-  smaller_power_divides(2 * rows, cycle)
 }
 
 proof fn search_begins(puzzle: Puzzle, space: Space) {
@@ -178,32 +175,11 @@ proof fn search_begins(puzzle: Puzzle, space: Space) {
   } by {
     spare_at_the_start(puzzle, space.row_size, spare.width)
   }
-
-  unfold puzzle.wins(space.tally(), 0, 0)
-  unfold is_on_track(puzzle, space.row_size, space.holes, space.steps, 1)
-}
-
-proof fn more_is_ruled_out(puzzle: Puzzle, space: Space, next_size: Int, end: Int) {
-  require space.has_ruled_out(puzzle, next_size)
-  require every size in max(next_size, 0)..end {
-    not puzzle.wins(space.tally(), space.steps.size, size)
-  }
-
-  claim space.has_ruled_out(puzzle, end)
-
-  unfold is_on_track(puzzle, space.row_size, space.holes, space.steps, next_size)
-  unfold is_on_track(puzzle, space.row_size, space.holes, space.steps, end)
 }
 
 proof fn dead_end_has_no_moves(puzzle: Puzzle, space: Space, next_size: Int) {
   require space.has_ruled_out(puzzle, next_size), any spare in space.spares { spare.pieces < 0 }
   claim space.is_stuck(puzzle)
-
-  more_is_ruled_out(puzzle, space, next_size, 0)
-  unfold is_on_track(puzzle, space.row_size, space.holes, space.steps, 0)
-  prove every size, count in space.tally() { count >= 0 } by {
-    sum_le(space.holes, _ => 0, hole => if hole.size == size { space.cycle / hole.rows } else { 0 })
-  }
 
   if puzzle.can_finish(space.tally(), space.steps.size) {
     prove every spare in space.spares { spare.pieces >= 0 } by {
@@ -225,9 +201,7 @@ proof fn skipped_sizes_lose(puzzle: Puzzle, space: Space, next_size: Int, end: I
   claim space.has_ruled_out(puzzle, end)
 
   (tally, done) = (space.tally(), space.steps.size)
-  prove puzzle.turns(need) >= 1
   prove every size in max(next_size, 0)..end { not puzzle.wins(tally, done, size) } by {
-    unfold puzzle.wins(tally, done, size)
     if size >= space.least_hole_for(need) {
       sum_le(
         space.holes,
@@ -238,8 +212,6 @@ proof fn skipped_sizes_lose(puzzle: Puzzle, space: Space, next_size: Int, end: I
       twin_took_its_turn(puzzle, space, next_size, size)
     }
   }
-
-  more_is_ruled_out(puzzle, space, next_size, end)
 }
 
 proof fn twin_took_its_turn(puzzle: Puzzle, space: Space, next_size: Int, size: Int) {
@@ -253,8 +225,6 @@ proof fn twin_took_its_turn(puzzle: Puzzle, space: Space, next_size: Int, size: 
   claim not puzzle.wins(space.tally(), done, size)
 
   holes = holes_before(last, space.holes)
-  unfold is_on_track(puzzle, space.row_size, space.holes, space.steps, next_size)
-  unfold is_on_track(puzzle, space.row_size, holes, space.steps[..done - 1], last.hole.size)
   if puzzle.wins(space.tally(), done, size) {
     twins_can_swap(puzzle, space.tally_of(holes), done - 1, last.hole.size, size)
   }
@@ -271,15 +241,10 @@ proof fn filling_goes_deeper(puzzle: Puzzle, before: Space, space: Space, index:
   claim space.has_ruled_out(puzzle, 1)
 
   done = before.steps.size
-  unfold is_on_track(puzzle, before.row_size, before.holes, before.steps, hole.size)
-  prove can_split(hole, need, space.cycle)
   prove space.tally() == puzzle.after(before.tally(), need, hole.size)
   hole_has_the_rows(before.holes, index, need, space.cycle)
   prove is_move(puzzle, space.row_size, space.steps[done], done, space.holes)
   prove can_go_on(puzzle, space.row_size, space.holes, done + 1)
-  prove space.steps[..done] == before.steps
-  unfold puzzle.wins(space.tally(), done + 1, 0)
-  unfold is_on_track(puzzle, space.row_size, space.holes, space.steps, 1)
   prove every spare in space.spares {
     spare.pieces == puzzle.spare(space.tally(), done + 1, spare.width)
   } by {
@@ -290,24 +255,6 @@ proof fn filling_goes_deeper(puzzle: Puzzle, before: Space, space: Space, index:
 proof fn hole_has_the_rows(holes: [Hole], index: Size, need: Need, cycle: Int) {
   require index < holes.size, holes[index].rows <= need.rows, cycle >= 0
   claim rows_with(holes, cycle, holes[index].size) >= cycle / need.rows
-
-  size = holes[index].size
-  sum_without(holes, index, hole => if hole.size == size { cycle / hole.rows } else { 0 })
-  sum_le(
-    holes.without(index),
-    _ => 0,
-    hole => if hole.size == size { cycle / hole.rows } else { 0 },
-  )
-  prove cycle / holes[index].rows >= cycle / need.rows
-}
-
-proof fn no_move_is_left(puzzle: Puzzle, space: Space) {
-  require space.has_ruled_out(puzzle, space.row_size + 1), space.steps.size < puzzle.needs.size
-  claim space.is_stuck(puzzle)
-
-  more_is_ruled_out(puzzle, space, space.row_size + 1, 0)
-  unfold is_on_track(puzzle, space.row_size, space.holes, space.steps, space.row_size + 1)
-  unfold puzzle.can_finish(space.tally(), space.steps.size)
 }
 
 proof fn undoing_rules_out_a_size(puzzle: Puzzle, stuck: Space, space: Space, step: Step) {
@@ -323,7 +270,4 @@ proof fn undoing_rules_out_a_size(puzzle: Puzzle, stuck: Space, space: Space, st
   } by {
     a_move_loses_its_waste(puzzle, space.tally(), done, step.hole.size, spare.width)
   }
-
-  unfold puzzle.wins(space.tally(), done, step.hole.size)
-  more_is_ruled_out(puzzle, space, step.hole.size, step.hole.size + 1)
 }

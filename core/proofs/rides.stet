@@ -6,27 +6,17 @@ pub proof fn readings_follow_frames(cohort: Cohort, first: Int, end: Int) {
   claim every number: Int {
     (cohort.readings_before(first) <= number < cohort.readings_before(end))
       == (first <= cohort.frame_of(number) < end)
-  } by {
-    reading_is_before(cohort, number, first)
-    reading_is_before(cohort, number, end)
   }
-
-  reading_is_before(cohort, cohort.readings_before(end), first)
-  reading_is_before(cohort, cohort.readings_before(end), end)
 }
 
 pub proof fn reading_is_before(cohort: Cohort, number: Int, counter: Int) {
   claim (number < cohort.readings_before(counter)) == (cohort.frame_of(number) < counter)
 
-  unfold cohort.frame_of(number)
-  unfold cohort.readings_before(counter)
   ride_is_before(cohort, number.floor_div(cohort.readings_per_ride()), counter)
 }
 
 pub proof fn ride_is_before(cohort: Cohort, earlier: Int, counter: Int) {
   claim (earlier < cohort.rides_before(counter)) == (cohort.ride(earlier) < counter)
-
-  unfold cohort.rides_before(counter)
 }
 
 pub proof fn one_more_frame(cohort: Cohort, counter: Int) {
@@ -37,10 +27,6 @@ pub proof fn one_more_frame(cohort: Cohort, counter: Int) {
       + if cohort.is_ride(counter) { cohort.readings_per_ride() } else { 0 }
 
   earlier = cohort.rides_before(counter)
-  ride_is_before(cohort, earlier - 1, counter)
-  ride_is_before(cohort, earlier, counter)
-  ride_is_before(cohort, earlier - 1, counter + 1)
-  ride_is_before(cohort, earlier, counter + 1)
   ride_is_before(cohort, earlier + 1, counter + 1)
 }
 
@@ -48,17 +34,10 @@ proof fn no_ride_is_skipped(cohort: Cohort, counter: Int) {
   spec next = cohort.ride(cohort.rides_before(counter))
   claim counter <= next < counter + cohort.frames_per_ride() and cohort.is_ride(next)
   claim if cohort.is_ride(counter - 1) { next == counter - 1 + cohort.frames_per_ride() }
-  claim every other in counter..next { not cohort.is_ride(other) } by {
-    ride_is_before(cohort, cohort.rides_before(counter) - 1, other)
-    ride_is_before(cohort, cohort.rides_before(counter), other)
-  }
+  claim every other in counter..next { not cohort.is_ride(other) }
 
   earlier = cohort.rides_before(counter)
-  ride_is_before(cohort, earlier - 1, counter)
   ride_is_before(cohort, earlier, counter)
-  ride_is_before(cohort, earlier - 1, next)
-  ride_is_before(cohort, earlier, next)
-  one_more_frame(cohort, counter - 1)
 }
 
 proof fn other_frames_add_nothing(
@@ -116,7 +95,6 @@ pub proof fn gaps_make_up_for_rides(
     none_are_lost(timeline, cohort.readings_before(counter - 1), end)
   } else {
     gaps_make_up_for_rides(timeline, cohort, reception, earlier, counter - 1)
-    prove not has_counter(arrivals, counter - 1)
     all_are_lost(timeline, cohort.readings_before(counter - 1), end)
   }
 }
@@ -131,7 +109,6 @@ pub proof fn rides_fill_the_span(timeline: Timeline, cohort: Cohort, reception: 
   claim end - first - timeline.missing()
     == ride_count(cohort, reception.arrivals, reception.arrivals.size) * cohort.readings_per_ride()
 
-  readings_follow_frames(cohort, reception.frames.first, reception.frames.end)
   gaps_are_within(timeline, first, end)
   losses_add_up(timeline, Span { first, end })
   gaps_make_up_for_rides(timeline, cohort, reception, reception.arrivals.size, reception.frames.end)
@@ -146,8 +123,6 @@ pub proof fn no_readings_no_rides(cohort: Cohort, reception: Reception, end: Int
   if end <= 0 { return }
   no_readings_no_rides(cohort, reception, end - 1)
   if reception.arrivals.get(end - 1) is some(one) {
-    one_more_frame(cohort, one.counter)
-    readings_follow_frames(cohort, reception.frames.first, one.counter)
     readings_follow_frames(cohort, one.counter + 1, reception.frames.end)
   }
 }

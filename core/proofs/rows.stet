@@ -58,8 +58,6 @@ proof fn period_is_whole_rows(
   scale = rate.count * frame_rate.per.micros()
   prove own.period * cadence.readings * scale == link.payload_size * cadence.frames * scale
   prove own.period * cadence.readings == link.payload_size * cadence.frames
-  prove link.payload_size
-    == cadence.readings * (rows_per_frame / cadence.readings) * (link.payload_size / rows_per_frame)
 }
 
 proof fn frames_end_the_rows(grid: Grid, own: Slot, need: Need) {
@@ -67,7 +65,6 @@ proof fn frames_end_the_rows(grid: Grid, own: Slot, need: Need) {
   claim grid.spot_of(own).column + own.width <= grid.size
 
   row = grid.spot_of(own).row
-  prove 0 <= row < need.rows
   first_reading_is_whole(own, grid.size, row + 1)
 }
 
@@ -89,9 +86,6 @@ proof fn fastest_ends_the_rows(grid: Grid, own: Slot, need: Need, fastest: Slot)
 proof fn readings_are_apart(a: Slot, b: Slot, m: Int, n: Int) {
   require a.never_overlaps(b) or b.never_overlaps(a), 0 <= m <= 1 << 62, 0 <= n <= 1 << 62
   claim a.start(m) + a.width <= b.start(n) or b.start(n) + b.width <= a.start(m)
-
-  unfold a.never_overlaps(b)
-  unfold b.never_overlaps(a)
 }
 
 proof fn slots_share_a_row(grid: Grid, a: Slot, a_need: Need, b: Slot, b_need: Need) {
@@ -102,7 +96,6 @@ proof fn slots_share_a_row(grid: Grid, a: Slot, a_need: Need, b: Slot, b_need: N
   row = grid.spot_of(a).row
   reading = grid.first_of(b) + row / b_need.rows
   prove b.start(reading) == grid.origin + row * grid.size + grid.spot_of(b).column
-  readings_are_apart(a, b, grid.first_of(a), reading)
 }
 
 proof fn slots_make_a_packing(grid: Grid, slots: [Slot], needs: [Need]) {
@@ -117,18 +110,13 @@ proof fn slots_make_a_packing(grid: Grid, slots: [Slot], needs: [Need]) {
 
   spots = slots.map(own => grid.spot_of(own))
   packing = Packing { needs, spots, row_size: grid.size }
-  prove every i, spot in spots { 0 <= spot.row < needs[i].rows }
   prove every i, spot in spots {
     every j, other in spots {
       if i != j and packing.is_in(j, spot.row) { are_side_by_side(needs[i], spot, needs[j], other) }
     }
   } by {
-    unfold packing.is_in(j, spot.row)
     slots_share_a_row(grid, slots[i], needs[i], slots[j], needs[j])
   }
-
-  prove packing.is_valid()
-  unfold can_be_packed(needs, grid.size)
 }
 
 proof fn arrangements_are_packings(
@@ -147,7 +135,6 @@ proof fn arrangements_are_packings(
   prove 1 <= rows_per_frame <= link.payload_size
     and rows_per_frame.is_power_of_two()
     and link.payload_size % rows_per_frame == 0
-  unfold can_be_placed(link, sensors)
   prove every slots: List<Slot> {
     if is_arrangement(slots, link, sensors) { can_be_packed(needs, row_size) }
   } by {
@@ -163,7 +150,6 @@ proof fn arrangements_are_packings(
 
       slots_make_a_packing(grid, slots, needs)
     } else if cadences.find_where(cadence => cadence.readings == rows_per_frame) is some(fastest) {
-      prove slots[fastest].period == row_size
       grid = Grid { origin: slots[fastest].offset, size: row_size }
       prove every i, own in slots { grid.spot_of(own).column + own.width <= row_size } by {
         fastest_ends_the_rows(grid, own, needs[i], slots[fastest])

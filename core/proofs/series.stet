@@ -29,13 +29,10 @@ proof fn missing_is_lost(timeline: Timeline, gap_count: Int, number: Int) {
   decreases gap_count
   claim timeline.lost_before(number) == timeline.missing_in(gap_count)
 
-  if gap_count == 0 {
-    none_are_lost(timeline, 0, number)
-  } else {
+  if gap_count > 0 {
     gap = timeline.losses[gap_count - 1].gap.readings
     missing_is_lost(timeline, gap_count - 1, gap.first)
     all_are_lost(timeline, gap.first, gap.end)
-    none_are_lost(timeline, gap.end, number)
   }
 }
 
@@ -56,7 +53,6 @@ pub proof fn losses_add_up(timeline: Timeline, span: Span) {
   claim timeline.lost_before(span.first) == 0
     and timeline.lost_before(span.end) == timeline.missing()
 
-  missing_is_lost(timeline, 0, span.first)
   missing_is_lost(timeline, timeline.losses.size, span.end)
 }
 
@@ -92,12 +88,6 @@ proof fn gaps_keep_time(series: Series) {
     (kept, own) = (timeline.pace.rate, series.sensor.rate)
     prove every loss in timeline.losses { loss.gap.has_times_of(own) } by {
       equal_rates_have_equal_times(kept, own, loss.gap.readings.first, loss.gap.first_time.micros())
-      equal_rates_have_equal_times(
-        kept,
-        own,
-        loss.gap.readings.end - 1,
-        loss.gap.last_time.micros(),
-      )
     }
   }
 }
@@ -160,18 +150,6 @@ proof fn run_goes_on(
   }
 
   between_gaps(series.timeline(), series.span, gap_count, first, end)
-}
-
-pub proof fn readings_are_counted(series: Series, end: Int) {
-  require series.span.size() > 0, series.span.first <= end <= series.span.end
-  claim series.count_before(end)
-    == if end == series.span.first {
-      0
-    } else {
-      series.count_before(end - 1) + Int(series.has(end - 1))
-    }
-
-  losses_add_up(series.timeline(), series.span)
 }
 
 pub proof fn bytes_are_counted(series: Series) {

@@ -144,9 +144,6 @@ proof fn stretching_pads(
     unpadded = k / unit * size + k % unit
     unpadded_place(unit, size, first, k)
     prove first * size + unpadded < batch.count * size
-    prove row[half + k] == columns.bytes.get(at + unpadded)
-    prove row[half + k] == ideal.get(place_of(masks, batch, column, first * size + unpadded))
-    unfold place_of(masks, batch, column, first * size + unpadded)
   }
 }
 
@@ -164,8 +161,7 @@ proof fn unpadded_place(unit: band.FieldSize, size: band.FieldSize, first: Int, 
 
   padding_is_right(unit, size)
   prove unpadded / size == k / unit and unpadded % size == k % unit
-  prove unpadded < window_size / unit * size <= window_size by { cases unit }
-  padded_place(unit, size, first, unpadded)
+  prove unpadded < window_size / unit * size <= window_size
   prove padding_of(unit, size).squeeze[unpadded] == k
 }
 
@@ -201,14 +197,9 @@ proof fn transposing_spreads(
   } by {
     from = r * unit + k % unit
     prove k / unit < stretched.size
-        and 0 <= from < window_size
-        and from / unit == r
-        and from % unit == k % unit by {
-      cases unit
-    }
-
-    unfold is_stretched(masks, batch, ideal, k / unit, first, stretched[k / unit], half)
-    prove row[half + k] == stretched[k / unit].get(half + from)
+      and 0 <= from < window_size
+      and from / unit == r
+      and from % unit == k % unit
   }
 }
 
@@ -228,9 +219,6 @@ proof fn gathering_gives_the_window(
   }
 
   claim is_window(masks, ideal, batch.starts[window], ours, half)
-
-  unfold masks.can_gather()
-  unfold is_spread(masks, batch, ideal, window, row, half)
 }
 
 pub proof fn fields_are_owned(
@@ -250,12 +238,4 @@ pub proof fn fields_are_owned(
 
   spec at = masks.window_at + place_of(masks, batch, column, byte)
   claim frames.get(at) == ideal.get(at)
-
-  size = Int(masks.field_sizes[column])
-  prove size > 0 and 0 <= byte / size < batch.count
-  k = column * masks.unit + byte % size
-  prove k < window_size and is_in_field(k, masks.unit, masks.field_sizes) by { cases masks.unit }
-  prove masks.spread[k] < window_size and masks.owned[masks.spread[k]] != 0
-  prove has_window(masks, masks.window_at + batch.starts[byte / size], frames, ideal)
-  unfold place_of(masks, batch, column, byte)
 }

@@ -31,9 +31,7 @@ proof fn windows_divide_rides(cohort: Cohort) {
     and has_windows(cohort, windows.trailing_zeros(), cohort.payload_size / windows)
 
   powers_divide(cohort.readings_per_ride(), readings_per_window(cohort))
-  prove windows * window_stride(cohort) == cohort.payload_size by {
-    cases readings_per_window(cohort)
-  }
+  prove windows * window_stride(cohort) == cohort.payload_size
 }
 
 proof fn powers_divide(larger: Int, smaller: Int) {
@@ -43,8 +41,6 @@ proof fn powers_divide(larger: Int, smaller: Int) {
   claim ratio * smaller == larger
     and ratio.trailing_zeros() <= 20
     and 1 << ratio.trailing_zeros() == ratio
-
-  cases larger.trailing_zeros(), smaller
 }
 
 proof fn windows_fill_rides(shuttle: Shuttle, ride_count: Size) {
@@ -56,7 +52,6 @@ proof fn windows_fill_rides(shuttle: Shuttle, ride_count: Size) {
   claim if shuttle.stride <= shuttle.cohort.lead.period { readings_per_window(shuttle.cohort) == 1 }
 
   windows_of(shuttle)
-  unfold shuttle.windows_per_ride()
 }
 
 proof fn windows_of(shuttle: Shuttle) {
@@ -69,9 +64,6 @@ proof fn windows_of(shuttle: Shuttle) {
   } else {
     windows == 1
   }
-
-  unfold shuttle.windows_per_ride()
-  unfold has_windows(cohort, shuttle.window_bits, shuttle.stride)
 }
 
 proof fn window_is_in_its_ride(shuttle: Shuttle, window: Int, ride_count: Int) {
@@ -88,7 +80,6 @@ proof fn window_is_in_its_ride(shuttle: Shuttle, window: Int, ride_count: Int) {
     <= shuttle.cohort.payload_size - window_stride(shuttle.cohort)
 
   windows_of(shuttle)
-  unfold shuttle.windows_per_ride()
 }
 
 proof fn windows_are_inside(
@@ -101,11 +92,7 @@ proof fn windows_are_inside(
   require shuttle.is_located(batch, rides, first), are_inside(rides, shuttle.cohort, size)
   claim every i in 0..batch.count {
     batch.starts[i] + header_size + window_stride(shuttle.cohort) + checksum_size <= size
-  } by {
-    window_is_in_its_ride(shuttle, first + i, rides.size)
   }
-
-  windows_fill_rides(shuttle, rides.size)
 }
 
 proof fn readings_are_inside(
@@ -119,8 +106,6 @@ proof fn readings_are_inside(
   require shuttle.cohort.members.has(member)
   require shuttle.is_located(batch, rides, first), are_inside(rides, shuttle.cohort, size)
   claim singly.is_inside(member, batch, size)
-
-  windows_are_inside(shuttle, batch, rides, first, size)
 }
 
 pub proof fn quotient_is(whole: Int, size: Int, rest: Int) {
@@ -149,12 +134,7 @@ proof fn windows_follow_rides(
   in_ride = window % windows * field_size + byte
   byte_in_ride(window, byte, windows, readings_per_window(cohort), width)
   prove cohort.place_of(member, in_ride)
-      == window % windows * shuttle.stride + cohort.place_of(member, byte) by {
-    unfold cohort.place_of(member, in_ride)
-    unfold cohort.place_of(member, byte)
-  }
-
-  unfold place_in_rides(cohort, member, rides, window * field_size + byte)
+    == window % windows * shuttle.stride + cohort.place_of(member, byte)
 }
 
 proof fn byte_in_ride(window: Int, byte: Int, windows: Int, readings: Int, width: Int) {
@@ -166,9 +146,6 @@ proof fn byte_in_ride(window: Int, byte: Int, windows: Int, readings: Int, width
     and at % (windows * readings * width) == in_ride
   claim in_ride / width == window % windows * readings + byte / width
     and in_ride % width == byte % width
-
-  quotient_is(window / windows, windows * readings * width, in_ride)
-  quotient_is(window % windows * readings + byte / width, width, byte % width)
 }
 
 proof fn copies_are_pulled(
@@ -192,12 +169,10 @@ proof fn copies_are_pulled(
   claim is_pulled(after, first + batch.count, cohort, member, rides, received)
 
   unfold is_pulled(before, first, cohort, member, rides, received)
-  unfold singly.is_copied(after[before.size..], member, batch, received)
   prove every at in before.size..after.size {
     after[at] == received.get(place_in_rides(cohort, member, rides, at))
   } by {
     byte = at - before.size
-    prove after[at] == after[before.size..][byte]
     windows_follow_rides(shuttle, member, rides, first + byte / member.width, byte % member.width)
     unfold source_of(batch.starts[..batch.count], header_size + member.at, member.width, byte)
   }
@@ -235,15 +210,11 @@ proof fn column_is_pulled(
     received,
   )
 
-  prove 0 <= start <= start + batch.count * size <= columns.bytes.size by { cases masks.unit }
   after = before + columns.bytes[start..][..batch.count * size]
-  unfold is_pulled(before, first * per_window, cohort, member, rides, received)
-  prove before.size == first * size
   prove every at in before.size..after.size {
     after[at] == received.get(place_in_rides(cohort, member, rides, at))
   } by {
     byte = at - before.size
-    prove after[at] == columns.bytes[start + byte]
     column_follows_rides(shuttle, member, batch, rides, first, masks, column, byte)
   }
 }
@@ -269,7 +240,6 @@ proof fn column_follows_rides(
 
   prove size > 0 and 0 <= byte / size < batch.count
   windows_follow_rides(shuttle, member, rides, first + byte / size, byte % size)
-  unfold shuffles.place_of(masks, batch, column, byte)
 }
 
 spec fn Shuttle.can_push(
@@ -324,8 +294,6 @@ proof fn columns_are_apart(masks: Masks, batch: Batch, column: Int) {
     other * batch_size * masks.unit + batch.count * masks.field_sizes[other]
       <= column * batch_size * masks.unit
   }
-
-  cases masks.unit
 }
 
 proof fn batch_is_wanted(
@@ -350,8 +318,6 @@ proof fn batch_is_wanted(
 
   windows_fill_rides(shuttle, rides.count)
   prove (first + batch.count) * size <= rides.count * shuttle.windows_per_ride() * size
-  prove rides.count * shuttle.windows_per_ride() * size
-    == rides.count * cohort.readings_per_ride() * member.width
   unfold rides.should_carry(member, cohort, readings, ideal)
 }
 
@@ -368,7 +334,6 @@ proof fn copies_are_wanted(
   require shuttle.can_push(batch, rides, first, readings, ideal)
   claim singly.is_wanted(member, batch, rides.earlier + first, readings, ideal)
 
-  prove member.sensor < readings.size
   prove every n in 0..batch.count {
     every at in batch.starts[n] + header_size + member.at
         ..batch.starts[n] + header_size + member.at + member.width {
@@ -382,7 +347,6 @@ proof fn copies_are_wanted(
     byte = at - (Int(batch.starts[n]) + header_size + member.at)
     windows_follow_rides(shuttle, member, rides.starts(), first + n, byte)
     batch_is_wanted(shuttle, member, batch, rides, first, readings, ideal, n * member.width + byte)
-    prove shuttle.cohort.place_of(member, byte) == member.at + byte
   }
 }
 
@@ -409,8 +373,6 @@ proof fn copies_are_pushed(
     prove singly.is_written(member, batch.starts[byte / member.width - first], frames, ideal)
     (window, rest) = (byte / member.width, byte % member.width)
     windows_follow_rides(shuttle, member, rides.starts(), window, rest)
-    prove window * (readings_per_window(shuttle.cohort) * member.width) + rest == byte
-    prove shuttle.cohort.place_of(member, rest) == member.at + rest
     prove place_in_rides(shuttle.cohort, member, rides.starts(), byte)
       == batch.starts[window - first] + header_size + member.at + rest
   }
@@ -486,6 +448,8 @@ proof fn column_is_pushed(
       column,
       byte - first * size,
     )
+
+    // A field's bytes are among those that the band writes in each window.
     shuffles.fields_are_owned(masks, batch, column, byte - first * size, frames, ideal)
   }
 }

@@ -44,11 +44,6 @@ proof fn rides_are_counted(cohort: Cohort, frames: Span) {
   spec (left, step) = (frames.end - cohort.ride(earlier), cohort.frames_per_ride())
   claim cohort.rides_before(frames.end)
     == earlier + if left <= 0 { 0 } else { (left + step - 1) / step }
-
-  count = if left <= 0 { 0 } else { (left + step - 1) / step }
-  ride_is_before(cohort, earlier - 1, frames.first)
-  ride_is_before(cohort, earlier + count - 1, frames.end)
-  ride_is_before(cohort, earlier + count, frames.end)
 }
 
 proof fn first_reading_is_shared(cohort: Cohort, member: Member, own: Slot, counter: Int) {
@@ -62,7 +57,6 @@ proof fn first_reading_is_shared(cohort: Cohort, member: Member, own: Slot, coun
   slot_follows_cohort(own, cohort, member, number)
   unfold own.frame_of(number - 1, cohort.payload_size)
   unfold own.frame_of(number, cohort.payload_size)
-  prove own.start(number - 1) < counter * cohort.payload_size <= own.start(number)
 }
 
 proof fn rides_reach_the_slot(
@@ -87,13 +81,9 @@ proof fn rides_reach_the_slot(
   (ride, turn) = (reading / per_ride, reading % per_ride)
   slot_follows_cohort(own, cohort, member, number)
   reading_has_a_ride(cohort, frames.first, ride, turn)
-  prove 0 <= ride < rides.count
   prove rides.starts()[ride] == (cohort.frame_of(number) - frames.first) * frame_size_of(cohort)
-  prove reading * width + byte == ride * (per_ride * width) + (turn * width + byte)
   quotient_is(ride, per_ride * width, turn * width + byte)
   place_in_reading(cohort, member, turn, turn * width + byte)
-  unfold place_in_rides(cohort, member, rides.starts(), reading * member.width + byte)
-  unfold place_in_block(cohort, own, frames.first, number)
 }
 
 proof fn reading_has_a_ride(cohort: Cohort, first: Position, ride: Int, turn: Int) {
@@ -104,9 +94,7 @@ proof fn reading_has_a_ride(cohort: Cohort, first: Position, ride: Int, turn: In
   claim cohort.frame_of(number)
     == cohort.ride(cohort.rides_before(first)) + ride * cohort.frames_per_ride()
 
-  unfold cohort.readings_before(first)
   unfold cohort.frame_of(number)
-  quotient_is(cohort.rides_before(first) + ride, cohort.readings_per_ride(), turn)
 }
 
 proof fn block_has_the_stream(
@@ -129,14 +117,11 @@ proof fn block_has_the_stream(
 
   slot_follows_cohort(own, cohort, member, number)
   in_payload = own.start(number).floor_mod(cohort.payload_size)
-  prove own.start(number) == cohort.frame_of(number) * cohort.payload_size + in_payload
   quotient_is(
     cohort.frame_of(number) - frames.first,
     frame_size_of(cohort),
     header_size + in_payload + byte,
   )
-  unfold place_in_block(cohort, own, frames.first, number)
-  unfold load.unsealed_byte(frames.first, at)
 }
 
 proof fn rides_want_the_readings(
@@ -157,7 +142,6 @@ proof fn rides_want_the_readings(
   claim rides.should_carry(member, cohort, load.readings, ideal)
 
   (own, width) = (load.schedule.slots[member.sensor], Int(member.width))
-  first_reading_is_shared(cohort, member, own, load.first_frame)
   first_reading_is_shared(cohort, member, own, frames.end)
   prove load.has_enough(frames.end)
   prove (cohort.readings_before(frames.end) - cohort.readings_before(load.first_frame)) * width
@@ -169,16 +153,11 @@ proof fn rides_want_the_readings(
       == load.readings[member.sensor].get(rides.earlier * width + byte)
   } by {
     number = cohort.readings_before(frames.first) + byte / width
-    prove 0 <= byte / width < rides.count * cohort.readings_per_ride()
-    prove byte / width * width + byte % width == byte
     rides_reach_the_slot(cohort, member, own, frames, rides, byte / width, byte % width)
-    prove cohort.readings_before(frames.first) <= number < cohort.readings_before(frames.end)
     reading_is_before(cohort, number, frames.first)
     reading_is_before(cohort, number, frames.end)
     block_has_the_stream(cohort, member, own, load, frames, number, byte % width)
     stream_has_each_byte(load, member.sensor, number, byte % width)
-    prove (number - cohort.readings_before(load.first_frame)) * own.width + byte % width
-      == rides.earlier * width + byte
   }
 }
 
@@ -197,14 +176,12 @@ proof fn slot_byte_has_a_reading(cohort: Cohort, member: Member, own: Slot, fram
   claim cohort.readings_before(frames.first) <= number < cohort.readings_before(frames.end)
   claim 0 <= at - place_in_block(cohort, own, frames.first, number) < member.width
 
-  unfold is_in_slot(own, cohort.payload_size, frames.first, at)
   slot_follows_cohort(own, cohort, member, number)
   in_payload = own.start(number).floor_mod(cohort.payload_size)
   prove own.start(number) == cohort.frame_of(number) * cohort.payload_size + in_payload
   prove cohort.frame_of(number) == frames.first + at / frame_size_of(cohort)
   prove 0 <= at / frame_size_of(cohort) < frames.size()
   readings_follow_frames(cohort, frames.first, frames.end)
-  unfold place_in_block(cohort, own, frames.first, number)
 }
 
 proof fn none_are_aboard(cohort: Cohort, load: Cargo, frames: Span, block: [u8], ideal: [u8]) {
@@ -212,7 +189,6 @@ proof fn none_are_aboard(cohort: Cohort, load: Cargo, frames: Span, block: [u8],
   require cohort.rides_before(frames.first) == cohort.rides_before(frames.end)
   claim is_aboard(cohort, load, frames.first, block, ideal)
 
-  prove cohort.readings_before(frames.first) == cohort.readings_before(frames.end)
   prove every member in cohort.members {
     every at in 0..block.size {
       not is_in_slot(load.schedule.slots[member.sensor], cohort.payload_size, frames.first, at)
@@ -239,8 +215,6 @@ proof fn carried_are_aboard(
 
   claim is_aboard(cohort, load, frames.first, block, ideal)
 
-  prove cohort.readings_before(frames.end)
-    == cohort.readings_before(frames.first) + rides.count * cohort.readings_per_ride()
   prove every member in cohort.members {
     every at in 0..block.size {
       if is_in_slot(load.schedule.slots[member.sensor], cohort.payload_size, frames.first, at) {
@@ -256,9 +230,6 @@ proof fn carried_are_aboard(
       at - place_in_block(cohort, own, frames.first, number),
     )
     rides_reach_the_slot(cohort, member, own, frames, rides, reading, byte)
-    prove 0
-      <= reading * member.width + byte
-      < rides.count * cohort.readings_per_ride() * member.width
   }
 }
 
@@ -271,7 +242,6 @@ proof fn all_are_aboard(loom: Loom, load: Cargo, first: Int, block: [u8]) {
   claim every at, byte in block { byte == ideal[at] } by {
     position = position_of(load.schedule.link.payload_size, first, at)
     unfold load.unsealed_byte(first, at)
-    unfold load.byte_at(position)
     if load.schedule.slots.find_where(own => own.uses(position)) is some(sensor) {
       prove is_in_slot(load.schedule.slots[sensor], load.schedule.link.payload_size, first, at)
       prove loom.shuttles[loom.shuttle_of[sensor]].cohort.has_sensor(sensor)
@@ -290,17 +260,11 @@ proof fn sealing_finishes_a_frame(load: Cargo, format: Format, start: Size, n: I
   claim 0 <= n * frame_size <= size - frame_size
   claim every at in 0..payload_size {
     load.payload(first + n)[at] == load.unsealed_byte(first, n * frame_size + header_size + at)
-  } by {
-    quotient_is(n, frame_size, header_size + at)
-    unfold load.unsealed_byte(first, n * frame_size + header_size + at)
   }
 
   claim every at in n * frame_size..n * frame_size + frame_size {
     load.wire_byte(format, start + at)
       == format.sealed(first + n, load.payload(first + n))[at - n * frame_size]
-  } by {
-    quotient_is(start / frame_size + n, frame_size, at - n * frame_size)
-    unfold load.wire_byte(format, start + at)
   }
 }
 
@@ -313,10 +277,4 @@ proof fn wire_has_frame(load: Cargo, format: Format, n: Int, bytes: [u8]) {
     n * size + size <= bytes.size
 
   claim is_frame_of(load, format, n, bytes)
-
-  frame = format.sealed(load.first_frame + n, load.payload(load.first_frame + n))
-  prove every at in 0..size { frame[at] == bytes[n * size + at] } by {
-    quotient_is(n, size, at)
-    unfold load.wire_byte(format, n * size + at)
-  }
 }
