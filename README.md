@@ -87,18 +87,31 @@ About nine tenths of that memory is what the caller holds: an hour's readings, i
 Sensors of one rate that ride in the same frames form a cohort, and the larger spacecraft has about 20. Planning time grows with the sensors times the cohorts and the holes between their slots. It's 0.05 s for 100,000 sensors in a dozen cohorts, and 1 s for 20,000 that each have their own. Each break in the counters costs a few nanoseconds for each cohort.
 
 ## What's proved, checked and tested
-**Checked on every call of `plan`:** each sensor has one evenly spaced slot of its own width at exactly its rate, no two readings ever share a byte, and no reading crosses the end of a frame. It's proved that every layout has passed this check, and that passing it means those things for all time. The search that finds the slots isn't proved, and `plan` would panic if it proposed bad ones.
+The claims are in weaver.stet, round_trip.stet, core/series.stet and core/grounds.stet.
+
+**Checked on every call of `plan`:**
+- Each sensor has one evenly spaced slot of its own width at exactly its rate, no two readings ever share a byte, and no reading crosses the end of a frame.
+- A refusal's remedies have such slots too: all the sensors in the larger payload, and the others once those named are left out.
+
+It's proved that every layout and remedy has passed this check, and that passing it means those things for all time. It isn't proved that the search's slots pass, and `plan` would panic if they didn't.
 
 **Proved:**
-- The calculation of which readings a span of frames carries gives exactly those whose slots start in those frames.
-- A rate's time for reading `n`, whenever it gives one, is `n / rate` rounded down to a microsecond, so times don't drift. So is the time that a series works out in fixed point for a gap, for `time_of`, or for the reading after a gap.
+- **Refusals.** If sensors are refused as too many or too fragmented, no arrangement of them exists, however many there are. The bytes short are worked out exactly from their widths and rates, and only then rounded to an `F64`. A refusal that names a sensor is true of that sensor.
+- **Weaving.** Each frame has its counter, its checksum, each reading in its own sensor's slot, and 0 elsewhere. `weave` fails just when the readings don't match `readings_in`, or the counters have run out.
+- **Separating.** Whatever bytes are received, each series has just the bytes of its own sensor's slot in the intact frames, under the numbers that their counters give. Every other reading in the span is a gap, and so are those of a counter that came with two payloads. An intact frame is only passed over if it starts in the header or payload of another. This covers the vector code and the parallel loops.
+- **The round trip.** A reading in a frame that arrives comes back from `separate` unchanged, under its own sensor and number, whatever happened to other frames, and none is made up. That's for frames from one call of `weave`, with their span expected. It supposes that no damaged or forged frame passes the checksum, and leaves out a frame that starts inside another intact one.
+- **Streams.** Each of a `Receiver`'s captures is as right as `separate`'s, for its piece and the bytes kept before it. It starts where the last one ended, and the start of a frame that's cut off is kept for the next piece.
+- **Times.** Every time from `entries()`, `gaps()` and `time_of` is `n / rate` for the sensor's own rate, rounded down to a microsecond. `entries()` covers each reading once and in order, with the bytes that `get` gives.
+- **Panics.** No received bytes can make `separate`, `receive`, `receive_with` or `finish` panic, nor `entries()`, `gaps()`, `get` or `time_of` on their series. A span or a number that you pass has to be in range, and the function that you give `receive_with` may still panic.
+- **Sizes.** Whatever the counters say, a capture's readings add up to no more bytes than it was made from, and a series has at most one more gap than it has readings. A `Receiver` keeps less than a frame of its stream.
 - The search for slots always ends.
-- A header decodes to the counter that it was made from.
 
 **Only tested:**
-- That sensors are refused as too many or too fragmented only if no arrangement exists, by trying every offset for small sets, and that both remedies work. A large, very tight set can reach `search_limit`, and the refusal then says that instead.
-- The shuffles, against a byte-at-a-time model, on the processor's own vector instructions for each width, and on real threads for long passes.
-- That searching for frames on several threads finds just what a plain search does.
-- The times of the other readings in `entries()`, which come from adding a step to the one before.
-- That lost, damaged, repeated and reordered frames never shift another reading, and that each missing reading is a gap. The calculations above are proved, but the code that joins them up is only tested.
-- That received bytes can't cause a panic. Indexes that aren't proved are checked as the code runs.
+- Real memory. The proofs count readings and gaps, and not the heap, working lists or the series that a receiver holds on to. test/memory.sh measures the built program under four attacks. Streams of 128 MB and the longest outage each take under 16 MB. The worst input there has a gap before nearly every reading, and takes about 30 times its size, so limit how much you pass in one call.
+- That `plan` places a set, and doesn't stop at `search_limit`. A large, very tight set can reach that limit, and the refusal then says so, and not that there's no way. The same goes for planning again with a remedy.
+- That a larger payload is offered whenever one would do, and is the smallest, and that not too many sensors are left out.
+- That a whole stream gives the same readings wherever it's cut. Each piece is proved, but no claim spans several.
+- That `plan` and `weave` don't panic. Their proofs are about calls that return or fail.
+- That a damaged frame, or one of another layout, fails its checksum.
+- A capture's counts of lost, repeated and stray frames and of skipped bytes, the details of a `WeaveError`, and the wording of refusals.
+- That the processor's own vector instructions and real threads do what the proofs suppose. test/vectors.sh and test/threads.sh run them in a built program.
