@@ -54,6 +54,18 @@ test "a long list of sensors to leave out is cut short in the message" {
       + "use a payload of 9 bytes, or leave out s2, s3, s4, s5, s6 and 2 more"
 }
 
+test "a fast sensor that fits nowhere doesn't take the others out with it" {
+  sensors = [
+    sensor("gyro", 3, Rate.hz(32)),
+    sensor("bus", 4, Rate.hz(4)),
+    sensor("heat", 4, Rate.hz(4)),
+  ]
+
+  expect refusal_text(16, sensors)
+    == "a payload of 16 bytes is 16 short of what the sensors need per frame; "
+      + "use a payload of 56 bytes, or leave out gyro"
+}
+
 test "a set can be too large for any payload" {
   sensors = [sensor("camera", max_payload_size, Rate.hz(4)), sensor("bus", 1, Rate.hz(4))]
   expect refusal_text(8, sensors)
