@@ -1,3 +1,5 @@
+import random
+
 fn link_of(payload_size: Int) -> Link { Link { payload_size, frame_rate: Rate.hz(4) } }
 
 fn sensor(name: Str, width: Int, rate: Rate) -> Sensor { Sensor { name, width, rate } }
@@ -107,6 +109,26 @@ test "both remedies work, and no smaller payload would" (shapes: List<(u8, u8)>,
 
     others = sensors.filter(each => not shortfall.left_out.has(each.name))
     expect refusal_text(payload_size, others, 100_000) == "placed"
+  }
+}
+
+test "no sensor is left out that has room beside the others" (seed: u32) {
+  var rng = random.new(seed)
+  link = link_of(8 * (1 + rng.below(3)))
+  sensors = List.filled_by(1 + rng.below(12), i => {
+    sensor("s{i}", 1 + rng.below([3, 8, 26][rng.below(3)]), Rate.hz(1 << rng.below(6)))
+  })
+
+  _ = Schedule.new(link, sensors, 100_000) catch :no_room(shortfall) {
+    // The others are placed again without taking a choice back, so no limit can refuse them.
+    others = Schedule.new(link, sensors.filter(one => not shortfall.left_out.has(one.name)), 0)
+    for named in sensors.filter(one => shortfall.left_out.has(one.name)) {
+      period = link.payload_size * link.frame_rate.count / named.rate.count
+      for offset in 0..period - named.width + 1 {
+        slots = others.slots + [Slot { offset, width: named.width, period }]
+        expect not is_sound(link, others.sensors + [named], slots)
+      }
+    }
   }
 }
 
