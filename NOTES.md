@@ -17,6 +17,7 @@
 - Sensors need distinct names, and a sensor has to be read more often than once in 2^40 frames.
 - Rates that differ by 2^63 times or more are refused as unrelated, even by a power of two.
 - A payload's size has to be a multiple of the fastest sensor's readings per frame. Otherwise its slots couldn't be evenly spaced.
+- The sensors that a refusal says to leave out are those that find no room when the fastest, and then the widest, choose first. One that doesn't fit even alone has no effect on the others.
 - A payload size, a width or a rate outside its type's range is the caller's mistake, and panics where it's written. For numbers from outside, use `PayloadSize.of`, `Width.of`, `Count.of` and `Interval.of`.
 - If one counter comes with two different payloads in one call, neither is believed. It's a gap, and is listed in `conflicts`.
 - A `Receiver` never revises a capture. A frame that comes after its counter was covered is dropped and counted in `stray_frames`, and so is a frame outside the span that `separate` was told to expect.

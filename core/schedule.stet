@@ -99,16 +99,8 @@ fn find_slots(link: Link, sensors: [Sensor], cadences: [Cadence], search_limit: 
     refusal is :no_room(_) and is_justified(refusal, link, sensors)
   }
 
-  // A row is as long as the fastest sensor's period, or a whole payload if that's shorter.
-  rows_per_frame = cadences.map(cadence => cadence.readings).max() else 1
+  (needs, rows_per_frame) = in_rows(sensors, cadences)
   row_size = link.payload_size / rows_per_frame
-  needs = List.filled_by(sensors.size, i => {
-    Need {
-      width: sensors[i].width,
-      rows: rows_per_frame / cadences[i].readings * cadences[i].frames,
-    }
-  })
-
   proof arrangements_are_packings(link, sensors, cadences, needs, rows_per_frame)
   cause: Cause = match placement.place(needs, row_size, search_limit) {
     :placed(slots) => return slots
@@ -119,9 +111,23 @@ fn find_slots(link: Link, sensors: [Sensor], cadences: [Cadence], search_limit: 
   fail :no_room(Shortfall {
     cause,
     payload_size: link.payload_size,
-    left_out: names_to_leave_out(link, sensors, needs, row_size),
+    left_out: names_to_leave_out(link, sensors, cadences),
     payload_size_that_fits: larger_payload(link, sensors, needs, rows_per_frame, search_limit),
   })
+}
+
+// Returns what each sensor needs, and how many rows a frame has. A row is as long as the fastest
+// sensor's period, or a whole payload if that's shorter.
+inline fn in_rows(sensors: [Sensor], cadences: [Cadence]) -> (List<Need>, Int) {
+  rows_per_frame = cadences.map(cadence => cadence.readings).max() else 1
+  needs = List.filled_by(sensors.size, i => {
+    Need {
+      width: sensors[i].width,
+      rows: rows_per_frame / cadences[i].readings * cadences[i].frames,
+    }
+  })
+
+  (needs, rows_per_frame)
 }
 
 // Says why sensors that have no arrangement have none.
@@ -144,10 +150,10 @@ fn shortage(link: Link, sensors: [Sensor], cadences: [Cadence]) -> Cause {
   if excess > 0 { :too_many_bytes(F64(excess) / F64(max_frames)) } else { :fragmented }
 }
 
-fn names_to_leave_out(link: Link, sensors: [Sensor], needs: [Need], row_size: Int) -> List<Text> {
+fn names_to_leave_out(link: Link, sensors: [Sensor], cadences: [Cadence]) -> List<Text> {
   claim can_be_placed(link, without(sensors, result))
 
-  found = placement.place_what_fits(needs, row_size)
+  found = slots_that_fit(link, sensors, cadences)
   var names = List<Text>()
   for i, own in found {
     if own is none { names.push(sensors[i].name) }
@@ -157,6 +163,22 @@ fn names_to_leave_out(link: Link, sensors: [Sensor], needs: [Need], row_size: In
   others = sensors.filter(sensor => not unplaced.has(sensor.name))
   check_slots(link, others, found.filter_map(own => own))
   names
+}
+
+// Returns a slot for each sensor that finds room, when the fastest and widest choose first.
+fn slots_that_fit(link: Link, sensors: [Sensor], cadences: [Cadence]) -> List<Slot?> {
+  // A sensor that doesn't fit even alone mustn't cut the others' rows short.
+  indexes = List.filled_by(sensors.size, i => i)
+  candidates = indexes.filter(i => sensors[i].width <= link.payload_size / cadences[i].readings)
+  (needs, rows_per_frame) =
+    in_rows(candidates.map(i => sensors[i]), candidates.map(i => cadences[i]))
+
+  var slots = List<Slot?>.filled(sensors.size, none)
+  for k, own in placement.place_what_fits(needs, link.payload_size / rows_per_frame) {
+    slots[candidates[k]] = own
+  }
+
+  slots
 }
 
 // Bisects on the row's size, since whatever fits in a row fits in a longer one.
