@@ -6,12 +6,14 @@ import weaver { Layout, Link, Rate, Receiver, Sensor, Span }
 
 const megabyte = 1 << 20
 
-// Each stream is 128 MB or more, in pieces of 1 MB or less. The other attacks are one call.
+// The first two are streams of 128 MB or more, in pieces of 1 MB or less. The next two are one
+// call.
 table Attack    | most_megabytes: Int {
   endless_noise | 16
   taking_turns  | 16
   longest_gap   | 16
   many_gaps     | 160
+  backlogs      | 128
 }
 
 fn layout_of(payload_size: Int, sensors: [(Int, Rate)]) -> Layout {
@@ -68,6 +70,19 @@ fn many_gaps() {
   if capture.series[0].gaps().size != count - 1 { panic("a gap is missing") }
 }
 
+// Receivers each take a backlog of 16 MB in one piece, and then go live. Only the peak can be read,
+// so there are many, and whatever each one holds on to adds up.
+fn backlogs() {
+  layout = layout_of(1024, [(1024, Rate.hz(1))])
+  count = 16 * megabyte / layout.frame_size()
+  backlog = List.filled_by(count, n => frame(layout, n)).flatten()
+  var receivers = List.filled(16, Receiver(layout, 0))
+  for edit receiver in receivers {
+    _ = receiver.receive(backlog)
+    if receiver.receive(frame(layout, count)).series[0].count() != 1 { panic("a frame was lost") }
+  }
+}
+
 fn peak_memory() -> Int {
   :ok(_, _, peak) = Process.resource_usage() else panic("the peak of memory can't be read")
   peak
@@ -81,6 +96,7 @@ fn main() {
     :taking_turns => taking_turns()
     :longest_gap => longest_gap()
     :many_gaps => many_gaps()
+    :backlogs => backlogs()
   }
 
   megabytes = (peak_memory() - before) / megabyte
