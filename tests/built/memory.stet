@@ -6,8 +6,7 @@ import weaver { Layout, Link, Rate, Receiver, Sensor, Span }
 
 const megabyte = 1 << 20
 
-// The first two are streams of 128 MB or more, in pieces of 1 MB or less. The next two are one
-// call.
+// The first two are streams of 128 MB or more, in pieces of 1 MB or less.
 table Attack    | most_megabytes: Int {
   endless_noise | 16
   taking_turns  | 16
@@ -70,16 +69,36 @@ fn many_gaps() {
   if capture.series[0].gaps().size != count - 1 { panic("a gap is missing") }
 }
 
-// Receivers each take a backlog of 16 MB in one piece, and then go live. Only the peak can be read,
-// so there are many, and whatever each one holds on to adds up.
+type Call = receive | receive_with
+
+// Returns how many readings the first sensor got.
+fn count_readings(edit receiver: Receiver, call: Call, piece: [u8]) -> Size {
+  match call {
+    :receive => receiver.receive(piece).series[0].count()
+    :receive_with => receiver.receive_with(piece, capture => capture.series[0].count())
+  }
+}
+
+// Receivers each take 16 MB of frames or noise in one piece, and then go live, by either call. Only
+// the peak can be read, so there are many, and whatever each one holds on to adds up.
 fn backlogs() {
   layout = layout_of(1024, [(1024, Rate.hz(1))])
   count = 16 * megabyte / layout.frame_size()
-  backlog = List.filled_by(count, n => frame(layout, n)).flatten()
-  var receivers = List.filled(16, Receiver(layout, 0))
-  for edit receiver in receivers {
-    _ = receiver.receive(backlog)
-    if receiver.receive(frame(layout, count)).series[0].count() != 1 { panic("a frame was lost") }
+  frames = List.filled_by(count, n => frame(layout, n)).flatten()
+  noise = List.filled(frames.size, u8(0))
+  fresh = Receiver(layout, 0)
+  for backlog in [frames[..], noise[..]] {
+    for first_call in Call.all {
+      for live_call in Call.all {
+        var receivers = List.filled(16, fresh)
+        for edit receiver in receivers {
+          _ = count_readings(edit receiver, first_call, backlog)
+          if count_readings(edit receiver, live_call, frame(layout, count)) != 1 {
+            panic("a live frame was lost")
+          }
+        }
+      }
+    }
   }
 }
 
