@@ -21,6 +21,6 @@
 - A payload size, a width or a rate outside its type's range is the caller's mistake, and panics where it's written. For numbers from outside, use `PayloadSize.of`, `Width.of`, `Count.of` and `Interval.of`.
 - If one counter comes with two different payloads in one call, neither is believed. It's a gap, and is listed in `conflicts`.
 - A `Receiver` never revises a capture. A frame that comes after its counter was covered is dropped and counted in `stray_frames`, and so is a frame outside the span that `separate` was told to expect.
-- If the function that's passed to `receive_with` fails, its piece still counts as received. Between calls the receiver holds on to the series that it lent, and their memory, but lets them go after each 4 MB or so of input.
+- If the function that's passed to `receive_with` fails, its piece still counts as received. Between calls the receiver holds on to the series that it lent, and their memory, but lets them go after each 4 MB or so of input, and at any call of `receive`. It also keeps room to copy a piece of up to 4 MB.
 - With frames more than about a second apart, `frame_limit` is below 2^40, so that every reading's time fits in a Duration.
 - Which slots the search picks is part of the wire format. If a change moves them, the two ends' fingerprints differ, and each rejects the other's frames.

@@ -107,7 +107,7 @@ It's proved that every layout and remedy has passed this check, and that passing
 - The search for slots always ends.
 
 **Only tested:**
-- Real memory. The proofs count readings and gaps, and not the heap, working lists or the series that a receiver holds on to. test/memory.sh measures the built program under four attacks. Streams of 128 MB and the longest outage each take under 16 MB. The worst input there has a gap before nearly every reading, and takes about 30 times its size, so limit how much you pass in one call.
+- Real memory. The proofs count readings and gaps, and not the heap, working lists or the series that a receiver holds on to. test/memory.sh measures the built program. Streams of 128 MB and the longest outage each take under 16 MB, and a receiver gives back the memory of a large piece once the pieces are small again. The worst input there has a gap before nearly every reading, and takes about 30 times its size, so limit how much you pass in one call.
 - That `plan` places a set, and doesn't stop at `search_limit`. A large, very tight set can reach that limit, and the refusal then says so, and not that there's no way. The same goes for planning again with a remedy.
 - That a larger payload is offered whenever one would do, and is the smallest, and that not too many sensors are left out.
 - That a whole stream gives the same readings wherever it's cut. Each piece is proved, but no claim spans several.

@@ -274,6 +274,9 @@ spec fn Receiver.has_received(self, before: Receiver, piece: [u8], capture: Capt
 const spare_lifetime = 4 << 20
 const spare_lifetime_in_pieces = 4
 
+// Each piece is copied to `pending`, which keeps that memory for the next one, up to this size.
+const largest_buffered_piece = 4 << 20
+
 // Without `first_frame`, the series start at the lowest counter in the first piece that has any.
 pub fn Receiver.new(take layout: Layout, first_frame: Position? = none) -> Receiver {
   require if first_frame is some(first) { first <= layout.frame_limit() }
@@ -286,6 +289,7 @@ pub fn Receiver.receive(edit self, piece: [u8]) -> Capture {
   claim never panics
   claim @has_received(old self, piece, result)
 
+  @spare = none  // Or a caller who has stopped borrowing would never get that memory back.
   @next_capture(piece, none)
 }
 
@@ -337,6 +341,7 @@ fn Receiver.next_capture(edit self, piece: [u8], take spare: List<Series>?) -> C
   // The last few bytes aren't skipped yet, since they may be the start of a frame.
   capture.skipped_bytes -= @pending.size - max(resume_at, claimed_to)
   @pending.remove_range(0, resume_at)
+  if piece.size > largest_buffered_piece { @pending.shrink_to_fit() }
   @claimed = max(claimed_to - resume_at, 0)
   capture
 }
