@@ -51,6 +51,7 @@ pub type Gap = series.Gap
 pub type Layout { pub readonly schedule: Schedule, format: Format, loom: Loom }
   claim @format.payload_size == @schedule.link.payload_size
     and can_time(@schedule, @format.frame_limit)
+    and not can_time(@schedule, @format.frame_limit + 1)
   claim identical(@loom.schedule, @schedule)
 
 // Gives each sensor evenly spaced slots at exactly its rate. `search_limit` is how many choices the
@@ -149,6 +150,12 @@ pub data Capture {
 
 // Returns the series of the sensor with this name.
 pub fn Capture.get(self, name: Str) -> read Series? {
+  claim if result is some(own) {
+    own.sensor.name == name and any other in @series { identical(other, own) }
+  } else {
+    every other in @series { other.sensor.name != name }
+  }
+
   @series.first_where(each => each.sensor.name == name)
 }
 
@@ -183,7 +190,9 @@ pub fn Layout.separate(self, received: [u8], expected: Span? = none) -> Capture 
   claim if expected is some(frames) {
     result.frames == frames
   } else {
-    every one in found { result.frames.has(one.counter) }
+    (every one in found { result.frames.has(one.counter) })
+      and (result.frames.size() == 0
+        or (has_counter(found, result.frames.first) and has_counter(found, result.frames.end - 1)))
   }
 
   scan = @format.scan(received)
@@ -247,7 +256,8 @@ pub type Receiver {
   claim if @spare is some(lent) { @layout.loom.can_reuse(lent) }
 
 // Whether the capture has the frames in a piece and the bytes that were kept before it. It starts
-// where the last one ended, and reaches the highest counter. A frame that's cut off is kept.
+// where the last one ended, and reaches the highest counter. It goes no further, since frames that
+// are still to come would then be dropped as stray. A frame that's cut off is kept.
 spec fn Receiver.has_received(self, before: Receiver, piece: [u8], capture: Capture) -> Bool {
   received = before.pending + piece
   identical(@layout, before.layout)
@@ -262,6 +272,10 @@ spec fn Receiver.has_received(self, before: Receiver, piece: [u8], capture: Capt
     and any found: List<Arrival> {
       @layout.is_capture_of(capture, received, found)
         and @layout.format.can_resume_at(received.size - @pending.size, found, received.size)
+        and (capture.frames.size() == 0 or has_counter(found, capture.frames.end - 1))
+        and (before.next_frame is not none
+          or @next_frame is none
+          or has_counter(found, capture.frames.first))
         and every one in found {
           one.counter < capture.frames.end
             and (before.next_frame is not none or capture.frames.has(one.counter))
@@ -280,6 +294,9 @@ const largest_buffered_piece = 4 << 20
 // Without `first_frame`, the series start at the lowest counter in the first piece that has any.
 pub fn Receiver.new(take layout: Layout, first_frame: Position? = none) -> Receiver {
   require if first_frame is some(first) { first <= layout.frame_limit() }
+  claim identical(result.layout, layout)
+    and result.next_frame == first_frame
+    and result.pending.is_empty()
 
   Receiver { layout, next_frame: first_frame }
 }
@@ -354,6 +371,8 @@ pub fn Receiver.finish(take self, end_frame: Position? = none) -> Capture {
   claim @layout.is_capture_of(result, @pending, [])
   claim if @next_frame is some(first) {
     result.frames == Span { first, end: max(first, end_frame else 0) }
+  } else {
+    result.frames.size() == 0
   }
 
   first = @next_frame else end_frame else 0
