@@ -4,6 +4,10 @@
 - **Is "even spacing" measured with or without the frame's header?** Here it's measured in the payloads laid end to end, so the header and the checksum don't count. Counting them would rule out every sensor whose readings are closer together than the header is long.
 - **When is a reading taken?** Here reading `n` of a sensor is taken `n / rate` after frame 0 begins, wherever its slot lies. So sensors of one rate share their times, and no reading is sent before it's taken.
 - **May a reading be split?** Here it may not: its bytes are adjacent, and in one frame. So a set can be refused although its bytes add up to less than the link carries.
+- **Should a `Receiver` wait for late frames, or doubt a counter that leaps ahead?** Here it does neither, so rule 4 holds for a stream only if its counters rise from piece to piece. After one intact frame with a counter far ahead, as from a fault on board, every later frame is dropped as stray until you make a new receiver. The same goes for a counter that restarts. A window for reordering would delay captures, and a limit on leaps would need the longest real outage.
+- **Is it enough that the search may give up on a set that fits?** Here it says so, and offers a larger payload. It gives up on 32 sensors of 3 bytes and 16 of 2 bytes, each read once in 8 frames of 16 bytes, though four of the first and two of the second fill each frame. A `search_limit` of 100 million doesn't help. No search can be quick on every set, but one that spread sensors evenly would place this one. It would also move some sets' slots, which are part of the wire format.
+- **Which sensors should a refusal say to leave out?** Here the fastest and widest are kept, which can name many where one would do. With a payload of 256 bytes, a 1-byte flag read 64 times a frame is kept, and 20 sensors of 4 bytes are named. In a very tight set, one sensor too many can name 33. The alternatives are priorities from the caller, or a slower search for the fewest.
+- **Can the link be hostile?** Here it's taken to be noisy only. Frames can be forged, and false sync markers cost time: a megabyte of them takes 0.01 s with payloads of 1 KB, 0.6 s with 64 KB, and over 6 s with 1 MB. Readings that repeat `FA F3 20` cost the same when their frame is damaged.
 
 ## Rules that must always hold
 1. Each sensor gets exactly the rate that I asked for, at even spacing.

@@ -45,7 +45,7 @@ fn main() {
 | `layout.readings_in(sensor, frames)` | Says which of a sensor's readings those frames carry, and so which to pass to `weave`. |
 | `layout.weave(frames, readings)` | Returns the frames with those counters. Never send one counter twice with different readings. |
 | `layout.separate(bytes, expected)` | Returns a `Capture`, with a `Series` for each sensor and counts of all that was lost or dropped. Frames may come in any order, repeated, damaged or among noise. `expected` is optional. |
-| `Receiver(layout)` | Does the same for a stream that comes in pieces, by `receive(piece)` and then `finish()`. |
+| `Receiver(layout)` | Separates a stream that comes in pieces, by `receive(piece)` and then `finish()`. It drops a frame if an earlier piece had that counter or a higher one, so watch `stray_frames`. |
 | `receiver.receive_with(piece, capture => …)` | Lends you the capture that `receive` would return. Prefer it on a live link, where it's up to 20 times as fast. Whatever you keep of the capture is copied. |
 | `series.entries()`, `gaps()`, `get(n)`, `bytes` | The readings and gaps in order, just the gaps, one reading, or all the received readings end to end. |
 
@@ -84,7 +84,7 @@ bench/main.stet sends a day at 8 frames a second, an hour at a time, with 1 fram
 
 About nine tenths of that memory is what the caller holds: an hour's readings, its frames and its series. `receive` is slower because each capture that you own has its own copy of every sensor.
 
-Sensors of one rate that ride in the same frames form a cohort, and the larger spacecraft has about 20. Planning time grows with the sensors times the cohorts and the holes between their slots. It's 0.05 s for 100,000 sensors in a dozen cohorts, and 1 s for 20,000 that each have their own. Each break in the counters costs a few nanoseconds for each cohort.
+Sensors of one rate that ride in the same frames form a cohort, and the larger spacecraft has about 20. Planning time grows with the sensors times the cohorts and the holes between their slots. It's 0.05 s for 100,000 sensors in a dozen cohorts, and 1 s for 20,000 that each have their own. A refusal searches again for its remedies, and can take seconds for 10,000 tightly packed sensors, or half a minute for 40,000. Each break in the counters costs a few nanoseconds for each cohort, which is 7 s for 70,000 breaks and 16,000 cohorts.
 
 ## What's proved, checked and tested
 The claims are in weaver.stet, round_trip.stet, core/series.stet and core/grounds.stet.
@@ -100,7 +100,7 @@ It's proved that every layout and remedy has passed this check, and that passing
 - **Weaving.** Each frame has its counter, its checksum, each reading in its own sensor's slot, and 0 elsewhere. `weave` fails just when the readings don't match `readings_in`, or the counters have run out.
 - **Separating.** Whatever bytes are received, each series has just the bytes of its own sensor's slot in the intact frames, under the numbers that their counters give. Every other reading in the span is a gap, and so are those of a counter that came with two payloads. An intact frame is only passed over if it starts in the header or payload of another. This covers the vector code and the parallel loops.
 - **The round trip.** A reading in a frame that arrives comes back from `separate` unchanged, under its own sensor and number, whatever happened to other frames, and none is made up. That's for frames from one call of `weave`, with their span expected. It supposes that no damaged or forged frame passes the checksum, and leaves out a frame that starts inside another intact one.
-- **Streams.** Each of a `Receiver`'s captures is as right as `separate`'s, for its piece and the bytes kept before it. It starts where the last one ended, and the start of a frame that's cut off is kept for the next piece.
+- **Streams.** Each of a `Receiver`'s captures is as right as `separate`'s, for its piece and the bytes kept before it. It starts where the last one ended, and goes just as far as the highest counter so far. The start of a frame that's cut off is kept for the next piece.
 - **Times.** Every time from `entries()`, `gaps()` and `time_of` is `n / rate` for the sensor's own rate, rounded down to a microsecond. `entries()` covers each reading once and in order, with the bytes that `get` gives.
 - **Panics.** No received bytes can make `separate`, `receive`, `receive_with` or `finish` panic, nor `entries()`, `gaps()`, `get` or `time_of` on their series. A span or a number that you pass has to be in range, and the function that you give `receive_with` may still panic.
 - **Sizes.** Whatever the counters say, a capture's readings add up to no more bytes than it was made from, and a series has at most one more gap than it has readings. A `Receiver` keeps less than a frame of its stream.
@@ -108,9 +108,10 @@ It's proved that every layout and remedy has passed this check, and that passing
 
 **Only tested:**
 - Real memory. The proofs count readings and gaps, and not the heap, working lists or the series that a receiver holds on to. test/memory.sh measures the built program. Streams of 128 MB and the longest outage each take under 16 MB, and a receiver gives back the memory of a large piece once the pieces are small again. The worst input there has a gap before nearly every reading, and takes about 30 times its size, so limit how much you pass in one call.
-- That `plan` places a set, and doesn't stop at `search_limit`. A large, very tight set can reach that limit, and the refusal then says so, and not that there's no way. The same goes for planning again with a remedy.
-- That a larger payload is offered whenever one would do, and is the smallest, and that not too many sensors are left out.
-- That a whole stream gives the same readings wherever it's cut. Each piece is proved, but no claim spans several.
+- That `plan` places a set, and doesn't stop at `search_limit`. A few dozen sensors of mixed widths that nearly fill the link can reach that limit, even if they fit. The refusal then says so, and not that there's no way. Planning again with a remedy is only tested too.
+- That a larger payload is offered whenever one would do, and is the smallest, unless the search gave up on a smaller one.
+- That no sensor that you're told to leave out has room beside the others' slots. Leaving out different ones, and far fewer, may work too.
+- That a whole stream, with its frames in order, gives the same readings wherever it's cut. Each piece is proved, but no claim spans several.
 - That `plan` and `weave` don't panic. Their proofs are about calls that return or fail.
 - That a damaged frame, or one of another layout, fails its checksum.
 - A capture's counts of lost, repeated and stray frames and of skipped bytes, the details of a `WeaveError`, and the wording of refusals.
