@@ -244,6 +244,7 @@ fn Layout.capture(
 pub type Receiver {
   layout: Layout,
   next_frame: Position?,        // Where the next capture starts, once that's known.
+  ceiling: Position? = none,    // The lowest counter that's too high to believe.
   pending: List<u8> = [],       // Bytes in which a frame may yet start.
   claimed: Size = 0,            // How many of those are the end of a frame that was already found.
   spare: List<Series>? = none,  // The series that `receive_with` lent last.
@@ -299,6 +300,13 @@ pub fn Receiver.new(take layout: Layout, first_frame: Position? = none) -> Recei
     and result.pending.is_empty()
 
   Receiver { layout, next_frame: first_frame }
+}
+
+// Sets the lowest counter that's too high to believe, or with none, believes them all again.
+pub fn Receiver.set_ceiling(edit self, ceiling: Position?) {
+  require if ceiling is some(counter) { counter <= @layout.frame_limit() }
+
+  @ceiling = ceiling
 }
 
 // Returns what's new, up to the highest counter so far.
