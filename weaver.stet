@@ -19,7 +19,7 @@ import ./core/schedule
 import ./core/series
 import ./core/slot
 
-part round_trip
+part round_trip, wild_frames
 
 pub type Rate = rate.Rate
 pub type Count = rate.Count
@@ -256,12 +256,18 @@ pub type Receiver {
     and (@next_frame else 0) <= @layout.frame_limit()
   claim if @spare is some(lent) { @layout.loom.can_reuse(lent) }
 
+spec fn Receiver.believes(self, counter: Int) -> Bool {
+  if @ceiling is some(ceiling) { counter < ceiling } else { true }
+}
+
 // Whether the capture has the frames in a piece and the bytes that were kept before it. It starts
-// where the last one ended, and reaches the highest counter. It goes no further, since frames that
-// are still to come would then be dropped as stray. A frame that's cut off is kept.
+// where the last one ended, and reaches the highest counter below the ceiling. It goes no further,
+// since frames that are still to come would then be dropped as stray. A frame that's cut off is
+// kept.
 spec fn Receiver.has_received(self, before: Receiver, piece: [u8], capture: Capture) -> Bool {
   received = before.pending + piece
   identical(@layout, before.layout)
+    and @ceiling == before.ceiling
     and @pending.size <= received.size
     and @pending == received[received.size - @pending.size..]
     and capture.frames.first == (before.next_frame else capture.frames.first)
@@ -271,13 +277,14 @@ spec fn Receiver.has_received(self, before: Receiver, piece: [u8], capture: Capt
       before.next_frame is none and capture.frames.end == 0
     })
     and any found: List<Arrival> {
+      credible = found.filter(one => before.believes(one.counter))
       @layout.is_capture_of(capture, received, found)
         and @layout.format.can_resume_at(received.size - @pending.size, found, received.size)
-        and (capture.frames.size() == 0 or has_counter(found, capture.frames.end - 1))
+        and (capture.frames.size() == 0 or has_counter(credible, capture.frames.end - 1))
         and (before.next_frame is not none
           or @next_frame is none
-          or has_counter(found, capture.frames.first))
-        and every one in found {
+          or has_counter(credible, capture.frames.first))
+        and every one in credible {
           one.counter < capture.frames.end
             and (before.next_frame is not none or capture.frames.has(one.counter))
         }
@@ -297,6 +304,7 @@ pub fn Receiver.new(take layout: Layout, first_frame: Position? = none) -> Recei
   require if first_frame is some(first) { first <= layout.frame_limit() }
   claim identical(result.layout, layout)
     and result.next_frame == first_frame
+    and result.ceiling is none
     and result.pending.is_empty()
 
   Receiver { layout, next_frame: first_frame }
@@ -305,6 +313,7 @@ pub fn Receiver.new(take layout: Layout, first_frame: Position? = none) -> Recei
 // Sets the lowest counter that's too high to believe, or with none, believes them all again.
 pub fn Receiver.set_ceiling(edit self, ceiling: Position?) {
   require if ceiling is some(counter) { counter <= @layout.frame_limit() }
+  claim identical(self, Receiver { ..old self, ceiling })
 
   @ceiling = ceiling
 }

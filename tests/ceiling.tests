@@ -1,4 +1,5 @@
-import weaver { Capture, Receiver, Span }
+import random
+import weaver { Capture, Layout, Receiver, Span }
 import ./model { small_layout, true_frames }
 
 type Call = receive | receive_with
@@ -49,4 +50,79 @@ test "a wild counter in the middle of a piece makes no gap" {
   var receiver = receiver_below(100)
   capture = feed(edit receiver, each(Call.all), [0, 1, 1_000_000, 2, 3].flat_map(frame))
   expect_frames(capture, 0, 4, [0, 1, 2, 3], strays: 1)
+}
+
+// An intact frame whose readings are all one byte.
+fn false_frame(layout: Layout, counter: Int, byte: u8) -> List<u8> {
+  frames = Span { first: counter, end: counter + 1 }
+  layout.weave(frames, model.true_readings(layout, frames).map(bytes => bytes.map(_ => byte)))
+}
+
+// Where a piece lies in its stream, the ceiling that it meets, and the frames that end in it.
+data Piece { start: Int, end: Int, ceiling: Int?, counters: List<Int> }
+
+fn is_below(counter: Int, ceiling: Int?) -> Bool { counter < (ceiling else Int.max_value()) }
+
+// Counters mostly rise, but some are late, repeated or wild. The ceiling moves both ways near them.
+fn any_pieces(edit rng: random.Rng, layout: Layout) -> List<Piece> {
+  var pieces = List<Piece>(), start = 0, ceiling: Int? = none
+  size = layout.frame_size()
+  for _ in 0..20 {
+    end = start + rng.below([1, 4][rng.below(2)] * size + 1)
+    if rng.below(2) == 0 {
+      ceiling = if rng.below(8) == 0 { none } else { max(end / size + rng.below(9) - 3, 0) }
+    }
+
+    counters = List.filled_by(end / size - start / size, n => {
+      match rng.below(8) {
+        0 => rng.below(end / size + 3)
+        1 => max((ceiling else 0) - rng.below(2), 0)
+        2 if ceiling is not none => layout.frame_limit() - 1
+        else => start / size + n
+      }
+    })
+
+    pieces.push(Piece { start, end, ceiling, counters })
+    start = end
+  }
+
+  pieces
+}
+
+test "frames at or above the ceiling change nothing but the count of strays" (seed: u32) {
+  var rng = random.new(seed), stream = List<u8>()
+  layout = model.any_layout(edit rng)
+  pieces = any_pieces(edit rng, layout)
+  for piece in pieces {
+    for counter in piece.counters {
+      stream.append(
+        if is_below(counter, piece.ceiling) {
+          true_frames(layout, counter, counter + 1)
+        } else {
+          false_frame(layout, counter, u8(rng.below(2)))
+        }
+      )
+    }
+  }
+
+  stream.append(true_frames(layout, 0, 1))  // The last piece ends partway through this one.
+  var next: Int? = if rng.below(2) == 0 { none } else { rng.below(3) }
+  var receiver = Receiver(layout, next), ceiling: Int? = none
+  for piece in pieces {
+    if piece.ceiling != ceiling { receiver.set_ceiling(piece.ceiling) }
+    ceiling = piece.ceiling
+    capture = feed(edit receiver, Call.all[rng.below(2)], stream[piece.start..piece.end])
+
+    wanted =
+      piece.counters.filter(counter => counter >= (next else 0) and is_below(counter, ceiling))
+    first = next else wanted.min() else 0
+    if wanted.max() is some(last) { next = last + 1 }
+    arrived = Set.of(wanted)
+    expect capture.frames == Span { first, end: next else 0 }
+    expect capture.lost_frames == capture.frames.size() - arrived.size
+    expect capture.repeated_frames == wanted.size - arrived.size
+    expect capture.stray_frames == piece.counters.size - wanted.size
+    expect capture.conflicts == [] and capture.skipped_bytes == 0
+    model.expect_capture(layout, capture, arrived)
+  }
 }
