@@ -4,7 +4,6 @@
 - **Is "even spacing" measured with or without the frame's header?** Here it's measured in the payloads laid end to end, so the header and the checksum don't count. Counting them would rule out every sensor whose readings are closer together than the header is long.
 - **When is a reading taken?** Here reading `n` of a sensor is taken `n / rate` after frame 0 begins, wherever its slot lies. So sensors of one rate share their times, and no reading is sent before it's taken.
 - **May a reading be split?** Here it may not: its bytes are adjacent, and in one frame. So a set can be refused although its bytes add up to less than the link carries.
-- **Should a `Receiver` wait for late frames, or doubt a counter that leaps ahead?** Here it does neither, so rule 4 holds for a stream only if its counters rise from piece to piece. After one intact frame with a counter far ahead, as from a fault on board, every later frame is dropped as stray until you make a new receiver. The same goes for a counter that restarts. A window for reordering would delay captures, and a limit on leaps would need the longest real outage.
 - **Is it enough that the search may give up on a set that fits?** Here it says so, and offers a larger payload. It gives up on 32 sensors of 3 bytes and 16 of 2 bytes, each read once in 8 frames of 16 bytes, though four of the first and two of the second fill each frame. A `search_limit` of 100 million doesn't help. No search can be quick on every set, but one that spread sensors evenly would place this one. It would also move some sets' slots, which are part of the wire format.
 - **Which sensors should a refusal say to leave out?** Here the fastest and widest are kept, which can name many where one would do. With a payload of 256 bytes, a 1-byte flag read 64 times a frame is kept, and 20 sensors of 4 bytes are named. In a very tight set, one sensor too many can name 33. The alternatives are priorities from the caller, or a slower search for the fewest.
 - **Can the link be hostile?** Here it's taken to be noisy only. Frames can be forged, and false sync markers cost time: a megabyte of them takes 0.01 s with payloads of 1 KB, 0.6 s with 64 KB, and over 6 s with 1 MB. Readings that repeat `FA F3 20` cost the same when their frame is damaged.
@@ -16,6 +15,7 @@
 4. Every reading in a frame that arrived comes back unchanged, under its own sensor and time, whatever happened to other frames.
 5. A reading that didn't arrive is marked as a gap, and is never made up.
 6. No received bytes can crash the ground station or fill its memory.
+7. A frame at or above the ceiling never costs me a reading of another frame, and never makes a gap.
 
 ## Other rules
 - Sensors need distinct names, and a sensor has to be read more often than once in 2^40 frames.
@@ -25,6 +25,8 @@
 - A payload size, a width or a rate outside its type's range is the caller's mistake, and panics where it's written. For numbers from outside, use `PayloadSize.of`, `Width.of`, `Count.of` and `Interval.of`.
 - If one counter comes with two different payloads in one call, neither is believed. It's a gap, and is listed in `conflicts`.
 - A `Receiver` never revises a capture. A frame that comes after its counter was covered is dropped and counted in `stray_frames`, and so is a frame outside the span that `separate` was told to expect.
+- A `Receiver` doesn't wait for late frames, and a counter that restarts needs a new receiver. So in a stream, rule 4 holds for the frames below the ceiling, while their counters rise from piece to piece.
+- A first frame or a ceiling above `frame_limit` is the caller's mistake, and panics.
 - If the function that's passed to `receive_with` fails, its piece still counts as received. Between calls the receiver holds on to the series that it lent, and their memory, but lets them go after each 4 MB or so of input, and at any call of `receive`. It also keeps room to copy a piece of up to 4 MB.
 - With frames more than about a second apart, `frame_limit` is below 2^40, so that every reading's time fits in a Duration.
 - Which slots the search picks is part of the wire format. If a change moves them, the two ends' fingerprints differ, and each rejects the other's frames.

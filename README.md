@@ -46,6 +46,7 @@ fn main() {
 | `layout.weave(frames, readings)` | Returns the frames with those counters. Never send one counter twice with different readings. |
 | `layout.separate(bytes, expected)` | Returns a `Capture`, with a `Series` for each sensor and counts of all that was lost or dropped. Frames may come in any order, repeated, damaged or among noise. `expected` is optional. |
 | `Receiver(layout)` | Separates a stream that comes in pieces, by `receive(piece)` and then `finish()`. It drops a frame if an earlier piece had that counter or a higher one, so watch `stray_frames`. |
+| `receiver.set_ceiling(counter)` | Has the receiver drop frames with that counter or a higher one. See [Wild counters](#wild-counters). |
 | `receiver.receive_with(piece, capture => …)` | Lends you the capture that `receive` would return. Prefer it on a live link, where it's up to 20 times as fast. Whatever you keep of the capture is copied. |
 | `series.entries()`, `gaps()`, `get(n)`, `bytes` | The readings and gaps in order, just the gaps, one reading, or all the received readings end to end. |
 
@@ -54,6 +55,21 @@ A refusal for lack of room says what's short and gives two remedies, as text and
 > a payload of 16 bytes is 1.25 short of what the sensors need per frame; use a payload of 20 bytes, or leave out gyro
 
 demo/main.stet shows that refusal, draws a layout and loses some frames. Build it with `stet build demo/main.stet -o tmp/demo`, and run `tmp/demo`.
+
+## Wild counters
+A stream alone can't tell a wild counter from a long outage. But counters are time, so you know how high a true one can be. Give a `Receiver` a ceiling, which is the lowest counter that's too high to believe:
+
+```stet
+var receiver = weaver.Receiver(layout)
+receiver.set_ceiling(100)  // This pass ends with frame 99.
+capture = receiver.receive(signal)
+```
+
+If frames 0, 1, 1,000,000, 2 and 3 now come, you get frames 0 to 3 with no gap. An intact frame at or above the ceiling is dropped and counted once in `stray_frames`, and raising the ceiling doesn't bring it back.
+
+To follow a clock, set the ceiling again before each piece. It can go up or down, from 0 to `layout.frame_limit()`, and `none` removes it. A frame is judged by the ceiling in force when its last byte comes. `finish` marks the gap that you ask for, whatever the ceiling.
+
+**A wild counter below the ceiling, or with none set, still costs the frames up to it.** They're marked as lost, and are dropped as stray when they come in later pieces.
 
 ## The frame
 | Bytes | Field |
@@ -87,7 +103,7 @@ About nine tenths of that memory is what the caller holds: an hour's readings, i
 Sensors of one rate that ride in the same frames form a cohort, and the larger spacecraft has about 20. Planning time grows with the sensors times the cohorts and the holes between their slots. It's 0.05 s for 100,000 sensors in a dozen cohorts, and 1 s for 20,000 that each have their own. A refusal searches again for its remedies, and can take seconds for 10,000 tightly packed sensors, or half a minute for 40,000. Each break in the counters costs a few nanoseconds for each cohort, which is 7 s for 70,000 breaks and 16,000 cohorts.
 
 ## What's proved, checked and tested
-The claims are in weaver.stet, round_trip.stet, core/series.stet and core/grounds.stet.
+The claims are in weaver.stet, round_trip.stet, wild_frames.stet, core/series.stet and core/grounds.stet.
 
 **Checked on every call of `plan`:**
 - Each sensor has one evenly spaced slot of its own width at exactly its rate, no two readings ever share a byte, and no reading crosses the end of a frame.
@@ -100,7 +116,8 @@ It's proved that every layout and remedy has passed this check, and that passing
 - **Weaving.** Each frame has its counter, its checksum, each reading in its own sensor's slot, and 0 elsewhere. `weave` fails just when the readings don't match `readings_in`, or the counters have run out.
 - **Separating.** Whatever bytes are received, each series has just the bytes of its own sensor's slot in the intact frames, under the numbers that their counters give. Every other reading in the span is a gap, and so are those of a counter that came with two payloads. An intact frame is only passed over if it starts in the header or payload of another. This covers the vector code and the parallel loops.
 - **The round trip.** A reading in a frame that arrives comes back from `separate` unchanged, under its own sensor and number, whatever happened to other frames, and none is made up. That's for frames from one call of `weave`, with their span expected. It supposes that no damaged or forged frame passes the checksum, and leaves out a frame that starts inside another intact one.
-- **Streams.** Each of a `Receiver`'s captures is as right as `separate`'s, for its piece and the bytes kept before it. It starts where the last one ended, and goes just as far as the highest counter so far. The start of a frame that's cut off is kept for the next piece.
+- **Streams.** Each of a `Receiver`'s captures is as right as `separate`'s, for its piece and the bytes kept before it. It starts where the last one ended, and goes just as far as the highest counter that came below the ceiling. The start of a frame that's cut off is kept for the next piece.
+- **The ceiling.** A frame at or above it never starts or extends the series, makes a gap, or costs a reading of a frame below it. As above, that leaves out a frame that starts inside another intact one.
 - **Times.** Every time from `entries()`, `gaps()` and `time_of` is `n / rate` for the sensor's own rate, rounded down to a microsecond. `entries()` covers each reading once and in order, with the bytes that `get` gives.
 - **Panics.** No received bytes can make `separate`, `receive`, `receive_with` or `finish` panic, nor `entries()`, `gaps()`, `get` or `time_of` on their series. A span or a number that you pass has to be in range, and the function that you give `receive_with` may still panic.
 - **Sizes.** Whatever the counters say, a capture's readings add up to no more bytes than it was made from, and a series has at most one more gap than it has readings. A `Receiver` keeps less than a frame of its stream.

@@ -240,7 +240,7 @@ fn Layout.capture(
 
 // Separates a stream that comes in pieces, which may be cut anywhere. Each capture starts where the
 // last one ended, so a gap between two pieces is marked too. A frame that comes after a capture has
-// covered its counter is counted as stray.
+// covered its counter is counted as stray, and so is one at or above the ceiling.
 pub type Receiver {
   layout: Layout,
   next_frame: Position?,        // Where the next capture starts, once that's known.
@@ -299,7 +299,8 @@ const spare_lifetime_in_pieces = 4
 // Each piece is copied to `pending`, which keeps that memory for the next one, up to this size.
 const largest_buffered_piece = 4 << 20
 
-// Without `first_frame`, the series start at the lowest counter in the first piece that has any.
+// Without `first_frame`, the series start at the lowest counter in the first piece that has any
+// below the ceiling.
 pub fn Receiver.new(take layout: Layout, first_frame: Position? = none) -> Receiver {
   require if first_frame is some(first) { first <= layout.frame_limit() }
   claim identical(result.layout, layout)
@@ -310,7 +311,8 @@ pub fn Receiver.new(take layout: Layout, first_frame: Position? = none) -> Recei
   Receiver { layout, next_frame: first_frame }
 }
 
-// Sets the lowest counter that's too high to believe, or with none, believes them all again.
+// Sets the lowest counter that's too high to believe, or with none, believes them all again. A
+// frame is judged by the ceiling that's in force when its last byte comes.
 pub fn Receiver.set_ceiling(edit self, ceiling: Position?) {
   require if ceiling is some(counter) { counter <= @layout.frame_limit() }
   claim identical(self, Receiver { ..old self, ceiling })
@@ -318,7 +320,7 @@ pub fn Receiver.set_ceiling(edit self, ceiling: Position?) {
   @ceiling = ceiling
 }
 
-// Returns what's new, up to the highest counter so far.
+// Returns what's new, up to the highest counter that's been believed.
 pub fn Receiver.receive(edit self, piece: [u8]) -> Capture {
   claim never panics
   claim @has_received(old self, piece, result)
@@ -366,7 +368,13 @@ fn Receiver.next_capture(edit self, piece: [u8], take spare: List<Series>?) -> C
   scan = @layout.format.scan(@pending, @claimed)
   (resume_at, claimed_to) = (scan.resume_at, scan.claimed_to)
 
-  seen = reception.span_of(scan.arrivals)
+  // A frame at or above the ceiling falls outside the span, and so is counted as stray.
+  seen = if @ceiling is some(ceiling) {
+    reception.span_of(scan.arrivals.filter(one => one.counter < ceiling))
+  } else {
+    reception.span_of(scan.arrivals)
+  }
+
   first = @next_frame else seen.first
   frames = Span { first, end: max(first, seen.end) }
   if seen.size() > 0 { @next_frame = frames.end }

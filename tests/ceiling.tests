@@ -58,6 +58,72 @@ fn false_frame(layout: Layout, counter: Int, byte: u8) -> List<u8> {
   layout.weave(frames, model.true_readings(layout, frames).map(bytes => bytes.map(_ => byte)))
 }
 
+test "wild frames neither start the series nor conflict" {
+  var receiver = receiver_below(100)
+  call = each(Call.all)
+  twins = frame(500) + false_frame(small_layout(), 500, 9)
+  expect_frames(feed(edit receiver, call, twins), 0, 0, [], strays: 2)
+
+  capture = feed(edit receiver, call, frame(7))
+  expect_frames(capture, 7, 8, [7])
+  expect capture.series[0].span.first == 14 and wheel_times(capture) == [7s, 7.5s]
+}
+
+test "the ceiling itself is too high, and the counter below it isn't" {
+  var receiver = receiver_below(100)
+  call = each(Call.all)
+  expect_frames(feed(edit receiver, call, frame(0)), 0, 1, [0])
+  expect_frames(feed(edit receiver, call, frame(100)), 1, 1, [], strays: 1)
+
+  capture = feed(edit receiver, call, frame(99))
+  expect_frames(capture, 1, 100, [99])
+  expect capture.series[0].gaps().map(gap => (gap.first_time, gap.last_time)) == [(1s, 98.5s)]
+  expect wheel_times(capture) == [99s, 99.5s]
+}
+
+test "a frame meets the ceiling when its last byte comes, and finish ignores it" {
+  var receiver = receiver_below(2)
+  call = each(Call.all)
+  piece = [0, 1, 2].flat_map(frame) + frame(3)[..10]
+  expect_frames(feed(edit receiver, call, piece), 0, 2, [0, 1], strays: 1)
+
+  receiver.set_ceiling(10)
+  expect_frames(feed(edit receiver, call, frame(3)[10..]), 2, 4, [3])
+
+  receiver.set_ceiling(1)
+  expect_frames(feed(edit receiver, call, frame(4)), 4, 4, [], strays: 1)
+  expect_frames(receiver.finish(6), 4, 6, [])
+}
+
+test "without a ceiling, a leap is a long outage" {
+  var receiver = Receiver(small_layout())
+  call = each(Call.all)
+  captures = [0, 1, 5000, 2, 5001].map(counter => feed(edit receiver, call, frame(counter)))
+  expect_frames(captures[2], 2, 5001, [5000])
+  expect_frames(captures[3], 5001, 5001, [], strays: 1)
+  expect_frames(captures[4], 5001, 5002, [5001])
+}
+
+test "a ceiling can rule out every counter, or none" {
+  limit = small_layout().frame_limit()
+  var receiver = receiver_below(0)
+  call = each(Call.all)
+  expect_frames(feed(edit receiver, call, frame(0)), 0, 0, [], strays: 1)
+
+  receiver.set_ceiling(limit)
+  expect_frames(feed(edit receiver, call, frame(limit - 1)), limit - 1, limit, [limit - 1])
+}
+
+test "a wild frame that borrows its last byte doesn't hide the next one" {
+  var lucky = 100, receiver = receiver_below(100)
+  while frame(lucky)[19] != 0xfa { lucky += 1 }
+  stream = frame(lucky)[..19] + frame(0)
+
+  (call, cut) = (each(Call.all), each(0..39))
+  expect_frames(feed(edit receiver, call, stream[..cut]), 0, 0, [], strays: Int(cut >= 20))
+  expect_frames(feed(edit receiver, call, stream[cut..]), 0, 1, [0], strays: Int(cut < 20))
+}
+
 // Where a piece lies in its stream, the ceiling that it meets, and the frames that end in it.
 data Piece { start: Int, end: Int, ceiling: Int?, counters: List<Int> }
 
