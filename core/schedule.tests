@@ -96,6 +96,29 @@ test "sensors that no arrangement could help are named" {
       + "and 20 isn't"
 }
 
+fn refusal_at_1_hz(payload_size: Int, sensors: [Sensor]) -> Text {
+  link = Link { payload_size, frame_rate: Rate.hz(1) }
+  _ = Schedule.new(link, sensors, 1000) catch e { return "{e}" }
+  "placed"
+}
+
+fn gyro_and_wheel() -> List<Sensor> {
+  [sensor("gyro", 1, Rate.hz(4)), sensor("wheel", 1, Rate.hz(16))]
+}
+
+test "an uneven payload is blamed on the first of the fastest sensors" {
+  told = "wheel is read 16 times a frame, so even spacing needs a payload that's a multiple of "
+    + "16 bytes, and 18 isn't"
+  expect refusal_at_1_hz(18, gyro_and_wheel()) == told
+  expect refusal_at_1_hz(18, gyro_and_wheel() + [sensor("flag", 1, Rate.hz(16))]) == told
+  expect refusal_at_1_hz(32, gyro_and_wheel()) == "placed"
+}
+
+test "an unrelated rate is reported ahead of an uneven payload" {
+  expect refusal_at_1_hz(18, gyro_and_wheel() + [sensor("sun", 1, Rate.hz(3))])
+    == "the rate of sun, 3 Hz, isn't the frame rate of 1 Hz times or divided by a power of two"
+}
+
 test "both remedies work, and no smaller payload would" (shapes: List<(u8, u8)>, rows: u8) {
   sensors = List.filled_by(min(shapes.size, 10), i => {
     sensor("s{i}", 1 + shapes[i].0 % 6, Rate.hz(1 << (shapes[i].1 % 5)))
