@@ -1,5 +1,7 @@
 // Says what has to be true of the sensors when they're refused. Nothing here runs.
 
+import ./puzzle { smaller_power_divides }
+import ./rate { Rate }
 import ./refusal { Cause, Refusal, Shortfall }
 import ./schedule { Link, Sensor, has_rate }
 import ./slot { PayloadSize, Slot, max_frames }
@@ -27,7 +29,36 @@ pub spec fn is_justified(refusal: Refusal, link: Link, sensors: [Sensor]) -> Boo
     :no_room(shortfall) => shortfall.payload_size == link.payload_size
       and is_cause(shortfall.cause, link, sensors)
       and has_remedies(shortfall, link, sensors)
+    :uneven_payload(_) => have_good_names_and_rates(sensors, link.frame_rate)
+      and any i, sensor in sensors {
+        is_at_fault(sensor, refusal, link) and is_fastest(sensors, i)
+      }
     else => any sensor in sensors { is_at_fault(sensor, refusal, link) }
+  }
+}
+
+pub spec fn have_good_names_and_rates(sensors: [Sensor], frame_rate: Rate) -> Bool {
+  every i, sensor in sensors {
+    sensor.rate.is_related_to(frame_rate)
+      and not is_too_slow(sensor.rate, frame_rate)
+      and every j in 0..i { sensors[j].name != sensor.name }
+  }
+}
+
+spec fn is_too_slow(rate: Rate, frame_rate: Rate) -> Bool {
+  any frames: Int {
+    frames >= max_frames and rate.has_cadence(frame_rate, 1, frames)
+  }
+}
+
+// Whether this is the index of the fastest sensor, or of the first listed among equals.
+pub spec fn is_fastest(sensors: [Sensor], index: Int) -> Bool {
+  sensors.get(index) is some(own) and every i, other in sensors {
+    if i < index {
+      own.rate.is_faster_than(other.rate)
+    } else {
+      not other.rate.is_faster_than(own.rate)
+    }
   }
 }
 
@@ -38,9 +69,7 @@ pub spec fn is_at_fault(sensor: Sensor, refusal: Refusal, link: Link) -> Bool {
       and told.rate == sensor.rate
       and told.frame_rate == frame_rate
       and not sensor.rate.is_related_to(frame_rate)
-    :too_slow(name) => name == sensor.name and any frames: Int {
-      frames >= max_frames and sensor.rate.has_cadence(frame_rate, 1, frames)
-    }
+    :too_slow(name) => name == sensor.name and is_too_slow(sensor.rate, frame_rate)
     :uneven_payload(told) => told.sensor == sensor.name
       and told.payload_size == payload_size
       and told.readings_per_frame > 0
@@ -84,4 +113,30 @@ pub spec fn is_enough(size: Int, link: Link, sensors: [Sensor]) -> Bool {
   PayloadSize.of(size) is some(larger)
     and larger > link.payload_size
     and can_be_placed(Link { ..link, payload_size: larger }, sensors)
+}
+
+pub proof fn named_multiples_are_even(
+  number: Int,
+  link: Link,
+  sensors: [Sensor],
+  payload_size: PayloadSize,
+) {
+  require number > 0,
+    payload_size % number == 0,
+    have_good_names_and_rates(sensors, link.frame_rate)
+  require any i, sensor in sensors {
+    sensor.rate.has_cadence(link.frame_rate, number, 1) and is_fastest(sensors, i)
+  }
+
+  claim every sensor in sensors {
+    every readings: Int {
+      if readings > 0 and sensor.rate.has_cadence(link.frame_rate, readings, 1) {
+        payload_size % readings == 0
+      }
+    }
+  } by {
+    prove number.is_power_of_two() and readings.is_power_of_two()
+    prove readings <= number
+    smaller_power_divides(readings, number)
+  }
 }

@@ -15,6 +15,10 @@ pub spec fn Rate.is_same_as(self, other: Rate) -> Bool {
   @count * other.per.micros() == other.count * @per.micros()
 }
 
+pub spec fn Rate.is_faster_than(self, other: Rate) -> Bool {
+  @count * other.per.micros() > other.count * @per.micros()
+}
+
 Rate is Shown {
   fn text(self) -> Text {
     if @per == 1s { "{@count} Hz" } else { "{@count} in {@per}" }

@@ -119,6 +119,46 @@ test "an unrelated rate is reported ahead of an uneven payload" {
     == "the rate of sun, 3 Hz, isn't the frame rate of 1 Hz times or divided by a power of two"
 }
 
+// Each is read from once in four frames to 32 times a frame.
+fn any_related_sensors(edit rng: random.Rng) -> List<Sensor> {
+  List.filled_by(1 + rng.below(8), i => sensor("s{i}", 1, Rate.hz(1 << rng.below(8))))
+}
+
+test "any multiple of the number that a refusal names suits every sensor" (seed: u32) {
+  var rng = random.new(seed)
+  sensors = any_related_sensors(edit rng)
+  _ = Schedule.new(link_of(1 + rng.below(64)), sensors, 0) catch refusal {
+    :uneven_payload(told) = refusal else return
+    most = max_payload_size / told.readings_per_frame
+    for times in [1, 2, 3, 1 + rng.below(most), most] {
+      expect not refusal_text(times * told.readings_per_frame, sensors).contains("even spacing")
+    }
+
+    expect told.sensor == sensors.sorted_by(one => -one.rate.count)[0].name
+  }
+}
+
+test "the first sensor that no payload could help is reported, whatever the payload" (seed: u32) {
+  var rng = random.new(seed), sensors = any_related_sensors(edit rng)
+  var faults: List<(List<Sensor>, Text)> = [
+    (List.filled(2, sensor("twin", 1, Rate.hz(8))), "two sensors are named twin"),
+    ([sensor("odd", 1, Rate.hz(12))], "the rate of odd"),
+    ([sensor("slow", 1, Rate.once_in(250ms * (1 << 40)))], "before slow is read twice"),
+  ]
+
+  rng.shuffle(edit faults)
+  var at = 0
+  for (culprits, _) in faults[..1 + rng.below(3)] {
+    for culprit in culprits {
+      at += rng.below(sensors.size - at + 1)
+      sensors.insert(at, culprit)
+      at += 1
+    }
+  }
+
+  expect refusal_text(1 + rng.below(64), sensors).contains(faults[0].1)
+}
+
 test "both remedies work, and no smaller payload would" (shapes: List<(u8, u8)>, rows: u8) {
   sensors = List.filled_by(min(shapes.size, 10), i => {
     sensor("s{i}", 1 + shapes[i].0 % 6, Rate.hz(1 << (shapes[i].1 % 5)))
