@@ -16,11 +16,13 @@
 5. A reading that didn't arrive is marked as a gap, and is never made up.
 6. No received bytes can crash the ground station or fill its memory.
 7. A frame at or above the ceiling never costs me a reading of another frame, and never makes a gap.
+8. If I change my payload to any allowed multiple of the number that a refusal names, the same sensors aren't refused as uneven again.
 
 ## Other rules
 - Sensors need distinct names, and a sensor has to be read more often than once in 2^40 frames.
 - Rates that differ by 2^63 times or more are refused as unrelated, even by a power of two.
-- A payload's size has to be a multiple of the fastest sensor's readings per frame. Otherwise its slots couldn't be evenly spaced.
+- A payload's size has to be a multiple of the fastest sensor's readings per frame. Otherwise its slots couldn't be evenly spaced, and the refusal names that sensor, or the first listed among equals.
+- A duplicate name, an unrelated rate or a rate that's too slow is reported ahead of an uneven payload. The first sensor listed with any of those is reported, and for its name before its rate.
 - The sensors that a refusal says to leave out are those that find no room when the fastest, and then the widest, choose first. One that doesn't fit even alone has no effect on the others.
 - A payload size, a width or a rate outside its type's range is the caller's mistake, and panics where it's written. For numbers from outside, use `PayloadSize.of`, `Width.of`, `Count.of` and `Interval.of`.
 - If one counter comes with two different payloads in one call, neither is believed. It's a gap, and is listed in `conflicts`.

@@ -113,6 +113,7 @@ It's proved that every layout and remedy has passed this check, and that passing
 
 **Proved:**
 - **Refusals.** If sensors are refused as too many or too fragmented, no arrangement of them exists, however many there are. The bytes short are worked out exactly from their widths and rates, and only then rounded to an `F64`. A refusal that names a sensor is true of that sensor.
+- **Uneven payloads.** One is blamed on the fastest sensor, or the first listed among equals, and only if there's no duplicate name, unrelated rate or rate that's too slow. With any allowed multiple of the number that it names, the same sensors aren't refused as uneven again. They may still lack room.
 - **Weaving.** Each frame has its counter, its checksum, each reading in its own sensor's slot, and 0 elsewhere. `weave` fails just when the readings don't match `readings_in`, or the counters have run out.
 - **Separating.** Whatever bytes are received, each series has just the bytes of its own sensor's slot in the intact frames, under the numbers that their counters give. Every other reading in the span is a gap, and so are those of a counter that came with two payloads. An intact frame is only passed over if it starts in the header or payload of another. This covers the vector code and the parallel loops.
 - **The round trip.** A reading in a frame that arrives comes back from `separate` unchanged, under its own sensor and number, whatever happened to other frames, and none is made up. That's for frames from one call of `weave`, with their span expected. It supposes that no damaged or forged frame passes the checksum, and leaves out a frame that starts inside another intact one.
@@ -131,5 +132,5 @@ It's proved that every layout and remedy has passed this check, and that passing
 - That a whole stream, with its frames in order, gives the same readings wherever it's cut. Each piece is proved, but no claim spans several.
 - That `plan` and `weave` don't panic. Their proofs are about calls that return or fail.
 - That a damaged frame, or one of another layout, fails its checksum.
-- A capture's counts of lost, repeated and stray frames and of skipped bytes, the details of a `WeaveError`, and the wording of refusals.
+- A capture's counts of lost, repeated and stray frames and of skipped bytes, the details of a `WeaveError`, which of several bad names or rates is reported, and the wording of refusals.
 - That the processor's own vector instructions and real threads do what the proofs suppose. test/vectors.sh and test/threads.sh run them in a built program.

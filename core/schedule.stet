@@ -1,8 +1,8 @@
 // Gives each sensor a slot, or explains why it can't. The rules about slots are claims on Schedule.
 
 import ./grounds {
-  bytes_wanted, can_be_placed, is_arrangement, is_at_fault, is_cause, is_enough, is_justified,
-  without,
+  bytes_wanted, can_be_placed, have_good_names_and_rates, is_arrangement, is_at_fault, is_cause,
+  is_enough, is_fastest, is_justified, without,
 }
 import ./packing { Packing, Spot, are_side_by_side, can_be_packed }
 import ./placement { Need }
@@ -58,6 +58,7 @@ pub fn Schedule.new(link: Link, sensors: [Sensor], search_limit: Size) -> Schedu
     cadences.push(checked_cadence(sensor, link))
   }
 
+  check_even_spacing(link, sensors, cadences)
   slots = find_slots(link, sensors, cadences, search_limit)
   check_slots(link, sensors, slots)
   Schedule { link, sensors, slots }
@@ -69,27 +70,41 @@ spec fn are_cadences_of(cadences: [Cadence], sensors: [Sensor], link: Link) -> B
 }
 
 spec fn is_cadence_of(cadence: Cadence, sensor: Sensor, link: Link) -> Bool {
-  sensor.rate.has_cadence(link.frame_rate, cadence.readings, cadence.frames)
+  gives_rate(cadence, sensor.rate, link.frame_rate) and link.payload_size % cadence.readings == 0
+}
+
+spec fn gives_rate(cadence: Cadence, rate: Rate, frame_rate: Rate) -> Bool {
+  rate.has_cadence(frame_rate, cadence.readings, cadence.frames)
     and cadence.is_power_of_two()
     and cadence.frames < max_frames
-    and link.payload_size % cadence.readings == 0
 }
 
 fn checked_cadence(sensor: Sensor, link: Link) -> Cadence fails Refusal {
-  claim if succeeds { is_cadence_of(result, sensor, link) }
+  claim if succeeds { gives_rate(result, sensor.rate, link.frame_rate) }
   claim if fails refusal { is_at_fault(sensor, refusal, link) }
 
-  Link { payload_size, frame_rate } = link
+  frame_rate = link.frame_rate
   cadence = cadence_of(sensor.rate, frame_rate)
     else fail :unrelated_rate(UnrelatedRate { sensor: sensor.name, rate: sensor.rate, frame_rate })
   if cadence.frames >= max_frames { fail :too_slow(sensor.name) }
-
-  readings_per_frame = cadence.readings
-  if payload_size % readings_per_frame != 0 {
-    fail :uneven_payload(UnevenPayload { sensor: sensor.name, readings_per_frame, payload_size })
-  }
-
   cadence
+}
+
+// Readings per frame are powers of two, so a payload that suits the fastest sensor suits them all.
+fn check_even_spacing(link: Link, sensors: [Sensor], cadences: [Cadence]) fails Refusal {
+  proved require cadences.size == sensors.size,
+    every i, sensor in sensors { gives_rate(cadences[i], sensor.rate, link.frame_rate) }
+  proved require have_good_names_and_rates(sensors, link.frame_rate)
+  claim if succeeds { are_cadences_of(cadences, sensors, link) }
+  claim if fails refusal { is_justified(refusal, link, sensors) }
+
+  fastest = cadences.find_max_by(cadence => cadence.readings) else return
+  (readings_per_frame, payload_size) = (cadences[fastest].readings, link.payload_size)
+  if payload_size % readings_per_frame != 0 {
+    proof most_readings_is_fastest(link, sensors, cadences, fastest)
+    sensor = sensors[fastest].name
+    fail :uneven_payload(UnevenPayload { sensor, readings_per_frame, payload_size })
+  }
 }
 
 fn find_slots(link: Link, sensors: [Sensor], cadences: [Cadence], search_limit: Size) -> List<Slot>

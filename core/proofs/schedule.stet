@@ -12,6 +12,43 @@ proof fn cadence_gives_the_bytes(cadence: Cadence, sensor: Sensor, link: Link) {
     == cadence.readings * turns * (frame_rate.count * rate.per.micros())
 }
 
+proof fn most_readings_is_fastest(link: Link, sensors: [Sensor], cadences: [Cadence], most: Int) {
+  require cadences.size == sensors.size, 0 <= most < sensors.size, cadences[most].readings > 1
+  require every i, sensor in sensors { gives_rate(cadences[i], sensor.rate, link.frame_rate) }
+  require every i, cadence in cadences {
+    cadence.readings + Int(i < most) <= cadences[most].readings
+  }
+
+  claim is_fastest(sensors, most)
+
+  prove every i, other in sensors {
+    (cadences[i].readings < cadences[most].readings)
+        == sensors[most].rate.is_faster_than(other.rate)
+      and not other.rate.is_faster_than(sensors[most].rate)
+  } by {
+    more_readings_are_faster(
+      cadences[most],
+      sensors[most].rate,
+      cadences[i],
+      other.rate,
+      link.frame_rate,
+    )
+  }
+}
+
+proof fn more_readings_are_faster(
+  more: Cadence,
+  fast: Rate,
+  fewer: Cadence,
+  slow: Rate,
+  frame_rate: Rate,
+) {
+  require gives_rate(more, fast, frame_rate), gives_rate(fewer, slow, frame_rate)
+  require more.readings > 1, fewer.readings <= more.readings
+  claim fast.is_faster_than(slow) == (fewer.readings < more.readings)
+  claim not slow.is_faster_than(fast)
+}
+
 proof fn apart_for_all_time(a: Slot, b: Slot) {
   require are_apart(a, b)
   claim a.never_overlaps(b)
