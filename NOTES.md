@@ -1,12 +1,7 @@
 # Notes
 
 ## Open questions about the spec
-- **Is "even spacing" measured with or without the frame's header?** Here it's measured in the payloads laid end to end, so the header and the checksum don't count. Counting them would rule out every sensor whose readings are closer together than the header is long.
-- **When is a reading taken?** Here reading `n` of a sensor is taken `n / rate` after frame 0 begins, wherever its slot lies. So sensors of one rate share their times, and no reading is sent before it's taken.
-- **May a reading be split?** Here it may not: its bytes are adjacent, and in one frame. So a set can be refused although its bytes add up to less than the link carries.
-- **Is it enough that the search may give up on a set that fits?** Here it says so, and offers a larger payload. It gives up on 32 sensors of 3 bytes and 16 of 2 bytes, each read once in 8 frames of 16 bytes, though four of the first and two of the second fill each frame. A `search_limit` of 100 million doesn't help. No search can be quick on every set, but one that spread sensors evenly would place this one. It would also move some sets' slots, which are part of the wire format.
-- **Which sensors should a refusal say to leave out?** Here the fastest and widest are kept, which can name many where one would do. With a payload of 256 bytes, a 1-byte flag read 64 times a frame is kept, and 20 sensors of 4 bytes are named. In a very tight set, one sensor too many can name 33. The alternatives are priorities from the caller, or a slower search for the fewest.
-- **Can the link be hostile?** Here it's taken to be noisy only. Frames can be forged, and false sync markers cost time: a megabyte of them takes 0.01 s with payloads of 1 KB, 0.6 s with 64 KB, and over 6 s with 1 MB. Readings that repeat `FA F3 20` cost the same when their frame is damaged.
+None.
 
 ## Rules that must always hold
 1. Each sensor gets exactly the rate that I asked for, at even spacing.
@@ -19,11 +14,15 @@
 8. If I change my payload to any allowed multiple of the number that a refusal names, the same sensors aren't refused as uneven again.
 
 ## Other rules
+- Even spacing is measured over the payloads laid end to end, so the header and the checksum don't count.
+- Reading `n` of a sensor has the time `n / rate`, wherever its slot lies. So sensors of one rate share their times.
+- A reading's bytes are adjacent, and in one frame. So a set can be refused although its bytes add up to less than the link carries.
+- The search may give up on a nearly full link, so long as it says so. It does on 32 sensors of 3 bytes and 16 of 2 bytes, each read once in 8 frames of 16 bytes, though they fit, and a `search_limit` of 100 million doesn't help.
 - Sensors need distinct names, and a sensor has to be read more often than once in 2^40 frames.
 - Rates that differ by 2^63 times or more are refused as unrelated, even by a power of two.
 - A payload's size has to be a multiple of the fastest sensor's readings per frame. Otherwise its slots couldn't be evenly spaced, and the refusal names that sensor, or the first listed among equals.
 - A duplicate name, an unrelated rate or a rate that's too slow is reported ahead of an uneven payload. The first sensor listed with any of those is reported, and for its name before its rate.
-- The sensors that a refusal says to leave out are those that find no room when the fastest, and then the widest, choose first. One that doesn't fit even alone has no effect on the others.
+- The sensors that a refusal says to leave out are those that find no room when the fastest, and then the widest, choose first. One that doesn't fit even alone has no effect on the others. This can name 20 or more where one would do, but naming the fewest could give up a wheel to save two thermometers.
 - A payload size, a width or a rate outside its type's range is the caller's mistake, and panics where it's written. For numbers from outside, use `PayloadSize.of`, `Width.of`, `Count.of` and `Interval.of`.
 - If one counter comes with two different payloads in one call, neither is believed. It's a gap, and is listed in `conflicts`.
 - A `Receiver` never revises a capture. A frame that comes after its counter was covered is dropped and counted in `stray_frames`, and so is a frame outside the span that `separate` was told to expect.

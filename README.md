@@ -79,7 +79,12 @@ To follow a clock, set the ceiling again before each piece. It can go up or down
 | 1 to 1,048,576 | The payload. Bytes that no sensor uses are 0. |
 | 4 | A CRC-32C of the rest, big-endian, seeded with a fingerprint of the layout |
 
-Reading `n` of a sensor has the time `n / rate`, counted from the start of frame 0. A frame's counter alone says which readings it holds. The checksum catches damage, and frames of another layout, in all but about one case in four billion. It doesn't stop forgery, and input that's packed with false sync markers costs a frame's checksum for each one.
+Reading `n` of a sensor has the time `n / rate`, counted from the start of frame 0. A frame's counter alone says which readings it holds. The checksum catches damage, and frames of another layout, in all but about one case in four billion.
+
+The link is taken to be noisy, and not hostile:
+- The checksum doesn't stop forgery.
+- Each false sync marker costs a frame's checksum. A megabyte of them takes 0.01 s with payloads of 1 KB, 0.6 s with 64 KB, and over 6 s with 1 MB. Readings that repeat `FA F3 20` cost the same when their frame is damaged.
+- Tiny pieces are slow with very large payloads, since a `Receiver` can move a frame's worth of memory for each one. 256 KB of noise, fed a byte at a time, takes 7 s with payloads of 1 MB, and 0.02 s with 1 KB.
 
 ## Speed
 `plan` compiles neighboring sensors into byte-shuffle masks, and `weave` and `separate` run those in vector transposes (core/band.stet). Readings are simply copied if they're wider than 16 bytes, if a call has only a few for their sensor, or if the payload is under 4 bytes. Long spans use all cores, with the same results as on one, and `STET_CORES` limits that.
