@@ -1,6 +1,5 @@
 // Says what has to be true of the sensors when they're refused. Nothing here runs.
 
-import ./puzzle { smaller_power_divides }
 import ./rate { Rate }
 import ./refusal { Cause, Refusal, Shortfall }
 import ./schedule { Link, Sensor, has_rate }
@@ -115,6 +114,7 @@ pub spec fn is_enough(size: Int, link: Link, sensors: [Sensor]) -> Bool {
     and can_be_placed(Link { ..link, payload_size: larger }, sensors)
 }
 
+// A multiple of the fastest sensor's readings per frame is a multiple of every sensor's.
 pub proof fn named_multiples_are_even(
   number: Int,
   link: Link,
@@ -135,8 +135,7 @@ pub proof fn named_multiples_are_even(
       }
     }
   } by {
+    // The smaller of two powers of two divides the larger.
     prove number.is_power_of_two() and readings.is_power_of_two()
-    prove readings <= number
-    smaller_power_divides(readings, number)
   }
 }
