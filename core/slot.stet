@@ -90,8 +90,8 @@ fn falls_between(slow: Slot, fast: Slot) -> Bool {
   slow.period % fast.period == 0 and fast.width <= distance <= fast.period - slow.width
 }
 
-// Whether every two of these slots are apart. Neighbors of one period are merged into one wide
-// slot, called a cover, so each slot is compared with a few covers and not with all the others.
+// Whether every two of these slots are apart. They're sorted by period and then by offset, so each
+// is compared with just its two neighbors among those of each period, and not with all the others.
 pub fn are_all_apart(slots: [Slot]) -> Bool {
   claim if result {
     every i in 0..slots.size {
@@ -118,41 +118,57 @@ fn are_apart_in_turn(slots: [Slot]) -> Bool {
     }
   }
 
-  var covers = List<Slot>()
-  spec var cover_of = List<Int>()
-  for n, own in slots {
-    invariant cover_of.size == n
-    invariant every j in 0..n {
-      0 <= cover_of[j] < covers.size and lies_in(slots[j], covers[cover_of[j]])
+  var first: Size = 0
+  while first < slots.size {
+    invariant first <= slots.size and every i in 0..slots.size {
+      every j in 0..min(i, first) { are_apart(slots[i], slots[j]) }
     }
 
-    invariant every i in 0..n {
-      every j in 0..i { are_apart(slots[i], slots[j]) }
-    }
-
-    if not covers.all(cover => are_apart(own, cover)) { return false }
-
-    if covers.last() is some(last) and merged(last, own) is some(wider) {
-      covers[covers.size - 1] = wider
-    } else {
-      covers.push(own)
-    }
-
-    spec cover_of = cover_of + [covers.size - 1]
+    rest = slots[first..]
+    count = rest.find_where(own => own.period != rest[0].period) else rest.size
+    peers = rest[..count]
+    if not are_in_line(peers) { return false }
+    if not rest[count..].all(own => falls_among(own, peers)) { return false }
+    first += count
   }
 
   true
 }
 
-// Returns one slot for both, if the second starts where the first ends.
-fn merged(first: Slot, second: Slot) -> Slot? {
-  if first.period != second.period or first.offset + first.width != second.offset { return none }
-  Slot { ..first, width: try Width.of(first.width + second.width) }
+// Whether the slots have one period, and each ends before any later one starts.
+pub spec fn is_line(slots: [Slot]) -> Bool {
+  every i, own in slots {
+    own.period == slots[0].period
+      and every j in 0..i { slots[j].offset + slots[j].width <= own.offset }
+  }
 }
 
-spec fn lies_in(inner: Slot, cover: Slot) -> Bool {
-  inner.period == cover.period
-    and cover.offset <= inner.offset <= cover.offset + cover.width - inner.width
+fn are_in_line(slots: [Slot]) -> Bool {
+  claim if result { is_line(slots) }
+
+  for i in 1..slots.size {
+    invariant is_line(slots[..min(i, slots.size)])
+
+    (before, own) = (slots[i - 1], slots[i])
+    if own.period != before.period or own.offset < before.offset + before.width { return false }
+  }
+
+  true
+}
+
+// Whether every slow reading lands on the same free bytes among a line of faster slots.
+fn falls_among(slow: Slot, line: [Slot]) -> Bool {
+  proved require line.size > 0, is_line(line)
+  claim if result {
+    every fast in line { are_apart(slow, fast) }
+  }
+
+  period = line[0].period
+  if slow.period <= period or slow.period % period != 0 { return false }
+  at = slow.offset % period
+  next = line.partition_point(fast => fast.offset <= at)
+  if line.get(next - 1) is some(before) and at < before.offset + before.width { return false }
+  at + slow.width <= (line.get(next)?.offset else line[0].offset + period)
 }
 
 proof fn apart_in_any_order(slots: [Slot], order: [Int], sorted: [Slot], i: Int, j: Int) {

@@ -25,7 +25,7 @@ test "slots are apart exactly when they share no byte" {
   }
 }
 
-test "merging neighbors gives the answer that comparing every pair does" (seed: u32) {
+test "comparing neighbors gives the answer that comparing every pair does" (seed: u32) {
   var rng = random.new(seed), apart = List<Slot>()
   for _ in 0..100 {
     (period, width) = (8 << rng.below(3), 1 + rng.below(3))
@@ -34,6 +34,12 @@ test "merging neighbors gives the answer that comparing every pair does" (seed: 
     expect are_all_apart(apart + [next]) == fits
     if fits { apart.push(next) }
   }
+}
+
+test "slots that touch nowhere are checked without comparing every pair" {
+  scattered = List.filled_by(1 << 16, n => Slot { offset: 2 * n + 1, width: 1, period: 1 << 17 })
+  expect are_all_apart(scattered + [Slot { offset: 0, width: 1, period: 2 }])
+  expect not are_all_apart(scattered + [Slot { offset: 12_345, width: 1, period: 1 << 18 }])
 }
 
 test "a slot that crosses the end of a frame is noticed" {
