@@ -11,15 +11,20 @@ import ./puzzle {
   Puzzle, a_move_loses_its_waste, finishing_takes_spares, is_fastest_first, smaller_power_divides,
   spare_at_the_start, twins_can_swap,
 }
+import ./reserve { Reserve }
 import ./slot { Position, Slot, Width }
 
 part proofs/placement
 
 // The period is the row's size times a power of two.
-pub data Need { width: Width, rows: Position } where rows >= 1 and rows.is_power_of_two()
+pub data Need { width: Width, rows: Position, may_split: Bool = false }
+  where rows >= 1 and rows.is_power_of_two()
 
 // `placed` has a slot for each need, in the same order.
 pub type Outcome = placed(List<Slot>) | impossible | gave_up
+
+// A need that may be split gets no slot here, but only a promise of enough bytes.
+pub type Fit = whole(Slot) | reserved | left_out
 
 // Free bytes that come back every `rows` rows.
 data Hole { start: Int, size: Int, rows: Int } where rows >= 1
@@ -39,7 +44,7 @@ type Space {
   steps: List<Step> = [],
 }
 
-// Gives up once it has taken back more than `search_limit` choices.
+// Keeps every need whole. Gives up once it has taken back more than `search_limit` choices.
 pub fn place(needs: [Need], row_size: Int, search_limit: Size) -> Outcome {
   claim terminates
   claim if result is :impossible { not can_be_packed(needs, row_size) }
@@ -101,32 +106,63 @@ fn search(needs: [Need], row_size: Size, search_limit: Size) -> Outcome {
   :placed(space.steps.map(step => step.need.slot_in(step.hole, row_size)))
 }
 
-// Returns a slot for each need that finds room when no choice is ever taken back.
-pub fn place_what_fits(needs: [Need], row_size: Int) -> List<Slot?> {
+// Says which needs find room when no choice is ever taken back.
+pub fn place_what_fits(needs: [Need], row_size: Int) -> List<Fit> {
   order = placing_order(needs)
-  var space = Space.new(order.map(i => needs[i]), row_size)
-  var slots = List<Slot?>.filled(needs.size, none)
+  var space = Space.new(order.map(i => needs[i]).filter(need => not need.may_split), row_size)
+  var fits = List<Fit>.filled(needs.size, :left_out), reserves = List<Reserve>()
   for next in order {
-    index = space.tightest_hole(needs[next].width) else continue
-    slots[next] = needs[next].slot_in(space.holes[index], row_size)
-    space.fill(index, needs[next])
+    need = needs[next]
+    if need.may_split {
+      if reserves.last()?.rows != need.rows {
+        reserves.push(Reserve(need.rows, space.free_bytes(need.rows, reserves)))
+      }
+
+      if reserves[reserves.size - 1].keep(need.width) { fits[next] = :reserved }
+    } else if space.hole_beside(reserves, need.width) is some(index) {
+      hole = space.holes[index]
+      for edit each in reserves { each.yield_to(hole.start / row_size, hole.size, need.width) }
+      fits[next] = :whole(need.slot_in(hole, row_size))
+      space.fill(index, need)
+    }
   }
 
-  slots
+  fits
+}
+
+// How many bytes of this many rows are neither filled nor kept. No hole may be rarer than that.
+fn Space.free_bytes(self, rows: Int, reserves: [Reserve]) -> Int {
+  @holes.sum(hole => hole.size * (rows / hole.rows))
+    - reserves.sum(each => each.kept * (rows / each.rows))
+}
+
+// Returns the tightest hole that can give up this many bytes and leave the reserves theirs.
+fn Space.hole_beside(self, reserves: [Reserve], width: Int) -> Int? {
+  tightest = try @tightest_hole(width)
+  if @can_take(@holes[tightest], width, reserves) { return tightest }
+  index =
+    try @holes.find_min_by(hole => (not @can_take(hole, width, reserves), hole.size, -hole.rows))
+  if @can_take(@holes[index], width, reserves) { index } else { none }
+}
+
+fn Space.can_take(self, hole: Hole, width: Int, reserves: [Reserve]) -> Bool {
+  width <= hole.size
+    and reserves.all(each => each.can_yield(hole.start / @row_size, hole.size, width))
 }
 
 fn Need.slot_in(self, hole: Hole, row_size: Int) -> Slot {
   Slot { offset: hole.start, width: @width, period: @rows * row_size }
 }
 
-// Fastest first, and then widest first. So a hole never repeats less often than the next need.
+// Fastest first, so a hole never repeats less often than the next need. Among equals, those that
+// may be split come last, and otherwise the widest come first.
 fn placing_order(needs: [Need]) -> List<Int> {
   claim result.size == needs.size and every i in result { 0 <= i < needs.size }
   claim every k, i in result {
     every j in 0..k { result[j] != i and needs[result[j]].rows <= needs[i].rows }
   }
 
-  needs.sorted_indexes((a, b) => (a.rows, b.width) < (b.rows, a.width))
+  needs.sorted_indexes((a, b) => (a.rows, a.may_split, b.width) < (b.rows, b.may_split, a.width))
 }
 
 // The needs have to be in placing order.

@@ -54,11 +54,29 @@ test "slow sensors take turns in the same bytes" {
 test "a set that defeats the tightest fit is placed by backtracking" {
   // Two rows of 7 have to be 3 + 2 + 2 each, and not 3 + 3.
   needs = needs_of([(3, 2), (3, 2), (2, 2), (2, 2), (2, 2), (2, 2)])
-  expect place_what_fits(needs, 7).map(own => own is none)
+  expect place_what_fits(needs, 7).map(fit => fit is :left_out)
     == [false, false, false, false, false, true]
   expect place(needs, 7, 0) is :gave_up
   expect place(needs, 7, 1) is :placed(_)
   expect_exact(needs, 7)
+}
+
+fn fluid(width: Int, rows: Int) -> Need { Need { width, rows, may_split: true } }
+
+fn left_out(needs: [Need], row_size: Int) -> List<Bool> {
+  place_what_fits(needs, row_size).map(fit => fit is :left_out)
+}
+
+test "of one rate, a need that may be split chooses last" {
+  expect left_out([fluid(7, 2), Need { width: 2, rows: 2 }], 4) == [true, false]
+  expect left_out([fluid(6, 2), Need { width: 2, rows: 2 }], 4) == [false, false]
+}
+
+test "bytes that are reserved make way for slower needs, but are never given up" {
+  // The even rows have 5 bytes free, and the odd ones 10. Both slower needs have to go in those.
+  needs = needs_of([(5, 2), (8, 4), (5, 4)])
+  expect left_out(needs + [fluid(7, 2)], 10) == [false, false, false, false]
+  expect left_out(needs + [fluid(8, 2)], 10) == [false, true, false, false]
 }
 
 test "bytes that add up may still not fit" {

@@ -189,8 +189,8 @@ fn slots_that_fit(link: Link, sensors: [Sensor], cadences: [Cadence]) -> List<Sl
     in_rows(candidates.map(i => sensors[i]), candidates.map(i => cadences[i]))
 
   var slots = List<Slot?>.filled(sensors.size, none)
-  for k, own in placement.place_what_fits(needs, link.payload_size / rows_per_frame) {
-    slots[candidates[k]] = own
+  for k, fit in placement.place_what_fits(needs, link.payload_size / rows_per_frame) {
+    if fit is :whole(own) { slots[candidates[k]] = own }
   }
 
   slots
