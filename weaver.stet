@@ -12,6 +12,7 @@ import ./core/frame {
 }
 import ./core/grounds { is_arrangement, is_justified }
 import ./core/loom { Loom }
+import ./core/parts
 import ./core/rate
 import ./core/reception { Reception, has_counter, is_disputed, payload_of }
 import ./core/refusal
@@ -29,6 +30,7 @@ pub type Sensor = schedule.Sensor
 pub type Link = schedule.Link
 pub type Schedule = schedule.Schedule
 
+pub type Part = parts.Part
 pub type Slot = slot.Slot
 pub type Span = slot.Span
 pub type Position = slot.Position
@@ -60,7 +62,7 @@ pub fn plan(link: Link, sensors: [Sensor], search_limit: Size = 100_000) -> Layo
   claim if succeeds {
     result.schedule.link == link
       and result.schedule.sensors == sensors
-      and is_arrangement(result.schedule.slots, link, sensors)
+      and is_arrangement(result.schedule.parts, link, sensors)
   }
 
   claim if fails refusal { is_justified(refusal, link, sensors) }

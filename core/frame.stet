@@ -8,7 +8,7 @@
 import crc
 import parallel
 import ./schedule { Schedule }
-import ./slot { PayloadSize, max_frames }
+import ./slot { PayloadSize, Slot, max_frames }
 
 // Received bytes can be anything, so every index and sum here has to be proved safe.
 must only panic explicitly
@@ -73,13 +73,20 @@ fn fingerprint_of(schedule: Schedule) -> u32 {
     facts.put_be64(u64(number))
   }
 
-  for i, own in schedule.slots {
+  // Names are distinct, so a name that repeats can only be that of a split reading's parts.
+  var fingerprint = crc.crc32c(0, facts)
+  for i, own in schedule.parts {
     name = schedule.sensors[i].name
-    for number in [own.offset, own.width, own.period, name.size] { facts.put_be64(u64(number)) }
-    facts.extend(name)
+    for part in own {
+      Slot { offset, width, period } = part.slot
+      facts.clear()
+      for number in [offset, width, period, name.size] { facts.put_be64(u64(number)) }
+      facts.extend(name)
+      fingerprint = crc.crc32c(fingerprint, facts)
+    }
   }
 
-  crc.crc32c(0, facts)
+  fingerprint
 }
 
 pub fn Format.frame_size(self) -> Size { header_size + @payload_size + checksum_size }

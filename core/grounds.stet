@@ -1,23 +1,31 @@
 // Says what has to be true of the sensors when they're refused. Nothing here runs.
 
+import ./parts { Part, are_parts_of }
 import ./rate { Rate }
 import ./refusal { Cause, Refusal, Shortfall }
 import ./schedule { Link, Sensor, has_rate }
 import ./slot { PayloadSize, Slot, max_frames }
 
-// Whether these slots keep the rules, in the spec's own terms. It knows nothing of the search.
-pub spec fn is_arrangement(slots: [Slot], link: Link, sensors: [Sensor]) -> Bool {
-  slots.size == sensors.size and every i, own in slots {
-    own.width == sensors[i].width
-      and has_rate(own, sensors[i].rate, link)
-      and own.is_never_cut(link.payload_size)
-      and every j in 0..i { own.never_overlaps(slots[j]) }
+// Whether each sensor's parts keep the rules, in the spec's own terms. It knows nothing of the
+// search.
+pub spec fn is_arrangement(parts: [List<Part>], link: Link, sensors: [Sensor]) -> Bool {
+  parts.size == sensors.size and every i, own in parts {
+    are_parts_of(own, sensors[i].width)
+      and (sensors[i].may_split or own.size == 1)
+      and every k, part in own {
+        has_rate(part.slot, sensors[i].rate, link)
+          and part.slot.is_never_cut(link.payload_size)
+          and (every j in 0..k { part.slot.never_overlaps(own[j].slot) })
+          and every j in 0..i {
+            every other in parts[j] { part.slot.never_overlaps(other.slot) }
+          }
+      }
   }
 }
 
 pub spec fn can_be_placed(link: Link, sensors: [Sensor]) -> Bool {
   opaque
-  any slots: List<Slot> { is_arrangement(slots, link, sensors) }
+  any parts: List<List<Part>> { is_arrangement(parts, link, sensors) }
 }
 
 pub spec fn is_justified(refusal: Refusal, link: Link, sensors: [Sensor]) -> Bool {

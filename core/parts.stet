@@ -1,6 +1,6 @@
 // A reading travels in one part, or in several if it's split.
 
-import ./slot { Slot, Width }
+import ./slot { Slot, Width, are_all_apart, are_apart }
 
 // The slot carries each reading's bytes from `first_byte` on.
 pub data Part { first_byte: Size, slot: Slot }
@@ -35,4 +35,26 @@ pub fn make_up_a_reading(parts: [Part], width: Width) -> Bool {
   }
 
   parts[parts.size - 1].end_byte() == width
+}
+
+// Whether every two parts are apart, of one sensor or of two.
+pub spec fn keep_apart(parts: [List<Part>]) -> Bool {
+  every i, own in parts {
+    every k, part in own {
+      (every j in 0..k { are_apart(part.slot, own[j].slot) }) and every j in 0..i {
+        every other in parts[j] { are_apart(part.slot, other.slot) }
+      }
+    }
+  }
+}
+
+pub fn are_kept_apart(parts: [List<Part>]) -> Bool {
+  claim if result { keep_apart(parts) }
+
+  var slots = List<Slot>()
+  for own in parts {
+    for part in own { slots.push(part.slot) }
+  }
+
+  are_all_apart(slots)
 }

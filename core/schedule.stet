@@ -5,7 +5,9 @@ import ./grounds {
   is_enough, is_fastest, is_justified, without,
 }
 import ./packing { Packing, Spot, are_side_by_side, can_be_packed }
-import ./placement { Need }
+import ./parts { Part, are_kept_apart, are_parts_of, keep_apart, make_up_a_reading }
+import ./placement { Fit, Need }
+import ./pouring
 import ./puzzle { smaller_power_divides }
 import ./rate { Cadence, Rate, cadence_of }
 import ./refusal { Cause, Refusal, Shortfall, UnevenPayload, UnrelatedRate }
@@ -13,11 +15,13 @@ import ./slot {
   PayloadSize, Position, Slot, Width, apart_slots_never_overlap, are_all_apart, are_apart,
   max_frames, max_payload_size, no_reading_is_cut,
 }
+import ./splitting { demands_of, whole_slots }
 
 part proofs/rows, proofs/schedule
 
-// `width` is the size of one reading in bytes.
-pub data Sensor { name: Text, width: Width, rate: Rate }
+// `width` is the size of one reading in bytes. With `may_split`, a reading can travel in several
+// parts, in one frame or several.
+pub data Sensor { name: Text, width: Width, rate: Rate, may_split: Bool = false }
 
 // `payload_size` is how many bytes of each frame the sensors can use.
 pub data Link { payload_size: PayloadSize, frame_rate: Rate }
@@ -25,16 +29,39 @@ pub data Link { payload_size: PayloadSize, frame_rate: Rate }
 pub type Schedule {
   pub readonly link: Link,
   pub readonly sensors: List<Sensor>,
-  pub readonly slots: List<Slot>,  // One for each sensor, in the same order.
+  pub readonly parts: List<List<Part>>,  // Each sensor's, in the same order.
+  pub readonly slots: List<Slot>,        // Each sensor's only slot, or that of its last part.
 }
-  claim @slots.size == @sensors.size
-  claim every i in 0..@slots.size { @slots[i].width == @sensors[i].width }
+  claim @slots.size == @sensors.size and @parts.size == @sensors.size
+  claim every i in 0..@slots.size { @is_split(i) or @slots[i].width == @sensors[i].width }
   claim every i in 0..@slots.size { has_rate(@slots[i], @sensors[i].rate, @link) }
   claim every i in 0..@slots.size { @slots[i].stays_in_frames(@link.payload_size) }
   claim every i in 0..@slots.size { @slots[i].keeps_step_with(@link.payload_size) }
-  claim every i in 0..@slots.size {
-    every j in 0..i { are_apart(@slots[i], @slots[j]) }
-  }
+  claim every i in 0..@slots.size { @parts[i].last()?.slot == @slots[i] }
+  claim is_sound_plan(@link, @sensors, @parts)
+
+// Whether the readings of the sensor at this index travel in more than one part.
+pub fn Schedule.is_split(self, sensor: Size) -> Bool {
+  require sensor < @parts.size
+
+  @parts[sensor].size > 1
+}
+
+// All that's checked of the search's answers.
+pub spec fn is_sound_plan(link: Link, sensors: [Sensor], parts: [List<Part>]) -> Bool {
+  opaque
+  parts.size == sensors.size
+    and (every i, own in parts { are_sound_parts(own, sensors[i], link) })
+    and keep_apart(parts)
+}
+
+pub spec fn are_sound_parts(parts: [Part], sensor: Sensor, link: Link) -> Bool {
+  are_parts_of(parts, sensor.width)
+    and (sensor.may_split or parts.size == 1)
+    and has_rate(parts[0].slot, sensor.rate, link)
+    and parts[0].slot.keeps_step_with(link.payload_size)
+    and every part in parts { part.slot.stays_in_frames(link.payload_size) }
+}
 
 // The slot's period times the readings in a second is the payload bytes in a second.
 pub spec fn has_rate(slot: Slot, rate: Rate, link: Link) -> Bool {
@@ -44,7 +71,7 @@ pub spec fn has_rate(slot: Slot, rate: Rate, link: Link) -> Bool {
 
 pub fn Schedule.new(link: Link, sensors: [Sensor], search_limit: Size) -> Schedule fails Refusal {
   claim if succeeds { result.link == link and result.sensors == sensors }
-  claim if succeeds { is_arrangement(result.slots, link, sensors) }
+  claim if succeeds { is_arrangement(result.parts, link, sensors) }
   claim if fails refusal { is_justified(refusal, link, sensors) }
 
   var names = Set<Text>(), cadences = List<Cadence>()
@@ -59,9 +86,9 @@ pub fn Schedule.new(link: Link, sensors: [Sensor], search_limit: Size) -> Schedu
   }
 
   check_even_spacing(link, sensors, cadences)
-  slots = find_slots(link, sensors, cadences, search_limit)
-  check_slots(link, sensors, slots)
-  Schedule { link, sensors, slots }
+  parts = find_parts(link, sensors, cadences, search_limit)
+  check_parts(link, sensors, parts)
+  Schedule { link, sensors, slots: parts.map(own => own[own.size - 1].slot), parts }
 }
 
 spec fn are_cadences_of(cadences: [Cadence], sensors: [Sensor], link: Link) -> Bool {
@@ -107,8 +134,12 @@ fn check_even_spacing(link: Link, sensors: [Sensor], cadences: [Cadence]) fails 
   }
 }
 
-fn find_slots(link: Link, sensors: [Sensor], cadences: [Cadence], search_limit: Size) -> List<Slot>
-    fails Refusal {
+fn find_parts(
+  link: Link,
+  sensors: [Sensor],
+  cadences: [Cadence],
+  search_limit: Size,
+) -> List<List<Part>> fails Refusal {
   proved require are_cadences_of(cadences, sensors, link)
   claim if fails refusal {
     refusal is :no_room(_) and is_justified(refusal, link, sensors)
@@ -117,8 +148,8 @@ fn find_slots(link: Link, sensors: [Sensor], cadences: [Cadence], search_limit: 
   (needs, rows_per_frame) = in_rows(sensors, cadences)
   row_size = link.payload_size / rows_per_frame
   proof arrangements_are_packings(link, sensors, cadences, needs, rows_per_frame)
-  cause: Cause = match placement.place(needs, row_size, search_limit) {
-    :placed(slots) => return slots
+  cause: Cause = match splitting.place(needs, row_size, search_limit) {
+    :placed(slots) => return parts_around(slots, needs, row_size, link.payload_size)
     :gave_up => :search_limit(search_limit)
     :impossible => shortage(link, sensors, cadences)
   }
@@ -131,6 +162,27 @@ fn find_slots(link: Link, sensors: [Sensor], cadences: [Cadence], search_limit: 
   })
 }
 
+// Returns each need's parts, given the slots of those that have to be whole.
+fn parts_around(
+  slots: [Slot],
+  needs: [Need],
+  row_size: Int,
+  payload_size: PayloadSize,
+) -> List<List<Part>> {
+  var poured = pouring.pour(slots, demands_of(needs, row_size), payload_size)
+  var parts = List<List<Part>>(), whole_count = 0
+  for i, need in needs {
+    if need.may_split {
+      parts.push(poured[i - whole_count].take())
+    } else {
+      parts.push([Part { first_byte: 0, slot: slots[whole_count] }])
+      whole_count += 1
+    }
+  }
+
+  parts
+}
+
 // Returns what each sensor needs, and how many rows a frame has. A row is as long as the fastest
 // sensor's period, or a whole payload if that's shorter.
 inline fn in_rows(sensors: [Sensor], cadences: [Cadence]) -> (List<Need>, Int) {
@@ -139,6 +191,7 @@ inline fn in_rows(sensors: [Sensor], cadences: [Cadence]) -> (List<Need>, Int) {
     Need {
       width: sensors[i].width,
       rows: rows_per_frame / cadences[i].readings * cadences[i].frames,
+      may_split: sensors[i].may_split,
     }
   })
 
@@ -168,7 +221,7 @@ fn shortage(link: Link, sensors: [Sensor], cadences: [Cadence]) -> Cause {
 fn names_to_leave_out(link: Link, sensors: [Sensor], cadences: [Cadence]) -> List<Text> {
   claim can_be_placed(link, without(sensors, result))
 
-  found = slots_that_fit(link, sensors, cadences)
+  found = parts_that_fit(link, sensors, cadences)
   var names = List<Text>()
   for i, own in found {
     if own is none { names.push(sensors[i].name) }
@@ -176,24 +229,37 @@ fn names_to_leave_out(link: Link, sensors: [Sensor], cadences: [Cadence]) -> Lis
 
   unplaced = Set.of(names)
   others = sensors.filter(sensor => not unplaced.has(sensor.name))
-  check_slots(link, others, found.filter_map(own => own))
+  check_parts(link, others, found.filter_map(own => own))
   names
 }
 
-// Returns a slot for each sensor that finds room, when the fastest and widest choose first.
-fn slots_that_fit(link: Link, sensors: [Sensor], cadences: [Cadence]) -> List<Slot?> {
+// Returns the parts of each sensor that finds room, when the fastest and widest choose first.
+fn parts_that_fit(link: Link, sensors: [Sensor], cadences: [Cadence]) -> List<List<Part>?> {
   // A sensor that doesn't fit even alone mustn't cut the others' rows short.
   indexes = List.filled_by(sensors.size, i => i)
-  candidates = indexes.filter(i => sensors[i].width <= link.payload_size / cadences[i].readings)
+  candidates = indexes.filter(i => fits_alone(sensors[i], cadences[i], link.payload_size))
   (needs, rows_per_frame) =
     in_rows(candidates.map(i => sensors[i]), candidates.map(i => cadences[i]))
 
-  var slots = List<Slot?>.filled(sensors.size, none)
-  for k, fit in placement.place_what_fits(needs, link.payload_size / rows_per_frame) {
-    if fit is :whole(own) { slots[candidates[k]] = own }
+  row_size = link.payload_size / rows_per_frame
+  fits = placement.place_what_fits(needs, row_size)
+  kept = indexes[..fits.size].filter(k => fits[k] is not :left_out)
+  var parts = List<List<Part>?>.filled(sensors.size, none)
+  for n, own in take parts_around(
+    whole_slots(fits),
+    kept.map(k => needs[k]),
+    row_size,
+    link.payload_size,
+  ) {
+    parts[candidates[kept[n]]] = own
   }
 
-  slots
+  parts
+}
+
+fn fits_alone(sensor: Sensor, cadence: Cadence, payload_size: PayloadSize) -> Bool {
+  frames = if sensor.may_split { cadence.frames } else { 1 }
+  sensor.width <= payload_size * frames / cadence.readings
 }
 
 // Bisects on the row's size, since whatever fits in a row fits in a longer one.
@@ -211,7 +277,7 @@ fn larger_payload(
   var best: List<Slot>? = none
   while high - low > 1 {
     middle = (low + high) / 2
-    if placement.place(needs, middle, search_limit) is :placed(slots) {
+    if splitting.place(needs, middle, search_limit) is :placed(slots) {
       (high, best) = (middle, slots)
     } else {
       low = middle
@@ -219,36 +285,38 @@ fn larger_payload(
   }
 
   slots = try best
-  check_slots(Link { ..link, payload_size: high * rows_per_frame }, sensors, slots)
+  larger = Link { ..link, payload_size: high * rows_per_frame }
+  check_parts(larger, sensors, parts_around(slots, needs, high, larger.payload_size))
   high * rows_per_frame
 }
 
 // Every answer of the search goes through here, even one that's only the reason for a remedy.
-fn check_slots(link: Link, sensors: [Sensor], slots: [Slot]) {
-  claim is_sound(link, sensors, slots)
-  claim is_arrangement(slots, link, sensors) and can_be_placed(link, sensors)
+fn check_parts(link: Link, sensors: [Sensor], parts: [List<Part>]) {
+  claim is_sound_plan(link, sensors, parts)
+  claim is_arrangement(parts, link, sensors) and can_be_placed(link, sensors)
 
-  if not is_sound(link, sensors, slots) { panic("the search returned slots that break the rules") }
-  prove every own in slots { own.is_never_cut(link.payload_size) } by {
-    whole_for_all_time(own, link.payload_size)
-  }
-
-  prove every i, own in slots {
-    every j in 0..i { own.never_overlaps(slots[j]) }
-  } by {
-    apart_for_all_time(own, slots[j])
-  }
+  if not is_sound(link, sensors, parts) { panic("the search returned slots that break the rules") }
+  proof sound_for_all_time(link, sensors, parts)
 }
 
 // Tests all that Schedule claims, so that the slots that the search finds need no proof.
-fn is_sound(link: Link, sensors: [Sensor], slots: [Slot]) -> Bool {
-  if slots.size != sensors.size { return false }
-  for i, own in slots {
-    if own.width != sensors[i].width or not keeps_rate(own, sensors[i].rate, link) { return false }
-    if not own.stays_in_frames(link.payload_size) { return false }
+fn is_sound(link: Link, sensors: [Sensor], parts: [List<Part>]) -> Bool {
+  claim if result { is_sound_plan(link, sensors, parts) }
+
+  if parts.size != sensors.size { return false }
+  for i, own in parts {
+    invariant every done in 0..i { are_sound_parts(parts[done], sensors[done], link) }
+
+    sensor = sensors[i]
+    if not make_up_a_reading(own, sensor.width) or (own.size > 1 and not sensor.may_split) {
+      return false
+    }
+
+    if not keeps_rate(own[0].slot, sensor.rate, link) { return false }
+    if not own.all(part => part.slot.stays_in_frames(link.payload_size)) { return false }
   }
 
-  are_all_apart(slots)
+  are_kept_apart(parts)
 }
 
 fn keeps_rate(slot: Slot, rate: Rate, link: Link) -> Bool {

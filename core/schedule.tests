@@ -175,6 +175,10 @@ test "both remedies work, and no smaller payload would" (shapes: List<(u8, u8)>,
   }
 }
 
+fn are_sound_slots(link: Link, sensors: [Sensor], slots: [Slot]) -> Bool {
+  is_sound(link, sensors, slots.map(own => [Part { first_byte: 0, slot: own }]))
+}
+
 test "no sensor is left out that has room beside the others" (seed: u32) {
   var rng = random.new(seed)
   link = link_of(8 * (1 + rng.below(3)))
@@ -189,7 +193,7 @@ test "no sensor is left out that has room beside the others" (seed: u32) {
       period = link.payload_size * link.frame_rate.count / named.rate.count
       for offset in 0..period - named.width + 1 {
         slots = others.slots + [Slot { offset, width: named.width, period }]
-        expect not is_sound(link, others.sensors + [named], slots)
+        expect not are_sound_slots(link, others.sensors + [named], slots)
       }
     }
   }
@@ -198,10 +202,36 @@ test "no sensor is left out that has room beside the others" (seed: u32) {
 test "the final check rejects slots that break any rule" {
   sensors = [sensor("a", 2, Rate.hz(4)), sensor("b", 2, Rate.hz(2))]
   first = Slot { offset: 0, width: 2, period: 8 }
-  expect is_sound(link_of(8), sensors, [first, Slot { offset: 10, width: 2, period: 16 }])
-  expect not is_sound(link_of(8), sensors, [first])
-  expect not is_sound(link_of(8), sensors, [first, Slot { offset: 9, width: 2, period: 16 }])
-  expect not is_sound(link_of(8), sensors, [first, Slot { offset: 2, width: 1, period: 16 }])
-  expect not is_sound(link_of(8), sensors, [first, Slot { offset: 2, width: 2, period: 32 }])
-  expect not is_sound(link_of(8), sensors[1..], [Slot { offset: 7, width: 2, period: 16 }])
+  expect are_sound_slots(link_of(8), sensors, [first, Slot { offset: 10, width: 2, period: 16 }])
+  expect not are_sound_slots(link_of(8), sensors, [first])
+  expect not are_sound_slots(link_of(8), sensors, [first, Slot { offset: 9, width: 2, period: 16 }])
+  expect not are_sound_slots(link_of(8), sensors, [first, Slot { offset: 2, width: 1, period: 16 }])
+  expect not are_sound_slots(link_of(8), sensors, [first, Slot { offset: 2, width: 2, period: 32 }])
+  expect not are_sound_slots(link_of(8), sensors[1..], [Slot { offset: 7, width: 2, period: 16 }])
+}
+
+test "the final check rejects parts that break any rule" {
+  marked = Sensor { name: "a", width: 4, rate: Rate.hz(2), may_split: true }
+  first = Part { first_byte: 0, slot: Slot { offset: 1, width: 2, period: 16 } }
+  last = Part { first_byte: 2, slot: Slot { offset: 9, width: 2, period: 16 } }
+  expect is_sound(link_of(8), [marked], [[first, last]])
+  expect not is_sound(link_of(8), [Sensor { ..marked, may_split: false }], [[first, last]])
+  for parts in [
+    List<Part>(),
+    [first],
+    [last],
+    [last, first],
+    [first, Part { ..last, first_byte: 1 }],
+  ] {
+    expect not is_sound(link_of(8), [marked], [parts])
+  }
+
+  for (offset, width, period) in [(2, 2, 16), (7, 2, 16), (9, 3, 16), (9, 2, 32)] {
+    wrong = Part { ..last, slot: Slot { offset, width, period } }
+    expect not is_sound(link_of(8), [marked], [[first, wrong]])
+  }
+
+  // Here the second sensor shares a byte with the first part only.
+  other = Part { first_byte: 0, slot: Slot { offset: 18, width: 1, period: 32 } }
+  expect not is_sound(link_of(8), [marked, sensor("b", 1, Rate.hz(1))], [[first, last], [other]])
 }

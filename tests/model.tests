@@ -11,6 +11,24 @@ pub fn small_layout() -> Layout {
   ])
 }
 
+// Spectrum n has two bytes in each of frames 4n to 4n + 3.
+pub fn spectrum_layout() -> Layout {
+  weaver.plan(Link { payload_size: 4, frame_rate: Rate.hz(1) }, [
+    Sensor { name: "wheel", width: 1, rate: Rate.hz(2) },
+    Sensor { name: "spectrum", width: 8, rate: Rate.once_in(4s), may_split: true },
+  ])
+}
+
+// The wheels leave only a few adjacent bytes for the tracker and the fix.
+pub fn star_sensors(is_fix_marked: Bool = true) -> List<Sensor> {
+  List.filled_by(4, n => Sensor { name: "wheel{n}", width: 2, rate: Rate.hz(64) }) + [
+    Sensor { name: "tracker", width: 32, rate: Rate.hz(1), may_split: true },
+    Sensor { name: "fix", width: 48, rate: Rate.once_in(4s), may_split: is_fix_marked },
+  ]
+}
+
+pub fn link_of(payload_size: Int) -> Link { Link { payload_size, frame_rate: Rate.hz(1) } }
+
 // Returns a layout that's about as full as it can be, with any mix of widths and rates.
 pub fn any_layout(edit rng: random.Rng) -> Layout {
   fastest = rng.below(5)

@@ -135,9 +135,10 @@ proof fn arrangements_are_packings(
   prove 1 <= rows_per_frame <= link.payload_size
     and rows_per_frame.is_power_of_two()
     and link.payload_size % rows_per_frame == 0
-  prove every slots: List<Slot> {
-    if is_arrangement(slots, link, sensors) { can_be_packed(needs, row_size) }
+  prove every parts: List<List<Part>> {
+    if is_arrangement(parts, link, sensors) { can_be_packed(needs, row_size) }
   } by {
+    slots = parts.map(own => own[0].slot)
     prove every i, own in slots { own.period == needs[i].rows * row_size } by {
       period_is_whole_rows(own, cadences[i], sensors[i], link, rows_per_frame)
     }

@@ -49,6 +49,26 @@ proof fn more_readings_are_faster(
   claim not slow.is_faster_than(fast)
 }
 
+proof fn sound_for_all_time(link: Link, sensors: [Sensor], parts: [List<Part>]) {
+  require is_sound_plan(link, sensors, parts)
+  claim is_arrangement(parts, link, sensors)
+
+  unfold is_sound_plan(link, sensors, parts)
+  prove every own in parts {
+    every part in own { part.slot.is_never_cut(link.payload_size) }
+  } by {
+    whole_for_all_time(part.slot, link.payload_size)
+  }
+
+  prove every a: Slot {
+    every b: Slot {
+      if are_apart(a, b) { a.never_overlaps(b) }
+    }
+  } by {
+    apart_for_all_time(a, b)
+  }
+}
+
 proof fn apart_for_all_time(a: Slot, b: Slot) {
   require are_apart(a, b)
   claim a.never_overlaps(b)

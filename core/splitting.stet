@@ -1,0 +1,124 @@
+// Finds slots for the needs that have to be whole, such that those that may be split have room too.
+//
+// They fit just when they would if each of those bytes were a need of its own. But there can be
+// millions of bytes, so that search is the last resort.
+
+import ./packing { can_be_packed }
+import ./placement { Need, Outcome }
+import ./pouring { Demand }
+import ./slot { Slot }
+
+// A need that has to be whole, or one byte of a need that may be split.
+pub data Piece { index: Size, byte: Size, need: Need }
+
+// Whether these are pieces of the needs, in order, with one at least for each need of every row.
+pub spec fn are_pieces_of(pieces: [Piece], needs: [Need]) -> Bool {
+  (every k, piece in pieces {
+    is_piece_of(piece, needs) and every j in 0..k {
+      pieces[j].index < piece.index
+        or (pieces[j].index == piece.index and pieces[j].byte < piece.byte)
+    }
+  })
+    and every i, need in needs {
+      need.rows > 1 or any piece in pieces { piece.index == i }
+    }
+}
+
+pub spec fn is_piece_of(piece: Piece, needs: [Need]) -> Bool {
+  needs.get(piece.index) is some(whole)
+    and piece.need.rows == whole.rows
+    and piece.need.width == (if whole.may_split { 1 } else { whole.width })
+    and piece.byte + piece.need.width <= whole.width
+}
+
+// Whether the needs want more bytes than this many rows have.
+pub spec fn overflow(needs: [Need], row_size: Int, cycle: Int) -> Bool {
+  cycle > 0
+    and (every need in needs { cycle % need.rows == 0 })
+    and needs.sum(need => need.width * (cycle / need.rows)) > row_size * cycle
+}
+
+pub spec fn are_hopeless(needs: [Need], row_size: Int) -> Bool {
+  (any cycle: Int { overflow(needs, row_size, cycle) }) or any pieces: List<Piece> {
+    are_pieces_of(pieces, needs) and not can_be_packed(pieces.map(piece => piece.need), row_size)
+  }
+}
+
+// `placed` has the slots of just the needs that have to be whole, in order. No step follows one
+// that gave up, or else `search_limit` could decide which slots are found.
+pub fn place(needs: [Need], row_size: Int, search_limit: Size) -> Outcome {
+  claim terminates
+  claim if result is :impossible { are_hopeless(needs, row_size) }
+
+  if not needs.any(need => need.may_split) { return search(needs, 1, row_size, search_limit) }
+  if are_too_many(needs, row_size) { return :impossible }
+  fits = placement.place_what_fits(needs, row_size)
+  if not fits.has(:left_out) { return :placed(whole_slots(fits)) }
+
+  // A need that's in every row has no choice to make, so its bytes cost the search little.
+  outcome = search(needs, 1, row_size, search_limit)
+  :placed(slots) = outcome else return outcome
+  if pouring.has_room(slots, demands_of(needs, row_size)) { return outcome }
+
+  // A need can only be in the way of slower ones. Each of its bytes is a choice, and the search
+  // couldn't take more than `search_limit` of those back.
+  most_rows = (needs.filter(need => not need.may_split).map(need => need.rows).max() else 1) / 2
+  in_the_way = needs.filter(need => need.may_split and 1 < need.rows <= most_rows)
+  if in_the_way.sum(need => Int(need.width)) > search_limit { return :gave_up }
+  search(needs, most_rows, row_size, search_limit)
+}
+
+pub fn whole_slots(fits: [placement.Fit]) -> List<Slot> {
+  fits.filter_map(fit => if fit is :whole(own) { some(own) } else { none })
+}
+
+// What the needs that may be split ask for, in order.
+pub fn demands_of(needs: [Need], row_size: Int) -> List<Demand> {
+  needs
+    .filter(need => need.may_split)
+    .map(need => { Demand { width: need.width, period: need.rows * row_size } })
+}
+
+fn are_too_many(needs: [Need], row_size: Int) -> Bool {
+  claim if result {
+    any cycle: Int { overflow(needs, row_size, cycle) }
+  }
+
+  cycle = needs.map(need => need.rows).max() else 1
+  needs.sum(need => i128(need.width) * i128(cycle / need.rows)) > i128(row_size) * i128(cycle)
+}
+
+// Of the needs that may be split, this leaves out those that come less often than every row and
+// than once in `most_rows`. If there's no way even so, there's none with them.
+fn search(needs: [Need], most_rows: Int, row_size: Int, search_limit: Size) -> Outcome {
+  claim terminates
+  claim if result is :impossible { are_hopeless(needs, row_size) }
+
+  pieces = pieces_of(needs, max(most_rows, 1))
+  outcome = placement.place(pieces.map(piece => piece.need), row_size, search_limit)
+  :placed(found) = outcome else return outcome
+  var slots = List<Slot>()
+  for k, own in found {
+    if not needs[pieces[k].index].may_split { slots.push(own) }
+  }
+
+  :placed(slots)
+}
+
+fn pieces_of(needs: [Need], most_rows: Int) -> List<Piece> {
+  require most_rows >= 1
+  claim are_pieces_of(result, needs)
+
+  var pieces = List<Piece>()
+  for index, need in needs {
+    if not need.may_split {
+      pieces.push(Piece { index, byte: 0, need })
+    } else if need.rows <= most_rows {
+      for byte in 0..need.width {
+        pieces.push(Piece { index, byte, need: Need { width: 1, rows: need.rows } })
+      }
+    }
+  }
+
+  pieces
+}
