@@ -12,7 +12,7 @@ import ./core/frame {
 }
 import ./core/grounds { is_arrangement, is_justified }
 import ./core/loom { Loom }
-import ./core/parts
+import ./core/parts { count_in, is_called_for }
 import ./core/rate
 import ./core/reception { Reception, has_counter, is_disputed, payload_of }
 import ./core/refusal
@@ -77,15 +77,20 @@ pub fn Layout.frame_size(self) -> Size { @format.frame_size() }
 // How many frames can ever be sent, since counters don't wrap.
 pub fn Layout.frame_limit(self) -> Int { @format.frame_limit }
 
-// Returns the numbers of the readings that these frames carry for the sensor at that index.
+// Returns the numbers of the readings that have a part in these frames, for the sensor at that
+// index. If they're split, neighboring spans can call for the same one.
 pub fn Layout.readings_in(self, sensor: Size, frames: Span) -> Span {
   require sensor < @schedule.slots.size, frames.end <= @frame_limit()
-  spec own = @schedule.slots[sensor]
+  spec own = @schedule.parts[sensor]
   spec size = @schedule.link.payload_size
-  claim result.first == own.reading_from(frames.first * size)
-    and result.size() == own.count_in(frames, size)
+  claim every number: Int {
+    result.has(number) == is_called_for(own, number, frames, size)
+  }
 
-  @schedule.slots[sensor].readings_in(frames, @schedule.link.payload_size)
+  claim result.first == @schedule.slots[sensor].reading_from(frames.first * size)
+    and result.size() == count_in(own, frames, size)
+
+  parts.readings_in(@schedule.parts[sensor], frames, @schedule.link.payload_size)
 }
 
 pub type WeaveError = wrong_sensor_count(Size) | wrong_size(WrongSize) | out_of_counters
@@ -105,14 +110,16 @@ WeaveError is Shown {
 }
 
 // Returns the frames with these counters, end to end. `readings` has a list for each sensor, in
-// order, which holds exactly the readings that `readings_in` names, end to end.
+// order, which holds exactly the readings that `readings_in` names, end to end. A split reading
+// is given whole, and has to be the same each time that it's called for.
 pub fn Layout.weave(self, frames: Span, readings: [List<u8>]) -> List<u8> fails WeaveError {
   spec load = Cargo { schedule: @schedule, first_frame: frames.first, readings }
   claim succeeds
     == (frames.end <= @frame_limit()
       and readings.size == @schedule.slots.size
-      and every i, own in @schedule.slots {
-        readings[i].size == own.count_in(frames, @schedule.link.payload_size) * own.width
+      and every i, own in @schedule.parts {
+        readings[i].size
+          == count_in(own, frames, @schedule.link.payload_size) * @schedule.sensors[i].width
       })
 
   claim if succeeds {

@@ -27,6 +27,7 @@ pub data Cohort {
 pub spec fn Cohort.agrees_with(self, schedule: Schedule) -> Bool {
   @payload_size == schedule.link.payload_size and every member in @members {
     member.sensor < schedule.slots.size
+      and not schedule.is_split(member.sensor)
       and @has_slot(member, schedule.slots[member.sensor])
       and @pace.rate.is_same_as(schedule.sensors[member.sensor].rate)
   }
@@ -42,22 +43,25 @@ pub spec fn Cohort.has_sensor(self, sensor: Int) -> Bool {
   any member in @members { member.sensor == sensor }
 }
 
-// Puts each sensor in one cohort. The fastest come first.
+// Puts each sensor that isn't split in one cohort. The fastest come first.
 pub fn cohorts_of(schedule: Schedule) -> List<Cohort> {
   claim every cohort in result { cohort.agrees_with(schedule) }
   claim every sensor in 0..schedule.slots.size {
-    any cohort in result { cohort.has_sensor(sensor) }
+    schedule.is_split(sensor) or any cohort in result { cohort.has_sensor(sensor) }
   }
 
   claim share_no_sensor(result)
 
   slots = schedule.slots
   var order = List<Size>.filled_by(slots.size, sensor => sensor)
+  order.retain(sensor => not schedule.is_split(sensor))
   order.sort_by_int(sensor => slots[sensor].offset)
   order.sort_by_int(sensor => slots[sensor].period)
-  prove every sensor in 0..slots.size { order.has(sensor) }
+  prove every sensor in 0..slots.size { schedule.is_split(sensor) or order.has(sensor) }
   prove every i in 0..order.size {
-    order[i] < slots.size and every j in 0..i { order[i] != order[j] }
+    order[i] < slots.size
+      and not schedule.is_split(order[i])
+      and every j in 0..i { order[i] != order[j] }
   }
 
   var cohorts = List<Cohort>(), first: Size = 0
@@ -89,7 +93,11 @@ fn ride_together(schedule: Schedule, sensor: Size, other: Size) -> Bool {
 }
 
 fn Cohort.of(schedule: Schedule, sensors: [Size]) -> Cohort {
-  proved require sensors.size > 0, every sensor in sensors { sensor < schedule.slots.size }
+  proved require sensors.size > 0,
+    every sensor in sensors {
+      sensor < schedule.slots.size and not schedule.is_split(sensor)
+    }
+
   proved require every sensor in sensors { ride_together(schedule, sensors[0], sensor) }
   claim result.agrees_with(schedule)
   claim result.members.size == sensors.size

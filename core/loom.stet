@@ -1,4 +1,5 @@
-// Moves readings between frames and one list for each sensor, with a shuttle for each cohort.
+// Moves readings between frames and one list for each sensor, with a shuttle for each cohort. Split
+// readings are woven here too.
 
 import ./band { are_bands_of }
 import ./cargo { Cargo, is_frame_of, stream_has_each_byte }
@@ -8,6 +9,7 @@ import ./delivery {
   place_in_reading, pulling_gives_the_readings, slot_follows_cohort,
 }
 import ./frame { Format, are_whole, can_time, checksum_size, header_size }
+import ./parts { count_in, readings_in }
 import ./reception { Reception }
 import ./rides {
   are_rides_of, is_in_range, no_readings_no_rides, place_in_rides, reading_is_before,
@@ -19,6 +21,7 @@ import ./series { Series, empty_series }
 import ./shuffles { grows_toward, is_part_of }
 import ./shuttle { Rides, Shuttle, are_inside, quotient_is }
 import ./slot { Position, Slot, Span, max_frames }
+import ./split { Split, are_splits_of, splits_of }
 
 part proofs/loom, proofs/weaving
 
@@ -41,18 +44,26 @@ const jobs_per_payload = 6
 
 pub type Loom {
   shuttles: List<Shuttle>,
-  shuttle_of: List<Size>,  // For each sensor, the index of its shuttle.
+  shuttle_of: List<Size?>,  // For each sensor that isn't split, the index of its shuttle.
   jobs: List<Job>,
+  pub readonly splits: List<Split>,
   pub readonly schedule: ProofOnly<Schedule>,
 }
   claim every each in @shuttles { each.cohort.agrees_with(@schedule) }
-  // Each sensor has one shuttle, and is in a job.
+  claim are_splits_of(@splits, @schedule)
+  // Each other sensor has one shuttle, and is in a job.
   claim @shuttle_of.size == @schedule.slots.size
-  claim every sensor, i in @shuttle_of {
-    i < @shuttles.size and @shuttles[i].cohort.has_sensor(sensor)
+  claim every sensor, own in @shuttle_of {
+    if own is some(i) {
+      i < @shuttles.size and @shuttles[i].cohort.has_sensor(sensor)
+    } else {
+      @schedule.is_split(sensor)
+    }
   }
   claim every i, each in @shuttles {
-    every member in each.cohort.members { @shuttle_of.get(member.sensor) == i }
+    every member in each.cohort.members {
+      member.sensor < @shuttle_of.size and @shuttle_of[member.sensor] == i
+    }
   }
   claim every job in @jobs { is_job_of(job, @shuttles) }
   claim every i, each in @shuttles { are_assigned(@jobs, @shuttles, i, each.cohort.members.size) }
@@ -71,20 +82,21 @@ pub fn Loom.new(schedule: Schedule) -> Loom {
     shuttles.push(Shuttle(each))
   }
 
-  var shuttle_of = List<Size>.filled(schedule.sensors.size, 0)
+  var shuttle_of = List<Size?>.filled(schedule.sensors.size, none)
   for i, each in shuttles {
     for k, member in each.cohort.members {
       invariant every done in 0..i {
-        every other in cohorts[done].members { shuttle_of.get(other.sensor) == done }
+        every other in cohorts[done].members { shuttle_of[other.sensor] == done }
       }
 
-      invariant every done in 0..k { shuttle_of.get(cohorts[i].members[done].sensor) == i }
+      invariant every done in 0..k { shuttle_of[cohorts[i].members[done].sensor] == i }
 
       shuttle_of[member.sensor] = i
     }
   }
 
-  Loom { jobs: jobs_for(shuttles), shuttles, shuttle_of, schedule: proof_only(schedule) }
+  (jobs, splits) = (jobs_for(shuttles), splits_of(schedule))
+  Loom { shuttles, shuttle_of, jobs, splits, schedule: proof_only(schedule) }
 }
 
 fn jobs_for(shuttles: [Shuttle]) -> List<Job> {
@@ -112,9 +124,10 @@ fn jobs_for(shuttles: [Shuttle]) -> List<Job> {
 }
 
 pub spec fn Loom.has_right_size(self, sensor: Int, frames: Span, readings: [List<u8>]) -> Bool {
-  @schedule.slots.get(sensor) is some(own)
+  @schedule.parts.get(sensor) is some(own)
     and sensor < readings.size
-    and readings[sensor].size == own.count_in(frames, @schedule.link.payload_size) * own.width
+    and readings[sensor].size
+      == count_in(own, frames, @schedule.link.payload_size) * @schedule.sensors[sensor].width
 }
 
 // Whether each sensor's list is the size of its readings in these frames.
@@ -147,7 +160,10 @@ pub fn Loom.has_right_sizes(self, frames: Span, readings: [List<u8>]) -> Bool {
     }
   }
 
-  true
+  @splits.all(split => {
+    count = readings_in(split.parts, frames, split.payload_size).size()
+    readings[split.sensor].size == count * split.width
+  })
 }
 
 // Bytes that no sensor uses are 0.
@@ -245,6 +261,7 @@ fn Loom.weave_block(
     weave_cohort(each, first_frame, frames, readings, proof_only(@schedule), ideal, edit block)
   }
 
+  for split in @splits { split.push(first_frame, frames, readings, edit block) }
   proof all_are_aboard(self, load, first, block)
   for n in 0..frames.size() {
     invariant every at, byte in block {
@@ -318,14 +335,16 @@ spec fn are_alike(cohort: Cohort, series: [Series]) -> Bool {
   }
 }
 
-// Returns series that cover no frames, just before this one.
+// Returns series that cover no frames. Those that aren't split are just before this one.
 pub fn Loom.empty_series(self, sensors: [Sensor], frame: Position) -> List<Series> {
   proved require sensors == @schedule.sensors, frame <= max_frames
   claim never panics
   claim @can_reuse(result)
 
   next = @shuttles.map(each => each.cohort.readings_in(Span { first: frame, end: frame }).first)
-  List.filled_by(sensors.size, i => empty_series(sensors[i], next[@shuttle_of[i]]))
+  List.filled_by(sensors.size, i => {
+    empty_series(sensors[i], if @shuttle_of[i] is some(own) { next[own] } else { 0 })
+  })
 }
 
 // The series have to be as `empty_series` or an earlier call left them.

@@ -1,6 +1,6 @@
 // A reading travels in one part, or in several if it's split.
 
-import ./slot { Slot, Width, are_all_apart, are_apart }
+import ./slot { PayloadSize, Position, Slot, Span, Width, are_all_apart, are_apart, max_frames }
 
 // The slot carries each reading's bytes from `first_byte` on.
 pub data Part { first_byte: Size, slot: Slot }
@@ -57,4 +57,63 @@ pub fn are_kept_apart(parts: [List<Part>]) -> Bool {
   }
 
   are_all_apart(slots)
+}
+
+// Whether a reading has a part in these frames.
+pub spec fn is_called_for(
+  parts: [Part],
+  number: Int,
+  frames: Span,
+  payload_size: PayloadSize,
+) -> Bool {
+  any part in parts { part.slot.starts_in(number, frames, payload_size) }
+}
+
+// How many readings have a part in these frames.
+pub spec fn count_in(parts: [Part], frames: Span, payload_size: PayloadSize) -> Int {
+  opaque
+  last = parts.last() else return 0
+  first = last.slot.reading_from(frames.first * payload_size)
+  if not is_called_for(parts, first, frames, payload_size) { return 0 }
+  parts[0].slot.reading_from(frames.end * payload_size) - first
+}
+
+// Returns the readings that have a part in these frames.
+pub fn readings_in(parts: [Part], frames: Span, payload_size: PayloadSize) -> Span {
+  require frames.end <= max_frames
+  proved require parts.size > 0, are_parts_of(parts, parts[parts.size - 1].end_byte())
+  claim result.first == parts[parts.size - 1].slot.reading_from(frames.first * payload_size)
+  claim result.size() == count_in(parts, frames, payload_size)
+  claim every number: Int {
+    result.has(number) == is_called_for(parts, number, frames, payload_size)
+  }
+
+  ending = parts[parts.size - 1].slot.readings_in(frames, payload_size)
+  if parts.size == 1 { return ending }
+
+  // The frames may all lie between two parts of one reading.
+  (first, end) = parts_in(parts, ending.first, frames, payload_size)
+  if first == end { return Span { first: ending.first, end: ending.first } }
+  Span { first: ending.first, end: parts[0].slot.readings_in(frames, payload_size).end }
+}
+
+// Returns the indexes of a reading's parts that lie in these frames, as the first and the end.
+pub inline fn parts_in(
+  parts: [Part],
+  number: Position,
+  frames: Span,
+  payload_size: PayloadSize,
+) -> (Size, Size) {
+  proved require parts.size > 0, are_parts_of(parts, parts[parts.size - 1].end_byte())
+  claim result.0 <= result.1 <= parts.size
+  claim every k, part in parts {
+    (result.0 <= k < result.1) == part.slot.starts_in(number, frames, payload_size)
+  }
+
+  start = number * parts[0].slot.period
+  (low, high) = (frames.first * payload_size - start, frames.end * payload_size - start)
+  (
+    parts.partition_point(part => part.slot.offset < low),
+    parts.partition_point(part => part.slot.offset < high),
+  )
 }

@@ -41,6 +41,10 @@ pub spec fn Slot.count_in(self, frames: Span, payload_size: PayloadSize) -> Int 
   @reading_from(frames.end * payload_size) - @reading_from(frames.first * payload_size)
 }
 
+pub spec fn Slot.starts_in(self, reading: Int, frames: Span, payload_size: PayloadSize) -> Bool {
+  frames.first * payload_size <= @start(reading) < frames.end * payload_size
+}
+
 pub spec fn Slot.uses(self, position: Int) -> Bool {
   position < @start(@reading_at(position)) + @width
 }

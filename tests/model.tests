@@ -1,8 +1,8 @@
 // Random missions, and a slow model of what their frames hold. The model asks the package for
-// nothing but each sensor's slot.
+// nothing but each sensor's parts.
 
 import random
-import weaver { Capture, Layout, Link, Rate, Sensor, Series, Span }
+import weaver { Capture, Layout, Link, Part, Rate, Sensor, Series, Span }
 
 pub fn small_layout() -> Layout {
   weaver.plan(Link { payload_size: 8, frame_rate: Rate.hz(1) }, [
@@ -30,7 +30,7 @@ pub fn star_sensors(is_fix_marked: Bool = true) -> List<Sensor> {
 pub fn link_of(payload_size: Int) -> Link { Link { payload_size, frame_rate: Rate.hz(1) } }
 
 // Returns a layout that's about as full as it can be, with any mix of widths and rates.
-pub fn any_layout(edit rng: random.Rng) -> Layout {
+pub fn any_layout(edit rng: random.Rng, has_splits: Bool = false) -> Layout {
   fastest = rng.below(5)
   row_size = 1 + rng.below([4, 16, 70][rng.below(3)])
   widest = [1, 2, 4, 8, 24][rng.below(5)]
@@ -39,7 +39,13 @@ pub fn any_layout(edit rng: random.Rng) -> Layout {
   for i in 0..1 + rng.below(40) {
     halvings = if rng.below(2) == 0 { 0 } else { rng.below(9) }
     rate = Rate { count: 3 << fastest, per: 1s * (1 << halvings) }
-    sensors.push(Sensor { name: "s{i}", width: 1 + rng.below(widest), rate })
+    var sensor = Sensor { name: "s{i}", width: 1 + rng.below(widest), rate }
+    if has_splits and rng.below(3) > 0 {
+      sensor.may_split = true
+      sensor.width = 1 + rng.below(min(row_size << halvings, [8, 40, 300][rng.below(3)]))
+    }
+
+    sensors.push(sensor)
     layout = weaver.plan(link, sensors, 0) catch :no_room(_) {
       sensors.pop()
       continue
@@ -58,45 +64,56 @@ pub fn any_frames(edit rng: random.Rng, layout: Layout, most: Int) -> Span {
 
 // Each sensor's readings are made up from their numbers, so a misplaced one shows.
 pub fn true_reading(layout: Layout, sensor: Int, number: Int) -> List<u8> {
-  List.filled_by(layout.schedule.sensors[sensor].width, byte => {
-    mixed = (u64(number) *% 1_000_003 +% u64(sensor * 101 + byte + 1)) *% 0x9e37_79b9_7f4a_7c15
-    u8(mixed >> 56)
-  })
+  List.filled_by(layout.schedule.sensors[sensor].width, byte => true_byte(sensor, number, byte))
 }
 
-// A reading in a frame, and where it starts in the payload.
-pub data Carried { number: Int, at: Int }
+fn true_byte(sensor: Int, number: Int, byte: Int) -> u8 {
+  mixed = (u64(number) *% 1_000_003 +% u64(sensor * 101 + byte + 1)) *% 0x9e37_79b9_7f4a_7c15
+  u8(mixed >> 56)
+}
 
+// A part of a reading in a frame, and where it starts in the payload.
+pub data Carried { number: Int, at: Int, part: Part }
+
+// Returns them in the order that they lie.
 pub fn carried_by(layout: Layout, sensor: Int, counter: Int) -> List<Carried> {
-  slot = layout.schedule.slots[sensor]
   size = layout.schedule.link.payload_size
-  var carried = List<Carried>(), number = counter * size / slot.period
+  var carried = List<Carried>(), number = counter * size / layout.schedule.slots[sensor].period
   loop {
-    at = slot.offset + number * slot.period - counter * size
-    if at >= size { return carried }
-    if at >= 0 { carried.push(Carried { number, at }) }
+    for part in layout.schedule.parts[sensor] {
+      at = part.slot.offset + number * part.slot.period - counter * size
+      if at >= size { return carried }
+      if at >= 0 { carried.push(Carried { number, at, part }) }
+    }
+
     number += 1
   }
 }
 
+// Frames call for each reading that has a part in them, once.
+pub fn called_for(layout: Layout, sensor: Int, frames: Span) -> List<Int> {
+  var numbers = List<Int>()
+  for counter in frames.first..frames.end {
+    for one in carried_by(layout, sensor, counter) { numbers.push(one.number) }
+  }
+
+  numbers.dedup()
+  numbers
+}
+
 pub fn true_readings(layout: Layout, frames: Span) -> List<List<u8>> {
   List.filled_by(layout.schedule.sensors.size, sensor => {
-    var bytes = List<u8>()
-    for counter in frames.first..frames.end {
-      for one in carried_by(layout, sensor, counter) {
-        bytes.append(true_reading(layout, sensor, one.number))
-      }
-    }
-
-    bytes
+    called_for(layout, sensor, frames).flat_map(number => true_reading(layout, sensor, number))
   })
 }
 
 pub fn true_payload(layout: Layout, counter: Int) -> List<u8> {
   var payload = List.filled(layout.schedule.link.payload_size, u8(0))
   for sensor in 0..layout.schedule.sensors.size {
-    for one in carried_by(layout, sensor, counter) {
-      for i, byte in true_reading(layout, sensor, one.number) { payload[one.at + i] = byte }
+    for Carried { number, at, part } in carried_by(layout, sensor, counter) {
+      for i in 0..part.slot.width {
+        payload[at + i] = true_byte(sensor, number, part.first_byte + i)
+      }
     }
   }
 

@@ -1,7 +1,7 @@
 import codec
 import random
-import weaver { Layout, Span, WrongSize }
-import ./model { small_layout }
+import weaver { Layout, Rate, Sensor, Span, WrongSize }
+import ./model { small_layout, spectrum_layout, true_frames }
 
 fn expect_model_frames(layout: Layout, frames: Span) {
   sent = layout.weave(frames, model.true_readings(layout, frames))
@@ -55,25 +55,92 @@ test "the counter never wraps" {
 test "each sensor gets its rate, and no byte is used twice" (seed: u32) {
   var rng = random.new(seed)
   layout = model.any_layout(edit rng)
+  expect_rates_and_no_overlap(layout)
+}
 
+test "splitting keeps each sensor's rate, and uses no byte twice" (seed: u32) {
+  var rng = random.new(seed)
+  expect_rates_and_no_overlap(model.any_layout(edit rng, has_splits: true))
+}
+
+fn expect_rates_and_no_overlap(layout: Layout) {
   // At 3 frames a second, this is 256 seconds, in which every rate has a whole number of readings.
   var counts = List.filled(layout.schedule.sensors.size, 0)
   for counter in 0..768 {
     var is_used = List.filled(layout.schedule.link.payload_size, false)
-    for i, sensor in layout.schedule.sensors {
+    for i in 0..counts.size {
       for one in model.carried_by(layout, i, counter) {
-        expect not is_used[one.at..one.at + sensor.width].has(true)
-        is_used[one.at..one.at + sensor.width].fill(true)
-        counts[i] += 1
+        expect not is_used[one.at..one.at + one.part.slot.width].has(true)
+        is_used[one.at..one.at + one.part.slot.width].fill(true)
+        counts[i] += one.part.slot.width
       }
     }
   }
 
-  expect counts == layout.schedule.sensors.map(s => s.rate.count * (256s / s.rate.per))
+  expect counts == layout.schedule.sensors.map(s => s.width * s.rate.count * (256s / s.rate.per))
 }
 
 test "frames hold what the model puts in them" (seed: u32) {
   var rng = random.new(seed)
   layout = model.any_layout(edit rng)
   expect_model_frames(layout, model.any_frames(edit rng, layout, 150))
+}
+
+test "a span calls for each split reading that has a part in it, whole" {
+  layout = spectrum_layout()
+  expect layout.readings_in(1, Span { first: 0, end: 12 }) == Span { first: 0, end: 3 }
+
+  frames = Span { first: 2, end: 6 }
+  expect layout.readings_in(1, frames) == Span { first: 0, end: 2 }
+  expect layout.weave(frames, [List.filled(8, u8(0)), List.filled(16, u8(0))]) succeeds
+  expect layout.weave(frames, List.filled(2, List.filled(8, u8(0)))) fails :wrong_size(WrongSize {
+    sensor: "spectrum",
+    expected: 16,
+    given: 8,
+  })
+
+  expect List.filled_by(12, n => true_frames(layout, n, n + 1)).flatten()
+    == true_frames(layout, 0, 12)
+}
+
+// Like the others, these bytes must never change.
+test "a split reading on the wire" {
+  sent = spectrum_layout()
+    .weave(Span { first: 3, end: 5 }, [[1, 2, 3, 4], copy "abcdefghijklmnop".bytes])
+  expect codec.hex(sent[..16]) == "faf320" + "0000000003" + "01670268" + "1d66033b"
+  expect codec.hex(sent[16..]) == "faf320" + "0000000004" + "0369046a" + "6b63c7e9"
+}
+
+test "frames that lie between a reading's parts don't call for it" {
+  layout = weaver.plan(model.link_of(2), [
+    Sensor { name: "bus", width: 2, rate: Rate.once_in(2s) },
+    Sensor { name: "log", width: 4, rate: Rate.once_in(4s), may_split: true },
+  ])
+
+  expect layout.schedule.parts[1].map(part => part.slot.offset) == [2, 6]
+  frames = each(Span { first: 2, end: 3 }, Span { first: 2, end: 2 }, Span { first: 3, end: 3 })
+  expect layout.readings_in(1, frames).size() == 0
+  expect_model_frames(layout, frames)
+}
+
+test "split readings lie where the model puts them, in one call or in several" (seed: u32) {
+  var rng = random.new(seed)
+  layout = model.any_layout(edit rng, has_splits: true)
+  frames = model.any_frames(edit rng, layout, 60)
+  expect_model_frames(layout, frames)
+
+  var sent = List<u8>(), first = frames.first
+  while first < frames.end {
+    some_frames = Span { first, end: min(first + rng.below(6), frames.end) }
+    for i in 0..layout.schedule.sensors.size {
+      numbers = layout.readings_in(i, some_frames)
+      expect List.filled_by(numbers.size(), n => numbers.first + n)
+        == model.called_for(layout, i, some_frames)
+    }
+
+    sent.append(true_frames(layout, first, some_frames.end))
+    first = some_frames.end
+  }
+
+  expect sent == true_frames(layout, frames.first, frames.end)
 }

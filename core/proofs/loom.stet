@@ -154,7 +154,7 @@ proof fn all_are_delivered(loom: Loom, reception: Reception, received: [u8], ser
       received,
     )
   } by {
-    cohort = loom.shuttles[loom.shuttle_of[i]].cohort
+    cohort = loom.shuttles[loom.shuttle_of[i] else 0].cohort
     if cohort.members.find_where(member => member.sensor == i) is some(k) {
       filled_is_delivered(series[i], own, cohort, cohort.members[k], reception, received)
     }

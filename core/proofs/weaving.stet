@@ -244,7 +244,7 @@ proof fn all_are_aboard(loom: Loom, load: Cargo, first: Int, block: [u8]) {
     unfold load.unsealed_byte(first, at)
     if load.schedule.slots.find_where(own => own.uses(position)) is some(sensor) {
       prove is_in_slot(load.schedule.slots[sensor], load.schedule.link.payload_size, first, at)
-      prove loom.shuttles[loom.shuttle_of[sensor]].cohort.has_sensor(sensor)
+      prove loom.shuttles[loom.shuttle_of[sensor] else 0].cohort.has_sensor(sensor)
     }
   }
 }
