@@ -19,6 +19,7 @@ import ./core/refusal
 import ./core/schedule
 import ./core/series
 import ./core/slot
+import ./core/splice { splice_all }
 
 part round_trip, wild_frames
 
@@ -191,6 +192,7 @@ spec fn Layout.is_capture_of(self, capture: Capture, received: [u8], found: [Arr
 // Separates frames into one series for each sensor. They may come in any order, more than once and
 // with noise between them. Pass the frames that you expected, to have those that were lost at
 // either end marked as gaps too. Otherwise the series run from the lowest counter to the highest.
+// A split reading is covered if the frame of its last part is, and is a gap if it began earlier.
 pub fn Layout.separate(self, received: [u8], expected: Span? = none) -> Capture {
   require if expected is some(frames) { frames.end <= @frame_limit() }
   spec found = @format.scan(received).arrivals
@@ -228,6 +230,7 @@ fn Layout.capture(
   kept = Reception.of(take scan.arrivals, frames, received, @format.payload_size)
   var all_series = take spare else @loom.empty_series(@schedule.sensors, frames.first)
   @loom.separate(kept, received, edit all_series)
+  splice_all(@loom.splits, kept, received, edit all_series)
   proof series_fit_in_the_payloads(all_series, @schedule, frames, kept.arrivals, received)
   spec believed = found.filter(one => not kept.conflicts.has(one.counter))
   prove every i, own in all_series {

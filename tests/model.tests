@@ -124,15 +124,23 @@ pub fn true_frames(layout: Layout, first: Int, end: Int) -> List<u8> {
   layout.weave(Span { first, end }, true_readings(layout, Span { first, end }))
 }
 
-// Expects each reading of the frames that arrived under its own sensor and time, and a gap for each
-// of the others.
+// Whether every frame that has one of a reading's parts arrived.
+fn has_arrived(layout: Layout, sensor: Int, number: Int, arrived: Set<Int>) -> Bool {
+  layout.schedule.parts[sensor].all(part => {
+    arrived.has((part.slot.offset + number * part.slot.period) / layout.schedule.link.payload_size)
+  })
+}
+
+// Expects each reading whose last part is in the capture's frames, under its own sensor and time if
+// all its frames arrived, and otherwise as a gap.
 pub fn expect_capture(layout: Layout, capture: Capture, arrived: Set<Int>) {
   expect capture.series.size == layout.schedule.sensors.size
   for i, sensor in layout.schedule.sensors {
     var wanted = List<(Int, List<u8>?)>(), found = List<(Int, List<u8>?)>()
     for counter in capture.frames.first..capture.frames.end {
       for one in carried_by(layout, i, counter) {
-        bytes: List<u8>? = if arrived.has(counter) {
+        if one.part != layout.schedule.parts[i].last() { continue }
+        bytes: List<u8>? = if has_arrived(layout, i, one.number, arrived) {
           true_reading(layout, i, one.number)
         } else {
           none
@@ -157,7 +165,9 @@ pub fn expect_capture(layout: Layout, capture: Capture, arrived: Set<Int>) {
 
     expect capture.series[i].sensor == sensor
     expect found == wanted
-    expect capture.series[i].span == layout.readings_in(i, capture.frames)
+    (span, called_for) = (capture.series[i].span, layout.readings_in(i, capture.frames))
+    expect span.first == called_for.first and span.size() == wanted.size
+    expect layout.schedule.is_split(i) or span == called_for
     expect_views_agree(capture.series[i], wanted)
   }
 }

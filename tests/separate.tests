@@ -3,8 +3,18 @@ import weaver { Span }
 import ./model { small_layout, true_frames }
 
 test "whatever happens to some frames, the others keep their sensors and times" (seed: u32) {
+  expect_others_to_survive(seed, false)
+}
+
+test "whatever happens to its frames, a split reading comes back as it was or is a gap" (
+  seed: u32,
+) {
+  expect_others_to_survive(seed, true)
+}
+
+fn expect_others_to_survive(seed: u32, has_splits: Bool) {
   var rng = random.new(seed)
-  layout = model.any_layout(edit rng)
+  layout = model.any_layout(edit rng, has_splits)
   frames = model.any_frames(edit rng, layout, 150)
   sent = true_frames(layout, frames.first, frames.end)
   odds = [5, 20, 1000][rng.below(3)]
