@@ -19,7 +19,7 @@ import ./core/refusal
 import ./core/schedule
 import ./core/series
 import ./core/slot
-import ./core/splice { splice_all }
+import ./core/splice { Backlog, splice_all }
 
 part round_trip, wild_frames
 
@@ -208,7 +208,8 @@ pub fn Layout.separate(self, received: [u8], expected: Span? = none) -> Capture 
 
   scan = @format.scan(received)
   frames = expected else reception.span_of(scan.arrivals)
-  @capture(received, scan, frames, none)
+  var backlog = Backlog()
+  @capture(received, scan, frames, none, edit backlog)
 }
 
 // `spare` is an earlier capture's series, unchanged, whose memory is used again.
@@ -218,6 +219,7 @@ fn Layout.capture(
   take scan: Scan,
   frames: Span,
   take spare: List<Series>?,
+  edit backlog: Backlog,
 ) -> Capture {
   proved require @format.are_frames_of(scan.arrivals, received, 0, received.size)
   proved require frames.end <= @frame_limit(), if spare is some(lent) { @loom.can_reuse(lent) }
@@ -230,7 +232,7 @@ fn Layout.capture(
   kept = Reception.of(take scan.arrivals, frames, received, @format.payload_size)
   var all_series = take spare else @loom.empty_series(@schedule.sensors, frames.first)
   @loom.separate(kept, received, edit all_series)
-  splice_all(@loom.splits, kept, received, edit all_series)
+  splice_all(@loom.splits, kept, received, edit backlog, edit all_series)
   proof series_fit_in_the_payloads(all_series, @schedule, frames, kept.arrivals, received)
   spec believed = found.filter(one => not kept.conflicts.has(one.counter))
   prove every i, own in all_series {
@@ -252,7 +254,8 @@ fn Layout.capture(
 
 // Separates a stream that comes in pieces, which may be cut anywhere. Each capture starts where the
 // last one ended, so a gap between two pieces is marked too. A frame that comes after a capture has
-// covered its counter is counted as stray, and so is one at or above the ceiling.
+// covered its counter is counted as stray, and so is one at or above the ceiling. A split reading
+// is in the capture that covers the frame of its last part.
 pub type Receiver {
   layout: Layout,
   next_frame: Position?,        // Where the next capture starts, once that's known.
@@ -261,6 +264,7 @@ pub type Receiver {
   claimed: Size = 0,            // How many of those are the end of a frame that was already found.
   spare: List<Series>? = none,  // The series that `receive_with` lent last.
   spare_received: Size = 0,     // How many bytes have come since those series were made.
+  backlog: Backlog = Map(),     // The parts that have come of each split sensor's next reading.
 }
   // However long the stream is, less than a frame of it is kept.
   claim @pending.size < @layout.frame_size()
@@ -390,7 +394,7 @@ fn Receiver.next_capture(edit self, piece: [u8], take spare: List<Series>?) -> C
   first = @next_frame else seen.first
   frames = Span { first, end: max(first, seen.end) }
   if seen.size() > 0 { @next_frame = frames.end }
-  var capture = @layout.capture(@pending, scan, frames, spare)
+  var capture = @layout.capture(@pending, scan, frames, spare, edit @backlog)
 
   // The last few bytes aren't skipped yet, since they may be the start of a frame.
   capture.skipped_bytes -= @pending.size - max(resume_at, claimed_to)
@@ -401,7 +405,8 @@ fn Receiver.next_capture(edit self, piece: [u8], take spare: List<Series>?) -> C
 }
 
 // Ends the stream, and counts any partial frame as skipped. If frames were expected up to, but not
-// including, `end_frame`, those that never came are marked as a gap.
+// including, `end_frame`, those that never came are marked as a gap. So is an unfinished reading,
+// if the frame of its last part was expected.
 pub fn Receiver.finish(take self, end_frame: Position? = none) -> Capture {
   require if end_frame is some(end) { end <= @layout.frame_limit() }
   claim never panics
@@ -414,5 +419,11 @@ pub fn Receiver.finish(take self, end_frame: Position? = none) -> Capture {
 
   first = @next_frame else end_frame else 0
   frames = Span { first, end: max(first, end_frame else first) }
-  @layout.capture(@pending, @layout.format.scan(@pending, @claimed), frames, @spare.take())
+  @layout.capture(
+    @pending,
+    @layout.format.scan(@pending, @claimed),
+    frames,
+    @spare.take(),
+    edit @backlog,
+  )
 }

@@ -7,20 +7,58 @@ import ./series { Series, Timeline }
 import ./slot { Position, Span }
 import ./split { Split }
 
+// The first `part_count` parts of a reading, end to end.
+pub data Unfinished { number: Position = 0, part_count: Size = 0, bytes: List<u8> = [] }
+
+// What's kept of split readings from one capture to the next, by the index of their sensor.
+pub type Backlog = Map<Size, Unfinished>
+
 // Fills the series of each sensor that's split.
-pub fn splice_all(splits: [Split], reception: Reception, received: [u8], edit series: [Series]) {
+pub fn splice_all(
+  splits: [Split],
+  reception: Reception,
+  received: [u8],
+  edit backlog: Backlog,
+  edit series: [Series],
+) {
   for split in splits {
-    splice(split, reception, received, edit series[split.sensor])
+    edit held = backlog.get_or_insert(split.sensor, Unfinished {})
+    splice(split, held, reception, received, edit series[split.sensor])
+    hold(split, series[split.sensor].span.end, reception, received, edit held)
   }
 }
 
+// Keeps the parts of this reading up to the first that's missing. If that one's frame was lost, no
+// later capture has it, and so the reading ends as a gap.
+fn hold(
+  split: Split,
+  number: Position,
+  reception: Reception,
+  received: [u8],
+  edit held: Unfinished,
+) {
+  if held.number != number {
+    (held.number, held.part_count) = (number, 0)
+    held.bytes.clear()
+  }
+
+  held.part_count = add_parts(split, number, held.part_count, reception, received, edit held.bytes)
+}
+
 // The series gets the readings whose last parts are in the reception's frames.
-fn splice(split: Split, reception: Reception, received: [u8], edit series: Series) {
+fn splice(
+  split: Split,
+  held: Unfinished,
+  reception: Reception,
+  received: [u8],
+  edit series: Series,
+) {
   span = split.last_slot().readings_in(reception.frames, split.payload_size)
   var bytes = series.recycle(), timeline = Timeline(split.pace), number: Position = span.first
   while number < span.end {
-    start = bytes.size
-    if add_parts(split, number, 0, reception, received, edit bytes) == split.parts.size {
+    (start, first) = (bytes.size, if held.number == number { held.part_count } else { 0 })
+    if first > 0 { bytes.extend(held.bytes) }
+    if add_parts(split, number, first, reception, received, edit bytes) == split.parts.size {
       number += 1
     } else {
       bytes.truncate(start)

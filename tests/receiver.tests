@@ -3,13 +3,22 @@ import weaver { Capture, Receiver, Span }
 import ./model { small_layout, true_frames }
 
 test "wherever a stream is cut, the captures join up and miss nothing" (seed: u32) {
+  expect_captures_to_join(seed, false)
+}
+
+test "wherever a stream is cut, each split reading is covered once, whole or as a gap" (seed: u32) {
+  expect_captures_to_join(seed, true)
+}
+
+fn expect_captures_to_join(seed: u32, has_splits: Bool) {
   var rng = random.new(seed)
-  layout = model.any_layout(edit rng)
+  layout = model.any_layout(edit rng, has_splits)
   frames = model.any_frames(edit rng, layout, 40)
+  odds_of_loss = if has_splits { [4, 20][rng.below(2)] } else { 4 }
   var stream = List<u8>(), arrived = Set<Int>()
   for counter in frames.first..frames.end {
     frame = true_frames(layout, counter, counter + 1)
-    if rng.below(4) == 0 {
+    if rng.below(odds_of_loss) == 0 {
       stream.extend(frame[..rng.below(frame.size - 4)])
     } else {
       stream.extend(frame)
