@@ -8,6 +8,7 @@ pub data Mission {
   name: Text,
   payload_size: Int,
   groups: List<(Int, Int, Int)>,
+  split_groups: List<(Int, Int, Int)> = [],
   is_shuffled: Bool = false,
   is_in_ticket: Bool = false,
 }
@@ -44,16 +45,33 @@ pub const all: List<Mission> = [
     payload_size: 2048,
     groups: [(2, 100, 1024), (3, 40, 256), (10, 12, 256), (8, 300, 16)],
   },
+  Mission {
+    name: "spectra",
+    payload_size: 1024,
+    groups: [(4, 2, 2048)],
+    split_groups: [(2, 200, 256), (1, 8192, 16)],
+  },
+  Mission {
+    name: "crumbs",
+    payload_size: 576,
+    groups: [(4, 2, 16_384)],
+    split_groups: [(1, 32, 256), (1, 48, 64)],
+  },
 ]
 
 pub fn Mission.link(self) -> Link { Link { payload_size: @payload_size, frame_rate: Rate.hz(8) } }
 
 pub fn Mission.sensors(self) -> List<Sensor> {
   var sensors = List<Sensor>(), rng = random.new(1)
-  for (count, width, readings) in @groups {
+  for i, (count, width, readings) in @groups + @split_groups {
     rate = Rate { count: readings, per: 32s }
     for _ in 0..count {
-      sensors.push(Sensor { name: "sensor_{sensors.size}", width, rate })
+      sensors.push(Sensor {
+        name: "sensor_{sensors.size}",
+        width,
+        rate,
+        may_split: i >= @groups.size,
+      })
     }
   }
 

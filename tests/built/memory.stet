@@ -6,13 +6,14 @@ import weaver { Layout, Link, Rate, Receiver, Sensor, Span }
 
 const megabyte = 1 << 20
 
-// The first two are streams of 128 MB or more, in pieces of 1 MB or less.
-table Attack    | most_megabytes: Int {
-  endless_noise | 16
-  taking_turns  | 16
-  longest_gap   | 16
-  many_gaps     | 160
-  backlogs      | 128
+// The first three are streams of 128 MB or more, in pieces of 1 MB or less.
+table Attack     | most_megabytes: Int {
+  endless_noise  | 16
+  taking_turns   | 16
+  never_finished | 16
+  longest_gap    | 16
+  many_gaps      | 160
+  backlogs       | 128
 }
 
 fn layout_of(payload_size: Int, sensors: [(Int, Rate)]) -> Layout {
@@ -29,7 +30,7 @@ fn layout_of(payload_size: Int, sensors: [(Int, Rate)]) -> Layout {
 fn frame(layout: Layout, counter: Int) -> List<u8> {
   frames = Span { first: counter, end: counter + 1 }
   layout.weave(frames, List.filled_by(layout.schedule.slots.size, i => {
-    List.filled(layout.readings_in(i, frames).size() * layout.schedule.slots[i].width, u8(1))
+    List.filled(layout.readings_in(i, frames).size() * layout.schedule.sensors[i].width, u8(1))
   }))
 }
 
@@ -51,6 +52,17 @@ fn taking_turns() {
     piece = List.filled_by(128, n => frame(layout, (128 * sensor + n) * 256 + sensor)).flatten()
     count = receiver.receive_with(piece, capture => capture.series.sum(each => Int(each.count())))
     if count != 128 { panic("a piece lost readings") }
+  }
+}
+
+// Each piece has all but the last frame of another split reading.
+fn never_finished() {
+  image = Sensor { name: "image", width: megabyte, rate: Rate.once_in(16s), may_split: true }
+  layout = weaver.plan(Link { payload_size: megabyte / 16, frame_rate: Rate.hz(1) }, [image])
+  var receiver = Receiver(layout, 0)
+  for n in 0..160 {
+    piece = layout.weave(Span { first: 16 * n, end: 16 * n + 15 }, [List.filled(megabyte, u8(1))])
+    if count_readings(edit receiver, Call.all[n % 2], piece) != 0 { panic("a reading was made up") }
   }
 }
 
@@ -113,6 +125,7 @@ fn main() {
   match attack {
     :endless_noise => endless_noise()
     :taking_turns => taking_turns()
+    :never_finished => never_finished()
     :longest_gap => longest_gap()
     :many_gaps => many_gaps()
     :backlogs => backlogs()
