@@ -31,17 +31,29 @@ pub spec fn is_piece_of(piece: Piece, needs: [Need]) -> Bool {
     and piece.byte + piece.need.width <= whole.width
 }
 
-// Whether the needs want more bytes than this many rows have.
-pub spec fn overflow(needs: [Need], row_size: Int, cycle: Int) -> Bool {
+// How many bytes a need has in every stretch of this many rows.
+pub spec fn share_of(need: Need, cycle: Int) -> Int {
+  if cycle % need.rows == 0 { need.width * (cycle / need.rows) } else { 0 }
+}
+
+// Whether some stretch of `cycle` rows would need more bytes than it has. The stretch that starts
+// with a slower need that's whole has `extra` bytes of that too.
+pub spec fn overflow(needs: [Need], row_size: Int, cycle: Int, extra: Int) -> Bool {
   cycle > 0
-    and (every need in needs { cycle % need.rows == 0 })
-    and needs.sum(need => need.width * (cycle / need.rows)) > row_size * cycle
+    and needs.sum(need => share_of(need, cycle)) + extra > row_size * cycle
+    and (extra == 0 or any need in needs {
+      not need.may_split and cycle % need.rows != 0 and extra <= min(need.width, row_size)
+    })
 }
 
 pub spec fn are_hopeless(needs: [Need], row_size: Int) -> Bool {
-  (any cycle: Int { overflow(needs, row_size, cycle) }) or any pieces: List<Piece> {
-    are_pieces_of(pieces, needs) and not can_be_packed(pieces.map(piece => piece.need), row_size)
-  }
+  opaque
+  (any cycle: Int {
+    any extra: Int { overflow(needs, row_size, cycle, extra) }
+  })
+    or any pieces: List<Piece> {
+      are_pieces_of(pieces, needs) and not can_be_packed(pieces.map(piece => piece.need), row_size)
+    }
 }
 
 // `placed` has the slots of just the needs that have to be whole, in order. No step follows one
@@ -80,12 +92,22 @@ pub fn demands_of(needs: [Need], row_size: Int) -> List<Demand> {
 }
 
 fn are_too_many(needs: [Need], row_size: Int) -> Bool {
-  claim if result {
-    any cycle: Int { overflow(needs, row_size, cycle) }
+  claim if result { are_hopeless(needs, row_size) }
+
+  for cycle in Set.of(needs.map(need => need.rows)) {
+    slower = needs.filter(need => not need.may_split and cycle % need.rows != 0)
+    extra = min(slower.map(need => Int(need.width)).max() else 0, row_size)
+    wanted = needs.sum(need => {
+      if cycle % need.rows == 0 { i128(need.width) * i128(cycle / need.rows) } else { 0 }
+    })
+
+    if wanted + i128(extra) > i128(row_size) * i128(cycle) {
+      prove overflow(needs, row_size, cycle, extra)
+      return true
+    }
   }
 
-  cycle = needs.map(need => need.rows).max() else 1
-  needs.sum(need => i128(need.width) * i128(cycle / need.rows)) > i128(row_size) * i128(cycle)
+  false
 }
 
 // Of the needs that may be split, this leaves out those that come less often than every row and

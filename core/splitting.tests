@@ -34,7 +34,8 @@ test "needs fit just when they would if each byte that may be split were a need"
     (outcome, plain) =
       (place(needs, row_size, 100_000), placement.place(in_bytes(needs), row_size, 100_000))
     :placed(slots) = outcome else {
-      expect outcome == plain
+      // Counting bytes can rule out a set that the plain search gives up on.
+      expect outcome == plain or (outcome is :impossible and plain is :gave_up)
       continue
     }
 
@@ -67,6 +68,13 @@ test "the search goes byte by byte if it has to, but not for more bytes than its
   // The byte that may be split has to fill the first need's rows, or no row is left empty.
   needs = [whole(1, 2), fluid(1, 2), whole(1, 4), whole(2, 8)]
   expect place(needs, 2, 1) is :placed(_) and place(needs, 2, 0) is :gave_up
-  expect place([fluid(7, 2), whole(2, 4)], 4, 100) is :impossible
-  expect place([fluid(7, 2), whole(2, 4)], 4, 6) is :gave_up
+
+  // Two of these three would have to share the 3 bytes that are left.
+  crowded = [fluid(7, 2)] + List.filled(3, whole(2, 4))
+  expect place(crowded, 5, 1000) is :impossible and place(crowded, 5, 6) is :gave_up
+}
+
+test "a slower need that's wider than all that's left is refused without a search" {
+  expect place([fluid((1 << 20) - 10, 1 << 14), whole(15, 1 << 15)], 64, 0) is :impossible
+  expect place([fluid(500_000, 1), whole(600_000, 2)], 1 << 20, 0) is :impossible
 }
