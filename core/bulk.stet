@@ -2,6 +2,7 @@
 
 import ./delivery { is_delivered }
 import ./frame { Arrival }
+import ./parts { Part, are_parts_of, share_no_byte }
 import ./reception { has_counter }
 import ./schedule { Schedule }
 import ./series { Series, bytes_are_counted }
@@ -14,8 +15,14 @@ spec fn used_before(own: Slot, position: Int) -> Int {
   reading * own.width + min(position - own.start(reading), own.width)
 }
 
-spec fn used_in(own: Slot, first: Int, end: Int) -> Int {
+pub spec fn used_in(own: Slot, first: Int, end: Int) -> Int {
+  claim if first <= end { result >= 0 }
+
   used_before(own, end) - used_before(own, first)
+}
+
+pub spec fn used_by(parts: [Part], first: Int, end: Int) -> Int {
+  parts.sum(part => used_in(part.slot, first, end))
 }
 
 spec fn used_in_frame(own: Slot, size: PayloadSize, counter: Int) -> Int {
@@ -29,6 +36,108 @@ spec fn carried(own: Slot, size: PayloadSize, counter: Int, end: Int) -> Int {
 
 proof fn one_more_byte(own: Slot, position: Int) {
   claim used_before(own, position + 1) == used_before(own, position) + Int(own.uses(position))
+}
+
+spec fn users(parts: [Part], position: Int) -> Int {
+  parts.sum(part => Int(part.slot.uses(position)))
+}
+
+proof fn apart_slots_take_turns(a: Slot, b: Slot, position: Int) {
+  require a.never_overlaps(b), 0 <= position <= 1 << 61
+  claim not (a.uses(position) and b.uses(position))
+}
+
+proof fn a_byte_has_one_part(parts: [Part], position: Int) {
+  require 0 <= position <= 1 << 61
+  require every k, part in parts {
+    every j in 0..k { part.slot.never_overlaps(parts[j].slot) }
+  }
+
+  claim users(parts, position) == Int(any part in parts { part.slot.uses(position) })
+
+  if parts.last() is some(last) {
+    a_byte_has_one_part(parts[..parts.size - 1], position)
+    prove every j in 0..parts.size - 1 {
+      not (last.slot.uses(position) and parts[j].slot.uses(position))
+    } by {
+      apart_slots_take_turns(last.slot, parts[j].slot, position)
+    }
+  }
+}
+
+proof fn a_byte_has_one_sensor(parts: [List<Part>], position: Int) {
+  require share_no_byte(parts), 0 <= position <= 1 << 61
+  claim parts.sum(own => users(own, position)) == Int(any own in parts {
+    any part in own { part.slot.uses(position) }
+  })
+
+  if parts.last() is some(last) {
+    a_byte_has_one_sensor(parts[..parts.size - 1], position)
+    a_byte_has_one_part(last, position)
+    prove every part in last {
+      every j in 0..parts.size - 1 {
+        every other in parts[j] { not (part.slot.uses(position) and other.slot.uses(position)) }
+      }
+    } by {
+      apart_slots_take_turns(part.slot, other.slot, position)
+    }
+  }
+}
+
+pub proof fn parts_share_the_stream(parts: [List<Part>], first: Int, end: Int) {
+  require share_no_byte(parts), 0 <= first <= end <= 1 << 61
+  decreases end - first
+  claim parts.sum(own => used_by(own, first, end)) <= end - first
+
+  if first < end {
+    parts_share_the_stream(parts, first, end - 1)
+    a_byte_has_one_sensor(parts, end - 1)
+    sensors_take_one_more_byte(parts, first, end - 1)
+  }
+}
+
+proof fn sensors_take_one_more_byte(parts: [List<Part>], first: Int, position: Int) {
+  claim parts.sum(own => used_by(own, first, position + 1))
+    == parts.sum(own => used_by(own, first, position)) + parts.sum(own => users(own, position))
+
+  if parts.last() is some(last) {
+    sensors_take_one_more_byte(parts[..parts.size - 1], first, position)
+    parts_take_one_more_byte(last, first, position)
+  }
+}
+
+proof fn parts_take_one_more_byte(parts: [Part], first: Int, position: Int) {
+  claim used_by(parts, first, position + 1)
+    == used_by(parts, first, position) + users(parts, position)
+
+  if parts.last() is some(last) {
+    parts_take_one_more_byte(parts[..parts.size - 1], first, position)
+    one_more_byte(last.slot, position)
+  }
+}
+
+proof fn periods_use_the_width(own: Slot, first: Int, count: Int) {
+  claim used_in(own, first, first + count * own.period) == count * own.width
+
+  prove own.reading_at(first + count * own.period) == own.reading_at(first) + count
+}
+
+pub proof fn whole_periods_use_the_width(parts: [Part], width: Int, first: Int, count: Int) {
+  require are_parts_of(parts, width)
+
+  spec end = first + count * parts[0].slot.period
+  claim used_by(parts, first, end) == count * width
+
+  last = parts[parts.size - 1]
+  periods_use_the_width(last.slot, first, count)
+  if parts.size > 1 {
+    whole_periods_use_the_width(parts[..parts.size - 1], last.first_byte, first, count)
+  }
+}
+
+pub proof fn a_stretch_has_its_first_reading(own: Slot, size: Int) {
+  require size >= 0
+  claim used_in(own, own.offset, own.offset + size) >= min(own.width, size)
 }
 
 proof fn a_byte_has_one_owner(schedule: Schedule, count: Int, position: Int) {

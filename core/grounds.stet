@@ -1,6 +1,6 @@
 // Says what has to be true of the sensors when they're refused. Nothing here runs.
 
-import ./parts { Part, are_parts_of }
+import ./parts { Part, are_parts_of, share_no_byte }
 import ./rate { Rate }
 import ./refusal { Cause, Refusal, Shortfall }
 import ./schedule { Link, Sensor, has_rate }
@@ -9,16 +9,11 @@ import ./slot { PayloadSize, Slot, max_frames }
 // Whether each sensor's parts keep the rules, in the spec's own terms. It knows nothing of the
 // search.
 pub spec fn is_arrangement(parts: [List<Part>], link: Link, sensors: [Sensor]) -> Bool {
-  parts.size == sensors.size and every i, own in parts {
+  parts.size == sensors.size and share_no_byte(parts) and every i, own in parts {
     are_parts_of(own, sensors[i].width)
       and (sensors[i].may_split or own.size == 1)
-      and every k, part in own {
-        has_rate(part.slot, sensors[i].rate, link)
-          and part.slot.is_never_cut(link.payload_size)
-          and (every j in 0..k { part.slot.never_overlaps(own[j].slot) })
-          and every j in 0..i {
-            every other in parts[j] { part.slot.never_overlaps(other.slot) }
-          }
+      and every part in own {
+        has_rate(part.slot, sensors[i].rate, link) and part.slot.is_never_cut(link.payload_size)
       }
   }
 }

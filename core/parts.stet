@@ -48,12 +48,31 @@ pub spec fn keep_apart(parts: [List<Part>]) -> Bool {
   }
 }
 
+// The same, in the spec's own terms.
+pub spec fn share_no_byte(parts: [List<Part>]) -> Bool {
+  every i, own in parts {
+    every k, part in own {
+      (every j in 0..k { part.slot.never_overlaps(own[j].slot) }) and every j in 0..i {
+        every other in parts[j] { part.slot.never_overlaps(other.slot) }
+      }
+    }
+  }
+}
+
 pub fn are_kept_apart(parts: [List<Part>]) -> Bool {
   claim if result { keep_apart(parts) }
 
   var slots = List<Slot>()
-  for own in parts {
-    for part in own { slots.push(part.slot) }
+  spec var starts = List<Int>()
+  for i, own in parts {
+    invariant starts.size == i and every done in 0..i {
+      0 <= starts[done] <= slots.size - parts[done].size
+        and (every j in 0..done { starts[j] + parts[j].size <= starts[done] })
+        and every k, part in parts[done] { slots[starts[done] + k] == part.slot }
+    }
+
+    spec starts = starts + [slots.size]
+    slots.append(own.map(part => part.slot))
   }
 
   are_all_apart(slots)

@@ -1,11 +1,15 @@
 // Gives each sensor a slot, or explains why it can't. The rules about slots are claims on Schedule.
 
+import ./bulk {
+  parts_share_the_stream, used_by, used_in, whole_periods_use_the_width,
+  a_stretch_has_its_first_reading,
+}
 import ./grounds {
   bytes_wanted, can_be_placed, have_good_names_and_rates, is_arrangement, is_at_fault, is_cause,
   is_enough, is_fastest, is_justified, without,
 }
 import ./packing { Packing, Spot, are_side_by_side, can_be_packed }
-import ./parts { Part, are_kept_apart, are_parts_of, keep_apart, make_up_a_reading }
+import ./parts { Part, are_kept_apart, are_parts_of, keep_apart, make_up_a_reading, share_no_byte }
 import ./placement { Fit, Need }
 import ./pouring
 import ./puzzle { smaller_power_divides }
@@ -15,7 +19,9 @@ import ./slot {
   PayloadSize, Position, Slot, Width, apart_slots_never_overlap, are_all_apart, are_apart,
   max_frames, max_payload_size, no_reading_is_cut,
 }
-import ./splitting { demands_of, whole_slots }
+import ./splitting {
+  Piece, are_hopeless, are_pieces_of, demands_of, is_piece_of, overflow, share_of, whole_slots,
+}
 
 part proofs/rows, proofs/schedule
 
@@ -147,7 +153,7 @@ fn find_parts(
 
   (needs, rows_per_frame) = in_rows(sensors, cadences)
   row_size = link.payload_size / rows_per_frame
-  proof arrangements_are_packings(link, sensors, cadences, needs, rows_per_frame)
+  proof arrangements_give_hope(link, sensors, cadences, needs, rows_per_frame)
   cause: Cause = match splitting.place(needs, row_size, search_limit) {
     :placed(slots) => return parts_around(slots, needs, row_size, link.payload_size)
     :gave_up => :search_limit(search_limit)

@@ -6,7 +6,7 @@
 import ./packing { can_be_packed }
 import ./placement { Need, Outcome }
 import ./pouring { Demand }
-import ./slot { Slot }
+import ./slot { Position, Slot }
 
 // A need that has to be whole, or one byte of a need that may be split.
 pub data Piece { index: Size, byte: Size, need: Need }
@@ -40,6 +40,7 @@ pub spec fn share_of(need: Need, cycle: Int) -> Int {
 // with a slower need that's whole has `extra` bytes of that too.
 pub spec fn overflow(needs: [Need], row_size: Int, cycle: Int, extra: Int) -> Bool {
   cycle > 0
+    and row_size * cycle <= 1 << 60
     and needs.sum(need => share_of(need, cycle)) + extra > row_size * cycle
     and (extra == 0 or any need in needs {
       not need.may_split and cycle % need.rows != 0 and extra <= min(need.width, row_size)
@@ -101,7 +102,8 @@ fn are_too_many(needs: [Need], row_size: Int) -> Bool {
       if cycle % need.rows == 0 { i128(need.width) * i128(cycle / need.rows) } else { 0 }
     })
 
-    if wanted + i128(extra) > i128(row_size) * i128(cycle) {
+    room: Position = cycle * row_size
+    if wanted + i128(extra) > i128(room) {
       prove overflow(needs, row_size, cycle, extra)
       return true
     }

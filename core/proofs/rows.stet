@@ -1,7 +1,8 @@
 part of schedule
 
-// Any arrangement of slots, however it was made, is a packing in the search's rows. Its rows start
-// with the fastest sensor's readings, or with the frames if no sensor is faster than those.
+// Any arrangement of slots, however it was made, is a packing in the search's rows, and so are any
+// pieces of it. Its rows start with the fastest sensor's readings, or with the frames if no sensor
+// is faster than those.
 
 spec fn are_needs_of(
   needs: [Need],
@@ -15,6 +16,7 @@ spec fn are_needs_of(
     and every i, cadence in cadences {
       cadence.readings <= rows_per_frame
         and needs[i].width == sensors[i].width
+        and needs[i].may_split == sensors[i].may_split
         and needs[i].rows == rows_per_frame / cadence.readings * cadence.frames
     }
 }
@@ -119,7 +121,238 @@ proof fn slots_make_a_packing(grid: Grid, slots: [Slot], needs: [Need]) {
   }
 }
 
-proof fn arrangements_are_packings(
+// Whether the parts are an arrangement of the needs, in rows of this size.
+spec fn are_in_rows(parts: [List<Part>], needs: [Need], row_size: Int) -> Bool {
+  parts.size == needs.size and share_no_byte(parts) and every i, own in parts {
+    are_parts_of(own, needs[i].width)
+      and (needs[i].may_split or own.size == 1)
+      and own[0].slot.period == needs[i].rows * row_size
+  }
+}
+
+// The index of the part that has a byte of the reading.
+spec fn part_with(parts: [Part], byte: Int) -> Int {
+  opaque
+  parts.find_where(part => byte < part.end_byte()) else 0
+}
+
+spec fn is_slot_of(own: Slot, piece: Piece, parts: [List<Part>]) -> Bool {
+  parts.get(piece.index) is some(all)
+    and all.get(part_with(all, piece.byte)) is some(part)
+    and part.first_byte <= piece.byte <= part.end_byte() - piece.need.width
+    and own.offset == part.slot.offset + piece.byte - part.first_byte
+    and own.width == piece.need.width
+    and own.period == part.slot.period
+}
+
+spec fn slot_of(piece: Piece, parts: [List<Part>]) -> Slot {
+  opaque
+  nowhere = Slot { offset: 0, width: 1, period: 1 }
+  all = parts.get(piece.index) else return nowhere
+  part = all.get(part_with(all, piece.byte)) else return nowhere
+  if not (part.first_byte <= piece.byte <= part.end_byte() - piece.need.width) { return nowhere }
+  Slot {
+    offset: part.slot.offset + piece.byte - part.first_byte,
+    width: piece.need.width,
+    period: part.slot.period,
+  }
+}
+
+proof fn a_piece_has_a_slot(piece: Piece, parts: [List<Part>], needs: [Need], row_size: Int) {
+  require are_in_rows(parts, needs, row_size), is_piece_of(piece, needs)
+  claim is_slot_of(slot_of(piece, parts), piece, parts)
+  claim slot_of(piece, parts).period == piece.need.rows * row_size
+
+  own = parts[piece.index]
+  unfold part_with(own, piece.byte)
+  prove piece.byte < own[own.size - 1].end_byte()
+  unfold slot_of(piece, parts)
+}
+
+spec fn lies_in(inner: Slot, outer: Slot) -> Bool {
+  inner.period == outer.period
+    and outer.offset <= inner.offset <= outer.offset + outer.width - inner.width
+}
+
+proof fn insides_never_overlap(a: Slot, a_outer: Slot, b: Slot, b_outer: Slot) {
+  require lies_in(a, a_outer), lies_in(b, b_outer), a_outer.never_overlaps(b_outer)
+  claim a.never_overlaps(b)
+
+  prove every m: Int {
+    every n: Int {
+      a.start(m) + a.width <= b.start(n) or b.start(n) + b.width <= a.start(m)
+    }
+  } by {
+    prove a_outer.start(m) + a_outer.width <= b_outer.start(n)
+      or b_outer.start(n) + b_outer.width <= a_outer.start(m)
+  }
+}
+
+proof fn insides_are_never_cut(inner: Slot, outer: Slot, size: PayloadSize) {
+  require lies_in(inner, outer), outer.is_never_cut(size)
+  claim inner.is_never_cut(size)
+
+  prove every reading: Int {
+    every frame: Int {
+      not (inner.start(reading) < frame * size < inner.start(reading) + inner.width)
+    }
+  } by {
+    prove not (outer.start(reading) < frame * size < outer.start(reading) + outer.width)
+  }
+}
+
+proof fn pieces_never_overlap(
+  a: Piece,
+  b: Piece,
+  parts: [List<Part>],
+  needs: [Need],
+  row_size: Int,
+) {
+  require are_in_rows(parts, needs, row_size), is_piece_of(a, needs), is_piece_of(b, needs)
+  require b.index < a.index or (b.index == a.index and b.byte < a.byte)
+  claim slot_of(a, parts).never_overlaps(slot_of(b, parts))
+
+  a_piece_has_a_slot(a, parts, needs, row_size)
+  a_piece_has_a_slot(b, parts, needs, row_size)
+  (later, earlier) = (slot_of(a, parts), slot_of(b, parts))
+  (k, j) = (part_with(parts[a.index], a.byte), part_with(parts[b.index], b.byte))
+  if b.index < a.index {
+    insides_never_overlap(later, parts[a.index][k].slot, earlier, parts[b.index][j].slot)
+  } else {
+    prove j <= k and earlier.offset + earlier.width <= later.offset
+    apart_for_all_time(later, earlier)
+  }
+}
+
+proof fn pieces_make_a_packing(
+  link: Link,
+  parts: [List<Part>],
+  needs: [Need],
+  row_size: PayloadSize,
+  pieces: [Piece],
+) {
+  require are_in_rows(parts, needs, row_size), are_pieces_of(pieces, needs), pieces.size <= 1 << 48
+  require every own in parts {
+    every part in own { part.slot.is_never_cut(link.payload_size) }
+  }
+
+  require row_size == link.payload_size or any need in needs { need.rows == 1 }
+
+  spec wanted = pieces.map(piece => piece.need)
+  claim can_be_packed(wanted, row_size)
+
+  slots = pieces.map(piece => slot_of(piece, parts))
+  prove every i, own in slots {
+    own.width == wanted[i].width
+      and own.period == wanted[i].rows * row_size
+      and own.is_never_cut(link.payload_size)
+  } by {
+    a_piece_has_a_slot(pieces[i], parts, needs, row_size)
+    all = parts[pieces[i].index]
+    insides_are_never_cut(own, all[part_with(all, pieces[i].byte)].slot, link.payload_size)
+  }
+
+  prove every i, own in slots {
+    every j in 0..i { own.never_overlaps(slots[j]) }
+  } by {
+    pieces_never_overlap(pieces[i], pieces[j], parts, needs, row_size)
+  }
+
+  if row_size == link.payload_size {
+    grid = Grid { origin: 0, size: row_size }
+    prove every i, own in slots { grid.spot_of(own).column + own.width <= row_size } by {
+      frames_end_the_rows(grid, own, wanted[i])
+    }
+
+    slots_make_a_packing(grid, slots, wanted)
+  } else if pieces.find_where(piece => piece.need.rows == 1) is some(fastest) {
+    grid = Grid { origin: slots[fastest].offset, size: row_size }
+    prove every i, own in slots { grid.spot_of(own).column + own.width <= row_size } by {
+      fastest_ends_the_rows(grid, own, wanted[i], slots[fastest])
+    }
+
+    slots_make_a_packing(grid, slots, wanted)
+  }
+}
+
+proof fn a_need_uses_its_share(
+  parts: [Part],
+  need: Need,
+  row_size: PayloadSize,
+  first: Int,
+  cycle: Int,
+) {
+  require are_parts_of(parts, need.width), parts[0].slot.period == need.rows * row_size, cycle > 0
+  claim used_by(parts, first, first + cycle * row_size) >= share_of(need, cycle)
+
+  if cycle % need.rows == 0 {
+    prove cycle * row_size == cycle / need.rows * parts[0].slot.period
+    whole_periods_use_the_width(parts, need.width, first, cycle / need.rows)
+  }
+}
+
+proof fn arrangements_never_overflow(
+  parts: [List<Part>],
+  needs: [Need],
+  row_size: PayloadSize,
+  cycle: Int,
+  extra: Int,
+) {
+  require are_in_rows(parts, needs, row_size)
+  claim not overflow(needs, row_size, cycle, extra)
+
+  if cycle <= 0 or row_size * cycle > 1 << 60 { return }
+  slower = needs.find_where(need => {
+    not need.may_split and cycle % need.rows != 0 and extra <= min(need.width, row_size)
+  })
+
+  first = if slower is some(i) { parts[i][0].slot.offset } else { 0 }
+  end = first + cycle * row_size
+  parts_share_the_stream(parts, first, end)
+  prove every i, own in parts { used_by(own, first, end) >= share_of(needs[i], cycle) } by {
+    a_need_uses_its_share(own, needs[i], row_size, first, cycle)
+  }
+
+  if slower is some(i) {
+    a_stretch_has_its_first_reading(parts[i][0].slot, cycle * row_size)
+    prove used_by(parts[i], first, end) >= extra
+    shares_add_up(parts, needs, first, end, cycle, i, extra)
+  } else {
+    shares_add_up(parts, needs, first, end, cycle, -1, 0)
+  }
+}
+
+proof fn shares_add_up(
+  parts: [List<Part>],
+  needs: [Need],
+  first: Int,
+  end: Int,
+  cycle: Int,
+  slower: Int,
+  extra: Int,
+) {
+  require parts.size == needs.size,
+    every i, own in parts {
+      used_by(own, first, end) >= share_of(needs[i], cycle) + if i == slower { extra } else { 0 }
+    }
+
+  claim parts.sum(own => used_by(own, first, end))
+    >= needs.sum(need => share_of(need, cycle)) + if 0 <= slower < parts.size { extra } else { 0 }
+
+  if parts.size > 0 {
+    shares_add_up(
+      parts[..parts.size - 1],
+      needs[..needs.size - 1],
+      first,
+      end,
+      cycle,
+      slower,
+      extra,
+    )
+  }
+}
+
+proof fn arrangements_give_hope(
   link: Link,
   sensors: [Sensor],
   cadences: [Cadence],
@@ -130,33 +363,31 @@ proof fn arrangements_are_packings(
     are_needs_of(needs, sensors, cadences, rows_per_frame)
 
   spec row_size = link.payload_size / rows_per_frame
-  claim if can_be_placed(link, sensors) { can_be_packed(needs, row_size) }
+  claim if can_be_placed(link, sensors) { not are_hopeless(needs, row_size) }
 
   prove 1 <= rows_per_frame <= link.payload_size
     and rows_per_frame.is_power_of_two()
     and link.payload_size % rows_per_frame == 0
+  prove row_size == link.payload_size or any need in needs { need.rows == 1 }
   prove every parts: List<List<Part>> {
-    if is_arrangement(parts, link, sensors) { can_be_packed(needs, row_size) }
+    if is_arrangement(parts, link, sensors) { not are_hopeless(needs, row_size) }
   } by {
-    slots = parts.map(own => own[0].slot)
-    prove every i, own in slots { own.period == needs[i].rows * row_size } by {
-      period_is_whole_rows(own, cadences[i], sensors[i], link, rows_per_frame)
+    prove every i, own in parts { own[0].slot.period == needs[i].rows * row_size } by {
+      period_is_whole_rows(own[0].slot, cadences[i], sensors[i], link, rows_per_frame)
     }
 
-    if rows_per_frame == 1 {
-      grid = Grid { origin: 0, size: row_size }
-      prove every i, own in slots { grid.spot_of(own).column + own.width <= row_size } by {
-        frames_end_the_rows(grid, own, needs[i])
-      }
-
-      slots_make_a_packing(grid, slots, needs)
-    } else if cadences.find_where(cadence => cadence.readings == rows_per_frame) is some(fastest) {
-      grid = Grid { origin: slots[fastest].offset, size: row_size }
-      prove every i, own in slots { grid.spot_of(own).column + own.width <= row_size } by {
-        fastest_ends_the_rows(grid, own, needs[i], slots[fastest])
-      }
-
-      slots_make_a_packing(grid, slots, needs)
+    prove every cycle: Int {
+      every extra: Int { not overflow(needs, row_size, cycle, extra) }
+    } by {
+      arrangements_never_overflow(parts, needs, row_size, cycle, extra)
     }
+
+    prove every pieces: List<Piece> {
+      if are_pieces_of(pieces, needs) { can_be_packed(pieces.map(piece => piece.need), row_size) }
+    } by {
+      pieces_make_a_packing(link, parts, needs, row_size, pieces)
+    }
+
+    unfold are_hopeless(needs, row_size)
   }
 }

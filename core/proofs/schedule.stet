@@ -49,7 +49,14 @@ proof fn more_readings_are_faster(
   claim not slow.is_faster_than(fast)
 }
 
-proof fn sound_for_all_time(link: Link, sensors: [Sensor], parts: [List<Part>]) {
+pub proof fn sensor_is_sound(schedule: Schedule, sensor: Int) {
+  require 0 <= sensor < schedule.sensors.size
+  claim are_sound_parts(schedule.parts[sensor], schedule.sensors[sensor], schedule.link)
+
+  unfold is_sound_plan(schedule.link, schedule.sensors, schedule.parts)
+}
+
+pub proof fn sound_for_all_time(link: Link, sensors: [Sensor], parts: [List<Part>]) {
   require is_sound_plan(link, sensors, parts)
   claim is_arrangement(parts, link, sensors)
 
