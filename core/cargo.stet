@@ -1,11 +1,12 @@
-// Says what woven frames have to hold, in terms of each sensor's own slot. Nothing here runs.
+// Says what woven frames have to hold, in terms of each sensor's own parts. Nothing here runs.
 
 import ./frame { Format, checksum_size, header_size }
-import ./schedule { Schedule }
+import ./parts { Part, called_for_is_counted, count_in }
+import ./schedule { Schedule, is_sound_plan, sensor_is_sound }
 import ./slot { Span, apart_slots_never_overlap }
 
-// The readings that are given to `weave`. Each list starts with the first one in `first_frame` or
-// later.
+// The readings that are given to `weave`. Each list starts with the first one that ends in
+// `first_frame` or later.
 pub spec data Cargo { schedule: Schedule, first_frame: Int, readings: List<List<u8>> }
 
 // Whether the lists have all the readings for the frames before `end`, and so for any fewer.
@@ -17,41 +18,111 @@ pub spec fn Cargo.has_enough(self, end: Int) -> Bool {
   opaque
   size = @schedule.link.payload_size
   @readings.size == @schedule.slots.size and every i, own in @schedule.slots {
-    (own.reading_from(end * size) - own.reading_from(@first_frame * size)) * own.width
-      <= @readings[i].size
-  }
-}
-
-pub proof fn right_sizes_last(cargo: Cargo, frames: Span) {
-  spec (slots, size) = (cargo.schedule.slots, cargo.schedule.link.payload_size)
-
-  require cargo.first_frame == frames.first, cargo.readings.size == slots.size
-  require every i, own in slots {
-    cargo.readings[i].size == own.count_in(frames, size) * own.width
-  }
-
-  claim every end in 0..frames.end + 1 { cargo.has_enough(end) } by {
-    prove end * size <= frames.end * size
-    prove every own in slots {
-      own.reading_from(end * size) - own.reading_from(frames.first * size)
-        <= own.count_in(frames, size)
+    if @schedule.is_split(i) {
+      @has_each_called_for(i, end)
+    } else {
+      (own.reading_from(end * size) - own.reading_from(@first_frame * size)) * own.width
+        <= @readings[i].size
     }
   }
 }
 
-// A byte of the reading with this number.
-pub spec fn Cargo.byte_of(self, sensor: Int, number: Int, byte: Int) -> u8 {
-  own = @schedule.slots.get(sensor) else return 0
-  first = own.reading_from(@first_frame * @schedule.link.payload_size)
-  @readings.get(sensor)?.get((number - first) * own.width + byte) else 0
+pub spec fn Cargo.has_each_called_for(self, sensor: Int, end: Int) -> Bool {
+  opaque
+  size = @schedule.link.payload_size
+  0 <= sensor < min(@readings.size, @schedule.sensors.size)
+    and every part in @schedule.parts[sensor] {
+      every number: Int {
+        if @first_frame * size <= part.slot.start(number) < end * size {
+          0 <= @start_of(sensor, number) <= @readings[sensor].size - @schedule.sensors[sensor].width
+        }
+      }
+    }
 }
 
-// A byte of the stream is that of the reading whose slot has it, or else 0.
+pub proof fn right_sizes_last(cargo: Cargo, frames: Span) {
+  spec (schedule, size) = (cargo.schedule, cargo.schedule.link.payload_size)
+
+  require cargo.first_frame == frames.first, cargo.readings.size == schedule.slots.size
+  require every i, own in schedule.parts {
+    cargo.readings[i].size == count_in(own, frames, size) * schedule.sensors[i].width
+  }
+
+  claim every end in 0..frames.end + 1 { cargo.has_enough(end) } by {
+    prove end * size <= frames.end * size
+    prove every i, own in schedule.slots {
+      schedule.is_split(i)
+        or own.reading_from(end * size) - own.reading_from(frames.first * size)
+          <= count_in(schedule.parts[i], frames, size)
+    } by {
+      one_part_counts_alike(schedule, i, frames)
+    }
+
+    prove every i in 0..schedule.slots.size { cargo.has_each_called_for(i, end) } by {
+      right_size_lasts(cargo, frames, i, end)
+    }
+  }
+}
+
+pub proof fn one_part_counts_alike(schedule: Schedule, sensor: Int, frames: Span) {
+  require 0 <= sensor < schedule.slots.size
+
+  spec size = schedule.link.payload_size
+  claim schedule.is_split(sensor)
+    or count_in(schedule.parts[sensor], frames, size)
+      == schedule.slots[sensor].count_in(frames, size)
+
+  unfold count_in(schedule.parts[sensor], frames, size)
+  unfold schedule.slots[sensor].count_in(frames, size)
+}
+
+proof fn right_size_lasts(cargo: Cargo, frames: Span, sensor: Int, end: Int) {
+  require cargo.first_frame == frames.first, end <= frames.end
+  require 0 <= sensor < min(cargo.readings.size, cargo.schedule.sensors.size)
+
+  spec (own, size) = (cargo.schedule.parts[sensor], cargo.schedule.link.payload_size)
+  spec width = cargo.schedule.sensors[sensor].width
+
+  require cargo.readings[sensor].size == count_in(own, frames, size) * width
+
+  claim cargo.has_each_called_for(sensor, end)
+
+  sensor_is_sound(cargo.schedule, sensor)
+  prove end * size <= frames.end * size
+  prove every k, part in own {
+    every number: Int {
+      if part.slot.starts_in(number, frames, size) {
+        0 <= cargo.start_of(sensor, number) <= cargo.readings[sensor].size - width
+      }
+    }
+  } by {
+    called_for_is_counted(own, k, number, frames, size)
+  }
+}
+
+// Where the reading with this number starts in its sensor's list.
+pub spec fn Cargo.start_of(self, sensor: Int, number: Int) -> Int {
+  own = @schedule.slots.get(sensor) else return 0
+  (number - own.reading_from(@first_frame * @schedule.link.payload_size))
+    * @schedule.sensors[sensor].width
+}
+
+// A byte of the reading with this number.
+pub spec fn Cargo.byte_of(self, sensor: Int, number: Int, byte: Int) -> u8 {
+  @readings.get(sensor)?.get(@start_of(sensor, number) + byte) else 0
+}
+
+pub spec fn use_byte(parts: [Part], position: Int) -> Bool {
+  any part in parts { part.slot.uses(position) }
+}
+
+// A byte of the stream is that of the reading whose part has it, or else 0.
 pub spec fn Cargo.byte_at(self, position: Int) -> u8 {
   opaque
-  sensor = @schedule.slots.find_where(own => own.uses(position)) else return 0
-  own = @schedule.slots[sensor]
-  @byte_of(sensor, own.reading_at(position), position - own.start(own.reading_at(position)))
+  sensor = @schedule.parts.find_where(own => use_byte(own, position)) else return 0
+  part = @schedule.parts[sensor].first_where(each => each.slot.uses(position)) else return 0
+  number = part.slot.reading_at(position)
+  @byte_of(sensor, number, part.first_byte + position - part.slot.start(number))
 }
 
 pub spec fn Cargo.payload(self, counter: Int) -> List<u8> {
@@ -101,9 +172,33 @@ pub spec fn Cargo.unsealed_byte(self, first: Int, at: Int) -> u8 {
   if 0 <= in_payload < size { @byte_at((first + at / frame_size) * size + in_payload) } else { 0 }
 }
 
-// No other slot uses a reading's bytes, so the stream has all of them.
+// No other part uses a part's bytes, so the stream has all of them.
+pub proof fn stream_has_each_part(cargo: Cargo, sensor: Int, k: Int, number: Int, byte: Int) {
+  require 0 <= sensor < cargo.schedule.parts.size, 0 <= k < cargo.schedule.parts[sensor].size
+
+  spec all = cargo.schedule.parts
+  spec (own, first_byte) = (all[sensor][k].slot, all[sensor][k].first_byte)
+
+  require 0 <= byte < own.width
+
+  claim cargo.byte_at(own.start(number) + byte) == cargo.byte_of(sensor, number, first_byte + byte)
+
+  position = own.start(number) + byte
+  unfold is_sound_plan(cargo.schedule.link, cargo.schedule.sensors, all)
+  prove own.reading_at(position) == number and use_byte(all[sensor], position)
+  prove every i in 0..sensor + 1 {
+    every j, other in all[i] { (i == sensor and j >= k) or not other.slot.uses(position) }
+  } by {
+    if i < sensor or j < k {
+      apart_slots_never_overlap(own, other.slot, number, other.slot.reading_at(position))
+    }
+  }
+
+  unfold cargo.byte_at(position)
+}
+
 pub proof fn stream_has_each_byte(cargo: Cargo, sensor: Int, number: Int, byte: Int) {
-  require 0 <= sensor < cargo.schedule.slots.size
+  require 0 <= sensor < cargo.schedule.slots.size, not cargo.schedule.is_split(sensor)
 
   spec own = cargo.schedule.slots[sensor]
 
@@ -111,20 +206,13 @@ pub proof fn stream_has_each_byte(cargo: Cargo, sensor: Int, number: Int, byte: 
 
   claim cargo.byte_at(own.start(number) + byte) == cargo.byte_of(sensor, number, byte)
 
-  position = own.start(number) + byte
-  prove own.reading_at(position) == number
-  prove every i, other in cargo.schedule.slots { i == sensor or not other.uses(position) } by {
-    if i < sensor {
-      apart_slots_never_overlap(own, other, number, other.reading_at(position))
-    } else {
-      apart_slots_never_overlap(other, own, other.reading_at(position), number)
-    }
-  }
+  sensor_is_sound(cargo.schedule, sensor)
+  stream_has_each_part(cargo, sensor, 0, number, byte)
 }
 
 // This joins the two ends: what `separate` takes from a woven payload is what `weave` was given.
 pub proof fn readings_come_back_unchanged(cargo: Cargo, sensor: Int, number: Int, bytes: [u8]) {
-  require 0 <= sensor < cargo.schedule.slots.size
+  require 0 <= sensor < cargo.schedule.slots.size, not cargo.schedule.is_split(sensor)
 
   spec (own, size) = (cargo.schedule.slots[sensor], cargo.schedule.link.payload_size)
 

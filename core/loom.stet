@@ -2,7 +2,7 @@
 // readings are woven here too.
 
 import ./band { are_bands_of }
-import ./cargo { Cargo, is_frame_of, stream_has_each_byte }
+import ./cargo { Cargo, is_frame_of, one_part_counts_alike, stream_has_each_byte, use_byte }
 import ./cohort { Cohort, Member, are_distinct, changes_only, cohorts_of, keeps_timelines }
 import ./delivery {
   filled_is_delivered, has_gaps, has_readings, is_delivered, is_filled, is_span_of,
@@ -16,12 +16,12 @@ import ./rides {
   readings_follow_frames, ride_is_before, received_rides, ride_count, rides_fill_the_span,
   timeline_of,
 }
-import ./schedule { Schedule, Sensor }
+import ./schedule { Schedule, Sensor, sensor_is_sound }
 import ./series { Series, empty_series }
 import ./shuffles { grows_toward, is_part_of }
 import ./shuttle { Rides, Shuttle, are_inside, quotient_is }
-import ./slot { Position, Slot, Span, max_frames }
-import ./split { Split, are_splits_of, splits_of }
+import ./slot { PayloadSize, Position, Slot, Span, max_frames }
+import ./split { Split, are_splits_of, place_in_frames, splits_of }
 
 part proofs/loom, proofs/weaving
 
@@ -137,10 +137,11 @@ pub fn Loom.has_right_sizes(self, frames: Span, readings: [List<u8>]) -> Bool {
 
   prove every each in @shuttles {
     every member in each.cohort.members {
-      @schedule.slots[member.sensor].count_in(frames, @schedule.link.payload_size)
+      count_in(@schedule.parts[member.sensor], frames, @schedule.link.payload_size)
         == each.cohort.readings_before(frames.end) - each.cohort.readings_before(frames.first)
     }
   } by {
+    one_part_counts_alike(@schedule, member.sensor, frames)
     first_reading_is_shared(each.cohort, member, @schedule.slots[member.sensor], frames.first)
     first_reading_is_shared(each.cohort, member, @schedule.slots[member.sensor], frames.end)
   }
@@ -261,8 +262,16 @@ fn Loom.weave_block(
     weave_cohort(each, first_frame, frames, readings, proof_only(@schedule), ideal, edit block)
   }
 
-  for split in @splits { split.push(first_frame, frames, readings, edit block) }
-  proof all_are_aboard(self, load, first, block)
+  for i, split in @splits {
+    invariant is_part_of(block, ideal)
+    invariant every each in @shuttles { is_aboard(each.cohort, load, first, block, ideal) }
+    invariant every done in 0..i { @splits[done].is_aboard(frames, block, ideal) }
+
+    prove load.has_enough(frames.end)
+    split.push(first_frame, frames, readings, proof_only(@schedule), ideal, edit block)
+  }
+
+  proof all_are_aboard(self, load, frames, block)
   for n in 0..frames.size() {
     invariant every at, byte in block {
       byte == if at < n * frame_size { load.wire_byte(format, start + at) } else { ideal[at] }

@@ -97,6 +97,24 @@ pub spec fn count_in(parts: [Part], frames: Span, payload_size: PayloadSize) -> 
   parts[0].slot.reading_from(frames.end * payload_size) - first
 }
 
+pub proof fn called_for_is_counted(
+  parts: [Part],
+  k: Int,
+  number: Int,
+  frames: Span,
+  payload_size: PayloadSize,
+) {
+  require 0 <= k < parts.size, are_parts_of(parts, parts[parts.size - 1].end_byte())
+  require parts[k].slot.starts_in(number, frames, payload_size)
+
+  spec first = parts[parts.size - 1].slot.reading_from(frames.first * payload_size)
+  claim first <= number < first + count_in(parts, frames, payload_size)
+
+  prove first <= number
+  prove first == number or parts[parts.size - 1].slot.starts_in(first, frames, payload_size)
+  unfold count_in(parts, frames, payload_size)
+}
+
 // Returns the readings that have a part in these frames.
 pub fn readings_in(parts: [Part], frames: Span, payload_size: PayloadSize) -> Span {
   require frames.end <= max_frames

@@ -1,13 +1,16 @@
 // A sensor whose readings travel in several parts. It's in no cohort, since a reading can have a
 // million parts, and a call should only pay for those in its own frames.
 
-import ./cargo { Cargo }
+import ./cargo { Cargo, stream_has_each_part, use_byte }
 import ./frame { checksum_size, header_size }
 import ./pace { Pace }
 import ./parts { Part, are_parts_of, parts_in, readings_in }
-import ./schedule { Schedule }
+import ./schedule { Schedule, sensor_is_sound }
 import ./shuffles { grows_toward }
-import ./slot { PayloadSize, Position, Slot, Span, Width }
+import ./shuttle { quotient_is }
+import ./slot { PayloadSize, Position, Slot, Span, Width, max_frames, no_reading_is_cut }
+
+part proofs/split
 
 pub type Split {
   pub readonly sensor: Size,
@@ -44,6 +47,7 @@ pub fn splits_of(schedule: Schedule) -> List<Split> {
   var splits = List<Split>()
   for i, sensor in schedule.sensors {
     if not schedule.is_split(i) { continue }
+    proof sensor_is_sound(schedule, i)
     splits.push(Split {
       sensor: i,
       width: sensor.width,
@@ -65,18 +69,52 @@ pub fn Split.push(
   first_frame: Position,
   frames: Span,
   readings: [List<u8>],
+  schedule: ProofOnly<Schedule>,
+  ideal: ProofOnly<List<u8>>,
   edit block: [u8],
 ) {
+  spec load = Cargo { schedule, first_frame, readings }
+  proved require @can_push(load, frames, ideal), block.size == ideal.size
+  claim grows_toward(ideal, block, old block) and @is_aboard(frames, block, ideal)
+
   size = @payload_size
   given = @last_slot().readings_in(Span { first: first_frame, end: first_frame }, size).first
+  prove given == schedule.slots[@sensor].reading_from(first_frame * size)
   (numbers, source) = (readings_in(@parts, frames, size), readings[@sensor][..])
   for number in numbers.first..numbers.end {
+    invariant grows_toward(ideal, block, old block)
+    invariant every done in numbers.first..number {
+      every part in @parts { is_written(part.slot, done, frames, size, block, ideal) }
+    }
+
     (first, end) = parts_in(@parts, number, frames, size)
-    for Part { first_byte, slot } in @parts[first..end] {
+    for k in first..end {
+      invariant grows_toward(ideal, block, old block)
+      invariant every done in numbers.first..number {
+        every part in @parts { is_written(part.slot, done, frames, size, block, ideal) }
+      }
+
+      invariant every done in 0..k {
+        is_written(@parts[done].slot, number, frames, size, block, ideal)
+      }
+
+      Part { first_byte, slot } = @parts[k]
       start = slot.offset + number * slot.period - frames.first * size
       at = start + start / size * (header_size + checksum_size) + header_size
       from = (number - given) * @width + first_byte
+      proof part_is_wanted(
+        self,
+        Cargo { schedule, first_frame, readings },
+        frames,
+        ideal,
+        k,
+        number,
+        at,
+        from,
+      )
       block[at..at + slot.width].copy_from(source[from..from + slot.width])
     }
   }
+
+  proof written_is_aboard(self, frames, block, ideal)
 }

@@ -233,20 +233,42 @@ proof fn carried_are_aboard(
   }
 }
 
-proof fn all_are_aboard(loom: Loom, load: Cargo, first: Int, block: [u8]) {
+proof fn all_are_aboard(loom: Loom, load: Cargo, frames: Span, block: [u8]) {
+  spec (first, size) = (frames.first, load.schedule.link.payload_size)
   spec ideal = load.unsealed(first, block.size)
 
   require identical(load.schedule, loom.schedule), is_part_of(block, ideal)
+  require block.size == frames.size() * (header_size + size + checksum_size)
   require every each in loom.shuttles { is_aboard(each.cohort, load, first, block, ideal) }
+  require every split in loom.splits { split.is_aboard(frames, block, ideal) }
 
   claim every at, byte in block { byte == ideal[at] } by {
-    position = position_of(load.schedule.link.payload_size, first, at)
+    position = position_of(size, first, at)
     unfold load.unsealed_byte(first, at)
-    if load.schedule.slots.find_where(own => own.uses(position)) is some(sensor) {
-      prove is_in_slot(load.schedule.slots[sensor], load.schedule.link.payload_size, first, at)
-      prove loom.shuttles[loom.shuttle_of[sensor] else 0].cohort.has_sensor(sensor)
+    unfold load.byte_at(position)
+    if 0 <= at % (header_size + size + checksum_size) - header_size < size
+        and load.schedule.parts.find_where(own => use_byte(own, position)) is some(sensor) {
+      if load.schedule.is_split(sensor) {
+        payload_byte_has_a_position(size, frames, at)
+      } else {
+        prove is_in_slot(load.schedule.slots[sensor], size, first, at)
+        prove loom.shuttles[loom.shuttle_of[sensor] else 0].cohort.has_sensor(sensor)
+      }
     }
   }
+}
+
+proof fn payload_byte_has_a_position(size: PayloadSize, frames: Span, at: Int) {
+  spec frame_size = header_size + size + checksum_size
+
+  require 0 <= at < frames.size() * frame_size, 0 <= at % frame_size - header_size < size
+
+  spec position = position_of(size, frames.first, at)
+  claim frames.first * size <= position < frames.end * size
+  claim place_in_frames(position, frames.first, size) == at
+
+  prove at / frame_size < frames.size()
+  quotient_is(frames.first + at / frame_size, size, at % frame_size - header_size)
 }
 
 proof fn sealing_finishes_a_frame(load: Cargo, format: Format, start: Size, n: Int, size: Size) {

@@ -1,0 +1,156 @@
+part of split
+
+// Whether `ideal` is how these frames should end up, and the cargo has this sensor's readings.
+pub spec fn Split.can_push(self, load: Cargo, frames: Span, ideal: [u8]) -> Bool {
+  @agrees_with(load.schedule)
+    and 0 <= load.first_frame <= frames.first
+    and load.has_each_called_for(@sensor, frames.end)
+    and ideal == load.unsealed(frames.first, frames.size() * frame_size_for(@payload_size))
+}
+
+spec fn frame_size_for(payload_size: Int) -> Int { header_size + payload_size + checksum_size }
+
+// Where a byte of the stream lies in the frames from `first` on.
+pub spec fn place_in_frames(position: Int, first: Int, payload_size: PayloadSize) -> Int {
+  opaque
+  (position / payload_size - first) * frame_size_for(payload_size)
+    + header_size
+    + position % payload_size
+}
+
+// Whether each byte that the sensor uses in these frames is as it should end up.
+pub spec fn Split.is_aboard(self, frames: Span, block: [u8], ideal: [u8]) -> Bool {
+  every position in frames.first * @payload_size..frames.end * @payload_size {
+    at = place_in_frames(position, frames.first, @payload_size)
+    not use_byte(@parts, position) or block.get(at) == ideal.get(at)
+  }
+}
+
+spec fn is_written(
+  own: Slot,
+  number: Int,
+  frames: Span,
+  size: PayloadSize,
+  block: [u8],
+  ideal: [u8],
+) -> Bool {
+  start = place_in_frames(own.start(number), frames.first, size)
+  not own.starts_in(number, frames, size)
+    or every at in start..start + own.width { block.get(at) == ideal.get(at) }
+}
+
+proof fn part_lies_together(own: Slot, number: Int, frames: Span, size: PayloadSize, byte: Int) {
+  require own.stays_in_frames(size), own.starts_in(number, frames, size), 0 <= byte < own.width
+
+  spec (start, counter) = (own.start(number), own.start(number) / size)
+  claim frames.has(counter) and start % size + byte < size
+  claim place_in_frames(start + byte, frames.first, size)
+    == place_in_frames(start, frames.first, size) + byte
+
+  no_reading_is_cut(own, size, number, counter + 1)
+  quotient_is(counter, size, start % size + byte)
+}
+
+proof fn part_is_wanted(
+  split: Split,
+  load: Cargo,
+  frames: Span,
+  ideal: [u8],
+  k: Int,
+  number: Position,
+  at: Int,
+  from: Int,
+) {
+  require split.can_push(load, frames, ideal), 0 <= k < split.parts.size
+
+  spec (own, size) = (split.parts[k].slot, split.payload_size)
+  spec start = own.start(number) - frames.first * size
+
+  require own.starts_in(number, frames, size)
+  require at == start + start / size * (header_size + checksum_size) + header_size
+  require from == load.start_of(split.sensor, number) + split.parts[k].first_byte
+
+  claim at == place_in_frames(own.start(number), frames.first, size)
+  claim every i in at..at + own.width {
+    ideal.get(i) is some(byte) and load.readings.get(split.sensor)?.get(from + i - at) == byte
+  } by {
+    part_lies_together(own, number, frames, size, i - at)
+    frames_have_the_stream(load, frames, own.start(number) + i - at)
+    stream_has_each_part(load, split.sensor, k, number, i - at)
+  }
+
+  part_lies_together(own, number, frames, size, own.width - 1)
+  quotient_is(own.start(number) / size - frames.first, size, own.start(number) % size)
+  unfold place_in_frames(own.start(number), frames.first, size)
+  unfold load.has_each_called_for(split.sensor, frames.end)
+  prove load.first_frame * size <= own.start(number)
+  prove 0 <= load.start_of(split.sensor, number) <= load.readings[split.sensor].size - split.width
+  prove 0 <= from <= load.readings[split.sensor].size - own.width
+  prove own.start(number) + own.width <= frames.end * size
+}
+
+proof fn frames_have_the_stream(load: Cargo, frames: Span, position: Int) {
+  spec size = load.schedule.link.payload_size
+
+  require frames.first * size <= position < frames.end * size
+
+  spec at = place_in_frames(position, frames.first, size)
+  claim 0 <= at < frames.size() * frame_size_for(size)
+  claim load.unsealed_byte(frames.first, at) == load.byte_at(position)
+
+  prove frames.has(position / size)
+  quotient_is(position / size - frames.first, frame_size_for(size), header_size + position % size)
+}
+
+proof fn written_is_aboard(split: Split, frames: Span, block: [u8], ideal: [u8]) {
+  spec size = split.payload_size
+
+  require every number: Position {
+    every part in split.parts { is_written(part.slot, number, frames, size, block, ideal) }
+  }
+
+  require frames.end <= max_frames
+
+  claim split.is_aboard(frames, block, ideal)
+
+  prove every position in frames.first * size..frames.end * size {
+    every part in split.parts {
+      if part.slot.uses(position) {
+        block.get(place_in_frames(position, frames.first, size))
+          == ideal.get(place_in_frames(position, frames.first, size))
+      }
+    }
+  } by {
+    number = part.slot.reading_at(position)
+    used_byte_is_written(part.slot, number, position, frames, size, block, ideal)
+  }
+}
+
+proof fn used_byte_is_written(
+  own: Slot,
+  number: Int,
+  position: Int,
+  frames: Span,
+  size: PayloadSize,
+  block: [u8],
+  ideal: [u8],
+) {
+  require own.stays_in_frames(size), own.start(number) <= position < own.start(number) + own.width
+  require frames.first * size <= position < frames.end * size, frames.end <= max_frames
+  require every reading: Position { is_written(own, reading, frames, size, block, ideal) }
+
+  spec at = place_in_frames(position, frames.first, size)
+  claim block.get(at) == ideal.get(at)
+
+  no_reading_is_cut(own, size, number, frames.first)
+  prove 0 <= number <= position and own.starts_in(number, frames, size)
+  prove is_written(own, number, frames, size, block, ideal)
+  part_lies_together(own, number, frames, size, position - own.start(number))
+  start = place_in_frames(own.start(number), frames.first, size)
+  agreement_covers(block, ideal, start, start + own.width, at)
+}
+
+proof fn agreement_covers(block: [u8], ideal: [u8], start: Int, end: Int, place: Int) {
+  require start <= place < end, every at in start..end { block.get(at) == ideal.get(at) }
+  claim block.get(place) == ideal.get(place)
+}
