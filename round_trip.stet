@@ -31,7 +31,7 @@ spec fn Layout.has_arrived(self, received: [u8], sent: [u8], n: Int) -> Bool {
   }
 }
 
-// Whatever else was lost, damaged, repeated or reordered, a reading in a frame that arrived comes
+// Whatever else was lost, damaged, repeated or reordered, a reading whose frames all arrived comes
 // back under its own sensor and number. Any other reading that comes back is unchanged too.
 pub proof fn no_reading_is_shifted(
   layout: Layout,
@@ -48,22 +48,29 @@ pub proof fn no_reading_is_shifted(
   require identical(layout.separate(received, frames), capture)
   require layout.is_not_fooled(received, sent, frames)
 
-  spec (own, size) = (layout.schedule.slots[sensor], layout.schedule.link.payload_size)
-  spec at = (number - own.reading_from(frames.first * size)) * own.width
-  claim if layout.has_arrived(received, sent, own.frame_of(number, size) - frames.first) {
+  spec (own, size) = (layout.schedule.parts[sensor], layout.schedule.link.payload_size)
+  spec width = layout.schedule.sensors[sensor].width
+  spec at = (number - layout.schedule.slots[sensor].reading_from(frames.first * size)) * width
+  claim if every part in own {
+    layout.has_arrived(received, sent, part.slot.frame_of(number, size) - frames.first)
+  } {
     capture.series[sensor].reading(number) is not none
   }
 
   claim if capture.series[sensor].reading(number) is some(bytes) {
-    bytes.size == own.width
-      and every i, byte in bytes { byte == (readings[sensor].get(at + i) else 0) }
+    bytes.size == width and every i, byte in bytes { byte == (readings[sensor].get(at + i) else 0) }
   }
 
   load = Cargo { schedule: layout.schedule, first_frame: frames.first, readings }
   found = layout.format.scan(received).arrivals
   found_frames_were_sent(layout, load, frames, sent, received, found)
-  capture_has_the_cargo(layout, load, capture, received, found, sensor, number)
-  if layout.has_arrived(received, sent, own.frame_of(number, size) - frames.first) {
+  capture_has_the_cargo(layout, load, capture, received, found, Backlog(), sensor, number)
+  prove every part in own {
+    counter = part.slot.frame_of(number, size)
+    if layout.has_arrived(received, sent, counter - frames.first) {
+      frames.has(counter) and has_counter(found, counter)
+    }
+  } by {
     arrived_frames_are_found(
       layout,
       load,
@@ -71,8 +78,95 @@ pub proof fn no_reading_is_shifted(
       sent,
       received,
       found,
-      own.frame_of(number, size),
+      part.slot.frame_of(number, size),
     )
+  }
+}
+
+// `before` took a piece, gave this capture and became `after`. If all that it held was as it was
+// sent, and no checksum was fooled, so is each reading that it gives, and so is all that it now
+// holds. A new receiver holds nothing, so this goes on for the whole stream.
+pub proof fn readings_are_never_mixed(
+  before: Receiver,
+  after: Receiver,
+  piece: [u8],
+  capture: Capture,
+  frames: Span,
+  readings: [List<u8>],
+  sent: [u8],
+  sensor: Size,
+  number: Int,
+) {
+  spec (layout, received) = (before.layout, before.pending + piece)
+  spec load = Cargo { schedule: layout.schedule, first_frame: frames.first, readings }
+
+  require after.has_received(before, piece, capture), sensor < layout.schedule.slots.size
+  require frames.first <= capture.frames.first,
+    capture.frames.end <= frames.end,
+    frames.end <= layout.frame_limit()
+  require layout.weave(frames, readings) == sent
+  require layout.is_not_fooled(received, sent, frames),
+    holds_what_was_sent(before.backlog, load, sensor)
+
+  claim if capture.series[sensor].reading(number) is some(bytes) {
+    bytes.size == layout.schedule.sensors[sensor].width and were_sent(bytes, load, sensor, number)
+  }
+
+  claim holds_what_was_sent(after.backlog, load, sensor)
+
+  prove every found: List<Arrival> {
+    if layout.is_capture_of(capture, received, found, before.backlog)
+        and layout.has_kept(
+          after.backlog,
+          before.backlog,
+          layout.supply_of(capture, received, found),
+        ) {
+      holds_what_was_sent(after.backlog, load, sensor)
+        and sensor < capture.series.size
+        and if capture.series[sensor].reading(number) is some(bytes) {
+          bytes.size == layout.schedule.sensors[sensor].width
+            and were_sent(bytes, load, sensor, number)
+        }
+    }
+  } by {
+    found_frames_were_sent(layout, load, frames, sent, received, found)
+    capture_has_the_cargo(layout, load, capture, received, found, before.backlog, sensor, number)
+    backlog_has_the_cargo(
+      layout,
+      load,
+      after.backlog,
+      before.backlog,
+      layout.supply_of(capture, received, found),
+      sensor,
+    )
+  }
+}
+
+spec fn holds_what_was_sent(backlog: Backlog, load: Cargo, sensor: Int) -> Bool {
+  held = held_in(backlog, sensor)
+  were_sent(held.bytes, load, sensor, held.number)
+}
+
+proof fn backlog_has_the_cargo(
+  layout: Layout,
+  load: Cargo,
+  after: Backlog,
+  before: Backlog,
+  supply: Supply,
+  sensor: Size,
+) {
+  require identical(load.schedule, layout.schedule), sensor < layout.schedule.slots.size
+  require is_backlog_of(before, layout.schedule), is_backlog_of(after, layout.schedule)
+  require layout.has_kept(after, before, supply),
+    supply.is_true_to(load),
+    holds_what_was_sent(before, load, sensor)
+  claim holds_what_was_sent(after, load, sensor)
+
+  sensor_is_sound(layout.schedule, sensor)
+  (held, kept) = (held_in(before, sensor), held_in(after, sensor))
+  if layout.schedule.is_split(sensor) {
+    unfold is_kept(kept, layout.schedule.parts[sensor], held, supply)
+    parts_come_back_unchanged(load, sensor, supply, held, kept.part_count, kept.number, kept.bytes)
   }
 }
 
@@ -168,27 +262,49 @@ proof fn capture_has_the_cargo(
   capture: Capture,
   received: [u8],
   found: [Arrival],
+  backlog: Backlog,
   sensor: Size,
   number: Int,
 ) {
   require identical(load.schedule, layout.schedule), sensor < layout.schedule.slots.size
-  require layout.is_capture_of(capture, received, found),
+  require layout.is_capture_of(capture, received, found, backlog),
     are_loaded(found, load, capture.frames, received)
+  require is_backlog_of(backlog, layout.schedule), holds_what_was_sent(backlog, load, sensor)
 
-  spec (own, size) = (layout.schedule.slots[sensor], layout.schedule.link.payload_size)
-  spec counter = own.frame_of(number, size)
+  spec (own, size) = (layout.schedule.parts[sensor], layout.schedule.link.payload_size)
   claim sensor < capture.series.size
-  claim (capture.series[sensor].reading(number) is not none)
-    == (capture.frames.has(counter) and has_counter(found, counter))
-  claim if capture.series[sensor].reading(number) is some(bytes) {
-    bytes.size == own.width and every i, byte in bytes { byte == load.byte_of(sensor, number, i) }
+  claim if every part in own {
+    counter = part.slot.frame_of(number, size)
+    capture.frames.has(counter) and has_counter(found, counter)
+  } {
+    capture.series[sensor].reading(number) is not none
   }
 
-  prove not capture.conflicts.has(counter)
-  believed = found.filter(one => not capture.conflicts.has(one.counter))
-  unfold is_delivered(capture.series[sensor], own, size, capture.frames, believed, received)
-  prove has_counter(believed, counter) == has_counter(found, counter)
-  if capture.series[sensor].reading(number) is some(bytes) {
-    readings_come_back_unchanged(load, sensor, number, bytes)
+  claim if capture.series[sensor].reading(number) is some(bytes) {
+    bytes.size == layout.schedule.sensors[sensor].width and were_sent(bytes, load, sensor, number)
+  }
+
+  prove every counter: Int { not capture.conflicts.has(counter) }
+  (supply, held) = (layout.supply_of(capture, received, found), held_in(backlog, sensor))
+  prove every counter: Int {
+    has_counter(supply.believed, counter) == has_counter(found, counter)
+  }
+
+  prove sensor < capture.series.size
+    and is_series_of(capture.series[sensor], sensor, layout.schedule, backlog, supply)
+  sensor_is_sound(layout.schedule, sensor)
+  own_series = capture.series[sensor]
+  if layout.schedule.is_split(sensor) {
+    unfold is_spliced(own_series, own, held, supply)
+    unfold supply.completes(held, own, number)
+    if own_series.reading(number) is some(bytes) {
+      parts_come_back_unchanged(load, sensor, supply, held, own.size, number, bytes)
+    }
+  } else {
+    prove own[0].slot == layout.schedule.slots[sensor]
+    unfold is_delivered(own_series, own[0].slot, size, capture.frames, supply.believed, received)
+    if own_series.reading(number) is some(bytes) {
+      readings_come_back_unchanged(load, sensor, number, bytes)
+    }
   }
 }

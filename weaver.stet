@@ -3,7 +3,7 @@
 
 pub module
 
-import ./core/bulk { series_fit_in_the_payloads }
+import ./core/bulk { is_series_of, series_fit_in_the_payloads, size_when_finished }
 import ./core/cargo { Cargo, is_frame_of, readings_come_back_unchanged, right_sizes_last }
 import ./core/delivery { copies_change_nothing, is_delivered }
 import ./core/frame {
@@ -11,15 +11,19 @@ import ./core/frame {
   sealed_frames_are_intact,
 }
 import ./core/grounds { is_arrangement, is_justified }
-import ./core/loom { Loom }
+import ./core/loom { Loom, splits_leave_it_reusable }
 import ./core/parts { count_in, is_called_for }
 import ./core/rate
 import ./core/reception { Reception, has_counter, is_disputed, payload_of }
 import ./core/refusal
-import ./core/schedule
+import ./core/schedule { sensor_is_sound }
 import ./core/series
 import ./core/slot
-import ./core/splice { Backlog, splice_all }
+import ./core/splice { Backlog, Unfinished, held_in, is_backlog_of, splice_all }
+import ./core/supply {
+  Supply, copies_supply_the_same, is_kept, is_spliced, parts_come_back_unchanged, were_sent,
+  what_came_is_used,
+}
 
 part round_trip, wild_frames
 
@@ -169,24 +173,42 @@ pub fn Capture.get(self, name: Str) -> read Series? {
   @series.first_where(each => each.sensor.name == name)
 }
 
-// Whether `found` is the intact frames in these bytes, and the capture has just their readings,
-// each under its own sensor and number. Frames that disagree about a counter aren't believed.
-// Whatever their counters say, the readings take up no more bytes than were received.
-spec fn Layout.is_capture_of(self, capture: Capture, received: [u8], found: [Arrival]) -> Bool {
+// Whether `found` is the intact frames in these bytes, and the capture has just their readings and
+// those that they finish in the backlog, each under its own sensor and number. Frames that disagree
+// about a counter aren't believed. Whatever their counters say, the readings that weren't already
+// begun take up no more bytes than were received.
+spec fn Layout.is_capture_of(
+  self,
+  capture: Capture,
+  received: [u8],
+  found: [Arrival],
+  backlog: Backlog,
+) -> Bool {
   opaque
   payload_size = @schedule.link.payload_size
-  believed = found.filter(one => not capture.conflicts.has(one.counter))
   @format.are_frames_of(found, received, 0, received.size)
     and (every counter: Int {
       capture.conflicts.has(counter)
         == (capture.frames.has(counter) and is_disputed(found, received, payload_size, counter))
     })
-    and capture.series.sum(own => Int(own.bytes.size)) <= received.size
+    and capture.series.sum(own => Int(own.bytes.size))
+      <= received.size + size_when_finished(backlog, @schedule)
     and capture.series.size == @schedule.sensors.size
     and every i, own in capture.series {
-      own.sensor == @schedule.sensors[i]
-        and is_delivered(own, @schedule.slots[i], payload_size, capture.frames, believed, received)
+      is_series_of(own, i, @schedule, backlog, @supply_of(capture, received, found))
     }
+}
+
+spec fn Layout.supply_of(self, capture: Capture, received: [u8], found: [Arrival]) -> Supply {
+  believed = found.filter(one => not capture.conflicts.has(one.counter))
+  Supply { frames: capture.frames, believed, received, payload_size: @schedule.link.payload_size }
+}
+
+// Whether `after` has all that can still be used of each split sensor's next reading.
+spec fn Layout.has_kept(self, after: Backlog, before: Backlog, supply: Supply) -> Bool {
+  every i, own in @schedule.parts {
+    not @schedule.is_split(i) or is_kept(held_in(after, i), own, held_in(before, i), supply)
+  }
 }
 
 // Separates frames into one series for each sensor. They may come in any order, more than once and
@@ -197,7 +219,8 @@ pub fn Layout.separate(self, received: [u8], expected: Span? = none) -> Capture 
   require if expected is some(frames) { frames.end <= @frame_limit() }
   spec found = @format.scan(received).arrivals
   claim never panics
-  claim @is_capture_of(result, received, found)
+  claim @is_capture_of(result, received, found, Backlog())
+  claim result.series.sum(own => Int(own.bytes.size)) <= received.size
   claim if expected is some(frames) {
     result.frames == frames
   } else {
@@ -223,22 +246,48 @@ fn Layout.capture(
 ) -> Capture {
   proved require @format.are_frames_of(scan.arrivals, received, 0, received.size)
   proved require frames.end <= @frame_limit(), if spare is some(lent) { @loom.can_reuse(lent) }
+  proved require is_backlog_of(backlog, @schedule)
   claim never panics
   claim result.frames == frames and result.skipped_bytes == scan.skipped_bytes
-  claim @is_capture_of(result, received, scan.arrivals) and @loom.can_reuse(result.series)
+  claim @is_capture_of(result, received, scan.arrivals, old backlog)
+    and @loom.can_reuse(result.series)
+  claim is_backlog_of(backlog, @schedule)
+    and @has_kept(backlog, old backlog, @supply_of(result, received, scan.arrivals))
 
   spec found = scan.arrivals
   proof found_frames_are_whole(@format, found, received)
   kept = Reception.of(take scan.arrivals, frames, received, @format.payload_size)
   var all_series = take spare else @loom.empty_series(@schedule.sensors, frames.first)
   @loom.separate(kept, received, edit all_series)
-  splice_all(@loom.splits, kept, received, edit backlog, edit all_series)
-  proof series_fit_in_the_payloads(all_series, @schedule, frames, kept.arrivals, received)
-  spec believed = found.filter(one => not kept.conflicts.has(one.counter))
+  spec (unsplit, earlier) = (all_series, backlog)
+  splice_all(@loom.splits, proof_only(@schedule), kept, received, edit backlog, edit all_series)
+  proof splits_leave_it_reusable(@loom, all_series, unsplit)
+  spec once = Supply.of(kept, received, @format.payload_size)
+  proof series_fit_in_the_payloads(all_series, @schedule, earlier, once)
+  spec supply = Supply {
+    ..once,
+    believed: found.filter(one => not kept.conflicts.has(one.counter)),
+  }
+
   prove every i, own in all_series {
-    is_delivered(own, @schedule.slots[i], @format.payload_size, frames, believed, received)
+    is_series_of(own, i, @schedule, earlier, supply)
+      and (not @schedule.is_split(i)
+        or is_kept(held_in(backlog, i), @schedule.parts[i], held_in(earlier, i), supply))
   } by {
-    copies_change_nothing(own, @schedule.slots[i], @format.payload_size, kept, found, received)
+    if @schedule.is_split(i) {
+      copies_supply_the_same(
+        own,
+        held_in(backlog, i),
+        @schedule.parts[i],
+        held_in(earlier, i),
+        kept,
+        found,
+        received,
+        @format.payload_size,
+      )
+    } else {
+      copies_change_nothing(own, @schedule.slots[i], @format.payload_size, kept, found, received)
+    }
   }
 
   Capture {
@@ -270,6 +319,8 @@ pub type Receiver {
   claim @pending.size < @layout.frame_size()
   claim @claimed <= min(checksum_size, @pending.size)
     and (@next_frame else 0) <= @layout.frame_limit()
+  // And less than one reading of each split sensor.
+  claim is_backlog_of(@backlog, @layout.schedule)
   claim if @spare is some(lent) { @layout.loom.can_reuse(lent) }
 
 spec fn Receiver.believes(self, counter: Int) -> Bool {
@@ -279,7 +330,7 @@ spec fn Receiver.believes(self, counter: Int) -> Bool {
 // Whether the capture has the frames in a piece and the bytes that were kept before it. It starts
 // where the last one ended, and reaches the highest counter below the ceiling. It goes no further,
 // since frames that are still to come would then be dropped as stray. A frame that's cut off is
-// kept.
+// kept, and so are the parts of an unfinished reading.
 spec fn Receiver.has_received(self, before: Receiver, piece: [u8], capture: Capture) -> Bool {
   received = before.pending + piece
   identical(@layout, before.layout)
@@ -294,7 +345,8 @@ spec fn Receiver.has_received(self, before: Receiver, piece: [u8], capture: Capt
     })
     and any found: List<Arrival> {
       credible = found.filter(one => before.believes(one.counter))
-      @layout.is_capture_of(capture, received, found)
+      @layout.is_capture_of(capture, received, found, before.backlog)
+        and @layout.has_kept(@backlog, before.backlog, @layout.supply_of(capture, received, found))
         and @layout.format.can_resume_at(received.size - @pending.size, found, received.size)
         and (capture.frames.size() == 0 or has_counter(credible, capture.frames.end - 1))
         and (before.next_frame is not none
@@ -323,6 +375,7 @@ pub fn Receiver.new(take layout: Layout, first_frame: Position? = none) -> Recei
     and result.next_frame == first_frame
     and result.ceiling is none
     and result.pending.is_empty()
+    and result.backlog.is_empty()
 
   Receiver { layout, next_frame: first_frame }
 }
@@ -410,7 +463,7 @@ fn Receiver.next_capture(edit self, piece: [u8], take spare: List<Series>?) -> C
 pub fn Receiver.finish(take self, end_frame: Position? = none) -> Capture {
   require if end_frame is some(end) { end <= @layout.frame_limit() }
   claim never panics
-  claim @layout.is_capture_of(result, @pending, [])
+  claim @layout.is_capture_of(result, @pending, [], @backlog)
   claim if @next_frame is some(first) {
     result.frames == Span { first, end: max(first, end_frame else 0) }
   } else {

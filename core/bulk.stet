@@ -1,12 +1,14 @@
-// Shows that series never hold more bytes than were received. Nothing here runs.
+// Shows that series never hold more bytes than were received or held. Nothing here runs.
 
 import ./delivery { is_delivered }
 import ./frame { Arrival }
 import ./parts { Part, are_parts_of, share_no_byte }
 import ./reception { has_counter }
-import ./schedule { Schedule }
+import ./schedule { Schedule, sound_for_all_time, sensor_is_sound }
 import ./series { Series, bytes_are_counted }
-import ./slot { PayloadSize, Slot, Span, apart_slots_never_overlap, no_reading_is_cut }
+import ./slot { PayloadSize, Slot, Span, max_frames, no_reading_is_cut }
+import ./splice { Backlog, held_in }
+import ./supply { Supply, is_spliced }
 
 // How many bytes of the stream a slot uses before this position.
 spec fn used_before(own: Slot, position: Int) -> Int {
@@ -27,6 +29,10 @@ pub spec fn used_by(parts: [Part], first: Int, end: Int) -> Int {
 
 spec fn used_in_frame(own: Slot, size: PayloadSize, counter: Int) -> Int {
   used_in(own, counter * size, counter * size + size)
+}
+
+spec fn frame_used_by(parts: [Part], size: PayloadSize, counter: Int) -> Int {
+  used_by(parts, counter * size, counter * size + size)
 }
 
 // How many readings before number `end` a frame carries.
@@ -140,47 +146,6 @@ pub proof fn a_stretch_has_its_first_reading(own: Slot, size: Int) {
   claim used_in(own, own.offset, own.offset + size) >= min(own.width, size)
 }
 
-proof fn a_byte_has_one_owner(schedule: Schedule, count: Int, position: Int) {
-  require 0 <= count <= schedule.slots.size
-
-  spec slots = schedule.slots[..count]
-  claim slots.sum(own => Int(own.uses(position))) == Int(any own in slots { own.uses(position) })
-
-  if slots.last() is some(last) {
-    a_byte_has_one_owner(schedule, count - 1, position)
-    prove every j in 0..count - 1 { not (last.uses(position) and slots[j].uses(position)) } by {
-      apart_slots_never_overlap(
-        last,
-        slots[j],
-        last.reading_at(position),
-        slots[j].reading_at(position),
-      )
-    }
-  }
-}
-
-proof fn slots_share_the_stream(schedule: Schedule, first: Int, end: Int) {
-  require first <= end
-  decreases end - first
-  claim schedule.slots.sum(own => used_in(own, first, end)) <= end - first
-
-  if first < end {
-    slots_share_the_stream(schedule, first, end - 1)
-    a_byte_has_one_owner(schedule, schedule.slots.size, end - 1)
-    all_take_one_more_byte(schedule.slots, first, end - 1)
-  }
-}
-
-proof fn all_take_one_more_byte(slots: [Slot], first: Int, position: Int) {
-  claim slots.sum(own => used_in(own, first, position + 1))
-    == slots.sum(own => used_in(own, first, position)) + slots.sum(own => Int(own.uses(position)))
-
-  if slots.last() is some(last) {
-    all_take_one_more_byte(slots[..slots.size - 1], first, position)
-    one_more_byte(last, position)
-  }
-}
-
 proof fn frames_have_whole_readings(own: Slot, size: PayloadSize, counter: Int) {
   require own.stays_in_frames(size)
   claim used_before(own, counter * size) == own.reading_from(counter * size) * own.width
@@ -189,24 +154,39 @@ proof fn frames_have_whole_readings(own: Slot, size: PayloadSize, counter: Int) 
   no_reading_is_cut(own, size, reading, counter)
 }
 
+// Whether each reading that the series has, except maybe one, has this slot in a believed frame.
+spec fn came_by(
+  series: Series,
+  own: Slot,
+  size: PayloadSize,
+  believed: [Arrival],
+  begun: Int?,
+) -> Bool {
+  every number: Int {
+    if series.has(number) {
+      number == begun or has_counter(believed, own.frame_of(number, size))
+    }
+  }
+}
+
 proof fn each_reading_was_carried(
   series: Series,
   own: Slot,
   size: PayloadSize,
   believed: [Arrival],
+  begun: Int?,
   end: Int,
 ) {
   require series.span.first <= end, series.span.size() > 0
-  require every number: Int {
-    if series.has(number) { has_counter(believed, own.frame_of(number, size)) }
-  }
-
+  require came_by(series, own, size, believed, begun)
   require end <= series.span.end
   decreases end - series.span.first
-  claim series.count_before(end) <= believed.sum(one => carried(own, size, one.counter, end))
+  claim series.count_before(end)
+    <= believed.sum(one => carried(own, size, one.counter, end))
+      + Int(begun is some(number) and number < end)
 
   if end > series.span.first {
-    each_reading_was_carried(series, own, size, believed, end - 1)
+    each_reading_was_carried(series, own, size, believed, begun, end - 1)
     counter = own.frame_of(end - 1, size)
     prove every one in believed {
       carried(own, size, one.counter, end)
@@ -215,22 +195,33 @@ proof fn each_reading_was_carried(
   }
 }
 
-proof fn a_series_fits_its_slot(
+// How many readings the series has, apart from one that may have begun earlier.
+spec fn fresh_count(series: Series, begun: Int?) -> Int {
+  opaque
+  if series.span.size() == 0 {
+    0
+  } else {
+    series.count_before(series.span.end) - Int(begun is not none)
+  }
+}
+
+proof fn a_series_fits_a_slot(
   series: Series,
   own: Slot,
   size: PayloadSize,
-  frames: Span,
   believed: [Arrival],
-  received: [u8],
+  begun: Int?,
 ) {
-  require series.sensor.width == own.width, own.stays_in_frames(size)
-  require is_delivered(series, own, size, frames, believed, received)
-  claim series.bytes.size <= believed.sum(one => used_in_frame(own, size, one.counter))
+  require own.stays_in_frames(size), came_by(series, own, size, believed, begun)
+  claim fresh_count(series, begun) * own.width
+    <= believed.sum(one => used_in_frame(own, size, one.counter))
 
   end = series.span.end
-  unfold is_delivered(series, own, size, frames, believed, received)
-  if series.span.size() > 0 { each_reading_was_carried(series, own, size, believed, end) }
-  bytes_are_counted(series)
+  if series.span.size() > 0 {
+    each_reading_was_carried(series, own, size, believed, begun, end)
+  }
+
+  prove fresh_count(series, begun) <= believed.sum(one => carried(own, size, one.counter, end))
   prove every one in believed {
     own.width * carried(own, size, one.counter, end) <= used_in_frame(own, size, one.counter)
   } by {
@@ -245,41 +236,165 @@ proof fn a_series_fits_its_slot(
   )
 }
 
+proof fn a_series_fits_its_parts(
+  series: Series,
+  parts: [Part],
+  width: Int,
+  size: PayloadSize,
+  believed: [Arrival],
+  begun: Int?,
+) {
+  require are_parts_of(parts, width),
+    every part in parts {
+      part.slot.stays_in_frames(size) and came_by(series, part.slot, size, believed, begun)
+    }
+
+  claim fresh_count(series, begun) * width
+    <= believed.sum(one => frame_used_by(parts, size, one.counter))
+
+  (earlier, last) = (parts[..parts.size - 1], parts[parts.size - 1])
+  a_series_fits_a_slot(series, last.slot, size, believed, begun)
+  if parts.size > 1 {
+    a_series_fits_its_parts(series, earlier, last.first_byte, size, believed, begun)
+  }
+
+  frames_add_a_part(parts, size, believed)
+}
+
+proof fn frames_add_a_part(parts: [Part], size: PayloadSize, believed: [Arrival]) {
+  require parts.size > 0
+
+  spec (earlier, last) = (parts[..parts.size - 1], parts[parts.size - 1])
+  claim believed.sum(one => frame_used_by(parts, size, one.counter))
+    == believed.sum(one => frame_used_by(earlier, size, one.counter))
+      + believed.sum(one => used_in_frame(last.slot, size, one.counter))
+
+  if believed.size > 0 {
+    frames_add_a_part(parts, size, believed[..believed.size - 1])
+  }
+}
+
+// The width of a sensor's reading if parts of one are held, and otherwise 0.
+spec fn begun_size(backlog: Backlog, schedule: Schedule, sensor: Int) -> Int {
+  if held_in(backlog, sensor).part_count == 0 {
+    0
+  } else {
+    schedule.sensors.get(sensor)?.width else 0
+  }
+}
+
+// How many bytes the unfinished readings will have, once they're whole.
+pub spec fn size_when_finished(backlog: Backlog, schedule: Schedule) -> Int {
+  range_list(0, schedule.sensors.size).sum(sensor => begun_size(backlog, schedule, sensor))
+}
+
+// Whether a sensor's series is as the frames and the backlog give it.
+pub spec fn is_series_of(
+  series: Series,
+  sensor: Int,
+  schedule: Schedule,
+  backlog: Backlog,
+  supply: Supply,
+) -> Bool {
+  0 <= sensor < schedule.sensors.size
+    and series.sensor == schedule.sensors[sensor]
+    and if schedule.is_split(sensor) {
+      is_spliced(series, schedule.parts[sensor], held_in(backlog, sensor), supply)
+    } else {
+      is_delivered(
+        series,
+        schedule.slots[sensor],
+        supply.payload_size,
+        supply.frames,
+        supply.believed,
+        supply.received,
+      )
+    }
+}
+
+proof fn a_series_fits(
+  series: Series,
+  sensor: Int,
+  schedule: Schedule,
+  backlog: Backlog,
+  supply: Supply,
+) {
+  require is_series_of(series, sensor, schedule, backlog, supply),
+    supply.payload_size == schedule.link.payload_size
+
+  spec (parts, size, believed) = (schedule.parts[sensor], supply.payload_size, supply.believed)
+  claim series.bytes.size
+    <= believed.sum(one => frame_used_by(parts, size, one.counter))
+      + begun_size(backlog, schedule, sensor)
+
+  held = held_in(backlog, sensor)
+  begun: Int? = if held.part_count == 0 { none } else { some(Int(held.number)) }
+  sensor_is_sound(schedule, sensor)
+  prove every part in parts { came_by(series, part.slot, size, believed, begun) } by {
+    if schedule.is_split(sensor) {
+      unfold is_spliced(series, parts, held, supply)
+    } else {
+      unfold is_delivered(series, part.slot, size, supply.frames, believed, supply.received)
+    }
+  }
+
+  a_series_fits_its_parts(series, parts, series.sensor.width, size, believed, begun)
+  bytes_are_counted(series)
+  unfold fresh_count(series, begun)
+}
+
+proof fn sizes_add_up(
+  series: [Series],
+  schedule: Schedule,
+  backlog: Backlog,
+  supply: Supply,
+  count: Int,
+) {
+  require 0 <= count <= series.size, supply.payload_size == schedule.link.payload_size
+  require series.size == schedule.sensors.size,
+    every i, own in series { is_series_of(own, i, schedule, backlog, supply) }
+
+  spec (size, believed) = (supply.payload_size, supply.believed)
+  claim series[..count].sum(own => Int(own.bytes.size))
+    <= schedule.parts[..count].sum(
+      own => believed.sum(one => frame_used_by(own, size, one.counter))
+    ) + range_list(0, count).sum(sensor => begun_size(backlog, schedule, sensor))
+
+  if count > 0 {
+    sizes_add_up(series, schedule, backlog, supply, count - 1)
+    a_series_fits(series[count - 1], count - 1, schedule, backlog, supply)
+  }
+}
+
 pub proof fn series_fit_in_the_payloads(
   series: [Series],
   schedule: Schedule,
-  frames: Span,
-  believed: [Arrival],
-  received: [u8],
+  backlog: Backlog,
+  supply: Supply,
 ) {
-  spec (slots, size) = (schedule.slots, schedule.link.payload_size)
+  spec (parts, size, believed) = (schedule.parts, schedule.link.payload_size, supply.believed)
 
-  require series.size == slots.size,
-    every i, own in series {
-      own.sensor == schedule.sensors[i]
-        and is_delivered(own, slots[i], size, frames, believed, received)
-    }
+  require series.size == parts.size, supply.payload_size == size
+  require every i, own in series { is_series_of(own, i, schedule, backlog, supply) }
 
-  claim series.sum(own => Int(own.bytes.size)) <= believed.size * size
+  claim series.sum(own => Int(own.bytes.size))
+    <= believed.size * size + size_when_finished(backlog, schedule)
 
-  prove every i, own in series {
-    own.bytes.size <= believed.sum(one => used_in_frame(slots[i], size, one.counter))
-  } by {
-    a_series_fits_its_slot(own, slots[i], size, frames, believed, received)
-  }
-
-  prove series.sum(own => Int(own.bytes.size))
-    <= slots.sum(own => believed.sum(one => used_in_frame(own, size, one.counter)))
+  sizes_add_up(series, schedule, backlog, supply, series.size)
   sum_by_rows_or_columns(
-    slots,
+    parts,
     believed,
-    (own, one) => used_in_frame(own, size, one.counter),
-    own => believed.sum(one => used_in_frame(own, size, one.counter)),
-    one => slots.sum(own => used_in_frame(own, size, one.counter)),
+    (own, one) => frame_used_by(own, size, one.counter),
+    own => believed.sum(one => frame_used_by(own, size, one.counter)),
+    one => parts.sum(own => frame_used_by(own, size, one.counter)),
   )
+  sound_for_all_time(schedule.link, schedule.sensors, parts)
   prove every one in believed {
-    slots.sum(own => used_in_frame(own, size, one.counter)) <= size
+    parts.sum(own => frame_used_by(own, size, one.counter)) <= size
   } by {
-    slots_share_the_stream(schedule, one.counter * size, one.counter * size + size)
+    parts_share_the_stream(parts, one.counter * size, one.counter * size + size)
   }
+
+  prove believed.sum(one => parts.sum(own => frame_used_by(own, size, one.counter)))
+    <= believed.size * size
 }

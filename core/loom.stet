@@ -356,7 +356,8 @@ pub fn Loom.empty_series(self, sensors: [Sensor], frame: Position) -> List<Serie
   })
 }
 
-// The series have to be as `empty_series` or an earlier call left them.
+// Fills the series of the sensors that aren't split. They have to be as `empty_series` or an
+// earlier call left them.
 pub fn Loom.separate(self, reception: Reception, received: [u8], edit series: [Series]) {
   spec payload_size = @schedule.link.payload_size
   proved require @can_reuse(series), can_time(@schedule, reception.frames.end)
@@ -364,7 +365,8 @@ pub fn Loom.separate(self, reception: Reception, received: [u8], edit series: [S
   claim never panics
   claim @can_reuse(series)
   claim every i, own in @schedule.slots {
-    is_delivered(series[i], own, payload_size, reception.frames, reception.arrivals, received)
+    @schedule.is_split(i)
+      or is_delivered(series[i], own, payload_size, reception.frames, reception.arrivals, received)
   }
 
   proof times_are_in_range(self, reception)

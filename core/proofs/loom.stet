@@ -113,7 +113,7 @@ proof fn readings_have_times(cohort: Cohort, schedule: Schedule, end: Position) 
   equal_ratios_compare_alike(last, rate.per.micros(), rate.count, kept.per.micros(), kept.count)
 }
 
-proof fn equal_ratios_compare_alike(n: Int, a: Int, b: Int, c: Int, d: Int) {
+pub proof fn equal_ratios_compare_alike(n: Int, a: Int, b: Int, c: Int, d: Int) {
   require b > 0, d > 0, a * d == b * c, n * a < (1 << 60) * b
   claim n * c < (1 << 60) * d
 
@@ -145,18 +145,21 @@ proof fn all_are_delivered(loom: Loom, reception: Reception, received: [u8], ser
   spec schedule = loom.schedule
   claim loom.can_reuse(series)
   claim every i, own in schedule.slots {
-    is_delivered(
-      series[i],
-      own,
-      schedule.link.payload_size,
-      reception.frames,
-      reception.arrivals,
-      received,
-    )
+    schedule.is_split(i)
+      or is_delivered(
+        series[i],
+        own,
+        schedule.link.payload_size,
+        reception.frames,
+        reception.arrivals,
+        received,
+      )
   } by {
-    cohort = loom.shuttles[loom.shuttle_of[i] else 0].cohort
-    if cohort.members.find_where(member => member.sensor == i) is some(k) {
-      filled_is_delivered(series[i], own, cohort, cohort.members[k], reception, received)
+    if loom.shuttle_of[i] is some(index) {
+      cohort = loom.shuttles[index].cohort
+      if cohort.members.find_where(member => member.sensor == i) is some(k) {
+        filled_is_delivered(series[i], own, cohort, cohort.members[k], reception, received)
+      }
     }
   }
 }
@@ -181,6 +184,12 @@ proof fn others_are_left_alone(loom: Loom, index: Int, now: [Series], before: [S
       identical(now[member.sensor], before[member.sensor])
     }
   }
+}
+
+pub proof fn splits_leave_it_reusable(loom: Loom, now: [Series], before: [Series]) {
+  require loom.can_reuse(before), loom.has_sensors(now)
+  require every i, own in now { loom.schedule.is_split(i) or identical(own, before[i]) }
+  claim loom.can_reuse(now)
 }
 
 proof fn jobs_fill_everything(loom: Loom, reception: Reception, received: [u8], series: [Series]) {
