@@ -4,7 +4,9 @@
 pub module
 
 import ./core/bulk { is_series_of, series_fit_in_the_payloads, size_when_finished }
-import ./core/cargo { Cargo, is_frame_of, readings_come_back_unchanged, right_sizes_last }
+import ./core/cargo {
+  Cargo, is_frame_of, one_part_counts_alike, readings_come_back_unchanged, right_sizes_last,
+}
 import ./core/delivery { copies_change_nothing, is_delivered }
 import ./core/frame {
   Arrival, Format, Scan, can_time, checksum_size, found_frames_are_whole, header_size,
@@ -95,7 +97,13 @@ pub fn Layout.readings_in(self, sensor: Size, frames: Span) -> Span {
   claim result.first == @schedule.slots[sensor].reading_from(frames.first * size)
     and result.size() == count_in(own, frames, size)
 
-  parts.readings_in(@schedule.parts[sensor], frames, @schedule.link.payload_size)
+  payload_size = @schedule.link.payload_size
+  if @schedule.is_split(sensor) {
+    return parts.readings_in(@schedule.parts[sensor], frames, payload_size)
+  }
+
+  proof one_part_counts_alike(@schedule, sensor, frames)
+  @schedule.slots[sensor].readings_in(frames, payload_size)
 }
 
 pub type WeaveError = wrong_sensor_count(Size) | wrong_size(WrongSize) | out_of_counters

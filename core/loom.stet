@@ -352,7 +352,8 @@ pub fn Loom.empty_series(self, sensors: [Sensor], frame: Position) -> List<Serie
 
   next = @shuttles.map(each => each.cohort.readings_in(Span { first: frame, end: frame }).first)
   List.filled_by(sensors.size, i => {
-    empty_series(sensors[i], if @shuttle_of[i] is some(own) { next[own] } else { 0 })
+    first = if @shuttle_of[i] is some(own) { next[own] } else { 0 }
+    empty_series(sensors[i], first)
   })
 }
 

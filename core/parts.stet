@@ -126,7 +126,6 @@ pub fn readings_in(parts: [Part], frames: Span, payload_size: PayloadSize) -> Sp
   }
 
   ending = parts[parts.size - 1].slot.readings_in(frames, payload_size)
-  if parts.size == 1 { return ending }
 
   // The frames may all lie between two parts of one reading.
   (first, end) = parts_in(parts, ending.first, frames, payload_size)
