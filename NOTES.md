@@ -10,7 +10,7 @@
 4. Every reading whose frames all arrived comes back unchanged, under its own sensor and time, whatever happened to other frames.
 5. A reading that didn't arrive is marked as a gap, and is never made up.
 6. No received bytes can crash the ground station or fill its memory.
-7. A frame at or above the ceiling never costs me a reading of another frame, and never makes a gap.
+7. A frame at or above the ceiling never costs me a reading that lies in other frames, and never makes a gap.
 8. If I change my payload to any allowed multiple of the number that a refusal names, the same sensors aren't refused as uneven again.
 9. A split reading comes back exactly as it was sent, under its own sensor and time, or is a gap. It's never made of parts of different readings, or of bytes that didn't arrive.
 
@@ -20,7 +20,9 @@
 - Unless it may be split, a reading's bytes are adjacent, and in one frame. So a set can be refused although its bytes add up to less than the link carries.
 - A reading that may be split can have several parts, in one frame or several. They lie within its own period, in the order of its bytes, and each repeats at the sensor's rate.
 - A set fits just when it would if each byte of the readings that may be split were a sensor of its own. The search never gives up if every sensor may be split.
-- A reading that may be split stays in one frame whenever some frame of its period has enough bytes for it beside the other sensors' slots.
+- A reading that may be split stays in one frame whenever some frame of its period has enough bytes for it beside the other sensors' slots. The fastest, and then the widest, choose first. One that needs several frames takes the roomiest, and the earliest among equals.
+- `search_limit` also limits how many marked bytes the search will place one at a time, which it only tries once the quicker ways have failed.
+- Marking a sensor only makes its frames those of another layout if it changes some slot or part.
 - The search may give up on a nearly full link, so long as it says so. It does on 32 sensors of 3 bytes and 16 of 2 bytes, each read once in 8 frames of 16 bytes, though they fit, and a `search_limit` of 100 million doesn't help.
 - Sensors need distinct names, and a sensor has to be read more often than once in 2^40 frames.
 - Rates that differ by 2^63 times or more are refused as unrelated, even by a power of two.

@@ -41,8 +41,9 @@ fn main() {
 | Call | What it does |
 |-|-|
 | `plan(link, sensors)` | Returns a `Layout`, or fails with a `Refusal`. Each rate has to be the frame rate times or divided by a power of two. |
-| `layout.schedule.slots` | Each sensor's offset, width and period, in bytes of the payloads laid end to end. |
-| `layout.readings_in(sensor, frames)` | Says which of a sensor's readings those frames carry, and so which to pass to `weave`. |
+| `layout.schedule.slots` | Each sensor's offset, width and period, in bytes of the payloads laid end to end. For a split reading, it's the slot of the last part. |
+| `layout.schedule.parts` | Each sensor's parts, each with its `slot` and the `first_byte` of the reading that it carries. There's just one, unless `layout.schedule.is_split(sensor)`. See [Split readings](#split-readings). |
+| `layout.readings_in(sensor, frames)` | Says which of a sensor's readings have a part in those frames, and so which to pass to `weave`. |
 | `layout.weave(frames, readings)` | Returns the frames with those counters. Never send one counter twice with different readings. |
 | `layout.separate(bytes, expected)` | Returns a `Capture`, with a `Series` for each sensor and counts of all that was lost or dropped. Frames may come in any order, repeated, damaged or among noise. `expected` is optional. |
 | `Receiver(layout)` | Separates a stream that comes in pieces, by `receive(piece)` and then `finish()`. It drops a frame if an earlier piece had that counter or a higher one, so watch `stray_frames`. |
@@ -55,6 +56,53 @@ A refusal for lack of room says what's short and gives two remedies, as text and
 > a payload of 16 bytes is 1.25 short of what the sensors need per frame; use a payload of 20 bytes, or leave out gyro
 
 demo/main.stet shows that refusal, draws a layout and loses some frames. Build it with `stet build demo/main.stet -o tmp/demo`, and run `tmp/demo`.
+
+## Split readings
+A reading normally has to fit between two of the fastest sensor's, and in one frame. Mark a sensor `may_split`, and its readings can travel in several parts, in one frame or several. They can then be wider than the payload, up to 1,048,576 bytes. You still give and get whole readings.
+
+```stet
+import orbiter/weaver { Link, Rate, Sensor, Span }
+
+fn main() {
+  // The wheel leaves two bytes of each frame free, and they aren't next to each other.
+  layout = weaver.plan(Link { payload_size: 4, frame_rate: Rate.hz(1) }, [
+    Sensor { name: "wheel", width: 1, rate: Rate.hz(2) },
+    Sensor { name: "spectrum", width: 8, rate: Rate.once_in(4s), may_split: true },
+  ])
+  Console.print("parts at {layout.schedule.parts[1].map(part => part.slot.offset)}")
+
+  // On board: twelve frames carry 24 wheel speeds and three spectra.
+  frames = Span { first: 0, end: 12 }
+  spectra = concat(["infrared", "lost one", "daylight"])
+  var signal = layout.weave(frames, [List.filled(24, u8(0)), spectra])
+
+  // Frame 5 is lost, and the whole of the second spectrum with it.
+  signal.remove_range(5 * layout.frame_size(), 6 * layout.frame_size())
+
+  // On the ground.
+  capture = layout.separate(signal, frames)
+  for entry in capture.series[1].entries() {
+    match entry {
+      :reading(reading) => Console.print("{reading.time}: {reading.bytes.utf8_lossy()}")
+      :gap(gap) => Console.print("{gap.first_time}: lost")
+    }
+  }
+}
+```
+```text
+parts at [1, 3, 5, 7, 9, 11, 13, 15]
+0s: infrared
+4s: lost
+8s: daylight
+```
+
+**Planning.** A set fits just when it would if each byte of the marked readings were a sensor of its own. A reading's parts lie within its own period, in order. They stay in one frame whenever some frame has enough bytes beside the other sensors' slots.
+
+**Sending.** A span of frames calls for each reading that has a part in it, whole, so neighboring spans can call for the same one. **Give the same reading each time.** `weave` keeps nothing between calls, so if you give two different ones, the ground gets a mixture of them, and no checksum can tell.
+
+**Receiving.** A reading belongs to the capture that covers the frame of its last part, so a series' `span` can end one short of `readings_in`. It's a gap if any frame with one of its parts was lost, damaged, disputed or stray.
+- **`separate` uses only the frames of its span, so a reading that began before the span is a gap.** To lose none at the joins, use a `Receiver`, or start each span at a multiple of the longest split period.
+- A `Receiver` keeps earlier parts from piece to piece, which is at most one unfinished reading for each sensor. `finish` marks that as a gap if the frame of its last part was expected, and otherwise doesn't cover it.
 
 ## Wild counters
 A stream alone can't tell a wild counter from a long outage. But counters are time, so you know how high a true one can be. Give a `Receiver` a ceiling, which is the lowest counter that's too high to believe:
@@ -107,35 +155,51 @@ About nine tenths of that memory is what the caller holds: an hour's readings, i
 
 Sensors of one rate that ride in the same frames form a cohort, and the larger spacecraft has about 20. Planning time grows with the sensors times the cohorts and the holes between their slots. It's 0.05 s for 100,000 sensors in a dozen cohorts, and 1 s for 20,000 that each have their own. A refusal searches again for its remedies, and can take seconds for 10,000 tightly packed sensors, or half a minute for 40,000. Each break in the counters costs a few nanoseconds for each cohort, which is 7 s for 70,000 breaks and 16,000 cohorts.
 
+Split readings are copied part by part, and a call pays only for the parts in its own frames. They're woven on all cores, and separated on one. A marked sensor whose reading needs only one part is as fast as any other. The first two columns are the same benchmark, run with `spectra` or `crumbs`, and the others are test/images.sh. All are in seconds.
+
+| | Parts of up to 120 bytes, 0.7 GB | Parts of 1 byte, among wheels, 0.4 GB | Four images of 1 MB, in 8,739 parts each | One image in 1,048,576 parts |
+|-|-|-|-|-|
+| `plan` | under 0.001 | under 0.001 | 0.002 | 0.3 |
+| `weave` | 0.14 | 0.27 | 0.003 | 0.007 |
+| `separate` | 0.67 | 0.63 | 0.006 | 0.09 |
+| Live: `weave` | 0.01 | 0.04 | | |
+| Live: `receive_with`, or for images `receive` a frame at a time | 0.02 | 0.03 | 0.016 | 0.5 |
+
+A layout takes 64 bytes for each part. A hundred of those images are planned in 0.2 s, and 100,000 small marked sensors in about the same. Two cases are slow:
+- A marked sensor that's slower than a split one costs time for each frame that the split one uses, and more if its period is very long. With a million such frames and a period of 2^38, that's a minute and 2 GB.
+- On a nearly full link with several whole readings that are slower than a marked one, the search may have to place the marked bytes one at a time. That can take 15 s, and it gives up at once if there are more of them than `search_limit`.
+
 ## What's proved, checked and tested
-The claims are in weaver.stet, round_trip.stet, wild_frames.stet, core/series.stet and core/grounds.stet.
+The claims are in weaver.stet, round_trip.stet, wild_frames.stet, core/series.stet, core/supply.stet and core/grounds.stet. A reading that isn't split counts as one part.
 
 **Checked on every call of `plan`:**
-- Each sensor has one evenly spaced slot of its own width at exactly its rate, no two readings ever share a byte, and no reading crosses the end of a frame.
-- A refusal's remedies have such slots too: all the sensors in the larger payload, and the others once those named are left out.
+- Each sensor's parts have every byte of its reading once, in order and within one period, and only a marked sensor has more than one. Each part repeats evenly at exactly the sensor's rate, no two ever share a byte, and none crosses the end of a frame.
+- A refusal's remedies have such parts too: all the sensors in the larger payload, and the others once those named are left out.
 
 It's proved that every layout and remedy has passed this check, and that passing it means those things for all time. It isn't proved that the search's slots pass, and `plan` would panic if they didn't.
 
 **Proved:**
-- **Refusals.** If sensors are refused as too many or too fragmented, no arrangement of them exists, however many there are. The bytes short are worked out exactly from their widths and rates, and only then rounded to an `F64`. A refusal that names a sensor is true of that sensor.
+- **Refusals.** If sensors are refused as too many or too fragmented, no arrangement of them exists, however many there are and however the marked ones are split. The bytes short are worked out exactly from their widths and rates, and only then rounded to an `F64`. A refusal that names a sensor is true of that sensor.
 - **Uneven payloads.** One is blamed on the fastest sensor, or the first listed among equals, and only if there's no duplicate name, unrelated rate or rate that's too slow. With any allowed multiple of the number that it names, the same sensors aren't refused as uneven again. They may still lack room.
-- **Weaving.** Each frame has its counter, its checksum, each reading in its own sensor's slot, and 0 elsewhere. `weave` fails just when the readings don't match `readings_in`, or the counters have run out.
-- **Separating.** Whatever bytes are received, each series has just the bytes of its own sensor's slot in the intact frames, under the numbers that their counters give. Every other reading in the span is a gap, and so are those of a counter that came with two payloads. An intact frame is only passed over if it starts in the header or payload of another. This covers the vector code and the parallel loops.
-- **The round trip.** A reading in a frame that arrives comes back from `separate` unchanged, under its own sensor and number, whatever happened to other frames, and none is made up. That's for frames from one call of `weave`, with their span expected. It supposes that no damaged or forged frame passes the checksum, and leaves out a frame that starts inside another intact one.
-- **Streams.** Each of a `Receiver`'s captures is as right as `separate`'s, for its piece and the bytes kept before it. It starts where the last one ended, and goes just as far as the highest counter that came below the ceiling. The start of a frame that's cut off is kept for the next piece.
-- **The ceiling.** A frame at or above it never starts or extends the series, makes a gap, or costs a reading of a frame below it. As above, that leaves out a frame that starts inside another intact one.
+- **Weaving.** Each frame has its counter, its checksum, each part of each reading in its own slot, and 0 elsewhere. `readings_in` names just the readings that have a part in the frames. `weave` fails just when the readings don't match `readings_in`, or the counters have run out.
+- **Separating.** Whatever bytes are received, each series has just the bytes of its own sensor's parts in the intact frames, under the numbers that their counters give. A reading is there just when all its frames are believed and in the span. Every other reading in the span is a gap, and so are those of a counter that came with two payloads. An intact frame is only passed over if it starts in the header or payload of another. This covers the vector code and the parallel loops.
+- **The round trip.** A reading whose frames all arrive comes back from `separate` unchanged, under its own sensor and number, whatever happened to other frames, and none is made up. That's for frames from one call of `weave`, with their span expected. It supposes that no damaged or forged frame passes the checksum, and leaves out a frame that starts inside another intact one.
+- **Streams.** Each of a `Receiver`'s captures is as right as `separate`'s, for its piece and the bytes kept before it. It starts where the last one ended, and goes just as far as the highest counter that came below the ceiling. The start of a frame that's cut off is kept for the next piece, and so is each split sensor's next reading, up to its first missing part.
+- **Split readings in a stream.** If what a receiver holds is as it was sent, then after any piece so is every reading that it gives, and so is what it then holds. A new receiver holds nothing. So no reading is ever made of parts of different ones, or of bytes that didn't arrive. That's for frames that one call of `weave` would give, and supposes that no damaged or forged frame passes the checksum.
+- **The ceiling.** A frame at or above it never starts or extends the series, makes a gap, or costs a reading whose frames are all below it. As above, that leaves out a frame that starts inside another intact one.
 - **Times.** Every time from `entries()`, `gaps()` and `time_of` is `n / rate` for the sensor's own rate, rounded down to a microsecond. `entries()` covers each reading once and in order, with the bytes that `get` gives.
 - **Panics.** No received bytes can make `separate`, `receive`, `receive_with` or `finish` panic, nor `entries()`, `gaps()`, `get` or `time_of` on their series. A span or a number that you pass has to be in range, and the function that you give `receive_with` may still panic.
-- **Sizes.** Whatever the counters say, a capture's readings add up to no more bytes than it was made from, and a series has at most one more gap than it has readings. A `Receiver` keeps less than a frame of its stream.
-- The search for slots always ends.
+- **Sizes.** Whatever the counters say, a capture's readings add up to no more bytes than it was made from, apart from one reading for each sensor of which a receiver held parts. A series has at most one more gap than it has readings. A `Receiver` keeps less than a frame of its stream, and less than one reading of each split sensor.
+- The search for slots always ends. That leaves out cutting the marked readings into parts afterward.
 
 **Only tested:**
-- Real memory. The proofs count readings and gaps, and not the heap, working lists or the series that a receiver holds on to. test/memory.sh measures the built program. Streams of 128 MB and the longest outage each take under 16 MB, and a receiver gives back the memory of a large piece once the pieces are small again. The worst input there has a gap before nearly every reading, and takes about 30 times its size, so limit how much you pass in one call.
+- Real memory. The proofs count readings and gaps, and not the heap, working lists or the series that a receiver holds on to. test/memory.sh measures the built program. Streams of 128 MB, even of split readings that never finish, and the longest outage each take under 16 MB, and a receiver gives back the memory of a large piece once the pieces are small again. The worst input there has a gap before nearly every reading, and takes about 30 times its size, so limit how much you pass in one call.
 - That `plan` places a set, and doesn't stop at `search_limit`. A few dozen sensors of mixed widths that nearly fill the link can reach that limit, even if they fit. The refusal then says so, and not that there's no way. Planning again with a remedy is only tested too.
+- That the search never gives up if every sensor may be split, and that a reading stays in one frame whenever one has room for it.
 - That a larger payload is offered whenever one would do, and is the smallest, unless the search gave up on a smaller one.
 - That no sensor that you're told to leave out has room beside the others' slots. Leaving out different ones, and far fewer, may work too.
-- That a whole stream, with its frames in order, gives the same readings wherever it's cut. Each piece is proved, but no claim spans several.
+- That a whole stream, with its frames in order, gives the same readings wherever it's cut. Each piece is proved, but no one claim spans several.
 - That `plan` and `weave` don't panic. Their proofs are about calls that return or fail.
-- That a damaged frame, or one of another layout, fails its checksum.
+- That a damaged frame, or one of another layout or split differently, fails its checksum.
 - A capture's counts of lost, repeated and stray frames and of skipped bytes, the details of a `WeaveError`, which of several bad names or rates is reported, and the wording of refusals.
 - That the processor's own vector instructions and real threads do what the proofs suppose. test/vectors.sh and test/threads.sh run them in a built program.

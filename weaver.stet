@@ -64,7 +64,8 @@ pub type Layout { pub readonly schedule: Schedule, format: Format, loom: Loom }
   claim identical(@loom.schedule, @schedule)
 
 // Gives each sensor evenly spaced slots at exactly its rate. `search_limit` is how many choices the
-// search may take back before it gives up. It has no effect on which layout is found.
+// search may take back before it gives up, and how many bytes of readings that may be split it may
+// place one at a time. It has no effect on which layout is found.
 pub fn plan(link: Link, sensors: [Sensor], search_limit: Size = 100_000) -> Layout fails Refusal {
   claim if succeeds {
     result.schedule.link == link
