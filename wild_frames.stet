@@ -93,12 +93,9 @@ pub proof fn wild_frames_cost_no_part(
       if not held.has_part(k, number) {
         counter = own[k].slot.frame_of(number, layout.format.payload_size)
         lone_frames_are_found(layout.format, received, found, counter)
-        prove has_counter(found.filter(each => before.believes(each.counter)), counter)
-        prove capture.frames.has(counter) and has_counter(supply.believed, counter)
       }
     }
 
-    prove sensor < capture.series.size and is_spliced(capture.series[sensor], own, held, supply)
     sensor_is_sound(layout.schedule, sensor)
     what_came_is_used(capture.series[sensor], kept, own, held, supply, number, count)
   }

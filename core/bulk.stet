@@ -53,24 +53,6 @@ proof fn apart_slots_take_turns(a: Slot, b: Slot, position: Int) {
   claim not (a.uses(position) and b.uses(position))
 }
 
-proof fn a_byte_has_one_part(parts: [Part], position: Int) {
-  require 0 <= position <= 1 << 61
-  require every k, part in parts {
-    every j in 0..k { part.slot.never_overlaps(parts[j].slot) }
-  }
-
-  claim users(parts, position) == Int(any part in parts { part.slot.uses(position) })
-
-  if parts.last() is some(last) {
-    a_byte_has_one_part(parts[..parts.size - 1], position)
-    prove every j in 0..parts.size - 1 {
-      not (last.slot.uses(position) and parts[j].slot.uses(position))
-    } by {
-      apart_slots_take_turns(last.slot, parts[j].slot, position)
-    }
-  }
-}
-
 proof fn a_byte_has_one_sensor(parts: [List<Part>], position: Int) {
   require share_no_byte(parts), 0 <= position <= 1 << 61
   claim parts.sum(own => users(own, position)) == Int(any own in parts {
@@ -79,7 +61,6 @@ proof fn a_byte_has_one_sensor(parts: [List<Part>], position: Int) {
 
   if parts.last() is some(last) {
     a_byte_has_one_sensor(parts[..parts.size - 1], position)
-    a_byte_has_one_part(last, position)
     prove every part in last {
       every j in 0..parts.size - 1 {
         every other in parts[j] { not (part.slot.uses(position) and other.slot.uses(position)) }
@@ -221,7 +202,6 @@ proof fn a_series_fits_a_slot(
     each_reading_was_carried(series, own, size, believed, begun, end)
   }
 
-  prove fresh_count(series, begun) <= believed.sum(one => carried(own, size, one.counter, end))
   prove every one in believed {
     own.width * carried(own, size, one.counter, end) <= used_in_frame(own, size, one.counter)
   } by {
@@ -330,17 +310,10 @@ proof fn a_series_fits(
   held = held_in(backlog, sensor)
   begun: Int? = if held.part_count == 0 { none } else { some(Int(held.number)) }
   sensor_is_sound(schedule, sensor)
-  prove every part in parts { came_by(series, part.slot, size, believed, begun) } by {
-    if schedule.is_split(sensor) {
-      unfold is_spliced(series, parts, held, supply)
-    } else {
-      unfold is_delivered(series, part.slot, size, supply.frames, believed, supply.received)
-    }
-  }
+  prove every part in parts { came_by(series, part.slot, size, believed, begun) }
 
   a_series_fits_its_parts(series, parts, series.sensor.width, size, believed, begun)
   bytes_are_counted(series)
-  unfold fresh_count(series, begun)
 }
 
 proof fn sizes_add_up(

@@ -87,8 +87,6 @@ proof fn right_size_lasts(cargo: Cargo, frames: Span, sensor: Int, end: Int) {
 
   claim cargo.has_each_called_for(sensor, end)
 
-  sensor_is_sound(cargo.schedule, sensor)
-  prove end * size <= frames.end * size
   prove every k, part in own {
     every number: Int {
       if part.slot.starts_in(number, frames, size) {
@@ -184,7 +182,6 @@ pub proof fn stream_has_each_part(cargo: Cargo, sensor: Int, k: Int, number: Int
   claim cargo.byte_at(own.start(number) + byte) == cargo.byte_of(sensor, number, first_byte + byte)
 
   position = own.start(number) + byte
-  unfold is_sound_plan(cargo.schedule.link, cargo.schedule.sensors, all)
   prove own.reading_at(position) == number and use_byte(all[sensor], position)
   prove every i in 0..sensor + 1 {
     every j, other in all[i] { (i == sensor and j >= k) or not other.slot.uses(position) }
@@ -193,8 +190,6 @@ pub proof fn stream_has_each_part(cargo: Cargo, sensor: Int, k: Int, number: Int
       apart_slots_never_overlap(own, other.slot, number, other.slot.reading_at(position))
     }
   }
-
-  unfold cargo.byte_at(position)
 }
 
 pub proof fn stream_has_each_byte(cargo: Cargo, sensor: Int, number: Int, byte: Int) {
@@ -206,7 +201,6 @@ pub proof fn stream_has_each_byte(cargo: Cargo, sensor: Int, number: Int, byte: 
 
   claim cargo.byte_at(own.start(number) + byte) == cargo.byte_of(sensor, number, byte)
 
-  sensor_is_sound(cargo.schedule, sensor)
   stream_has_each_part(cargo, sensor, 0, number, byte)
 }
 

@@ -110,9 +110,7 @@ pub proof fn called_for_is_counted(
   spec first = parts[parts.size - 1].slot.reading_from(frames.first * payload_size)
   claim first <= number < first + count_in(parts, frames, payload_size)
 
-  prove first <= number
   prove first == number or parts[parts.size - 1].slot.starts_in(first, frames, payload_size)
-  unfold count_in(parts, frames, payload_size)
 }
 
 // Returns the readings that have a part in these frames.

@@ -311,8 +311,6 @@ fn is_sound(link: Link, sensors: [Sensor], parts: [List<Part>]) -> Bool {
 
   if parts.size != sensors.size { return false }
   for i, own in parts {
-    invariant every done in 0..i { are_sound_parts(parts[done], sensors[done], link) }
-
     sensor = sensors[i]
     if not make_up_a_reading(own, sensor.width) or (own.size > 1 and not sensor.may_split) {
       return false

@@ -151,8 +151,6 @@ fn are_in_line(slots: [Slot]) -> Bool {
   claim if result { is_line(slots) }
 
   for i in 1..slots.size {
-    invariant is_line(slots[..min(i, slots.size)])
-
     (before, own) = (slots[i - 1], slots[i])
     if own.period != before.period or own.offset < before.offset + before.width { return false }
   }

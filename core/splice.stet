@@ -116,8 +116,6 @@ fn splice(
   prove span.end == ending
   var bytes = series.recycle(), timeline = Timeline(split.pace), number: Position = span.first
   while number < span.end {
-    invariant span.first <= number <= span.end
-    invariant timeline.pace == split.pace and timeline.has_gaps_within(0, number)
     invariant every n: Int {
       timeline.is_lost(n)
         == (span.first <= n < number and not supply.completes(held, split.parts, n))
@@ -125,16 +123,10 @@ fn splice(
 
     invariant are_spliced(bytes, split, held, supply, span.first, number)
 
-    spec before = bytes
     if add_reading(split, held, number, reception, received, edit bytes) {
-      proof one_more_is_spliced(before, bytes, split, held, supply, span.first, number)
       number += 1
     } else {
-      next = min(next_hope(split, number + 1, reception) else span.end, span.end)
-      prove every n in number + 1..next { not supply.completes(held, split.parts, n) } by {
-        the_last_part_is_needed(split, held, supply, n)
-      }
-
+      next = next_hope(split, number + 1, reception) else span.end
       proof gaps_add_no_bytes(bytes, split, held, supply, span.first, number, next)
       proof times_come_in_order(split.pace, next, span.end)
       timeline.lose(Span { first: number, end: next })
@@ -172,11 +164,9 @@ inline fn add_reading(
     bytes == old bytes
   }
 
-  spec now = Supply.of(reception, received, split.payload_size)
   (start, first) = (bytes.size, if held.number == number { held.part_count } else { 0 })
   if first > 0 { bytes.extend(held.bytes) }
   end = add_parts(split, number, first, reception, received, edit bytes)
-  proof parts_make_the_reading(split, held, now, number, first, end, bytes, start)
   if end < split.parts.size { bytes.truncate(start) }
   end == split.parts.size
 }
@@ -196,16 +186,15 @@ fn hold(
   claim held.is_start_of(split.parts)
   claim is_kept(held, split.parts, old held, Supply.of(reception, received, split.payload_size))
 
-  spec (before, supply) = (held, Supply.of(reception, received, split.payload_size))
+  spec supply = Supply.of(reception, received, split.payload_size)
   if held.number != number {
     (held.number, held.part_count) = (number, 0)
     held.bytes.clear()
   }
 
-  spec first = held.part_count
   held.part_count = add_parts(split, number, held.part_count, reception, received, edit held.bytes)
-  proof parts_make_the_reading(split, before, supply, number, first, held.part_count, held.bytes, 0)
-  prove held.bytes[0..] == held.bytes
+
+  // The reading ends after these frames, so it's never whole here.
   prove not supply.has_frame_of(split.parts[split.parts.size - 1], number)
 }
 
@@ -235,13 +224,11 @@ fn add_parts(
   )
   claim result == split.parts.size or not supply.has_frame_of(split.parts[result], number)
 
-  spec now = Supply.of(reception, received, split.payload_size)
-  spec origin = bytes.size - split.parts[first].first_byte
   (size, base) = (split.payload_size, number * split.parts[0].slot.period)
-  var latest = Arrival { counter: 0, payload_at: 0 }, frame_end = 0  // Where it ends in the stream.
+
+  // The frame that had the part before, if any, and where it ends in the stream.
+  var latest = Arrival { counter: 0, payload_at: 0 }, frame_end = 0
   for k in first..split.parts.size {
-    invariant (old bytes).is_prefix_of(bytes)
-      and are_added(split, now, number, first, k, bytes, origin)
     invariant frame_end == 0
       or (reception.arrivals.has(latest)
         and frame_end == latest.counter * size + size
@@ -271,7 +258,12 @@ fn add_parts(
 fn next_hope(split: Split, number: Position, reception: Reception) -> Position? {
   proved require reception.frames.end <= max_frames, has_a_place(split, number)
   claim never panics
-  claim if result is some(next) { next >= number }
+  claim if result is some(next) {
+    number
+      <= next
+      <= max(number, split.last_slot().reading_from(reception.frames.end * split.payload_size))
+  }
+
   claim every n: Int {
     if number <= n < (result else n + 1) {
       not has_counter(reception.arrivals, split.last_slot().frame_of(n, split.payload_size))
@@ -280,17 +272,9 @@ fn next_hope(split: Split, number: Position, reception: Reception) -> Position? 
 
   (last, size) = (split.last_slot(), split.payload_size)
   counter = (last.offset + number * last.period) / size
-  prove every n: Int { n < number or counter <= last.frame_of(n, size) } by {
-    frames_follow_readings(last, size, n, counter)
-  }
+  prove every n: Int { n < number or counter <= last.frame_of(n, size) }
 
   one = try arrival_from(reception, counter)
-  prove every n: Int {
-    last.start(n) >= one.counter * size or last.frame_of(n, size) < one.counter
-  } by {
-    frames_follow_readings(last, size, n, one.counter)
-  }
-
   max(number, last.readings_in(Span { first: one.counter, end: one.counter + 1 }, size).first)
 }
 

@@ -82,14 +82,8 @@ pub fn Split.push(
   prove given == schedule.slots[@sensor].reading_from(first_frame * size)
   (numbers, source) = (readings_in(@parts, frames, size), readings[@sensor][..])
   for number in numbers.first..numbers.end {
-    invariant grows_toward(ideal, block, old block)
-    invariant every done in numbers.first..number {
-      every part in @parts { is_written(part.slot, done, frames, size, block, ideal) }
-    }
-
     (first, end) = parts_in(@parts, number, frames, size)
     for k in first..end {
-      invariant grows_toward(ideal, block, old block)
       invariant every done in numbers.first..number {
         every part in @parts { is_written(part.slot, done, frames, size, block, ideal) }
       }

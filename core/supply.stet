@@ -155,11 +155,9 @@ pub proof fn parts_come_back_unchanged(
 
   claim every at, byte in bytes { byte == cargo.byte_of(sensor, number, at) } by {
     if parts.find_where(part => at < part.end_byte()) is some(k) {
-      prove k < count and parts[k].first_byte <= at
       if held.has_part(k, number) {
         prove at < held.bytes.size and byte == held.bytes[at]
       } else {
-        prove supply.brought(parts[k], number, bytes, 0)
         stream_has_each_part(cargo, sensor, k, number, at - parts[k].first_byte)
         true_frames_have_the_stream(
           supply,
@@ -172,7 +170,6 @@ pub proof fn parts_come_back_unchanged(
   }
 
   sensor_is_sound(cargo.schedule, sensor)
-  unfold supply.gives(held, parts, count, number, bytes)
 }
 
 proof fn true_frames_have_the_stream(supply: Supply, cargo: Cargo, position: Int, byte: u8) {
@@ -261,24 +258,6 @@ proof fn alike_complete_the_same(
 ) {
   require are_alike(a, b)
   claim a.completes(held, parts, number) == b.completes(held, parts, number)
-
-  prove every part in parts { a.has_frame_of(part, number) == b.has_frame_of(part, number) }
-}
-
-proof fn alike_have_the_byte(a: Supply, b: Supply, position: Int, byte: u8) {
-  require are_alike(a, b), a.has_byte(position, byte)
-  claim b.has_byte(position, byte)
-}
-
-proof fn alike_bring_the_same(a: Supply, b: Supply, part: Part, number: Int, bytes: [u8]) {
-  require are_alike(a, b), a.brought(part, number, bytes, 0)
-  claim b.brought(part, number, bytes, 0)
-
-  prove every at in part.first_byte..part.end_byte() {
-    b.has_byte(part.slot.start(number) + at - part.first_byte, bytes[at])
-  } by {
-    alike_have_the_byte(a, b, part.slot.start(number) + at - part.first_byte, bytes[at])
-  }
 }
 
 proof fn alike_give_the_same(
@@ -292,10 +271,4 @@ proof fn alike_give_the_same(
 ) {
   require are_alike(a, b), a.gives(held, parts, count, number, bytes)
   claim b.gives(held, parts, count, number, bytes)
-
-  prove every part in parts {
-    if a.brought(part, number, bytes, 0) { b.brought(part, number, bytes, 0) }
-  } by {
-    alike_bring_the_same(a, b, part, number, bytes)
-  }
 }

@@ -162,11 +162,6 @@ proof fn a_piece_has_a_slot(piece: Piece, parts: [List<Part>], needs: [Need], ro
   require are_in_rows(parts, needs, row_size), is_piece_of(piece, needs)
   claim is_slot_of(slot_of(piece, parts), piece, parts)
   claim slot_of(piece, parts).period == piece.need.rows * row_size
-
-  own = parts[piece.index]
-  unfold part_with(own, piece.byte)
-  prove piece.byte < own[own.size - 1].end_byte()
-  unfold slot_of(piece, parts)
 }
 
 spec fn lies_in(inner: Slot, outer: Slot) -> Bool {
@@ -177,28 +172,6 @@ spec fn lies_in(inner: Slot, outer: Slot) -> Bool {
 proof fn insides_never_overlap(a: Slot, a_outer: Slot, b: Slot, b_outer: Slot) {
   require lies_in(a, a_outer), lies_in(b, b_outer), a_outer.never_overlaps(b_outer)
   claim a.never_overlaps(b)
-
-  prove every m: Int {
-    every n: Int {
-      a.start(m) + a.width <= b.start(n) or b.start(n) + b.width <= a.start(m)
-    }
-  } by {
-    prove a_outer.start(m) + a_outer.width <= b_outer.start(n)
-      or b_outer.start(n) + b_outer.width <= a_outer.start(m)
-  }
-}
-
-proof fn insides_are_never_cut(inner: Slot, outer: Slot, size: PayloadSize) {
-  require lies_in(inner, outer), outer.is_never_cut(size)
-  claim inner.is_never_cut(size)
-
-  prove every reading: Int {
-    every frame: Int {
-      not (inner.start(reading) < frame * size < inner.start(reading) + inner.width)
-    }
-  } by {
-    prove not (outer.start(reading) < frame * size < outer.start(reading) + outer.width)
-  }
 }
 
 proof fn pieces_never_overlap(
@@ -219,7 +192,6 @@ proof fn pieces_never_overlap(
   if b.index < a.index {
     insides_never_overlap(later, parts[a.index][k].slot, earlier, parts[b.index][j].slot)
   } else {
-    prove j <= k and earlier.offset + earlier.width <= later.offset
     apart_for_all_time(later, earlier)
   }
 }
@@ -246,10 +218,6 @@ proof fn pieces_make_a_packing(
     own.width == wanted[i].width
       and own.period == wanted[i].rows * row_size
       and own.is_never_cut(link.payload_size)
-  } by {
-    a_piece_has_a_slot(pieces[i], parts, needs, row_size)
-    all = parts[pieces[i].index]
-    insides_are_never_cut(own, all[part_with(all, pieces[i].byte)].slot, link.payload_size)
   }
 
   prove every i, own in slots {
@@ -286,7 +254,6 @@ proof fn a_need_uses_its_share(
   claim used_by(parts, first, first + cycle * row_size) >= share_of(need, cycle)
 
   if cycle % need.rows == 0 {
-    prove cycle * row_size == cycle / need.rows * parts[0].slot.period
     whole_periods_use_the_width(parts, need.width, first, cycle / need.rows)
   }
 }
@@ -315,10 +282,7 @@ proof fn arrangements_never_overflow(
 
   if slower is some(i) {
     a_stretch_has_its_first_reading(parts[i][0].slot, cycle * row_size)
-    prove used_by(parts[i], first, end) >= extra
     shares_add_up(parts, needs, first, end, cycle, i, extra)
-  } else {
-    shares_add_up(parts, needs, first, end, cycle, -1, 0)
   }
 }
 
@@ -365,10 +329,6 @@ proof fn arrangements_give_hope(
   spec row_size = link.payload_size / rows_per_frame
   claim if can_be_placed(link, sensors) { not are_hopeless(needs, row_size) }
 
-  prove 1 <= rows_per_frame <= link.payload_size
-    and rows_per_frame.is_power_of_two()
-    and link.payload_size % rows_per_frame == 0
-  prove row_size == link.payload_size or any need in needs { need.rows == 1 }
   prove every parts: List<List<Part>> {
     if is_arrangement(parts, link, sensors) { not are_hopeless(needs, row_size) }
   } by {
@@ -387,7 +347,5 @@ proof fn arrangements_give_hope(
     } by {
       pieces_make_a_packing(link, parts, needs, row_size, pieces)
     }
-
-    unfold are_hopeless(needs, row_size)
   }
 }

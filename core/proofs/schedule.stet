@@ -52,15 +52,12 @@ proof fn more_readings_are_faster(
 pub proof fn sensor_is_sound(schedule: Schedule, sensor: Int) {
   require 0 <= sensor < schedule.sensors.size
   claim are_sound_parts(schedule.parts[sensor], schedule.sensors[sensor], schedule.link)
-
-  unfold is_sound_plan(schedule.link, schedule.sensors, schedule.parts)
 }
 
 pub proof fn sound_for_all_time(link: Link, sensors: [Sensor], parts: [List<Part>]) {
   require is_sound_plan(link, sensors, parts)
   claim is_arrangement(parts, link, sensors)
 
-  unfold is_sound_plan(link, sensors, parts)
   prove every own in parts {
     every part in own { part.slot.is_never_cut(link.payload_size) }
   } by {

@@ -48,10 +48,6 @@ spec fn are_spliced(
     and are_spliced(bytes[..start], split, held, supply, first, end - 1)
 }
 
-proof fn frames_follow_readings(own: Slot, size: PayloadSize, number: Int, counter: Int) {
-  claim (own.frame_of(number, size) < counter) == (own.start(number) < counter * size)
-}
-
 proof fn frame_has_the_part(
   part: Part,
   number: Int,
@@ -70,70 +66,10 @@ proof fn frame_has_the_part(
   require at == one.payload_at + own.start(number) - one.counter * size
 
   claim supply.has_frame_of(part, number) and at + own.width <= one.payload_at + size
-  claim every i in at..at + own.width {
-    supply.has_byte(own.start(number) + i - at, received[i])
-  } by {
-    prove (own.start(number) + i - at).floor_div(size) == one.counter
-  }
+  claim every i in at..at + own.width { supply.has_byte(own.start(number) + i - at, received[i]) }
 
   no_reading_is_cut(own, size, number, one.counter + 1)
   prove own.frame_of(number, size) == one.counter
-  prove every other in reception.arrivals { other.counter != one.counter or other == one }
-}
-
-proof fn parts_make_the_reading(
-  split: Split,
-  held: Unfinished,
-  supply: Supply,
-  number: Int,
-  first: Int,
-  end: Int,
-  bytes: [u8],
-  origin: Int,
-) {
-  require held.is_start_of(split.parts),
-    first == if held.number == number { held.part_count } else { 0 }
-  require 0 <= origin <= bytes.size, are_added(split, supply, number, first, end, bytes, origin)
-  require held.number != number or held.bytes.is_prefix_of(bytes[origin..])
-  require end == split.parts.size or not supply.has_frame_of(split.parts[end], number)
-  claim supply.gives(held, split.parts, end, number, bytes[origin..])
-  claim supply.completes(held, split.parts, number) == (end == split.parts.size)
-
-  prove every k in first..end { supply.brought(split.parts[k], number, bytes[origin..], 0) } by {
-    brought_at_any_origin(supply, split.parts[k], number, bytes, origin)
-  }
-}
-
-proof fn brought_at_any_origin(supply: Supply, part: Part, number: Int, bytes: [u8], origin: Int) {
-  require 0 <= origin <= bytes.size, supply.brought(part, number, bytes, origin)
-  claim supply.brought(part, number, bytes[origin..], 0)
-}
-
-proof fn the_last_part_is_needed(split: Split, held: Unfinished, supply: Supply, number: Int) {
-  require held.is_start_of(split.parts)
-  claim if supply.completes(held, split.parts, number) {
-    has_counter(supply.believed, split.last_slot().frame_of(number, supply.payload_size))
-  }
-}
-
-proof fn one_more_is_spliced(
-  before: [u8],
-  bytes: [u8],
-  split: Split,
-  held: Unfinished,
-  supply: Supply,
-  first: Int,
-  number: Int,
-) {
-  require first <= number, are_spliced(before, split, held, supply, first, number)
-  require before.is_prefix_of(bytes), bytes.size == before.size + split.width
-  require supply.completes(held, split.parts, number),
-    supply.gives(held, split.parts, split.parts.size, number, bytes[before.size..])
-  claim are_spliced(bytes, split, held, supply, first, number + 1)
-
-  prove bytes[..before.size] == before
-
-  unfold are_spliced(bytes, split, held, supply, first, number + 1)
 }
 
 proof fn gaps_add_no_bytes(
@@ -152,7 +88,6 @@ proof fn gaps_add_no_bytes(
 
   if number < end {
     gaps_add_no_bytes(bytes, split, held, supply, first, number, end - 1)
-    unfold are_spliced(bytes, split, held, supply, first, end)
   }
 }
 
@@ -196,17 +131,10 @@ proof fn readings_are_counted(
       )
   }
 
-  unfold are_spliced(bytes, split, held, supply, span.first, end)
   if end == span.first { return }
-  prove timeline.lost_before(end) == timeline.lost_before(end - 1) + Int(timeline.is_lost(end - 1))
   if supply.completes(held, split.parts, end - 1) {
     earlier = bytes[..bytes.size - split.width]
     readings_are_counted(earlier, timeline, split, held, supply, span, end - 1, number)
-    if number == end - 1 {
-      prove bytes[start..start + split.width] == bytes[earlier.size..]
-    } else if span.first <= number < end and supply.completes(held, split.parts, number) {
-      prove bytes[start..start + split.width] == earlier[start..start + split.width]
-    }
   } else {
     readings_are_counted(bytes, timeline, split, held, supply, span, end - 1, number)
   }
@@ -254,9 +182,6 @@ proof fn filled_is_spliced(
 
   prove every number: Int {
     span.has(number) == supply.frames.has(split.last_slot().frame_of(number, size))
-  } by {
-    frames_follow_readings(split.last_slot(), size, number, supply.frames.first)
-    frames_follow_readings(split.last_slot(), size, number, supply.frames.end)
   }
 
   prove every number in span.first..span.end {
@@ -281,10 +206,8 @@ proof fn readings_have_times(split: Split, schedule: Schedule, end: Position) {
   claim split.pace.can_tell(split.last_slot().reading_from(end * split.payload_size))
 
   (own, rate, link) = (schedule.slots[split.sensor], split.pace.rate, schedule.link)
-  prove own == split.last_slot()
   last = own.reading_from(end * link.payload_size) - 1
   if last < 0 { return }
-  prove last * own.period < end * link.payload_size
   (ticks, bytes) =
     (own.period * link.frame_rate.per.micros(), link.payload_size * link.frame_rate.count)
   prove last * ticks < end * link.payload_size * link.frame_rate.per.micros() <= (1 << 60) * bytes

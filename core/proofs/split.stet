@@ -48,7 +48,6 @@ proof fn part_lies_together(own: Slot, number: Int, frames: Span, size: PayloadS
     == place_in_frames(start, frames.first, size) + byte
 
   no_reading_is_cut(own, size, number, counter + 1)
-  quotient_is(counter, size, start % size + byte)
 }
 
 proof fn part_is_wanted(
@@ -81,11 +80,8 @@ proof fn part_is_wanted(
 
   part_lies_together(own, number, frames, size, own.width - 1)
   quotient_is(own.start(number) / size - frames.first, size, own.start(number) % size)
-  unfold place_in_frames(own.start(number), frames.first, size)
   unfold load.has_each_called_for(split.sensor, frames.end)
   prove load.first_frame * size <= own.start(number)
-  prove 0 <= load.start_of(split.sensor, number) <= load.readings[split.sensor].size - split.width
-  prove 0 <= from <= load.readings[split.sensor].size - own.width
   prove own.start(number) + own.width <= frames.end * size
 }
 
@@ -97,9 +93,6 @@ proof fn frames_have_the_stream(load: Cargo, frames: Span, position: Int) {
   spec at = place_in_frames(position, frames.first, size)
   claim 0 <= at < frames.size() * frame_size_for(size)
   claim load.unsealed_byte(frames.first, at) == load.byte_at(position)
-
-  prove frames.has(position / size)
-  quotient_is(position / size - frames.first, frame_size_for(size), header_size + position % size)
 }
 
 proof fn written_is_aboard(split: Split, frames: Span, block: [u8], ideal: [u8]) {
@@ -143,8 +136,6 @@ proof fn used_byte_is_written(
   claim block.get(at) == ideal.get(at)
 
   no_reading_is_cut(own, size, number, frames.first)
-  prove 0 <= number <= position and own.starts_in(number, frames, size)
-  prove is_written(own, number, frames, size, block, ideal)
   part_lies_together(own, number, frames, size, position - own.start(number))
   start = place_in_frames(own.start(number), frames.first, size)
   agreement_covers(block, ideal, start, start + own.width, at)
