@@ -1,7 +1,7 @@
 # Notes
 
 ## Open questions about the spec
-- Should a reading that may be split be allowed more than 1,048,576 bytes? That's the limit of `Width` today, and the ticket that added splitting didn't name it, so it stays.
+- Is 256 MB the right default for how much memory a grid's gaps may take? The ticket asks for the grid of any series, and gives no limit. But one wild counter can make a gap of terabytes, and filling it would break rule 6. So such a grid is refused, and a caller can pass another `fill_limit`.
 
 ## Rules that must always hold
 1. Each sensor gets exactly the rate that I asked for, at even spacing, whether or not its readings are split.
@@ -13,10 +13,13 @@
 7. A frame at or above the ceiling never costs me a reading that lies in other frames, and never makes a gap.
 8. If I change my payload to any allowed multiple of the number that a refusal names, the same sensors aren't refused as uneven again.
 9. A split reading comes back exactly as it was sent, under its own sensor and time, or is a gap. It's never made of parts of different readings, or of bytes that didn't arrive.
+10. Row `k` of a grid always stands for the reading numbered `first + k`, so a lost frame never moves a row to another time.
+11. A row is flagged as received just when that reading came back, so I can always tell filler from data.
 
 ## Other rules
 - Even spacing is measured over the payloads laid end to end, so the header and the checksum don't count.
 - Reading `n` of a sensor has the time `n / rate`, wherever its slot lies. So sensors of one rate share their times.
+- A reading is at most 1,048,576 bytes, split or not.
 - Unless it may be split, a reading's bytes are adjacent, and in one frame. So a set can be refused although its bytes add up to less than the link carries.
 - A reading that may be split can have several parts, in one frame or several. They lie within its own period, in the order of its bytes, and each repeats at the sensor's rate.
 - A set fits just when it would if each byte of the readings that may be split were a sensor of its own. The search never gives up if every sensor may be split.
@@ -38,5 +41,7 @@
 - A `Receiver` doesn't wait for late frames, and a counter that restarts needs a new receiver. So in a stream, rule 4 holds for the frames below the ceiling, while their counters rise from piece to piece.
 - A first frame or a ceiling above `frame_limit` is the caller's mistake, and panics.
 - If the function that's passed to `receive_with` fails, its piece still counts as received. Between calls the receiver holds on to the series that it lent, and their memory, but lets them go after each 4 MB or so of input, and at any call of `receive`. It also keeps room to copy a piece of up to 4 MB.
+- A grid starts where its series does, even if it has no rows.
+- A filler of the wrong size is reported ahead of gaps that are over `fill_limit`.
 - With frames more than about a second apart, `frame_limit` is below 2^40, so that every reading's time fits in a Duration.
 - Which slots and parts the search picks is part of the wire format. If a change moves them, the two ends' fingerprints differ, and each rejects the other's frames.
