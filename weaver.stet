@@ -55,6 +55,9 @@ pub type Entries = series.Entries
 pub type Entry = series.Entry
 pub type Reading = series.Reading
 pub type Gap = series.Gap
+pub type Grid = series.Grid
+pub type GridError = series.GridError
+pub type WrongFiller = series.WrongFiller
 
 // A schedule, with all that's needed to send and receive by it.
 pub type Layout { pub readonly schedule: Schedule, format: Format, loom: Loom }

@@ -4,9 +4,9 @@ import ./gather { gather, source_of }
 import ./pace { FineTime, Pace, stepping_keeps_time }
 import ./rate { Rate, equal_rates_have_equal_times }
 import ./schedule { Sensor }
-import ./slot { Position, Span }
+import ./slot { Position, Span, Width }
 
-part proofs/series
+part grid, proofs/series
 
 pub data Reading { number: Int, time: Duration, bytes: [u8] }
 

@@ -179,4 +179,10 @@ fn expect_views_agree(series: Series, wanted: [(Int, List<u8>?)]) {
   for (number, bytes) in wanted { expect (copy series.get(number)) == bytes }
   expect series.gaps()
     == series.entries().filter_map(entry => if entry is :gap(gap) { some(gap) } else { none })
+
+  filler = List.filled_by(series.sensor.width, i => u8.wrap(i + 1))
+  grid = series.grid(filler)
+  expect grid.first == series.span.first
+  expect grid.bytes == wanted.flat_map(((_, bytes)) => bytes else filler)
+  expect grid.received == wanted.map(((_, bytes)) => bytes is not none)
 }
