@@ -58,6 +58,7 @@ pub type Gap = series.Gap
 pub type Grid = series.Grid
 pub type GridError = series.GridError
 pub type WrongFiller = series.WrongFiller
+pub type TooManyMissing = series.TooManyMissing
 
 // A schedule, with all that's needed to send and receive by it.
 pub type Layout { pub readonly schedule: Schedule, format: Format, loom: Loom }

@@ -7,25 +7,38 @@ pub data Grid {
   received: List<Bool>,  // For each row, whether it's a reading that came, and not the filler.
 }
 
-pub type GridError = wrong_filler(WrongFiller)
+pub type GridError = wrong_filler(WrongFiller) | too_many_missing(TooManyMissing)
 
 // Both sizes are in bytes.
 pub data WrongFiller { sensor: Text, width: Width, given: Size }
+
+// `missing` counts readings, and the limit is in bytes.
+pub data TooManyMissing { sensor: Text, missing: Int, fill_limit: Size }
 
 GridError is Shown {
   fn text(self) -> Text {
     match self {
       :wrong_filler(w) => "a reading of {w.sensor} has {w.width.with_noun("byte", "bytes")}, "
-        + "but the filler has {w.given}"
+        + "but the filler has {w.given.with_commas()}"
+      :too_many_missing(m) => "{m.sensor} is missing {m.missing.with_noun("reading", "readings")}, "
+        + "whose rows would take more than the fill_limit of "
+        + m.fill_limit.with_noun("byte", "bytes")
     }
   }
 }
 
 // Returns a row for each reading that the series covers, with `filler` for each that didn't arrive.
-pub fn Series.grid(self, filler: [u8]) -> Grid fails GridError {
+// `fill_limit` is how many bytes those filler rows may take, counting one for each flag. Without
+// it, one wild counter could fill the memory. Received rows don't count toward it.
+pub fn Series.grid(self, filler: [u8], fill_limit: Size = 256 << 20) -> Grid fails GridError {
   width = @sensor.width
   if filler.size != width {
     fail :wrong_filler(WrongFiller { sensor: @sensor.name, width, given: filler.size })
+  }
+
+  missing = @span.size() - @count()
+  if missing > fill_limit / (width + 1) {
+    fail :too_many_missing(TooManyMissing { sensor: @sensor.name, missing, fill_limit })
   }
 
   var grid = Grid { first: @span.first, bytes: [], received: [] }, bytes_done = 0

@@ -1,7 +1,9 @@
 // The grids of random missions are compared with the model's in `model.expect_capture`.
 
 import codec
-import weaver { Capture, Grid, GridError, Link, Rate, Receiver, Sensor, Series, Span, WrongFiller }
+import weaver {
+  Capture, Grid, GridError, Link, Rate, Receiver, Sensor, Series, Span, TooManyMissing, WrongFiller,
+}
 import ./model { small_layout, spectrum_layout, true_frames }
 
 fn span(first: Int, end: Int) -> Span { Span { first, end } }
@@ -121,4 +123,26 @@ test "an hour's grid has filler for just the ten minutes that were lost" {
   expect grid.received == List.filled_by(460_800, row => not (153_600 <= row <= 230_399))
   expect grid.bytes
     == concat([sent[..2 * 153_600], hex("7FFF").repeat(76_800), sent[2 * 230_400..]])
+}
+
+test "the gap that a wild counter makes is refused, and not filled" {
+  wild = each(1 << 30, small_layout().frame_limit() - 1)
+  signal = frame(0) + true_frames(small_layout(), wild, wild + 1)
+  var receiver = Receiver(small_layout())
+  wheel = each(small_layout().separate(signal), receiver.receive(signal)).series[0]
+  refusal = refusal_of(wheel, hex("7FFF"))
+  missing = 2 * (wild - 1)
+  expect refusal
+    == :too_many_missing(TooManyMissing { sensor: "wheel", missing, fill_limit: 256 << 20 })
+  expect "{refusal}"
+    == "wheel is missing {missing.with_commas()} readings, "
+      + "whose rows would take more than the fill_limit of 268,435,456 bytes"
+  expect wheel.grid(hex("FF")) fails :wrong_filler(_)
+}
+
+test "the limit counts the filler rows and their flags, and not what was received" {
+  capture = capture_of([0, 2], span(0, 3))
+  expect capture.series[0].grid(hex("7FFF"), fill_limit: 6) == wheel_grid(capture)
+  expect capture.series[0].grid(hex("7FFF"), fill_limit: 5) fails :too_many_missing(_)
+  expect capture.series[1].grid(hex("FF"), fill_limit: 0).bytes == hex("14 15")
 }

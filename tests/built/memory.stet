@@ -14,6 +14,7 @@ table Attack     | most_megabytes: Int {
   longest_gap    | 16
   many_gaps      | 160
   backlogs       | 128
+  largest_grids  | 272
 }
 
 fn layout_of(payload_size: Int, sensors: [(Int, Rate)]) -> Layout {
@@ -71,6 +72,22 @@ fn longest_gap() {
   layout = layout_of(megabyte, [(1, Rate.hz(megabyte))])
   capture = layout.separate(frame(layout, 0) + frame(layout, layout.frame_limit() - 1))
   if capture.series[0].gaps().size != 1 { panic("the outage isn't one gap") }
+  _ = capture.series[0].grid([0]) catch :too_many_missing(_) { return }
+  panic("the outage was filled")
+}
+
+// The longest gap that's filled by default, in narrow rows and in wide ones.
+fn largest_grids() {
+  for width in [1, 3, megabyte] {
+    layout = layout_of(width, [(width, Rate.hz(1))])
+    missing = 256 * megabyte / (width + 1)
+    capture = layout.separate(frame(layout, 0) + frame(layout, missing + 1))
+    grid = capture.series[0].grid(List.filled(width, u8(0xff)))
+    if grid.received.count(has_come => not has_come) != missing
+        or grid.bytes.count(byte => byte == 0xff) != missing * width {
+      panic("the gap wasn't filled")
+    }
+  }
 }
 
 // Nearly every byte of these 4 MB is a reading of its own cohort, with a gap before it.
@@ -129,6 +146,7 @@ fn main() {
     :longest_gap => longest_gap()
     :many_gaps => many_gaps()
     :backlogs => backlogs()
+    :largest_grids => largest_grids()
   }
 
   megabytes = (peak_memory() - before) / megabyte
