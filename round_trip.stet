@@ -83,6 +83,49 @@ pub proof fn no_reading_is_shifted(
   }
 }
 
+// Whatever was lost, a row that's flagged as received is what was sent for that row's own time. A
+// reading whose frames all arrived is flagged, and a row that isn't flagged is the filler.
+pub proof fn no_row_is_shifted(
+  layout: Layout,
+  frames: Span,
+  readings: [List<u8>],
+  sent: [u8],
+  received: [u8],
+  capture: Capture,
+  sensor: Size,
+  filler: [u8],
+  fill_limit: Size,
+  grid: Grid,
+  k: Size,
+) {
+  require sensor < layout.schedule.slots.size, frames.end <= layout.frame_limit()
+  require layout.weave(frames, readings) == sent
+  require identical(layout.separate(received, frames), capture)
+  require layout.is_not_fooled(received, sent, frames)
+  require capture.series[sensor].grid(filler, fill_limit) == grid, k < grid.received.size
+
+  spec (number, size) = (grid.first + k, layout.schedule.link.payload_size)
+  spec width = layout.schedule.sensors[sensor].width
+  spec at = (number - layout.schedule.slots[sensor].reading_from(frames.first * size)) * width
+  claim if every part in layout.schedule.parts[sensor] {
+    layout.has_arrived(received, sent, part.slot.frame_of(number, size) - frames.first)
+  } {
+    grid.received[k]
+  }
+
+  claim if grid.received[k] {
+    every i in 0..width {
+      grid.bytes[k * width + i] == (readings[sensor].get(at + i) else 0)
+    }
+  } else {
+    grid.bytes[k * width..k * width + width] == filler
+  }
+
+  no_reading_is_shifted(layout, frames, readings, sent, received, capture, sensor, number)
+  prove capture.series[sensor].sensor.width == width
+  prove capture.series[sensor].is_row(grid, k, filler)
+}
+
 // `before` took a piece, gave this capture and became `after`. If all that it held was as it was
 // sent, and no checksum was fooled, so is each reading that it gives, and so is all that it now
 // holds. A new receiver holds nothing, so this goes on for the whole stream.
