@@ -90,6 +90,7 @@ pub fn Series.grid(self, filler: [u8], fill_limit: Size = 256 << 20) -> Grid fai
   grid.received.reserve_exact(@span.size())
   losses = @timeline().losses
   for earlier, loss in losses {
+    // The rows so far are right, and stop between the last gap and this one.
     invariant @is_grid_up_to(grid, grid.end(), filler) and grid.end() <= @span.end
     invariant @timeline().is_between(earlier, grid.end(), grid.end())
 
@@ -112,7 +113,6 @@ fn Series.add_run(self, edit grid: Grid, gap_count: Size, end: Position, filler:
   claim never panics
   claim @is_grid_up_to(grid, end, filler)
 
-  spec before = grid
   count = end - grid.first - grid.received.size
   if count == 0 { return }
   copied = grid.received.size - @timeline().missing_in(gap_count)
@@ -120,9 +120,7 @@ fn Series.add_run(self, edit grid: Grid, gap_count: Size, end: Position, filler:
   grid.bytes.extend(@bytes[copied * @sensor.width..][..count * @sensor.width])
   grid.received.grow_by(count, true)
   prove every k in 0..grid.received.size { @is_row(grid, k, filler) } by {
-    if k < before.received.size {
-      prove @is_row(before, k, filler)
-    } else {
+    if k >= (old grid).received.size {
       between_gaps(@timeline(), @span, gap_count, grid.first + k, end)
     }
   }
@@ -135,8 +133,6 @@ fn Series.add_gap(self, edit grid: Grid, gap: Span, filler: [u8]) {
   claim @is_grid_up_to(grid, gap.end, filler)
 
   for number in gap.first..gap.end {
-    invariant @is_grid_up_to(grid, number, filler)
-
     grid.bytes.extend(filler)
     grid.received.push(false)
   }
