@@ -50,6 +50,7 @@ fn main() {
 | `receiver.set_ceiling(counter)` | Has the receiver drop frames with that counter or a higher one. See [Wild counters](#wild-counters). |
 | `receiver.receive_with(piece, capture => …)` | Lends you the capture that `receive` would return. Prefer it on a live link, where it's up to 20 times as fast. Whatever you keep of the capture is copied. |
 | `series.entries()`, `gaps()`, `get(n)`, `bytes` | The readings and gaps in order, just the gaps, one reading, or all the received readings end to end. |
+| `series.grid(filler)` | Returns a `Grid`, which has a row for every reading and `filler` in the gaps, or fails with a `GridError`. See [Grids](#grids). |
 
 A refusal for lack of room says what's short and gives two remedies, as text and as fields:
 
@@ -103,6 +104,47 @@ parts at [1, 3, 5, 7, 9, 11, 13, 15]
 **Receiving.** A reading belongs to the capture that covers the frame of its last part, so a series' `span` can end one short of `readings_in`. It's a gap if any frame with one of its parts was lost, damaged, disputed or stray.
 - **`separate` uses only the frames of its span, so a reading that began before the span is a gap.** To lose none at the joins, use a `Receiver`, or start each span at a multiple of the longest split period.
 - A `Receiver` keeps earlier parts from piece to piece, which is at most one unfinished reading for each sensor. `finish` marks that as a gap if the frame of its last part was expected, and otherwise doesn't cover it.
+
+## Grids
+A series' `bytes` has only the readings that arrived. For evenly spaced samples, ask for its grid, and give a filler, which is the bytes that stand in for one missing reading. It works on any series, whether it was separated, or returned or lent by a `Receiver`, and doesn't change it.
+
+```stet
+import orbiter/weaver { Link, Rate, Sensor, Span }
+
+fn main() {
+  layout = weaver.plan(Link { payload_size: 8, frame_rate: Rate.hz(1) }, [
+    Sensor { name: "wheel", width: 2, rate: Rate.hz(2) },
+    Sensor { name: "heat", width: 1, rate: Rate.once_in(2s) },
+  ])
+
+  // As in the first example, frame 1 is lost.
+  frames = Span { first: 0, end: 3 }
+  var signal = layout.weave(frames, [[0, 1, 0, 2, 0, 3, 0, 4, 0, 5, 0, 6], [20, 21]])
+  signal.remove_range(layout.frame_size(), 2 * layout.frame_size())
+
+  wheel = layout.separate(signal, frames).series[0]
+  grid = wheel.grid([0x7f, 0xff])
+  for k, is_received in grid.received {
+    speed = grid.bytes.chunk(k, wheel.sensor.width).load_be16(0)
+    note = if is_received { "" } else { " (filler)" }
+    Console.print("{wheel.time_of(grid.first + k)}: {speed}{note}")
+  }
+}
+```
+```text
+0s: 1
+500ms: 2
+1s: 32767 (filler)
+1.5s: 32767 (filler)
+2s: 5
+2.5s: 6
+```
+
+There's a row for each reading that the series covers, also in a gap at either end, and row `k` stands for the reading numbered `grid.first + k`. A split reading is one row. `grid.bytes` has the rows end to end, and `grid.received` says which of them came, even if they happen to equal the filler.
+
+`grid` fails in two ways:
+- `:wrong_filler`, with the sensor's name and both sizes, if the filler's size isn't the sensor's width. That's so even if there's no gap, or no row.
+- `:too_many_missing`, if the filler rows would take more than `fill_limit` bytes, counting one for each flag. Otherwise one [wild counter](#wild-counters) could ask for terabytes. Received rows don't count. The default is 256 MB, which is eight days' outage of a 2-byte wheel at 128 Hz, and `series.grid(filler, fill_limit: 1 << 30)` allows four times that. **The limit is for one grid, so lower it if you keep those of many sensors.**
 
 ## Wild counters
 A stream alone can't tell a wild counter from a long outage. But counters are time, so you know how high a true one can be. Give a `Receiver` a ceiling, which is the lowest counter that's too high to believe:
@@ -169,8 +211,10 @@ A layout takes 64 bytes for each part. A hundred of those images are planned in 
 - A marked sensor that's slower than a split one costs time for each frame that the split one uses, and more if its period is very long. With a million such frames and a period of 2^38, that's a minute and 2 GB.
 - On a nearly full link with several whole readings that are slower than a marked one, the search may have to place the marked bytes one at a time. That can take 15 s, and it gives up at once if there are more of them than `search_limit`.
 
+A day's grid of a 2-byte wheel at 128 Hz, which is 11 million rows, takes under 0.01 s. The longest gap that's filled by default has 134 million rows, and takes 0.2 s.
+
 ## What's proved, checked and tested
-The claims are in weaver.stet, round_trip.stet, wild_frames.stet, core/series.stet, core/supply.stet and core/grounds.stet. A reading that isn't split counts as one part.
+The claims are in weaver.stet, round_trip.stet, wild_frames.stet, core/series.stet, core/grid.stet, core/supply.stet and core/grounds.stet. A reading that isn't split counts as one part.
 
 **Checked on every call of `plan`:**
 - Each sensor's parts have every byte of its reading once, in order and within one period, and only a marked sensor has more than one. Each part repeats evenly at exactly the sensor's rate, no two ever share a byte, and none crosses the end of a frame.
@@ -188,12 +232,13 @@ It's proved that every layout and remedy has passed this check, and that passing
 - **Split readings in a stream.** If what a receiver holds is as it was sent, then after any piece so is every reading that it gives, and so is what it then holds. A new receiver holds nothing. So no reading is ever made of parts of different ones, or of bytes that didn't arrive. That's for frames that one call of `weave` would give, and supposes that no damaged or forged frame passes the checksum.
 - **The ceiling.** A frame at or above it never starts or extends the series, makes a gap, or costs a reading whose frames are all below it. As above, that leaves out a frame that starts inside another intact one.
 - **Times.** Every time from `entries()`, `gaps()` and `time_of` is `n / rate` for the sensor's own rate, rounded down to a microsecond. `entries()` covers each reading once and in order, with the bytes that `get` gives.
-- **Panics.** No received bytes can make `separate`, `receive`, `receive_with` or `finish` panic, nor `entries()`, `gaps()`, `get` or `time_of` on their series. A span or a number that you pass has to be in range, and the function that you give `receive_with` may still panic.
+- **Grids.** Any series' grid starts where the series does, and has one row for each reading that it covers. Row `k` is flagged as received just when `get(first + k)` gives a reading, and is then that reading, and otherwise the filler. So on the round trip's terms, a flagged row is what was sent for its own time, and a row whose frames all arrived is flagged. `grid` fails just when the filler's size is wrong or the gaps are over `fill_limit`, with the true name and numbers. A grid outgrows the received readings and their flags by no more than that limit.
+- **Panics.** No received bytes can make `separate`, `receive`, `receive_with` or `finish` panic, nor `entries()`, `gaps()`, `get`, `time_of` or `grid` on their series. A span or a number that you pass has to be in range, a `fill_limit` has to fit in your memory, and the function that you give `receive_with` may still panic.
 - **Sizes.** Whatever the counters say, a capture's readings add up to no more bytes than it was made from, apart from one reading for each sensor of which a receiver held parts. A series has at most one more gap than it has readings. A `Receiver` keeps less than a frame of its stream, and less than one reading of each split sensor.
 - The search for slots always ends. That leaves out cutting the marked readings into parts afterward.
 
 **Only tested:**
-- Real memory. The proofs count readings and gaps, and not the heap, working lists or the series that a receiver holds on to. test/memory.sh measures the built program. Streams of 128 MB, even of split readings that never finish, and the longest outage each take under 16 MB, and a receiver gives back the memory of a large piece once the pieces are small again. The worst input there has a gap before nearly every reading, and takes about 30 times its size, so limit how much you pass in one call.
+- Real memory. The proofs count readings and gaps, and not the heap, working lists or the series that a receiver holds on to. test/memory.sh measures the built program. Streams of 128 MB, even of split readings that never finish, and the longest outage each take under 16 MB, and a receiver gives back the memory of a large piece once the pieces are small again. The worst input there has a gap before nearly every reading, and takes about 30 times its size, so limit how much you pass in one call. The grid of the longest gap that's filled by default takes under 272 MB.
 - That `plan` places a set, and doesn't stop at `search_limit`. A few dozen sensors of mixed widths that nearly fill the link can reach that limit, even if they fit. The refusal then says so, and not that there's no way. Planning again with a remedy is only tested too.
 - That the search never gives up if every sensor may be split, and that a reading stays in one frame whenever one has room for it.
 - That a larger payload is offered whenever one would do, and is the smallest, unless the search gave up on a smaller one.
