@@ -214,36 +214,48 @@ A layout takes 64 bytes for each part. A hundred of those images are planned in 
 A day's grid of a 2-byte wheel at 128 Hz, which is 11 million rows, takes under 0.01 s. The longest gap that's filled by default has 134 million rows, and takes 0.2 s.
 
 ## What's proved, checked and tested
-The claims are in weaver.stet, round_trip.stet, wild_frames.stet, core/series.stet, core/grid.stet, core/supply.stet and core/grounds.stet. A reading that isn't split counts as one part.
+The claims are in weaver.stet, round_trip.stet, wild_frames.stet, proved.stet, core/series.stet, core/grid.stet, core/supply.stet and core/grounds.stet. Below, a reading that isn't split counts as one part, and a frame is *intact* if its marker and checksum are right and its counter is in range.
 
 **Checked on every call of `plan`:**
 - Each sensor's parts have every byte of its reading once, in order and within one period, and only a marked sensor has more than one. Each part repeats evenly at exactly the sensor's rate, no two ever share a byte, and none crosses the end of a frame.
-- A refusal's remedies have such parts too: all the sensors in the larger payload, and the others once those named are left out.
+- A refusal's remedies can be laid out by the same rules: all the sensors in the larger payload, and the others once those named are left out.
 
 It's proved that every layout and remedy has passed this check, and that passing it means those things for all time. It isn't proved that the search's slots pass, and `plan` would panic if they didn't.
 
-**Proved:**
-- **Refusals.** If sensors are refused as too many or too fragmented, no arrangement of them exists, however many there are and however the marked ones are split. The bytes short are worked out exactly from their widths and rates, and only then rounded to an `F64`. A refusal that names a sensor is true of that sensor.
-- **Uneven payloads.** One is blamed on the fastest sensor, or the first listed among equals, and only if there's no duplicate name, unrelated rate or rate that's too slow. With any allowed multiple of the number that it names, the same sensors aren't refused as uneven again. They may still lack room.
-- **Weaving.** Each frame has its counter, its checksum, each part of each reading in its own slot, and 0 elsewhere. `readings_in` names just the readings that have a part in the frames. `weave` fails just when the readings don't match `readings_in`, or the counters have run out.
-- **Separating.** Whatever bytes are received, each series has just the bytes of its own sensor's parts in the intact frames, under the numbers that their counters give. A reading is there just when all its frames are believed and in the span. Every other reading in the span is a gap, and so are those of a counter that came with two payloads. An intact frame is only passed over if it starts in the header or payload of another. This covers the vector code and the parallel loops.
-- **The round trip.** A reading whose frames all arrive comes back from `separate` unchanged, under its own sensor and number, whatever happened to other frames, and none is made up. That's for frames from one call of `weave`, with their span expected. It supposes that no damaged or forged frame passes the checksum, and leaves out a frame that starts inside another intact one.
-- **Streams.** Each of a `Receiver`'s captures is as right as `separate`'s, for its piece and the bytes kept before it. It starts where the last one ended, and goes just as far as the highest counter that came below the ceiling. The start of a frame that's cut off is kept for the next piece, and so is each split sensor's next reading, up to its first missing part.
-- **Split readings in a stream.** If what a receiver holds is as it was sent, then after any piece so is every reading that it gives, and so is what it then holds. A new receiver holds nothing. So no reading is ever made of parts of different ones, or of bytes that didn't arrive. That's for frames that one call of `weave` would give, and supposes that no damaged or forged frame passes the checksum.
-- **The ceiling.** A frame at or above it never starts or extends the series, makes a gap, or costs a reading whose frames are all below it. As above, that leaves out a frame that starts inside another intact one.
+**Proved, for planning and sending:**
+- **No room.** If sensors are refused as too many or too fragmented, no arrangement of them exists, however the marked ones are split. The bytes short are worked out exactly, and only then rounded to an `F64`.
+- **Names and rates.** A sensor that's refused for its name or its rate really has that fault.
+- **Uneven payloads.** This refusal names the fastest sensor, or the first listed among equals, and only comes if all the names and rates are good. With any allowed multiple of the number that it names, the same sensors aren't refused as uneven again. They may still lack room.
+- **The search for slots always ends.** That leaves out cutting marked readings into parts, and working out a refusal's remedies.
+- **Weaving.** Each frame has its counter, its checksum, each part in its own slot, and 0 elsewhere. `readings_in` names just the readings that have a part in the frames. `weave` fails just when the readings' count or sizes don't match that, or the counters have run out.
+
+**Proved, for receiving.** These share three limits:
+- A reading is only proved to be what was sent if no damaged or forged frame passes the checksum, and the sender gives the same bytes each time that a reading or a counter is woven.
+- An intact frame can be missed if it starts inside the header or payload of another intact one.
+- A `Receiver` is proved one call at a time. For `receive_with`, the proof stops when it lends the capture, so it's only tested that the receiver then carries on from the right place.
+
+Within those limits:
+- **Separating.** Whatever bytes are received, a series has only its own sensor's bytes from intact frames, under the numbers that their counters give. A reading is there just when all its frames are intact and in the span, and none of their counters came with two different payloads. Every other reading in the span is a gap. This covers the vector code and the parallel loops.
+- **The round trip.** Weave a span of frames, and pass that span to `separate` as `expected`. Each reading whose frames all arrive comes back unchanged, under its own sensor and number, whatever happened to other frames. None is made up.
+- **Streams.** A `Receiver` separates each piece by the same rules. Each capture starts where the last one ended, and reaches the highest counter that came below the ceiling. A frame that's cut off is kept for the next piece. Nothing before the first frame that comes is marked as a gap, even by `finish`, unless you say where the stream starts, as in `Receiver(layout, 0)`.
+- **Split readings in a stream.** A reading's parts are kept from piece to piece, up to the first that's missing. No reading is made of parts of different ones, or of bytes that didn't arrive.
+- **The ceiling.** A frame at or above it never starts or extends the series, makes a gap, or costs a reading whose frames are all below it.
 - **Times.** Every time from `entries()`, `gaps()` and `time_of` is `n / rate` for the sensor's own rate, rounded down to a microsecond. `entries()` covers each reading once and in order, with the bytes that `get` gives.
-- **Grids.** Any series' grid starts where the series does, and has one row for each reading that it covers. Row `k` is flagged as received just when `get(first + k)` gives a reading, and is then that reading, and otherwise the filler. So on the round trip's terms, a flagged row is what was sent for its own time, and a row whose frames all arrived is flagged. `grid` fails just when the filler's size is wrong or the gaps are over `fill_limit`, with the true name and numbers. A grid outgrows the received readings and their flags by no more than that limit.
+- **Grids.** A grid starts where its series does, and has one row for each reading that the series covers. Row `k` is reading `first + k`, flagged as received, if the series has it, and is otherwise the filler, unflagged. `grid` fails just when the filler's size is wrong or the gaps are over `fill_limit`, and gives the true name and numbers.
 - **Panics.** No received bytes can make `separate`, `receive`, `receive_with` or `finish` panic, nor `entries()`, `gaps()`, `get`, `time_of` or `grid` on their series. A span or a number that you pass has to be in range, a `fill_limit` has to fit in your memory, and the function that you give `receive_with` may still panic.
-- **Sizes.** Whatever the counters say, a capture's readings add up to no more bytes than it was made from, apart from one reading for each sensor of which a receiver held parts. A series has at most one more gap than it has readings. A `Receiver` keeps less than a frame of its stream, and less than one reading of each split sensor.
-- The search for slots always ends. That leaves out cutting the marked readings into parts afterward.
+- **Sizes.** Whatever the counters say:
+  - A capture's readings take no more bytes than it was made from, plus one reading of each split sensor in a stream.
+  - A series has at most one more gap than it has readings.
+  - A `Receiver` has less than a frame of its stream waiting, and less than one reading of each split sensor.
+  - One grid's filler rows and their flags take no more than `fill_limit`. Nothing limits the total of several grids.
 
 **Only tested:**
-- Real memory. The proofs count readings and gaps, and not the heap, working lists or the series that a receiver holds on to. test/memory.sh measures the built program. Streams of 128 MB, even of split readings that never finish, and the longest outage each take under 16 MB, and a receiver gives back the memory of a large piece once the pieces are small again. The worst input there has a gap before nearly every reading, and takes about 30 times its size, so limit how much you pass in one call. The grid of the longest gap that's filled by default takes under 272 MB.
-- That `plan` places a set, and doesn't stop at `search_limit`. A few dozen sensors of mixed widths that nearly fill the link can reach that limit, even if they fit. The refusal then says so, and not that there's no way. Planning again with a remedy is only tested too.
+- Real memory. The proofs count readings and gaps, and not the heap, working lists or the series that a receiver holds on to. test/memory.sh measures the built program. Streams of 128 MB, even of split readings that never finish, and the longest outage each take under 16 MB, and a receiver gives back the memory of a large piece once the pieces are small again. The worst input that it tries has a gap before nearly every reading, and takes about 30 times its size, so limit how much you pass in one call. The grid of the longest gap that's filled by default takes under 272 MB.
+- That `plan` places a set, and doesn't stop at `search_limit`. Sensors of mixed widths that nearly fill the link can reach that limit, even if they fit. A few dozen can do it, or as few as eight if some are marked `may_split`. The refusal then says so, and not that there's no way. Planning again with a remedy is only tested too.
 - That the search never gives up if every sensor may be split, and that a reading stays in one frame whenever one has room for it.
 - That a larger payload is offered whenever one would do, and is the smallest, unless the search gave up on a smaller one.
 - That no sensor that you're told to leave out has room beside the others' slots. Leaving out different ones, and far fewer, may work too.
-- That a whole stream, with its frames in order, gives the same readings wherever it's cut. Each piece is proved, but no one claim spans several.
+- That a whole stream, with its frames in order, gives the same readings wherever it's cut.
 - That `plan` and `weave` don't panic. Their proofs are about calls that return or fail.
 - That a damaged frame, or one of another layout or split differently, fails its checksum.
 - A capture's counts of lost, repeated and stray frames and of skipped bytes, the details of a `WeaveError`, which of several bad names or rates is reported, and the wording of refusals.
