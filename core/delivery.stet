@@ -203,6 +203,12 @@ pub proof fn slot_follows_cohort(own: Slot, cohort: Cohort, member: Member, numb
 
   prove 0 <= at <= cohort.payload_size - own.width
   prove own.start(number) == cohort.frame_of(number) * cohort.payload_size + at
+  start_gives_the_frame(own, number, cohort.payload_size, cohort.frame_of(number), at)
+}
+
+proof fn start_gives_the_frame(own: Slot, number: Int, size: PayloadSize, counter: Int, at: Int) {
+  require 0 <= at < size, own.start(number) == counter * size + at
+  claim own.frame_of(number, size) == counter and own.start(number).floor_mod(size) == at
 }
 
 pub proof fn reading_in_ride(cohort: Cohort, number: Int) {

@@ -3,7 +3,9 @@
 
 import ./band { are_bands_of }
 import ./cargo { Cargo, is_frame_of, one_part_counts_alike, stream_has_each_byte, use_byte }
-import ./cohort { Cohort, Member, are_distinct, changes_only, cohorts_of, keeps_timelines }
+import ./cohort {
+  Cohort, Member, are_distinct, changes_only, cohorts_of, keeps_timelines, share_no_sensor,
+}
 import ./delivery {
   filled_is_delivered, has_gaps, has_readings, is_delivered, is_filled, is_span_of,
   place_in_reading, pulling_gives_the_readings, slot_follows_cohort,
@@ -12,9 +14,9 @@ import ./frame { Format, are_whole, can_time, checksum_size, header_size }
 import ./parts { count_in, readings_in }
 import ./reception { Reception }
 import ./rides {
-  are_rides_of, is_in_range, no_readings_no_rides, place_in_rides, reading_is_before,
-  readings_follow_frames, ride_is_before, received_rides, ride_count, rides_fill_the_span,
-  timeline_of,
+  are_rides_of, is_in_range, is_timeline_of, no_readings_no_rides, place_in_rides,
+  reading_is_before, readings_follow_frames, ride_is_before, received_rides, ride_count,
+  rides_fill_the_span, timeline_of,
 }
 import ./schedule { Schedule, Sensor, sensor_is_sound }
 import ./series { Series, empty_series }
@@ -82,21 +84,41 @@ pub fn Loom.new(schedule: Schedule) -> Loom {
     shuttles.push(Shuttle(each))
   }
 
-  var shuttle_of = List<Size?>.filled(schedule.sensors.size, none)
-  for i, each in shuttles {
-    for k, member in each.cohort.members {
+  shuttle_of = cohort_indexes(cohorts, schedule.sensors.size)
+  (jobs, splits) = (jobs_for(shuttles), splits_of(schedule))
+  Loom { shuttles, shuttle_of, jobs, splits, schedule: proof_only(schedule) }
+}
+
+// Returns the index of each sensor's cohort, if it has one.
+fn cohort_indexes(cohorts: [Cohort], sensor_count: Size) -> List<Size?> {
+  proved require share_no_sensor(cohorts)
+  claim result.size == sensor_count
+  claim every sensor, own in result {
+    if own is some(i) { i < cohorts.size and cohorts[i].has_sensor(sensor) }
+  }
+
+  claim every i, each in cohorts {
+    every member in each.members { member.sensor < sensor_count and result[member.sensor] == i }
+  }
+
+  var indexes = List<Size?>.filled(sensor_count, none)
+  for i, each in cohorts {
+    for k, member in each.members {
       invariant every done in 0..i {
-        every other in cohorts[done].members { shuttle_of[other.sensor] == done }
+        every other in cohorts[done].members {
+          other.sensor < sensor_count and indexes[other.sensor] == done
+        }
       }
 
-      invariant every done in 0..k { shuttle_of[cohorts[i].members[done].sensor] == i }
+      invariant every done in 0..k {
+        each.members[done].sensor < sensor_count and indexes[each.members[done].sensor] == i
+      }
 
-      shuttle_of[member.sensor] = i
+      indexes[member.sensor] = i
     }
   }
 
-  (jobs, splits) = (jobs_for(shuttles), splits_of(schedule))
-  Loom { shuttles, shuttle_of, jobs, splits, schedule: proof_only(schedule) }
+  indexes
 }
 
 fn jobs_for(shuttles: [Shuttle]) -> List<Job> {
@@ -123,48 +145,87 @@ fn jobs_for(shuttles: [Shuttle]) -> List<Job> {
   jobs
 }
 
-pub spec fn Loom.has_right_size(self, sensor: Int, frames: Span, readings: [List<u8>]) -> Bool {
-  @schedule.parts.get(sensor) is some(own)
-    and sensor < readings.size
+pub spec fn has_right_size(
+  schedule: Schedule,
+  sensor: Int,
+  frames: Span,
+  readings: [List<u8>],
+) -> Bool {
+  0 <= sensor < min(readings.size, schedule.parts.size)
     and readings[sensor].size
-      == count_in(own, frames, @schedule.link.payload_size) * @schedule.sensors[sensor].width
+      == count_in(schedule.parts[sensor], frames, schedule.link.payload_size)
+        * schedule.sensors[sensor].width
 }
 
 // Whether each sensor's list is the size of its readings in these frames.
 pub fn Loom.has_right_sizes(self, frames: Span, readings: [List<u8>]) -> Bool {
   proved require readings.size == @schedule.slots.size, frames.end <= max_frames
-  claim result == every sensor in 0..readings.size { @has_right_size(sensor, frames, readings) }
-
-  prove every each in @shuttles {
-    every member in each.cohort.members {
-      count_in(@schedule.parts[member.sensor], frames, @schedule.link.payload_size)
-        == each.cohort.readings_before(frames.end) - each.cohort.readings_before(frames.first)
-    }
-  } by {
-    one_part_counts_alike(@schedule, member.sensor, frames)
-    first_reading_is_shared(each.cohort, member, @schedule.slots[member.sensor], frames.first)
-    first_reading_is_shared(each.cohort, member, @schedule.slots[member.sensor], frames.end)
-  }
+  claim result
+    == every sensor in 0..readings.size { has_right_size(@schedule, sensor, frames, readings) }
 
   for i, each in @shuttles {
-    invariant every done in 0..i {
-      every member in @shuttles[done].cohort.members {
-        @has_right_size(member.sensor, frames, readings)
-      }
+    invariant every sensor, own in @shuttle_of {
+      if own is some(done) and done < i { has_right_size(@schedule, sensor, frames, readings) }
     }
 
-    count = each.cohort.readings_in(frames).size()
-    for member in each.cohort.members {
-      prove @has_right_size(member.sensor, frames, readings)
-        == (readings[member.sensor].size == count * member.width)
-      if readings[member.sensor].size != count * member.width { return false }
+    if not cohort_has_right_sizes(each.cohort, frames, readings, proof_only(@schedule)) {
+      return false
     }
   }
 
-  @splits.all(split => {
-    count = readings_in(split.parts, frames, split.payload_size).size()
-    readings[split.sensor].size == count * split.width
-  })
+  for i, split in @splits {
+    invariant every done in 0..i {
+      has_right_size(@schedule, @splits[done].sensor, frames, readings)
+    }
+
+    if not split_has_right_size(split, frames, readings, proof_only(@schedule)) { return false }
+  }
+
+  prove every sensor in 0..readings.size {
+    has_right_size(@schedule, sensor, frames, readings)
+  } by {
+    cases @shuttle_of[sensor] is none
+  }
+
+  true
+}
+
+fn cohort_has_right_sizes(
+  cohort: Cohort,
+  frames: Span,
+  readings: [List<u8>],
+  schedule: ProofOnly<Schedule>,
+) -> Bool {
+  proved require cohort.agrees_with(schedule),
+    readings.size == schedule.slots.size,
+    frames.end <= max_frames
+  claim result
+    == every member in cohort.members { has_right_size(schedule, member.sensor, frames, readings) }
+
+  count = cohort.readings_in(frames).size()
+  prove every member in cohort.members {
+    has_right_size(schedule, member.sensor, frames, readings)
+      == (readings[member.sensor].size == count * member.width)
+  } by {
+    members_count_alike(cohort, member, schedule, frames)
+  }
+
+  cohort.members.all(member => readings[member.sensor].size == count * member.width)
+}
+
+fn split_has_right_size(
+  split: Split,
+  frames: Span,
+  readings: [List<u8>],
+  schedule: ProofOnly<Schedule>,
+) -> Bool {
+  proved require split.agrees_with(schedule),
+    readings.size == schedule.slots.size,
+    frames.end <= max_frames
+  claim result == has_right_size(schedule, split.sensor, frames, readings)
+
+  count = readings_in(split.parts, frames, split.payload_size).size()
+  readings[split.sensor].size == count * split.width
 }
 
 // Bytes that no sensor uses are 0.

@@ -41,7 +41,29 @@ proof fn first_reading_from(cohort: Cohort, own: Slot, counter: Int) {
   claim 0 <= number <= 1 << 60
   claim own.start(number - 1) < counter * cohort.payload_size <= own.start(number)
 
-  prove cohort.ride(cohort.rides_before(counter) - 1)
-    < counter
-    <= cohort.ride(cohort.rides_before(counter))
+  (earlier, size) = (cohort.rides_before(counter), cohort.payload_size)
+  prove cohort.ride(earlier - 1) < counter <= cohort.ride(earlier)
+  if own.period <= size {
+    prove cohort.frames_per_ride() == 1 and cohort.first_ride() == 0
+    prove earlier == counter and own.period * cohort.readings_per_ride() == size
+    prove own.start(number) == own.offset + counter * size
+  } else {
+    prove cohort.readings_per_ride() == 1
+    prove number == earlier and own.period == size * cohort.frames_per_ride()
+    slow_reading_is_before(own, size, cohort.frames_per_ride(), earlier - 1, counter)
+    slow_reading_is_before(own, size, cohort.frames_per_ride(), earlier, counter)
+  }
+}
+
+proof fn slow_reading_is_before(
+  own: Slot,
+  size: PayloadSize,
+  step: Int,
+  number: Int,
+  counter: Int,
+) {
+  require own.period == size * step
+  claim (own.start(number) < counter * size) == (own.offset / size + number * step < counter)
+
+  prove own.start(number) == (own.offset / size + number * step) * size + own.offset % size
 }

@@ -77,13 +77,30 @@ proof fn marked_series_have_room(
   claim every member in cohort.members {
     series[member.sensor].can_hold(span, count * member.width)
   } by {
-    if span.size() == 0 {
-      no_readings_no_rides(cohort, reception, reception.arrivals.size)
-    } else {
-      if series[member.sensor].followed() is some(timeline) {
-        rides_fill_the_span(timeline, cohort, reception)
-      }
-    }
+    one_series_has_room(series[member.sensor], cohort, reception, span, count)
+  }
+}
+
+proof fn one_series_has_room(
+  own: Series,
+  cohort: Cohort,
+  reception: Reception,
+  span: Span,
+  count: Int,
+) {
+  require is_in_range(cohort, reception), is_span_of(span, cohort, reception.frames)
+  require has_gaps(own, cohort, reception), cohort.pace.rate.is_same_as(own.sensor.rate)
+  require count
+    == ride_count(cohort, reception.arrivals, reception.arrivals.size) * cohort.readings_per_ride()
+  claim own.can_hold(span, count * own.sensor.width)
+
+  if span.size() == 0 {
+    no_readings_no_rides(cohort, reception, reception.arrivals.size)
+    prove count == 0
+  } else if own.followed() is some(timeline) {
+    rides_fill_the_span(timeline, cohort, reception)
+    unfold is_timeline_of(timeline, cohort, reception)
+    prove timeline.pace == cohort.pace and count == span.size() - timeline.missing()
   }
 }
 

@@ -59,6 +59,16 @@ proof fn first_reading_is_shared(cohort: Cohort, member: Member, own: Slot, coun
   unfold own.frame_of(number, cohort.payload_size)
 }
 
+proof fn members_count_alike(cohort: Cohort, member: Member, schedule: Schedule, frames: Span) {
+  require cohort.agrees_with(schedule), cohort.members.has(member)
+  claim count_in(schedule.parts[member.sensor], frames, schedule.link.payload_size)
+    == cohort.readings_before(frames.end) - cohort.readings_before(frames.first)
+
+  one_part_counts_alike(schedule, member.sensor, frames)
+  first_reading_is_shared(cohort, member, schedule.slots[member.sensor], frames.first)
+  first_reading_is_shared(cohort, member, schedule.slots[member.sensor], frames.end)
+}
+
 proof fn rides_reach_the_slot(
   cohort: Cohort,
   member: Member,
@@ -244,24 +254,92 @@ proof fn all_are_aboard(loom: Loom, load: Cargo, frames: Span, block: [u8]) {
 
   claim every at, byte in block { byte == ideal[at] } by {
     position = position_of(size, first, at)
-    unfold load.unsealed_byte(first, at)
-    unfold load.byte_at(position)
-    if 0 <= at % (header_size + size + checksum_size) - header_size < size
+    if is_in_payload(size, at)
         and load.schedule.parts.find_where(own => use_byte(own, position)) is some(sensor) {
       if load.schedule.is_split(sensor) {
         payload_byte_has_a_position(size, frames, at)
+        split_byte_is_aboard(loom.splits, load.schedule, frames, block, ideal, sensor, position)
       } else {
-        prove is_in_slot(load.schedule.slots[sensor], size, first, at)
-        prove loom.shuttles[loom.shuttle_of[sensor] else 0].cohort.has_sensor(sensor)
+        used_byte_is_in_slot(load.schedule, sensor, first, at)
+        whole_byte_is_aboard(loom, load, first, block, ideal, sensor, at)
       }
+    } else {
+      unused_byte_is_zero(load, first, at)
     }
   }
+}
+
+spec fn is_in_payload(size: PayloadSize, at: Int) -> Bool {
+  0 <= at % (header_size + size + checksum_size) - header_size < size
+}
+
+proof fn split_byte_is_aboard(
+  splits: [Split],
+  schedule: Schedule,
+  frames: Span,
+  block: [u8],
+  ideal: [u8],
+  sensor: Int,
+  position: Int,
+) {
+  spec size = schedule.link.payload_size
+
+  require are_splits_of(splits, schedule),
+    every split in splits { split.is_aboard(frames, block, ideal) }
+  require 0 <= sensor < schedule.parts.size, schedule.is_split(sensor)
+  require frames.first * size <= position < frames.end * size,
+    use_byte(schedule.parts[sensor], position)
+
+  spec at = place_in_frames(position, frames.first, size)
+  claim block.get(at) == ideal.get(at)
+}
+
+proof fn used_byte_is_in_slot(schedule: Schedule, sensor: Int, first: Int, at: Int) {
+  spec size = schedule.link.payload_size
+
+  require 0 <= sensor < schedule.parts.size, not schedule.is_split(sensor)
+  require is_in_payload(size, at), use_byte(schedule.parts[sensor], position_of(size, first, at))
+
+  claim is_in_slot(schedule.slots[sensor], size, first, at)
+}
+
+proof fn whole_byte_is_aboard(
+  loom: Loom,
+  load: Cargo,
+  first: Int,
+  block: [u8],
+  ideal: [u8],
+  sensor: Int,
+  at: Int,
+) {
+  spec schedule = load.schedule
+
+  require identical(schedule, loom.schedule), 0 <= at < block.size
+  require every each in loom.shuttles { is_aboard(each.cohort, load, first, block, ideal) }
+  require 0 <= sensor < schedule.parts.size, not schedule.is_split(sensor)
+  require is_in_slot(schedule.slots[sensor], schedule.link.payload_size, first, at)
+
+  claim block[at] == ideal.get(at)
+
+  prove loom.shuttles[loom.shuttle_of[sensor] else 0].cohort.has_sensor(sensor)
+}
+
+proof fn unused_byte_is_zero(load: Cargo, first: Int, at: Int) {
+  spec size = load.schedule.link.payload_size
+
+  require not is_in_payload(size, at)
+    or every own in load.schedule.parts { not use_byte(own, position_of(size, first, at)) }
+
+  claim load.unsealed_byte(first, at) == 0
+
+  unfold load.unsealed_byte(first, at)
+  unfold load.byte_at(position_of(size, first, at))
 }
 
 proof fn payload_byte_has_a_position(size: PayloadSize, frames: Span, at: Int) {
   spec frame_size = header_size + size + checksum_size
 
-  require 0 <= at < frames.size() * frame_size, 0 <= at % frame_size - header_size < size
+  require 0 <= at < frames.size() * frame_size, is_in_payload(size, at)
 
   spec position = position_of(size, frames.first, at)
   claim frames.first * size <= position < frames.end * size
