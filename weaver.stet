@@ -245,6 +245,7 @@ pub fn Layout.separate(self, received: [u8], expected: Span? = none) -> Capture 
   scan = @format.scan(received)
   frames = expected else reception.span_of(scan.arrivals)
   var backlog = Backlog()
+  prove size_when_finished(backlog, @schedule) == 0
   @capture(received, scan, frames, none, edit backlog)
 }
 

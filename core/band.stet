@@ -200,21 +200,26 @@ pub fn bands_of(cohort: Cohort) -> List<Band> {
   while first < members.size {
     invariant 0 <= first <= members.size and are_bands_of(bands, cohort, 0, first)
 
-    var end = first + 1
-    while end < members.size and can_share(members[first..end + 1], cohort) { end += 1 }
-
-    is_shuffled = has_room_for_window(cohort) and members[first].width <= window_size
-    bands.push(Band {
-      first,
-      end,
-      masks: if is_shuffled { compile(members[first..end], cohort) } else { none },
-    })
-
-    first = end
+    band = band_from(cohort, first)
+    first = band.end
+    bands.push(band)
   }
 
   bands.shrink_to_fit()
   bands
+}
+
+// Returns the longest band that starts with this member.
+fn band_from(cohort: Cohort, first: Size) -> Band {
+  proved require first < cohort.members.size
+  claim result.first == first and result.suits(cohort)
+
+  members = cohort.members
+  var end = first + 1
+  while end < members.size and can_share(members[first..end + 1], cohort) { end += 1 }
+
+  is_shuffled = has_room_for_window(cohort) and members[first].width <= window_size
+  Band { first, end, masks: if is_shuffled { compile(members[first..end], cohort) } else { none } }
 }
 
 fn can_share(members: [Member], cohort: Cohort) -> Bool {

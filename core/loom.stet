@@ -14,7 +14,7 @@ import ./frame { Format, are_whole, can_time, checksum_size, header_size }
 import ./parts { count_in, readings_in }
 import ./reception { Reception }
 import ./rides {
-  are_rides_of, is_in_range, is_timeline_of, no_readings_no_rides, place_in_rides,
+  are_rides_of, is_in_range, is_pulled, is_timeline_of, no_readings_no_rides, place_in_rides,
   reading_is_before, readings_follow_frames, ride_is_before, received_rides, ride_count,
   rides_fill_the_span, timeline_of,
 }
@@ -239,19 +239,34 @@ pub fn Loom.weave(self, format: Format, frames: Span, readings: [List<u8>]) -> L
   block_size = @frames_per_block(format) * format.frame_size()
   var out = List.filled(frames.size() * format.frame_size(), u8(0))
   blocks_per_job = out.size / (weaving_jobs * block_size) + 1
-  out.parallel_chunks(blocks_per_job * block_size, (start, edit part) => {
-    invariant every at, byte in out {
-      byte == if at < start { whole.wire_byte(format, at) } else { 0 }
-    }
-
-    @weave_part(format, frames.first, start, readings, edit part)
-  })
-
-  prove every n in 0..frames.size() { is_frame_of(whole, format, n, out) } by {
-    wire_has_frame(whole, format, n, out)
-  }
-
+  proof quotient_is(frames.size(), format.frame_size(), 0)
+  @weave_in_parallel(format, frames.first, blocks_per_job * block_size, readings, edit out)
+  proof wire_has_frames(whole, format, frames.size(), out)
   out
+}
+
+// `out` is whole frames from `first_frame` on, and so is each job's part of it.
+fn Loom.weave_in_parallel(
+  self,
+  format: Format,
+  first_frame: Position,
+  job_size: Size,
+  readings: [List<u8>],
+  edit out: [u8],
+) {
+  spec load = Cargo { schedule: @schedule, first_frame, readings }
+  proved require load.lasts_until(first_frame + out.size / format.frame_size())
+  proved require format.payload_size == @schedule.link.payload_size, every byte in out { byte == 0 }
+  claim load.is_on_wire(format, 0, out)
+
+  spec (whole, size) = (Cargo { schedule: @schedule, first_frame, readings }, out.size)
+  out.parallel_chunks(job_size, (start, edit part) => {
+    invariant every at, byte in out { at >= start or byte == whole.wire_byte(format, at) }
+
+    prove every i, byte in part { byte == (old out)[start + i] }
+    proof cargo_lasts_for_less(whole, format.frame_size(), start + part.size, size)
+    @weave_part(format, first_frame, start, readings, edit part)
+  })
 }
 
 // The part is whole frames, and is `start` bytes after the start of `first_frame`.
@@ -469,7 +484,7 @@ inline fn separate_cohort(
 
   // Most slow sensors have nothing in a small piece, or in the one before it.
   if span.size() == 0 and series[members[0].sensor].span == span {
-    proof no_readings_no_rides(cohort, reception, reception.arrivals.size)
+    proof empty_series_are_filled(cohort, reception, received, span, series)
     return
   }
 
@@ -481,19 +496,7 @@ inline fn separate_cohort(
   rides = received_rides(cohort, reception)
   if each.has_few(rides.size) {
     each.refill(rides, received, span, edit series)
-    prove every member in members {
-      has_readings(series[member.sensor].bytes, cohort, member, reception.arrivals, received)
-    } by {
-      pulling_gives_the_readings(
-        series[member.sensor].bytes,
-        cohort,
-        member,
-        rides,
-        reception.arrivals,
-        received,
-      )
-    }
-
+    proof pulled_series_are_filled(cohort, reception, received, rides, span, series)
     return
   }
 
@@ -526,6 +529,21 @@ fn Loom.separate_in_parallel(self, reception: Reception, received: [u8], edit se
     lists.push(make_room(@members_of(i), counts[job.shuttle], edit series))
   }
 
+  @pull_in_parallel(reception, received, edit lists)
+  @hand_all_over(reception, proof_only(received), edit lists, edit series)
+  proof jobs_fill_everything(self, reception, received, series)
+}
+
+// Fills each job's lists.
+fn Loom.pull_in_parallel(self, reception: Reception, received: [u8], edit lists: [List<List<u8>>]) {
+  proved require every each in @shuttles { can_receive(each.cohort, reception, received.size) }
+  proved require lists.size == @jobs.size,
+    every i, own in lists { are_empty(own, @members_of(i).size) }
+  claim never panics
+  claim every i, own in lists {
+    have_readings(own, @members_of(i), @cohort_of(i), reception, received)
+  }
+
   lists.parallel_each((i, edit own) => {
     invariant every done in 0..i {
       have_readings(lists[done], @members_of(done), @cohort_of(done), reception, received)
@@ -533,28 +551,45 @@ fn Loom.separate_in_parallel(self, reception: Reception, received: [u8], edit se
 
     Job { shuttle, first, end } = @jobs[i]
     each = @shuttles[shuttle]
+    proof neighbors_are_bands(each, first, end)
     prove @members_of(i).size == each.bands[end - 1].end - each.bands[first].first
     pull(each, first, end, reception, received_rides(each.cohort, reception), received, edit own)
   })
+}
+
+// Moves each job's lists into its members' series.
+fn Loom.hand_all_over(
+  self,
+  reception: Reception,
+  received: ProofOnly<List<u8>>,
+  edit lists: [List<List<u8>>],
+  edit series: [Series],
+) {
+  proved require every each in @shuttles {
+    is_in_range(each.cohort, reception) and is_marked(each.cohort, reception, series)
+  }
+
+  proved require lists.size == @jobs.size,
+    every i, own in lists {
+      have_readings(own, @members_of(i), @cohort_of(i), reception, received)
+    }
+
+  claim never panics
+  claim keeps_timelines(series, old series)
+  claim every i in 0..@jobs.size {
+    are_filled(@members_of(i), @cohort_of(i), reception, received, series)
+  }
 
   for i, job in @jobs {
-    invariant keeps_timelines(series, marked)
-
+    invariant keeps_timelines(series, old series)
     invariant every done in 0..i {
       are_filled(@members_of(done), @cohort_of(done), reception, received, series)
     }
 
-    hand_over(
-      @shuttles[job.shuttle],
-      @members_of(i),
-      reception,
-      proof_only(received),
-      edit lists[i],
-      edit series,
-    )
+    each = @shuttles[job.shuttle]
+    proof marks_last(each.cohort, reception, series, old series)
+    hand_over(each, @members_of(i), reception, received, edit lists[i], edit series)
   }
-
-  proof jobs_fill_everything(self, reception, received, series)
 }
 
 // Returns how many readings came for each member of each shuttle.

@@ -180,11 +180,18 @@ fn Space.new(needs: [Need], row_size: Size) -> Space {
   var widths = Set.of(needs.map(need => need.width))
   widths.add(1)
   spares = widths.map(width => {
-    wanted = needs.sum(need => i128(need.width / width) * i128(cycle / need.rows))
-    Spare { width, pieces: i128(row_size / width) * i128(cycle) - wanted }
+    Spare { width, pieces: i128(row_size / width) * i128(cycle) - pieces_wanted(needs, width) }
   })
 
   Space { row_size, cycle, holes: [Hole { start: 0, size: row_size, rows: 1 }], spares }
+}
+
+// How many pieces of this width the needs of one cycle would be cut into.
+fn pieces_wanted(needs: [Need], width: Width) -> i128 {
+  claim result == needs.sum(need => Puzzle.of(needs).pieces_of(need, width))
+
+  cycle = needs.last()?.rows else 1
+  needs.sum(need => i128(need.width / width) * i128(cycle / need.rows))
 }
 
 fn Space.is_dead_end(self) -> Bool { @spares.any(spare => spare.pieces < 0) }

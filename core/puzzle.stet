@@ -125,7 +125,22 @@ pub proof fn a_move_loses_its_waste(
   halfway = tally.with_item_at(size, tally[size] - turns)
   rows_bring_their_pieces(tally, halfway, size, -turns, width)
   rows_bring_their_pieces(halfway, puzzle.after(tally, need, size), left, turns, width)
-  prove size / width == left / width + need.width / width + Int(size % width < need.width % width)
+  a_cut_spoils_one_piece(size, need.width, width, turns)
+  prove puzzle.needs[done..].sum(each => puzzle.pieces_of(each, width))
+    == puzzle.pieces_of(need, width)
+      + puzzle.needs[done + 1..].sum(each => puzzle.pieces_of(each, width))
+  unfold puzzle.spare(tally, done, width)
+  unfold puzzle.spare(puzzle.after(tally, need, size), done + 1, width)
+}
+
+proof fn a_cut_spoils_one_piece(size: Int, cut: Width, width: Width, turns: Int) {
+  require cut <= size
+  claim turns * (size / width)
+    == turns * ((size - cut) / width)
+      + cut / width * turns
+      + if size % width < cut % width { turns } else { 0 }
+
+  prove size / width == (size - cut) / width + cut / width + Int(size % width < cut % width)
 }
 
 proof fn rows_bring_their_pieces(before: [Int], after: [Int], size: Int, rows: Int, width: Width) {

@@ -104,6 +104,7 @@ fn are_too_many(needs: [Need], row_size: Int) -> Bool {
 
     room: Position = cycle * row_size
     if wanted + i128(extra) > i128(room) {
+      prove wanted == needs.sum(need => share_of(need, cycle))
       prove overflow(needs, row_size, cycle, extra)
       return true
     }
@@ -135,14 +136,37 @@ fn pieces_of(needs: [Need], most_rows: Int) -> List<Piece> {
 
   var pieces = List<Piece>()
   for index, need in needs {
+    invariant are_pieces_of(pieces, needs[..index])
+
+    spec before = pieces
     if not need.may_split {
       pieces.push(Piece { index, byte: 0, need })
     } else if need.rows <= most_rows {
       for byte in 0..need.width {
+        invariant are_added(pieces, before, needs, index) and pieces.size == before.size + byte
+
         pieces.push(Piece { index, byte, need: Need { width: 1, rows: need.rows } })
       }
     }
+
+    proof one_more_need(pieces, before, needs, index)
   }
 
   pieces
+}
+
+// Whether all that was added is pieces of the need at this index, in order.
+spec fn are_added(pieces: [Piece], before: [Piece], needs: [Need], index: Int) -> Bool {
+  before.is_prefix_of(pieces) and every k in before.size..pieces.size {
+    is_piece_of(pieces[k], needs) and pieces[k].index == index and pieces[k].byte == k - before.size
+  }
+}
+
+proof fn one_more_need(pieces: [Piece], before: [Piece], needs: [Need], index: Int) {
+  require 0 <= index < needs.size, are_pieces_of(before, needs[..index])
+  require are_added(pieces, before, needs, index),
+    needs[index].rows > 1 or pieces.size > before.size
+  claim are_pieces_of(pieces, needs[..index + 1])
+
+  prove needs[index].rows > 1 or pieces[before.size].index == index
 }

@@ -104,6 +104,55 @@ proof fn one_series_has_room(
   }
 }
 
+proof fn empty_series_are_filled(
+  cohort: Cohort,
+  reception: Reception,
+  received: [u8],
+  span: Span,
+  series: [Series],
+) {
+  require is_span_of(span, cohort, reception.frames), span.size() == 0
+  require every member in cohort.members {
+    member.sensor < series.size and series[member.sensor].span == span
+  }
+
+  claim are_filled(cohort.members, cohort, reception, received, series)
+
+  no_readings_no_rides(cohort, reception, reception.arrivals.size)
+  prove every member in cohort.members { series[member.sensor].bytes.size == 0 }
+}
+
+proof fn pulled_series_are_filled(
+  cohort: Cohort,
+  reception: Reception,
+  received: [u8],
+  rides: [Size],
+  span: Span,
+  series: [Series],
+) {
+  spec count = rides.size * cohort.readings_per_ride()
+
+  require is_span_of(span, cohort, reception.frames)
+  require are_rides_of(rides, cohort, reception.arrivals, reception.arrivals.size)
+  require every member in cohort.members {
+    member.sensor < series.size
+      and series[member.sensor].span == span
+      and is_pulled(series[member.sensor].bytes, count, cohort, member, rides, received)
+  }
+
+  claim every member in cohort.members {
+    is_filled(series[member.sensor], cohort, member, reception, received)
+  } by {
+    bytes = series[member.sensor].bytes
+    pulling_gives_the_readings(bytes, cohort, member, rides, reception.arrivals, received)
+  }
+}
+
+proof fn marks_last(cohort: Cohort, reception: Reception, now: [Series], before: [Series]) {
+  require is_marked(cohort, reception, before), keeps_timelines(now, before)
+  claim is_marked(cohort, reception, now)
+}
+
 proof fn times_are_in_range(loom: Loom, reception: Reception) {
   require can_time(loom.schedule, reception.frames.end)
   claim every each in loom.shuttles { is_in_range(each.cohort, reception) } by {

@@ -368,6 +368,21 @@ proof fn sealing_finishes_a_frame(load: Cargo, format: Format, start: Size, n: I
   }
 }
 
+proof fn cargo_lasts_for_less(load: Cargo, frame_size: Int, less: Int, size: Int) {
+  require frame_size > 0, 0 <= less <= size, load.lasts_until(load.first_frame + size / frame_size)
+  claim load.lasts_until(load.first_frame + less / frame_size)
+
+  prove less / frame_size <= size / frame_size
+}
+
+proof fn wire_has_frames(load: Cargo, format: Format, count: Int, bytes: [u8]) {
+  require format.payload_size == load.schedule.link.payload_size
+  require load.is_on_wire(format, 0, bytes), bytes.size == count * format.frame_size()
+  claim every n in 0..count { is_frame_of(load, format, n, bytes) } by {
+    wire_has_frame(load, format, n, bytes)
+  }
+}
+
 proof fn wire_has_frame(load: Cargo, format: Format, n: Int, bytes: [u8]) {
   spec size = format.frame_size()
 
