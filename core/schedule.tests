@@ -114,6 +114,25 @@ test "an uneven payload is blamed on the first of the fastest sensors" {
   expect refusal_at_1_hz(32, gyro_and_wheel()) == "placed"
 }
 
+test "a sensor that's too fast for the largest payload is told that none will do" {
+  wheel = sensor("wheel", 1, Rate.hz(2_097_152))
+  size = each(8, 1_048_576)
+  expect refusal_at_1_hz(size, [wheel])
+    == "wheel is read 2097152 times a frame, so no payload of up to 1048576 bytes will do"
+
+  // It has an uneven payload's place among the refusals.
+  expect refusal_at_1_hz(size, [wheel, wheel]) == "two sensors are named wheel"
+  expect refusal_at_1_hz(size, [wheel, sensor("sun", 1, Rate.hz(3))]).starts_with("the rate of sun")
+}
+
+test "a sensor that just suits the largest payload is told to use it" {
+  wheel = sensor("wheel", 1, Rate.hz(1_048_576))
+  expect refusal_at_1_hz(8, [wheel])
+    == "wheel is read 1048576 times a frame, so even spacing needs a payload that's a multiple of "
+      + "1048576 bytes, and 8 isn't"
+  expect refusal_at_1_hz(1_048_576, [wheel]) == "placed"
+}
+
 test "an unrelated rate is reported ahead of an uneven payload" {
   expect refusal_at_1_hz(18, gyro_and_wheel() + [sensor("sun", 1, Rate.hz(3))])
     == "the rate of sun, 3 Hz, isn't the frame rate of 1 Hz times or divided by a power of two"
