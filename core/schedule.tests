@@ -157,6 +157,31 @@ test "any multiple of the number that a refusal names suits every sensor" (seed:
   }
 }
 
+test "a refusal names no payload that can't exist, and says so if none will do" (seed: u32) {
+  var rng = random.new(seed)
+  frame_rate = Rate.once_in(1s * (1 << rng.below(32)))
+  link = Link { payload_size: 1 + rng.below(1 << rng.below(21)), frame_rate }
+  sensors = List.filled_by(1 + rng.below(3), i => {
+    per = frame_rate.per / [1, frame_rate.per.seconds()][rng.below(2)]
+    sensor("s{i}", 1 + rng.below(1 << rng.below(21)), Rate { count: 1 << rng.below(32), per })
+  })
+
+  _ = Schedule.new(link, sensors, 0) catch refusal {
+    text = "{refusal}"
+    words = text.words().list()
+    for i in 1..words.size {
+      if words[i].starts_with("bytes") and words[i - 1].to_int() is some(size) {
+        expect PayloadSize.of(size) is not none
+      }
+    }
+
+    if refusal is :uneven_payload(told) {
+      expect text.contains("no payload") == (PayloadSize.of(told.readings_per_frame) is none)
+      expect text.starts_with("{told.sensor} is read {told.readings_per_frame} times a frame")
+    }
+  }
+}
+
 test "the first sensor that no payload could help is reported, whatever the payload" (seed: u32) {
   var rng = random.new(seed), sensors = any_related_sensors(edit rng)
   var faults: List<(List<Sensor>, Text)> = [
