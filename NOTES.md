@@ -29,7 +29,7 @@
 - The search may give up on a nearly full link, so long as it says so. It does on 32 sensors of 3 bytes and 16 of 2 bytes, each read once in 8 frames of 16 bytes, though they fit, and a `search_limit` of 100 million doesn't help.
 - Sensors need distinct names, and a sensor has to be read more often than once in 2^40 frames.
 - Rates that differ by 2^63 times or more are refused as unrelated, even by a power of two.
-- A payload's size has to be a multiple of the fastest sensor's readings per frame. Otherwise its slots couldn't be evenly spaced, and the refusal names that sensor, or the first listed among equals.
+- A payload's size has to be a multiple of the fastest sensor's readings per frame. Otherwise its slots couldn't be evenly spaced, and the refusal names that sensor, or the first listed among equals. Above 1,048,576 readings a frame it's still `:uneven_payload`, but says that no payload will do.
 - A duplicate name, an unrelated rate or a rate that's too slow is reported ahead of an uneven payload. The first sensor listed with any of those is reported, and for its name before its rate.
 - The sensors that a refusal says to leave out are those that find no room when the fastest, and then the widest, choose first. Among sensors of one rate, those that may be split choose last, and a sensor is left out entirely or not at all. One that doesn't fit even alone has no effect on the others. This can name 20 or more where one would do, but naming the fewest could give up a wheel to save two thermometers.
 - A payload size, a width or a rate outside its type's range is the caller's mistake, and panics where it's written. For numbers from outside, use `PayloadSize.of`, `Width.of`, `Count.of` and `Interval.of`.

@@ -15,7 +15,8 @@ pub type Refusal =
 // The sensor's rate isn't the frame rate times or divided by a power of two.
 pub data UnrelatedRate { sensor: Text, rate: Rate, frame_rate: Rate }
 
-// The payload can't be cut into one equal part for each of the sensor's readings.
+// The payload can't be cut into one equal part for each of the sensor's readings. If there are more
+// of those than the largest payload has bytes, no other can either.
 pub data UnevenPayload { sensor: Text, readings_per_frame: Int, payload_size: Int }
 
 pub type Cause =
@@ -38,6 +39,9 @@ Refusal is Shown {
         "the rate of {r.sensor}, {r.rate}, isn't the frame rate of {r.frame_rate} "
           + "times or divided by a power of two"
       :too_slow(name) => "the frame counter would run out before {name} is read twice"
+      :uneven_payload(u) if u.readings_per_frame > max_payload_size =>
+        "{u.sensor} is read {u.readings_per_frame} times a frame, so no payload of up to "
+          + "{max_payload_size} bytes will do"
       :uneven_payload(u) =>
         "{u.sensor} is read {u.readings_per_frame} times a frame, so even spacing needs a payload "
           + "that's a multiple of {u.readings_per_frame} bytes, and {u.payload_size} isn't"
