@@ -1,3 +1,4 @@
+import random
 import weaver { Capture, Receiver, Span }
 import ./model { small_layout, true_frames }
 
@@ -45,4 +46,56 @@ test "separating nothing has a known start only if a span was expected" {
 
   known = small_layout().separate([], Span { first: 0, end: each(0, 100) })
   expect is_start_known(known)
+}
+
+// Returns some frames, and the counter of each that's intact. Two with one counter may disagree.
+fn any_stream(edit rng: random.Rng) -> (List<u8>, List<Int?>) {
+  var stream = List<u8>(), counters = List<Int?>()
+  layout = small_layout()
+  for _ in 0..rng.below(6) {
+    (counter, is_damaged, byte) = (rng.below(8), rng.below(3) == 0, u8(rng.below(2)))
+    frames = Span { first: counter, end: counter + 1 }
+    readings = model.true_readings(layout, frames).map(bytes => bytes.map(_ => byte))
+    var frame = layout.weave(frames, readings)
+    if is_damaged { frame[rng.below(frame.size)] ^= 1 }
+    stream.append(frame)
+    counters.push(if is_damaged { none } else { counter })
+  }
+
+  (stream, counters)
+}
+
+test "a start is known just when it was given or a frame was believed, and then captures join" (
+  seed: u32,
+) {
+  var rng = random.new(seed)
+  (stream, counters) = any_stream(edit rng)
+  size = small_layout().frame_size()
+  var next: Int? = if rng.below(4) == 0 { rng.below(8) } else { none }
+  var receiver = Receiver(small_layout(), next), is_known = next is not none, at = 0
+  while at < stream.size {
+    end = min(at + rng.below(2 * size), stream.size)
+    ceiling: Int? = if rng.below(3) == 0 { none } else { rng.below(8) }
+    receiver.set_ceiling(ceiling)
+    for counter in counters[at / size..end / size].filter_map(counter => counter) {
+      if counter < (ceiling else 8) { is_known = true }
+    }
+
+    capture = feed(edit receiver, rng.below(2) == 0, stream[at..end])
+    expect is_start_known(capture) == is_known and (is_known or capture.frames.size() == 0)
+    expect next is none or capture.frames.first == next
+    if is_known { next = capture.frames.end }
+    at = end
+  }
+
+  last = receiver.finish(if rng.below(2) == 0 { none } else { rng.below(12) })
+  expect is_start_known(last) == is_known and (is_known or last.frames.size() == 0)
+  expect next is none or last.frames.first == next
+}
+
+test "without a span, separating has a known start just when some frame is intact" (seed: u32) {
+  var rng = random.new(seed)
+  (stream, counters) = any_stream(edit rng)
+  capture = small_layout().separate(stream)
+  expect is_start_known(capture) == counters.any(counter => counter is not none)
 }
