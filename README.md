@@ -49,6 +49,7 @@ fn main() {
 | `Receiver(layout)` | Separates a stream that comes in pieces, by `receive(piece)` and then `finish()`. It drops a frame if an earlier piece had that counter or a higher one, so watch `stray_frames`. |
 | `receiver.set_ceiling(counter)` | Has the receiver drop frames with that counter or a higher one. See [Wild counters](#wild-counters). |
 | `receiver.receive_with(piece, capture => …)` | Lends you the capture that `receive` would return. Prefer it on a live link, where it's up to 20 times as fast. Whatever you keep of the capture is copied. |
+| `capture.is_start_known` | Says whether you can believe where the capture starts. See [Unknown starts](#unknown-starts). |
 | `series.entries()`, `gaps()`, `get(n)`, `bytes` | The readings and gaps in order, just the gaps, one reading, or all the received readings end to end. |
 | `series.grid(filler)` | Returns a `Grid`, which has a row for every reading and `filler` in the gaps, or fails with a `GridError`. See [Grids](#grids). |
 
@@ -146,18 +147,23 @@ There's a row for each reading that the series covers, also in a gap at either e
 - `:wrong_filler`, with the sensor's name and both sizes, if the filler's size isn't the sensor's width. That's so even if there's no gap, or no row.
 - `:too_many_missing`, if the filler rows would take more than `fill_limit` bytes, counting one for each flag. Otherwise one [wild counter](#wild-counters) could ask for terabytes. Received rows don't count. The default is 256 MB, which is eight days' outage of a 2-byte wheel at 128 Hz, and `series.grid(filler, fill_limit: 1 << 30)` allows four times that. **The limit is for one grid, so lower it if you keep those of many sensors.**
 
+## Unknown starts
+A capture's start is known once you've given a first frame, as in `Receiver(layout, 10)`, or given `separate` an `expected` span, or an intact frame has come, below the ceiling if there is one. Until then `capture.is_start_known` is false. The capture covers no frames, and its `frames.first`, its series' `span.first` and its grids' `first` mean nothing. After a receiver's first capture with a known start, each starts where the last ended.
+- **When you join grids, skip the captures whose start is unknown,** which have no rows, and take `first` from the first of the others. Otherwise a pass that starts with frame 10 seems to start with frame 0, and every row is early.
+- **If the start is still unknown in the capture from `finish`, the whole pass was lost,** though `lost_frames` is 0 and there's no gap. `finish(100)` only says where the pass ends. To have that loss counted and marked, give the first frame too, as in `Receiver(layout, 0)`. For `separate`, give `expected`.
+
 ## Wild counters
 A stream alone can't tell a wild counter from a long outage. But counters are time, so you know how high a true one can be. Give a `Receiver` a ceiling, which is the lowest counter that's too high to believe:
 
 ```stet
-var receiver = weaver.Receiver(layout)
-receiver.set_ceiling(100)  // This pass ends with frame 99.
+var receiver = weaver.Receiver(layout, 0)
+receiver.set_ceiling(100)  // This pass has frames 0 to 99.
 capture = receiver.receive(signal)
 ```
 
 If frames 0, 1, 1,000,000, 2 and 3 now come, you get frames 0 to 3 with no gap. An intact frame at or above the ceiling is dropped and counted once in `stray_frames`, and raising the ceiling doesn't bring it back.
 
-To follow a clock, set the ceiling again before each piece. It can go up or down, from 0 to `layout.frame_limit()`, and `none` removes it. A frame is judged by the ceiling in force when its last byte comes. `finish` marks the gap that you ask for, whatever the ceiling.
+To follow a clock, set the ceiling again before each piece. It can go up or down, from 0 to `layout.frame_limit()`, and `none` removes it. A frame is judged by the ceiling in force when its last byte comes. Once the start is known, `finish` marks the gap that you ask for, whatever the ceiling.
 
 **A wild counter below the ceiling, or with none set, still costs the frames up to it.** They're marked as lost, and are dropped as stray when they come in later pieces.
 
@@ -237,7 +243,8 @@ It's proved that every layout and remedy has passed this check, and that passing
 Within those limits:
 - **Separating.** Whatever bytes are received, a series has only its own sensor's bytes from intact frames, under the numbers that their counters give. A reading is there just when all its frames are intact and in the span, and none of their counters came with two different payloads. Every other reading in the span is a gap. This covers the vector code and the parallel loops.
 - **The round trip.** Weave a span of frames, and pass that span to `separate` as `expected`. Each reading whose frames all arrive comes back unchanged, under its own sensor and number, whatever happened to other frames. None is made up.
-- **Streams.** A `Receiver` separates each piece by the same rules. Each capture starts where the last one ended, and reaches the highest counter that came below the ceiling. A frame that's cut off is kept for the next piece. Nothing before the first frame that comes is marked as a gap, even by `finish`, unless you say where the stream starts, as in `Receiver(layout, 0)`.
+- **Streams.** A `Receiver` separates each piece by the same rules. After a capture with a known start, each starts where the last one ended. Each reaches the highest counter that came below the ceiling. A frame that's cut off is kept for the next piece. Nothing before the first frame that comes is marked as a gap, even by `finish`, unless you say where the stream starts, as in `Receiver(layout, 0)`.
+- **Starts.** A capture says that its start is known just when you gave a first frame or a span, or an intact frame has come below the ceiling. Otherwise it covers no frames.
 - **Split readings in a stream.** A reading's parts are kept from piece to piece, up to the first that's missing. No reading is made of parts of different ones, or of bytes that didn't arrive.
 - **The ceiling.** A frame at or above it never starts or extends the series, makes a gap, or costs a reading whose frames are all below it.
 - **Times.** Every time from `entries()`, `gaps()` and `time_of` is `n / rate` for the sensor's own rate, rounded down to a microsecond. `entries()` covers each reading once and in order, with the bytes that `get` gives.

@@ -168,6 +168,7 @@ fn Layout.first_wrong_size(self, frames: Span, readings: [List<u8>]) -> WrongSiz
 pub data Capture {
   series: List<Series>,   // One for each sensor, in order.
   frames: Span,           // The counters that the series cover.
+  is_start_known: Bool,   // If not, they cover nothing, and where they start means nothing.
   lost_frames: Int,       // How many of those counters are gaps.
   conflicts: List<Int>,   // Counters that came with different payloads. They're gaps too.
   repeated_frames: Size,  // Extra copies of a frame, which were dropped.
@@ -234,6 +235,7 @@ pub fn Layout.separate(self, received: [u8], expected: Span? = none) -> Capture 
   claim never panics
   claim @is_capture_of(result, received, found, Backlog())
   claim result.series.sum(own => Int(own.bytes.size)) <= received.size
+  claim result.is_start_known == (expected is not none or found.size > 0)
   claim if expected is some(frames) {
     result.frames == frames
   } else {
@@ -244,9 +246,10 @@ pub fn Layout.separate(self, received: [u8], expected: Span? = none) -> Capture 
 
   scan = @format.scan(received)
   frames = expected else reception.span_of(scan.arrivals)
+  is_start_known = expected is not none or not scan.arrivals.is_empty()
   var backlog = Backlog()
   prove size_when_finished(backlog, @schedule) == 0
-  @capture(received, scan, frames, none, edit backlog)
+  @capture(received, scan, frames, is_start_known, none, edit backlog)
 }
 
 // `spare` is an earlier capture's series, unchanged, whose memory is used again.
@@ -255,6 +258,7 @@ fn Layout.capture(
   received: [u8],
   take scan: Scan,
   frames: Span,
+  is_start_known: Bool,
   take spare: List<Series>?,
   edit backlog: Backlog,
 ) -> Capture {
@@ -263,6 +267,7 @@ fn Layout.capture(
   proved require is_backlog_of(backlog, @schedule)
   claim never panics
   claim result.frames == frames and result.skipped_bytes == scan.skipped_bytes
+  claim result.is_start_known == is_start_known
   claim @is_capture_of(result, received, scan.arrivals, old backlog)
     and @loom.can_reuse(result.series)
   claim is_backlog_of(backlog, @schedule)
@@ -307,6 +312,7 @@ fn Layout.capture(
   Capture {
     series: all_series,
     frames,
+    is_start_known,
     lost_frames: frames.size() - kept.arrivals.size,
     conflicts: kept.conflicts,
     repeated_frames: kept.repeated_frames,
@@ -315,10 +321,10 @@ fn Layout.capture(
   }
 }
 
-// Separates a stream that comes in pieces, which may be cut anywhere. Each capture starts where the
-// last one ended, so a gap between two pieces is marked too. A frame that comes after a capture has
-// covered its counter is counted as stray, and so is one at or above the ceiling. A split reading
-// is in the capture that covers the frame of its last part.
+// Separates a stream that comes in pieces, which may be cut anywhere. After a capture with a known
+// start, each starts where the last one ended, so a gap between two pieces is marked too. A frame
+// that comes after a capture has covered its counter is counted as stray, and so is one at or above
+// the ceiling. A split reading is in the capture that covers the frame of its last part.
 pub type Receiver {
   layout: Layout,
   next_frame: Position?,        // Where the next capture starts, once that's known.
@@ -352,6 +358,7 @@ spec fn Receiver.has_received(self, before: Receiver, piece: [u8], capture: Capt
     and @pending.size <= received.size
     and @pending == received[received.size - @pending.size..]
     and capture.frames.first == (before.next_frame else capture.frames.first)
+    and capture.is_start_known == (@next_frame is not none)
     and (if @next_frame is some(next) {
       capture.frames.end == next
     } else {
@@ -461,7 +468,8 @@ fn Receiver.next_capture(edit self, piece: [u8], take spare: List<Series>?) -> C
   first = @next_frame else seen.first
   frames = Span { first, end: max(first, seen.end) }
   if seen.size() > 0 { @next_frame = frames.end }
-  var capture = @layout.capture(@pending, scan, frames, spare, edit @backlog)
+  var capture =
+    @layout.capture(@pending, scan, frames, @next_frame is not none, spare, edit @backlog)
 
   // The last few bytes aren't skipped yet, since they may be the start of a frame.
   capture.skipped_bytes -= @pending.size - max(resume_at, claimed_to)
@@ -473,11 +481,12 @@ fn Receiver.next_capture(edit self, piece: [u8], take spare: List<Series>?) -> C
 
 // Ends the stream, and counts any partial frame as skipped. If frames were expected up to, but not
 // including, `end_frame`, those that never came are marked as a gap. So is an unfinished reading,
-// if the frame of its last part was expected.
+// if the frame of its last part was expected. But if the start is still unknown, nothing is.
 pub fn Receiver.finish(take self, end_frame: Position? = none) -> Capture {
   require if end_frame is some(end) { end <= @layout.frame_limit() }
   claim never panics
   claim @layout.is_capture_of(result, @pending, [], @backlog)
+  claim result.is_start_known == (@next_frame is not none)
   claim if @next_frame is some(first) {
     result.frames == Span { first, end: max(first, end_frame else 0) }
   } else {
@@ -490,6 +499,7 @@ pub fn Receiver.finish(take self, end_frame: Position? = none) -> Capture {
     @pending,
     @layout.format.scan(@pending, @claimed),
     frames,
+    @next_frame is not none,
     @spare.take(),
     edit @backlog,
   )

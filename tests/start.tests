@@ -2,9 +2,6 @@ import random
 import weaver { Capture, Receiver, Span }
 import ./model { small_layout, true_frames }
 
-// A capture has no way to say otherwise yet.
-fn is_start_known(_capture: Capture) -> Bool { true }
-
 fn feed(edit receiver: Receiver, is_lent: Bool, piece: [u8]) -> Capture {
   if is_lent { receiver.receive_with(piece, capture => capture) } else { receiver.receive(piece) }
 }
@@ -16,7 +13,7 @@ fn starts(first_frame: Int?, ceiling: Int?) -> List<(Bool, Int, Int)> {
   (is_lent, stream) = (each(false, true), true_frames(small_layout(), 10, 12))
   stream.chunks(15).map(piece => {
     capture = feed(edit receiver, is_lent, piece)
-    (is_start_known(capture), Int(capture.frames.first), Int(capture.frames.end))
+    (capture.is_start_known, Int(capture.frames.first), Int(capture.frames.end))
   })
 }
 
@@ -34,18 +31,18 @@ test "a first frame makes the start known at once" {
 
 test "a pass that's lost entirely shows either its loss or an unknown start" {
   unknown = Receiver(small_layout()).finish(100)
-  expect not is_start_known(unknown) and unknown.lost_frames == 0
+  expect not unknown.is_start_known and unknown.lost_frames == 0
 
   known = Receiver(small_layout(), 0).finish(100)
-  expect is_start_known(known) and known.lost_frames == 100
+  expect known.is_start_known and known.lost_frames == 100
 }
 
 test "separating nothing has a known start only if a span was expected" {
   unknown = small_layout().separate([])
-  expect not is_start_known(unknown)
+  expect not unknown.is_start_known
 
   known = small_layout().separate([], Span { first: 0, end: each(0, 100) })
-  expect is_start_known(known)
+  expect known.is_start_known
 }
 
 // Returns some frames, and the counter of each that's intact. Two with one counter may disagree.
@@ -82,14 +79,14 @@ test "a start is known just when it was given or a frame was believed, and then 
     }
 
     capture = feed(edit receiver, rng.below(2) == 0, stream[at..end])
-    expect is_start_known(capture) == is_known and (is_known or capture.frames.size() == 0)
+    expect capture.is_start_known == is_known and (is_known or capture.frames.size() == 0)
     expect next is none or capture.frames.first == next
     if is_known { next = capture.frames.end }
     at = end
   }
 
   last = receiver.finish(if rng.below(2) == 0 { none } else { rng.below(12) })
-  expect is_start_known(last) == is_known and (is_known or last.frames.size() == 0)
+  expect last.is_start_known == is_known and (is_known or last.frames.size() == 0)
   expect next is none or last.frames.first == next
 }
 
@@ -97,5 +94,5 @@ test "without a span, separating has a known start just when some frame is intac
   var rng = random.new(seed)
   (stream, counters) = any_stream(edit rng)
   capture = small_layout().separate(stream)
-  expect is_start_known(capture) == counters.any(counter => counter is not none)
+  expect capture.is_start_known == counters.any(counter => counter is not none)
 }
