@@ -1,5 +1,5 @@
 import random
-import weaver { Cause, Layout, Rate, Sensor, Shortfall }
+import weaver { Cause, Layout, Rate, Sensor, Shortfall, Span }
 import ./model { link_of, star_sensors }
 
 fn shortfall_of(payload_size: Int, sensors: [Sensor], search_limit: Size = 100_000) -> Shortfall? {
@@ -54,6 +54,38 @@ test "the rules on names, rates and uneven payloads stand" {
   expect weaver.plan(link_of(8), [marked, marked]) fails :duplicate_name("a")
   expect weaver.plan(link_of(8), [Sensor { ..marked, rate: Rate.hz(3) }]) fails :unrelated_rate(_)
   expect weaver.plan(link_of(6), [marked]) fails :uneven_payload(_)
+}
+
+fn once_in(per: Duration, name: Str, width: Int, may_split: Bool = false) -> Sensor {
+  Sensor { name, width, rate: Rate.once_in(per), may_split }
+}
+
+// Plans the sensors, and expects all that this many frames carry to come back.
+fn expect_round_trip(payload_size: Int, count: Int, sensors: [Sensor]) {
+  (layout, frames) = (weaver.plan(link_of(payload_size), sensors), Span { first: 0, end: count })
+  readings = model.true_readings(layout, frames)
+  capture = layout.separate(layout.weave(frames, readings), frames)
+  for i, series in capture.series { expect series.count() > 0 and series.bytes == readings[i] }
+}
+
+test "five sensors that use a third of the link are placed" {
+  expect_round_trip(1024, 4096, [
+    once_in(2s, "heat", 1),
+    once_in(2s, "spectrum", 512, may_split: true),
+    once_in(64s, "status", 800),
+    once_in(2048s, "image", 131_072, may_split: true),
+    once_in(4096s, "log", 1024),
+  ])
+}
+
+test "four sensors that use a quarter of the link are placed" {
+  set_time_limit(120s)
+  expect_round_trip(262_144, 128, [
+    once_in(2s, "heat", 1),
+    once_in(2s, "spectrum", 131_072, may_split: true),
+    once_in(64s, "status", 200_000),
+    once_in(128s, "log", 262_144),
+  ])
 }
 
 // Each is read from once in 8 frames to 4 times a frame.
