@@ -112,6 +112,26 @@ test "a set fits just when it would if each marked byte were a sensor" (seed: u3
   if plain?.cause is not :search_limit(_) { expect told?.cause == plain?.cause }
 }
 
+// Their widths are whole eighths of the payload, so the first choice of slots often fails.
+fn any_bulky_sensors(edit rng: random.Rng, payload_size: Int) -> List<Sensor> {
+  List.filled_by(3 + rng.below(6), i => {
+    once_in(2s * (1 << rng.below(4)), "s{i}", payload_size / 8 * (1 + rng.below(8)))
+  })
+}
+
+test "sensors that are placed with no marks are placed with any" (seed: u32) {
+  var rng = random.new(seed)
+  for _ in 0..50 {
+    size = [8, 16, 1 << 20][rng.below(3)]
+    plain = any_bulky_sensors(edit rng, size)
+    if shortfall_of(size, plain) is not none { continue }
+    for _ in 0..4 {
+      marked = plain.map(one => Sensor { ..one, may_split: rng.below(3) == 0 })
+      expect shortfall_of(size, marked) is none
+    }
+  }
+}
+
 test "if every sensor may be split, only too many bytes are refused" (seed: u32) {
   var rng = random.new(seed)
   (sensors, size) = (any_sensors(edit rng, 0), 4 * (1 + rng.below(8)))
