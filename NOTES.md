@@ -15,6 +15,8 @@
 9. A split reading comes back exactly as it was sent, under its own sensor and time, or is a gap. It's never made of parts of different readings, or of bytes that didn't arrive.
 10. Row `k` of a grid always stands for the reading numbered `first + k`, so a lost frame never moves a row to another time.
 11. A row is flagged as received just when that reading came back, so I can always tell filler from data.
+12. A program that adds the package as README.md says can be released.
+13. At the default search limit, marks never cost me a plan that I'd get with none.
 
 ## Other rules
 - Even spacing is measured over the payloads laid end to end, so the header and the checksum don't count.
@@ -26,7 +28,8 @@
 - A reading that may be split stays in one frame whenever some frame of its period has enough bytes for it beside the other sensors' slots. The fastest, and then the widest, choose first. One that needs several frames takes the roomiest, and the earliest among equals.
 - `search_limit` also limits how many marked bytes the search will place one at a time, which it only tries once the quicker ways have failed.
 - Marking a sensor only makes its frames those of another layout if it changes some slot or part.
-- The search may give up on a nearly full link, so long as it says so. It does on 32 sensors of 3 bytes and 16 of 2 bytes, each read once in 8 frames of 16 bytes, though they fit, and a `search_limit` of 100 million doesn't help.
+- If the search gives up at the default limit, it's tried again with the marks taken off all the readings that are no wider than a payload or the fastest sensor's period. Those may still end up split. A lower limit never gets that second try, and a higher one gets it before it searches further, so the limit never changes which layout is found.
+- The search may give up on a set that fits, so long as it says so, and that doesn't take a nearly full link. It does on README.md's unmarked set that uses 73%. It also does on 32 sensors of 3 bytes and 16 of 2 bytes, each read once in 8 frames of 16 bytes, though they fit, and a `search_limit` of 100 million doesn't help.
 - Sensors need distinct names, and a sensor has to be read more often than once in 2^40 frames.
 - Rates that differ by 2^63 times or more are refused as unrelated, even by a power of two.
 - A payload's size has to be a multiple of the fastest sensor's readings per frame. Otherwise its slots couldn't be evenly spaced, and the refusal names that sensor, or the first listed among equals. Above 1,048,576 readings a frame it's still `:uneven_payload`, but says that no payload will do.
@@ -44,4 +47,4 @@
 - A grid starts where its series does, even if it has no rows.
 - A filler of the wrong size is reported ahead of gaps that are over `fill_limit`.
 - With frames more than about a second apart, `frame_limit` is below 2^40, so that every reading's time fits in a Duration.
-- Which slots and parts the search picks is part of the wire format. If a change moves them, the two ends' fingerprints differ, and each rejects the other's frames.
+- Which slots and parts the search picks is part of the wire format, and the default `search_limit` has a say in them. If a change moves them, the two ends' fingerprints differ, and each rejects the other's frames.

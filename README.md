@@ -59,6 +59,8 @@ A refusal for lack of room says what's short and gives two remedies, as text and
 
 demo/main.stet shows that refusal, draws a layout and loses some frames. Build it with `stet build demo/main.stet -o tmp/demo`, and run `tmp/demo`.
 
+**`plan` can give up on sensors that fit, and that doesn't take a nearly full link.** With payloads of 100 bytes at 1 Hz, it gives up on 40 sensors of 1 byte every 8 s, and 8 of 67 bytes and 16 of 34 every 16 s, though they use 73% and none is marked `may_split`. The refusal then says that it reached its `search_limit`, and not that there's no way. The default is 100,000, and `plan(link, sensors, search_limit: 100_000_000)` places that set. The limit never changes which layout is found.
+
 ## Split readings
 A reading normally has to fit between two of the fastest sensor's, and in one frame. Mark a sensor `may_split`, and its readings can travel in several parts, in one frame or several. They can then be wider than the payload, up to 1,048,576 bytes. You still give and get whole readings.
 
@@ -98,7 +100,7 @@ parts at [1, 3, 5, 7, 9, 11, 13, 15]
 8s: daylight
 ```
 
-**Planning.** A set fits just when it would if each byte of the marked readings were a sensor of its own. A reading's parts lie within its own period, in order. They stay in one frame whenever some frame has enough bytes beside the other sensors' slots.
+**Planning.** A set fits just when it would if each byte of the marked readings were a sensor of its own. A reading's parts lie within its own period, in order. They stay in one frame whenever some frame has enough bytes beside the other sensors' slots. At the default `search_limit`, sensors that are placed with no marks are placed with any.
 
 **Sending.** A span of frames calls for each reading that has a part in it, whole, so neighboring spans can call for the same one. **Give the same reading each time.** `weave` keeps nothing between calls, so if you give two different ones, the ground gets a mixture of them, and no checksum can tell.
 
@@ -258,7 +260,8 @@ Within those limits:
 
 **Only tested:**
 - Real memory. The proofs count readings and gaps, and not the heap, working lists or the series that a receiver holds on to. test/memory.sh measures the built program. Streams of 128 MB, even of split readings that never finish, and the longest outage each take under 16 MB, and a receiver gives back the memory of a large piece once the pieces are small again. The worst input that it tries has a gap before nearly every reading, and takes about 30 times its size, so limit how much you pass in one call. The grid of the longest gap that's filled by default takes under 272 MB.
-- That `plan` places a set, and doesn't stop at `search_limit`. Sensors of mixed widths that nearly fill the link can reach that limit, even if they fit. A few dozen can do it, or as few as eight if some are marked `may_split`. The refusal then says so, and not that there's no way. Planning again with a remedy is only tested too.
+- That `plan` places a set, and doesn't stop at `search_limit`. Sensors of mixed widths can reach that limit even if they fit with much of the link to spare. A few dozen can do it, or a handful if some are marked `may_split`. Planning again with a remedy is only tested too.
+- That marks never cost a plan at the default limit, and that the limit never changes which layout is found.
 - That the search never gives up if every sensor may be split, and that a reading stays in one frame whenever one has room for it.
 - That a larger payload is offered whenever one would do, and is the smallest, unless the search gave up on a smaller one.
 - That no sensor that you're told to leave out has room beside the others' slots. Leaving out different ones, and far fewer, may work too.

@@ -22,6 +22,7 @@ import ./core/schedule { sensor_is_sound }
 import ./core/series
 import ./core/slot
 import ./core/splice { Backlog, Unfinished, held_in, is_backlog_of, splice_all }
+import ./core/splitting { default_search_limit }
 import ./core/supply {
   Supply, copies_supply_the_same, is_kept, is_spliced, parts_come_back_unchanged, were_sent,
   what_came_is_used,
@@ -69,8 +70,10 @@ pub type Layout { pub readonly schedule: Schedule, format: Format, loom: Loom }
 
 // Gives each sensor evenly spaced slots at exactly its rate. `search_limit` is how many choices the
 // search may take back before it gives up, and how many bytes of readings that may be split it may
-// place one at a time. It has no effect on which layout is found.
-pub fn plan(link: Link, sensors: [Sensor], search_limit: Size = 100_000) -> Layout fails Refusal {
+// place one at a time. It has no effect on which layout is found. At the default of 100,000,
+// sensors that are placed with no marks are placed with any.
+pub fn plan(link: Link, sensors: [Sensor], search_limit: Size = default_search_limit) -> Layout
+    fails Refusal {
   claim if succeeds {
     result.schedule.link == link
       and result.schedule.sensors == sensors

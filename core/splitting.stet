@@ -1,12 +1,15 @@
 // Finds slots for the needs that have to be whole, such that those that may be split have room too.
 //
 // They fit just when they would if each of those bytes were a need of its own. But there can be
-// millions of bytes, so that search is the last resort.
+// millions of bytes, so quicker ways are tried first.
 
 import ./packing { can_be_packed }
 import ./placement { Need, Outcome }
 import ./pouring { Demand }
 import ./slot { Position, Slot }
+
+// Changing this changes which slots some sets get, and so the wire format.
+pub const default_search_limit = 100_000
 
 // A need that has to be whole, or one byte of a need that may be split.
 pub data Piece { index: Size, byte: Size, need: Need }
@@ -57,9 +60,50 @@ pub spec fn are_hopeless(needs: [Need], row_size: Int) -> Bool {
     }
 }
 
-// `placed` has the slots of just the needs that have to be whole, in order. No step follows one
-// that gave up, or else `search_limit` could decide which slots are found.
+// `placed` has the slots of just the needs that have to be whole, in order.
+//
+// Marks can make the search harder, so if it gives up at the default limit, it's tried with fewer.
+// That has to happen at that limit alone, or `search_limit` could decide which slots are found.
 pub fn place(needs: [Need], row_size: Int, search_limit: Size) -> Outcome {
+  claim terminates
+  claim if result is :impossible { are_hopeless(needs, row_size) }
+
+  if search_limit >= default_search_limit and needs.any(need => can_lose_its_mark(need, row_size)) {
+    outcome = place_as_marked(needs, row_size, default_search_limit)
+    if outcome is not :gave_up { return outcome }
+    if place_with_fewer_marks(needs, row_size) is some(slots) { return :placed(slots) }
+    if search_limit == default_search_limit { return :gave_up }
+  }
+
+  place_as_marked(needs, row_size, search_limit)
+}
+
+fn can_lose_its_mark(need: Need, row_size: Int) -> Bool {
+  need.may_split and need.width <= row_size
+}
+
+// Searches as if each need that fits in a row had to be whole. Those that may be split then give
+// their slots back, which leaves them room.
+fn place_with_fewer_marks(needs: [Need], row_size: Int) -> List<Slot>? {
+  claim terminates
+
+  stricter = needs.map(need => {
+    if can_lose_its_mark(need, row_size) { Need { ..need, may_split: false } } else { need }
+  })
+
+  :placed(found) = place_as_marked(stricter, row_size, default_search_limit) else return none
+  var slots = List<Slot>(), whole_count = 0
+  for i, need in stricter {
+    if need.may_split { continue }
+    if not needs[i].may_split { slots.push(found[whole_count]) }
+    whole_count += 1
+  }
+
+  slots
+}
+
+// No step follows one that gave up, so a higher limit finds the same slots.
+fn place_as_marked(needs: [Need], row_size: Int, search_limit: Size) -> Outcome {
   claim terminates
   claim if result is :impossible { are_hopeless(needs, row_size) }
 

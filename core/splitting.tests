@@ -78,3 +78,12 @@ test "a slower need that's wider than all that's left is refused without a searc
   expect place([fluid((1 << 20) - 10, 1 << 14), whole(15, 1 << 15)], 64, 0) is :impossible
   expect place([fluid(500_000, 1), whole(600_000, 2)], 1 << 20, 0) is :impossible
 }
+
+test "a need that has to be split is still tried byte by byte, at a higher limit" {
+  // Its 120,000 bytes have to fill the first two needs' rows, or too few rows are left empty.
+  needs = List.filled(2, whole(180_000, 4))
+    + [fluid(120_000, 4), whole(60_000, 8)]
+    + List.filled(5, whole(240_000, 16))
+  expect place(needs, 240_000, default_search_limit) is :gave_up
+  expect place(needs, 240_000, 120_000) is :placed(_)
+}

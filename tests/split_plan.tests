@@ -1,5 +1,5 @@
 import random
-import weaver { Cause, Layout, Rate, Sensor, Shortfall, Span }
+import weaver { Cause, Layout, Part, Rate, Sensor, Shortfall, Span }
 import ./model { link_of, star_sensors }
 
 fn shortfall_of(payload_size: Int, sensors: [Sensor], search_limit: Size = 100_000) -> Shortfall? {
@@ -88,6 +88,14 @@ test "four sensors that use a quarter of the link are placed" {
   ])
 }
 
+test "planning can still give up on a link that's 73% full, and says so" {
+  sensors = [(40, 1, 8s), (8, 67, 16s), (16, 34, 16s)].flat_map(((count, width, per)) => {
+    List.filled_by(count, n => once_in(per, "{width}.{n}", width))
+  })
+
+  expect shortfall_of(100, sensors)?.cause == :search_limit(100_000)
+}
+
 // Each is read from once in 8 frames to 4 times a frame.
 fn any_sensors(edit rng: random.Rng, odds_of_whole: Int) -> List<Sensor> {
   List.filled_by(1 + rng.below(6), i => {
@@ -130,6 +138,29 @@ test "sensors that are placed with no marks are placed with any" (seed: u32) {
       expect shortfall_of(size, marked) is none
     }
   }
+}
+
+test "a higher limit finds the same layout, on either side of the default" {
+  set_time_limit(120s)
+  var rng = random.new(0), needed_the_default = 0
+  for _ in 0..2000 {
+    size = [8, 1 << 20][rng.below(2)]
+    sensors =
+      any_bulky_sensors(edit rng, size).map(one => Sensor { ..one, may_split: rng.below(3) == 0 })
+    var found: List<List<Part>>? = none
+    for limit in [0, 10, 99_999, 100_000, 100_001, 140_000] {
+      layout = weaver.plan(link_of(size), sensors, limit) catch :no_room(_) {
+        expect found is none
+        continue
+      }
+
+      if found is none and limit == 100_000 { needed_the_default += 1 }
+      expect found is none or found == layout.schedule.parts
+      found = layout.schedule.parts
+    }
+  }
+
+  expect needed_the_default > 0
 }
 
 test "if every sensor may be split, only too many bytes are refused" (seed: u32) {
