@@ -1,3 +1,4 @@
+import random
 import weaver { Layout, Rate, Sensor, Span }
 import ./model { link_of, spectrum_layout }
 
@@ -58,4 +59,53 @@ test "a reading is kept through frames that have no part of it" {
   calls = [given("ok", ""), given("", "ABCD"), given("ok", ""), given("", "wxyz")]
   sent = calls.flat_map(readings => sender.weave(1, readings))
   expect on_the_ground(layout, sent) == ["0s: ABCD"]
+}
+
+// The bytes that each reading had in the first call that sent any of it, by its sensor and number.
+type FirstGiven = Map<(Int, Int), List<u8>>
+
+fn as_first_given(
+  layout: Layout,
+  frames: Span,
+  readings: [List<u8>],
+  edit first: FirstGiven,
+) -> List<List<u8>> {
+  var lists = List.filled(readings.size, List<u8>())
+  for i, sensor in layout.schedule.sensors {
+    for k, number in model.called_for(layout, i, frames) {
+      lists[i].extend(first.get_or_insert((i, number), copy readings[i].chunk(k, sensor.width)))
+    }
+  }
+
+  lists
+}
+
+test "whatever a sender is given, each reading is sent as it was when it was begun" (seed: u32) {
+  var rng = random.new(seed), first = FirstGiven()
+  layout = model.any_layout(edit rng, true)
+  var next = model.any_frames(edit rng, layout, 60).first, sender = Sender(layout, next)
+  for _ in 0..30 {
+    count = rng.below([2, 4, 12][rng.below(3)])
+    frames = Span { first: next, end: next + count }
+    var readings =
+      model.true_readings(layout, frames).map(bytes => bytes.map(_ => u8.wrap(rng.next())))
+    match rng.below(10) {
+      0 => readings.push([])
+      1 if readings.size > 0 => readings[rng.below(readings.size)].push(0)
+      else => {}
+    }
+
+    sent = sender.weave(count, readings) catch error {
+      _ = layout.weave(frames, readings) catch same {
+        expect error == same and sender.next_frame == next
+        continue
+      }
+
+      panic("the sender refused readings that can be woven")
+    }
+
+    _ = layout.weave(frames, readings)
+    expect sent == layout.weave(frames, as_first_given(layout, frames, readings, edit first))
+    next = frames.end
+  }
 }
