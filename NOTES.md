@@ -17,6 +17,7 @@
 11. A row is flagged as received just when that reading came back, so I can always tell filler from data.
 12. A program that adds the package as README.md says can be released.
 13. At the default search limit, marks never cost me a plan that I'd get with none.
+14. A sender never sends parts of different readings as one, whatever I pass it.
 
 ## Other rules
 - Even spacing is measured over the payloads laid end to end, so the header and the checksum don't count.
@@ -42,7 +43,7 @@
 - If one counter comes with two different payloads in one call, neither is believed. It's a gap, and is listed in `conflicts`.
 - A `Receiver` never revises a capture. A frame that comes after its counter was covered is dropped and counted in `stray_frames`, and so is a frame outside the span that `separate` was told to expect.
 - A `Receiver` doesn't wait for late frames, and a counter that restarts needs a new receiver. So in a stream, rule 4 holds for the frames below the ceiling, while their counters rise from piece to piece.
-- A first frame or a ceiling above `frame_limit` is the caller's mistake, and panics.
+- A receiver's first frame or ceiling above `frame_limit` is the caller's mistake, and panics. A `Sender` can start there, and each call then fails with `:out_of_counters`, as weaving does.
 - If the function that's passed to `receive_with` fails, its piece still counts as received. Between calls the receiver holds on to the series that it lent, and their memory, but lets them go after each 4 MB or so of input, and at any call of `receive`. It also keeps room to copy a piece of up to 4 MB.
 - A grid starts where its series does, even if it has no rows.
 - A filler of the wrong size is reported ahead of gaps that are over `fill_limit`.

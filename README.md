@@ -45,6 +45,7 @@ fn main() {
 | `layout.schedule.parts` | Each sensor's parts, each with its `slot` and the `first_byte` of the reading that it carries. There's just one, unless `layout.schedule.is_split(sensor)`. See [Split readings](#split-readings). |
 | `layout.readings_in(sensor, frames)` | Says which of a sensor's readings have a part in those frames, and so which to pass to `weave`. |
 | `layout.weave(frames, readings)` | Returns the frames with those counters. Never send one counter twice with different readings. |
+| `Sender(layout, first_frame)` | Weaves for a live link, by `sender.weave(count, readings)`, and never mixes split readings. See [Sending live](#sending-live). |
 | `layout.separate(bytes, expected)` | Returns a `Capture`, with a `Series` for each sensor and counts of all that was lost or dropped. Frames may come in any order, repeated, damaged or among noise. `expected` is optional. |
 | `Receiver(layout)` | Separates a stream that comes in pieces, by `receive(piece)` and then `finish()`. It drops a frame if an earlier piece had that counter or a higher one, so watch `stray_frames`. |
 | `receiver.set_ceiling(counter)` | Has the receiver drop frames with that counter or a higher one. See [Wild counters](#wild-counters). |
@@ -102,11 +103,45 @@ parts at [1, 3, 5, 7, 9, 11, 13, 15]
 
 **Planning.** A set fits just when it would if each byte of the marked readings were a sensor of its own. A reading's parts lie within its own period, in order. They stay in one frame whenever some frame has enough bytes beside the other sensors' slots. At the default `search_limit`, sensors that are placed with no marks are placed with any.
 
-**Sending.** A span of frames calls for each reading that has a part in it, whole, so neighboring spans can call for the same one. **Give the same reading each time.** `weave` keeps nothing between calls, so if you give two different ones, the ground gets a mixture of them, and no checksum can tell.
+**Sending.** A span of frames calls for each reading that has a part in it, whole, so neighboring spans can call for the same one. **Give the same reading each time, or use a [`Sender`](#sending-live).** `layout.weave` keeps nothing between calls, so if you give two different ones, the ground gets a mixture of them, and no checksum can tell.
 
 **Receiving.** A reading belongs to the capture that covers the frame of its last part, so a series' `span` can end one short of `readings_in`. It's a gap if any frame with one of its parts was lost, damaged, disputed or stray.
 - **`separate` uses only the frames of its span, so a reading that began before the span is a gap.** To lose none at the joins, use a `Receiver`, or start each span at a multiple of the longest split period.
 - A `Receiver` keeps earlier parts from piece to piece, which is at most one unfinished reading for each sensor. `finish` marks that as a gap if the frame of its last part was expected, and otherwise doesn't cover it.
+
+## Sending live
+If you pass your latest sample on each call, use a `Sender`. It starts at the counter that you give it, and each call weaves the next `count` frames. Once it has sent part of a reading, the rest comes from the bytes given then, whatever you pass later.
+
+```stet
+import orbiter/weaver { Link, Rate, Receiver, Sender, Sensor }
+
+fn main() {
+  layout = weaver.plan(Link { payload_size: 4, frame_rate: Rate.hz(1) }, [
+    Sensor { name: "wheel", width: 1, rate: Rate.hz(2) },
+    Sensor { name: "spectrum", width: 8, rate: Rate.once_in(4s), may_split: true },
+  ])
+
+  var sender = Sender(layout, 0), receiver = Receiver(layout, 0)
+  for latest in ["infrared", "daylight", "moonbeam", "twilight"] {
+    // On board: two frames carry four wheel speeds and half of a spectrum.
+    signal = sender.weave(2, [[1, 2, 3, 4], copy latest.bytes])
+
+    // On the ground.
+    capture = receiver.receive(signal)
+    for entry in capture.series[1].entries() {
+      if entry is :reading(one) { Console.print("{one.time}: {one.bytes.utf8_lossy()}") }
+    }
+  }
+}
+```
+```text
+0s: infrared
+4s: moonbeam
+```
+
+`sender.weave` takes the readings that `layout.weave` does for the `count` frames from `sender.next_frame` on, and fails in the same ways. So you still pass something of the right size for a reading that's begun, and `layout.readings_in` says how many to pass. A call that fails, or asks for no frames, changes nothing.
+
+A sender keeps at most one reading for each split sensor, and copies it just once. **A new sender knows nothing of what another has sent.** So after a restart, begin at a multiple of the longest split period, or a reading that spans the restart can be a mixture.
 
 ## Grids
 A series' `bytes` has only the readings that arrived. For evenly spaced samples, ask for its grid, and give a filler, which is the bytes that stand in for one missing reading. It works on any series, whether it was separated, or returned or lent by a `Receiver`, and doesn't change it.

@@ -213,14 +213,6 @@ proof fn backlog_has_the_cargo(
   }
 }
 
-spec fn Layout.is_woven(self, sent: [u8], load: Cargo, frames: Span) -> Bool {
-  identical(load.schedule, @schedule)
-    and load.first_frame == frames.first
-    and frames.end <= @frame_limit()
-    and sent.size == frames.size() * @frame_size()
-    and every n in 0..frames.size() { is_frame_of(load, @format, n, sent) }
-}
-
 spec fn are_loaded(found: [Arrival], load: Cargo, frames: Span, received: [u8]) -> Bool {
   every one in found {
     if frames.has(one.counter) {

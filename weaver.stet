@@ -28,7 +28,7 @@ import ./core/supply {
   what_came_is_used,
 }
 
-part round_trip, wild_frames
+part round_trip, sender, wild_frames
 
 pub type Rate = rate.Rate
 pub type Count = rate.Count
@@ -132,21 +132,38 @@ WeaveError is Shown {
 
 // Returns the frames with these counters, end to end. `readings` has a list for each sensor, in
 // order, which holds exactly the readings that `readings_in` names, end to end. A split reading
-// is given whole, and has to be the same each time that it's called for.
+// is given whole, and has to be the same each time that it's called for. A `Sender` sees to that.
 pub fn Layout.weave(self, frames: Span, readings: [List<u8>]) -> List<u8> fails WeaveError {
   spec load = Cargo { schedule: @schedule, first_frame: frames.first, readings }
-  claim succeeds
-    == (frames.end <= @frame_limit()
-      and readings.size == @schedule.slots.size
-      and every i, own in @schedule.parts {
-        readings[i].size
-          == count_in(own, frames, @schedule.link.payload_size) * @schedule.sensors[i].width
-      })
+  claim succeeds == @can_weave(frames, readings)
+  claim if succeeds { @is_woven(result, load, frames) }
 
-  claim if succeeds {
-    result.size == frames.size() * @frame_size()
-      and every n in 0..frames.size() { is_frame_of(load, @format, n, result) }
-  }
+  @weave_after([], frames, readings)
+}
+
+spec fn Layout.can_weave(self, frames: Span, readings: [List<u8>]) -> Bool {
+  frames.end <= @frame_limit()
+    and readings.size == @schedule.slots.size
+    and every i, own in @schedule.parts {
+      readings[i].size
+        == count_in(own, frames, @schedule.link.payload_size) * @schedule.sensors[i].width
+    }
+}
+
+spec fn Layout.is_woven(self, sent: [u8], load: Cargo, frames: Span) -> Bool {
+  identical(load.schedule, @schedule)
+    and load.first_frame == frames.first
+    and frames.end <= @frame_limit()
+    and sent.size == frames.size() * @frame_size()
+    and every n in 0..frames.size() { is_frame_of(load, @format, n, sent) }
+}
+
+// Weaves the frames, but goes on with each reading in `begun` in place of its sensor's first.
+fn Layout.weave_after(self, begun: [List<u8>], frames: Span, readings: [List<u8>]) -> List<u8>
+    fails WeaveError {
+  spec load = Cargo { schedule: @schedule, first_frame: frames.first, readings, begun }
+  claim succeeds == @can_weave(frames, readings)
+  claim if succeeds { @is_woven(result, load, frames) }
 
   if frames.end > @frame_limit() { fail :out_of_counters }
   if readings.size != @schedule.sensors.size { fail :wrong_sensor_count(readings.size) }
@@ -154,8 +171,11 @@ pub fn Layout.weave(self, frames: Span, readings: [List<u8>]) -> List<u8> fails 
     fail :wrong_size(@first_wrong_size(frames, readings))
   }
 
-  proof right_sizes_last(Cargo { schedule: @schedule, first_frame: frames.first, readings }, frames)
-  @loom.weave(@format, frames, readings)
+  proof right_sizes_last(
+    Cargo { schedule: @schedule, first_frame: frames.first, readings, begun },
+    frames,
+  )
+  @loom.weave(@format, frames, readings, begun)
 }
 
 fn Layout.first_wrong_size(self, frames: Span, readings: [List<u8>]) -> WrongSize {

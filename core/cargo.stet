@@ -6,8 +6,13 @@ import ./schedule { Schedule, is_sound_plan, sensor_is_sound }
 import ./slot { Span, apart_slots_never_overlap }
 
 // The readings that are given to `weave`. Each list starts with the first one that ends in
-// `first_frame` or later.
-pub spec data Cargo { schedule: Schedule, first_frame: Int, readings: List<List<u8>> }
+// `first_frame` or later. If a sender has begun that one, its copy is used instead.
+pub spec data Cargo {
+  schedule: Schedule,
+  first_frame: Int,
+  readings: List<List<u8>>,
+  begun: List<List<u8>> = [],
+}
 
 // Whether the lists have all the readings for the frames before `end`, and so for any fewer.
 pub spec fn Cargo.lasts_until(self, end: Int) -> Bool {
@@ -105,8 +110,16 @@ pub spec fn Cargo.start_of(self, sensor: Int, number: Int) -> Int {
     * @schedule.sensors[sensor].width
 }
 
+pub spec fn Cargo.has_begun(self, sensor: Int, number: Int) -> Bool {
+  0 <= sensor < min(@begun.size, @schedule.sensors.size)
+    and @schedule.is_split(sensor)
+    and @begun[sensor].size == @schedule.sensors[sensor].width
+    and number == @schedule.slots[sensor].reading_from(@first_frame * @schedule.link.payload_size)
+}
+
 // A byte of the reading with this number.
 pub spec fn Cargo.byte_of(self, sensor: Int, number: Int, byte: Int) -> u8 {
+  if @has_begun(sensor, number) { return @begun[sensor].get(byte) else 0 }
   @readings.get(sensor)?.get(@start_of(sensor, number) + byte) else 0
 }
 

@@ -228,19 +228,25 @@ fn split_has_right_size(
   readings[split.sensor].size == count * split.width
 }
 
-// Bytes that no sensor uses are 0.
-pub fn Loom.weave(self, format: Format, frames: Span, readings: [List<u8>]) -> List<u8> {
-  spec load = Cargo { schedule: @schedule, first_frame: frames.first, readings }
+// Bytes that no sensor uses are 0. `begun` is a sender's unfinished readings, or is empty.
+pub fn Loom.weave(
+  self,
+  format: Format,
+  frames: Span,
+  readings: [List<u8>],
+  begun: [List<u8>],
+) -> List<u8> {
+  spec load = Cargo { schedule: @schedule, first_frame: frames.first, readings, begun }
   proved require format.payload_size == @schedule.link.payload_size, load.lasts_until(frames.end)
   claim result.size == frames.size() * format.frame_size()
   claim every n in 0..frames.size() { is_frame_of(load, format, n, result) }
 
-  spec whole = Cargo { schedule: @schedule, first_frame: frames.first, readings }
+  spec whole = Cargo { schedule: @schedule, first_frame: frames.first, readings, begun }
   block_size = @frames_per_block(format) * format.frame_size()
   var out = List.filled(frames.size() * format.frame_size(), u8(0))
   blocks_per_job = out.size / (weaving_jobs * block_size) + 1
   proof quotient_is(frames.size(), format.frame_size(), 0)
-  @weave_in_parallel(format, frames.first, blocks_per_job * block_size, readings, edit out)
+  @weave_in_parallel(format, frames.first, blocks_per_job * block_size, readings, begun, edit out)
   proof wire_has_frames(whole, format, frames.size(), out)
   out
 }
@@ -252,20 +258,21 @@ fn Loom.weave_in_parallel(
   first_frame: Position,
   job_size: Size,
   readings: [List<u8>],
+  begun: [List<u8>],
   edit out: [u8],
 ) {
-  spec load = Cargo { schedule: @schedule, first_frame, readings }
+  spec load = Cargo { schedule: @schedule, first_frame, readings, begun }
   proved require load.lasts_until(first_frame + out.size / format.frame_size())
   proved require format.payload_size == @schedule.link.payload_size, every byte in out { byte == 0 }
   claim load.is_on_wire(format, 0, out)
 
-  spec (whole, size) = (Cargo { schedule: @schedule, first_frame, readings }, out.size)
+  spec (whole, size) = (Cargo { schedule: @schedule, first_frame, readings, begun }, out.size)
   out.parallel_chunks(job_size, (start, edit part) => {
     invariant every at, byte in out { at >= start or byte == whole.wire_byte(format, at) }
 
     prove every i, byte in part { byte == (old out)[start + i] }
     proof cargo_lasts_for_less(whole, format.frame_size(), start + part.size, size)
-    @weave_part(format, first_frame, start, readings, edit part)
+    @weave_part(format, first_frame, start, readings, begun, edit part)
   })
 }
 
@@ -276,9 +283,10 @@ fn Loom.weave_part(
   first_frame: Position,
   start: Size,
   readings: [List<u8>],
+  begun: [List<u8>],
   edit part: [u8],
 ) {
-  spec load = Cargo { schedule: @schedule, first_frame, readings }
+  spec load = Cargo { schedule: @schedule, first_frame, readings, begun }
   proved require load.lasts_until(first_frame + (start + part.size) / format.frame_size())
   proved require format.payload_size == @schedule.link.payload_size,
     every byte in part { byte == 0 }
@@ -290,14 +298,14 @@ fn Loom.weave_part(
     invariant every i, byte in part {
       byte
         == if i < at {
-          Cargo { schedule: @schedule, first_frame, readings }.wire_byte(format, start + i)
+          Cargo { schedule: @schedule, first_frame, readings, begun }.wire_byte(format, start + i)
         } else {
           0
         }
     }
 
     end = min(at + block_size, part.size)
-    @weave_block(format, first_frame, start + at, readings, edit part[at..end])
+    @weave_block(format, first_frame, start + at, readings, begun, edit part[at..end])
     at = end
   }
 }
@@ -314,15 +322,16 @@ fn Loom.weave_block(
   first_frame: Position,
   start: Size,
   readings: [List<u8>],
+  begun: [List<u8>],
   edit block: [u8],
 ) {
   require start % format.frame_size() == 0, block.size % format.frame_size() == 0
-  proved require Cargo { schedule: @schedule, first_frame, readings }.lasts_until(
+  proved require Cargo { schedule: @schedule, first_frame, readings, begun }.lasts_until(
     first_frame + (start + block.size) / format.frame_size()
   )
   proved require format.payload_size == @schedule.link.payload_size,
     every byte in block { byte == 0 }
-  claim Cargo { schedule: @schedule, first_frame, readings }.is_on_wire(format, start, block)
+  claim Cargo { schedule: @schedule, first_frame, readings, begun }.is_on_wire(format, start, block)
 
   // A new page that's read before it's written faults twice, and interrupts the other threads.
   for at in 0..block.size by page_size { block[at] = 0 }
@@ -330,12 +339,21 @@ fn Loom.weave_block(
   frame_size = format.frame_size()
   first = first_frame + start / frame_size
   frames = Span { first, end: first + block.size / frame_size }
-  spec load = Cargo { schedule: @schedule, first_frame, readings }
+  spec load = Cargo { schedule: @schedule, first_frame, readings, begun }
   ideal: ProofOnly<List<u8>> = proof_only(load.unsealed(first, block.size))
   for i, each in @shuttles {
     invariant every done in 0..i { is_aboard(@shuttles[done].cohort, load, first, block, ideal) }
 
-    weave_cohort(each, first_frame, frames, readings, proof_only(@schedule), ideal, edit block)
+    weave_cohort(
+      each,
+      first_frame,
+      frames,
+      readings,
+      begun,
+      proof_only(@schedule),
+      ideal,
+      edit block,
+    )
   }
 
   for i, split in @splits {
@@ -344,7 +362,7 @@ fn Loom.weave_block(
     invariant every done in 0..i { @splits[done].is_aboard(frames, block, ideal) }
 
     prove load.has_enough(frames.end)
-    split.push(first_frame, frames, readings, proof_only(@schedule), ideal, edit block)
+    split.push(first_frame, frames, readings, begun, proof_only(@schedule), ideal, edit block)
   }
 
   proof all_are_aboard(self, load, frames, block)
@@ -366,11 +384,12 @@ inline fn weave_cohort(
   first_frame: Position,
   frames: Span,
   readings: [List<u8>],
+  begun: [List<u8>],
   schedule: ProofOnly<Schedule>,
   ideal: ProofOnly<List<u8>>,
   edit block: [u8],
 ) {
-  spec load = Cargo { schedule, first_frame, readings }
+  spec load = Cargo { schedule, first_frame, readings, begun }
   proved require each.cohort.agrees_with(schedule),
     block.size == frames.size() * frame_size_of(each.cohort)
   proved require load.lasts_until(frames.end)
@@ -378,7 +397,7 @@ inline fn weave_cohort(
   claim grows_toward(ideal, block, old block)
     and is_aboard(each.cohort, load, frames.first, block, ideal)
 
-  spec whole = Cargo { schedule, first_frame, readings }
+  spec whole = Cargo { schedule, first_frame, readings, begun }
   cohort = each.cohort
   first = cohort.ride_from(frames.first)
   proof rides_are_counted(cohort, frames)

@@ -63,25 +63,28 @@ pub fn splits_of(schedule: Schedule) -> List<Split> {
 pub fn Split.last_slot(self) -> Slot { @parts[@parts.size - 1].slot }
 
 // Copies the parts that lie in these frames to the block, which is just those frames. The readings
-// start with the first that ends in `first_frame` or later.
+// start with the first that ends in `first_frame` or later, which is taken from `begun` if it's
+// there.
 pub fn Split.push(
   self,
   first_frame: Position,
   frames: Span,
   readings: [List<u8>],
+  begun: [List<u8>],
   schedule: ProofOnly<Schedule>,
   ideal: ProofOnly<List<u8>>,
   edit block: [u8],
 ) {
-  spec load = Cargo { schedule, first_frame, readings }
+  spec load = Cargo { schedule, first_frame, readings, begun }
   proved require @can_push(load, frames, ideal), block.size == ideal.size
   claim grows_toward(ideal, block, old block) and @is_aboard(frames, block, ideal)
 
   size = @payload_size
   given = @last_slot().readings_in(Span { first: first_frame, end: first_frame }, size).first
   prove given == schedule.slots[@sensor].reading_from(first_frame * size)
-  (numbers, source) = (readings_in(@parts, frames, size), readings[@sensor][..])
+  (numbers, has_begun) = (readings_in(@parts, frames, size), begun.get(@sensor)?.size == @width)
   for number in numbers.first..numbers.end {
+    source = if has_begun and number == given { begun[@sensor][..] } else { readings[@sensor][..] }
     (first, end) = parts_in(@parts, number, frames, size)
     for k in first..end {
       invariant every done in numbers.first..number {
@@ -98,12 +101,13 @@ pub fn Split.push(
       from = (number - given) * @width + first_byte
       proof part_is_wanted(
         self,
-        Cargo { schedule, first_frame, readings },
+        Cargo { schedule, first_frame, readings, begun },
         frames,
         ideal,
         k,
         number,
         at,
+        source,
         from,
       )
       block[at..at + slot.width].copy_from(source[from..from + slot.width])
@@ -111,4 +115,12 @@ pub fn Split.push(
   }
 
   proof written_is_aboard(self, frames, block, ideal)
+}
+
+// Leaves `kept` with the reading that's begun and unfinished once these frames are sent, or with
+// nothing. `given` is the readings that the frames call for.
+pub fn Split.keep_unfinished(self, frames: Span, given: [u8], edit kept: List<u8>) {
+  finished = @last_slot().readings_in(frames, @payload_size)
+  if finished.size() > 0 { kept.clear() }
+  if kept.is_empty() { kept.extend(given[finished.size() * @width..]) }
 }

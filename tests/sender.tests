@@ -1,19 +1,6 @@
 import random
-import weaver { Layout, Rate, Sensor, Span }
+import weaver { Layout, Rate, Sender, Sensor, Span }
 import ./model { link_of, spectrum_layout }
-
-// This is all that a user on board can do for now.
-type Sender { layout: Layout, next_frame: Int }
-
-fn Sender.new(take layout: Layout, first_frame: Int) -> Sender {
-  Sender { layout, next_frame: first_frame }
-}
-
-fn Sender.weave(edit self, count: Int, readings: [List<u8>]) -> List<u8> {
-  sent = @layout.weave(Span { first: @next_frame, end: @next_frame + count }, readings)
-  @next_frame += count
-  sent
-}
 
 fn given(first: Str, second: Str) -> List<List<u8>> { [copy first.bytes, copy second.bytes] }
 
@@ -59,6 +46,20 @@ test "a reading is kept through frames that have no part of it" {
   calls = [given("ok", ""), given("", "ABCD"), given("ok", ""), given("", "wxyz")]
   sent = calls.flat_map(readings => sender.weave(1, readings))
   expect on_the_ground(layout, sent) == ["0s: ABCD"]
+}
+
+test "a sender runs out of counters as weaving does, and can still send those that are left" {
+  layout = spectrum_layout()
+  limit = layout.frame_limit()
+  var sender = Sender(layout, limit - 4), sent = sender.weave(2, given("abcd", "infrared"))
+  expect sender.weave(each(3, 1 << 60), given("efghij", "daylightmoonbeam")) fails :out_of_counters
+
+  sent.append(sender.weave(2, given("efgh", "twilight")))
+  expect sent == layout.weave(Span { first: limit - 4, end: limit }, given("abcdefgh", "infrared"))
+  expect sender.weave(0, given("", "")).is_empty() and sender.next_frame == limit
+
+  var late = Sender(layout, limit + 1)
+  expect late.weave(0, given("", "")) fails :out_of_counters
 }
 
 // The bytes that each reading had in the first call that sent any of it, by its sensor and number.

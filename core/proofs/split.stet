@@ -58,20 +58,30 @@ proof fn part_is_wanted(
   k: Int,
   number: Position,
   at: Int,
+  source: [u8],
   from: Int,
 ) {
-  require split.can_push(load, frames, ideal), 0 <= k < split.parts.size
+  require split.can_push(load, frames, ideal),
+    0 <= k < split.parts.size,
+    split.sensor < load.readings.size
 
   spec (own, size) = (split.parts[k].slot, split.payload_size)
   spec start = own.start(number) - frames.first * size
 
   require own.starts_in(number, frames, size)
   require at == start + start / size * (header_size + checksum_size) + header_size
+  require source
+    == if load.has_begun(split.sensor, number) {
+      load.begun[split.sensor]
+    } else {
+      load.readings[split.sensor]
+    }
+
   require from == load.start_of(split.sensor, number) + split.parts[k].first_byte
 
   claim at == place_in_frames(own.start(number), frames.first, size)
   claim every i in at..at + own.width {
-    ideal.get(i) is some(byte) and load.readings.get(split.sensor)?.get(from + i - at) == byte
+    ideal.get(i) is some(byte) and source.get(from + i - at) == byte
   } by {
     part_lies_together(own, number, frames, size, i - at)
     frames_have_the_stream(load, frames, own.start(number) + i - at)

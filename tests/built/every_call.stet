@@ -1,7 +1,7 @@
 // Makes every public call, since a user's release only proves the claims that its code reaches.
 // slow/release.sh releases this from a project of its own.
 
-import weaver { Capture, Layout, Link, Rate, Receiver, Sensor, Span }
+import weaver { Capture, Layout, Link, Rate, Receiver, Sender, Sensor, Span }
 
 const link = Link { payload_size: 4, frame_rate: Rate.hz(1) }
 const frames = Span { first: 0, end: 4 }
@@ -29,7 +29,11 @@ fn send(layout: Layout) -> List<u8> {
   check(layout.schedule.is_split(1) and frames.end < layout.frame_limit())
   _ = layout.weave(frames, [[], []]) catch error { check("{error}".contains("wheel")) }
   speeds = List.filled(layout.readings_in(0, frames).size(), u8(0))
-  layout.weave(frames, [speeds, copy "infrared".bytes])
+  var sender = Sender(layout, frames.first)
+  var signal = sender.weave(1, [speeds[..2], copy "infrared".bytes])
+  signal.append(sender.weave(frames.end - sender.next_frame, [speeds[2..], copy "daylight".bytes]))
+  check(signal == layout.weave(frames, [speeds, copy "infrared".bytes]))
+  signal
 }
 
 fn main() {

@@ -2,7 +2,7 @@
 // that they come back in good time.
 
 import random
-import weaver { Capture, Link, Rate, Receiver, Sensor, Span }
+import weaver { Capture, Layout, Link, Rate, Receiver, Sender, Sensor, Span }
 
 const image_size = 1 << 20
 const time_limit = 10s
@@ -22,7 +22,29 @@ fn count_images(capture: Capture, sent: [u8], interval: Duration, earlier: Int) 
   count
 }
 
-// Weaves the images in one call, and then receives them a frame at a time, and all at once.
+// Weaves a frame at a time, and passes zeros for each reading that's already begun.
+fn send_live(layout: Layout, frames: Span, readings: [List<u8>]) -> List<u8> {
+  var sender = Sender(layout, frames.first), signal = List<u8>()
+  var given = readings.map(_ => List<u8>()), next = readings.map(_ => 0)
+  for counter in frames.first..frames.end {
+    var fresh = List<Int>()
+    for i, sensor in layout.schedule.sensors {
+      numbers = layout.readings_in(i, Span { first: counter, end: counter + 1 })
+      if numbers.end > next[i] or given[i].size != numbers.size() * sensor.width {
+        given[i] = readings[i][numbers.first * sensor.width..numbers.end * sensor.width]
+        next[i] = numbers.end
+        fresh.push(i)
+      }
+    }
+
+    signal.append(sender.weave(1, given))
+    for i in fresh { given[i].fill(0) }
+  }
+
+  signal
+}
+
+// Weaves the images and receives them, both a frame at a time and all at once.
 fn send(name: Str, link: Link, others: [Sensor], interval: Duration, frames: Span, count: Int) {
   var rng = random.new(1)
   start = Clock.monotonic()
@@ -40,6 +62,8 @@ fn send(name: Str, link: Link, others: [Sensor], interval: Duration, frames: Spa
   measured = Clock.monotonic()
   signal = layout.weave(frames, readings)
   woven = Clock.monotonic()
+  if send_live(layout, frames, readings) != signal { panic("a sender's frames were different") }
+  sent = Clock.monotonic()
   var receiver = Receiver(layout), live_count = 0
   for piece in signal.chunks(layout.frame_size()) {
     live_count = count_images(receiver.receive(piece), readings[0], interval, live_count)
@@ -58,7 +82,7 @@ fn send(name: Str, link: Link, others: [Sensor], interval: Duration, frames: Spa
 
   Console.print(
     "{name}: {layout.schedule.parts[0].size} parts, plan {planned - start}, weave {woven - measured}, "
-      + "receive {received - woven}, separate {end - received}"
+      + "sender {sent - woven}, receive {received - sent}, separate {end - received}"
   )
 
   if end - start > time_limit { panic("the limit is {time_limit}") }
