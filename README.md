@@ -257,7 +257,7 @@ A layout takes 64 bytes for each part. A hundred of those images are planned in 
 A day's grid of a 2-byte wheel at 128 Hz, which is 11 million rows, takes under 0.01 s. The longest gap that's filled by default has 134 million rows, and takes 0.2 s.
 
 ## What's proved, checked and tested
-The claims are in weaver.stet, round_trip.stet, wild_frames.stet, proved.stet, core/series.stet, core/grid.stet, core/supply.stet and core/grounds.stet. Below, a reading that isn't split counts as one part, and a frame is *intact* if its marker and checksum are right and its counter is in range.
+The claims are in weaver.stet, sender.stet, round_trip.stet, wild_frames.stet, proved.stet, core/series.stet, core/grid.stet, core/supply.stet and core/grounds.stet. Below, a reading that isn't split counts as one part, and a frame is *intact* if its marker and checksum are right and its counter is in range.
 
 **Checked on every call of `plan`:**
 - Each sensor's parts have every byte of its reading once, in order and within one period, and only a marked sensor has more than one. Each part repeats evenly at exactly the sensor's rate, no two ever share a byte, and none crosses the end of a frame.
@@ -271,9 +271,10 @@ It's proved that every layout and remedy has passed this check, and that passing
 - **Uneven payloads.** This refusal names the fastest sensor, or the first listed among equals, and only comes if all the names and rates are good. With any allowed multiple of the number that it names, the same sensors aren't refused as uneven again. They may still lack room.
 - **The search for slots always ends.** That leaves out cutting marked readings into parts, and working out a refusal's remedies.
 - **Weaving.** Each frame has its counter, its checksum, each part in its own slot, and 0 elsewhere. `readings_in` names just the readings that have a part in the frames. `weave` fails just when the readings' count or sizes don't match that, or the counters have run out.
+- **Sending live.** A `Sender` is proved one call at a time. It weaves the next frames by those rules, and fails just when `weave` would. A reading comes from the bytes given in the first call that sends any of it, whatever later calls are given. It keeps at most one reading of each split sensor, and a call that fails or asks for no frames changes nothing.
 
 **Proved, for receiving.** These share three limits:
-- A reading is only proved to be what was sent if no damaged or forged frame passes the checksum, and the sender gives the same bytes each time that a reading or a counter is woven.
+- A reading is only proved to be what was sent if no damaged or forged frame passes the checksum, and the same bytes are used each time that a reading or a counter is woven, as they are by one `Sender`.
 - An intact frame can be missed if it starts inside the header or payload of another intact one.
 - A `Receiver` is proved one call at a time. For `receive_with`, the proof stops when it lends the capture, so it's only tested that the receiver then carries on from the right place.
 
@@ -301,7 +302,7 @@ Within those limits:
 - That a larger payload is offered whenever one would do, and is the smallest, unless the search gave up on a smaller one.
 - That no sensor that you're told to leave out has room beside the others' slots. Leaving out different ones, and far fewer, may work too.
 - That a whole stream, with its frames in order, gives the same readings wherever it's cut.
-- That `plan` and `weave` don't panic. Their proofs are about calls that return or fail.
+- That `plan`, `layout.weave` and `sender.weave` don't panic. Their proofs are about calls that return or fail.
 - That a damaged frame, or one of another layout or split differently, fails its checksum.
-- A capture's counts of lost, repeated and stray frames and of skipped bytes, the details of a `WeaveError`, which of several bad names or rates is reported, and the wording of refusals.
+- A capture's counts of lost, repeated and stray frames and of skipped bytes, the details of a `WeaveError`, that a sender's is the one that weaving gives, which of several bad names or rates is reported, and the wording of refusals.
 - That the processor's own vector instructions and real threads do what the proofs suppose. test/vectors.sh and test/threads.sh run them in a built program.

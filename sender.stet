@@ -7,8 +7,18 @@ pub type Sender {
   pub readonly next_frame: Position,  // The counter of the next frame that it will weave.
   begun: List<List<u8>>,              // Each sensor's reading that's partly sent, or no bytes.
 }
+  // It keeps at most one reading of each split sensor.
+  claim has_whole_readings(@begun, @layout.schedule)
+
+// What the next frames would carry, if the sender were given these readings.
+spec fn Sender.cargo(self, readings: [List<u8>]) -> Cargo {
+  Cargo { schedule: @layout.schedule, first_frame: @next_frame, readings, begun: @begun }
+}
 
 pub fn Sender.new(take layout: Layout, first_frame: Position) -> Sender {
+  claim identical(result.layout, layout) and result.next_frame == first_frame
+  claim every kept in result.begun { kept.size == 0 }
+
   begun = List.filled(layout.schedule.sensors.size, List<u8>())
   Sender { layout, next_frame: first_frame, begun }
 }
@@ -17,13 +27,24 @@ pub fn Sender.new(take layout: Layout, first_frame: Position) -> Sender {
 // those frames, and fails as that does. A reading that's begun still has to be given, but its bytes
 // are ignored. A call that fails, or asks for no frames, changes nothing.
 pub fn Sender.weave(edit self, count: Position, readings: [List<u8>]) -> List<u8> fails WeaveError {
+  spec first = old @next_frame
+  spec load = (old self).cargo(readings)
+  claim identical(@layout, old @layout)
+  claim succeeds
+    == (Position.of(first + count) is some(end)
+      and @layout.can_weave(Span { first, end }, readings))
+  claim if fails or count == 0 { identical(self, old self) }
+  claim if succeeds {
+    @next_frame == first + count
+      and @layout.is_woven(result, load, Span { first, end: @next_frame })
+      and every i, kept in @begun { load.goes_on_with(kept, i, Span { first, end: @next_frame }) }
+  }
+
   end = Position.of(@next_frame + count) else fail :out_of_counters
   frames = Span { first: @next_frame, end }
   sent = @layout.weave_after(@begun, frames, readings)
-  for split in @layout.loom.splits {
-    split.keep_unfinished(frames, readings[split.sensor], edit @begun[split.sensor])
-  }
-
+  if count == 0 { return sent }
+  keep_unfinished(@layout.loom.splits, frames, readings, proof_only(@layout.schedule), edit @begun)
   @next_frame = end
   sent
 }

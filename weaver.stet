@@ -22,6 +22,7 @@ import ./core/schedule { sensor_is_sound }
 import ./core/series
 import ./core/slot
 import ./core/splice { Backlog, Unfinished, held_in, is_backlog_of, splice_all }
+import ./core/split { has_whole_readings, keep_unfinished }
 import ./core/splitting { default_search_limit }
 import ./core/supply {
   Supply, copies_supply_the_same, is_kept, is_spliced, parts_come_back_unchanged, were_sent,

@@ -1,7 +1,7 @@
 // Says what woven frames have to hold, in terms of each sensor's own parts. Nothing here runs.
 
 import ./frame { Format, checksum_size, header_size }
-import ./parts { Part, called_for_is_counted, count_in }
+import ./parts { Part, called_for_is_counted, count_in, is_called_for }
 import ./schedule { Schedule, is_sound_plan, sensor_is_sound }
 import ./slot { Span, apart_slots_never_overlap }
 
@@ -121,6 +121,23 @@ pub spec fn Cargo.has_begun(self, sensor: Int, number: Int) -> Bool {
 pub spec fn Cargo.byte_of(self, sensor: Int, number: Int, byte: Int) -> u8 {
   if @has_begun(sensor, number) { return @begun[sensor].get(byte) else 0 }
   @readings.get(sensor)?.get(@start_of(sensor, number) + byte) else 0
+}
+
+// Whether `kept` is the sensor's first reading to end after these frames, with the bytes that it
+// has here, if they or earlier ones have begun it. Otherwise it has to be empty.
+pub spec fn Cargo.goes_on_with(self, kept: [u8], sensor: Int, frames: Span) -> Bool {
+  opaque
+  if not (0 <= sensor < @schedule.sensors.size) { return false }
+  size = @schedule.link.payload_size
+  number = @schedule.slots[sensor].reading_from(frames.end * size)
+  if @schedule.is_split(sensor)
+      and (@has_begun(sensor, number)
+        or is_called_for(@schedule.parts[sensor], number, frames, size)) {
+    kept.size == @schedule.sensors[sensor].width
+      and every at, byte in kept { byte == @byte_of(sensor, number, at) }
+  } else {
+    kept.size == 0
+  }
 }
 
 pub spec fn use_byte(parts: [Part], position: Int) -> Bool {

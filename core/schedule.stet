@@ -80,17 +80,7 @@ pub fn Schedule.new(link: Link, sensors: [Sensor], search_limit: Size) -> Schedu
   claim if succeeds { is_arrangement(result.parts, link, sensors) }
   claim if fails refusal { is_justified(refusal, link, sensors) }
 
-  var names = Set<Text>(), cadences = List<Cadence>()
-  for i, sensor in sensors {
-    invariant every name in names {
-      any j in 0..i { sensors[j].name == name }
-    }
-
-    if names.has(sensor.name) { fail :duplicate_name(sensor.name) }
-    names.add(sensor.name)
-    cadences.push(checked_cadence(sensor, link))
-  }
-
+  cadences = checked_cadences(sensors, link)
   check_even_spacing(link, sensors, cadences)
   parts = find_parts(link, sensors, cadences, search_limit)
   check_parts(link, sensors, parts)
@@ -110,6 +100,29 @@ spec fn gives_rate(cadence: Cadence, rate: Rate, frame_rate: Rate) -> Bool {
   rate.has_cadence(frame_rate, cadence.readings, cadence.frames)
     and cadence.is_power_of_two()
     and cadence.frames < max_frames
+}
+
+fn checked_cadences(sensors: [Sensor], link: Link) -> List<Cadence> fails Refusal {
+  claim if succeeds {
+    have_good_names_and_rates(sensors, link.frame_rate)
+      and result.size == sensors.size
+      and every i, sensor in sensors { gives_rate(result[i], sensor.rate, link.frame_rate) }
+  }
+
+  claim if fails refusal { is_justified(refusal, link, sensors) }
+
+  var names = Set<Text>(), cadences = List<Cadence>()
+  for i, sensor in sensors {
+    invariant every name in names {
+      any j in 0..i { sensors[j].name == name }
+    }
+
+    if names.has(sensor.name) { fail :duplicate_name(sensor.name) }
+    names.add(sensor.name)
+    cadences.push(checked_cadence(sensor, link))
+  }
+
+  cadences
 }
 
 fn checked_cadence(sensor: Sensor, link: Link) -> Cadence fails Refusal {

@@ -4,7 +4,7 @@
 import ./cargo { Cargo, stream_has_each_part, use_byte }
 import ./frame { checksum_size, header_size }
 import ./pace { Pace }
-import ./parts { Part, are_parts_of, parts_in, readings_in }
+import ./parts { Part, are_parts_of, count_in, is_called_for, parts_in, readings_in }
 import ./schedule { Schedule, sensor_is_sound }
 import ./shuffles { grows_toward }
 import ./shuttle { quotient_is }
@@ -117,10 +117,63 @@ pub fn Split.push(
   proof written_is_aboard(self, frames, block, ideal)
 }
 
-// Leaves `kept` with the reading that's begun and unfinished once these frames are sent, or with
-// nothing. `given` is the readings that the frames call for.
-pub fn Split.keep_unfinished(self, frames: Span, given: [u8], edit kept: List<u8>) {
+// Leaves each split sensor's item of `begun` with the reading that's partly sent once these frames
+// are, or with no bytes.
+pub fn keep_unfinished(
+  splits: [Split],
+  frames: Span,
+  readings: [List<u8>],
+  schedule: ProofOnly<Schedule>,
+  edit begun: [List<u8>],
+) {
+  spec load = Cargo { schedule, first_frame: frames.first, readings, begun: old begun }
+  proved require are_splits_of(splits, schedule), has_whole_readings(begun, schedule)
+  proved require readings.size == begun.size,
+    every split in splits { split.is_given(readings[split.sensor], frames) }
+  claim has_whole_readings(begun, schedule)
+  claim every i, kept in begun { load.goes_on_with(kept, i, frames) }
+
+  spec before = Cargo { schedule, first_frame: frames.first, readings, begun }
+  for k, split in splits {
+    invariant has_whole_readings(begun, schedule)
+    invariant every i, kept in begun { schedule.is_split(i) or kept.size == 0 }
+    invariant every later in k..splits.size {
+      begun[splits[later].sensor] == before.begun[splits[later].sensor]
+    }
+
+    invariant every done in 0..k {
+      before.goes_on_with(begun[splits[done].sensor], splits[done].sensor, frames)
+    }
+
+    split.keep(frames, readings[split.sensor], proof_only(before), edit begun[split.sensor])
+  }
+}
+
+// Whether each sensor has no bytes here, or is split and has one reading.
+pub spec fn has_whole_readings(begun: [List<u8>], schedule: Schedule) -> Bool {
+  begun.size == schedule.sensors.size and every i, kept in begun {
+    kept.size == 0 or (schedule.is_split(i) and kept.size == schedule.sensors[i].width)
+  }
+}
+
+pub spec fn Split.is_given(self, given: [u8], frames: Span) -> Bool {
+  given.size == count_in(@parts, frames, @payload_size) * @width
+}
+
+fn Split.keep(self, frames: Span, given: [u8], load: ProofOnly<Cargo>, edit kept: List<u8>) {
+  proved require @agrees_with(load.schedule), load.first_frame == frames.first
+  proved require @sensor < load.readings.size,
+    given == load.readings[@sensor],
+    @is_given(given, frames)
+  proved require @sensor < load.begun.size,
+    kept == load.begun[@sensor],
+    kept.size == 0 or kept.size == @width
+  claim load.goes_on_with(kept, @sensor, frames) and (kept.size == 0 or kept.size == @width)
+
   finished = @last_slot().readings_in(frames, @payload_size)
+  prove finished.first == @last_slot().reading_from(frames.first * @payload_size)
+  prove finished.end == @last_slot().reading_from(frames.end * @payload_size)
+  proof what_is_left_goes_on(self, load, frames, finished)
   if finished.size() > 0 { kept.clear() }
   if kept.is_empty() { kept.extend(given[finished.size() * @width..]) }
 }

@@ -155,3 +155,58 @@ proof fn agreement_covers(block: [u8], ideal: [u8], start: Int, end: Int, place:
   require start <= place < end, every at in start..end { block.get(at) == ideal.get(at) }
   claim block.get(place) == ideal.get(place)
 }
+
+// Frames call for the readings that they finish, and at most one more.
+proof fn one_reading_is_unfinished(split: Split, frames: Span) {
+  spec parts = split.parts
+  spec size = split.payload_size
+  spec last = split.last_slot()
+  spec first = last.reading_from(frames.first * size)
+  spec next = last.reading_from(frames.end * size)
+  claim count_in(parts, frames, size)
+    == next - first + Int(is_called_for(parts, next, frames, size))
+
+  lead = parts[0].slot
+  begun_end = lead.reading_from(frames.end * size)
+  prove lead.period == last.period and lead.offset <= last.offset
+  prove frames.first * size <= frames.end * size
+  prove first <= next
+  prove next <= begun_end <= next + 1
+  prove (begun_end > next) == (lead.start(next) < frames.end * size)
+  prove every part in parts { lead.start(next) <= part.slot.start(next) }
+  if first < next {
+    prove last.starts_in(first, frames, size)
+    prove is_called_for(parts, first, frames, size)
+    prove frames.first * size <= lead.start(next)
+  }
+
+  unfold count_in(parts, frames, size)
+}
+
+// A sender goes on with the reading that it had, or else with all that follows the finished ones.
+proof fn what_is_left_goes_on(split: Split, load: Cargo, frames: Span, finished: Span) {
+  require split.agrees_with(load.schedule), load.first_frame == frames.first
+  require split.sensor < load.readings.size, split.is_given(load.readings[split.sensor], frames)
+  require finished.first == split.last_slot().reading_from(frames.first * split.payload_size)
+  require finished.end == split.last_slot().reading_from(frames.end * split.payload_size)
+
+  spec given = load.readings[split.sensor]
+  spec used = finished.size() * split.width
+  claim given.size == used or given.size == used + split.width
+  claim if load.has_begun(split.sensor, finished.end) {
+    load.goes_on_with(load.begun[split.sensor], split.sensor, frames)
+  } else {
+    load.goes_on_with(given[used..], split.sensor, frames)
+  }
+
+  one_reading_is_unfinished(split, frames)
+  prove split.last_slot() == load.schedule.slots[split.sensor]
+  prove load.start_of(split.sensor, finished.end) == used
+  prove given.size
+    == used
+      + if is_called_for(split.parts, finished.end, frames, split.payload_size) {
+        split.width
+      } else {
+        0
+      }
+}
