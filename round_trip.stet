@@ -375,10 +375,6 @@ pub proof fn a_sender_never_mixes_readings(
   sensor_is_sound(schedule, sensor)
   last = schedule.slots[sensor]
   prove frames.first * size <= frames.end * size
-  prove every part in own {
-    last.start(number - 1) < part.slot.start(number) <= last.start(number)
-  }
-
   prove last.start(number - 1) < frames.end * size <= last.start(number)
   prove schedule.is_split(sensor)
   prove number == last.reading_from(frames.end * size)

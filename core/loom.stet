@@ -103,15 +103,11 @@ fn cohort_indexes(cohorts: [Cohort], sensor_count: Size) -> List<Size?> {
 
   var indexes = List<Size?>.filled(sensor_count, none)
   for i, each in cohorts {
-    for k, member in each.members {
+    for member in each.members {
       invariant every done in 0..i {
         every other in cohorts[done].members {
           other.sensor < sensor_count and indexes[other.sensor] == done
         }
-      }
-
-      invariant every done in 0..k {
-        each.members[done].sensor < sensor_count and indexes[each.members[done].sensor] == i
       }
 
       indexes[member.sensor] = i
@@ -163,28 +159,14 @@ pub fn Loom.has_right_sizes(self, frames: Span, readings: [List<u8>]) -> Bool {
   claim result
     == every sensor in 0..readings.size { has_right_size(@schedule, sensor, frames, readings) }
 
-  for i, each in @shuttles {
-    invariant every sensor, own in @shuttle_of {
-      if own is some(done) and done < i { has_right_size(@schedule, sensor, frames, readings) }
-    }
-
+  for each in @shuttles {
     if not cohort_has_right_sizes(each.cohort, frames, readings, proof_only(@schedule)) {
       return false
     }
   }
 
-  for i, split in @splits {
-    invariant every done in 0..i {
-      has_right_size(@schedule, @splits[done].sensor, frames, readings)
-    }
-
+  for split in @splits {
     if not split_has_right_size(split, frames, readings, proof_only(@schedule)) { return false }
-  }
-
-  prove every sensor in 0..readings.size {
-    has_right_size(@schedule, sensor, frames, readings)
-  } by {
-    cases @shuttle_of[sensor] is none
   }
 
   true
@@ -245,7 +227,6 @@ pub fn Loom.weave(
   block_size = @frames_per_block(format) * format.frame_size()
   var out = List.filled(frames.size() * format.frame_size(), u8(0))
   blocks_per_job = out.size / (weaving_jobs * block_size) + 1
-  proof quotient_is(frames.size(), format.frame_size(), 0)
   @weave_in_parallel(format, frames.first, blocks_per_job * block_size, readings, begun, edit out)
   proof wire_has_frames(whole, format, frames.size(), out)
   out
@@ -266,12 +247,11 @@ fn Loom.weave_in_parallel(
   proved require format.payload_size == @schedule.link.payload_size, every byte in out { byte == 0 }
   claim load.is_on_wire(format, 0, out)
 
-  spec (whole, size) = (Cargo { schedule: @schedule, first_frame, readings, begun }, out.size)
+  spec whole = Cargo { schedule: @schedule, first_frame, readings, begun }
   out.parallel_chunks(job_size, (start, edit part) => {
     invariant every at, byte in out { at >= start or byte == whole.wire_byte(format, at) }
 
     prove every i, byte in part { byte == (old out)[start + i] }
-    proof cargo_lasts_for_less(whole, format.frame_size(), start + part.size, size)
     @weave_part(format, first_frame, start, readings, begun, edit part)
   })
 }
@@ -357,7 +337,6 @@ fn Loom.weave_block(
   }
 
   for i, split in @splits {
-    invariant is_part_of(block, ideal)
     invariant every each in @shuttles { is_aboard(each.cohort, load, first, block, ideal) }
     invariant every done in 0..i { @splits[done].is_aboard(frames, block, ideal) }
 
@@ -543,7 +522,6 @@ fn Loom.separate_in_parallel(self, reception: Reception, received: [u8], edit se
   var lists = List<List<List<u8>>>()
   for i, job in @jobs {
     invariant keeps_timelines(series, marked) and lists.size == i
-    invariant every done in 0..i { are_empty(lists[done], @members_of(done).size) }
 
     lists.push(make_room(@members_of(i), counts[job.shuttle], edit series))
   }
@@ -600,7 +578,6 @@ fn Loom.hand_all_over(
   }
 
   for i, job in @jobs {
-    invariant keeps_timelines(series, old series)
     invariant every done in 0..i {
       are_filled(@members_of(done), @cohort_of(done), reception, received, series)
     }

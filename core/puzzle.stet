@@ -126,11 +126,6 @@ pub proof fn a_move_loses_its_waste(
   rows_bring_their_pieces(tally, halfway, size, -turns, width)
   rows_bring_their_pieces(halfway, puzzle.after(tally, need, size), left, turns, width)
   a_cut_spoils_one_piece(size, need.width, width, turns)
-  prove puzzle.needs[done..].sum(each => puzzle.pieces_of(each, width))
-    == puzzle.pieces_of(need, width)
-      + puzzle.needs[done + 1..].sum(each => puzzle.pieces_of(each, width))
-  unfold puzzle.spare(tally, done, width)
-  unfold puzzle.spare(puzzle.after(tally, need, size), done + 1, width)
 }
 
 proof fn a_cut_spoils_one_piece(size: Int, cut: Width, width: Width, turns: Int) {

@@ -135,8 +135,6 @@ pub fn keep_unfinished(
 
   spec before = Cargo { schedule, first_frame: frames.first, readings, begun }
   for k, split in splits {
-    invariant has_whole_readings(begun, schedule)
-    invariant every i, kept in begun { schedule.is_split(i) or kept.size == 0 }
     invariant every later in k..splits.size {
       begun[splits[later].sensor] == before.begun[splits[later].sensor]
     }
@@ -172,7 +170,6 @@ fn Split.keep(self, frames: Span, given: [u8], load: ProofOnly<Cargo>, edit kept
 
   finished = @last_slot().readings_in(frames, @payload_size)
   prove finished.first == @last_slot().reading_from(frames.first * @payload_size)
-  prove finished.end == @last_slot().reading_from(frames.end * @payload_size)
   proof what_is_left_goes_on(self, load, frames, finished)
   if finished.size() > 0 { kept.clear() }
   if kept.is_empty() { kept.extend(given[finished.size() * @width..]) }

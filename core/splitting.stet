@@ -180,6 +180,7 @@ fn pieces_of(needs: [Need], most_rows: Int) -> List<Piece> {
 
   var pieces = List<Piece>()
   for index, need in needs {
+    // Each need adds its own pieces after those of the earlier ones.
     invariant are_pieces_of(pieces, needs[..index])
 
     spec before = pieces
@@ -187,6 +188,7 @@ fn pieces_of(needs: [Need], most_rows: Int) -> List<Piece> {
       pieces.push(Piece { index, byte: 0, need })
     } else if need.rows <= most_rows {
       for byte in 0..need.width {
+        // There's a piece for each byte so far.
         invariant are_added(pieces, before, needs, index) and pieces.size == before.size + byte
 
         pieces.push(Piece { index, byte, need: Need { width: 1, rows: need.rows } })
@@ -211,6 +213,4 @@ proof fn one_more_need(pieces: [Piece], before: [Piece], needs: [Need], index: I
   require are_added(pieces, before, needs, index),
     needs[index].rows > 1 or pieces.size > before.size
   claim are_pieces_of(pieces, needs[..index + 1])
-
-  prove needs[index].rows > 1 or pieces[before.size].index == index
 }

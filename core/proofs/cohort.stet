@@ -43,6 +43,8 @@ proof fn first_reading_from(cohort: Cohort, own: Slot, counter: Int) {
 
   (earlier, size) = (cohort.rides_before(counter), cohort.payload_size)
   prove cohort.ride(earlier - 1) < counter <= cohort.ride(earlier)
+
+  // A fast sensor's readings start afresh with each frame, and a slow one has a reading a ride.
   if own.period <= size {
     prove cohort.frames_per_ride() == 1 and cohort.first_ride() == 0
     prove earlier == counter and own.period * cohort.readings_per_ride() == size

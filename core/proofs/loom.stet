@@ -96,10 +96,8 @@ proof fn one_series_has_room(
 
   if span.size() == 0 {
     no_readings_no_rides(cohort, reception, reception.arrivals.size)
-    prove count == 0
   } else if own.followed() is some(timeline) {
     rides_fill_the_span(timeline, cohort, reception)
-    unfold is_timeline_of(timeline, cohort, reception)
     prove timeline.pace == cohort.pace and count == span.size() - timeline.missing()
   }
 }
@@ -272,8 +270,6 @@ proof fn jobs_fill_everything(loom: Loom, reception: Reception, received: [u8], 
     bands = each.bands
     prove every j, job in loom.jobs {
       not (job.shuttle == i and bands[job.first].first <= k < bands[job.end - 1].end)
-    } by {
-      prove loom.members_of(j)[k - bands[job.first].first] == member
     }
   }
 }

@@ -91,8 +91,6 @@ proof fn part_is_wanted(
   part_lies_together(own, number, frames, size, own.width - 1)
   quotient_is(own.start(number) / size - frames.first, size, own.start(number) % size)
   unfold load.has_each_called_for(split.sensor, frames.end)
-  prove load.first_frame * size <= own.start(number)
-  prove own.start(number) + own.width <= frames.end * size
 }
 
 proof fn frames_have_the_stream(load: Cargo, frames: Span, position: Int) {
@@ -169,18 +167,8 @@ proof fn one_reading_is_unfinished(split: Split, frames: Span) {
   lead = parts[0].slot
   begun_end = lead.reading_from(frames.end * size)
   prove lead.period == last.period and lead.offset <= last.offset
-  prove frames.first * size <= frames.end * size
-  prove first <= next
   prove next <= begun_end <= next + 1
-  prove (begun_end > next) == (lead.start(next) < frames.end * size)
-  prove every part in parts { lead.start(next) <= part.slot.start(next) }
-  if first < next {
-    prove last.starts_in(first, frames, size)
-    prove is_called_for(parts, first, frames, size)
-    prove frames.first * size <= lead.start(next)
-  }
-
-  unfold count_in(parts, frames, size)
+  if first < next { prove last.starts_in(first, frames, size) }
 }
 
 // A sender goes on with the reading that it had, or else with all that follows the finished ones.
@@ -200,13 +188,5 @@ proof fn what_is_left_goes_on(split: Split, load: Cargo, frames: Span, finished:
   }
 
   one_reading_is_unfinished(split, frames)
-  prove split.last_slot() == load.schedule.slots[split.sensor]
   prove load.start_of(split.sensor, finished.end) == used
-  prove given.size
-    == used
-      + if is_called_for(split.parts, finished.end, frames, split.payload_size) {
-        split.width
-      } else {
-        0
-      }
 }

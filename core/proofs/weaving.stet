@@ -56,7 +56,6 @@ proof fn first_reading_is_shared(cohort: Cohort, member: Member, own: Slot, coun
   slot_follows_cohort(own, cohort, member, number - 1)
   slot_follows_cohort(own, cohort, member, number)
   unfold own.frame_of(number - 1, cohort.payload_size)
-  unfold own.frame_of(number, cohort.payload_size)
 }
 
 proof fn members_count_alike(cohort: Cohort, member: Member, schedule: Schedule, frames: Span) {
@@ -65,7 +64,11 @@ proof fn members_count_alike(cohort: Cohort, member: Member, schedule: Schedule,
     == cohort.readings_before(frames.end) - cohort.readings_before(frames.first)
 
   one_part_counts_alike(schedule, member.sensor, frames)
+
+  // The member's numbers are the cohort's where the span starts,
   first_reading_is_shared(cohort, member, schedule.slots[member.sensor], frames.first)
+
+  // and where it ends.
   first_reading_is_shared(cohort, member, schedule.slots[member.sensor], frames.end)
 }
 
@@ -103,8 +106,6 @@ proof fn reading_has_a_ride(cohort: Cohort, first: Position, ride: Int, turn: In
   claim number.floor_mod(cohort.readings_per_ride()) == turn
   claim cohort.frame_of(number)
     == cohort.ride(cohort.rides_before(first)) + ride * cohort.frames_per_ride()
-
-  unfold cohort.frame_of(number)
 }
 
 proof fn block_has_the_stream(
@@ -320,8 +321,6 @@ proof fn whole_byte_is_aboard(
   require is_in_slot(schedule.slots[sensor], schedule.link.payload_size, first, at)
 
   claim block[at] == ideal.get(at)
-
-  prove loom.shuttles[loom.shuttle_of[sensor] else 0].cohort.has_sensor(sensor)
 }
 
 proof fn unused_byte_is_zero(load: Cargo, first: Int, at: Int) {
@@ -331,9 +330,6 @@ proof fn unused_byte_is_zero(load: Cargo, first: Int, at: Int) {
     or every own in load.schedule.parts { not use_byte(own, position_of(size, first, at)) }
 
   claim load.unsealed_byte(first, at) == 0
-
-  unfold load.unsealed_byte(first, at)
-  unfold load.byte_at(position_of(size, first, at))
 }
 
 proof fn payload_byte_has_a_position(size: PayloadSize, frames: Span, at: Int) {
@@ -344,9 +340,6 @@ proof fn payload_byte_has_a_position(size: PayloadSize, frames: Span, at: Int) {
   spec position = position_of(size, frames.first, at)
   claim frames.first * size <= position < frames.end * size
   claim place_in_frames(position, frames.first, size) == at
-
-  prove at / frame_size < frames.size()
-  quotient_is(frames.first + at / frame_size, size, at % frame_size - header_size)
 }
 
 proof fn sealing_finishes_a_frame(load: Cargo, format: Format, start: Size, n: Int, size: Size) {
@@ -368,28 +361,8 @@ proof fn sealing_finishes_a_frame(load: Cargo, format: Format, start: Size, n: I
   }
 }
 
-proof fn cargo_lasts_for_less(load: Cargo, frame_size: Int, less: Int, size: Int) {
-  require frame_size > 0, 0 <= less <= size, load.lasts_until(load.first_frame + size / frame_size)
-  claim load.lasts_until(load.first_frame + less / frame_size)
-
-  prove less / frame_size <= size / frame_size
-}
-
 proof fn wire_has_frames(load: Cargo, format: Format, count: Int, bytes: [u8]) {
   require format.payload_size == load.schedule.link.payload_size
   require load.is_on_wire(format, 0, bytes), bytes.size == count * format.frame_size()
-  claim every n in 0..count { is_frame_of(load, format, n, bytes) } by {
-    wire_has_frame(load, format, n, bytes)
-  }
-}
-
-proof fn wire_has_frame(load: Cargo, format: Format, n: Int, bytes: [u8]) {
-  spec size = format.frame_size()
-
-  require format.payload_size == load.schedule.link.payload_size,
-    load.is_on_wire(format, 0, bytes),
-    0 <= n,
-    n * size + size <= bytes.size
-
-  claim is_frame_of(load, format, n, bytes)
+  claim every n in 0..count { is_frame_of(load, format, n, bytes) }
 }
