@@ -546,12 +546,22 @@ fn Loom.pull_in_parallel(self, reception: Reception, received: [u8], edit lists:
       have_readings(lists[done], @members_of(done), @cohort_of(done), reception, received)
     }
 
-    Job { shuttle, first, end } = @jobs[i]
-    each = @shuttles[shuttle]
-    proof neighbors_are_bands(each, first, end)
-    prove @members_of(i).size == each.bands[end - 1].end - each.bands[first].first
-    pull(each, first, end, reception, received_rides(each.cohort, reception), received, edit own)
+    // No earlier pass has touched this job's lists.
+    prove own == (old lists)[i]
+    @pull_job(i, reception, received, edit own)
   })
+}
+
+fn Loom.pull_job(self, job: Size, reception: Reception, received: [u8], edit lists: [List<u8>]) {
+  proved require job < @jobs.size, are_empty(lists, @members_of(job).size)
+  proved require can_receive(@cohort_of(job), reception, received.size)
+  claim never panics
+  claim have_readings(lists, @members_of(job), @cohort_of(job), reception, received)
+
+  Job { shuttle, first, end } = @jobs[job]
+  each = @shuttles[shuttle]
+  proof neighbors_are_bands(each, first, end)
+  pull(each, first, end, reception, received_rides(each.cohort, reception), received, edit lists)
 }
 
 // Moves each job's lists into its members' series.
