@@ -1,7 +1,7 @@
 # Notes
 
 ## Open questions about the spec
-- Is 256 MB the right default for how much memory a grid's gaps may take? The ticket asks for the grid of any series, and gives no limit. But one wild counter can make a gap of terabytes, and filling it would break rule 6. So such a grid is refused, and a caller can pass another `fill_limit`.
+None.
 
 ## Rules that must always hold
 1. Each sensor gets exactly the rate that I asked for, at even spacing, whether or not its readings are split.

@@ -60,7 +60,7 @@ A refusal for lack of room says what's short and gives two remedies, as text and
 
 demo/main.stet shows that refusal, draws a layout and loses some frames. Build it with `stet build demo/main.stet -o tmp/demo`, and run `tmp/demo`.
 
-**`plan` can give up on sensors that fit, and that doesn't take a nearly full link.** With payloads of 100 bytes at 1 Hz, it gives up on 40 sensors of 1 byte every 8 s, and 8 of 67 bytes and 16 of 34 every 16 s, though they use 73% and none is marked `may_split`. The refusal then says that it reached its `search_limit`, and not that there's no way. The default is 100,000, and `plan(link, sensors, search_limit: 100_000_000)` places that set. The limit never changes which layout is found.
+**`plan` can give up on sensors that fit, and that doesn't take a nearly full link.** With payloads of 100 bytes at 1 Hz, it gives up on 40 sensors of 1 byte every 8 s, and 8 of 67 bytes and 16 of 34 every 16 s, though they use 73% and none is marked `may_split`. The refusal then says that it reached its `search_limit`, and not that there's no way. The default is 100,000, and `plan(link, sensors, search_limit: 100_000_000)` places that set. The limit never changes which layout is found. It can even give up on a payload when a smaller one works: one set of eight sensors is placed in 54 or 56 bytes, but needs a higher limit for 55.
 
 ## Split readings
 A reading normally has to fit between two of the fastest sensor's, and in one frame. Mark a sensor `may_split`, and its readings can travel in several parts, in one frame or several. They can then be wider than the payload, up to 1,048,576 bytes. You still give and get whole readings.
@@ -106,7 +106,7 @@ parts at [1, 3, 5, 7, 9, 11, 13, 15]
 **Sending.** A span of frames calls for each reading that has a part in it, whole, so neighboring spans can call for the same one. **Give the same reading each time, or use a [`Sender`](#sending-live).** `layout.weave` keeps nothing between calls, so if you give two different ones, the ground gets a mixture of them, and no checksum can tell.
 
 **Receiving.** A reading belongs to the capture that covers the frame of its last part, so a series' `span` can end one short of `readings_in`. It's a gap if any frame with one of its parts was lost, damaged, disputed or stray.
-- **`separate` uses only the frames of its span, so a reading that began before the span is a gap.** To lose none at the joins, use a `Receiver`, or start each span at a multiple of the longest split period.
+- **`separate` uses only the frames of its span, so a reading that began before the span is a gap.** Separating frames 0 to 1 and then 2 to 7 above gives the first spectrum in neither, even if you pass all the bytes both times. To lose none at the joins, use a `Receiver`, or start each span at a multiple of the longest split period.
 - A `Receiver` keeps earlier parts from piece to piece, which is at most one unfinished reading for each sensor. `finish` marks that as a gap if the frame of its last part was expected, and otherwise doesn't cover it.
 
 ## Sending live
@@ -182,7 +182,7 @@ There's a row for each reading that the series covers, also in a gap at either e
 
 `grid` fails in two ways:
 - `:wrong_filler`, with the sensor's name and both sizes, if the filler's size isn't the sensor's width. That's so even if there's no gap, or no row.
-- `:too_many_missing`, if the filler rows would take more than `fill_limit` bytes, counting one for each flag. Otherwise one [wild counter](#wild-counters) could ask for terabytes. Received rows don't count. The default is 256 MB, which is eight days' outage of a 2-byte wheel at 128 Hz, and `series.grid(filler, fill_limit: 1 << 30)` allows four times that. **The limit is for one grid, so lower it if you keep those of many sensors.**
+- `:too_many_missing`, if the filler rows would take more than `fill_limit` bytes, counting one for each flag. Otherwise one [wild counter](#wild-counters) could ask for terabytes. Received rows don't count. The default is 256 MB, which is eight days' outage of a 2-byte wheel at 128 Hz, and `series.grid(filler, fill_limit: 1 << 30)` allows four times that. **The limit is for one grid, so lower it if you keep those of many sensors.** With 16 such wheels, two frames that are a week apart give 3.8 GB of grids.
 
 ## Unknown starts
 A capture's start is known once you've given a first frame, as in `Receiver(layout, 10)`, or given `separate` an `expected` span, or an intact frame has come, below the ceiling if there is one. Until then `capture.is_start_known` is false. The capture covers no frames, and its `frames.first`, its series' `span.first` and its grids' `first` mean nothing. After a receiver's first capture with a known start, each starts where the last ended.
@@ -202,7 +202,9 @@ If frames 0, 1, 1,000,000, 2 and 3 now come, you get frames 0 to 3 with no gap. 
 
 To follow a clock, set the ceiling again before each piece. It can go up or down, from 0 to `layout.frame_limit()`, and `none` removes it. A frame is judged by the ceiling in force when its last byte comes. Once the start is known, `finish` marks the gap that you ask for, whatever the ceiling.
 
-**A wild counter below the ceiling, or with none set, still costs the frames up to it.** They're marked as lost, and are dropped as stray when they come in later pieces.
+**A wild counter below the ceiling, or with none set, still costs the frames up to it.** They're marked as lost, and are dropped as stray when they come in later pieces. There's no ceiling by default, so those five frames, one to a piece, would show 999,998 lost, and cost you the rest of the pass.
+
+**A `Receiver` doesn't wait for late frames,** whatever its ceiling. If frames 0, 2 and 1 come in separate pieces, frame 1 is a gap. `separate` takes them in any order.
 
 ## The frame
 | Bytes | Field |
@@ -238,7 +240,7 @@ bench/main.stet sends a day at 8 frames a second, an hour at a time, with 1 fram
 
 About nine tenths of that memory is what the caller holds: an hour's readings, its frames and its series. `receive` is slower because each capture that you own has its own copy of every sensor.
 
-Sensors of one rate that ride in the same frames form a cohort, and the larger spacecraft has about 20. Planning time grows with the sensors times the cohorts and the holes between their slots. It's 0.05 s for 100,000 sensors in a dozen cohorts, and 1 s for 20,000 that each have their own. A refusal searches again for its remedies, and can take seconds for 10,000 tightly packed sensors, or half a minute for 40,000. Each break in the counters costs a few nanoseconds for each cohort, which is 7 s for 70,000 breaks and 16,000 cohorts.
+Sensors of one rate that ride in the same frames form a cohort, and the larger spacecraft has about 20. Planning time grows with the sensors times the cohorts and the holes between their slots. It's 0.05 s for 100,000 sensors in a dozen cohorts, and 1 s for 20,000 that each have their own. A refusal searches again for its remedies, and can take seconds for 10,000 tightly packed sensors, or half a minute for 40,000. **It can take gigabytes too,** since it lays out each remedy's parts. Beside a 2-byte wheel that fills payloads of 2,048 bytes, refusing 16 marked images of 1 MB takes 1.4 GB, and refusing 64 takes 5.7 GB and 10 s. Each break in the counters costs a few nanoseconds for each cohort, which is 7 s for 70,000 breaks and 16,000 cohorts.
 
 Split readings are copied part by part, and a call pays only for the parts in its own frames. They're woven on all cores, and separated on one. A marked sensor whose reading needs only one part is as fast as any other. The first two columns are the same benchmark, run with `spectra` or `crumbs`, and the others are test/images.sh. All are in seconds.
 
@@ -247,12 +249,13 @@ Split readings are copied part by part, and a call pays only for the parts in it
 | `plan` | under 0.001 | under 0.001 | 0.002 | 0.3 |
 | `weave` | 0.14 | 0.27 | 0.003 | 0.007 |
 | `separate` | 0.67 | 0.63 | 0.006 | 0.09 |
-| Live: `weave` | 0.01 | 0.04 | | |
+| Live: `weave`, or for images a `Sender` a frame at a time | 0.01 | 0.04 | 0.008 | 0.4 |
 | Live: `receive_with`, or for images `receive` a frame at a time | 0.02 | 0.03 | 0.016 | 0.5 |
 
-A layout takes 64 bytes for each part. A hundred of those images are planned in 0.2 s, and 100,000 small marked sensors in about the same. Two cases are slow:
+A layout takes 64 bytes for each part. A hundred of those images are planned in 0.2 s, and 100,000 small marked sensors in about the same. Three cases are slow:
+- Many split sensors are slow to receive live. With 10,000 of 3 bytes, an hour in pieces of 4,096 bytes takes 6.6 s by `receive_with`, against 0.18 s for 10,000 that aren't split.
 - A marked sensor that's slower than a split one costs time for each frame that the split one uses, and more if its period is very long. With a million such frames and a period of 2^38, that's a minute and 2 GB.
-- On a nearly full link with several whole readings that are slower than a marked one, the search may have to place the marked bytes one at a time. That can take 15 s, and it gives up at once if there are more of them than `search_limit`.
+- With several whole readings that are slower than a marked one, the search may have to place the marked bytes one at a time, even on a link with room to spare. That can take 15 s, and isn't tried if there are more of them than `search_limit`.
 
 A day's grid of a 2-byte wheel at 128 Hz, which is 11 million rows, takes under 0.01 s. The longest gap that's filled by default has 134 million rows, and takes 0.2 s.
 
@@ -305,4 +308,5 @@ Within those limits:
 - That `plan`, `layout.weave` and `sender.weave` don't panic. Their proofs are about calls that return or fail.
 - That a damaged frame, or one of another layout or split differently, fails its checksum.
 - A capture's counts of lost, repeated and stray frames and of skipped bytes, the details of a `WeaveError`, that a sender's is the one that weaving gives, which of several bad names or rates is reported, and the wording of refusals.
+- That a program that adds the package can be released. Your release proves the package's claims again, which takes about half a minute the first time. slow/release.sh tries that with each full example above, and with a program that makes every call.
 - That the processor's own vector instructions and real threads do what the proofs suppose. test/vectors.sh and test/threads.sh run them in a built program.
