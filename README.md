@@ -308,5 +308,5 @@ Within those limits:
 - That `plan`, `layout.weave` and `sender.weave` don't panic. Their proofs are about calls that return or fail.
 - That a damaged frame, or one of another layout or split differently, fails its checksum.
 - A capture's counts of lost, repeated and stray frames and of skipped bytes, the details of a `WeaveError`, that a sender's is the one that weaving gives, which of several bad names or rates is reported, and the wording of refusals.
-- That a program that adds the package can be released. Your release proves the package's claims again, which takes about half a minute the first time. slow/release.sh tries that with each full example above, and with a program that makes every call.
+- That a program that adds the package can be released. Your release proves the package's claims again, and the first `stet add` and release take about two minutes together. slow/release.sh tries that with each full example above, and with a program that makes every call.
 - That the processor's own vector instructions and real threads do what the proofs suppose. test/vectors.sh and test/threads.sh run them in a built program.
