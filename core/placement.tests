@@ -1,4 +1,5 @@
 import random
+import ./needs { fluid }
 
 fn needs_of(pairs: [(Int, Int)]) -> List<Need> {
   pairs.map(((width, rows)) => Need { width, rows })
@@ -60,8 +61,6 @@ test "a set that defeats the tightest fit is placed by backtracking" {
   expect place(needs, 7, 1) is :placed(_)
   expect_exact(needs, 7)
 }
-
-fn fluid(width: Int, rows: Int) -> Need { Need { width, rows, may_split: true } }
 
 fn left_out(needs: [Need], row_size: Int) -> List<Bool> {
   place_what_fits(needs, row_size).map(fit => fit is :left_out)

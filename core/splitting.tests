@@ -1,9 +1,6 @@
 import random
+import ./needs { fluid, whole }
 import ./slot { are_all_apart }
-
-fn whole(width: Int, rows: Int) -> Need { Need { width, rows } }
-
-fn fluid(width: Int, rows: Int) -> Need { Need { width, rows, may_split: true } }
 
 fn in_bytes(needs: [Need]) -> List<Need> {
   needs.flat_map(need => {

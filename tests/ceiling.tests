@@ -1,15 +1,7 @@
 import random
 import weaver { Capture, Layout, Receiver, Span }
-import ./model { small_layout, true_frames }
-
-type Call = receive | receive_with
-
-fn feed(edit receiver: Receiver, call: Call, piece: [u8]) -> Capture {
-  match call {
-    :receive => receiver.receive(piece)
-    :receive_with => receiver.receive_with(piece, capture => capture)
-  }
-}
+import ./feeding { Call, feed }
+import ./model { false_frame, small_layout, true_frames }
 
 fn frame(counter: Int) -> List<u8> { true_frames(small_layout(), counter, counter + 1) }
 
@@ -50,12 +42,6 @@ test "a wild counter in the middle of a piece makes no gap" {
   var receiver = receiver_below(100)
   capture = feed(edit receiver, each(Call.all), [0, 1, 1_000_000, 2, 3].flat_map(frame))
   expect_frames(capture, 0, 4, [0, 1, 2, 3], strays: 1)
-}
-
-// An intact frame whose readings are all one byte.
-fn false_frame(layout: Layout, counter: Int, byte: u8) -> List<u8> {
-  frames = Span { first: counter, end: counter + 1 }
-  layout.weave(frames, model.true_readings(layout, frames).map(bytes => bytes.map(_ => byte)))
 }
 
 test "wild frames neither start the series nor conflict" {

@@ -4,6 +4,7 @@ import codec
 import weaver {
   Capture, Grid, GridError, Link, Rate, Receiver, Sensor, Series, Span, TooManyMissing, WrongFiller,
 }
+import ./feeding { Call, feed_and_visit }
 import ./model { small_layout, spectrum_layout, true_frames }
 
 fn span(first: Int, end: Int) -> Span { Span { first, end } }
@@ -77,18 +78,13 @@ test "a filler of the wrong size is refused even if there's no gap, or no row" {
   expect "{refusal}" == "a reading of heat has 1 byte, but the filler has 2"
 }
 
-type Call = receive | receive_with
-
 fn wheel_grid(capture: Capture) -> Grid { capture.series[0].grid(hex("7FFF")) }
 
 test "a receiver's grids join up into the grid of the whole pass, whether owned or lent" {
   var receiver = Receiver(small_layout())
   call = each(Call.all)
-  var grids = [0, 1, 4].map(counter => match call {
-    :receive => wheel_grid(receiver.receive(frame(counter)))
-    :receive_with => receiver.receive_with(frame(counter), wheel_grid)
-  })
-
+  var grids =
+    [0, 1, 4].map(counter => feed_and_visit(edit receiver, call, frame(counter), wheel_grid))
   grids.push(wheel_grid(receiver.finish(6)))
   expect grids.map(grid => grid.first) == [0, 2, 4, 10]
   expect grids.map(grid => grid.received.size) == [2, 2, 6, 2]

@@ -124,6 +124,12 @@ pub fn true_frames(layout: Layout, first: Int, end: Int) -> List<u8> {
   layout.weave(Span { first, end }, true_readings(layout, Span { first, end }))
 }
 
+// An intact frame whose readings are all one byte.
+pub fn false_frame(layout: Layout, counter: Int, byte: u8) -> List<u8> {
+  frames = Span { first: counter, end: counter + 1 }
+  layout.weave(frames, true_readings(layout, frames).map(bytes => bytes.map(_ => byte)))
+}
+
 // Whether every frame that has one of a reading's parts arrived.
 fn has_arrived(layout: Layout, sensor: Int, number: Int, arrived: Set<Int>) -> Bool {
   layout.schedule.parts[sensor].all(part => {

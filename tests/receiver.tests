@@ -1,5 +1,6 @@
 import random
 import weaver { Capture, Receiver, Span }
+import ./feeding { expect_failed_visit }
 import ./model { small_layout, true_frames }
 
 test "wherever a stream is cut, the captures join up and miss nothing" (seed: u32) {
@@ -92,15 +93,11 @@ test "a frame that borrows its last byte doesn't hide the next one, wherever the
   expect captures.all(capture => capture.lost_frames == 0 and capture.skipped_bytes == 0)
 }
 
-type Full {}
-
 test "a visit that fails has used up its piece, and the stream goes on" {
   layout = small_layout()
   var receiver = Receiver(layout, 0)
   expect receiver.receive_with(true_frames(layout, 1, 2), capture => capture.lost_frames) == 1
-  expect receiver.receive_with(true_frames(layout, 3, 4), capture => {
-    if capture.frames.size() > 0 { fail Full {} }
-  }) fails Full {}
+  expect_failed_visit(edit receiver, true_frames(layout, 3, 4))
 
   next = receiver.receive_with(true_frames(layout, 4, 6), capture => capture)
   expect next.frames == Span { first: 4, end: 6 }

@@ -1,5 +1,6 @@
 import random
 import weaver { Capture, Rate, Receiver, Sensor, Span }
+import ./feeding { Call, expect_failed_visit, feed_and_visit }
 import ./model { link_of, spectrum_layout, star_sensors, true_frames }
 
 fn frame(counter: Int) -> List<u8> { true_frames(spectrum_layout(), counter, counter + 1) }
@@ -80,19 +81,15 @@ test "frames whose readings are split differently are of another layout" {
   expect layouts[1].separate(sent).skipped_bytes == sent.size
 }
 
-type Call = receive | receive_with
-
 // Gives the receiver these frames, one to a piece, and tells of the spectra in each capture.
-fn feed(edit receiver: Receiver, call: Call, counters: [Int]) -> List<Text> {
-  counters.map(counter => match call {
-    :receive => spectra(receiver.receive(frame(counter)))
-    :receive_with => receiver.receive_with(frame(counter), spectra)
-  })
+fn spectra_from(edit receiver: Receiver, call: Call, counters: [Int]) -> List<Text> {
+  counters.map(counter => feed_and_visit(edit receiver, call, frame(counter), spectra))
 }
 
 test "a receiver keeps a reading's parts until its last one comes" {
   var receiver = Receiver(spectrum_layout())
-  expect feed(edit receiver, each(Call.all), [0, 1, 2, 3, 4, 5]) == ["", "", "", "0s", "", ""]
+  expect spectra_from(edit receiver, each(Call.all), [0, 1, 2, 3, 4, 5])
+    == ["", "", "", "0s", "", ""]
 
   (end, told) = each((8, "lost 4s to 4s"), (7, ""))
   expect spectra(receiver.finish(end)) == told
@@ -100,35 +97,31 @@ test "a receiver keeps a reading's parts until its last one comes" {
 
 test "a reading that began before the receiver did is a gap" {
   var receiver = Receiver(spectrum_layout(), each<Int?>(none, 1))
-  expect feed(edit receiver, each(Call.all), [1, 2, 3]) == ["", "", "lost 0s to 0s"]
+  expect spectra_from(edit receiver, each(Call.all), [1, 2, 3]) == ["", "", "lost 0s to 0s"]
 }
 
 test "a wild frame above the ceiling doesn't break a split reading" {
   var receiver = Receiver(spectrum_layout())
   receiver.set_ceiling(100)
-  expect feed(edit receiver, each(Call.all), [0, 1, 1_000_002, 2, 3]) == ["", "", "", "", "0s"]
+  expect spectra_from(edit receiver, each(Call.all), [0, 1, 1_000_002, 2, 3])
+    == ["", "", "", "", "0s"]
 }
 
 test "parts from either side of an outage are never joined" {
   var receiver = Receiver(spectrum_layout())
-  expect feed(edit receiver, each(Call.all), [0, 1, 1_000_002, 1_000_003])
+  expect spectra_from(edit receiver, each(Call.all), [0, 1, 1_000_002, 1_000_003])
     == ["", "", "lost 0s to {4s * 249_999}", "lost {4s * 250_000} to {4s * 250_000}"]
 }
 
 test "a part that comes too late doesn't mend its reading, and a repeated one doesn't harm it" {
   var receiver = Receiver(spectrum_layout())
   call = each(Call.all)
-  expect feed(edit receiver, call, [0, 2, 1, 3]) == ["", "", "", "lost 0s to 0s"]
-  expect feed(edit receiver, call, [4, 5, 5, 4, 6, 7]) == ["", "", "", "", "", "4s"]
+  expect spectra_from(edit receiver, call, [0, 2, 1, 3]) == ["", "", "", "lost 0s to 0s"]
+  expect spectra_from(edit receiver, call, [4, 5, 5, 4, 6, 7]) == ["", "", "", "", "", "4s"]
 }
-
-type Full {}
 
 test "a visit that fails doesn't lose the parts of its piece" {
   var receiver = Receiver(spectrum_layout())
-  expect receiver.receive_with(frame(0) + frame(1), capture => {
-    if capture.frames.size() > 0 { fail Full {} }
-  }) fails Full {}
-
-  expect feed(edit receiver, each(Call.all), [2, 3]) == ["", "0s"]
+  expect_failed_visit(edit receiver, frame(0) + frame(1))
+  expect spectra_from(edit receiver, each(Call.all), [2, 3]) == ["", "0s"]
 }

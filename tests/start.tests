@@ -1,18 +1,15 @@
 import random
 import weaver { Capture, Receiver, Span }
-import ./model { small_layout, true_frames }
-
-fn feed(edit receiver: Receiver, is_lent: Bool, piece: [u8]) -> Capture {
-  if is_lent { receiver.receive_with(piece, capture => capture) } else { receiver.receive(piece) }
-}
+import ./feeding { Call, feed }
+import ./model { false_frame, small_layout, true_frames }
 
 // Gives a receiver frames 10 and 11 in pieces of 15 bytes, and tells what each capture covers.
 fn starts(first_frame: Int?, ceiling: Int?) -> List<(Bool, Int, Int)> {
   var receiver = Receiver(small_layout(), first_frame)
   receiver.set_ceiling(ceiling)
-  (is_lent, stream) = (each(false, true), true_frames(small_layout(), 10, 12))
+  (call, stream) = (each(Call.all), true_frames(small_layout(), 10, 12))
   stream.chunks(15).map(piece => {
-    capture = feed(edit receiver, is_lent, piece)
+    capture = feed(edit receiver, call, piece)
     (capture.is_start_known, Int(capture.frames.first), Int(capture.frames.end))
   })
 }
@@ -51,9 +48,7 @@ fn any_stream(edit rng: random.Rng) -> (List<u8>, List<Int?>) {
   layout = small_layout()
   for _ in 0..rng.below(6) {
     (counter, is_damaged, byte) = (rng.below(8), rng.below(3) == 0, u8(rng.below(2)))
-    frames = Span { first: counter, end: counter + 1 }
-    readings = model.true_readings(layout, frames).map(bytes => bytes.map(_ => byte))
-    var frame = layout.weave(frames, readings)
+    var frame = false_frame(layout, counter, byte)
     if is_damaged { frame[rng.below(frame.size)] ^= 1 }
     stream.append(frame)
     counters.push(if is_damaged { none } else { counter })
@@ -78,7 +73,7 @@ test "a start is known just when it was given or a frame was believed, and then 
       if counter < (ceiling else 8) { is_known = true }
     }
 
-    capture = feed(edit receiver, rng.below(2) == 0, stream[at..end])
+    capture = feed(edit receiver, Call.all[rng.below(2)], stream[at..end])
     expect capture.is_start_known == is_known and (is_known or capture.frames.size() == 0)
     expect next is none or capture.frames.first == next
     if is_known { next = capture.frames.end }
