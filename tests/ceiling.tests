@@ -1,7 +1,8 @@
 import random
 import weaver { Capture, Layout, Receiver, Span }
 import ./feeding { Call, feed }
-import ./model { false_frame, small_layout, true_frames }
+import ./model { false_frame, true_frames }
+import ./samples { any_layout, small_layout }
 
 fn frame(counter: Int) -> List<u8> { true_frames(small_layout(), counter, counter + 1) }
 
@@ -143,7 +144,7 @@ fn any_pieces(edit rng: random.Rng, layout: Layout) -> List<Piece> {
 
 test "frames at or above the ceiling change nothing but the count of strays" (seed: u32) {
   var rng = random.new(seed), stream = List<u8>()
-  layout = model.any_layout(edit rng)
+  layout = any_layout(edit rng)
   pieces = any_pieces(edit rng, layout)
   for piece in pieces {
     for counter in piece.counters {

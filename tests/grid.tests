@@ -5,9 +5,8 @@ import weaver {
   Capture, Grid, GridError, Link, Rate, Receiver, Sensor, Series, Span, TooManyMissing, WrongFiller,
 }
 import ./feeding { Call, feed_and_visit }
-import ./model { small_layout, spectrum_layout, true_frames }
-
-fn span(first: Int, end: Int) -> Span { Span { first, end } }
+import ./model { true_frames }
+import ./samples { small_layout, span, spectrum_layout }
 
 fn hex(text: Str) -> List<u8> {
   codec.from_hex(text.replace(" ", "")) else panic("it isn't hex")

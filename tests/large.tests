@@ -1,7 +1,8 @@
 // Shapes that the random layouts are too small for, or could miss.
 
-import weaver { Layout, Link, Rate, Sensor, Span }
+import weaver { Layout, Rate, Sensor, Span }
 import ./model
+import ./samples { link_of }
 
 fn layout_of(payload_size: Int, groups: [(Int, Int, Rate)]) -> Layout {
   var sensors = List<Sensor>()
@@ -11,7 +12,7 @@ fn layout_of(payload_size: Int, groups: [(Int, Int, Rate)]) -> Layout {
     }
   }
 
-  weaver.plan(Link { payload_size, frame_rate: Rate.hz(1) }, sensors)
+  weaver.plan(link_of(payload_size), sensors)
 }
 
 // Compares the frames with the model's, and then loses the second frame and separates the rest.

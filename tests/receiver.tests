@@ -1,7 +1,8 @@
 import random
 import weaver { Capture, Receiver, Span }
 import ./feeding { expect_failed_visit }
-import ./model { small_layout, true_frames }
+import ./model { true_frames }
+import ./samples { any_frames, any_layout, small_layout }
 
 test "wherever a stream is cut, the captures join up and miss nothing" (seed: u32) {
   expect_captures_to_join(seed, false)
@@ -13,8 +14,8 @@ test "wherever a stream is cut, each split reading is covered once, whole or as 
 
 fn expect_captures_to_join(seed: u32, has_splits: Bool) {
   var rng = random.new(seed)
-  layout = model.any_layout(edit rng, has_splits)
-  frames = model.any_frames(edit rng, layout, 40)
+  layout = any_layout(edit rng, has_splits)
+  frames = any_frames(edit rng, layout, 40)
   odds_of_loss = if has_splits { [4, 20][rng.below(2)] } else { 4 }
   var stream = List<u8>(), arrived = Set<Int>()
   for counter in frames.first..frames.end {

@@ -1,6 +1,7 @@
 import random
 import weaver { Layout, Rate, Sender, Sensor, Span }
-import ./model { link_of, spectrum_layout }
+import ./model
+import ./samples { any_frames, any_layout, link_of, spectrum_layout }
 
 fn given(first: Str, second: Str) -> List<List<u8>> { [copy first.bytes, copy second.bytes] }
 
@@ -83,8 +84,8 @@ fn as_first_given(
 
 test "whatever a sender is given, each reading is sent as it was when it was begun" (seed: u32) {
   var rng = random.new(seed), first = FirstGiven()
-  layout = model.any_layout(edit rng, true)
-  var next = model.any_frames(edit rng, layout, 60).first, sender = Sender(layout, next)
+  layout = any_layout(edit rng, true)
+  var next = any_frames(edit rng, layout, 60).first, sender = Sender(layout, next)
   for _ in 0..30 {
     count = rng.below([2, 4, 12][rng.below(3)])
     frames = Span { first: next, end: next + count }

@@ -1,6 +1,7 @@
 import random
 import weaver { Span }
-import ./model { small_layout, true_frames }
+import ./model { true_frames }
+import ./samples { any_frames, any_layout, small_layout }
 
 test "whatever happens to some frames, the others keep their sensors and times" (seed: u32) {
   expect_others_to_survive(seed, false)
@@ -14,8 +15,8 @@ test "whatever happens to its frames, a split reading comes back as it was or is
 
 fn expect_others_to_survive(seed: u32, has_splits: Bool) {
   var rng = random.new(seed)
-  layout = model.any_layout(edit rng, has_splits)
-  frames = model.any_frames(edit rng, layout, 150)
+  layout = any_layout(edit rng, has_splits)
+  frames = any_frames(edit rng, layout, 150)
   sent = true_frames(layout, frames.first, frames.end)
   odds = [5, 20, 1000][rng.below(3)]
   var pieces = List<List<u8>>(), arrived = Set<Int>()

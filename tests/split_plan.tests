@@ -1,6 +1,7 @@
 import random
 import weaver { Cause, Layout, Part, Rate, Sensor, Shortfall, Span }
-import ./model { link_of, star_sensors }
+import ./model
+import ./samples { link_of, once_in, star_sensors }
 
 fn shortfall_of(payload_size: Int, sensors: [Sensor], search_limit: Size = 100_000) -> Shortfall? {
   _ = weaver.plan(link_of(payload_size), sensors, search_limit) catch :no_room(shortfall) {
@@ -54,10 +55,6 @@ test "the rules on names, rates and uneven payloads stand" {
   expect weaver.plan(link_of(8), [marked, marked]) fails :duplicate_name("a")
   expect weaver.plan(link_of(8), [Sensor { ..marked, rate: Rate.hz(3) }]) fails :unrelated_rate(_)
   expect weaver.plan(link_of(6), [marked]) fails :uneven_payload(_)
-}
-
-fn once_in(per: Duration, name: Str, width: Int, may_split: Bool = false) -> Sensor {
-  Sensor { name, width, rate: Rate.once_in(per), may_split }
 }
 
 // Plans the sensors, and expects all that this many frames carry to come back.

@@ -1,7 +1,8 @@
 import random
 import weaver { Capture, Rate, Receiver, Sensor, Span }
 import ./feeding { Call, expect_failed_visit, feed_and_visit }
-import ./model { link_of, spectrum_layout, star_sensors, true_frames }
+import ./model { true_frames }
+import ./samples { link_of, spectrum_layout, star_sensors }
 
 fn frame(counter: Int) -> List<u8> { true_frames(spectrum_layout(), counter, counter + 1) }
 

@@ -1,7 +1,8 @@
 import random
 import weaver { Capture, Receiver, Span }
 import ./feeding { Call, feed }
-import ./model { false_frame, small_layout, true_frames }
+import ./model { false_frame, true_frames }
+import ./samples { small_layout }
 
 // Gives a receiver frames 10 and 11 in pieces of 15 bytes, and tells what each capture covers.
 fn starts(first_frame: Int?, ceiling: Int?) -> List<(Bool, Int, Int)> {

@@ -1,7 +1,8 @@
 import codec
 import random
 import weaver { Layout, Rate, Sensor, Span, WrongSize }
-import ./model { small_layout, spectrum_layout, true_frames }
+import ./model { true_frames }
+import ./samples { any_frames, any_layout, link_of, small_layout, spectrum_layout }
 
 fn expect_model_frames(layout: Layout, frames: Span) {
   sent = layout.weave(frames, model.true_readings(layout, frames))
@@ -54,13 +55,13 @@ test "the counter never wraps" {
 
 test "each sensor gets its rate, and no byte is used twice" (seed: u32) {
   var rng = random.new(seed)
-  layout = model.any_layout(edit rng)
+  layout = any_layout(edit rng)
   expect_rates_and_no_overlap(layout)
 }
 
 test "splitting keeps each sensor's rate, and uses no byte twice" (seed: u32) {
   var rng = random.new(seed)
-  expect_rates_and_no_overlap(model.any_layout(edit rng, has_splits: true))
+  expect_rates_and_no_overlap(any_layout(edit rng, has_splits: true))
 }
 
 fn expect_rates_and_no_overlap(layout: Layout) {
@@ -82,8 +83,8 @@ fn expect_rates_and_no_overlap(layout: Layout) {
 
 test "frames hold what the model puts in them" (seed: u32) {
   var rng = random.new(seed)
-  layout = model.any_layout(edit rng)
-  expect_model_frames(layout, model.any_frames(edit rng, layout, 150))
+  layout = any_layout(edit rng)
+  expect_model_frames(layout, any_frames(edit rng, layout, 150))
 }
 
 test "a span calls for each split reading that has a part in it, whole" {
@@ -112,7 +113,7 @@ test "a split reading on the wire" {
 }
 
 test "frames that lie between a reading's parts don't call for it" {
-  layout = weaver.plan(model.link_of(2), [
+  layout = weaver.plan(link_of(2), [
     Sensor { name: "bus", width: 2, rate: Rate.once_in(2s) },
     Sensor { name: "log", width: 4, rate: Rate.once_in(4s), may_split: true },
   ])
@@ -125,8 +126,8 @@ test "frames that lie between a reading's parts don't call for it" {
 
 test "split readings lie where the model puts them, in one call or in several" (seed: u32) {
   var rng = random.new(seed)
-  layout = model.any_layout(edit rng, has_splits: true)
-  frames = model.any_frames(edit rng, layout, 60)
+  layout = any_layout(edit rng, has_splits: true)
+  frames = any_frames(edit rng, layout, 60)
   expect_model_frames(layout, frames)
 
   var sent = List<u8>(), first = frames.first
