@@ -51,23 +51,6 @@ fn expect_captures_to_join(seed: u32, has_splits: Bool) {
     == stream.size - arrived.size * layout.frame_size()
 }
 
-test "without a first frame, the series start with the first that comes" {
-  layout = small_layout()
-  var receiver = Receiver(layout)
-  expect receiver.receive("static").frames.size() == 0
-  expect receiver.receive(true_frames(layout, 7, 9)).frames == Span { first: 7, end: 9 }
-  expect receiver.finish().frames == Span { first: 9, end: 9 }
-}
-
-test "a pass with no frames is one gap, if its start is known" {
-  layout = small_layout()
-  silence = Receiver(layout, 2).finish(6)
-  expect silence.frames == Span { first: 2, end: 6 } and silence.lost_frames == 4
-  model.expect_capture(layout, silence, Set())
-  expect Receiver(layout).finish(6).frames == Span { first: 6, end: 6 }
-  expect Receiver(layout).finish().frames == Span { first: 0, end: 0 }
-}
-
 test "a frame that comes too late is counted, and shifts nothing" {
   layout = small_layout()
   var receiver = Receiver(layout, 0)

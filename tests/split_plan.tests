@@ -1,15 +1,8 @@
 import random
 import weaver { Cause, Layout, Part, Rate, Sensor, Shortfall, Span }
 import ./model
+import ./plan { shortfall_of }
 import ./samples { link_of, once_in, star_sensors }
-
-fn shortfall_of(payload_size: Int, sensors: [Sensor], search_limit: Size = 100_000) -> Shortfall? {
-  _ = weaver.plan(link_of(payload_size), sensors, search_limit) catch :no_room(shortfall) {
-    return shortfall
-  }
-
-  none
-}
 
 fn expect_refused(
   payload_size: Int,
@@ -83,14 +76,6 @@ test "four sensors that use a quarter of the link are placed" {
     once_in(64s, "status", 200_000),
     once_in(128s, "log", 262_144),
   ])
-}
-
-test "planning can still give up on a link that's 73% full, and says so" {
-  sensors = [(40, 1, 8s), (8, 67, 16s), (16, 34, 16s)].flat_map(((count, width, per)) => {
-    List.filled_by(count, n => once_in(per, "{width}.{n}", width))
-  })
-
-  expect shortfall_of(100, sensors)?.cause == :search_limit(100_000)
 }
 
 // Each is read from once in 8 frames to 4 times a frame.

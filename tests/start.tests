@@ -27,12 +27,27 @@ test "a first frame makes the start known at once" {
   expect starts(10, none) == [(true, 10, 10), (true, 10, 11), (true, 11, 12)]
 }
 
-test "a pass that's lost entirely shows either its loss or an unknown start" {
-  unknown = Receiver(small_layout()).finish(100)
-  expect not unknown.is_start_known and unknown.lost_frames == 0
+test "without a first frame, the series start with the first that comes" {
+  layout = small_layout()
+  var receiver = Receiver(layout)
+  expect receiver.receive("static").frames.size() == 0
+  expect receiver.receive(true_frames(layout, 7, 9)).frames == Span { first: 7, end: 9 }
+  expect receiver.finish().frames == Span { first: 9, end: 9 }
+}
 
-  known = Receiver(small_layout(), 0).finish(100)
-  expect known.is_start_known and known.lost_frames == 100
+test "a pass with no frames is one gap, if its start is known" {
+  (first, end) = each((2, 6), (0, 100))
+  silence = Receiver(small_layout(), first).finish(end)
+  expect silence.is_start_known and silence.frames == Span { first, end }
+  expect silence.lost_frames == end - first
+  model.expect_capture(small_layout(), silence, Set())
+}
+
+test "a pass with no frames shows no loss, if its start is unknown" {
+  (end, at) = each<(Int?, Int)>((none, 0), (6, 6), (100, 100))
+  silence = Receiver(small_layout()).finish(end)
+  expect not silence.is_start_known and silence.frames == Span { first: at, end: at }
+  expect silence.lost_frames == 0
 }
 
 test "separating nothing has a known start only if a span was expected" {

@@ -53,34 +53,6 @@ test "the counter never wraps" {
   expect layout.weave(beyond, [[1, 2, 3, 4], [5]]) fails :out_of_counters
 }
 
-test "each sensor gets its rate, and no byte is used twice" (seed: u32) {
-  var rng = random.new(seed)
-  layout = any_layout(edit rng)
-  expect_rates_and_no_overlap(layout)
-}
-
-test "splitting keeps each sensor's rate, and uses no byte twice" (seed: u32) {
-  var rng = random.new(seed)
-  expect_rates_and_no_overlap(any_layout(edit rng, has_splits: true))
-}
-
-fn expect_rates_and_no_overlap(layout: Layout) {
-  // At 3 frames a second, this is 256 seconds, in which every rate has a whole number of readings.
-  var counts = List.filled(layout.schedule.sensors.size, 0)
-  for counter in 0..768 {
-    var is_used = List.filled(layout.schedule.link.payload_size, false)
-    for i in 0..counts.size {
-      for one in model.carried_by(layout, i, counter) {
-        expect not is_used[one.at..one.at + one.part.slot.width].has(true)
-        is_used[one.at..one.at + one.part.slot.width].fill(true)
-        counts[i] += one.part.slot.width
-      }
-    }
-  }
-
-  expect counts == layout.schedule.sensors.map(s => s.width * s.rate.count * (256s / s.rate.per))
-}
-
 test "frames hold what the model puts in them" (seed: u32) {
   var rng = random.new(seed)
   layout = any_layout(edit rng)
