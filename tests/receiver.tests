@@ -1,8 +1,8 @@
 import random
 import weaver { Capture, Receiver, Span }
-import ./feeding { expect_failed_visit }
+import ./feeding { Call, expect_failed_visit, feed }
 import ./model { true_frames }
-import ./samples { any_frames, any_layout, small_layout }
+import ./samples { any_frames, any_layout, small_layout, span }
 
 test "wherever a stream is cut, the captures join up and miss nothing" (seed: u32) {
   expect_captures_to_join(seed, false)
@@ -86,4 +86,41 @@ test "a visit that fails has used up its piece, and the stream goes on" {
   next = receiver.receive_with(true_frames(layout, 4, 6), capture => capture)
   expect next.frames == Span { first: 4, end: 6 }
   model.expect_capture(layout, next, Set.of([4, 5]))
+}
+
+// Frame 5, with these two speeds of the wheel.
+fn fifth_frame(first: u8, second: u8) -> List<u8> {
+  small_layout().weave(span(5, 6), [[0, first, 0, second], []])
+}
+
+test "a counter that's disputed within one piece starts the series, as a gap" {
+  var receiver = Receiver(small_layout())
+  capture = feed(edit receiver, each(Call.all), fifth_frame(1, 2) + fifth_frame(9, 9))
+  expect capture.is_start_known and capture.frames == span(5, 6)
+  expect capture.lost_frames == 1 and capture.conflicts == [5]
+  expect capture.series[0].gaps().map(gap => (gap.first_time, gap.last_time)) == [(5s, 5.5s)]
+}
+
+test "a counter that's disputed in a later piece keeps its readings, and the copy is stray" {
+  var receiver = Receiver(small_layout())
+  call = each(Call.all)
+  wheel = feed(edit receiver, call, fifth_frame(1, 2)).series[0]
+  expect wheel.entries().filter_map(entry => {
+    if entry is :reading(one) { some((one.time, one.bytes.load_be16(0))) } else { none }
+  }) == [(5s, 1), (5.5s, 2)]
+
+  late = feed(edit receiver, call, fifth_frame(9, 9))
+  expect late.frames == span(6, 6) and late.stray_frames == 1 and late.conflicts == []
+}
+
+test "a frame that's cut off isn't counted as skipped until the stream is finished" {
+  layout = small_layout()
+  var receiver = Receiver(layout, 5)
+  piece = true_frames(layout, 5, 7)[..layout.frame_size() + 13]
+  capture = feed(edit receiver, each(Call.all), piece)
+  expect capture.frames == span(5, 6) and capture.skipped_bytes == 0
+
+  last = receiver.finish(3)
+  expect last.is_start_known and last.frames == span(6, 6)
+  expect last.lost_frames == 0 and last.skipped_bytes == 13
 }

@@ -1,13 +1,13 @@
 import random
 import weaver { Layout, Rate, Sender, Sensor, Span }
 import ./model
-import ./samples { any_frames, any_layout, link_of, spectrum_layout }
+import ./samples { any_frames, any_layout, link_of, once_in, spectrum_layout }
 
 fn given(first: Str, second: Str) -> List<List<u8>> { [copy first.bytes, copy second.bytes] }
 
-// Tells what the ground gets of the second sensor.
-fn on_the_ground(layout: Layout, sent: [u8]) -> List<Text> {
-  layout.separate(sent).series[1].entries().map(entry => match entry {
+// Tells what the ground gets of one sensor.
+fn on_the_ground(layout: Layout, sensor: Int, sent: [u8]) -> List<Text> {
+  layout.separate(sent).series[sensor].entries().map(entry => match entry {
     :reading(one) => "{one.time}: {one.bytes.utf8_lossy()}"
     :gap(gap) => "{gap.first_time}: lost"
   })
@@ -18,7 +18,7 @@ test "a reading that's begun is finished from the bytes that were given then" {
   var sender = Sender(layout, 0), sent = sender.weave(2, given("abcd", "infrared"))
   sent.append(sender.weave(4, given("efghijkl", "daylightmoonbeam")))
   sent.append(sender.weave(2, given("mnop", "twilight")))
-  expect on_the_ground(layout, sent) == ["0s: infrared", "4s: moonbeam"]
+  expect on_the_ground(layout, 1, sent) == ["0s: infrared", "4s: moonbeam"]
   expect sent
     == layout.weave(Span { first: 0, end: 8 }, given("abcdefghijklmnop", "infraredmoonbeam"))
 }
@@ -46,7 +46,25 @@ test "a reading is kept through frames that have no part of it" {
   var sender = Sender(layout, 0)
   calls = [given("ok", ""), given("", "ABCD"), given("ok", ""), given("", "wxyz")]
   sent = calls.flat_map(readings => sender.weave(1, readings))
-  expect on_the_ground(layout, sent) == ["0s: ABCD"]
+  expect on_the_ground(layout, 1, sent) == ["0s: ABCD"]
+}
+
+test "each of two split sensors finishes its own reading" {
+  layout = weaver.plan(link_of(4), [
+    once_in(2s, "note", 6, may_split: true),
+    once_in(4s, "log", 4, may_split: true),
+  ])
+
+  var sender = Sender(layout, 0)
+  calls = [
+    given("AAAAAA", ""),
+    given("BBBBBB", "bbbb"),
+    given("CCCCCC", ""),
+    given("DDDDDD", "dddd"),
+  ]
+  sent = calls.flat_map(readings => sender.weave(1, readings))
+  expect on_the_ground(layout, 0, sent) == ["0s: AAAAAA", "2s: CCCCCC"]
+  expect on_the_ground(layout, 1, sent) == ["0s: bbbb"]
 }
 
 test "a sender runs out of counters as weaving does, and can still send those that are left" {

@@ -1,8 +1,8 @@
 import codec
 import random
-import weaver { Layout, Rate, Sensor, Span, WrongSize }
+import weaver { Layout, Link, Rate, Sender, Sensor, Span, WrongSize }
 import ./model { true_frames }
-import ./samples { any_frames, any_layout, link_of, small_layout, spectrum_layout }
+import ./samples { any_frames, any_layout, link_of, once_in, small_layout, span, spectrum_layout }
 
 fn expect_model_frames(layout: Layout, frames: Span) {
   sent = layout.weave(frames, model.true_readings(layout, frames))
@@ -19,6 +19,23 @@ test "the frames on the wire" {
   sent = small_layout().weave(Span { first: 2, end: 4 }, [[1, 2, 3, 4, 5, 6, 7, 8], [0xaa]])
   expect codec.hex(sent[..20]) == "faf320" + "0000000002" + "0102aa0003040000" + "bb2c5eec"
   expect codec.hex(sent[20..]) == "faf320" + "0000000003" + "0506000007080000" + "34347db3"
+}
+
+test "marks that split nothing don't change the frames" {
+  marked = small_layout().schedule.sensors.map(one => Sensor { ..one, may_split: true })
+  layout = weaver.plan(link_of(8), marked)
+  expect not layout.schedule.is_split(0) and not layout.schedule.is_split(1)
+  expect codec.hex(layout.weave(span(2, 3), [[1, 2, 3, 4], [0xaa]]))
+    == "faf320" + "0000000002" + "0102aa0003040000" + "bb2c5eec"
+}
+
+test "with no sensors, payloads are zeros, and a lost frame is still counted" {
+  layout = weaver.plan(link_of(4), [])
+  sent = layout.weave(span(0, 3), [])
+  expect sent.size == 48 and sent.chunks(16).all(frame => frame[8..12] == [0, 0, 0, 0])
+
+  capture = layout.separate(sent[..16] + sent[32..])
+  expect capture.series.is_empty() and capture.frames == span(0, 3) and capture.lost_frames == 1
 }
 
 test "readings that don't match the frames are refused" {
@@ -39,6 +56,30 @@ test "readings that don't match the frames are refused" {
   })
 }
 
+test "counters are checked first, then the count of sensors, and then each list in order" {
+  layout = small_layout()
+  limit = layout.frame_limit()
+  expect layout.weave(span(limit, limit + 1), [[1, 2, 3, 4]]) fails :out_of_counters
+
+  var sender = Sender(layout, 0)
+  expect layout.weave(span(0, 1), [[1, 2, 3, 4]]) fails :wrong_sensor_count(1)
+  expect sender.weave(1, [[1, 2, 3, 4]]) fails :wrong_sensor_count(1)
+
+  expect layout.weave(span(0, 1), [[1, 2, 3], [4, 5]]) fails :wrong_size(WrongSize {
+    sensor: "wheel",
+    expected: 4,
+    given: 3,
+  })
+
+  expect sender.weave(1, [[1, 2, 3], [4, 5]]) fails :wrong_size(WrongSize {
+    sensor: "wheel",
+    expected: 4,
+    given: 3,
+  })
+
+  expect sender.next_frame == 0
+}
+
 test "a refusal to weave says what was wrong" {
   wrong_size = weaver.WeaveError.wrong_size(WrongSize { sensor: "wheel", expected: 4, given: 3 })
   expect "{wrong_size}" == "these frames carry 4 bytes of wheel, but 3 were given"
@@ -51,6 +92,19 @@ test "the counter never wraps" {
   layout = small_layout()
   beyond = Span { first: layout.frame_limit(), end: layout.frame_limit() + 1 }
   expect layout.weave(beyond, [[1, 2, 3, 4], [5]]) fails :out_of_counters
+}
+
+test "slow frames run out of counters early, and the last one still has its time" {
+  link = Link { payload_size: 1, frame_rate: Rate.once_in(2s) }
+  layout = weaver.plan(link, [once_in(2s, "heat", 1)])
+  limit = layout.frame_limit()
+  expect limit == 576_460_752_303
+  expect layout.weave(span(limit, limit + 1), [[7]]) fails :out_of_counters
+
+  heat = layout.separate(layout.weave(span(limit - 1, limit), [[7]])).series[0]
+  expect heat.entries().list() is [:reading(one)]
+    and one.bytes == [7]
+    and one.time == 1s * 1_152_921_504_604
 }
 
 test "frames hold what the model puts in them" (seed: u32) {
