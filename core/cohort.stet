@@ -1,6 +1,7 @@
 // A cohort is the sensors that ride in the same frames at the same rate. Their readings have the
 // same numbers, times and gaps, so those are worked out once for all of them.
 
+import ./arithmetic { ratios_are_equal }
 import ./pace { Pace }
 import ./schedule { Schedule }
 import ./series { Series, Timeline }

@@ -1,6 +1,7 @@
 // Moves readings between frames and one list for each sensor, with a shuttle for each cohort. Split
 // readings are woven here too.
 
+import ./arithmetic { equal_ratios_compare_alike, quotient_is }
 import ./band { are_bands_of }
 import ./cargo { Cargo, is_frame_of, one_part_counts_alike, stream_has_each_byte, use_byte }
 import ./cohort {
@@ -21,7 +22,7 @@ import ./rides {
 import ./schedule { Schedule, Sensor, sensor_is_sound }
 import ./series { Series, empty_series }
 import ./shuffles { grows_toward, is_part_of }
-import ./shuttle { Rides, Shuttle, are_inside, quotient_is }
+import ./shuttle { Rides, Shuttle, are_inside }
 import ./slot { PayloadSize, Position, Slot, Span, max_frames }
 import ./split { Split, are_splits_of, place_in_frames, splits_of }
 

@@ -1,8 +1,9 @@
 // Shows that any way to put needs in rows is one that the puzzle's moves can reach. Nothing here
 // runs.
 
+import ./arithmetic { smaller_power_divides }
 import ./placement { Need }
-import ./puzzle { Puzzle, is_fastest_first, smaller_power_divides }
+import ./puzzle { Puzzle, is_fastest_first }
 
 // A need's first row, and where it starts in each of its rows.
 pub data Spot { row: Int, column: Int }

@@ -6,10 +6,11 @@
 // The slots that it finds aren't trusted, since `schedule` checks them. Nothing could check that
 // there are none, so that's proved.
 
+import ./arithmetic { halves_add_up }
 import ./packing { can_be_packed, packings_have_moves }
 import ./puzzle {
-  Puzzle, a_move_loses_its_waste, finishing_takes_spares, is_fastest_first, smaller_power_divides,
-  spare_at_the_start, twins_can_swap,
+  Puzzle, a_move_loses_its_waste, finishing_takes_spares, is_fastest_first, spare_at_the_start,
+  twins_can_swap,
 }
 import ./reserve { Reserve }
 import ./slot { Position, Slot, Width }

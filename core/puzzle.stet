@@ -4,6 +4,7 @@
 // all that come later. A state is then just a tally: `tally[size]` is how many rows of the cycle
 // have that many free bytes. A move picks a size, and takes a need's bytes from some of those rows.
 
+import ./arithmetic { a_cut_spoils_one_piece }
 import ./placement { Need }
 import ./slot { Width }
 
@@ -128,16 +129,6 @@ pub proof fn a_move_loses_its_waste(
   a_cut_spoils_one_piece(size, need.width, width, turns)
 }
 
-proof fn a_cut_spoils_one_piece(size: Int, cut: Width, width: Width, turns: Int) {
-  require cut <= size
-  claim turns * (size / width)
-    == turns * ((size - cut) / width)
-      + cut / width * turns
-      + if size % width < cut % width { turns } else { 0 }
-
-  prove size / width == (size - cut) / width + cut / width + Int(size % width < cut % width)
-}
-
 proof fn rows_bring_their_pieces(before: [Int], after: [Int], size: Int, rows: Int, width: Width) {
   require 0 <= size < before.size, after.size == before.size
   require every at, count in after {
@@ -189,10 +180,4 @@ pub proof fn twins_can_swap(puzzle: Puzzle, tally: [Int], done: Int, first: Int,
   prove puzzle.after(swapped, need, first)
     == puzzle.after(puzzle.after(tally, need, first), need, second)
   prove puzzle.wins(swapped, done + 1, first)
-}
-
-pub proof fn smaller_power_divides(small: Int, large: Int) {
-  require 0 < small <= large <= Int.max_value(), small.is_power_of_two(), large.is_power_of_two()
-  claim large % small == 0
-  claim small == large or (2 * small <= large and (2 * small).is_power_of_two())
 }

@@ -1,5 +1,6 @@
 // Gives each sensor a slot, or explains why it can't. The rules about slots are claims on Schedule.
 
+import ./arithmetic { smaller_power_divides }
 import ./bulk {
   parts_share_the_stream, used_by, used_in, whole_periods_use_the_width,
   a_stretch_has_its_first_reading,
@@ -12,7 +13,6 @@ import ./packing { Packing, Spot, are_side_by_side, can_be_packed }
 import ./parts { Part, are_kept_apart, are_parts_of, keep_apart, make_up_a_reading, share_no_byte }
 import ./placement { Fit, Need }
 import ./pouring
-import ./puzzle { smaller_power_divides }
 import ./rate { Cadence, Rate, cadence_of }
 import ./refusal { Cause, Refusal, Shortfall, UnevenPayload, UnrelatedRate }
 import ./slot {

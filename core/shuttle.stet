@@ -1,5 +1,6 @@
 // Moves one cohort's readings between frames and series, by shuffles or else one at a time.
 
+import ./arithmetic { powers_divide, quotients_nest }
 import ./band {
   Band, Masks, are_bands_of, bands_of, readings_per_window, window_size, window_stride,
 }

@@ -1,7 +1,7 @@
 // Puts split readings together again, from the frames that were believed.
 
+import ./arithmetic { equal_ratios_compare_alike }
 import ./frame { Arrival, are_whole, can_time }
-import ./loom { equal_ratios_compare_alike }
 import ./pace { Pace }
 import ./parts { Part }
 import ./reception { Reception, has_counter }

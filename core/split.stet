@@ -1,13 +1,13 @@
 // A sensor whose readings travel in several parts. It's in no cohort, since a reading can have a
 // million parts, and a call should only pay for those in its own frames.
 
+import ./arithmetic { quotient_is }
 import ./cargo { Cargo, stream_has_each_part, use_byte }
 import ./frame { checksum_size, header_size }
 import ./pace { Pace }
 import ./parts { Part, are_parts_of, count_in, is_called_for, parts_in, readings_in }
 import ./schedule { Schedule, sensor_is_sound }
 import ./shuffles { grows_toward }
-import ./shuttle { quotient_is }
 import ./slot { PayloadSize, Position, Slot, Span, Width, max_frames, no_reading_is_cut }
 
 part proofs/split

@@ -16,11 +16,6 @@ proof fn one_period_has_one_rate(schedule: Schedule, a: Size, b: Size) {
   )
 }
 
-proof fn ratios_are_equal(p: Int, q: Int, a: Int, b: Int, c: Int, d: Int) {
-  require q > 0, p * a == q * b, p * c == q * d
-  claim a * d == c * b
-}
-
 proof fn readings_go_by_rides(cohort: Cohort, own: Slot, frames: Span) {
   require frames.end <= max_frames
   require own.period == cohort.lead.period, own.offset / cohort.payload_size == cohort.first_ride()

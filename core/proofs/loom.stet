@@ -177,13 +177,6 @@ proof fn readings_have_times(cohort: Cohort, schedule: Schedule, end: Position) 
   equal_ratios_compare_alike(last, rate.per.micros(), rate.count, kept.per.micros(), kept.count)
 }
 
-pub proof fn equal_ratios_compare_alike(n: Int, a: Int, b: Int, c: Int, d: Int) {
-  require b > 0, d > 0, a * d == b * c, n * a < (1 << 60) * b
-  claim n * c < (1 << 60) * d
-
-  prove n * c * b == n * a * d and n * a * d < (1 << 60) * b * d
-}
-
 proof fn neighbors_are_bands(each: Shuttle, first: Int, end: Int) {
   require 0 <= first < end <= each.bands.size
   decreases end

@@ -150,13 +150,6 @@ spec fn Space.is_stuck(self, puzzle: Puzzle) -> Bool {
     and if @steps.is_empty() { @tally() == puzzle.start(@row_size) }
 }
 
-proof fn halves_add_up(rows: Int, need_rows: Position, cycle: Int) {
-  require 1 <= rows < need_rows <= cycle <= Int.max_value()
-  require rows.is_power_of_two(), need_rows.is_power_of_two(), cycle.is_power_of_two()
-  claim 2 * rows <= need_rows and (2 * rows).is_power_of_two()
-  claim cycle / rows == 2 * (cycle / (2 * rows))
-}
-
 proof fn search_begins(puzzle: Puzzle, space: Space) {
   require is_fastest_first(puzzle.needs), puzzle.cycle == (puzzle.needs.last()?.rows else 1)
   require space.row_size >= 0, space.cycle == puzzle.cycle, space.steps.is_empty()

@@ -34,15 +34,6 @@ proof fn windows_divide_rides(cohort: Cohort) {
   prove windows * window_stride(cohort) == cohort.payload_size
 }
 
-proof fn powers_divide(larger: Int, smaller: Int) {
-  require 1 <= smaller <= larger <= 1 << 20, larger.is_power_of_two(), smaller is 1 | 2 | 4 | 8 | 16
-
-  spec ratio = larger / smaller
-  claim ratio * smaller == larger
-    and ratio.trailing_zeros() <= 20
-    and 1 << ratio.trailing_zeros() == ratio
-}
-
 proof fn windows_fill_rides(shuttle: Shuttle, ride_count: Size) {
   spec windows = ride_count << shuttle.window_bits
   claim windows == ride_count * shuttle.windows_per_ride()
@@ -108,11 +99,6 @@ proof fn readings_are_inside(
   claim singly.is_inside(member, batch, size)
 }
 
-pub proof fn quotient_is(whole: Int, size: Int, rest: Int) {
-  require whole >= 0, 0 <= rest < size
-  claim (whole * size + rest) / size == whole and (whole * size + rest) % size == rest
-}
-
 // A byte of a window's field is where it would be if the readings were counted by rides.
 proof fn windows_follow_rides(
   shuttle: Shuttle,
@@ -132,20 +118,9 @@ proof fn windows_follow_rides(
   windows_of(shuttle)
   (windows, width) = (shuttle.windows_per_ride(), Int(member.width))
   in_ride = window % windows * field_size + byte
-  byte_in_ride(window, byte, windows, readings_per_window(cohort), width)
+  quotients_nest(window, byte, windows, readings_per_window(cohort), width)
   prove cohort.place_of(member, in_ride)
     == window % windows * shuttle.stride + cohort.place_of(member, byte)
-}
-
-proof fn byte_in_ride(window: Int, byte: Int, windows: Int, readings: Int, width: Int) {
-  require window >= 0, windows >= 1, readings >= 1, width >= 1, 0 <= byte < readings * width
-
-  spec at = window * (readings * width) + byte
-  spec in_ride = window % windows * (readings * width) + byte
-  claim at / (windows * readings * width) == window / windows
-    and at % (windows * readings * width) == in_ride
-  claim in_ride / width == window % windows * readings + byte / width
-    and in_ride % width == byte % width
 }
 
 proof fn copies_are_pulled(
