@@ -24,10 +24,7 @@ spec fn Layout.is_not_fooled(self, received: [u8], sent: [u8], frames: Span) -> 
 // Whether that frame is there, and doesn't start inside something else that passes the checksum.
 spec fn Layout.has_arrived(self, received: [u8], sent: [u8], n: Int) -> Bool {
   any start in 0..received.size {
-    @has_copy(received, start, sent, n)
-      and every earlier in start - header_size - @format.payload_size + 1..start {
-        every counter: Int { not @format.has_frame(received, earlier, counter) }
-      }
+    @has_copy(received, start, sent, n) and @format.is_in_the_clear(received, start)
   }
 }
 

@@ -109,8 +109,5 @@ proof fn lone_frames_are_found(format: Format, received: [u8], found: [Arrival],
 
 // Whether an intact frame starts here, and not inside something else that passes the checksum.
 spec fn stands_alone(format: Format, received: [u8], start: Int, counter: Int) -> Bool {
-  format.has_frame(received, start, counter)
-    and every earlier in start - header_size - format.payload_size + 1..start {
-      every other: Int { not format.has_frame(received, earlier, other) }
-    }
+  format.has_frame(received, start, counter) and format.is_in_the_clear(received, start)
 }

@@ -186,14 +186,6 @@ pub fn Cohort.ride_from(self, counter: Position) -> Int {
   latest - ((latest - @first_ride()) & (@frames_per_ride() - 1))
 }
 
-// Any frames carry the same reading numbers for each member as for the lead.
-pub proof fn members_share_their_numbers(cohort: Cohort, member: Member, own: Slot, frames: Span) {
-  require cohort.members.has(member), cohort.has_slot(member, own), frames.end <= max_frames
-  claim own.readings_in(frames, cohort.payload_size) == cohort.readings_in(frames)
-
-  readings_go_by_rides(cohort, own, frames)
-}
-
 pub spec fn are_distinct(members: [Member]) -> Bool {
   every a in members {
     every b in members { a.sensor != b.sensor or a == b }

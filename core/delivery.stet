@@ -5,7 +5,7 @@ import ./frame { Arrival, header_size }
 import ./reception { Reception, has_counter, payload_of }
 import ./rides {
   are_rides_of, gaps_make_up_for_rides, is_in_range, is_pulled, is_timeline_of, one_more_frame,
-  place_in_rides, readings_follow_frames, ride_count,
+  place_in_rides, reading_is_before, readings_follow_frames, ride_count,
 }
 import ./series { Series, none_are_lost }
 import ./slot { PayloadSize, Slot, Span }
@@ -204,6 +204,18 @@ pub proof fn slot_follows_cohort(own: Slot, cohort: Cohort, member: Member, numb
   prove 0 <= at <= cohort.payload_size - own.width
   prove own.start(number) == cohort.frame_of(number) * cohort.payload_size + at
   start_gives_the_frame(own, number, cohort.payload_size, cohort.frame_of(number), at)
+}
+
+pub proof fn first_reading_is_shared(cohort: Cohort, member: Member, own: Slot, counter: Int) {
+  require cohort.members.has(member), cohort.has_slot(member, own)
+  claim own.reading_from(counter * cohort.payload_size) == cohort.readings_before(counter)
+
+  number = cohort.readings_before(counter)
+  reading_is_before(cohort, number - 1, counter)
+  reading_is_before(cohort, number, counter)
+  slot_follows_cohort(own, cohort, member, number - 1)
+  slot_follows_cohort(own, cohort, member, number)
+  unfold own.frame_of(number - 1, cohort.payload_size)
 }
 
 proof fn start_gives_the_frame(own: Slot, number: Int, size: PayloadSize, counter: Int, at: Int) {

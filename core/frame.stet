@@ -7,8 +7,10 @@
 
 import crc
 import parallel
+import ./arithmetic { equal_ratios_compare_alike }
+import ./pace { Pace }
 import ./schedule { Schedule }
-import ./slot { PayloadSize, Slot, max_frames }
+import ./slot { PayloadSize, Position, Slot, max_frames }
 
 // Received bytes can be anything, so every index and sum here has to be proved safe.
 must only panic explicitly
@@ -47,6 +49,28 @@ pub data Scan {
 pub spec fn can_time(schedule: Schedule, end: Int) -> Bool {
   rate = schedule.link.frame_rate
   end <= max_frames and end * rate.per.micros() <= (1 << 60) * rate.count
+}
+
+// No reading is sent before it's taken, so if a frame's time fits, so do those of its readings.
+pub proof fn readings_have_times(schedule: Schedule, sensor: Size, pace: Pace, end: Position) {
+  require sensor < schedule.sensors.size, pace.rate.is_same_as(schedule.sensors[sensor].rate)
+  require can_time(schedule, end)
+  claim pace.can_tell(schedule.slots[sensor].reading_from(end * schedule.link.payload_size))
+
+  (own, rate, link) = (schedule.slots[sensor], schedule.sensors[sensor].rate, schedule.link)
+  last = own.reading_from(end * link.payload_size) - 1
+  if last < 0 { return }
+  (ticks, bytes) =
+    (own.period * link.frame_rate.per.micros(), link.payload_size * link.frame_rate.count)
+  prove last * ticks < end * link.payload_size * link.frame_rate.per.micros() <= (1 << 60) * bytes
+  equal_ratios_compare_alike(last, ticks, bytes, rate.per.micros(), rate.count)
+  equal_ratios_compare_alike(
+    last,
+    rate.per.micros(),
+    rate.count,
+    pace.rate.per.micros(),
+    pace.rate.count,
+  )
 }
 
 pub fn Format.of(schedule: Schedule) -> Format {
@@ -107,6 +131,14 @@ pub spec fn Format.has_frame(self, bytes: [u8], start: Int, counter: Int) -> Boo
     and 0 <= counter < @frame_limit
     and bytes.load_be64(start) == 0xfa_f320 * max_frames + counter
     and bytes.load_be32(end) == crc.crc32c_of(@fingerprint, bytes[start..end])
+}
+
+// Whether this position is in the header or payload of nothing that passes the checksum and starts
+// earlier. A frame that starts here can't be missed.
+pub spec fn Format.is_in_the_clear(self, bytes: [u8], start: Int) -> Bool {
+  every earlier in start - header_size - @payload_size + 1..start {
+    every counter: Int { not @has_frame(bytes, earlier, counter) }
+  }
 }
 
 // Whether these are the intact frames that start before `end`, in order. The only ones that may be

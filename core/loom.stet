@@ -1,17 +1,17 @@
 // Moves readings between frames and one list for each sensor, with a shuttle for each cohort. Split
 // readings are woven here too.
 
-import ./arithmetic { equal_ratios_compare_alike, quotient_is }
+import ./arithmetic { quotient_is }
 import ./band { are_bands_of }
 import ./cargo { Cargo, is_frame_of, one_part_counts_alike, stream_has_each_byte, use_byte }
 import ./cohort {
   Cohort, Member, are_distinct, changes_only, cohorts_of, keeps_timelines, share_no_sensor,
 }
 import ./delivery {
-  filled_is_delivered, has_gaps, has_readings, is_delivered, is_filled, is_span_of,
-  place_in_reading, pulling_gives_the_readings, slot_follows_cohort,
+  filled_is_delivered, first_reading_is_shared, has_gaps, has_readings, is_delivered, is_filled,
+  is_span_of, place_in_reading, pulling_gives_the_readings, slot_follows_cohort,
 }
-import ./frame { Format, are_whole, can_time, checksum_size, header_size }
+import ./frame { Format, are_whole, can_time, checksum_size, header_size, readings_have_times }
 import ./parts { count_in, readings_in }
 import ./reception { Reception }
 import ./rides {

@@ -1,7 +1,6 @@
 // Puts split readings together again, from the frames that were believed.
 
-import ./arithmetic { equal_ratios_compare_alike }
-import ./frame { Arrival, are_whole, can_time }
+import ./frame { Arrival, are_whole, can_time, readings_have_times }
 import ./pace { Pace }
 import ./parts { Part }
 import ./reception { Reception, has_counter }
@@ -87,7 +86,7 @@ pub fn splice_all(
         and is_kept(held_in(backlog, i), schedule.parts[i], held_in(old backlog, i), now)
     }
 
-    proof readings_have_times(split, schedule, reception.frames.end)
+    proof readings_have_times(schedule, split.sensor, split.pace, reception.frames.end)
     edit held = backlog.get_or_insert(split.sensor, Unfinished {})
     splice(split, held, reception, received, edit series[split.sensor])
     hold(split, series[split.sensor].span.end, reception, received, edit held)

@@ -154,27 +154,10 @@ proof fn marks_last(cohort: Cohort, reception: Reception, now: [Series], before:
 proof fn times_are_in_range(loom: Loom, reception: Reception) {
   require can_time(loom.schedule, reception.frames.end)
   claim every each in loom.shuttles { is_in_range(each.cohort, reception) } by {
-    readings_have_times(each.cohort, loom.schedule, reception.frames.end)
+    (lead, end) = (each.cohort.members[0], reception.frames.end)
+    readings_have_times(loom.schedule, lead.sensor, each.cohort.pace, end)
+    first_reading_is_shared(each.cohort, lead, loom.schedule.slots[lead.sensor], end)
   }
-}
-
-// No reading is sent before it's taken, so if a frame's time fits, so do those of its readings.
-proof fn readings_have_times(cohort: Cohort, schedule: Schedule, end: Position) {
-  require cohort.agrees_with(schedule), can_time(schedule, end)
-  claim cohort.pace.can_tell(cohort.readings_before(end))
-
-  (member, last, link) = (cohort.members[0], cohort.readings_before(end) - 1, schedule.link)
-  (own, rate, kept) =
-    (schedule.slots[member.sensor], schedule.sensors[member.sensor].rate, cohort.pace.rate)
-  if last < 0 { return }
-  reading_is_before(cohort, last, end)
-  slot_follows_cohort(own, cohort, member, last)
-  prove last * own.period < end * link.payload_size
-  (ticks, bytes) =
-    (own.period * link.frame_rate.per.micros(), link.payload_size * link.frame_rate.count)
-  prove last * ticks < end * link.payload_size * link.frame_rate.per.micros() <= (1 << 60) * bytes
-  equal_ratios_compare_alike(last, ticks, bytes, rate.per.micros(), rate.count)
-  equal_ratios_compare_alike(last, rate.per.micros(), rate.count, kept.per.micros(), kept.count)
 }
 
 proof fn neighbors_are_bands(each: Shuttle, first: Int, end: Int) {

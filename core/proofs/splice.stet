@@ -199,17 +199,3 @@ proof fn times_come_in_order(pace: Pace, earlier: Int, later: Int) {
   require earlier <= later, pace.can_tell(later)
   claim pace.can_tell(earlier)
 }
-
-// No part is sent before its reading is taken, so if a frame's time fits, so does the reading's.
-proof fn readings_have_times(split: Split, schedule: Schedule, end: Position) {
-  require split.agrees_with(schedule), can_time(schedule, end)
-  claim split.pace.can_tell(split.last_slot().reading_from(end * split.payload_size))
-
-  (own, rate, link) = (schedule.slots[split.sensor], split.pace.rate, schedule.link)
-  last = own.reading_from(end * link.payload_size) - 1
-  if last < 0 { return }
-  (ticks, bytes) =
-    (own.period * link.frame_rate.per.micros(), link.payload_size * link.frame_rate.count)
-  prove last * ticks < end * link.payload_size * link.frame_rate.per.micros() <= (1 << 60) * bytes
-  equal_ratios_compare_alike(last, ticks, bytes, rate.per.micros(), rate.count)
-}

@@ -46,18 +46,6 @@ proof fn rides_are_counted(cohort: Cohort, frames: Span) {
     == earlier + if left <= 0 { 0 } else { (left + step - 1) / step }
 }
 
-proof fn first_reading_is_shared(cohort: Cohort, member: Member, own: Slot, counter: Int) {
-  require cohort.members.has(member), cohort.has_slot(member, own)
-  claim own.reading_from(counter * cohort.payload_size) == cohort.readings_before(counter)
-
-  number = cohort.readings_before(counter)
-  reading_is_before(cohort, number - 1, counter)
-  reading_is_before(cohort, number, counter)
-  slot_follows_cohort(own, cohort, member, number - 1)
-  slot_follows_cohort(own, cohort, member, number)
-  unfold own.frame_of(number - 1, cohort.payload_size)
-}
-
 proof fn members_count_alike(cohort: Cohort, member: Member, schedule: Schedule, frames: Span) {
   require cohort.agrees_with(schedule), cohort.members.has(member)
   claim count_in(schedule.parts[member.sensor], frames, schedule.link.payload_size)
