@@ -1,6 +1,7 @@
 // Says what woven frames have to hold, in terms of each sensor's own parts. Nothing here runs.
 
-import ./frame { Format, checksum_size, header_size }
+import ./frame { Format }
+import ./geometry { is_in_payload, position_of }
 import ./parts { Part, called_for_is_counted, count_in, is_called_for }
 import ./schedule { Schedule, is_sound_plan, sensor_is_sound }
 import ./slot { Span, apart_slots_never_overlap }
@@ -195,9 +196,7 @@ pub spec fn Cargo.unsealed(self, first: Int, size: Int) -> List<u8> {
 pub spec fn Cargo.unsealed_byte(self, first: Int, at: Int) -> u8 {
   opaque
   size = @schedule.link.payload_size
-  frame_size = header_size + size + checksum_size
-  in_payload = at % frame_size - header_size
-  if 0 <= in_payload < size { @byte_at((first + at / frame_size) * size + in_payload) } else { 0 }
+  if is_in_payload(size, at) { @byte_at(position_of(size, first, at)) } else { 0 }
 }
 
 // No other part uses a part's bytes, so the stream has all of them.

@@ -11,7 +11,11 @@ import ./delivery {
   filled_is_delivered, first_reading_is_shared, has_gaps, has_readings, is_delivered, is_filled,
   is_span_of, place_in_reading, pulling_gives_the_readings, slot_follows_cohort,
 }
-import ./frame { Format, are_whole, can_time, checksum_size, header_size, readings_have_times }
+import ./frame { Format, are_whole, can_time, header_size, readings_have_times }
+import ./geometry {
+  frame_size_for, is_in_payload, is_in_slot, payload_byte_has_a_position, place_in_frames,
+  position_of,
+}
 import ./parts { count_in, readings_in }
 import ./reception { Reception }
 import ./rides {
@@ -24,7 +28,7 @@ import ./series { Series, empty_series }
 import ./shuffles { grows_toward, is_part_of }
 import ./shuttle { Rides, Shuttle, are_inside }
 import ./slot { PayloadSize, Position, Slot, Span, max_frames }
-import ./split { Split, are_splits_of, place_in_frames, splits_of }
+import ./split { Split, are_splits_of, splits_of }
 
 part proofs/loom, proofs/weaving
 
@@ -327,6 +331,7 @@ fn Loom.weave_block(
 
     weave_cohort(
       each,
+      format,
       first_frame,
       frames,
       readings,
@@ -361,6 +366,7 @@ fn Loom.weave_block(
 // The block is these frames, and the readings start with those of `first_frame`.
 inline fn weave_cohort(
   each: Shuttle,
+  format: Format,
   first_frame: Position,
   frames: Span,
   readings: [List<u8>],
@@ -370,9 +376,8 @@ inline fn weave_cohort(
   edit block: [u8],
 ) {
   spec load = Cargo { schedule, first_frame, readings, begun }
-  proved require each.cohort.agrees_with(schedule),
-    block.size == frames.size() * frame_size_of(each.cohort)
-  proved require load.lasts_until(frames.end)
+  proved require each.cohort.agrees_with(schedule), format.payload_size == each.cohort.payload_size
+  proved require block.size == frames.size() * format.frame_size(), load.lasts_until(frames.end)
   proved require ideal == load.unsealed(frames.first, block.size), is_part_of(block, ideal)
   claim grows_toward(ideal, block, old block)
     and is_aboard(each.cohort, load, frames.first, block, ideal)
@@ -387,8 +392,8 @@ inline fn weave_cohort(
   }
 
   rides = Rides {
-    start: (first - frames.first) * frame_size_of(cohort),
-    stride: cohort.frames_per_ride() * frame_size_of(cohort),
+    start: (first - frames.first) * format.frame_size(),
+    stride: cohort.frames_per_ride() * format.frame_size(),
     count: (frames.end - first).ceil_div(cohort.frames_per_ride()),
     earlier: cohort.readings_in(Span { first: first_frame, end: frames.first }).size(),
   }
@@ -400,8 +405,6 @@ inline fn weave_cohort(
   each.push(rides, readings, ideal, edit block)
   proof carried_are_aboard(cohort, whole, frames, rides, block, ideal)
 }
-
-fn frame_size_of(cohort: Cohort) -> Size { header_size + cohort.payload_size + checksum_size }
 
 pub spec fn Loom.has_sensors(self, series: [Series]) -> Bool {
   series.size == @schedule.sensors.size

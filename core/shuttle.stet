@@ -7,6 +7,7 @@ import ./band {
 import ./cohort { Cohort, Member, are_distinct, can_hold, changes_only, keeps_timelines }
 import ./frame { checksum_size, header_size }
 import ./gather { source_of }
+import ./geometry { frame_size_for }
 import ./rides { is_pulled, place_in_rides }
 import ./series { Series }
 import ./shuffles { Batch, Columns, batch_size, grows_toward, has_window, is_part_of }
@@ -94,9 +95,8 @@ inline fn Shuttle.start_of(self, window: Int, start_of_ride: fn(Int) -> Int) -> 
 
 // Whether each ride is a whole frame, and their payloads together are no more than was received.
 pub spec fn are_inside(rides: [Size], cohort: Cohort, size: Int) -> Bool {
-  rides.size * cohort.payload_size <= size and every start in rides {
-    start + header_size + cohort.payload_size + checksum_size <= size
-  }
+  rides.size * cohort.payload_size <= size
+    and every start in rides { start + frame_size_for(cohort.payload_size) <= size }
 }
 
 // Fills the batch with the windows of received rides, from `first` on.

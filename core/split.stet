@@ -4,6 +4,7 @@
 import ./arithmetic { quotient_is }
 import ./cargo { Cargo, stream_has_each_part, use_byte }
 import ./frame { checksum_size, header_size }
+import ./geometry { frame_size_for, place_in_frames }
 import ./pace { Pace }
 import ./parts { Part, are_parts_of, count_in, is_called_for, parts_in, readings_in }
 import ./schedule { Schedule, sensor_is_sound }

@@ -8,16 +8,6 @@ pub spec fn Split.can_push(self, load: Cargo, frames: Span, ideal: [u8]) -> Bool
     and ideal == load.unsealed(frames.first, frames.size() * frame_size_for(@payload_size))
 }
 
-spec fn frame_size_for(payload_size: Int) -> Int { header_size + payload_size + checksum_size }
-
-// Where a byte of the stream lies in the frames from `first` on.
-pub spec fn place_in_frames(position: Int, first: Int, payload_size: PayloadSize) -> Int {
-  opaque
-  (position / payload_size - first) * frame_size_for(payload_size)
-    + header_size
-    + position % payload_size
-}
-
 // Whether each byte that the sensor uses in these frames is as it should end up.
 pub spec fn Split.is_aboard(self, frames: Span, block: [u8], ideal: [u8]) -> Bool {
   every position in frames.first * @payload_size..frames.end * @payload_size {

@@ -1,13 +1,5 @@
 part of loom
 
-// Whether a byte of the frames from `first` on is in this slot.
-spec fn is_in_slot(own: Slot, payload_size: Int, first: Int, at: Int) -> Bool {
-  opaque
-  frame_size = header_size + max(payload_size, 0) + checksum_size
-  in_payload = at % frame_size - header_size
-  0 <= in_payload < payload_size and own.uses((first + at / frame_size) * payload_size + in_payload)
-}
-
 // Whether each byte of the members' slots is as it should end up.
 spec fn is_aboard(cohort: Cohort, load: Cargo, first: Int, block: [u8], ideal: [u8]) -> Bool {
   every member in cohort.members {
@@ -26,15 +18,16 @@ spec fn is_aboard(cohort: Cohort, load: Cargo, first: Int, block: [u8], ideal: [
 
 spec fn are_rides_in(rides: Rides, cohort: Cohort, frames: Span) -> Bool {
   rides.start
-      == (cohort.ride(cohort.rides_before(frames.first)) - frames.first) * frame_size_of(cohort)
-    and rides.stride == cohort.frames_per_ride() * frame_size_of(cohort)
+      == (cohort.ride(cohort.rides_before(frames.first)) - frames.first)
+        * frame_size_for(cohort.payload_size)
+    and rides.stride == cohort.frames_per_ride() * frame_size_for(cohort.payload_size)
     and rides.count == cohort.rides_before(frames.end) - cohort.rides_before(frames.first)
 }
 
 // Where a reading starts in the frames from `first` on.
 spec fn place_in_block(cohort: Cohort, own: Slot, first: Int, number: Int) -> Int {
   opaque
-  (cohort.frame_of(number) - first) * frame_size_of(cohort)
+  (cohort.frame_of(number) - first) * frame_size_for(cohort.payload_size)
     + header_size
     + own.start(number).floor_mod(cohort.payload_size)
 }
@@ -82,7 +75,8 @@ proof fn rides_reach_the_slot(
   (ride, turn) = (reading / per_ride, reading % per_ride)
   slot_follows_cohort(own, cohort, member, number)
   reading_has_a_ride(cohort, frames.first, ride, turn)
-  prove rides.starts()[ride] == (cohort.frame_of(number) - frames.first) * frame_size_of(cohort)
+  prove rides.starts()[ride]
+    == (cohort.frame_of(number) - frames.first) * frame_size_for(cohort.payload_size)
   quotient_is(ride, per_ride * width, turn * width + byte)
   place_in_reading(cohort, member, turn, turn * width + byte)
 }
@@ -111,14 +105,14 @@ proof fn block_has_the_stream(
   require frames.has(cohort.frame_of(number)), 0 <= byte < member.width
 
   spec at = place_in_block(cohort, own, frames.first, number) + byte
-  claim 0 <= at < frames.size() * frame_size_of(cohort)
+  claim 0 <= at < frames.size() * frame_size_for(cohort.payload_size)
   claim load.unsealed_byte(frames.first, at) == load.byte_at(own.start(number) + byte)
 
   slot_follows_cohort(own, cohort, member, number)
   in_payload = own.start(number).floor_mod(cohort.payload_size)
   quotient_is(
     cohort.frame_of(number) - frames.first,
-    frame_size_of(cohort),
+    frame_size_for(cohort.payload_size),
     header_size + in_payload + byte,
   )
 }
@@ -137,7 +131,7 @@ proof fn rides_want_the_readings(
   require rides.earlier
     == cohort.readings_before(frames.first) - cohort.readings_before(load.first_frame)
 
-  spec ideal = load.unsealed(frames.first, frames.size() * frame_size_of(cohort))
+  spec ideal = load.unsealed(frames.first, frames.size() * frame_size_for(cohort.payload_size))
   claim rides.should_carry(member, cohort, load.readings, ideal)
 
   (own, width) = (load.schedule.slots[member.sensor], Int(member.width))
@@ -160,14 +154,9 @@ proof fn rides_want_the_readings(
   }
 }
 
-spec fn position_of(payload_size: Int, first: Int, at: Int) -> Int {
-  frame_size = header_size + max(payload_size, 0) + checksum_size
-  (first + at / frame_size) * payload_size + at % frame_size - header_size
-}
-
 proof fn slot_byte_has_a_reading(cohort: Cohort, member: Member, own: Slot, frames: Span, at: Int) {
   require cohort.members.has(member), cohort.has_slot(member, own)
-  require 0 <= at < frames.size() * frame_size_of(cohort),
+  require 0 <= at < frames.size() * frame_size_for(cohort.payload_size),
     is_in_slot(own, cohort.payload_size, frames.first, at)
 
   spec position = position_of(cohort.payload_size, frames.first, at)
@@ -178,13 +167,14 @@ proof fn slot_byte_has_a_reading(cohort: Cohort, member: Member, own: Slot, fram
   slot_follows_cohort(own, cohort, member, number)
   in_payload = own.start(number).floor_mod(cohort.payload_size)
   prove own.start(number) == cohort.frame_of(number) * cohort.payload_size + in_payload
-  prove cohort.frame_of(number) == frames.first + at / frame_size_of(cohort)
-  prove 0 <= at / frame_size_of(cohort) < frames.size()
+  prove cohort.frame_of(number) == frames.first + at / frame_size_for(cohort.payload_size)
+  prove 0 <= at / frame_size_for(cohort.payload_size) < frames.size()
   readings_follow_frames(cohort, frames.first, frames.end)
 }
 
 proof fn none_are_aboard(cohort: Cohort, load: Cargo, frames: Span, block: [u8], ideal: [u8]) {
-  require cohort.agrees_with(load.schedule), block.size == frames.size() * frame_size_of(cohort)
+  require cohort.agrees_with(load.schedule),
+    block.size == frames.size() * frame_size_for(cohort.payload_size)
   require cohort.rides_before(frames.first) == cohort.rides_before(frames.end)
   claim is_aboard(cohort, load, frames.first, block, ideal)
 
@@ -206,7 +196,7 @@ proof fn carried_are_aboard(
   ideal: [u8],
 ) {
   require cohort.agrees_with(load.schedule),
-    block.size == frames.size() * frame_size_of(cohort),
+    block.size == frames.size() * frame_size_for(cohort.payload_size),
     are_rides_in(rides, cohort, frames)
   require every member in cohort.members {
     rides.carry(member, cohort, 0, rides.count * cohort.readings_per_ride(), block, ideal)
@@ -237,7 +227,7 @@ proof fn all_are_aboard(loom: Loom, load: Cargo, frames: Span, block: [u8]) {
   spec ideal = load.unsealed(first, block.size)
 
   require identical(load.schedule, loom.schedule), is_part_of(block, ideal)
-  require block.size == frames.size() * (header_size + size + checksum_size)
+  require block.size == frames.size() * frame_size_for(size)
   require every each in loom.shuttles { is_aboard(each.cohort, load, first, block, ideal) }
   require every split in loom.splits { split.is_aboard(frames, block, ideal) }
 
@@ -256,10 +246,6 @@ proof fn all_are_aboard(loom: Loom, load: Cargo, frames: Span, block: [u8]) {
       unused_byte_is_zero(load, first, at)
     }
   }
-}
-
-spec fn is_in_payload(size: PayloadSize, at: Int) -> Bool {
-  0 <= at % (header_size + size + checksum_size) - header_size < size
 }
 
 proof fn split_byte_is_aboard(
@@ -318,16 +304,6 @@ proof fn unused_byte_is_zero(load: Cargo, first: Int, at: Int) {
     or every own in load.schedule.parts { not use_byte(own, position_of(size, first, at)) }
 
   claim load.unsealed_byte(first, at) == 0
-}
-
-proof fn payload_byte_has_a_position(size: PayloadSize, frames: Span, at: Int) {
-  spec frame_size = header_size + size + checksum_size
-
-  require 0 <= at < frames.size() * frame_size, is_in_payload(size, at)
-
-  spec position = position_of(size, frames.first, at)
-  claim frames.first * size <= position < frames.end * size
-  claim place_in_frames(position, frames.first, size) == at
 }
 
 proof fn sealing_finishes_a_frame(load: Cargo, format: Format, start: Size, n: Int, size: Size) {
