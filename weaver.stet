@@ -21,9 +21,9 @@ import ./core/refusal
 import ./core/schedule { sensor_is_sound }
 import ./core/series
 import ./core/slot
-import ./core/splice { Backlog, Unfinished, held_in, is_backlog_of, splice_all }
-import ./core/split { has_whole_readings, keep_unfinished }
-import ./core/splitting { default_search_limit }
+import ./core/split_plan { default_search_limit }
+import ./core/split_receive { Backlog, Unfinished, held_in, is_backlog_of, splice_all }
+import ./core/split_send { has_whole_readings, keep_unfinished }
 import ./core/supply {
   Supply, copies_supply_the_same, is_kept, is_spliced, parts_come_back_unchanged, were_sent,
   what_came_is_used,

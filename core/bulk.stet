@@ -7,7 +7,7 @@ import ./reception { has_counter }
 import ./schedule { Schedule, sound_for_all_time, sensor_is_sound }
 import ./series { Series, bytes_are_counted }
 import ./slot { PayloadSize, Slot, Span, max_frames, no_reading_is_cut }
-import ./splice { Backlog, held_in }
+import ./split_receive { Backlog, held_in }
 import ./supply { Supply, is_spliced }
 
 // How many bytes of the stream a slot uses before this position.

@@ -29,6 +29,7 @@ import ./shuffles { grows_toward, is_part_of }
 import ./shuttle { Rides, Shuttle, are_inside }
 import ./slot { PayloadSize, Position, Slot, Span, max_frames }
 import ./split { Split, are_splits_of, splits_of }
+import ./split_send
 
 part proofs/loom, proofs/weaving
 
@@ -344,10 +345,19 @@ fn Loom.weave_block(
 
   for i, split in @splits {
     invariant every each in @shuttles { is_aboard(each.cohort, load, first, block, ideal) }
-    invariant every done in 0..i { @splits[done].is_aboard(frames, block, ideal) }
+    invariant every done in 0..i { split_send.is_aboard(@splits[done], frames, block, ideal) }
 
     prove load.has_enough(frames.end)
-    split.push(first_frame, frames, readings, begun, proof_only(@schedule), ideal, edit block)
+    split_send.push(
+      split,
+      first_frame,
+      frames,
+      readings,
+      begun,
+      proof_only(@schedule),
+      ideal,
+      edit block,
+    )
   }
 
   proof all_are_aboard(self, load, frames, block)

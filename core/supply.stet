@@ -7,7 +7,7 @@ import ./reception { Reception, has_counter, payload_of }
 import ./schedule { sensor_is_sound }
 import ./series { Series }
 import ./slot { PayloadSize, Span }
-import ./splice { Unfinished }
+import ./split_receive { Unfinished }
 
 // The frames that one capture can use.
 pub spec data Supply {

@@ -229,7 +229,7 @@ proof fn all_are_aboard(loom: Loom, load: Cargo, frames: Span, block: [u8]) {
   require identical(load.schedule, loom.schedule), is_part_of(block, ideal)
   require block.size == frames.size() * frame_size_for(size)
   require every each in loom.shuttles { is_aboard(each.cohort, load, first, block, ideal) }
-  require every split in loom.splits { split.is_aboard(frames, block, ideal) }
+  require every split in loom.splits { split_send.is_aboard(split, frames, block, ideal) }
 
   claim every at, byte in block { byte == ideal[at] } by {
     position = position_of(size, first, at)
@@ -260,7 +260,7 @@ proof fn split_byte_is_aboard(
   spec size = schedule.link.payload_size
 
   require are_splits_of(splits, schedule),
-    every split in splits { split.is_aboard(frames, block, ideal) }
+    every split in splits { split_send.is_aboard(split, frames, block, ideal) }
   require 0 <= sensor < schedule.parts.size, schedule.is_split(sensor)
   require frames.first * size <= position < frames.end * size,
     use_byte(schedule.parts[sensor], position)

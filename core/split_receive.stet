@@ -1,4 +1,4 @@
-// Puts split readings together again, from the frames that were believed.
+// Receives split readings: puts them together again, from the frames that were believed.
 
 import ./frame { Arrival, are_whole, can_time, readings_have_times }
 import ./pace { Pace }
@@ -10,7 +10,7 @@ import ./slot { PayloadSize, Position, Slot, Span, max_frames, no_reading_is_cut
 import ./split { Split, are_splits_of }
 import ./supply { Supply, is_kept, is_spliced }
 
-part proofs/splice
+part proofs/split_receive
 
 // The first `part_count` parts of a reading, end to end.
 pub data Unfinished { number: Position = 0, part_count: Size = 0, bytes: List<u8> = [] }

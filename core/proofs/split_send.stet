@@ -1,18 +1,18 @@
-part of split
+part of split_send
 
 // Whether `ideal` is how these frames should end up, and the cargo has this sensor's readings.
-pub spec fn Split.can_push(self, load: Cargo, frames: Span, ideal: [u8]) -> Bool {
-  @agrees_with(load.schedule)
+pub spec fn can_push(split: Split, load: Cargo, frames: Span, ideal: [u8]) -> Bool {
+  split.agrees_with(load.schedule)
     and 0 <= load.first_frame <= frames.first
-    and load.has_each_called_for(@sensor, frames.end)
-    and ideal == load.unsealed(frames.first, frames.size() * frame_size_for(@payload_size))
+    and load.has_each_called_for(split.sensor, frames.end)
+    and ideal == load.unsealed(frames.first, frames.size() * frame_size_for(split.payload_size))
 }
 
 // Whether each byte that the sensor uses in these frames is as it should end up.
-pub spec fn Split.is_aboard(self, frames: Span, block: [u8], ideal: [u8]) -> Bool {
-  every position in frames.first * @payload_size..frames.end * @payload_size {
-    at = place_in_frames(position, frames.first, @payload_size)
-    not use_byte(@parts, position) or block.get(at) == ideal.get(at)
+pub spec fn is_aboard(split: Split, frames: Span, block: [u8], ideal: [u8]) -> Bool {
+  every position in frames.first * split.payload_size..frames.end * split.payload_size {
+    at = place_in_frames(position, frames.first, split.payload_size)
+    not use_byte(split.parts, position) or block.get(at) == ideal.get(at)
   }
 }
 
@@ -51,7 +51,7 @@ proof fn part_is_wanted(
   source: [u8],
   from: Int,
 ) {
-  require split.can_push(load, frames, ideal),
+  require can_push(split, load, frames, ideal),
     0 <= k < split.parts.size,
     split.sensor < load.readings.size
 
@@ -102,7 +102,7 @@ proof fn written_is_aboard(split: Split, frames: Span, block: [u8], ideal: [u8])
 
   require frames.end <= max_frames
 
-  claim split.is_aboard(frames, block, ideal)
+  claim is_aboard(split, frames, block, ideal)
 
   prove every position in frames.first * size..frames.end * size {
     every part in split.parts {
@@ -164,7 +164,7 @@ proof fn one_reading_is_unfinished(split: Split, frames: Span) {
 // A sender goes on with the reading that it had, or else with all that follows the finished ones.
 proof fn what_is_left_goes_on(split: Split, load: Cargo, frames: Span, finished: Span) {
   require split.agrees_with(load.schedule), load.first_frame == frames.first
-  require split.sensor < load.readings.size, split.is_given(load.readings[split.sensor], frames)
+  require split.sensor < load.readings.size, is_given(split, load.readings[split.sensor], frames)
   require finished.first == split.last_slot().reading_from(frames.first * split.payload_size)
   require finished.end == split.last_slot().reading_from(frames.end * split.payload_size)
 

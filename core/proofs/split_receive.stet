@@ -1,4 +1,4 @@
-part of splice
+part of split_receive
 
 spec fn can_read(split: Split, reception: Reception, size: Int) -> Bool {
   reception.frames.end <= max_frames and are_whole(reception.arrivals, split.payload_size, size)
