@@ -22,7 +22,8 @@ pub const checksum_size = 4
 
 const most_false_markers = 3
 
-pub type PartSize = Size where it > 0
+// How many received bytes one thread searches.
+pub type StretchSize = Size where it > 0
 
 pub type Counter = Int where 0 <= it < max_frames
 
@@ -231,7 +232,12 @@ pub fn Format.seal(self, counter: Counter, edit frame: [u8]) {
 
 // Returns the intact frames in the order that they came, and passes over everything else. The
 // first `claimed` bytes are the end of a frame that an earlier scan found.
-pub fn Format.scan(self, received: [u8], claimed: Size = 0, part_size: PartSize = 1 << 19) -> Scan {
+pub fn Format.scan(
+  self,
+  received: [u8],
+  claimed: Size = 0,
+  stretch_size: StretchSize = 1 << 19,
+) -> Scan {
   require claimed <= checksum_size, claimed <= received.size
   claim never panics
   claim @are_frames_of(result.arrivals, received, 0, received.size)
@@ -244,17 +250,17 @@ pub fn Format.scan(self, received: [u8], claimed: Size = 0, part_size: PartSize 
 
   var arrivals = List<Arrival>(), at: Size = 0
   arrivals.reserve_exact(received.size / @frame_size())
-  part_count = received.size / part_size
-  if part_count > 1 {
-    // Threads search ahead, each from a frame in its own part. A search depends only on where it
-    // starts, so a thread's answer is used if the search from the beginning comes to that frame.
-    for part in parallel.filled_by(
-      part_count,
-      k => @search_part(received, k * part_size, (k + 1) * part_size),
+  stretch_count = received.size / stretch_size
+  if stretch_count > 1 {
+    // Threads search ahead, each from a frame in its own stretch. A search depends only on where
+    // it starts, so a thread's answer is used if the search from the beginning comes to that frame.
+    for found in parallel.filled_by(
+      stretch_count,
+      k => @look_ahead(received, k * stretch_size, (k + 1) * stretch_size),
     ) {
       invariant at <= received.size and @are_frames_of(arrivals, received, 0, at)
 
-      ahead = part else continue
+      ahead = found else continue
       at = @search(received, at, ahead.start, edit arrivals)
       if at == ahead.start {
         arrivals.extend(ahead.arrivals)
@@ -323,16 +329,16 @@ fn Format.search(
   at
 }
 
-// What a search found that began at `start`.
-data Part { start: Size, arrivals: List<Arrival>, resume_at: Size }
+// What a thread found in its stretch of the received bytes, by a search that began at `start`.
+data Lookahead { start: Size, arrivals: List<Arrival>, resume_at: Size }
 
-// Searches from the first frame that starts in a part. A part may begin inside a payload whose
+// Searches from the first frame that starts in a stretch. That may begin inside a payload whose
 // readings look like sync markers, so this soon gives up rather than try a checksum for each.
-fn Format.search_part(self, received: [u8], first: Size, end: Size) -> Part? {
-  claim if result is some(part) {
-    part.start <= part.resume_at <= received.size
-      and @are_frames_of(part.arrivals, received, part.start, part.resume_at)
-      and @can_resume_at(part.resume_at, part.arrivals, received.size)
+fn Format.look_ahead(self, received: [u8], first: Size, end: Size) -> Lookahead? {
+  claim if result is some(ahead) {
+    ahead.start <= ahead.resume_at <= received.size
+      and @are_frames_of(ahead.arrivals, received, ahead.start, ahead.resume_at)
+      and @can_resume_at(ahead.resume_at, ahead.arrivals, received.size)
   }
 
   var false_markers = 0
@@ -342,7 +348,7 @@ fn Format.search_part(self, received: [u8], first: Size, end: Size) -> Part? {
     if @counter_if_intact(frame) is not none {
       var arrivals = List<Arrival>()
       resume_at = @search(received, start, end, edit arrivals)
-      return Part { start, arrivals, resume_at }
+      return Lookahead { start, arrivals, resume_at }
     }
 
     if false_markers == most_false_markers { break }

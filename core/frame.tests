@@ -99,7 +99,7 @@ fn overlapping_frames(counter: Counter) -> List<u8> {
   out
 }
 
-test "a scan in parts of any size finds what the plain scan does" (seed: u32) {
+test "a scan in stretches of any size finds what the plain scan does" (seed: u32) {
   var rng = random.new(seed), received = List<u8>()
   for counter in 0..rng.below(40) {
     received.append(match rng.below(8) {
@@ -112,12 +112,12 @@ test "a scan in parts of any size finds what the plain scan does" (seed: u32) {
   }
 
   claimed = min(rng.below(5), received.size)
-  for part_size in [1, 1 + rng.below(20), 1 + rng.below(200), 10_000] {
-    expect format.scan(received, claimed, part_size) == format.plain_scan(received, claimed)
+  for stretch_size in [1, 1 + rng.below(20), 1 + rng.below(200), 10_000] {
+    expect format.scan(received, claimed, stretch_size) == format.plain_scan(received, claimed)
   }
 }
 
-test "a frame that starts inside another is passed over, wherever a part begins" {
+test "a frame that starts inside another is passed over, wherever a stretch begins" {
   received = concat([frame(1), overlapping_frames(2), frame(3)])
   expect format.scan(received[24..40]).arrivals.size == 1
   expect format.scan(received, 0, each(1..30)).arrivals.map(found => Int(found.counter))

@@ -25,7 +25,7 @@ import ./rides {
 }
 import ./schedule { Schedule, Sensor, sensor_is_sound }
 import ./series { Series, empty_series }
-import ./shuffles { grows_toward, is_part_of }
+import ./shuffles { grows_toward, is_draft_of }
 import ./shuttle { Rides, Shuttle, are_inside }
 import ./slot { PayloadSize, Position, Slot, Span, max_frames }
 import ./split { Split, are_splits_of, splits_of }
@@ -238,7 +238,7 @@ pub fn Loom.weave(
   out
 }
 
-// `out` is whole frames from `first_frame` on, and so is each job's part of it.
+// `out` is whole frames from `first_frame` on, and so is each job's stretch of it.
 fn Loom.weave_in_parallel(
   self,
   format: Format,
@@ -254,34 +254,34 @@ fn Loom.weave_in_parallel(
   claim load.is_on_wire(format, 0, out)
 
   spec whole = Cargo { schedule: @schedule, first_frame, readings, begun }
-  out.parallel_chunks(job_size, (start, edit part) => {
+  out.parallel_chunks(job_size, (start, edit stretch) => {
     invariant every at, byte in out { at >= start or byte == whole.wire_byte(format, at) }
 
-    prove every i, byte in part { byte == (old out)[start + i] }
-    @weave_part(format, first_frame, start, readings, begun, edit part)
+    prove every i, byte in stretch { byte == (old out)[start + i] }
+    @weave_stretch(format, first_frame, start, readings, begun, edit stretch)
   })
 }
 
-// The part is whole frames, and is `start` bytes after the start of `first_frame`.
-fn Loom.weave_part(
+// The stretch is whole frames, and is `start` bytes after the start of `first_frame`.
+fn Loom.weave_stretch(
   self,
   format: Format,
   first_frame: Position,
   start: Size,
   readings: [List<u8>],
   begun: [List<u8>],
-  edit part: [u8],
+  edit stretch: [u8],
 ) {
   spec load = Cargo { schedule: @schedule, first_frame, readings, begun }
-  proved require load.lasts_until(first_frame + (start + part.size) / format.frame_size())
+  proved require load.lasts_until(first_frame + (start + stretch.size) / format.frame_size())
   proved require format.payload_size == @schedule.link.payload_size,
-    every byte in part { byte == 0 }
-  claim load.is_on_wire(format, start, part)
+    every byte in stretch { byte == 0 }
+  claim load.is_on_wire(format, start, stretch)
 
   block_size = @frames_per_block(format) * format.frame_size()
   var at: Size = 0
-  while at < part.size {
-    invariant every i, byte in part {
+  while at < stretch.size {
+    invariant every i, byte in stretch {
       byte
         == if i < at {
           Cargo { schedule: @schedule, first_frame, readings, begun }.wire_byte(format, start + i)
@@ -290,8 +290,8 @@ fn Loom.weave_part(
         }
     }
 
-    end = min(at + block_size, part.size)
-    @weave_block(format, first_frame, start + at, readings, begun, edit part[at..end])
+    end = min(at + block_size, stretch.size)
+    @weave_block(format, first_frame, start + at, readings, begun, edit stretch[at..end])
     at = end
   }
 }
@@ -388,7 +388,7 @@ inline fn weave_cohort(
   spec load = Cargo { schedule, first_frame, readings, begun }
   proved require each.cohort.agrees_with(schedule), format.payload_size == each.cohort.payload_size
   proved require block.size == frames.size() * format.frame_size(), load.lasts_until(frames.end)
-  proved require ideal == load.unsealed(frames.first, block.size), is_part_of(block, ideal)
+  proved require ideal == load.unsealed(frames.first, block.size), is_draft_of(block, ideal)
   claim grows_toward(ideal, block, old block)
     and is_aboard(each.cohort, load, frames.first, block, ideal)
 

@@ -20,7 +20,7 @@ import ./slot {
   max_frames, max_payload_size, no_reading_is_cut,
 }
 import ./split_plan {
-  Piece, are_hopeless, are_pieces_of, demands_of, is_piece_of, overflow, share_of, whole_slots,
+  Atom, are_atoms_of, are_hopeless, demands_of, is_atom_of, overflow, share_of, whole_slots,
 }
 
 part proofs/rows, proofs/schedule

@@ -129,7 +129,7 @@ simd fn pull_tiles<n>(masks: Masks, batch: Batch, source: [u8], edit columns: Co
 }
 
 // Whether each byte of the frames is either still 0, or as it should end up.
-pub spec fn is_part_of(frames: [u8], ideal: [u8]) -> Bool {
+pub spec fn is_draft_of(frames: [u8], ideal: [u8]) -> Bool {
   frames.size == ideal.size and every at, byte in frames { byte == 0 or byte == ideal[at] }
 }
 
@@ -155,7 +155,7 @@ pub fn Columns.push(
   ideal: ProofOnly<List<u8>>,
   edit frames: [u8],
 ) {
-  proved require masks.can_gather(), is_part_of(frames, ideal), masks.window_at <= frames.size
+  proved require masks.can_gather(), is_draft_of(frames, ideal), masks.window_at <= frames.size
   proved require every column in 0..window_size / masks.unit {
     @has(masks, batch, ideal[masks.window_at..], column, batch.count)
   }
@@ -184,7 +184,7 @@ simd fn push_tiles<n>(
   edit target: [u8],
 ) {
   require target.size >= window_size
-  proved require masks.unit == window_size / n, masks.can_gather(), is_part_of(target, ideal)
+  proved require masks.unit == window_size / n, masks.can_gather(), is_draft_of(target, ideal)
   proved require every column in 0..n { columns.has(masks, batch, ideal, column, batch.count) }
   claim grows_toward(ideal, target, old target)
   claim every i in 0..batch.count { has_window(masks, batch.starts[i], target, ideal) }
@@ -390,7 +390,7 @@ inline fn merge_half(
   ideal: ProofOnly<List<u8>>,
 ) {
   require 0 <= at <= bytes.size - window_size, 0 <= from <= window_size
-  proved require is_part_of(bytes, ideal), is_window(masks, ideal, at, vector, from)
+  proved require is_draft_of(bytes, ideal), is_window(masks, ideal, at, vector, from)
   claim grows_toward(ideal, bytes, old bytes) and has_window(masks, at, bytes, ideal)
 
   for k in 0..window_size {

@@ -10,7 +10,7 @@ import ./gather { source_of }
 import ./geometry { frame_size_for }
 import ./rides { is_pulled, place_in_rides }
 import ./series { Series }
-import ./shuffles { Batch, Columns, batch_size, grows_toward, has_window, is_part_of }
+import ./shuffles { Batch, Columns, batch_size, grows_toward, has_window, is_draft_of }
 import ./singly
 import ./slot { Span }
 
@@ -315,7 +315,7 @@ pub fn Shuttle.push(
   ideal: ProofOnly<List<u8>>,
   edit frames: [u8],
 ) {
-  proved require is_part_of(frames, ideal)
+  proved require is_draft_of(frames, ideal)
   proved require every member in @cohort.members {
     rides.should_carry(member, @cohort, readings, ideal)
   }
@@ -371,7 +371,7 @@ inline fn Shuttle.push_groups(
   edit frames: [u8],
 ) {
   proved require @can_push(batch, rides, first, readings, ideal),
-    is_part_of(frames, ideal),
+    is_draft_of(frames, ideal),
     readings_per_window(@cohort) == 1
   claim grows_toward(ideal, frames, old frames)
   claim every member in @cohort.members {
@@ -418,7 +418,7 @@ fn Shuttle.push_bands(
   ideal: ProofOnly<List<u8>>,
   edit frames: [u8],
 ) {
-  proved require @can_push(batch, rides, first, readings, ideal), is_part_of(frames, ideal)
+  proved require @can_push(batch, rides, first, readings, ideal), is_draft_of(frames, ideal)
   claim grows_toward(ideal, frames, old frames)
   claim every member in @cohort.members {
     @has_pushed(member, rides, first, first + batch.count, frames, ideal)

@@ -11,27 +11,26 @@ import ./slot { Position, Slot }
 // Changing this changes which slots some sets get, and so the wire format.
 pub const default_search_limit = 100_000
 
-// A need that has to be whole, or one byte of a need that may be split.
-pub data Piece { index: Size, byte: Size, need: Need }
+// What can't be cut any further: a need that has to be whole, or one byte of one that may be split.
+pub data Atom { index: Size, byte: Size, need: Need }
 
-// Whether these are pieces of the needs, in order, with one at least for each need of every row.
-pub spec fn are_pieces_of(pieces: [Piece], needs: [Need]) -> Bool {
-  (every k, piece in pieces {
-    is_piece_of(piece, needs) and every j in 0..k {
-      pieces[j].index < piece.index
-        or (pieces[j].index == piece.index and pieces[j].byte < piece.byte)
+// Whether these are atoms of the needs, in order, with one at least for each need of every row.
+pub spec fn are_atoms_of(atoms: [Atom], needs: [Need]) -> Bool {
+  (every k, atom in atoms {
+    is_atom_of(atom, needs) and every j in 0..k {
+      atoms[j].index < atom.index or (atoms[j].index == atom.index and atoms[j].byte < atom.byte)
     }
   })
     and every i, need in needs {
-      need.rows > 1 or any piece in pieces { piece.index == i }
+      need.rows > 1 or any atom in atoms { atom.index == i }
     }
 }
 
-pub spec fn is_piece_of(piece: Piece, needs: [Need]) -> Bool {
-  needs.get(piece.index) is some(whole)
-    and piece.need.rows == whole.rows
-    and piece.need.width == (if whole.may_split { 1 } else { whole.width })
-    and piece.byte + piece.need.width <= whole.width
+pub spec fn is_atom_of(atom: Atom, needs: [Need]) -> Bool {
+  needs.get(atom.index) is some(whole)
+    and atom.need.rows == whole.rows
+    and atom.need.width == (if whole.may_split { 1 } else { whole.width })
+    and atom.byte + atom.need.width <= whole.width
 }
 
 // How many bytes a need has in every stretch of this many rows.
@@ -55,8 +54,8 @@ pub spec fn are_hopeless(needs: [Need], row_size: Int) -> Bool {
   (any cycle: Int {
     any extra: Int { overflow(needs, row_size, cycle, extra) }
   })
-    or any pieces: List<Piece> {
-      are_pieces_of(pieces, needs) and not can_be_packed(pieces.map(piece => piece.need), row_size)
+    or any atoms: List<Atom> {
+      are_atoms_of(atoms, needs) and not can_be_packed(atoms.map(atom => atom.need), row_size)
     }
 }
 
@@ -163,54 +162,53 @@ fn search(needs: [Need], most_rows: Int, row_size: Int, search_limit: Size) -> O
   claim terminates
   claim if result is :impossible { are_hopeless(needs, row_size) }
 
-  pieces = pieces_of(needs, max(most_rows, 1))
-  outcome = placement.place(pieces.map(piece => piece.need), row_size, search_limit)
+  atoms = atoms_of(needs, max(most_rows, 1))
+  outcome = placement.place(atoms.map(atom => atom.need), row_size, search_limit)
   :placed(found) = outcome else return outcome
   var slots = List<Slot>()
   for k, own in found {
-    if not needs[pieces[k].index].may_split { slots.push(own) }
+    if not needs[atoms[k].index].may_split { slots.push(own) }
   }
 
   :placed(slots)
 }
 
-fn pieces_of(needs: [Need], most_rows: Int) -> List<Piece> {
+fn atoms_of(needs: [Need], most_rows: Int) -> List<Atom> {
   require most_rows >= 1
-  claim are_pieces_of(result, needs)
+  claim are_atoms_of(result, needs)
 
-  var pieces = List<Piece>()
+  var atoms = List<Atom>()
   for index, need in needs {
-    // Each need adds its own pieces after those of the earlier ones.
-    invariant are_pieces_of(pieces, needs[..index])
+    // Each need adds its own atoms after those of the earlier ones.
+    invariant are_atoms_of(atoms, needs[..index])
 
-    spec before = pieces
+    spec before = atoms
     if not need.may_split {
-      pieces.push(Piece { index, byte: 0, need })
+      atoms.push(Atom { index, byte: 0, need })
     } else if need.rows <= most_rows {
       for byte in 0..need.width {
-        // There's a piece for each byte so far.
-        invariant are_added(pieces, before, needs, index) and pieces.size == before.size + byte
+        // There's an atom for each byte so far.
+        invariant are_added(atoms, before, needs, index) and atoms.size == before.size + byte
 
-        pieces.push(Piece { index, byte, need: Need { width: 1, rows: need.rows } })
+        atoms.push(Atom { index, byte, need: Need { width: 1, rows: need.rows } })
       }
     }
 
-    proof one_more_need(pieces, before, needs, index)
+    proof one_more_need(atoms, before, needs, index)
   }
 
-  pieces
+  atoms
 }
 
-// Whether all that was added is pieces of the need at this index, in order.
-spec fn are_added(pieces: [Piece], before: [Piece], needs: [Need], index: Int) -> Bool {
-  before.is_prefix_of(pieces) and every k in before.size..pieces.size {
-    is_piece_of(pieces[k], needs) and pieces[k].index == index and pieces[k].byte == k - before.size
+// Whether all that was added is atoms of the need at this index, in order.
+spec fn are_added(atoms: [Atom], before: [Atom], needs: [Need], index: Int) -> Bool {
+  before.is_prefix_of(atoms) and every k in before.size..atoms.size {
+    is_atom_of(atoms[k], needs) and atoms[k].index == index and atoms[k].byte == k - before.size
   }
 }
 
-proof fn one_more_need(pieces: [Piece], before: [Piece], needs: [Need], index: Int) {
-  require 0 <= index < needs.size, are_pieces_of(before, needs[..index])
-  require are_added(pieces, before, needs, index),
-    needs[index].rows > 1 or pieces.size > before.size
-  claim are_pieces_of(pieces, needs[..index + 1])
+proof fn one_more_need(atoms: [Atom], before: [Atom], needs: [Need], index: Int) {
+  require 0 <= index < needs.size, are_atoms_of(before, needs[..index])
+  require are_added(atoms, before, needs, index), needs[index].rows > 1 or atoms.size > before.size
+  claim are_atoms_of(atoms, needs[..index + 1])
 }

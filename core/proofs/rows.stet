@@ -1,7 +1,7 @@
 part of schedule
 
 // Any arrangement of slots, however it was made, is a packing in the search's rows, and so are any
-// pieces of it. Its rows start with the fastest sensor's readings, or with the frames if no sensor
+// atoms of it. Its rows start with the fastest sensor's readings, or with the frames if no sensor
 // is faster than those.
 
 spec fn are_needs_of(
@@ -22,12 +22,12 @@ spec fn are_needs_of(
 }
 
 // Rows of `size` bytes, the first of which starts at `origin` in the stream.
-data Grid { origin: Position, size: PayloadSize } where origin < size
+data Rows { origin: Position, size: PayloadSize } where origin < size
 
 // The first reading that's in a row.
-spec fn Grid.first_of(self, own: Slot) -> Int { Int(own.offset < @origin) }
+spec fn Rows.first_of(self, own: Slot) -> Int { Int(own.offset < @origin) }
 
-spec fn Grid.spot_of(self, own: Slot) -> Spot {
+spec fn Rows.spot_of(self, own: Slot) -> Spot {
   opaque
 
   claim own.start(@first_of(own)) == @origin + result.row * @size + result.column
@@ -38,7 +38,7 @@ spec fn Grid.spot_of(self, own: Slot) -> Spot {
   Spot { row: at / @size, column: at % @size }
 }
 
-spec fn Grid.holds(self, own: Slot, need: Need) -> Bool {
+spec fn Rows.holds(self, own: Slot, need: Need) -> Bool {
   own.width == need.width and own.period == need.rows * @size
 }
 
@@ -62,12 +62,12 @@ proof fn period_is_whole_rows(
   prove own.period * cadence.readings == link.payload_size * cadence.frames
 }
 
-proof fn frames_end_the_rows(grid: Grid, own: Slot, need: Need) {
-  require grid.holds(own, need), grid.origin == 0, own.is_never_cut(grid.size)
-  claim grid.spot_of(own).column + own.width <= grid.size
+proof fn frames_end_the_rows(rows: Rows, own: Slot, need: Need) {
+  require rows.holds(own, need), rows.origin == 0, own.is_never_cut(rows.size)
+  claim rows.spot_of(own).column + own.width <= rows.size
 
-  row = grid.spot_of(own).row
-  first_reading_is_whole(own, grid.size, row + 1)
+  row = rows.spot_of(own).row
+  first_reading_is_whole(own, rows.size, row + 1)
 }
 
 proof fn first_reading_is_whole(own: Slot, payload_size: PayloadSize, frame: Position) {
@@ -75,13 +75,13 @@ proof fn first_reading_is_whole(own: Slot, payload_size: PayloadSize, frame: Pos
   claim not (own.start(0) < frame * payload_size < own.start(0) + own.width)
 }
 
-proof fn fastest_ends_the_rows(grid: Grid, own: Slot, need: Need, fastest: Slot) {
-  require grid.holds(own, need), fastest.offset == grid.origin, fastest.period == grid.size
+proof fn fastest_ends_the_rows(rows: Rows, own: Slot, need: Need, fastest: Slot) {
+  require rows.holds(own, need), fastest.offset == rows.origin, fastest.period == rows.size
   require own == fastest or own.never_overlaps(fastest) or fastest.never_overlaps(own)
-  claim grid.spot_of(own).column + own.width <= grid.size
+  claim rows.spot_of(own).column + own.width <= rows.size
 
   if own != fastest {
-    readings_are_apart(own, fastest, grid.first_of(own), grid.spot_of(own).row + 1)
+    readings_are_apart(own, fastest, rows.first_of(own), rows.spot_of(own).row + 1)
   }
 }
 
@@ -90,34 +90,34 @@ proof fn readings_are_apart(a: Slot, b: Slot, m: Int, n: Int) {
   claim a.start(m) + a.width <= b.start(n) or b.start(n) + b.width <= a.start(m)
 }
 
-proof fn slots_share_a_row(grid: Grid, a: Slot, a_need: Need, b: Slot, b_need: Need) {
-  require grid.holds(a, a_need), grid.holds(b, b_need), a.never_overlaps(b) or b.never_overlaps(a)
-  require grid.spot_of(a).row % b_need.rows == grid.spot_of(b).row
-  claim are_side_by_side(a_need, grid.spot_of(a), b_need, grid.spot_of(b))
+proof fn slots_share_a_row(rows: Rows, a: Slot, a_need: Need, b: Slot, b_need: Need) {
+  require rows.holds(a, a_need), rows.holds(b, b_need), a.never_overlaps(b) or b.never_overlaps(a)
+  require rows.spot_of(a).row % b_need.rows == rows.spot_of(b).row
+  claim are_side_by_side(a_need, rows.spot_of(a), b_need, rows.spot_of(b))
 
-  row = grid.spot_of(a).row
-  reading = grid.first_of(b) + row / b_need.rows
-  prove b.start(reading) == grid.origin + row * grid.size + grid.spot_of(b).column
+  row = rows.spot_of(a).row
+  reading = rows.first_of(b) + row / b_need.rows
+  prove b.start(reading) == rows.origin + row * rows.size + rows.spot_of(b).column
 }
 
-proof fn slots_make_a_packing(grid: Grid, slots: [Slot], needs: [Need]) {
+proof fn slots_make_a_packing(rows: Rows, slots: [Slot], needs: [Need]) {
   require slots.size == needs.size, slots.size <= 1 << 48
   require every i, own in slots {
-    grid.holds(own, needs[i])
-      and grid.spot_of(own).column + own.width <= grid.size
+    rows.holds(own, needs[i])
+      and rows.spot_of(own).column + own.width <= rows.size
       and every j in 0..i { own.never_overlaps(slots[j]) }
   }
 
-  claim can_be_packed(needs, grid.size)
+  claim can_be_packed(needs, rows.size)
 
-  spots = slots.map(own => grid.spot_of(own))
-  packing = Packing { needs, spots, row_size: grid.size }
+  spots = slots.map(own => rows.spot_of(own))
+  packing = Packing { needs, spots, row_size: rows.size }
   prove every i, spot in spots {
     every j, other in spots {
       if i != j and packing.is_in(j, spot.row) { are_side_by_side(needs[i], spot, needs[j], other) }
     }
   } by {
-    slots_share_a_row(grid, slots[i], needs[i], slots[j], needs[j])
+    slots_share_a_row(rows, slots[i], needs[i], slots[j], needs[j])
   }
 }
 
@@ -136,32 +136,32 @@ spec fn part_with(parts: [Part], byte: Int) -> Int {
   parts.find_where(part => byte < part.end_byte()) else 0
 }
 
-spec fn is_slot_of(own: Slot, piece: Piece, parts: [List<Part>]) -> Bool {
-  parts.get(piece.index) is some(all)
-    and all.get(part_with(all, piece.byte)) is some(part)
-    and part.first_byte <= piece.byte <= part.end_byte() - piece.need.width
-    and own.offset == part.slot.offset + piece.byte - part.first_byte
-    and own.width == piece.need.width
+spec fn is_slot_of(own: Slot, atom: Atom, parts: [List<Part>]) -> Bool {
+  parts.get(atom.index) is some(all)
+    and all.get(part_with(all, atom.byte)) is some(part)
+    and part.first_byte <= atom.byte <= part.end_byte() - atom.need.width
+    and own.offset == part.slot.offset + atom.byte - part.first_byte
+    and own.width == atom.need.width
     and own.period == part.slot.period
 }
 
-spec fn slot_of(piece: Piece, parts: [List<Part>]) -> Slot {
+spec fn slot_of(atom: Atom, parts: [List<Part>]) -> Slot {
   opaque
   nowhere = Slot { offset: 0, width: 1, period: 1 }
-  all = parts.get(piece.index) else return nowhere
-  part = all.get(part_with(all, piece.byte)) else return nowhere
-  if not (part.first_byte <= piece.byte <= part.end_byte() - piece.need.width) { return nowhere }
+  all = parts.get(atom.index) else return nowhere
+  part = all.get(part_with(all, atom.byte)) else return nowhere
+  if not (part.first_byte <= atom.byte <= part.end_byte() - atom.need.width) { return nowhere }
   Slot {
-    offset: part.slot.offset + piece.byte - part.first_byte,
-    width: piece.need.width,
+    offset: part.slot.offset + atom.byte - part.first_byte,
+    width: atom.need.width,
     period: part.slot.period,
   }
 }
 
-proof fn a_piece_has_a_slot(piece: Piece, parts: [List<Part>], needs: [Need], row_size: Int) {
-  require are_in_rows(parts, needs, row_size), is_piece_of(piece, needs)
-  claim is_slot_of(slot_of(piece, parts), piece, parts)
-  claim slot_of(piece, parts).period == piece.need.rows * row_size
+proof fn an_atom_has_a_slot(atom: Atom, parts: [List<Part>], needs: [Need], row_size: Int) {
+  require are_in_rows(parts, needs, row_size), is_atom_of(atom, needs)
+  claim is_slot_of(slot_of(atom, parts), atom, parts)
+  claim slot_of(atom, parts).period == atom.need.rows * row_size
 }
 
 spec fn lies_in(inner: Slot, outer: Slot) -> Bool {
@@ -174,19 +174,13 @@ proof fn insides_never_overlap(a: Slot, a_outer: Slot, b: Slot, b_outer: Slot) {
   claim a.never_overlaps(b)
 }
 
-proof fn pieces_never_overlap(
-  a: Piece,
-  b: Piece,
-  parts: [List<Part>],
-  needs: [Need],
-  row_size: Int,
-) {
-  require are_in_rows(parts, needs, row_size), is_piece_of(a, needs), is_piece_of(b, needs)
+proof fn atoms_never_overlap(a: Atom, b: Atom, parts: [List<Part>], needs: [Need], row_size: Int) {
+  require are_in_rows(parts, needs, row_size), is_atom_of(a, needs), is_atom_of(b, needs)
   require b.index < a.index or (b.index == a.index and b.byte < a.byte)
   claim slot_of(a, parts).never_overlaps(slot_of(b, parts))
 
-  a_piece_has_a_slot(a, parts, needs, row_size)
-  a_piece_has_a_slot(b, parts, needs, row_size)
+  an_atom_has_a_slot(a, parts, needs, row_size)
+  an_atom_has_a_slot(b, parts, needs, row_size)
   (later, earlier) = (slot_of(a, parts), slot_of(b, parts))
   (k, j) = (part_with(parts[a.index], a.byte), part_with(parts[b.index], b.byte))
   if b.index < a.index {
@@ -196,24 +190,24 @@ proof fn pieces_never_overlap(
   }
 }
 
-proof fn pieces_make_a_packing(
+proof fn atoms_make_a_packing(
   link: Link,
   parts: [List<Part>],
   needs: [Need],
   row_size: PayloadSize,
-  pieces: [Piece],
+  atoms: [Atom],
 ) {
-  require are_in_rows(parts, needs, row_size), are_pieces_of(pieces, needs), pieces.size <= 1 << 48
+  require are_in_rows(parts, needs, row_size), are_atoms_of(atoms, needs), atoms.size <= 1 << 48
   require every own in parts {
     every part in own { part.slot.is_never_cut(link.payload_size) }
   }
 
   require row_size == link.payload_size or any need in needs { need.rows == 1 }
 
-  spec wanted = pieces.map(piece => piece.need)
+  spec wanted = atoms.map(atom => atom.need)
   claim can_be_packed(wanted, row_size)
 
-  slots = pieces.map(piece => slot_of(piece, parts))
+  slots = atoms.map(atom => slot_of(atom, parts))
   prove every i, own in slots {
     own.width == wanted[i].width
       and own.period == wanted[i].rows * row_size
@@ -223,23 +217,23 @@ proof fn pieces_make_a_packing(
   prove every i, own in slots {
     every j in 0..i { own.never_overlaps(slots[j]) }
   } by {
-    pieces_never_overlap(pieces[i], pieces[j], parts, needs, row_size)
+    atoms_never_overlap(atoms[i], atoms[j], parts, needs, row_size)
   }
 
   if row_size == link.payload_size {
-    grid = Grid { origin: 0, size: row_size }
-    prove every i, own in slots { grid.spot_of(own).column + own.width <= row_size } by {
-      frames_end_the_rows(grid, own, wanted[i])
+    rows = Rows { origin: 0, size: row_size }
+    prove every i, own in slots { rows.spot_of(own).column + own.width <= row_size } by {
+      frames_end_the_rows(rows, own, wanted[i])
     }
 
-    slots_make_a_packing(grid, slots, wanted)
-  } else if pieces.find_where(piece => piece.need.rows == 1) is some(fastest) {
-    grid = Grid { origin: slots[fastest].offset, size: row_size }
-    prove every i, own in slots { grid.spot_of(own).column + own.width <= row_size } by {
-      fastest_ends_the_rows(grid, own, wanted[i], slots[fastest])
+    slots_make_a_packing(rows, slots, wanted)
+  } else if atoms.find_where(atom => atom.need.rows == 1) is some(fastest) {
+    rows = Rows { origin: slots[fastest].offset, size: row_size }
+    prove every i, own in slots { rows.spot_of(own).column + own.width <= row_size } by {
+      fastest_ends_the_rows(rows, own, wanted[i], slots[fastest])
     }
 
-    slots_make_a_packing(grid, slots, wanted)
+    slots_make_a_packing(rows, slots, wanted)
   }
 }
 
@@ -342,10 +336,10 @@ proof fn arrangements_give_hope(
       arrangements_never_overflow(parts, needs, row_size, cycle, extra)
     }
 
-    prove every pieces: List<Piece> {
-      if are_pieces_of(pieces, needs) { can_be_packed(pieces.map(piece => piece.need), row_size) }
+    prove every atoms: List<Atom> {
+      if are_atoms_of(atoms, needs) { can_be_packed(atoms.map(atom => atom.need), row_size) }
     } by {
-      pieces_make_a_packing(link, parts, needs, row_size, pieces)
+      atoms_make_a_packing(link, parts, needs, row_size, atoms)
     }
   }
 }

@@ -226,7 +226,7 @@ proof fn all_are_aboard(loom: Loom, load: Cargo, frames: Span, block: [u8]) {
   spec (first, size) = (frames.first, load.schedule.link.payload_size)
   spec ideal = load.unsealed(first, block.size)
 
-  require identical(load.schedule, loom.schedule), is_part_of(block, ideal)
+  require identical(load.schedule, loom.schedule), is_draft_of(block, ideal)
   require block.size == frames.size() * frame_size_for(size)
   require every each in loom.shuttles { is_aboard(each.cohort, load, first, block, ideal) }
   require every split in loom.splits { split_send.is_aboard(split, frames, block, ideal) }
