@@ -46,21 +46,21 @@ type Space {
 }
 
 // Keeps every need whole. Gives up once it has taken back more than `search_limit` choices.
-pub fn place(needs: [Need], row_size: Int, search_limit: Size) -> Outcome {
+pub fn place_whole(needs: [Need], row_size: Int, search_limit: Size) -> Outcome {
   claim terminates
   claim if result is :impossible { not can_be_packed(needs, row_size) }
 
   order = placing_order(needs)
   sorted = order.map(i => needs[i])
   proof packings_have_moves(needs, order, sorted, row_size)
-  outcome = search(sorted, row_size, search_limit)
+  outcome = backtrack(sorted, row_size, search_limit)
   :placed(found) = outcome else return outcome
   var slots = List.filled(needs.size, Slot { offset: 0, width: 1, period: 1 })
   for i, own in found { slots[order[i]] = own }
   :placed(slots)
 }
 
-fn search(needs: [Need], row_size: Size, search_limit: Size) -> Outcome {
+fn backtrack(needs: [Need], row_size: Size, search_limit: Size) -> Outcome {
   proved require is_fastest_first(needs)
   claim terminates
   claim if result is :impossible {

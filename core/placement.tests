@@ -26,7 +26,7 @@ fn fits_somehow(needs: [Need], row_size: Int, used: u64) -> Bool {
 }
 
 fn expect_exact(needs: [Need], row_size: Int) {
-  outcome = place(needs, row_size, 100_000)
+  outcome = place_whole(needs, row_size, 100_000)
   :placed(slots) = outcome else {
     expect outcome is :impossible
     expect not fits_somehow(needs, row_size, 0)
@@ -44,7 +44,7 @@ fn expect_exact(needs: [Need], row_size: Int) {
 }
 
 test "slow sensors take turns in the same bytes" {
-  expect place(needs_of([(2, 2), (1, 1), (2, 4), (2, 4)]), 3, 0) == :placed([
+  expect place_whole(needs_of([(2, 2), (1, 1), (2, 4), (2, 4)]), 3, 0) == :placed([
     Slot { offset: 1, width: 2, period: 6 },
     Slot { offset: 0, width: 1, period: 3 },
     Slot { offset: 4, width: 2, period: 12 },
@@ -57,8 +57,8 @@ test "a set that defeats the tightest fit is placed by backtracking" {
   needs = needs_of([(3, 2), (3, 2), (2, 2), (2, 2), (2, 2), (2, 2)])
   expect place_what_fits(needs, 7).map(fit => fit is :left_out)
     == [false, false, false, false, false, true]
-  expect place(needs, 7, 0) is :gave_up
-  expect place(needs, 7, 1) is :placed(_)
+  expect place_whole(needs, 7, 0) is :gave_up
+  expect place_whole(needs, 7, 1) is :placed(_)
   expect_exact(needs, 7)
 }
 
@@ -79,8 +79,8 @@ test "bytes that are reserved make way for slower needs, but are never given up"
 }
 
 test "bytes that add up may still not fit" {
-  expect place(needs_of([(2, 2), (2, 2), (2, 2)]), 3, 0) is :impossible
-  expect place(needs_of([(2, 1), (3, 4)]), 4, 100) is :impossible
+  expect place_whole(needs_of([(2, 2), (2, 2), (2, 2)]), 3, 0) is :impossible
+  expect place_whole(needs_of([(2, 1), (3, 4)]), 4, 100) is :impossible
 }
 
 test "a small set is refused only if no offsets at all would do" (seed: u32) {
@@ -117,6 +117,6 @@ test "a set that was cut from full rows is put back together" (seed: u32) {
   row_size = 1 + rng.below(15)
   var needs = cut_up(edit rng, row_size, 1)
   rng.shuffle(edit needs)
-  expect place(needs, row_size, 100_000) is :placed(_)
+  expect place_whole(needs, row_size, 100_000) is :placed(_)
   expect_exact(needs, row_size)
 }

@@ -167,7 +167,7 @@ fn find_parts(
   (needs, rows_per_frame) = in_rows(sensors, cadences)
   row_size = link.payload_size / rows_per_frame
   proof arrangements_give_hope(link, sensors, cadences, needs, rows_per_frame)
-  cause: Cause = match split_plan.place(needs, row_size, search_limit) {
+  cause: Cause = match split_plan.find_slots(needs, row_size, search_limit) {
     :placed(slots) => return parts_around(slots, needs, row_size, link.payload_size)
     :gave_up => :search_limit(search_limit)
     :impossible => shortage(link, sensors, cadences)
@@ -296,7 +296,7 @@ fn larger_payload(
   var best: List<Slot>? = none
   while high - low > 1 {
     middle = (low + high) / 2
-    if split_plan.place(needs, middle, search_limit) is :placed(slots) {
+    if split_plan.find_slots(needs, middle, search_limit) is :placed(slots) {
       (high, best) = (middle, slots)
     } else {
       low = middle

@@ -1,7 +1,8 @@
 // Finds slots for the needs that have to be whole, such that those that may be split have room too.
 //
 // They fit just when they would if each of those bytes were a need of its own. But there can be
-// millions of bytes, so quicker ways are tried first.
+// millions of bytes, so quicker ways are tried first. `place_as_marked` tries those in order, and
+// `find_slots` decides which marks and limit it's given.
 
 import ./packing { can_be_packed }
 import ./placement { Need, Outcome }
@@ -10,6 +11,9 @@ import ./slot { Position, Slot }
 
 // Changing this changes which slots some sets get, and so the wire format.
 pub const default_search_limit = 100_000
+
+// The `rows` of a need that comes as often as any can.
+const every_row = 1
 
 // What can't be cut any further: a need that has to be whole, or one byte of one that may be split.
 pub data Atom { index: Size, byte: Size, need: Need }
@@ -61,9 +65,13 @@ pub spec fn are_hopeless(needs: [Need], row_size: Int) -> Bool {
 
 // `placed` has the slots of just the needs that have to be whole, in order.
 //
-// Marks can make the search harder, so if it gives up at the default limit, it's tried with fewer.
-// That has to happen at that limit alone, or `search_limit` could decide which slots are found.
-pub fn place(needs: [Need], row_size: Int, search_limit: Size) -> Outcome {
+// Marks can make the search harder, so it makes up to three tries, until one doesn't give up:
+// 1. As marked, within the default limit, or the caller's if that's lower.
+// 2. With fewer marks, within the default limit, unless the caller's is lower.
+// 3. As marked, within the caller's limit, if that's higher.
+// The second has to come at the default limit alone, or `search_limit` could decide which slots are
+// found. If no need can lose its mark, there's just one try, within the caller's limit.
+pub fn find_slots(needs: [Need], row_size: Int, search_limit: Size) -> Outcome {
   claim terminates
   claim if result is :impossible { are_hopeless(needs, row_size) }
 
@@ -101,27 +109,37 @@ fn place_with_fewer_marks(needs: [Need], row_size: Int) -> List<Slot>? {
   slots
 }
 
-// No step follows one that gave up, so a higher limit finds the same slots.
+// Tries four ways, quickest first. No way follows one that gave up, so a higher limit finds the
+// same slots.
 fn place_as_marked(needs: [Need], row_size: Int, search_limit: Size) -> Outcome {
   claim terminates
   claim if result is :impossible { are_hopeless(needs, row_size) }
 
-  if not needs.any(need => need.may_split) { return search(needs, 1, row_size, search_limit) }
+  // With no marks, each need is an atom, and the search is all that there is to do.
+  if not needs.any(need => need.may_split) {
+    return place_atoms(needs, every_row, row_size, search_limit)
+  }
+
+  // 1. Count the bytes.
   if are_too_many(needs, row_size) { return :impossible }
+
+  // 2. Give each need its first choice, and take none back.
   fits = placement.place_what_fits(needs, row_size)
   if not fits.has(:left_out) { return :placed(whole_slots(fits)) }
 
-  // A need that's in every row has no choice to make, so its bytes cost the search little.
-  outcome = search(needs, 1, row_size, search_limit)
+  // 3. Search, and see whether the marked needs have room in what's left. Those that are in every
+  // row have no choice to make, so their bytes can join the search at little cost.
+  outcome = place_atoms(needs, every_row, row_size, search_limit)
   :placed(slots) = outcome else return outcome
   if pouring.has_room(slots, demands_of(needs, row_size)) { return outcome }
 
-  // A need can only be in the way of slower ones. Each of its bytes is a choice, and the search
-  // couldn't take more than `search_limit` of those back.
-  most_rows = (needs.filter(need => not need.may_split).map(need => need.rows).max() else 1) / 2
-  in_the_way = needs.filter(need => need.may_split and 1 < need.rows <= most_rows)
+  // 4. Search with the bytes of each marked need that can be in the way, which is only of slower
+  // ones. Each byte is a choice, and the search couldn't take more than `search_limit` back.
+  slowest_whole = needs.filter(need => not need.may_split).map(need => need.rows).max() else 1
+  slowest_marked = max(slowest_whole / 2, every_row)
+  in_the_way = needs.filter(need => need.may_split and every_row < need.rows <= slowest_marked)
   if in_the_way.sum(need => Int(need.width)) > search_limit { return :gave_up }
-  search(needs, most_rows, row_size, search_limit)
+  place_atoms(needs, slowest_marked, row_size, search_limit)
 }
 
 pub fn whole_slots(fits: [placement.Fit]) -> List<Slot> {
@@ -156,14 +174,15 @@ fn are_too_many(needs: [Need], row_size: Int) -> Bool {
   false
 }
 
-// Of the needs that may be split, this leaves out those that come less often than every row and
-// than once in `most_rows`. If there's no way even so, there's none with them.
-fn search(needs: [Need], most_rows: Int, row_size: Int, search_limit: Size) -> Outcome {
+// Searches for the whole needs' slots, among the single bytes of the marked needs that come at
+// least once in `slowest_marked` rows. Slower marked needs are left out, so they may still lack
+// room. But if there's no way without them, there's none with them.
+fn place_atoms(needs: [Need], slowest_marked: Int, row_size: Int, search_limit: Size) -> Outcome {
   claim terminates
   claim if result is :impossible { are_hopeless(needs, row_size) }
 
-  atoms = atoms_of(needs, max(most_rows, 1))
-  outcome = placement.place(atoms.map(atom => atom.need), row_size, search_limit)
+  atoms = atoms_of(needs, slowest_marked)
+  outcome = placement.place_whole(atoms.map(atom => atom.need), row_size, search_limit)
   :placed(found) = outcome else return outcome
   var slots = List<Slot>()
   for k, own in found {
@@ -173,8 +192,8 @@ fn search(needs: [Need], most_rows: Int, row_size: Int, search_limit: Size) -> O
   :placed(slots)
 }
 
-fn atoms_of(needs: [Need], most_rows: Int) -> List<Atom> {
-  require most_rows >= 1
+fn atoms_of(needs: [Need], slowest_marked: Int) -> List<Atom> {
+  require slowest_marked >= 1
   claim are_atoms_of(result, needs)
 
   var atoms = List<Atom>()
@@ -185,7 +204,7 @@ fn atoms_of(needs: [Need], most_rows: Int) -> List<Atom> {
     spec before = atoms
     if not need.may_split {
       atoms.push(Atom { index, byte: 0, need })
-    } else if need.rows <= most_rows {
+    } else if need.rows <= slowest_marked {
       for byte in 0..need.width {
         // There's an atom for each byte so far.
         invariant are_added(atoms, before, needs, index) and atoms.size == before.size + byte
