@@ -58,10 +58,10 @@ pub proof fn no_reading_is_shifted(
     bytes.size == width and every i, byte in bytes { byte == (readings[sensor].get(at + i) else 0) }
   }
 
-  load = Cargo { schedule: layout.schedule, first_frame: frames.first, readings }
+  cargo = layout.cargo_for(frames, readings)
   found = layout.format.scan(received).arrivals
-  found_frames_were_sent(layout, load, frames, sent, received, found)
-  capture_has_the_cargo(layout, load, capture, received, found, Backlog(), sensor, number)
+  found_frames_were_sent(layout, cargo, frames, sent, received, found)
+  capture_has_the_cargo(layout, cargo, capture, received, found, Backlog(), sensor, number)
   prove every part in own {
     counter = part.slot.frame_of(number, size)
     if layout.has_arrived(received, sent, counter - frames.first) {
@@ -70,7 +70,7 @@ pub proof fn no_reading_is_shifted(
   } by {
     arrived_frames_are_found(
       layout,
-      load,
+      cargo,
       frames,
       sent,
       received,
@@ -138,7 +138,7 @@ pub proof fn readings_are_never_mixed(
   number: Int,
 ) {
   spec (layout, received) = (before.layout, before.pending + piece)
-  spec load = Cargo { schedule: layout.schedule, first_frame: frames.first, readings }
+  spec cargo = layout.cargo_for(frames, readings)
 
   require after.has_received(before, piece, capture), sensor < layout.schedule.slots.size
   require frames.first <= capture.frames.first,
@@ -146,13 +146,13 @@ pub proof fn readings_are_never_mixed(
     frames.end <= layout.frame_limit()
   require layout.weave(frames, readings) == sent
   require layout.is_not_fooled(received, sent, frames),
-    holds_what_was_sent(before.backlog, load, sensor)
+    holds_what_was_sent(before.backlog, cargo, sensor)
 
   claim if capture.series[sensor].reading(number) is some(bytes) {
-    bytes.size == layout.schedule.sensors[sensor].width and were_sent(bytes, load, sensor, number)
+    bytes.size == layout.schedule.sensors[sensor].width and were_sent(bytes, cargo, sensor, number)
   }
 
-  claim holds_what_was_sent(after.backlog, load, sensor)
+  claim holds_what_was_sent(after.backlog, cargo, sensor)
 
   prove every found: List<Arrival> {
     if layout.is_capture_of(capture, received, found, before.backlog)
@@ -161,19 +161,19 @@ pub proof fn readings_are_never_mixed(
           before.backlog,
           layout.supply_of(capture, received, found),
         ) {
-      holds_what_was_sent(after.backlog, load, sensor)
+      holds_what_was_sent(after.backlog, cargo, sensor)
         and sensor < capture.series.size
         and if capture.series[sensor].reading(number) is some(bytes) {
           bytes.size == layout.schedule.sensors[sensor].width
-            and were_sent(bytes, load, sensor, number)
+            and were_sent(bytes, cargo, sensor, number)
         }
     }
   } by {
-    found_frames_were_sent(layout, load, frames, sent, received, found)
-    capture_has_the_cargo(layout, load, capture, received, found, before.backlog, sensor, number)
+    found_frames_were_sent(layout, cargo, frames, sent, received, found)
+    capture_has_the_cargo(layout, cargo, capture, received, found, before.backlog, sensor, number)
     backlog_has_the_cargo(
       layout,
-      load,
+      cargo,
       after.backlog,
       before.backlog,
       layout.supply_of(capture, received, found),
@@ -182,80 +182,80 @@ pub proof fn readings_are_never_mixed(
   }
 }
 
-spec fn holds_what_was_sent(backlog: Backlog, load: Cargo, sensor: Int) -> Bool {
+spec fn holds_what_was_sent(backlog: Backlog, cargo: Cargo, sensor: Int) -> Bool {
   held = held_in(backlog, sensor)
-  were_sent(held.bytes, load, sensor, held.number)
+  were_sent(held.bytes, cargo, sensor, held.number)
 }
 
 proof fn backlog_has_the_cargo(
   layout: Layout,
-  load: Cargo,
+  cargo: Cargo,
   after: Backlog,
   before: Backlog,
   supply: Supply,
   sensor: Size,
 ) {
-  require identical(load.schedule, layout.schedule), sensor < layout.schedule.slots.size
+  require identical(cargo.schedule, layout.schedule), sensor < layout.schedule.slots.size
   require is_backlog_of(before, layout.schedule), is_backlog_of(after, layout.schedule)
   require layout.has_kept(after, before, supply),
-    supply.is_true_to(load),
-    holds_what_was_sent(before, load, sensor)
-  claim holds_what_was_sent(after, load, sensor)
+    supply.is_true_to(cargo),
+    holds_what_was_sent(before, cargo, sensor)
+  claim holds_what_was_sent(after, cargo, sensor)
 
   sensor_is_sound(layout.schedule, sensor)
   (held, kept) = (held_in(before, sensor), held_in(after, sensor))
   if layout.schedule.is_split(sensor) {
     unfold is_kept(kept, layout.schedule.parts[sensor], held, supply)
-    parts_come_back_unchanged(load, sensor, supply, held, kept.part_count, kept.number, kept.bytes)
+    parts_come_back_unchanged(cargo, sensor, supply, held, kept.part_count, kept.number, kept.bytes)
   }
 }
 
-spec fn are_loaded(found: [Arrival], load: Cargo, frames: Span, received: [u8]) -> Bool {
+spec fn are_loaded(found: [Arrival], cargo: Cargo, frames: Span, received: [u8]) -> Bool {
   every one in found {
     if frames.has(one.counter) {
-      payload_of(one, received, load.schedule.link.payload_size) == load.payload(one.counter)
+      payload_of(one, received, cargo.schedule.link.payload_size) == cargo.payload(one.counter)
     }
   }
 }
 
 proof fn copies_are_intact(
   layout: Layout,
-  load: Cargo,
+  cargo: Cargo,
   frames: Span,
   sent: [u8],
   received: [u8],
   start: Int,
   counter: Int,
 ) {
-  require layout.is_woven(sent, load, frames),
+  require layout.is_woven(sent, cargo, frames),
     layout.has_copy(received, start, sent, counter - frames.first)
   claim frames.has(counter) and layout.format.has_frame(received, start, counter)
   claim received[start + header_size..start + header_size + layout.format.payload_size]
-    == load.payload(counter)
+    == cargo.payload(counter)
 
   prove frames.has(counter)
 
-  sealed_frames_are_intact(layout.format, counter, load.payload(counter), received, start)
+  sealed_frames_are_intact(layout.format, counter, cargo.payload(counter), received, start)
 }
 
 proof fn found_frames_were_sent(
   layout: Layout,
-  load: Cargo,
+  cargo: Cargo,
   frames: Span,
   sent: [u8],
   received: [u8],
   found: [Arrival],
 ) {
-  require layout.is_woven(sent, load, frames), layout.is_not_fooled(received, sent, frames)
+  require layout.is_woven(sent, cargo, frames), layout.is_not_fooled(received, sent, frames)
   require layout.format.are_frames_of(found, received, 0, received.size)
   claim every one in found {
     if frames.has(one.counter) {
-      payload_of(one, received, load.schedule.link.payload_size) == load.payload(one.counter)
+      payload_of(one, received, cargo.schedule.link.payload_size) == cargo.payload(one.counter)
     }
   } by {
     copies_are_intact(
       layout,
-      load,
+      cargo,
       frames,
       sent,
       received,
@@ -267,14 +267,14 @@ proof fn found_frames_were_sent(
 
 proof fn arrived_frames_are_found(
   layout: Layout,
-  load: Cargo,
+  cargo: Cargo,
   frames: Span,
   sent: [u8],
   received: [u8],
   found: [Arrival],
   counter: Int,
 ) {
-  require layout.is_woven(sent, load, frames),
+  require layout.is_woven(sent, cargo, frames),
     layout.has_arrived(received, sent, counter - frames.first)
   require layout.format.are_frames_of(found, received, 0, received.size)
   claim frames.has(counter) and has_counter(found, counter)
@@ -284,13 +284,13 @@ proof fn arrived_frames_are_found(
       frames.has(counter) and layout.format.has_frame(received, start, counter)
     }
   } by {
-    copies_are_intact(layout, load, frames, sent, received, start, counter)
+    copies_are_intact(layout, cargo, frames, sent, received, start, counter)
   }
 }
 
 proof fn capture_has_the_cargo(
   layout: Layout,
-  load: Cargo,
+  cargo: Cargo,
   capture: Capture,
   received: [u8],
   found: [Arrival],
@@ -298,10 +298,10 @@ proof fn capture_has_the_cargo(
   sensor: Size,
   number: Int,
 ) {
-  require identical(load.schedule, layout.schedule), sensor < layout.schedule.slots.size
+  require identical(cargo.schedule, layout.schedule), sensor < layout.schedule.slots.size
   require layout.is_capture_of(capture, received, found, backlog),
-    are_loaded(found, load, capture.frames, received)
-  require is_backlog_of(backlog, layout.schedule), holds_what_was_sent(backlog, load, sensor)
+    are_loaded(found, cargo, capture.frames, received)
+  require is_backlog_of(backlog, layout.schedule), holds_what_was_sent(backlog, cargo, sensor)
 
   spec (own, size) = (layout.schedule.parts[sensor], layout.schedule.link.payload_size)
   claim sensor < capture.series.size
@@ -313,7 +313,7 @@ proof fn capture_has_the_cargo(
   }
 
   claim if capture.series[sensor].reading(number) is some(bytes) {
-    bytes.size == layout.schedule.sensors[sensor].width and were_sent(bytes, load, sensor, number)
+    bytes.size == layout.schedule.sensors[sensor].width and were_sent(bytes, cargo, sensor, number)
   }
 
   prove every counter: Int { not capture.conflicts.has(counter) }
@@ -330,13 +330,13 @@ proof fn capture_has_the_cargo(
     unfold is_spliced(own_series, own, held, supply)
     unfold supply.completes(held, own, number)
     if own_series.reading(number) is some(bytes) {
-      parts_come_back_unchanged(load, sensor, supply, held, own.size, number, bytes)
+      parts_come_back_unchanged(cargo, sensor, supply, held, own.size, number, bytes)
     }
   } else {
     prove own[0].slot == layout.schedule.slots[sensor]
     unfold is_delivered(own_series, own[0].slot, size, capture.frames, supply.believed, received)
     if own_series.reading(number) is some(bytes) {
-      readings_come_back_unchanged(load, sensor, number, bytes)
+      readings_come_back_unchanged(cargo, sensor, number, bytes)
     }
   }
 }
@@ -353,20 +353,20 @@ pub proof fn a_sender_never_mixes_readings(
   sensor: Size,
   number: Int,
 ) {
-  spec (load, schedule) = (before.cargo(readings), before.layout.schedule)
+  spec (cargo, schedule) = (before.cargo(readings), before.layout.schedule)
 
   require identical(after.layout, before.layout), sensor < schedule.sensors.size
   require frames.first == before.next_frame, frames.end == after.next_frame
-  require load.goes_on_with(after.begun[sensor], sensor, frames)
+  require cargo.goes_on_with(after.begun[sensor], sensor, frames)
 
   spec (own, size) = (schedule.parts[sensor], schedule.link.payload_size)
 
-  require load.has_begun(sensor, number) or is_called_for(own, number, frames, size)
+  require cargo.has_begun(sensor, number) or is_called_for(own, number, frames, size)
   require any part in own { part.slot.start(number) >= frames.end * size }
 
   claim after.cargo(later).has_begun(sensor, number)
   claim every byte in 0..schedule.sensors[sensor].width {
-    after.cargo(later).byte_of(sensor, number, byte) == load.byte_of(sensor, number, byte)
+    after.cargo(later).byte_of(sensor, number, byte) == cargo.byte_of(sensor, number, byte)
   }
 
   sensor_is_sound(schedule, sensor)
@@ -375,5 +375,5 @@ pub proof fn a_sender_never_mixes_readings(
   prove last.start(number - 1) < frames.end * size <= last.start(number)
   prove schedule.is_split(sensor)
   prove number == last.reading_from(frames.end * size)
-  unfold load.goes_on_with(after.begun[sensor], sensor, frames)
+  unfold cargo.goes_on_with(after.begun[sensor], sensor, frames)
 }

@@ -12,7 +12,12 @@ pub type Sender {
 
 // What the next frames would carry, if the sender were given these readings.
 spec fn Sender.cargo(self, readings: [List<u8>]) -> Cargo {
-  Cargo { schedule: @layout.schedule, first_frame: @next_frame, readings, begun: @begun }
+  Cargo {
+    schedule: proof_only(@layout.schedule),
+    first_frame: @next_frame,
+    readings,
+    begun: @begun,
+  }
 }
 
 pub fn Sender.new(take layout: Layout, first_frame: Position) -> Sender {
@@ -28,7 +33,7 @@ pub fn Sender.new(take layout: Layout, first_frame: Position) -> Sender {
 // are ignored. A call that fails, or asks for no frames, changes nothing.
 pub fn Sender.weave(edit self, count: Position, readings: [List<u8>]) -> List<u8> fails WeaveError {
   spec first = old @next_frame
-  spec load = (old self).cargo(readings)
+  spec owed = (old self).cargo(readings)
   claim identical(@layout, old @layout)
   claim succeeds
     == (Position.of(first + count) is some(end)
@@ -36,15 +41,22 @@ pub fn Sender.weave(edit self, count: Position, readings: [List<u8>]) -> List<u8
   claim if fails or count == 0 { identical(self, old self) }
   claim if succeeds {
     @next_frame == first + count
-      and @layout.is_woven(result, load, Span { first, end: @next_frame })
-      and every i, kept in @begun { load.goes_on_with(kept, i, Span { first, end: @next_frame }) }
+      and @layout.is_woven(result, owed, Span { first, end: @next_frame })
+      and every i, kept in @begun { owed.goes_on_with(kept, i, Span { first, end: @next_frame }) }
   }
 
   end = Position.of(@next_frame + count) else fail :out_of_counters
   frames = Span { first: @next_frame, end }
-  sent = @layout.weave_after(@begun, frames, readings)
+  cargo = Cargo {
+    schedule: proof_only(@layout.schedule),
+    first_frame: frames.first,
+    readings,
+    begun: @begun,
+  }
+
+  sent = @layout.weave_cargo(cargo, frames)
   if count == 0 { return sent }
-  keep_unfinished(@layout.loom.splits, frames, readings, proof_only(@layout.schedule), edit @begun)
+  keep_unfinished(@layout.loom.splits, frames, readings, proof_only(@cargo(readings)), edit @begun)
   @next_frame = end
   sent
 }

@@ -135,11 +135,17 @@ WeaveError is Shown {
 // order, which holds exactly the readings that `readings_in` names, end to end. A split reading
 // is given whole, and has to be the same each time that it's called for. A `Sender` sees to that.
 pub fn Layout.weave(self, frames: Span, readings: [List<u8>]) -> List<u8> fails WeaveError {
-  spec load = Cargo { schedule: @schedule, first_frame: frames.first, readings }
   claim succeeds == @can_weave(frames, readings)
-  claim if succeeds { @is_woven(result, load, frames) }
+  claim if succeeds { @is_woven(result, @cargo_for(frames, readings), frames) }
 
-  @weave_after([], frames, readings)
+  cargo = Cargo { schedule: proof_only(@schedule), first_frame: frames.first, readings }
+  @weave_cargo(cargo, frames)
+}
+
+// What these frames have to carry. The code builds its own cargo, so that the claims check that
+// too.
+spec fn Layout.cargo_for(self, frames: Span, readings: [List<u8>]) -> Cargo {
+  Cargo { schedule: proof_only(@schedule), first_frame: frames.first, readings }
 }
 
 spec fn Layout.can_weave(self, frames: Span, readings: [List<u8>]) -> Bool {
@@ -151,32 +157,28 @@ spec fn Layout.can_weave(self, frames: Span, readings: [List<u8>]) -> Bool {
     }
 }
 
-spec fn Layout.is_woven(self, sent: [u8], load: Cargo, frames: Span) -> Bool {
-  identical(load.schedule, @schedule)
-    and load.first_frame == frames.first
+spec fn Layout.is_woven(self, sent: [u8], cargo: Cargo, frames: Span) -> Bool {
+  identical(cargo.schedule, @schedule)
+    and cargo.first_frame == frames.first
     and frames.end <= @frame_limit()
     and sent.size == frames.size() * @frame_size()
-    and every n in 0..frames.size() { is_frame_of(load, @format, n, sent) }
+    and every n in 0..frames.size() { is_frame_of(cargo, @format, n, sent) }
 }
 
-// Weaves the frames, but goes on with each reading in `begun` in place of its sensor's first.
-fn Layout.weave_after(self, begun: [List<u8>], frames: Span, readings: [List<u8>]) -> List<u8>
-    fails WeaveError {
-  spec load = Cargo { schedule: @schedule, first_frame: frames.first, readings, begun }
-  claim succeeds == @can_weave(frames, readings)
-  claim if succeeds { @is_woven(result, load, frames) }
+fn Layout.weave_cargo(self, cargo: Cargo, frames: Span) -> List<u8> fails WeaveError {
+  proved require identical(cargo.schedule, @schedule), cargo.first_frame == frames.first
+  claim succeeds == @can_weave(frames, cargo.readings)
+  claim if succeeds { @is_woven(result, cargo, frames) }
 
+  readings = cargo.readings
   if frames.end > @frame_limit() { fail :out_of_counters }
   if readings.size != @schedule.sensors.size { fail :wrong_sensor_count(readings.size) }
   if not @loom.has_right_sizes(frames, readings) {
     fail :wrong_size(@first_wrong_size(frames, readings))
   }
 
-  proof right_sizes_last(
-    Cargo { schedule: @schedule, first_frame: frames.first, readings, begun },
-    frames,
-  )
-  @loom.weave(@format, frames, readings, begun)
+  proof right_sizes_last(cargo, frames)
+  @loom.weave(@format, cargo, frames)
 }
 
 fn Layout.first_wrong_size(self, frames: Span, readings: [List<u8>]) -> WrongSize {

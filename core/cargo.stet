@@ -1,18 +1,19 @@
-// Says what woven frames have to hold, in terms of each sensor's own parts. Nothing here runs.
+// The readings that are to be woven. The rest says what their frames have to hold, in terms of each
+// sensor's own parts, and none of that runs.
 
 import ./frame { Format }
 import ./geometry { is_in_payload, position_of }
 import ./parts { Part, called_for_is_counted, count_in, is_called_for }
 import ./schedule { Schedule, is_sound_plan, sensor_is_sound }
-import ./slot { Span, apart_slots_never_overlap }
+import ./slot { Position, Span, apart_slots_never_overlap }
 
-// The readings that are given to `weave`. Each list starts with the first one that ends in
-// `first_frame` or later. If a sender has begun that one, its copy is used instead.
-pub spec data Cargo {
-  schedule: Schedule,
-  first_frame: Int,
-  readings: List<List<u8>>,
-  begun: List<List<u8>> = [],
+// Each sensor's list starts with the first reading that ends in `first_frame` or later. If a sender
+// has begun that one, its copy in `begun` is used instead.
+pub data Cargo {
+  schedule: ProofOnly<Schedule>,
+  first_frame: Position,
+  readings: [List<u8>],
+  begun: [List<u8>] = [],  // For each sensor, a reading or no bytes. Without a sender, it's empty.
 }
 
 // Whether the lists have all the readings for the frames before `end`, and so for any fewer.

@@ -216,82 +216,56 @@ fn split_has_right_size(
   readings[split.sensor].size == count * split.width
 }
 
-// Bytes that no sensor uses are 0. `begun` is a sender's unfinished readings, or is empty.
-pub fn Loom.weave(
-  self,
-  format: Format,
-  frames: Span,
-  readings: [List<u8>],
-  begun: [List<u8>],
-) -> List<u8> {
-  spec load = Cargo { schedule: @schedule, first_frame: frames.first, readings, begun }
-  proved require format.payload_size == @schedule.link.payload_size, load.lasts_until(frames.end)
-  claim result.size == frames.size() * format.frame_size()
-  claim every n in 0..frames.size() { is_frame_of(load, format, n, result) }
+// Whether the cargo is for this loom, and has all the readings for the frames before `end`.
+pub spec fn Loom.can_weave(self, format: Format, cargo: Cargo, end: Int) -> Bool {
+  identical(cargo.schedule, @schedule)
+    and format.payload_size == @schedule.link.payload_size
+    and cargo.lasts_until(end)
+}
 
-  spec whole = Cargo { schedule: @schedule, first_frame: frames.first, readings, begun }
+// Bytes that no sensor uses are 0.
+pub fn Loom.weave(self, format: Format, cargo: Cargo, frames: Span) -> List<u8> {
+  proved require cargo.first_frame == frames.first, @can_weave(format, cargo, frames.end)
+  claim result.size == frames.size() * format.frame_size()
+  claim every n in 0..frames.size() { is_frame_of(cargo, format, n, result) }
+
   block_size = @frames_per_block(format) * format.frame_size()
   var out = List.filled(frames.size() * format.frame_size(), u8(0))
-  blocks_per_job = out.size / (weaving_jobs * block_size) + 1
-  @weave_in_parallel(format, frames.first, blocks_per_job * block_size, readings, begun, edit out)
-  proof wire_has_frames(whole, format, frames.size(), out)
+  blocks_per_stretch = out.size / (weaving_jobs * block_size) + 1
+  @weave_in_parallel(format, cargo, blocks_per_stretch * block_size, edit out)
+  proof wire_has_frames(cargo, format, frames.size(), out)
   out
 }
 
-// `out` is whole frames from `first_frame` on, and so is each job's stretch of it.
-fn Loom.weave_in_parallel(
-  self,
-  format: Format,
-  first_frame: Position,
-  job_size: Size,
-  readings: [List<u8>],
-  begun: [List<u8>],
-  edit out: [u8],
-) {
-  spec load = Cargo { schedule: @schedule, first_frame, readings, begun }
-  proved require load.lasts_until(first_frame + out.size / format.frame_size())
-  proved require format.payload_size == @schedule.link.payload_size, every byte in out { byte == 0 }
-  claim load.is_on_wire(format, 0, out)
+// `out` is whole frames from the cargo's first on, and so is each thread's stretch of it.
+fn Loom.weave_in_parallel(self, format: Format, cargo: Cargo, stretch_size: Size, edit out: [u8]) {
+  proved require @can_weave(format, cargo, cargo.first_frame + out.size / format.frame_size())
+  proved require every byte in out { byte == 0 }
+  claim cargo.is_on_wire(format, 0, out)
 
-  spec whole = Cargo { schedule: @schedule, first_frame, readings, begun }
-  out.parallel_chunks(job_size, (start, edit stretch) => {
-    invariant every at, byte in out { at >= start or byte == whole.wire_byte(format, at) }
+  out.parallel_chunks(stretch_size, (start, edit stretch) => {
+    invariant every at, byte in out { at >= start or byte == cargo.wire_byte(format, at) }
 
     prove every i, byte in stretch { byte == (old out)[start + i] }
-    @weave_stretch(format, first_frame, start, readings, begun, edit stretch)
+    @weave_stretch(format, cargo, start, edit stretch)
   })
 }
 
-// The stretch is whole frames, and is `start` bytes after the start of `first_frame`.
-fn Loom.weave_stretch(
-  self,
-  format: Format,
-  first_frame: Position,
-  start: Size,
-  readings: [List<u8>],
-  begun: [List<u8>],
-  edit stretch: [u8],
-) {
-  spec load = Cargo { schedule: @schedule, first_frame, readings, begun }
-  proved require load.lasts_until(first_frame + (start + stretch.size) / format.frame_size())
-  proved require format.payload_size == @schedule.link.payload_size,
-    every byte in stretch { byte == 0 }
-  claim load.is_on_wire(format, start, stretch)
+// The stretch is whole frames, and is `start` bytes after the start of the cargo's first.
+fn Loom.weave_stretch(self, format: Format, cargo: Cargo, start: Size, edit stretch: [u8]) {
+  spec end_frame = cargo.first_frame + (start + stretch.size) / format.frame_size()
+  proved require @can_weave(format, cargo, end_frame), every byte in stretch { byte == 0 }
+  claim cargo.is_on_wire(format, start, stretch)
 
   block_size = @frames_per_block(format) * format.frame_size()
   var at: Size = 0
   while at < stretch.size {
     invariant every i, byte in stretch {
-      byte
-        == if i < at {
-          Cargo { schedule: @schedule, first_frame, readings, begun }.wire_byte(format, start + i)
-        } else {
-          0
-        }
+      byte == if i < at { cargo.wire_byte(format, start + i) } else { 0 }
     }
 
     end = min(at + block_size, stretch.size)
-    @weave_block(format, first_frame, start + at, readings, begun, edit stretch[at..end])
+    @weave_block(format, cargo, start + at, edit stretch[at..end])
     at = end
   }
 }
@@ -302,102 +276,69 @@ fn Loom.frames_per_block(self, format: Format) -> Int {
   1 << (u64(size.ceil_div(format.payload_size)).bit_width() - 1)
 }
 
-fn Loom.weave_block(
-  self,
-  format: Format,
-  first_frame: Position,
-  start: Size,
-  readings: [List<u8>],
-  begun: [List<u8>],
-  edit block: [u8],
-) {
+fn Loom.weave_block(self, format: Format, cargo: Cargo, start: Size, edit block: [u8]) {
   require start % format.frame_size() == 0, block.size % format.frame_size() == 0
-  proved require Cargo { schedule: @schedule, first_frame, readings, begun }.lasts_until(
-    first_frame + (start + block.size) / format.frame_size()
-  )
-  proved require format.payload_size == @schedule.link.payload_size,
-    every byte in block { byte == 0 }
-  claim Cargo { schedule: @schedule, first_frame, readings, begun }.is_on_wire(format, start, block)
+  spec end_frame = cargo.first_frame + (start + block.size) / format.frame_size()
+  proved require @can_weave(format, cargo, end_frame), every byte in block { byte == 0 }
+  claim cargo.is_on_wire(format, start, block)
 
   // A new page that's read before it's written faults twice, and interrupts the other threads.
   for at in 0..block.size by page_size { block[at] = 0 }
 
   frame_size = format.frame_size()
-  first = first_frame + start / frame_size
+  first = cargo.first_frame + start / frame_size
   frames = Span { first, end: first + block.size / frame_size }
-  spec load = Cargo { schedule: @schedule, first_frame, readings, begun }
-  ideal: ProofOnly<List<u8>> = proof_only(load.unsealed(first, block.size))
+  ideal: ProofOnly<List<u8>> = proof_only(cargo.unsealed(first, block.size))
   for i, each in @shuttles {
-    invariant every done in 0..i { is_aboard(@shuttles[done].cohort, load, first, block, ideal) }
+    invariant every done in 0..i {
+      is_aboard(@shuttles[done].cohort, cargo, first, block, ideal)
+    }
 
-    weave_cohort(
-      each,
-      format,
-      first_frame,
-      frames,
-      readings,
-      begun,
-      proof_only(@schedule),
-      ideal,
-      edit block,
-    )
+    weave_cohort(each, format, cargo, frames, ideal, edit block)
   }
 
   for i, split in @splits {
-    invariant every each in @shuttles { is_aboard(each.cohort, load, first, block, ideal) }
+    invariant every each in @shuttles { is_aboard(each.cohort, cargo, first, block, ideal) }
     invariant every done in 0..i { split_send.is_aboard(@splits[done], frames, block, ideal) }
 
-    prove load.has_enough(frames.end)
-    split_send.push(
-      split,
-      first_frame,
-      frames,
-      readings,
-      begun,
-      proof_only(@schedule),
-      ideal,
-      edit block,
-    )
+    prove cargo.has_enough(frames.end)
+    split_send.push(split, cargo, frames, ideal, edit block)
   }
 
-  proof all_are_aboard(self, load, frames, block)
+  proof all_are_aboard(self, cargo, frames, block)
   for n in 0..frames.size() {
     invariant every at, byte in block {
-      byte == if at < n * frame_size { load.wire_byte(format, start + at) } else { ideal[at] }
+      byte == if at < n * frame_size { cargo.wire_byte(format, start + at) } else { ideal[at] }
     }
 
-    proof sealing_finishes_a_frame(load, format, start, n, block.size)
+    proof sealing_finishes_a_frame(cargo, format, start, n, block.size)
     edit frame = block[n * frame_size..n * frame_size + frame_size]
-    prove frame[header_size..header_size + format.payload_size] == load.payload(first + n)
+    prove frame[header_size..header_size + format.payload_size] == cargo.payload(first + n)
     format.seal(first + n, edit frame)
   }
 }
 
-// The block is these frames, and the readings start with those of `first_frame`.
+// The block is these frames.
 inline fn weave_cohort(
   each: Shuttle,
   format: Format,
-  first_frame: Position,
+  cargo: Cargo,
   frames: Span,
-  readings: [List<u8>],
-  begun: [List<u8>],
-  schedule: ProofOnly<Schedule>,
   ideal: ProofOnly<List<u8>>,
   edit block: [u8],
 ) {
-  spec load = Cargo { schedule, first_frame, readings, begun }
-  proved require each.cohort.agrees_with(schedule), format.payload_size == each.cohort.payload_size
-  proved require block.size == frames.size() * format.frame_size(), load.lasts_until(frames.end)
-  proved require ideal == load.unsealed(frames.first, block.size), is_draft_of(block, ideal)
+  proved require each.cohort.agrees_with(cargo.schedule),
+    format.payload_size == each.cohort.payload_size
+  proved require block.size == frames.size() * format.frame_size(), cargo.lasts_until(frames.end)
+  proved require ideal == cargo.unsealed(frames.first, block.size), is_draft_of(block, ideal)
   claim grows_toward(ideal, block, old block)
-    and is_aboard(each.cohort, load, frames.first, block, ideal)
+    and is_aboard(each.cohort, cargo, frames.first, block, ideal)
 
-  spec whole = Cargo { schedule, first_frame, readings, begun }
   cohort = each.cohort
   first = cohort.ride_from(frames.first)
   proof rides_are_counted(cohort, frames)
   if first >= frames.end {
-    proof none_are_aboard(cohort, whole, frames, block, ideal)
+    proof none_are_aboard(cohort, cargo, frames, block, ideal)
     return
   }
 
@@ -405,15 +346,17 @@ inline fn weave_cohort(
     start: (first - frames.first) * format.frame_size(),
     stride: cohort.frames_per_ride() * format.frame_size(),
     count: (frames.end - first).ceil_div(cohort.frames_per_ride()),
-    earlier: cohort.readings_in(Span { first: first_frame, end: frames.first }).size(),
+    earlier: cohort.readings_in(Span { first: cargo.first_frame, end: frames.first }).size(),
   }
 
-  prove every member in cohort.members { rides.should_carry(member, cohort, readings, ideal) } by {
-    rides_want_the_readings(cohort, member, whole, frames, rides)
+  prove every member in cohort.members {
+    rides.should_carry(member, cohort, cargo.readings, ideal)
+  } by {
+    rides_want_the_readings(cohort, member, cargo, frames, rides)
   }
 
-  each.push(rides, readings, ideal, edit block)
-  proof carried_are_aboard(cohort, whole, frames, rides, block, ideal)
+  each.push(rides, cargo.readings, ideal, edit block)
+  proof carried_are_aboard(cohort, cargo, frames, rides, block, ideal)
 }
 
 pub spec fn Loom.has_sensors(self, series: [Series]) -> Bool {

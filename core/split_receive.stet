@@ -68,7 +68,6 @@ pub fn splice_all(
       }
   }
 
-  spec now = Supply.of(reception, received, schedule.link.payload_size)
   for k, split in splits {
     invariant is_backlog_of(backlog, schedule) and series.size == schedule.sensors.size
     invariant every i, own in series {
@@ -82,8 +81,8 @@ pub fn splice_all(
 
     invariant every done in 0..k {
       i = splits[done].sensor
-      is_spliced(series[i], schedule.parts[i], held_in(old backlog, i), now)
-        and is_kept(held_in(backlog, i), schedule.parts[i], held_in(old backlog, i), now)
+      is_spliced(series[i], schedule.parts[i], held_in(old backlog, i), supply)
+        and is_kept(held_in(backlog, i), schedule.parts[i], held_in(old backlog, i), supply)
     }
 
     proof readings_have_times(schedule, split.sensor, split.pace, reception.frames.end)

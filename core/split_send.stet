@@ -12,33 +12,27 @@ import ./split { Split, are_splits_of }
 
 part proofs/split_send
 
-// Copies the parts that lie in these frames to the block, which is just those frames. The readings
-// start with the first that ends in `first_frame` or later, which is taken from `begun` if it's
-// there.
+// Copies the parts that lie in these frames to the block, which is just those frames.
 pub fn push(
   split: Split,
-  first_frame: Position,
+  cargo: Cargo,
   frames: Span,
-  readings: [List<u8>],
-  begun: [List<u8>],
-  schedule: ProofOnly<Schedule>,
   ideal: ProofOnly<List<u8>>,
   edit block: [u8],
 ) {
-  spec load = Cargo { schedule, first_frame, readings, begun }
-  proved require can_push(split, load, frames, ideal), block.size == ideal.size
+  proved require can_push(split, cargo, frames, ideal), block.size == ideal.size
   claim grows_toward(ideal, block, old block) and is_aboard(split, frames, block, ideal)
 
-  size = split.payload_size
+  (size, first_frame) = (split.payload_size, cargo.first_frame)
   given = split.last_slot().readings_in(Span { first: first_frame, end: first_frame }, size).first
-  prove given == schedule.slots[split.sensor].reading_from(first_frame * size)
-  (numbers, has_begun) =
-    (readings_in(split.parts, frames, size), begun.get(split.sensor)?.size == split.width)
+  prove given == cargo.schedule.slots[split.sensor].reading_from(first_frame * size)
+  numbers = readings_in(split.parts, frames, size)
+  has_begun = cargo.begun.get(split.sensor)?.size == split.width
   for number in numbers.first..numbers.end {
     source = if has_begun and number == given {
-      begun[split.sensor][..]
+      cargo.begun[split.sensor][..]
     } else {
-      readings[split.sensor][..]
+      cargo.readings[split.sensor][..]
     }
 
     (first, end) = parts_in(split.parts, number, frames, size)
@@ -55,17 +49,7 @@ pub fn push(
       start = slot.offset + number * slot.period - frames.first * size
       at = start + start / size * (header_size + checksum_size) + header_size
       from = (number - given) * split.width + first_byte
-      proof part_is_wanted(
-        split,
-        Cargo { schedule, first_frame, readings, begun },
-        frames,
-        ideal,
-        k,
-        number,
-        at,
-        source,
-        from,
-      )
+      proof part_is_wanted(split, cargo, frames, ideal, k, number, at, source, from)
       block[at..at + slot.width].copy_from(source[from..from + slot.width])
     }
   }
@@ -74,32 +58,31 @@ pub fn push(
 }
 
 // Leaves each split sensor's item of `begun` with the reading that's partly sent once these frames
-// are, or with no bytes.
+// are, or with no bytes. The cargo is only for the proof, since it borrows `begun` as it was.
 pub fn keep_unfinished(
   splits: [Split],
   frames: Span,
   readings: [List<u8>],
-  schedule: ProofOnly<Schedule>,
+  cargo: ProofOnly<Cargo>,
   edit begun: [List<u8>],
 ) {
-  spec load = Cargo { schedule, first_frame: frames.first, readings, begun: old begun }
-  proved require are_splits_of(splits, schedule), has_whole_readings(begun, schedule)
+  proved require cargo.first_frame == frames.first, cargo.readings == readings, cargo.begun == begun
+  proved require are_splits_of(splits, cargo.schedule), has_whole_readings(begun, cargo.schedule)
   proved require readings.size == begun.size,
     every split in splits { is_given(split, readings[split.sensor], frames) }
-  claim has_whole_readings(begun, schedule)
-  claim every i, kept in begun { load.goes_on_with(kept, i, frames) }
+  claim has_whole_readings(begun, cargo.schedule)
+  claim every i, kept in begun { cargo.goes_on_with(kept, i, frames) }
 
-  spec before = Cargo { schedule, first_frame: frames.first, readings, begun }
   for k, split in splits {
     invariant every later in k..splits.size {
-      begun[splits[later].sensor] == before.begun[splits[later].sensor]
+      begun[splits[later].sensor] == cargo.begun[splits[later].sensor]
     }
 
     invariant every done in 0..k {
-      before.goes_on_with(begun[splits[done].sensor], splits[done].sensor, frames)
+      cargo.goes_on_with(begun[splits[done].sensor], splits[done].sensor, frames)
     }
 
-    keep(split, frames, readings[split.sensor], proof_only(before), edit begun[split.sensor])
+    keep(split, frames, readings[split.sensor], cargo, edit begun[split.sensor])
   }
 }
 
@@ -114,20 +97,20 @@ pub spec fn is_given(split: Split, given: [u8], frames: Span) -> Bool {
   given.size == count_in(split.parts, frames, split.payload_size) * split.width
 }
 
-fn keep(split: Split, frames: Span, given: [u8], load: ProofOnly<Cargo>, edit kept: List<u8>) {
-  proved require split.agrees_with(load.schedule), load.first_frame == frames.first
-  proved require split.sensor < load.readings.size,
-    given == load.readings[split.sensor],
+fn keep(split: Split, frames: Span, given: [u8], cargo: ProofOnly<Cargo>, edit kept: List<u8>) {
+  proved require split.agrees_with(cargo.schedule), cargo.first_frame == frames.first
+  proved require split.sensor < cargo.readings.size,
+    given == cargo.readings[split.sensor],
     is_given(split, given, frames)
-  proved require split.sensor < load.begun.size,
-    kept == load.begun[split.sensor],
+  proved require split.sensor < cargo.begun.size,
+    kept == cargo.begun[split.sensor],
     kept.size == 0 or kept.size == split.width
-  claim load.goes_on_with(kept, split.sensor, frames)
+  claim cargo.goes_on_with(kept, split.sensor, frames)
     and (kept.size == 0 or kept.size == split.width)
 
   finished = split.last_slot().readings_in(frames, split.payload_size)
   prove finished.first == split.last_slot().reading_from(frames.first * split.payload_size)
-  proof what_is_left_goes_on(split, load, frames, finished)
+  proof what_is_left_goes_on(split, cargo, frames, finished)
   if finished.size() > 0 { kept.clear() }
   if kept.is_empty() { kept.extend(given[finished.size() * split.width..]) }
 }

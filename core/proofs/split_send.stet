@@ -1,11 +1,11 @@
 part of split_send
 
 // Whether `ideal` is how these frames should end up, and the cargo has this sensor's readings.
-pub spec fn can_push(split: Split, load: Cargo, frames: Span, ideal: [u8]) -> Bool {
-  split.agrees_with(load.schedule)
-    and 0 <= load.first_frame <= frames.first
-    and load.has_each_called_for(split.sensor, frames.end)
-    and ideal == load.unsealed(frames.first, frames.size() * frame_size_for(split.payload_size))
+pub spec fn can_push(split: Split, cargo: Cargo, frames: Span, ideal: [u8]) -> Bool {
+  split.agrees_with(cargo.schedule)
+    and 0 <= cargo.first_frame <= frames.first
+    and cargo.has_each_called_for(split.sensor, frames.end)
+    and ideal == cargo.unsealed(frames.first, frames.size() * frame_size_for(split.payload_size))
 }
 
 // Whether each byte that the sensor uses in these frames is as it should end up.
@@ -42,7 +42,7 @@ proof fn part_lies_together(own: Slot, number: Int, frames: Span, size: PayloadS
 
 proof fn part_is_wanted(
   split: Split,
-  load: Cargo,
+  cargo: Cargo,
   frames: Span,
   ideal: [u8],
   k: Int,
@@ -51,9 +51,9 @@ proof fn part_is_wanted(
   source: [u8],
   from: Int,
 ) {
-  require can_push(split, load, frames, ideal),
+  require can_push(split, cargo, frames, ideal),
     0 <= k < split.parts.size,
-    split.sensor < load.readings.size
+    split.sensor < cargo.readings.size
 
   spec (own, size) = (split.parts[k].slot, split.payload_size)
   spec start = own.start(number) - frames.first * size
@@ -61,36 +61,36 @@ proof fn part_is_wanted(
   require own.starts_in(number, frames, size)
   require at == start + start / size * (header_size + checksum_size) + header_size
   require source
-    == if load.has_begun(split.sensor, number) {
-      load.begun[split.sensor]
+    == if cargo.has_begun(split.sensor, number) {
+      cargo.begun[split.sensor]
     } else {
-      load.readings[split.sensor]
+      cargo.readings[split.sensor]
     }
 
-  require from == load.start_of(split.sensor, number) + split.parts[k].first_byte
+  require from == cargo.start_of(split.sensor, number) + split.parts[k].first_byte
 
   claim at == place_in_frames(own.start(number), frames.first, size)
   claim every i in at..at + own.width {
     ideal.get(i) is some(byte) and source.get(from + i - at) == byte
   } by {
     part_lies_together(own, number, frames, size, i - at)
-    frames_have_the_stream(load, frames, own.start(number) + i - at)
-    stream_has_each_part(load, split.sensor, k, number, i - at)
+    frames_have_the_stream(cargo, frames, own.start(number) + i - at)
+    stream_has_each_part(cargo, split.sensor, k, number, i - at)
   }
 
   part_lies_together(own, number, frames, size, own.width - 1)
   quotient_is(own.start(number) / size - frames.first, size, own.start(number) % size)
-  unfold load.has_each_called_for(split.sensor, frames.end)
+  unfold cargo.has_each_called_for(split.sensor, frames.end)
 }
 
-proof fn frames_have_the_stream(load: Cargo, frames: Span, position: Int) {
-  spec size = load.schedule.link.payload_size
+proof fn frames_have_the_stream(cargo: Cargo, frames: Span, position: Int) {
+  spec size = cargo.schedule.link.payload_size
 
   require frames.first * size <= position < frames.end * size
 
   spec at = place_in_frames(position, frames.first, size)
   claim 0 <= at < frames.size() * frame_size_for(size)
-  claim load.unsealed_byte(frames.first, at) == load.byte_at(position)
+  claim cargo.unsealed_byte(frames.first, at) == cargo.byte_at(position)
 }
 
 proof fn written_is_aboard(split: Split, frames: Span, block: [u8], ideal: [u8]) {
@@ -162,21 +162,21 @@ proof fn one_reading_is_unfinished(split: Split, frames: Span) {
 }
 
 // A sender goes on with the reading that it had, or else with all that follows the finished ones.
-proof fn what_is_left_goes_on(split: Split, load: Cargo, frames: Span, finished: Span) {
-  require split.agrees_with(load.schedule), load.first_frame == frames.first
-  require split.sensor < load.readings.size, is_given(split, load.readings[split.sensor], frames)
+proof fn what_is_left_goes_on(split: Split, cargo: Cargo, frames: Span, finished: Span) {
+  require split.agrees_with(cargo.schedule), cargo.first_frame == frames.first
+  require split.sensor < cargo.readings.size, is_given(split, cargo.readings[split.sensor], frames)
   require finished.first == split.last_slot().reading_from(frames.first * split.payload_size)
   require finished.end == split.last_slot().reading_from(frames.end * split.payload_size)
 
-  spec given = load.readings[split.sensor]
+  spec given = cargo.readings[split.sensor]
   spec used = finished.size() * split.width
   claim given.size == used or given.size == used + split.width
-  claim if load.has_begun(split.sensor, finished.end) {
-    load.goes_on_with(load.begun[split.sensor], split.sensor, frames)
+  claim if cargo.has_begun(split.sensor, finished.end) {
+    cargo.goes_on_with(cargo.begun[split.sensor], split.sensor, frames)
   } else {
-    load.goes_on_with(given[used..], split.sensor, frames)
+    cargo.goes_on_with(given[used..], split.sensor, frames)
   }
 
   one_reading_is_unfinished(split, frames)
-  prove load.start_of(split.sensor, finished.end) == used
+  prove cargo.start_of(split.sensor, finished.end) == used
 }

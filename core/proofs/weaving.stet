@@ -1,12 +1,12 @@
 part of loom
 
 // Whether each byte of the members' slots is as it should end up.
-spec fn is_aboard(cohort: Cohort, load: Cargo, first: Int, block: [u8], ideal: [u8]) -> Bool {
+spec fn is_aboard(cohort: Cohort, cargo: Cargo, first: Int, block: [u8], ideal: [u8]) -> Bool {
   every member in cohort.members {
-    member.sensor < load.schedule.slots.size and every at, byte in block {
+    member.sensor < cargo.schedule.slots.size and every at, byte in block {
       if is_in_slot(
-        load.schedule.slots[member.sensor],
-        load.schedule.link.payload_size,
+        cargo.schedule.slots[member.sensor],
+        cargo.schedule.link.payload_size,
         first,
         at,
       ) {
@@ -94,19 +94,19 @@ proof fn block_has_the_stream(
   cohort: Cohort,
   member: Member,
   own: Slot,
-  load: Cargo,
+  cargo: Cargo,
   frames: Span,
   number: Int,
   byte: Int,
 ) {
   require cohort.members.has(member),
     cohort.has_slot(member, own),
-    load.schedule.link.payload_size == cohort.payload_size
+    cargo.schedule.link.payload_size == cohort.payload_size
   require frames.has(cohort.frame_of(number)), 0 <= byte < member.width
 
   spec at = place_in_block(cohort, own, frames.first, number) + byte
   claim 0 <= at < frames.size() * frame_size_for(cohort.payload_size)
-  claim load.unsealed_byte(frames.first, at) == load.byte_at(own.start(number) + byte)
+  claim cargo.unsealed_byte(frames.first, at) == cargo.byte_at(own.start(number) + byte)
 
   slot_follows_cohort(own, cohort, member, number)
   in_payload = own.start(number).floor_mod(cohort.payload_size)
@@ -120,37 +120,37 @@ proof fn block_has_the_stream(
 proof fn rides_want_the_readings(
   cohort: Cohort,
   member: Member,
-  load: Cargo,
+  cargo: Cargo,
   frames: Span,
   rides: Rides,
 ) {
-  require cohort.agrees_with(load.schedule),
+  require cohort.agrees_with(cargo.schedule),
     cohort.members.has(member),
     are_rides_in(rides, cohort, frames)
-  require load.lasts_until(frames.end)
+  require cargo.lasts_until(frames.end)
   require rides.earlier
-    == cohort.readings_before(frames.first) - cohort.readings_before(load.first_frame)
+    == cohort.readings_before(frames.first) - cohort.readings_before(cargo.first_frame)
 
-  spec ideal = load.unsealed(frames.first, frames.size() * frame_size_for(cohort.payload_size))
-  claim rides.should_carry(member, cohort, load.readings, ideal)
+  spec ideal = cargo.unsealed(frames.first, frames.size() * frame_size_for(cohort.payload_size))
+  claim rides.should_carry(member, cohort, cargo.readings, ideal)
 
-  (own, width) = (load.schedule.slots[member.sensor], Int(member.width))
+  (own, width) = (cargo.schedule.slots[member.sensor], Int(member.width))
   first_reading_is_shared(cohort, member, own, frames.end)
-  prove load.has_enough(frames.end)
-  prove (cohort.readings_before(frames.end) - cohort.readings_before(load.first_frame)) * width
-    <= load.readings[member.sensor].size
+  prove cargo.has_enough(frames.end)
+  prove (cohort.readings_before(frames.end) - cohort.readings_before(cargo.first_frame)) * width
+    <= cargo.readings[member.sensor].size
   prove cohort.readings_before(frames.end)
     == cohort.readings_before(frames.first) + rides.count * cohort.readings_per_ride()
   prove every byte in 0..rides.count * cohort.readings_per_ride() * width {
     ideal.get(place_in_rides(cohort, member, rides.starts(), byte))
-      == load.readings[member.sensor].get(rides.earlier * width + byte)
+      == cargo.readings[member.sensor].get(rides.earlier * width + byte)
   } by {
     number = cohort.readings_before(frames.first) + byte / width
     rides_reach_the_slot(cohort, member, own, frames, rides, byte / width, byte % width)
     reading_is_before(cohort, number, frames.first)
     reading_is_before(cohort, number, frames.end)
-    block_has_the_stream(cohort, member, own, load, frames, number, byte % width)
-    stream_has_each_byte(load, member.sensor, number, byte % width)
+    block_has_the_stream(cohort, member, own, cargo, frames, number, byte % width)
+    stream_has_each_byte(cargo, member.sensor, number, byte % width)
   }
 }
 
@@ -172,46 +172,46 @@ proof fn slot_byte_has_a_reading(cohort: Cohort, member: Member, own: Slot, fram
   readings_follow_frames(cohort, frames.first, frames.end)
 }
 
-proof fn none_are_aboard(cohort: Cohort, load: Cargo, frames: Span, block: [u8], ideal: [u8]) {
-  require cohort.agrees_with(load.schedule),
+proof fn none_are_aboard(cohort: Cohort, cargo: Cargo, frames: Span, block: [u8], ideal: [u8]) {
+  require cohort.agrees_with(cargo.schedule),
     block.size == frames.size() * frame_size_for(cohort.payload_size)
   require cohort.rides_before(frames.first) == cohort.rides_before(frames.end)
-  claim is_aboard(cohort, load, frames.first, block, ideal)
+  claim is_aboard(cohort, cargo, frames.first, block, ideal)
 
   prove every member in cohort.members {
     every at in 0..block.size {
-      not is_in_slot(load.schedule.slots[member.sensor], cohort.payload_size, frames.first, at)
+      not is_in_slot(cargo.schedule.slots[member.sensor], cohort.payload_size, frames.first, at)
     }
   } by {
-    slot_byte_has_a_reading(cohort, member, load.schedule.slots[member.sensor], frames, at)
+    slot_byte_has_a_reading(cohort, member, cargo.schedule.slots[member.sensor], frames, at)
   }
 }
 
 proof fn carried_are_aboard(
   cohort: Cohort,
-  load: Cargo,
+  cargo: Cargo,
   frames: Span,
   rides: Rides,
   block: [u8],
   ideal: [u8],
 ) {
-  require cohort.agrees_with(load.schedule),
+  require cohort.agrees_with(cargo.schedule),
     block.size == frames.size() * frame_size_for(cohort.payload_size),
     are_rides_in(rides, cohort, frames)
   require every member in cohort.members {
     rides.carry(member, cohort, 0, rides.count * cohort.readings_per_ride(), block, ideal)
   }
 
-  claim is_aboard(cohort, load, frames.first, block, ideal)
+  claim is_aboard(cohort, cargo, frames.first, block, ideal)
 
   prove every member in cohort.members {
     every at in 0..block.size {
-      if is_in_slot(load.schedule.slots[member.sensor], cohort.payload_size, frames.first, at) {
+      if is_in_slot(cargo.schedule.slots[member.sensor], cohort.payload_size, frames.first, at) {
         block.get(at) == ideal.get(at)
       }
     }
   } by {
-    own = load.schedule.slots[member.sensor]
+    own = cargo.schedule.slots[member.sensor]
     slot_byte_has_a_reading(cohort, member, own, frames, at)
     number = own.reading_at(position_of(cohort.payload_size, frames.first, at))
     (reading, byte) = (
@@ -222,28 +222,28 @@ proof fn carried_are_aboard(
   }
 }
 
-proof fn all_are_aboard(loom: Loom, load: Cargo, frames: Span, block: [u8]) {
-  spec (first, size) = (frames.first, load.schedule.link.payload_size)
-  spec ideal = load.unsealed(first, block.size)
+proof fn all_are_aboard(loom: Loom, cargo: Cargo, frames: Span, block: [u8]) {
+  spec (first, size) = (frames.first, cargo.schedule.link.payload_size)
+  spec ideal = cargo.unsealed(first, block.size)
 
-  require identical(load.schedule, loom.schedule), is_draft_of(block, ideal)
+  require identical(cargo.schedule, loom.schedule), is_draft_of(block, ideal)
   require block.size == frames.size() * frame_size_for(size)
-  require every each in loom.shuttles { is_aboard(each.cohort, load, first, block, ideal) }
+  require every each in loom.shuttles { is_aboard(each.cohort, cargo, first, block, ideal) }
   require every split in loom.splits { split_send.is_aboard(split, frames, block, ideal) }
 
   claim every at, byte in block { byte == ideal[at] } by {
     position = position_of(size, first, at)
     if is_in_payload(size, at)
-        and load.schedule.parts.find_where(own => use_byte(own, position)) is some(sensor) {
-      if load.schedule.is_split(sensor) {
+        and cargo.schedule.parts.find_where(own => use_byte(own, position)) is some(sensor) {
+      if cargo.schedule.is_split(sensor) {
         payload_byte_has_a_position(size, frames, at)
-        split_byte_is_aboard(loom.splits, load.schedule, frames, block, ideal, sensor, position)
+        split_byte_is_aboard(loom.splits, cargo.schedule, frames, block, ideal, sensor, position)
       } else {
-        used_byte_is_in_slot(load.schedule, sensor, first, at)
-        whole_byte_is_aboard(loom, load, first, block, ideal, sensor, at)
+        used_byte_is_in_slot(cargo.schedule, sensor, first, at)
+        whole_byte_is_aboard(loom, cargo, first, block, ideal, sensor, at)
       }
     } else {
-      unused_byte_is_zero(load, first, at)
+      unused_byte_is_zero(cargo, first, at)
     }
   }
 }
@@ -280,53 +280,53 @@ proof fn used_byte_is_in_slot(schedule: Schedule, sensor: Int, first: Int, at: I
 
 proof fn whole_byte_is_aboard(
   loom: Loom,
-  load: Cargo,
+  cargo: Cargo,
   first: Int,
   block: [u8],
   ideal: [u8],
   sensor: Int,
   at: Int,
 ) {
-  spec schedule = load.schedule
+  spec schedule = cargo.schedule
 
   require identical(schedule, loom.schedule), 0 <= at < block.size
-  require every each in loom.shuttles { is_aboard(each.cohort, load, first, block, ideal) }
+  require every each in loom.shuttles { is_aboard(each.cohort, cargo, first, block, ideal) }
   require 0 <= sensor < schedule.parts.size, not schedule.is_split(sensor)
   require is_in_slot(schedule.slots[sensor], schedule.link.payload_size, first, at)
 
   claim block[at] == ideal.get(at)
 }
 
-proof fn unused_byte_is_zero(load: Cargo, first: Int, at: Int) {
-  spec size = load.schedule.link.payload_size
+proof fn unused_byte_is_zero(cargo: Cargo, first: Int, at: Int) {
+  spec size = cargo.schedule.link.payload_size
 
   require not is_in_payload(size, at)
-    or every own in load.schedule.parts { not use_byte(own, position_of(size, first, at)) }
+    or every own in cargo.schedule.parts { not use_byte(own, position_of(size, first, at)) }
 
-  claim load.unsealed_byte(first, at) == 0
+  claim cargo.unsealed_byte(first, at) == 0
 }
 
-proof fn sealing_finishes_a_frame(load: Cargo, format: Format, start: Size, n: Int, size: Size) {
+proof fn sealing_finishes_a_frame(cargo: Cargo, format: Format, start: Size, n: Int, size: Size) {
   spec (frame_size, payload_size) = (format.frame_size(), format.payload_size)
-  spec first = load.first_frame + start / frame_size
+  spec first = cargo.first_frame + start / frame_size
 
-  require payload_size == load.schedule.link.payload_size,
+  require payload_size == cargo.schedule.link.payload_size,
     start % frame_size == 0,
     0 <= n < size / frame_size
 
   claim 0 <= n * frame_size <= size - frame_size
   claim every at in 0..payload_size {
-    load.payload(first + n)[at] == load.unsealed_byte(first, n * frame_size + header_size + at)
+    cargo.payload(first + n)[at] == cargo.unsealed_byte(first, n * frame_size + header_size + at)
   }
 
   claim every at in n * frame_size..n * frame_size + frame_size {
-    load.wire_byte(format, start + at)
-      == format.sealed(first + n, load.payload(first + n))[at - n * frame_size]
+    cargo.wire_byte(format, start + at)
+      == format.sealed(first + n, cargo.payload(first + n))[at - n * frame_size]
   }
 }
 
-proof fn wire_has_frames(load: Cargo, format: Format, count: Int, bytes: [u8]) {
-  require format.payload_size == load.schedule.link.payload_size
-  require load.is_on_wire(format, 0, bytes), bytes.size == count * format.frame_size()
-  claim every n in 0..count { is_frame_of(load, format, n, bytes) }
+proof fn wire_has_frames(cargo: Cargo, format: Format, count: Int, bytes: [u8]) {
+  require format.payload_size == cargo.schedule.link.payload_size
+  require cargo.is_on_wire(format, 0, bytes), bytes.size == count * format.frame_size()
+  claim every n in 0..count { is_frame_of(cargo, format, n, bytes) }
 }
