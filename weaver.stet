@@ -20,6 +20,7 @@ import ./core/reception { Reception, has_counter, is_disputed, payload_of }
 import ./core/refusal
 import ./core/schedule { sensor_is_sound }
 import ./core/series
+import ./core/sizes { has_right_sizes }
 import ./core/slot
 import ./core/split_plan { default_search_limit }
 import ./core/split_receive { Backlog, Unfinished, held_in, is_backlog_of, splice_all }
@@ -28,6 +29,7 @@ import ./core/supply {
   Supply, copies_supply_the_same, is_kept, is_spliced, parts_come_back_unchanged, were_sent,
   what_came_is_used,
 }
+import ./core/weaving
 
 part round_trip, sender, wild_frames
 
@@ -173,12 +175,12 @@ fn Layout.weave_cargo(self, cargo: Cargo, frames: Span) -> List<u8> fails WeaveE
   readings = cargo.readings
   if frames.end > @frame_limit() { fail :out_of_counters }
   if readings.size != @schedule.sensors.size { fail :wrong_sensor_count(readings.size) }
-  if not @loom.has_right_sizes(frames, readings) {
+  if not has_right_sizes(@loom, frames, readings) {
     fail :wrong_size(@first_wrong_size(frames, readings))
   }
 
   proof right_sizes_last(cargo, frames)
-  @loom.weave(@format, cargo, frames)
+  weaving.weave(@loom, @format, cargo, frames)
 }
 
 fn Layout.first_wrong_size(self, frames: Span, readings: [List<u8>]) -> WrongSize {

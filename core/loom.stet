@@ -1,48 +1,24 @@
-// Moves readings between frames and one list for each sensor, with a shuttle for each cohort. Split
-// readings are woven here too.
+// Moves readings between frames and one list for each sensor, with a shuttle for each cohort.
 
-import ./arithmetic { quotient_is }
 import ./band { are_bands_of }
-import ./cargo { Cargo, is_frame_of, one_part_counts_alike, stream_has_each_byte, use_byte }
-import ./cohort {
-  Cohort, Member, are_distinct, changes_only, cohorts_of, keeps_timelines, share_no_sensor,
-}
+import ./cohort { Cohort, Member, changes_only, cohorts_of, keeps_timelines, share_no_sensor }
 import ./delivery {
   filled_is_delivered, first_reading_is_shared, has_gaps, has_readings, is_delivered, is_filled,
-  is_span_of, place_in_reading, pulling_gives_the_readings, slot_follows_cohort,
+  is_span_of, pulling_gives_the_readings,
 }
-import ./frame { Format, are_whole, can_time, header_size, readings_have_times }
-import ./geometry {
-  frame_size_for, is_in_payload, is_in_slot, payload_byte_has_a_position, place_in_frames,
-  position_of,
-}
-import ./parts { count_in, readings_in }
+import ./frame { are_whole, can_time, readings_have_times }
 import ./reception { Reception }
 import ./rides {
-  are_rides_of, is_in_range, is_pulled, is_timeline_of, no_readings_no_rides, place_in_rides,
-  reading_is_before, readings_follow_frames, ride_is_before, received_rides, ride_count,
+  are_rides_of, is_in_range, is_pulled, no_readings_no_rides, received_rides, ride_count,
   rides_fill_the_span, timeline_of,
 }
-import ./schedule { Schedule, Sensor, sensor_is_sound }
+import ./schedule { Schedule, Sensor }
 import ./series { Series, empty_series }
-import ./shuffles { grows_toward, is_draft_of }
-import ./shuttle { Rides, Shuttle, are_inside }
-import ./slot { PayloadSize, Position, Slot, Span, max_frames }
+import ./shuttle { Shuttle }
+import ./slot { Position, Span, max_frames }
 import ./split { Split, are_splits_of, splits_of }
-import ./split_send
 
-part proofs/loom, proofs/weaving
-
-// Frames are woven a block at a time. A small block stays in the cache, but each visit to a sensor
-// costs a cache miss, so blocks grow with the number of sensors. These count bytes of payload.
-const block_size_per_sensor = 256
-const least_block_size = 1 << 18
-const most_block_size = 1 << 21
-
-// Threads that touch one new page at once wait for each other, so each gets a long stretch.
-const weaving_jobs = 32
-
-const page_size = 4096
+part proofs/loom
 
 // Fewer received bytes than this aren't worth waking other threads for.
 const least_parallel_size = 1 << 20
@@ -51,8 +27,9 @@ const least_parallel_size = 1 << 20
 const jobs_per_payload = 6
 
 pub type Loom {
-  shuttles: List<Shuttle>,
-  shuttle_of: List<Size?>,  // For each sensor that isn't split, the index of its shuttle.
+  pub readonly shuttles: List<Shuttle>,
+  // For each sensor that isn't split, the index of its shuttle.
+  pub readonly shuttle_of: List<Size?>,
   jobs: List<Job>,
   pub readonly splits: List<Split>,
   pub readonly schedule: ProofOnly<Schedule>,
@@ -145,218 +122,6 @@ fn jobs_for(shuttles: [Shuttle]) -> List<Job> {
   }
 
   jobs
-}
-
-pub spec fn has_right_size(
-  schedule: Schedule,
-  sensor: Int,
-  frames: Span,
-  readings: [List<u8>],
-) -> Bool {
-  0 <= sensor < min(readings.size, schedule.parts.size)
-    and readings[sensor].size
-      == count_in(schedule.parts[sensor], frames, schedule.link.payload_size)
-        * schedule.sensors[sensor].width
-}
-
-// Whether each sensor's list is the size of its readings in these frames.
-pub fn Loom.has_right_sizes(self, frames: Span, readings: [List<u8>]) -> Bool {
-  proved require readings.size == @schedule.slots.size, frames.end <= max_frames
-  claim result
-    == every sensor in 0..readings.size { has_right_size(@schedule, sensor, frames, readings) }
-
-  for each in @shuttles {
-    if not cohort_has_right_sizes(each.cohort, frames, readings, proof_only(@schedule)) {
-      return false
-    }
-  }
-
-  for split in @splits {
-    if not split_has_right_size(split, frames, readings, proof_only(@schedule)) { return false }
-  }
-
-  true
-}
-
-fn cohort_has_right_sizes(
-  cohort: Cohort,
-  frames: Span,
-  readings: [List<u8>],
-  schedule: ProofOnly<Schedule>,
-) -> Bool {
-  proved require cohort.agrees_with(schedule),
-    readings.size == schedule.slots.size,
-    frames.end <= max_frames
-  claim result
-    == every member in cohort.members { has_right_size(schedule, member.sensor, frames, readings) }
-
-  count = cohort.readings_in(frames).size()
-  prove every member in cohort.members {
-    has_right_size(schedule, member.sensor, frames, readings)
-      == (readings[member.sensor].size == count * member.width)
-  } by {
-    members_count_alike(cohort, member, schedule, frames)
-  }
-
-  cohort.members.all(member => readings[member.sensor].size == count * member.width)
-}
-
-fn split_has_right_size(
-  split: Split,
-  frames: Span,
-  readings: [List<u8>],
-  schedule: ProofOnly<Schedule>,
-) -> Bool {
-  proved require split.agrees_with(schedule),
-    readings.size == schedule.slots.size,
-    frames.end <= max_frames
-  claim result == has_right_size(schedule, split.sensor, frames, readings)
-
-  count = readings_in(split.parts, frames, split.payload_size).size()
-  readings[split.sensor].size == count * split.width
-}
-
-// Whether the cargo is for this loom, and has all the readings for the frames before `end`.
-pub spec fn Loom.can_weave(self, format: Format, cargo: Cargo, end: Int) -> Bool {
-  identical(cargo.schedule, @schedule)
-    and format.payload_size == @schedule.link.payload_size
-    and cargo.lasts_until(end)
-}
-
-// Bytes that no sensor uses are 0.
-pub fn Loom.weave(self, format: Format, cargo: Cargo, frames: Span) -> List<u8> {
-  proved require cargo.first_frame == frames.first, @can_weave(format, cargo, frames.end)
-  claim result.size == frames.size() * format.frame_size()
-  claim every n in 0..frames.size() { is_frame_of(cargo, format, n, result) }
-
-  block_size = @frames_per_block(format) * format.frame_size()
-  var out = List.filled(frames.size() * format.frame_size(), u8(0))
-  blocks_per_stretch = out.size / (weaving_jobs * block_size) + 1
-  @weave_in_parallel(format, cargo, blocks_per_stretch * block_size, edit out)
-  proof wire_has_frames(cargo, format, frames.size(), out)
-  out
-}
-
-// `out` is whole frames from the cargo's first on, and so is each thread's stretch of it.
-fn Loom.weave_in_parallel(self, format: Format, cargo: Cargo, stretch_size: Size, edit out: [u8]) {
-  proved require @can_weave(format, cargo, cargo.first_frame + out.size / format.frame_size())
-  proved require every byte in out { byte == 0 }
-  claim cargo.is_on_wire(format, 0, out)
-
-  out.parallel_chunks(stretch_size, (start, edit stretch) => {
-    invariant every at, byte in out { at >= start or byte == cargo.wire_byte(format, at) }
-
-    prove every i, byte in stretch { byte == (old out)[start + i] }
-    @weave_stretch(format, cargo, start, edit stretch)
-  })
-}
-
-// The stretch is whole frames, and is `start` bytes after the start of the cargo's first.
-fn Loom.weave_stretch(self, format: Format, cargo: Cargo, start: Size, edit stretch: [u8]) {
-  spec end_frame = cargo.first_frame + (start + stretch.size) / format.frame_size()
-  proved require @can_weave(format, cargo, end_frame), every byte in stretch { byte == 0 }
-  claim cargo.is_on_wire(format, start, stretch)
-
-  block_size = @frames_per_block(format) * format.frame_size()
-  var at: Size = 0
-  while at < stretch.size {
-    invariant every i, byte in stretch {
-      byte == if i < at { cargo.wire_byte(format, start + i) } else { 0 }
-    }
-
-    end = min(at + block_size, stretch.size)
-    @weave_block(format, cargo, start + at, edit stretch[at..end])
-    at = end
-  }
-}
-
-// This is a power of two, which gives most cohorts a whole number of tiles.
-fn Loom.frames_per_block(self, format: Format) -> Int {
-  size = (block_size_per_sensor * @shuttle_of.size).clamp(least_block_size, most_block_size)
-  1 << (u64(size.ceil_div(format.payload_size)).bit_width() - 1)
-}
-
-fn Loom.weave_block(self, format: Format, cargo: Cargo, start: Size, edit block: [u8]) {
-  require start % format.frame_size() == 0, block.size % format.frame_size() == 0
-  spec end_frame = cargo.first_frame + (start + block.size) / format.frame_size()
-  proved require @can_weave(format, cargo, end_frame), every byte in block { byte == 0 }
-  claim cargo.is_on_wire(format, start, block)
-
-  // A new page that's read before it's written faults twice, and interrupts the other threads.
-  for at in 0..block.size by page_size { block[at] = 0 }
-
-  frame_size = format.frame_size()
-  first = cargo.first_frame + start / frame_size
-  frames = Span { first, end: first + block.size / frame_size }
-  ideal: ProofOnly<List<u8>> = proof_only(cargo.unsealed(first, block.size))
-  for i, each in @shuttles {
-    invariant every done in 0..i {
-      is_aboard(@shuttles[done].cohort, cargo, first, block, ideal)
-    }
-
-    weave_cohort(each, format, cargo, frames, ideal, edit block)
-  }
-
-  for i, split in @splits {
-    invariant every each in @shuttles { is_aboard(each.cohort, cargo, first, block, ideal) }
-    invariant every done in 0..i { split_send.is_aboard(@splits[done], frames, block, ideal) }
-
-    prove cargo.has_enough(frames.end)
-    split_send.push(split, cargo, frames, ideal, edit block)
-  }
-
-  proof all_are_aboard(self, cargo, frames, block)
-  for n in 0..frames.size() {
-    invariant every at, byte in block {
-      byte == if at < n * frame_size { cargo.wire_byte(format, start + at) } else { ideal[at] }
-    }
-
-    proof sealing_finishes_a_frame(cargo, format, start, n, block.size)
-    edit frame = block[n * frame_size..n * frame_size + frame_size]
-    prove frame[header_size..header_size + format.payload_size] == cargo.payload(first + n)
-    format.seal(first + n, edit frame)
-  }
-}
-
-// The block is these frames.
-inline fn weave_cohort(
-  each: Shuttle,
-  format: Format,
-  cargo: Cargo,
-  frames: Span,
-  ideal: ProofOnly<List<u8>>,
-  edit block: [u8],
-) {
-  proved require each.cohort.agrees_with(cargo.schedule),
-    format.payload_size == each.cohort.payload_size
-  proved require block.size == frames.size() * format.frame_size(), cargo.lasts_until(frames.end)
-  proved require ideal == cargo.unsealed(frames.first, block.size), is_draft_of(block, ideal)
-  claim grows_toward(ideal, block, old block)
-    and is_aboard(each.cohort, cargo, frames.first, block, ideal)
-
-  cohort = each.cohort
-  first = cohort.ride_from(frames.first)
-  proof rides_are_counted(cohort, frames)
-  if first >= frames.end {
-    proof none_are_aboard(cohort, cargo, frames, block, ideal)
-    return
-  }
-
-  rides = Rides {
-    start: (first - frames.first) * format.frame_size(),
-    stride: cohort.frames_per_ride() * format.frame_size(),
-    count: (frames.end - first).ceil_div(cohort.frames_per_ride()),
-    earlier: cohort.readings_in(Span { first: cargo.first_frame, end: frames.first }).size(),
-  }
-
-  prove every member in cohort.members {
-    rides.should_carry(member, cohort, cargo.readings, ideal)
-  } by {
-    rides_want_the_readings(cohort, member, cargo, frames, rides)
-  }
-
-  each.push(rides, cargo.readings, ideal, edit block)
-  proof carried_are_aboard(cohort, cargo, frames, rides, block, ideal)
 }
 
 pub spec fn Loom.has_sensors(self, series: [Series]) -> Bool {

@@ -1,4 +1,4 @@
-part of loom
+part of weaving
 
 // Whether each byte of the members' slots is as it should end up.
 spec fn is_aboard(cohort: Cohort, cargo: Cargo, first: Int, block: [u8], ideal: [u8]) -> Bool {
@@ -37,20 +37,6 @@ proof fn rides_are_counted(cohort: Cohort, frames: Span) {
   spec (left, step) = (frames.end - cohort.ride(earlier), cohort.frames_per_ride())
   claim cohort.rides_before(frames.end)
     == earlier + if left <= 0 { 0 } else { (left + step - 1) / step }
-}
-
-proof fn members_count_alike(cohort: Cohort, member: Member, schedule: Schedule, frames: Span) {
-  require cohort.agrees_with(schedule), cohort.members.has(member)
-  claim count_in(schedule.parts[member.sensor], frames, schedule.link.payload_size)
-    == cohort.readings_before(frames.end) - cohort.readings_before(frames.first)
-
-  one_part_counts_alike(schedule, member.sensor, frames)
-
-  // The member's numbers are the cohort's where the span starts,
-  first_reading_is_shared(cohort, member, schedule.slots[member.sensor], frames.first)
-
-  // and where it ends.
-  first_reading_is_shared(cohort, member, schedule.slots[member.sensor], frames.end)
 }
 
 proof fn rides_reach_the_slot(
