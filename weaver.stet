@@ -13,12 +13,13 @@ import ./core/frame {
   sealed_frames_are_intact,
 }
 import ./core/grounds { is_arrangement, is_justified }
-import ./core/loom { Loom, splits_leave_it_reusable }
+import ./core/loom { Loom }
 import ./core/parts { count_in, is_called_for }
 import ./core/rate
 import ./core/reception { Reception, has_counter, is_disputed, payload_of }
 import ./core/refusal
 import ./core/schedule { sensor_is_sound }
+import ./core/separating { can_reuse, fresh_series, splits_leave_it_reusable }
 import ./core/series
 import ./core/sizes { has_right_sizes }
 import ./core/slot
@@ -291,21 +292,21 @@ fn Layout.capture(
   edit backlog: Backlog,
 ) -> Capture {
   proved require @format.are_frames_of(scan.arrivals, received, 0, received.size)
-  proved require frames.end <= @frame_limit(), if spare is some(lent) { @loom.can_reuse(lent) }
+  proved require frames.end <= @frame_limit(), if spare is some(lent) { can_reuse(@loom, lent) }
   proved require is_backlog_of(backlog, @schedule)
   claim never panics
   claim result.frames == frames and result.skipped_bytes == scan.skipped_bytes
   claim result.is_start_known == is_start_known
   claim @is_capture_of(result, received, scan.arrivals, old backlog)
-    and @loom.can_reuse(result.series)
+    and can_reuse(@loom, result.series)
   claim is_backlog_of(backlog, @schedule)
     and @has_kept(backlog, old backlog, @supply_of(result, received, scan.arrivals))
 
   spec found = scan.arrivals
   proof found_frames_are_whole(@format, found, received)
   kept = Reception.of(take scan.arrivals, frames, received, @format.payload_size)
-  var all_series = take spare else @loom.empty_series(@schedule.sensors, frames.first)
-  @loom.separate(kept, received, edit all_series)
+  var all_series = take spare else fresh_series(@loom, @schedule.sensors, frames.first)
+  separating.separate(@loom, kept, received, edit all_series)
   spec (unsplit, earlier) = (all_series, backlog)
   splice_all(@loom.splits, proof_only(@schedule), kept, received, edit backlog, edit all_series)
   proof splits_leave_it_reusable(@loom, all_series, unsplit)
@@ -369,7 +370,7 @@ pub type Receiver {
     and (@next_frame else 0) <= @layout.frame_limit()
   // And less than one reading of each split sensor.
   claim is_backlog_of(@backlog, @layout.schedule)
-  claim if @spare is some(lent) { @layout.loom.can_reuse(lent) }
+  claim if @spare is some(lent) { can_reuse(@layout.loom, lent) }
 
 spec fn Receiver.believes(self, counter: Int) -> Bool {
   if @ceiling is some(ceiling) { counter < ceiling } else { true }
@@ -478,9 +479,9 @@ inline fn lend<R: Owned, E>(
 }
 
 fn Receiver.next_capture(edit self, piece: [u8], take spare: List<Series>?) -> Capture {
-  proved require if spare is some(lent) { @layout.loom.can_reuse(lent) }
+  proved require if spare is some(lent) { can_reuse(@layout.loom, lent) }
   claim never panics
-  claim @has_received(old self, piece, result) and @layout.loom.can_reuse(result.series)
+  claim @has_received(old self, piece, result) and can_reuse(@layout.loom, result.series)
 
   @pending.extend(piece)
   scan = @layout.format.scan(@pending, @claimed)

@@ -25,6 +25,20 @@ spec fn Shuttle.has_room(self, batch: Batch, size: Int) -> Bool {
   }
 }
 
+pub proof fn neighbors_are_bands(each: Shuttle, first: Int, end: Int) {
+  require 0 <= first < end <= each.bands.size
+  decreases end
+  claim each.bands[first].first < each.bands[end - 1].end <= each.cohort.members.size
+  claim are_bands_of(
+    each.bands[first..end],
+    each.cohort,
+    each.bands[first].first,
+    each.bands[end - 1].end,
+  )
+
+  if first + 1 < end { neighbors_are_bands(each, first, end - 1) }
+}
+
 proof fn windows_divide_rides(cohort: Cohort) {
   spec windows = cohort.readings_per_ride() / readings_per_window(cohort)
   claim windows >= 1

@@ -1,21 +1,4 @@
-part of loom
-
-spec fn is_job_of(job: Job, shuttles: [Shuttle]) -> Bool {
-  job.shuttle < shuttles.size and job.first < job.end <= shuttles[job.shuttle].bands.size
-}
-
-// Whether each of a shuttle's first `count` members is in some job.
-spec fn are_assigned(jobs: [Job], shuttles: [Shuttle], index: Int, count: Int) -> Bool {
-  every member in 0..count {
-    any job in jobs {
-      job.shuttle == index
-        and is_job_of(job, shuttles)
-        and shuttles[index].bands[job.first].first
-          <= member
-          < shuttles[index].bands[job.end - 1].end
-    }
-  }
-}
+part of separating
 
 spec fn can_receive(cohort: Cohort, reception: Reception, size: Int) -> Bool {
   is_in_range(cohort, reception) and are_whole(reception.arrivals, cohort.payload_size, size)
@@ -160,22 +143,8 @@ proof fn times_are_in_range(loom: Loom, reception: Reception) {
   }
 }
 
-proof fn neighbors_are_bands(each: Shuttle, first: Int, end: Int) {
-  require 0 <= first < end <= each.bands.size
-  decreases end
-  claim each.bands[first].first < each.bands[end - 1].end <= each.cohort.members.size
-  claim are_bands_of(
-    each.bands[first..end],
-    each.cohort,
-    each.bands[first].first,
-    each.bands[end - 1].end,
-  )
-
-  if first + 1 < end { neighbors_are_bands(each, first, end - 1) }
-}
-
 proof fn all_are_delivered(loom: Loom, reception: Reception, received: [u8], series: [Series]) {
-  require loom.has_sensors(series)
+  require has_sensors(loom, series)
   require every each in loom.shuttles {
     can_receive(each.cohort, reception, received.size)
       and is_marked(each.cohort, reception, series)
@@ -183,7 +152,7 @@ proof fn all_are_delivered(loom: Loom, reception: Reception, received: [u8], ser
   }
 
   spec schedule = loom.schedule
-  claim loom.can_reuse(series)
+  claim can_reuse(loom, series)
   claim every i, own in schedule.slots {
     schedule.is_split(i)
       or is_delivered(
@@ -217,9 +186,9 @@ proof fn rides_can_be_counted(cohort: Cohort, reception: Reception) {
 }
 
 proof fn others_are_left_alone(loom: Loom, index: Int, now: [Series], before: [Series]) {
-  require 0 <= index < loom.shuttles.size, loom.has_sensors(before)
+  require 0 <= index < loom.shuttles.size, has_sensors(loom, before)
   require changes_only(loom.shuttles[index].cohort.members, now, before)
-  claim loom.has_sensors(now) and every i, each in loom.shuttles {
+  claim has_sensors(loom, now) and every i, each in loom.shuttles {
     i == index or every member in each.cohort.members {
       identical(now[member.sensor], before[member.sensor])
     }
@@ -227,9 +196,9 @@ proof fn others_are_left_alone(loom: Loom, index: Int, now: [Series], before: [S
 }
 
 pub proof fn splits_leave_it_reusable(loom: Loom, now: [Series], before: [Series]) {
-  require loom.can_reuse(before), loom.has_sensors(now)
+  require can_reuse(loom, before), has_sensors(loom, now)
   require every i, own in now { loom.schedule.is_split(i) or identical(own, before[i]) }
-  claim loom.can_reuse(now)
+  claim can_reuse(loom, now)
 }
 
 proof fn jobs_fill_everything(loom: Loom, reception: Reception, received: [u8], series: [Series]) {
