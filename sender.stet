@@ -60,3 +60,40 @@ pub fn Sender.weave(edit self, count: Position, readings: [List<u8>]) -> List<u8
   @next_frame = end
   sent
 }
+
+// `before` was given `readings`, wove these frames and became `after`. If a reading was begun then
+// or earlier, and has a part still to come, it's begun now, and has the same bytes whatever `later`
+// readings are given. So this goes on until its last part is sent.
+pub proof fn a_sender_never_mixes_readings(
+  before: Sender,
+  after: Sender,
+  frames: Span,
+  readings: [List<u8>],
+  later: [List<u8>],
+  sensor: Size,
+  number: Int,
+) {
+  spec (cargo, schedule) = (before.cargo(readings), before.layout.schedule)
+
+  require identical(after.layout, before.layout), sensor < schedule.sensors.size
+  require frames.first == before.next_frame, frames.end == after.next_frame
+  require cargo.goes_on_with(after.begun[sensor], sensor, frames)
+
+  spec (own, size) = (schedule.parts[sensor], schedule.link.payload_size)
+
+  require cargo.has_begun(sensor, number) or is_called_for(own, number, frames, size)
+  require any part in own { part.slot.start(number) >= frames.end * size }
+
+  claim after.cargo(later).has_begun(sensor, number)
+  claim every byte in 0..schedule.sensors[sensor].width {
+    after.cargo(later).byte_of(sensor, number, byte) == cargo.byte_of(sensor, number, byte)
+  }
+
+  sensor_is_sound(schedule, sensor)
+  last = schedule.slots[sensor]
+  prove frames.first * size <= frames.end * size
+  prove last.start(number - 1) < frames.end * size <= last.start(number)
+  prove schedule.is_split(sensor)
+  prove number == last.reading_from(frames.end * size)
+  unfold cargo.goes_on_with(after.begun[sensor], sensor, frames)
+}
