@@ -96,11 +96,13 @@ pub fn Receiver.finish(take self, end_frame: Position? = none) -> Capture {
 
   first = @next_frame else end_frame else 0
   frames = Span { first, end: max(first, end_frame else first) }
+  scan = @layout.format.scan(@pending, @claimed)
   @layout.capture(
     @pending,
-    @layout.format.scan(@pending, @claimed),
+    take scan.arrivals,
     frames,
     @next_frame is not none,
+    scan.skipped_bytes,
     @spare.take(),
     edit @backlog,
   )
@@ -125,11 +127,19 @@ fn Receiver.next_capture(edit self, piece: [u8], take spare: List<Series>?) -> C
   first = @next_frame else seen.first
   frames = Span { first, end: max(first, seen.end) }
   if seen.size() > 0 { @next_frame = frames.end }
-  var capture =
-    @layout.capture(@pending, scan, frames, @next_frame is not none, spare, edit @backlog)
 
   // The last few bytes aren't skipped yet, since they may be the start of a frame.
-  capture.skipped_bytes -= @pending.size - max(resume_at, claimed_to)
+  skipped_bytes = scan.skipped_bytes - (@pending.size - max(resume_at, claimed_to))
+  capture = @layout.capture(
+    @pending,
+    take scan.arrivals,
+    frames,
+    @next_frame is not none,
+    skipped_bytes,
+    spare,
+    edit @backlog,
+  )
+
   @pending.remove_range(0, resume_at)
   if piece.size > largest_buffered_piece { @pending.shrink_to_fit() }
   @claimed = max(claimed_to - resume_at, 0)

@@ -9,7 +9,7 @@ import ./core/cargo {
 }
 import ./core/delivery { copies_change_nothing, is_delivered }
 import ./core/frame {
-  Arrival, Format, Scan, can_time, checksum_size, found_frames_are_whole, header_size,
+  Arrival, Format, can_time, checksum_size, found_frames_are_whole, header_size,
   sealed_frames_are_intact,
 }
 import ./core/grounds { is_arrangement, is_justified }
@@ -32,7 +32,7 @@ import ./core/supply {
 }
 import ./core/weaving
 
-part receiver, round_trip, sender, wild_frames
+part capturing, receiver, round_trip, sender, wild_frames
 
 pub type Rate = rate.Rate
 pub type Count = rate.Count
@@ -145,54 +145,6 @@ pub fn Layout.weave(self, frames: Span, readings: [List<u8>]) -> List<u8> fails 
   @weave_cargo(cargo, frames)
 }
 
-// What these frames have to carry. The code builds its own cargo, so that the claims check that
-// too.
-spec fn Layout.cargo_for(self, frames: Span, readings: [List<u8>]) -> Cargo {
-  Cargo { schedule: proof_only(@schedule), first_frame: frames.first, readings }
-}
-
-spec fn Layout.can_weave(self, frames: Span, readings: [List<u8>]) -> Bool {
-  frames.end <= @frame_limit()
-    and readings.size == @schedule.slots.size
-    and every i, own in @schedule.parts {
-      readings[i].size
-        == count_in(own, frames, @schedule.link.payload_size) * @schedule.sensors[i].width
-    }
-}
-
-spec fn Layout.is_woven(self, sent: [u8], cargo: Cargo, frames: Span) -> Bool {
-  identical(cargo.schedule, @schedule)
-    and cargo.first_frame == frames.first
-    and frames.end <= @frame_limit()
-    and sent.size == frames.size() * @frame_size()
-    and every n in 0..frames.size() { is_frame_of(cargo, @format, n, sent) }
-}
-
-fn Layout.weave_cargo(self, cargo: Cargo, frames: Span) -> List<u8> fails WeaveError {
-  proved require identical(cargo.schedule, @schedule), cargo.first_frame == frames.first
-  claim succeeds == @can_weave(frames, cargo.readings)
-  claim if succeeds { @is_woven(result, cargo, frames) }
-
-  readings = cargo.readings
-  if frames.end > @frame_limit() { fail :out_of_counters }
-  if readings.size != @schedule.sensors.size { fail :wrong_sensor_count(readings.size) }
-  if not has_right_sizes(@loom, frames, readings) {
-    fail :wrong_size(@first_wrong_size(frames, readings))
-  }
-
-  proof right_sizes_last(cargo, frames)
-  weaving.weave(@loom, @format, cargo, frames)
-}
-
-fn Layout.first_wrong_size(self, frames: Span, readings: [List<u8>]) -> WrongSize {
-  for i, sensor in @schedule.sensors {
-    (expected, given) = (@readings_in(i, frames).size() * sensor.width, readings[i].size)
-    if given != expected { return WrongSize { sensor: sensor.name, expected, given } }
-  }
-
-  panic("the loom found a list of the wrong size")
-}
-
 // What was made of some received bytes.
 pub data Capture {
   series: List<Series>,   // One for each sensor, in order.
@@ -214,44 +166,6 @@ pub fn Capture.get(self, name: Str) -> read Series? {
   }
 
   @series.first_where(each => each.sensor.name == name)
-}
-
-// Whether `found` is the intact frames in these bytes, and the capture has just their readings and
-// those that they finish in the backlog, each under its own sensor and number. Frames that disagree
-// about a counter aren't believed. Whatever their counters say, the readings that weren't already
-// begun take up no more bytes than were received.
-spec fn Layout.is_capture_of(
-  self,
-  capture: Capture,
-  received: [u8],
-  found: [Arrival],
-  backlog: Backlog,
-) -> Bool {
-  opaque
-  payload_size = @schedule.link.payload_size
-  @format.are_frames_of(found, received, 0, received.size)
-    and (every counter: Int {
-      capture.conflicts.has(counter)
-        == (capture.frames.has(counter) and is_disputed(found, received, payload_size, counter))
-    })
-    and capture.series.sum(own => Int(own.bytes.size))
-      <= received.size + size_when_finished(backlog, @schedule)
-    and capture.series.size == @schedule.sensors.size
-    and every i, own in capture.series {
-      is_series_of(own, i, @schedule, backlog, @supply_of(capture, received, found))
-    }
-}
-
-spec fn Layout.supply_of(self, capture: Capture, received: [u8], found: [Arrival]) -> Supply {
-  believed = found.filter(one => not capture.conflicts.has(one.counter))
-  Supply { frames: capture.frames, believed, received, payload_size: @schedule.link.payload_size }
-}
-
-// Whether `after` has all that can still be used of each split sensor's next reading.
-spec fn Layout.has_kept(self, after: Backlog, before: Backlog, supply: Supply) -> Bool {
-  every i, own in @schedule.parts {
-    not @schedule.is_split(i) or is_kept(held_in(after, i), own, held_in(before, i), supply)
-  }
 }
 
 // Separates frames into one series for each sensor. They may come in any order, more than once and
@@ -278,74 +192,63 @@ pub fn Layout.separate(self, received: [u8], expected: Span? = none) -> Capture 
   is_start_known = expected is not none or not scan.arrivals.is_empty()
   var backlog = Backlog()
   prove size_when_finished(backlog, @schedule) == 0
-  @capture(received, scan, frames, is_start_known, none, edit backlog)
-}
-
-// `spare` is an earlier capture's series, unchanged, whose memory is used again.
-fn Layout.capture(
-  self,
-  received: [u8],
-  take scan: Scan,
-  frames: Span,
-  is_start_known: Bool,
-  take spare: List<Series>?,
-  edit backlog: Backlog,
-) -> Capture {
-  proved require @format.are_frames_of(scan.arrivals, received, 0, received.size)
-  proved require frames.end <= @frame_limit(), if spare is some(lent) { can_reuse(@loom, lent) }
-  proved require is_backlog_of(backlog, @schedule)
-  claim never panics
-  claim result.frames == frames and result.skipped_bytes == scan.skipped_bytes
-  claim result.is_start_known == is_start_known
-  claim @is_capture_of(result, received, scan.arrivals, old backlog)
-    and can_reuse(@loom, result.series)
-  claim is_backlog_of(backlog, @schedule)
-    and @has_kept(backlog, old backlog, @supply_of(result, received, scan.arrivals))
-
-  spec found = scan.arrivals
-  proof found_frames_are_whole(@format, found, received)
-  kept = Reception.of(take scan.arrivals, frames, received, @format.payload_size)
-  var all_series = take spare else fresh_series(@loom, @schedule.sensors, frames.first)
-  separating.separate(@loom, kept, received, edit all_series)
-  spec (unsplit, earlier) = (all_series, backlog)
-  splice_all(@loom.splits, proof_only(@schedule), kept, received, edit backlog, edit all_series)
-  proof splits_leave_it_reusable(@loom, all_series, unsplit)
-  spec once = Supply.of(kept, received, @format.payload_size)
-  proof series_fit_in_the_payloads(all_series, @schedule, earlier, once)
-  spec supply = Supply {
-    ..once,
-    believed: found.filter(one => not kept.conflicts.has(one.counter)),
-  }
-
-  prove every i, own in all_series {
-    is_series_of(own, i, @schedule, earlier, supply)
-      and (not @schedule.is_split(i)
-        or is_kept(held_in(backlog, i), @schedule.parts[i], held_in(earlier, i), supply))
-  } by {
-    if @schedule.is_split(i) {
-      copies_supply_the_same(
-        own,
-        held_in(backlog, i),
-        @schedule.parts[i],
-        held_in(earlier, i),
-        kept,
-        found,
-        received,
-        @format.payload_size,
-      )
-    } else {
-      copies_change_nothing(own, @schedule.slots[i], @format.payload_size, kept, found, received)
-    }
-  }
-
-  Capture {
-    series: all_series,
+  @capture(
+    received,
+    take scan.arrivals,
     frames,
     is_start_known,
-    lost_frames: frames.size() - kept.arrivals.size,
-    conflicts: kept.conflicts,
-    repeated_frames: kept.repeated_frames,
-    stray_frames: kept.stray_frames,
-    skipped_bytes: scan.skipped_bytes,
+    scan.skipped_bytes,
+    none,
+    edit backlog,
+  )
+}
+
+// The rest is what `Layout.weave` and a `Sender` share.
+
+fn Layout.weave_cargo(self, cargo: Cargo, frames: Span) -> List<u8> fails WeaveError {
+  proved require identical(cargo.schedule, @schedule), cargo.first_frame == frames.first
+  claim succeeds == @can_weave(frames, cargo.readings)
+  claim if succeeds { @is_woven(result, cargo, frames) }
+
+  readings = cargo.readings
+  if frames.end > @frame_limit() { fail :out_of_counters }
+  if readings.size != @schedule.sensors.size { fail :wrong_sensor_count(readings.size) }
+  if not has_right_sizes(@loom, frames, readings) {
+    fail :wrong_size(@first_wrong_size(frames, readings))
   }
+
+  proof right_sizes_last(cargo, frames)
+  weaving.weave(@loom, @format, cargo, frames)
+}
+
+fn Layout.first_wrong_size(self, frames: Span, readings: [List<u8>]) -> WrongSize {
+  for i, sensor in @schedule.sensors {
+    (expected, given) = (@readings_in(i, frames).size() * sensor.width, readings[i].size)
+    if given != expected { return WrongSize { sensor: sensor.name, expected, given } }
+  }
+
+  panic("the loom found a list of the wrong size")
+}
+
+// What these frames have to carry. The code builds its own cargo, so that the claims check that
+// too.
+spec fn Layout.cargo_for(self, frames: Span, readings: [List<u8>]) -> Cargo {
+  Cargo { schedule: proof_only(@schedule), first_frame: frames.first, readings }
+}
+
+spec fn Layout.can_weave(self, frames: Span, readings: [List<u8>]) -> Bool {
+  frames.end <= @frame_limit()
+    and readings.size == @schedule.slots.size
+    and every i, own in @schedule.parts {
+      readings[i].size
+        == count_in(own, frames, @schedule.link.payload_size) * @schedule.sensors[i].width
+    }
+}
+
+spec fn Layout.is_woven(self, sent: [u8], cargo: Cargo, frames: Span) -> Bool {
+  identical(cargo.schedule, @schedule)
+    and cargo.first_frame == frames.first
+    and frames.end <= @frame_limit()
+    and sent.size == frames.size() * @frame_size()
+    and every n in 0..frames.size() { is_frame_of(cargo, @format, n, sent) }
 }
