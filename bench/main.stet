@@ -1,4 +1,4 @@
-// Times TICKET.md's load as an ordinary caller would write it: a day of telemetry an hour at a
+// Times two large missions as an ordinary caller would write them: a day of telemetry an hour at a
 // time, and then one hour live. Pass the names of other missions to time those instead, and
 // --owned to take each live capture by `receive` in place of `receive_with`.
 //
@@ -153,7 +153,7 @@ fn main() {
   args = Env.args().map(arg => "{arg}")
   names = args.filter(arg => arg != "--owned")
   for mission in missions.all {
-    is_wanted = if names.is_empty() { mission.is_in_ticket } else { names.has(mission.name) }
+    is_wanted = if names.is_empty() { mission.runs_by_default } else { names.has(mission.name) }
     if is_wanted { run(mission, args.has("--owned")) }
   }
 }

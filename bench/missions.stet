@@ -10,7 +10,7 @@ pub data Mission {
   groups: List<(Int, Int, Int)>,
   split_groups: List<(Int, Int, Int)> = [],
   is_shuffled: Bool = false,
-  is_in_ticket: Bool = false,
+  runs_by_default: Bool = false,
 }
 
 pub const all: List<Mission> = [
@@ -24,13 +24,13 @@ pub const all: List<Mission> = [
     name: "orbiter",
     payload_size: 1024,
     groups: [(4, 2, 4096), (6, 3, 4096), (12, 4, 1024), (64, 2, 256), (64, 1, 256), (400, 2, 16)],
-    is_in_ticket: true,
+    runs_by_default: true,
   },
   Mission {
     name: "housekeeping",
     payload_size: 2048,
     groups: [(200, 2, 256), (800, 4, 64), (3000, 2, 16), (6000, 1, 16)],
-    is_in_ticket: true,
+    runs_by_default: true,
   },
   Mission {
     name: "mixed",
