@@ -1,7 +1,17 @@
 # weaver
-Gives fast and slow spacecraft readings regular slots in a repeating frame, and separates received frames into one timed series for each sensor, with the gaps marked.
+weaver is a Stet package for a spacecraft that sends all its sensors' readings over one link. Some sensors are read many times a second and others only now and then, yet they share one repeating frame of bytes. You give each sensor's width and rate, and weaver gives it evenly spaced slots. On board, it weaves the readings into frames. On the ground, it separates the frames that arrived into one timed series for each sensor, and marks the gaps, so a lost frame never shifts a reading to another sensor or time.
 
-Add it to a project with `stet add PATH/TO/THIS/FOLDER orbiter/weaver`.
+## A first program
+Make a project and add the package. The first `stet add` takes a few minutes.
+
+```sh
+stet new app tool
+cd app
+stet add PATH/TO/THIS/FOLDER orbiter/weaver
+rm -r src/* test  # These are the starter's sample.
+```
+
+Save this as src/main.stet, and run it with `stet run`. It prints the lines that follow it.
 
 ```stet
 import orbiter/weaver { Link, Rate, Sensor, Span }
@@ -38,32 +48,30 @@ fn main() {
 2.5s: 6
 ```
 
-| Call | What it does |
-|-|-|
-| `plan(link, sensors)` | Returns a `Layout`, or fails with a `Refusal`. Each rate has to be the frame rate times or divided by a power of two. |
-| `layout.schedule.slots` | Each sensor's offset, width and period, in bytes of the payloads laid end to end. For a split reading, it's the slot of the last part. |
-| `layout.schedule.parts` | Each sensor's parts, each with its `slot` and the `first_byte` of the reading that it carries. There's just one, unless `layout.schedule.is_split(sensor)`. See [Split readings](#split-readings). |
-| `layout.readings_in(sensor, frames)` | Says which of a sensor's readings have a part in those frames, and so which to pass to `weave`. |
-| `layout.weave(frames, readings)` | Returns the frames with those counters. Never send one counter twice with different readings. |
-| `Sender(layout, first_frame)` | Weaves for a live link, by `sender.weave(count, readings)`, and never mixes split readings. See [Sending live](#sending-live). |
-| `layout.separate(bytes, expected)` | Returns a `Capture`, with a `Series` for each sensor and counts of all that was lost or dropped. Frames may come in any order, repeated, damaged or among noise. `expected` is optional. |
-| `Receiver(layout)` | Separates a stream that comes in pieces, by `receive(piece)` and then `finish()`. It drops a frame if an earlier piece had that counter or a higher one, so watch `stray_frames`. |
-| `receiver.set_ceiling(counter)` | Has the receiver drop frames with that counter or a higher one. See [Wild counters](#wild-counters). |
-| `receiver.receive_with(piece, capture => …)` | Lends you the capture that `receive` would return. Prefer it on a live link, where it's up to 20 times as fast. Whatever you keep of the capture is copied. |
-| `capture.is_start_known` | Says whether you can believe where the capture starts. See [Unknown starts](#unknown-starts). |
-| `series.entries()`, `gaps()`, `get(n)`, `bytes` | The readings and gaps in order, just the gaps, one reading, or all the received readings end to end. |
-| `series.grid(filler)` | Returns a `Grid`, which has a row for every reading and `filler` in the gaps, or fails with a `GridError`. See [Grids](#grids). |
+The program takes three steps:
+1. `plan` returns a **layout**, which says where each sensor's readings lie. Each rate has to be the frame rate times or divided by a power of two.
+2. `weave` returns frames. Each has a counter, and a **span** is a run of counters from `first` up to, but not including, `end`. You give each sensor's readings for that span, end to end, and `layout.readings_in(sensor, frames)` says which those are.
+3. `separate` returns a **capture**, which has a **series** of readings and gaps for each sensor, and counts all that was lost or dropped. Frames may come in any order, repeated, damaged or among noise. If you leave out the span that you expected, the series run from the lowest counter to the highest.
 
-A refusal for lack of room says what's short and gives two remedies, as text and as fields:
+`stet release` builds the program to ship. Before you rely on it, read [Limits and warnings](#limits-and-warnings).
+
+## What you can rely on
+- **Checked on every call of `plan`.** Each sensor gets exactly its rate at even spacing, and no slots overlap. `plan` would panic before it returned a layout that broke those rules.
+- **Proved.** If sensors are refused as too many or too fragmented, there's no way to place them. Woven frames have each reading in its own slot. A reading whose frames all arrive comes back unchanged, under its own sensor and time, and any other is a gap. No received bytes can make separating or receiving panic. The proofs about receiving suppose that nothing fools the checksum, and take a stream one piece at a time.
+- **Only tested.** Tests alone show that `plan` finds a layout without giving up, that planning and weaving don't panic, that the checksum catches damage, that a capture's counts are right, and how much memory is really used.
+
+[The last section](#whats-proved-checked-and-tested) gives each of these exactly, with its conditions.
+
+## Doing more
+### When sensors don't fit
+`plan` fails with a `Refusal`. One for lack of room says what's short and gives two remedies, as text and as fields:
 
 > a payload of 16 bytes is 1.25 short of what the sensors need per frame; use a payload of 20 bytes, or leave out gyro
 
-demo/main.stet shows that refusal, draws a layout and loses some frames. Build it with `stet build demo/main.stet -o tmp/demo`, and run `tmp/demo`.
+demo/main.stet shows that refusal, draws a layout and loses some frames. In this folder, build it with `stet build demo/main.stet -o tmp/demo`, and run `tmp/demo`.
 
-**`plan` can give up on sensors that fit, and that doesn't take a nearly full link.** With payloads of 100 bytes at 1 Hz, it gives up on 40 sensors of 1 byte every 8 s, and 8 of 67 bytes and 16 of 34 every 16 s, though they use 73% and none is marked `may_split`. The refusal then says that it reached its `search_limit`, and not that there's no way. The default is 100,000, and `plan(link, sensors, search_limit: 100_000_000)` places that set. The limit never changes which layout is found. It can even give up on a payload when a smaller one works: one set of eight sensors is placed in 54 or 56 bytes, but needs a higher limit for 55.
-
-## Split readings
-A reading normally has to fit between two of the fastest sensor's, and in one frame. Mark a sensor `may_split`, and its readings can travel in several parts, in one frame or several. They can then be wider than the payload, up to 1,048,576 bytes. You still give and get whole readings.
+### Split readings
+A reading normally has to fit between two of the fastest sensor's, and in one frame, so a set can be refused although the link has enough bytes. Mark a sensor `may_split`, and its readings can travel in several **parts**, in one frame or several. They can then be wider than the payload. You still give and get whole readings.
 
 ```stet
 import orbiter/weaver { Link, Rate, Sensor, Span }
@@ -101,16 +109,12 @@ parts at [1, 3, 5, 7, 9, 11, 13, 15]
 8s: daylight
 ```
 
-**Planning.** A set fits just when it would if each byte of the marked readings were a sensor of its own. A reading's parts lie within its own period, in order. They stay in one frame whenever some frame has enough bytes beside the other sensors' slots. At the default `search_limit`, sensors that are placed with no marks are placed with any.
+A set fits just when it would if each byte of the marked readings were a sensor of its own. A reading's parts lie within its own period, in order. They stay in one frame whenever some frame has enough bytes beside the other sensors' slots. At the default `search_limit`, sensors that are placed with no marks are placed with any.
 
-**Sending.** A span of frames calls for each reading that has a part in it, whole, so neighboring spans can call for the same one. **Give the same reading each time, or use a [`Sender`](#sending-live).** `layout.weave` keeps nothing between calls, so if you give two different ones, the ground gets a mixture of them, and no checksum can tell.
+A span of frames calls for each reading that has a part in it, whole, so neighboring spans can call for the same one. On the ground, a reading belongs to the capture that covers the frame of its last part, so a series' `span` can end one short of `readings_in`. It's a gap if any frame with one of its parts was lost, damaged, disputed or stray.
 
-**Receiving.** A reading belongs to the capture that covers the frame of its last part, so a series' `span` can end one short of `readings_in`. It's a gap if any frame with one of its parts was lost, damaged, disputed or stray.
-- **`separate` uses only the frames of its span, so a reading that began before the span is a gap.** Separating frames 0 to 1 and then 2 to 7 above gives the first spectrum in neither, even if you pass all the bytes both times. To lose none at the joins, use a `Receiver`, or start each span at a multiple of the longest split period.
-- A `Receiver` keeps earlier parts from piece to piece, which is at most one unfinished reading for each sensor. `finish` marks that as a gap if the frame of its last part was expected, and otherwise doesn't cover it.
-
-## Sending live
-If you pass your latest sample on each call, use a `Sender`. It starts at the counter that you give it, and each call weaves the next `count` frames. Once it has sent part of a reading, the rest comes from the bytes given then, whatever you pass later.
+### A live link
+A `Sender` weaves one frame after another, from the counter that you give it. Once it has sent part of a reading, the rest comes from the bytes given then, so you can pass your latest sample on each call. A `Receiver` separates a stream that comes in pieces, which may be cut anywhere, and returns a capture for each piece.
 
 ```stet
 import orbiter/weaver { Link, Rate, Receiver, Sender, Sensor }
@@ -139,12 +143,22 @@ fn main() {
 4s: moonbeam
 ```
 
-`sender.weave` takes the readings that `layout.weave` does for the `count` frames from `sender.next_frame` on, and fails in the same ways. So you still pass something of the right size for a reading that's begun, and `layout.readings_in` says how many to pass. A call that fails, or asks for no frames, changes nothing.
+`sender.weave(count, readings)` takes the readings that `layout.weave` does for the `count` frames from `sender.next_frame` on, and fails in the same ways. So you still pass something of the right size for a reading that's begun. A call that fails, or asks for no frames, changes nothing. A sender keeps at most one reading for each split sensor, and copies it just once.
 
-A sender keeps at most one reading for each split sensor, and copies it just once. **A new sender knows nothing of what another has sent.** So after a restart, begin at a multiple of the longest split period, or a reading that spans the restart can be a mixture.
+`receiver.receive_with(piece, capture => …)` lends you the capture that `receive` would return. Prefer it on a live link, where it's up to 20 times as fast. Whatever you keep of the capture is copied.
 
-## Grids
-A series' `bytes` has only the readings that arrived. For evenly spaced samples, ask for its grid, and give a filler, which is the bytes that stand in for one missing reading. It works on any series, whether it was separated, or returned or lent by a `Receiver`, and doesn't change it.
+End the stream with `receiver.finish()`, or with `finish(100)` if you expected the frames below 100. A receiver keeps at most one unfinished reading for each sensor. `finish` marks that as a gap if the frame of its last part was expected, and otherwise doesn't cover it.
+
+**The start.** A capture's start is known once you've given a first frame, as in `Receiver(layout, 10)`, or given `separate` an `expected` span, or an intact frame has come, below the ceiling if there is one. Until then `capture.is_start_known` is false. The capture covers no frames, and its `frames.first`, its series' `span.first` and its grids' `first` mean nothing. After a receiver's first capture with a known start, each starts where the last ended.
+
+**The ceiling.** A stream alone can't tell a wild counter from a long outage. But counters are time, so you know how high a true one can be. `receiver.set_ceiling(100)` says that 100 is the lowest counter that's too high to believe. If frames 0, 1, 1,000,000, 2 and 3 then come, you get frames 0 to 3 with no gap. An intact frame at or above the ceiling is dropped and counted once in `stray_frames`, and raising the ceiling doesn't bring it back.
+
+To follow a clock, set the ceiling again before each piece. It can go up or down, from 0 to `layout.frame_limit()`, and `none` removes it. A frame is judged by the ceiling in force when its last byte comes. Once the start is known, `finish` marks the gap that you ask for, whatever the ceiling.
+
+### Series and grids
+`capture.get(name)` finds a sensor's series. Its `entries()` are the readings and gaps in order, `gaps()` are just the gaps, `get(n)` is one reading, and `bytes` has the readings that arrived, end to end.
+
+For evenly spaced samples, ask any series for its **grid**, which has a row for every reading. You give a filler, which is the bytes that stand in for a missing one. The series doesn't change.
 
 ```stet
 import orbiter/weaver { Link, Rate, Sensor, Span }
@@ -180,33 +194,11 @@ fn main() {
 
 There's a row for each reading that the series covers, also in a gap at either end, and row `k` stands for the reading numbered `grid.first + k`. A split reading is one row. `grid.bytes` has the rows end to end, and `grid.received` says which of them came, even if they happen to equal the filler.
 
-`grid` fails in two ways:
-- `:wrong_filler`, with the sensor's name and both sizes, if the filler's size isn't the sensor's width. That's so even if there's no gap, or no row.
-- `:too_many_missing`, if the filler rows would take more than `fill_limit` bytes, counting one for each flag. Otherwise one [wild counter](#wild-counters) could ask for terabytes. Received rows don't count. The default is 256 MB, which is eight days' outage of a 2-byte wheel at 128 Hz, and `series.grid(filler, fill_limit: 1 << 30)` allows four times that. **The limit is for one grid, so lower it if you keep those of many sensors.** With 16 such wheels, two frames that are a week apart give 3.8 GB of grids.
+`grid` fails with a `GridError` in two ways:
+- It fails with `:wrong_filler`, the sensor's name and both sizes, if the filler's size isn't the sensor's width. That's so even if there's no gap, or no row.
+- It fails with `:too_many_missing` if the filler rows would take more than `fill_limit` bytes, counting one for each flag. Otherwise one wild counter could ask for terabytes. Received rows don't count. The default is 256 MB, which is eight days' outage of a 2-byte wheel at 128 Hz, and `series.grid(filler, fill_limit: 1 << 30)` allows four times that.
 
-## Unknown starts
-A capture's start is known once you've given a first frame, as in `Receiver(layout, 10)`, or given `separate` an `expected` span, or an intact frame has come, below the ceiling if there is one. Until then `capture.is_start_known` is false. The capture covers no frames, and its `frames.first`, its series' `span.first` and its grids' `first` mean nothing. After a receiver's first capture with a known start, each starts where the last ended.
-- **When you join grids, skip the captures whose start is unknown,** which have no rows, and take `first` from the first of the others. Otherwise a pass that starts with frame 10 seems to start with frame 0, and every row is early.
-- **If the start is still unknown in the capture from `finish`, the whole pass was lost,** though `lost_frames` is 0 and there's no gap. `finish(100)` only says where the pass ends. To have that loss counted and marked, give the first frame too, as in `Receiver(layout, 0)`. For `separate`, give `expected`.
-
-## Wild counters
-A stream alone can't tell a wild counter from a long outage. But counters are time, so you know how high a true one can be. Give a `Receiver` a ceiling, which is the lowest counter that's too high to believe:
-
-```stet
-var receiver = weaver.Receiver(layout, 0)
-receiver.set_ceiling(100)  // This pass has frames 0 to 99.
-capture = receiver.receive(signal)
-```
-
-If frames 0, 1, 1,000,000, 2 and 3 now come, you get frames 0 to 3 with no gap. An intact frame at or above the ceiling is dropped and counted once in `stray_frames`, and raising the ceiling doesn't bring it back.
-
-To follow a clock, set the ceiling again before each piece. It can go up or down, from 0 to `layout.frame_limit()`, and `none` removes it. A frame is judged by the ceiling in force when its last byte comes. Once the start is known, `finish` marks the gap that you ask for, whatever the ceiling.
-
-**A wild counter below the ceiling, or with none set, still costs the frames up to it.** They're marked as lost, and are dropped as stray when they come in later pieces. There's no ceiling by default, so those five frames, one to a piece, would show 999,998 lost, and cost you the rest of the pass.
-
-**A `Receiver` doesn't wait for late frames,** whatever its ceiling. If frames 0, 2 and 1 come in separate pieces, frame 1 is a gap. `separate` takes them in any order.
-
-## The frame
+### The frame
 | Bytes | Field |
 |-|-|
 | 3 | The sync marker, `FA F3 20` |
@@ -214,53 +206,44 @@ To follow a clock, set the ceiling again before each piece. It can go up or down
 | 1 to 1,048,576 | The payload. Bytes that no sensor uses are 0. |
 | 4 | A CRC-32C of the rest, big-endian, seeded with a fingerprint of the layout |
 
-Reading `n` of a sensor has the time `n / rate`, counted from the start of frame 0. A frame's counter alone says which readings it holds. The checksum catches damage, and frames of another layout, in all but about one case in four billion.
+Reading `n` of a sensor has the time `n / rate`, counted from the start of frame 0, wherever its slot lies. A frame's counter alone says which readings it holds.
 
-The link is taken to be noisy, and not hostile:
-- The checksum doesn't stop forgery.
+`layout.schedule.slots` gives each sensor's offset, width and period, in bytes of the payloads laid end to end. For a split reading, that's the slot of its last part. `layout.schedule.parts` gives each sensor's parts, each with its `slot` and the `first_byte` of the reading that it carries. There's just one, unless `layout.schedule.is_split(sensor)`.
+
+## Limits and warnings
+### Planning
+- **`plan` can give up on sensors that fit, and that doesn't take a nearly full link.** With payloads of 100 bytes at 1 Hz, it gives up on 40 sensors of 1 byte every 8 s, and 8 of 67 bytes and 16 of 34 every 16 s, though they use 73% and none is marked. The refusal then says that it reached its `search_limit`, and not that there's no way. The default is 100,000, and `plan(link, sensors, search_limit: 100_000_000)` places that set. The limit never changes which layout is found.
+- It can even give up on a payload when a smaller one works. One set of eight sensors is placed in 54 or 56 bytes, but needs a higher limit for 55.
+- A payload or a reading, split or not, has at most 1,048,576 bytes.
+
+### Sending
+- **Never send one counter twice with different readings.**
+- **Give the same split reading each time that it's called for, or use a `Sender`.** `layout.weave` keeps nothing between calls, so if you give two different ones, the ground gets a mixture of them, and no checksum can tell.
+- **A new sender knows nothing of what another has sent.** So after a restart, begin at a multiple of the longest split period, or a reading that spans the restart can be a mixture.
+
+### Receiving
+- **The link is taken to be noisy, and not hostile.** The checksum doesn't stop forgery. It catches damage, and frames of another layout, in all but about one case in four billion.
+- **A wild counter below the ceiling, or with none set, costs the frames up to it.** They're marked as lost, and are dropped as stray when they come in later pieces. There's no ceiling by default, so frames 0, 1, 1,000,000, 2 and 3, one to a piece, would show 999,998 lost, and cost you the rest of the pass.
+- **A `Receiver` doesn't wait for late frames,** whatever its ceiling. It drops a frame if an earlier piece had that counter or a higher one, so watch `stray_frames`. If frames 0, 2 and 1 come in separate pieces, frame 1 is a gap. `separate` takes them in any order.
+- **If the start is still unknown in the capture from `finish`, the whole pass was lost,** though `lost_frames` is 0 and there's no gap. `finish(100)` only says where the pass ends. To have that loss counted and marked, give the first frame too, as in `Receiver(layout, 0)`. For `separate`, give `expected`.
+- **When you join grids, skip the captures whose start is unknown,** which have no rows, and take `first` from the first of the others. Otherwise a pass that starts with frame 10 seems to start with frame 0, and every row is early.
+- **`separate` uses only the frames of its span, so a split reading that began before the span is a gap.** Separating frames 0 to 1 and then 2 to 7 of the spectrum example gives the first spectrum in neither, even if you pass all the bytes both times. To lose none at the joins, use a `Receiver`, or start each span at a multiple of the longest split period.
+
+### Time and memory
+`plan` compiles the slots into SIMD shuffles. Readings are simply copied if they're wider than 16 bytes, if a call has only a few for their sensor, or if the payload is under 4 bytes. Long spans use all cores, with the same results as on one, and `STET_CORES` limits that. Split readings are separated on one core. On four cores, a day of 550 sensors is 0.7 GB, and takes 0.14 s to weave and as long to separate. [bench/README.md](bench/README.md) has more timings. These are the costly cases:
+- **`fill_limit` is for one grid, so lower it if you keep those of many sensors.** With 16 wheels of 2 bytes at 128 Hz, two frames that are a week apart give 3.8 GB of grids.
+- **Limit how much you separate in one call.** Input with a gap before nearly every reading takes about 30 times its size.
+- **A refusal can take gigabytes,** since it searches again for its remedies, and lays out their parts. Beside a 2-byte wheel that fills payloads of 2,048 bytes, refusing 16 marked images of 1 MB takes 1.4 GB, and refusing 64 takes 5.7 GB and 10 s. Refusing 10,000 tightly packed sensors can take seconds, and 40,000 half a minute.
+- Sensors of one rate that ride in the same frames form a cohort. Planning time grows with the sensors times the cohorts and the holes between their slots. It's 0.05 s for 100,000 sensors in a dozen cohorts, and 1 s for 20,000 that each have their own. A layout takes 64 bytes for each part.
+- A marked sensor that's slower than a split one costs time for each frame that the split one uses, and more if its period is very long. With a million such frames and a period of 2^38, that's a minute and 2 GB.
+- With several whole readings that are slower than a marked one, the search may have to place the marked bytes one at a time, even on a link with room to spare. That can take 15 s, and isn't tried if there are more of them than `search_limit`.
+- Many split sensors are slow to receive live. With 10,000 of 3 bytes, an hour in pieces of 4,096 bytes takes 6.6 s by `receive_with`, against 0.18 s for 10,000 that aren't split. Those take 3.6 s by `receive`, since each capture that you own has its own copy of every sensor.
+- Each break in the counters costs a few nanoseconds for each cohort, which is 7 s for 70,000 breaks and 16,000 cohorts.
 - Each false sync marker costs a frame's checksum. A megabyte of them takes 0.01 s with payloads of 1 KB, 0.6 s with 64 KB, and over 6 s with 1 MB. Readings that repeat `FA F3 20` cost the same when their frame is damaged.
 - Tiny pieces are slow with very large payloads, since a `Receiver` can move a frame's worth of memory for each one. 256 KB of noise, fed a byte at a time, takes 7 s with payloads of 1 MB, and 0.02 s with 1 KB.
 
-## Speed
-`plan` compiles neighboring sensors into byte-shuffle masks, and `weave` and `separate` run those in vector transposes (core/band.stet). Readings are simply copied if they're wider than 16 bytes, if a call has only a few for their sensor, or if the payload is under 4 bytes. Long spans use all cores, with the same results as on one, and `STET_CORES` limits that.
-
-bench/main.stet sends a day at 8 frames a second, an hour at a time, with 1 frame in 100 lost or damaged. It then sends an hour live, woven 8 frames at a time and received in pieces of 4,096 bytes. These are its median seconds on four cores of a shared Intel Xeon, where runs differ by a quarter or more. The figures in brackets are for one core.
-
-| | 550 sensors, 0.7 GB | 10,000 sensors, 1.4 GB |
-|-|-|-|
-| `plan`, at both ends | under 0.001 | 0.006 |
-| `weave` | 0.14 (0.53) | 0.32 (1.0) |
-| `separate` | 0.14 (0.69) | 0.30 (0.83) |
-| Going through every entry | 0.43 | 1.2 |
-| Live: `weave` | 0.03 | 0.12 |
-| Live: `receive_with` | 0.03 | 0.18 |
-| Live: `receive`, in place of that | 0.12 | 3.6 |
-| Live: going through every entry | 0.04 | 0.60 |
-| Peak memory | 83 MB | 188 MB |
-
-About nine tenths of that memory is what the caller holds: an hour's readings, its frames and its series. `receive` is slower because each capture that you own has its own copy of every sensor.
-
-Sensors of one rate that ride in the same frames form a cohort, and the larger spacecraft has about 20. Planning time grows with the sensors times the cohorts and the holes between their slots. It's 0.05 s for 100,000 sensors in a dozen cohorts, and 1 s for 20,000 that each have their own. A refusal searches again for its remedies, and can take seconds for 10,000 tightly packed sensors, or half a minute for 40,000. **It can take gigabytes too,** since it lays out each remedy's parts. Beside a 2-byte wheel that fills payloads of 2,048 bytes, refusing 16 marked images of 1 MB takes 1.4 GB, and refusing 64 takes 5.7 GB and 10 s. Each break in the counters costs a few nanoseconds for each cohort, which is 7 s for 70,000 breaks and 16,000 cohorts.
-
-Split readings are copied part by part, and a call pays only for the parts in its own frames. They're woven on all cores, and separated on one. A marked sensor whose reading needs only one part is as fast as any other. The first two columns are the same benchmark, run with `spectra` or `crumbs`, and the others are test/images.sh. All are in seconds.
-
-| | Parts of up to 120 bytes, 0.7 GB | Parts of 1 byte, among wheels, 0.4 GB | Four images of 1 MB, in 8,739 parts each | One image in 1,048,576 parts |
-|-|-|-|-|-|
-| `plan` | under 0.001 | under 0.001 | 0.002 | 0.3 |
-| `weave` | 0.14 | 0.27 | 0.003 | 0.007 |
-| `separate` | 0.67 | 0.63 | 0.006 | 0.09 |
-| Live: `weave`, or for images a `Sender` a frame at a time | 0.01 | 0.04 | 0.008 | 0.4 |
-| Live: `receive_with`, or for images `receive` a frame at a time | 0.02 | 0.03 | 0.016 | 0.5 |
-
-A layout takes 64 bytes for each part. A hundred of those images are planned in 0.2 s, and 100,000 small marked sensors in about the same. Three cases are slow:
-- Many split sensors are slow to receive live. With 10,000 of 3 bytes, an hour in pieces of 4,096 bytes takes 6.6 s by `receive_with`, against 0.18 s for 10,000 that aren't split.
-- A marked sensor that's slower than a split one costs time for each frame that the split one uses, and more if its period is very long. With a million such frames and a period of 2^38, that's a minute and 2 GB.
-- With several whole readings that are slower than a marked one, the search may have to place the marked bytes one at a time, even on a link with room to spare. That can take 15 s, and isn't tried if there are more of them than `search_limit`.
-
-A day's grid of a 2-byte wheel at 128 Hz, which is 11 million rows, takes under 0.01 s. The longest gap that's filled by default has 134 million rows, and takes 0.2 s.
-
 ## What's proved, checked and tested
-The claims are in weaver.stet, sender.stet, round_trip.stet, wild_frames.stet, proved.stet, core/series.stet, core/grid.stet, core/supply.stet and core/grounds.stet. Below, a reading that isn't split counts as one part, and a frame is *intact* if its marker and checksum are right and its counter is in range.
+The claims are in the .stet files of this folder, and in core/series.stet, core/grid.stet, core/supply.stet and core/grounds.stet. Below, a reading that isn't split counts as one part, and a frame is *intact* if its marker and checksum are right and its counter is in range.
 
 **Checked on every call of `plan`:**
 - Each sensor's parts have every byte of its reading once, in order and within one period, and only a marked sensor has more than one. Each part repeats evenly at exactly the sensor's rate, no two ever share a byte, and none crosses the end of a frame.
@@ -298,7 +281,7 @@ Within those limits:
   - One grid's filler rows and their flags take no more than `fill_limit`. Nothing limits the total of several grids.
 
 **Only tested:**
-- Real memory. The proofs count readings and gaps, and not the heap, working lists or the series that a receiver holds on to. test/memory.sh measures the built program. Streams of 128 MB, even of split readings that never finish, and the longest outage each take under 16 MB, and a receiver gives back the memory of a large piece once the pieces are small again. The worst input that it tries has a gap before nearly every reading, and takes about 30 times its size, so limit how much you pass in one call. The grid of the longest gap that's filled by default takes under 272 MB.
+- Real memory. The proofs count readings and gaps, and not the heap, working lists or the series that a receiver holds on to. test/memory.sh measures the built program. Streams of 128 MB, even of split readings that never finish, and the longest outage each take under 16 MB, and a receiver gives back the memory of a large piece once the pieces are small again. The worst input that it tries takes about 30 times its size. The grid of the longest gap that's filled by default takes under 272 MB.
 - That `plan` places a set, and doesn't stop at `search_limit`. Sensors of mixed widths can reach that limit even if they fit with much of the link to spare. A few dozen can do it, or a handful if some are marked `may_split`. Planning again with a remedy is only tested too.
 - That marks never cost a plan at the default limit, and that the limit never changes which layout is found.
 - That the search never gives up if every sensor may be split, and that a reading stays in one frame whenever one has room for it.
@@ -308,5 +291,5 @@ Within those limits:
 - That `plan`, `layout.weave` and `sender.weave` don't panic. Their proofs are about calls that return or fail.
 - That a damaged frame, or one of another layout or split differently, fails its checksum.
 - A capture's counts of lost, repeated and stray frames and of skipped bytes, the details of a `WeaveError`, that a sender's is the one that weaving gives, which of several bad names or rates is reported, and the wording of refusals.
-- That a program that adds the package can be released. Your release proves the package's claims again, and the first `stet add` and release take about two minutes together. slow/release.sh tries that with each full example above, and with a program that makes every call.
+- That a program that adds the package can be released. Your release proves the package's claims again, and the first `stet add` and release take a few minutes together. slow/release.sh tries that with each full example above, and with a program that makes every call.
 - That the processor's own vector instructions and real threads do what the proofs suppose. test/vectors.sh and test/threads.sh run them in a built program.
