@@ -1,5 +1,6 @@
 // Gives fast and slow readings regular slots in a repeating frame, and separates received frames
 // into timed series. Both ends of a link call `plan` with the same sensors in the same order.
+// For a live link, see sender.stet and receiver.stet.
 
 pub module
 
@@ -24,7 +25,7 @@ import ./core/series
 import ./core/sizes { has_right_sizes }
 import ./core/slot
 import ./core/split_plan { default_search_limit }
-import ./core/split_receive { Backlog, Unfinished, held_in, is_backlog_of, splice_all }
+import ./core/split_receive { Backlog, held_in, is_backlog_of, splice_all }
 import ./core/split_send { has_whole_readings, keep_unfinished }
 import ./core/supply {
   Supply, copies_supply_the_same, is_kept, is_spliced, parts_come_back_unchanged, were_sent,
@@ -227,11 +228,10 @@ fn Layout.first_wrong_size(self, frames: Span, readings: [List<u8>]) -> WrongSiz
     if given != expected { return WrongSize { sensor: sensor.name, expected, given } }
   }
 
-  panic("the loom found a list of the wrong size")
+  panic("some list was found to be of the wrong size")
 }
 
-// What these frames have to carry. The code builds its own cargo, so that the claims check that
-// too.
+// What these frames have to carry. The code builds its own cargo, which the claims check by this.
 spec fn Layout.cargo_for(self, frames: Span, readings: [List<u8>]) -> Cargo {
   Cargo { schedule: proof_only(@schedule), first_frame: frames.first, readings }
 }

@@ -6,7 +6,7 @@ import ./parts { Part, are_parts_of, share_no_byte }
 import ./reception { has_counter }
 import ./schedule { Schedule, sound_for_all_time, sensor_is_sound }
 import ./series { Series, bytes_are_counted }
-import ./slot { PayloadSize, Slot, Span, max_frames, no_reading_is_cut }
+import ./slot { PayloadSize, Slot, no_reading_is_cut }
 import ./split_receive { Backlog, held_in }
 import ./supply { Supply, is_spliced }
 

@@ -4,7 +4,7 @@
 import ./frame { Format }
 import ./geometry { is_in_payload, position_of }
 import ./parts { Part, called_for_is_counted, count_in, is_called_for }
-import ./schedule { Schedule, is_sound_plan, sensor_is_sound }
+import ./schedule { Schedule }
 import ./slot { Position, Span, apart_slots_never_overlap }
 
 // Each sensor's list starts with the first reading that ends in `first_frame` or later. If a sender

@@ -5,7 +5,7 @@ import ./arithmetic { ratios_are_equal }
 import ./pace { Pace }
 import ./schedule { Schedule }
 import ./series { Series, Timeline }
-import ./slot { PayloadSize, Position, Slot, Span, apart_slots_never_overlap, max_frames }
+import ./slot { PayloadSize, Position, Slot, Span, max_frames }
 
 part proofs/cohort
 

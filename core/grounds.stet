@@ -4,7 +4,7 @@ import ./parts { Part, are_parts_of, share_no_byte }
 import ./rate { Rate }
 import ./refusal { Cause, Refusal, Shortfall }
 import ./schedule { Link, Sensor, has_rate }
-import ./slot { PayloadSize, Slot, max_frames }
+import ./slot { PayloadSize, max_frames }
 
 // Whether each sensor's parts keep the rules, in the spec's own terms. It knows nothing of the
 // search.

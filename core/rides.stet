@@ -3,7 +3,7 @@
 import ./cohort { Cohort, Member }
 import ./frame { Arrival, header_size }
 import ./reception { Reception, has_counter }
-import ./series { Series, Timeline, all_are_lost, gaps_are_within, losses_add_up, none_are_lost }
+import ./series { Timeline, all_are_lost, gaps_are_within, losses_add_up, none_are_lost }
 import ./slot { Span, max_frames }
 
 part proofs/rides

@@ -2,8 +2,7 @@
 
 import ./arithmetic { smaller_power_divides }
 import ./bulk {
-  parts_share_the_stream, used_by, used_in, whole_periods_use_the_width,
-  a_stretch_has_its_first_reading,
+  a_stretch_has_its_first_reading, parts_share_the_stream, used_by, whole_periods_use_the_width,
 }
 import ./grounds {
   bytes_wanted, can_be_placed, have_good_names_and_rates, is_arrangement, is_at_fault, is_cause,
@@ -11,13 +10,13 @@ import ./grounds {
 }
 import ./packing { Packing, Spot, are_side_by_side, can_be_packed }
 import ./parts { Part, are_kept_apart, are_parts_of, keep_apart, make_up_a_reading, share_no_byte }
-import ./placement { Fit, Need }
+import ./placement { Need }
 import ./pouring
 import ./rate { Cadence, Rate, cadence_of }
 import ./refusal { Cause, Refusal, Shortfall, UnevenPayload, UnrelatedRate }
 import ./slot {
-  PayloadSize, Position, Slot, Width, apart_slots_never_overlap, are_all_apart, are_apart,
-  max_frames, max_payload_size, no_reading_is_cut,
+  PayloadSize, Position, Slot, Width, apart_slots_never_overlap, are_apart, max_frames,
+  max_payload_size, no_reading_is_cut,
 }
 import ./split_plan {
   Atom, are_atoms_of, are_hopeless, demands_of, is_atom_of, overflow, share_of, whole_slots,

@@ -6,7 +6,7 @@ import ./parts { Part }
 import ./reception { Reception, has_counter }
 import ./schedule { Schedule }
 import ./series { Series, Timeline, gaps_are_within, losses_add_up }
-import ./slot { PayloadSize, Position, Slot, Span, max_frames, no_reading_is_cut }
+import ./slot { PayloadSize, Position, Span, max_frames, no_reading_is_cut }
 import ./split { Split, are_splits_of }
 import ./supply { Supply, is_kept, is_spliced }
 

@@ -33,7 +33,7 @@ const most_stretches = 32
 const page_size = 4096
 
 // Whether the cargo is for this loom, and has all the readings for the frames before `end`.
-pub spec fn can_weave(loom: Loom, format: Format, cargo: Cargo, end: Int) -> Bool {
+spec fn can_weave(loom: Loom, format: Format, cargo: Cargo, end: Int) -> Bool {
   identical(cargo.schedule, loom.schedule)
     and format.payload_size == loom.schedule.link.payload_size
     and cargo.lasts_until(end)

@@ -1,5 +1,5 @@
 import random
-import weaver { Capture, Receiver, Span }
+import weaver { Receiver, Span }
 import ./feeding { Call, feed }
 import ./model { false_frame, true_frames }
 import ./samples { small_layout }
